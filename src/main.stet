@@ -1,0 +1,53 @@
+// assigner STOPES
+//
+// A full-screen picker that assigns unallocated bucket loads to stopes.
+import cli
+import io
+import screen_io { ScreenIo }
+import system
+import terminal
+import extra/term_ui as ui
+import ./sheets
+import ./view { App }
+
+// Assigns unallocated bucket loads to stopes.
+data Options {
+  // a CSV file with the columns stope, fired_at, fired_tonnes and tolerance_tonnes
+  stopes: cli.File,
+}
+
+Options is cli.Cli { stopes as "STOPES" }
+
+// How long the program has to finish after a signal such as SIGTERM.
+const time_to_stop = 5s
+
+// Takes over the terminal, runs the view until it ends, and then puts the terminal back.
+fn run_on_screen(edit app: App) -> ui.Ending {
+  (ending, received) = terminal.full_screen(time_to_stop, screen => with ScreenIo = screen.io() {
+    ui.run(edit app, (edit draft, edit provider) => with ui.View = edit provider {
+      view.show(edit draft)
+    })
+  })
+
+  // If a signal stopped the program, it exits by that signal once main has returned.
+  if received is some(signal) { Signals.exit_with_signal(signal) }
+  ending
+}
+
+fn main() -> u8 {
+  options = cli.read<Options>("assigner") catch e { return cli.report(e) }
+  text = io.read_text(options.stopes.path()) catch e { return io.report(1, "assigner: {e}") }
+  stopes = sheets.read_stopes(text) catch e {
+    return io.report(1, "assigner: line {e.line}: {system.unquoted_line(e.problem)}")
+  }
+
+  var app = App { stopes }
+  ending = run_on_screen(edit app) catch e {
+    return io.report(1, "assigner: can't use the terminal: {e}")
+  }
+
+  match ending {
+    :quit => 0
+    :interrupted => 130  // as a shell reports Ctrl-C
+  }
+}

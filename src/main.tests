@@ -1,0 +1,53 @@
+// These tests run the real main on a simulated machine.
+import extra/tui
+import server/scenarios { HostProcess, becomes_true, run_command, start_command, write_file }
+
+const stopes = """
+  stope,fired_at,fired_tonnes,tolerance_tonnes
+  North,2027-01-04 06:00,20,1
+  South,2027-01-04 06:00,500,25
+  """
+const arguments = "stopes.csv"
+
+fn in_office(scene: fn()) {
+  scenarios.run(main, autostart: false, files: [("stopes.csv", stopes)], scene)
+}
+
+fn screen(clerk: HostProcess) -> Text {
+  var pane = tui.Pane.new(80, 24, 0)
+  _ = pane.push(clerk.terminal_output().bytes)
+  pane.frame(0).text()
+}
+
+// Types the keys, and waits for the screen to show the text.
+fn press(clerk: HostProcess, keys: Str, expected: Str) {
+  clerk.type_text(keys)
+  expect becomes_true(5s, () => screen(clerk).contains(expected))
+}
+
+fn start_clerk() -> HostProcess {
+  clerk = start_command(arguments, has_terminal: true)
+  press(clerk, "", "North")
+  clerk
+}
+
+test "Ctrl-Q quits, and Ctrl-C isn't a success" with scenarios {
+  (key, exit_code) = each(("\x11", 0), ("\x03", 130))
+  in_office(() => {
+    clerk = start_clerk()
+    clerk.type_text(key)
+    expect clerk.wait_for_exit(5s) == exit_code
+  })
+}
+
+test "it says why it can't start" with scenarios {
+  in_office(() => {
+    expect run_command("").exit_code == 2
+    no_terminal = run_command(arguments)
+    expect no_terminal.exit_code == 1 and no_terminal.stderr.contains("can't use the terminal")
+
+    write_file("stopes.csv", stopes + "\nnorth,2027-01-05 06:00,1,1")
+    mistake = run_command(arguments, has_terminal: true)
+    expect mistake.exit_code == 1 and mistake.stderr == "assigner: line 4: north is listed twice\n"
+  })
+}
