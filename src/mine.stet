@@ -9,6 +9,9 @@ pub type Tonnage = Tonnes where 0 <= it <= 1_000_000_000_000_000
 
 pub data Stope { name: Text, fired_at: Moment, fired: Tonnage, tolerance: Tonnage }
 
+// One bucket of ore. `ticket` is what the records call it, and no other load has the same one.
+pub data Load { ticket: Text, drawn_at: Moment, loader: Text, tonnes: Tonnage }
+
 pub fn parse_tonnage(text: Str) -> Tonnage? { Tonnage.of(try Tonnes.read(text)) }
 
 // Writes a tonnage with as few decimal places as show it exactly, as in 1,250.5.

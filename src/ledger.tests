@@ -1,0 +1,51 @@
+const six = Moment.from_ms(0) + 6h
+
+// Two stopes that were fired at six o'clock, and hold 20 t with a tolerance of 1 t. The loads have
+// these times and tonnages.
+fn ledger_with(buckets: [(Moment, mine.Tonnage)]) -> Ledger {
+  var stopes = IdMap<Stope>.new(), loads = IdMap<Load>.new()
+  for name in ["North", "South"] {
+    _ = stopes.add(Stope { name, fired_at: six, fired: 20, tolerance: 1 })
+  }
+
+  for at, (drawn_at, tonnes) in buckets {
+    _ = loads.add(Load { ticket: "{at}", drawn_at, loader: "LHD-1", tonnes })
+  }
+
+  Ledger.new(stopes, loads)
+}
+
+fn Ledger.put(edit self, load: Size, stope: Size) {
+  @assign(@loads.id_at(load), @stopes.id_at(stope))
+}
+
+test "a load can be drawn at the firing or long after it, but not a second before" {
+  var ledger = ledger_with([(six - 1s, 1), (six, 2), (six + 24h * 365_000, 4)])
+  expect ledger.put(0, 0) fails :fired_later
+  ledger.put(1, 0)
+  ledger.put(2, 0)
+  expect ledger.totals == [6, 0]
+}
+
+test "a stope can be filled to its tolerance, and not a kilogram more" {
+  var ledger = ledger_with([(six, 10.5), (six, 10.5), (six, 0.001)])
+  ledger.put(0, 0)
+  ledger.put(1, 0)
+  expect ledger.put(2, 0) fails :no_room
+
+  // A load that's already there takes no more room.
+  ledger.put(1, 0)
+  expect ledger.totals == [21, 0] and ledger.room(ledger.stopes.id_at(0)) == 0
+}
+
+test "a load's tonnage goes with it, and stays if its move is refused" {
+  var ledger = ledger_with([(six, 12.345), (six, 9)])
+  ledger.put(0, 0)
+  ledger.put(0, 1)
+  ledger.put(1, 0)
+  expect ledger.put(0, 0) fails :no_room
+  expect ledger.totals == [9, 12.345]
+
+  for _ in 0..2 { ledger.unassign(ledger.loads.id_at(0)) }
+  expect ledger.totals == [9, 0] and ledger.stope_of(ledger.loads.id_at(0)) is none
+}
