@@ -1,4 +1,4 @@
-// assigner STOPES
+// assigner STOPES LOADS
 //
 // A full-screen picker that assigns unallocated bucket loads to stopes.
 import cli
@@ -7,16 +7,16 @@ import screen_io { ScreenIo }
 import system
 import terminal
 import extra/term_ui as ui
-import ./sheets
+import ./records { Records }
 import ./view { App }
 
 // Assigns unallocated bucket loads to stopes.
 data Options {
-  // a CSV file with the columns stope, fired_at, fired_tonnes and tolerance_tonnes
-  stopes: cli.File,
+  stopes: cli.File,  // a CSV file of stope, fired_at, fired_tonnes and tolerance_tonnes
+  loads: cli.File,   // a CSV file of load, drawn_at, loader, tonnes and stope
 }
 
-Options is cli.Cli { stopes as "STOPES" }
+Options is cli.Cli { stopes as "STOPES", loads as "LOADS" }
 
 // How long the program has to finish after a signal such as SIGTERM.
 const time_to_stop = 5s
@@ -36,12 +36,11 @@ fn run_on_screen(edit app: App) -> ui.Ending {
 
 fn main() -> u8 {
   options = cli.read<Options>("assigner") catch e { return cli.report(e) }
-  text = io.read_text(options.stopes.path()) catch e { return io.report(1, "assigner: {e}") }
-  stopes = sheets.read_stopes(text) catch e {
-    return io.report(1, "assigner: line {e.line}: {system.unquoted_line(e.problem)}")
+  records = Records.open(options.stopes.path(), options.loads.path()) catch e {
+    return io.report(1, "assigner: {system.unquoted_line(e.message)}")
   }
 
-  var app = App { stopes }
+  var app = App { ledger: records.book.ledger }
   ending = run_on_screen(edit app) catch e {
     return io.report(1, "assigner: can't use the terminal: {e}")
   }

@@ -7,10 +7,20 @@ const stopes = """
   North,2027-01-04 06:00,20,1
   South,2027-01-04 06:00,500,25
   """
-const arguments = "stopes.csv"
+const loads = """
+  load,drawn_at,loader,tonnes,stope
+  B1,2027-01-04 07:00,LHD-1,12,
+  B2,2027-01-04 07:10,LHD-2,13,
+  """
+const arguments = "stopes.csv loads.csv"
 
 fn in_office(scene: fn()) {
-  scenarios.run(main, autostart: false, files: [("stopes.csv", stopes)], scene)
+  scenarios.run(
+    main,
+    autostart: false,
+    files: [("stopes.csv", stopes), ("loads.csv", loads)],
+    scene,
+  )
 }
 
 fn screen(clerk: HostProcess) -> Text {
@@ -46,8 +56,12 @@ test "it says why it can't start" with scenarios {
     no_terminal = run_command(arguments)
     expect no_terminal.exit_code == 1 and no_terminal.stderr.contains("can't use the terminal")
 
+    missing = run_command("stopes.csv other.csv", has_terminal: true)
+    expect missing.exit_code == 1 and missing.stderr.contains("other.csv: no such file")
+
     write_file("stopes.csv", stopes + "\nnorth,2027-01-05 06:00,1,1")
     mistake = run_command(arguments, has_terminal: true)
-    expect mistake.exit_code == 1 and mistake.stderr == "assigner: line 4: north is listed twice\n"
+    expect mistake.exit_code == 1
+      and mistake.stderr == "assigner: stopes.csv, line 4: north is listed twice\n"
   })
 }

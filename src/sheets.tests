@@ -7,10 +7,11 @@ fn stopes_problem(text: Str) -> Text {
 }
 
 test "columns are found by name, in a file as a spreadsheet saves it" {
-  stopes = read_stopes(
+  (by_id, _) = read_stopes(
     "\u{feff}Tolerance_Tonnes,level, stope ,fired_tonnes,fired_at\r\n"
       + "0.5,1040,\" North, upper \", 20,2027-01-04 06:00\r\n"
   )
+  stopes = by_id.values
   expect stopes.map(stope => (stope.name, stope.fired, stope.tolerance))
     == [("North, upper", 20, 0.5)]
   expect mine.format_time(stopes[0].fired_at) == "2027-01-04 06:00"
@@ -28,4 +29,49 @@ test "a mistake in the stopes is reported with its line" {
   expect stopes_problem(stope_header + "North,2027-01-04 06:00,20,5%")
     == "2: tolerance_tonnes has to be from 0 to 10^15, with at most 3 decimal places"
   expect stopes_problem(stope_header + north + "South,2027-01-04 06:00").starts_with("3: ")
+}
+
+const load_header = "load,drawn_at,loader,tonnes,stope\n"
+const two_stopes = stope_header + "North,2027-01-04 06:00,20,1\nSouth,2027-01-04 06:00,20,1\n"
+
+// Returns what's wrong with these rows of a loads file.
+fn loads_problem(rows: Str) -> Text {
+  _ = Workbook.read(two_stopes, load_header + rows) catch e {
+    return "{e.file} {e.line}: {e.problem}"
+  }
+
+  "nothing"
+}
+
+test "loads that arrive with a stope count toward it" {
+  rows = "1,2027-01-04 07:00,A,10.5, north\n2,2027-01-04 07:00,A,3, \n3,2027-01-04 06:00,,2,North"
+  book = Workbook.read(two_stopes, load_header + rows)
+  expect book.ledger.stopes.ids().map(stope => book.ledger.drawn(stope)) == [12.5, 0]
+  expect book.ledger.loads.ids().map(load => book.ledger.stope_of(load) is none)
+    == [false, true, false]
+}
+
+test "records that already break a rule are refused" {
+  first = "1,2027-01-04 07:00,A,21,North\n"
+  expect loads_problem(first) == "nothing"
+  expect loads_problem(first + "2,2027-01-04 05:59:59,A,1,South")
+    == "loads 3: South was fired after this load was drawn"
+  expect loads_problem(first + "2,2027-01-04 07:00,A,0.001,North")
+    == "loads 3: this load takes North over its fired tonnage and tolerance"
+  expect loads_problem(first + "1,2027-01-04 07:00,A,1,South") == "loads 3: load 1 is listed twice"
+  expect loads_problem(first + "2,2027-01-04 07:00,A,1,East")
+    == "loads 3: there's no stope called East"
+}
+
+test "the largest tonnages don't overflow" {
+  stopes = stope_header + "North,2027-01-04 06:00,1e15,1e15"
+  rows = [1, 2, 3].map(n => "{n},2027-01-04 07:00,A,1e15,North\n").join("")
+  expect Workbook.read(stopes, load_header + rows) fails BadLine { line: 4, .. }
+}
+
+test "a damaged file is read or refused, with no panic" (position: u16, new_byte: u8?) {
+  var damaged = copy (load_header + "1,2027-01-04 07:00:05,\"A, B\",10.5,North\r\n").bytes
+  at = Int(position) % damaged.size
+  if new_byte is some(byte) { damaged[at] = byte } else { damaged.truncate(at) }
+  _ = Workbook.read(two_stopes, damaged.utf8_lossy()) catch e { expect e.file is :loads }
 }

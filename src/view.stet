@@ -1,25 +1,29 @@
 // What the screen shows, and what each key does.
 import extra/term_ui as ui
-import ./mine { Stope, format_time, format_tonnes }
+import ./ledger { Ledger }
+import ./mine { format_time, format_tonnes }
 
 const stope_columns = [
   ui.TableColumn { title: "Stope" },
   ui.TableColumn { title: "Fired at", width: :fit },
   ui.TableColumn { title: "Fired t", width: :fit, align: :right },
+  ui.TableColumn { title: "Drawn t", width: :fit, align: :right },
 ]
 
-pub data App { stopes: List<Stope>, stope_row: Size = 0 }
+pub data App { ledger: Ledger, stope_row: Size = 0 }
 
 // This runs again after every key, so the state changes only inside a handler.
 pub fn show(edit app: App) {
   ui.panel("Stopes", () => {
-    count = app.stopes.size
+    count = app.ledger.stopes.size()
     app.stope_row = ui.table_list("stopes", stope_columns, count, app.stope_row, (row, column) => {
-      stope = app.stopes[row]
+      id = app.ledger.stopes.id_at(row)
+      stope = app.ledger.stopes.at(id)
       match column {
         0 => ui.label(stope.name)
         1 => ui.label(format_time(stope.fired_at))
-        else => ui.label(format_tonnes(stope.fired), align: :right)
+        2 => ui.label(format_tonnes(stope.fired), align: :right)
+        else => ui.label(format_tonnes(app.ledger.drawn(id)), align: :right)
       }
     })
   })

@@ -13,7 +13,7 @@ class Clerk:
     def __init__(self):
         self.keyboard, terminal = pty.openpty()
         fcntl.ioctl(terminal, termios.TIOCSWINSZ, struct.pack("4H", 24, 80, 0, 0))
-        command = [os.environ["PROGRAM"], "stopes.csv"]
+        command = [os.environ["PROGRAM"], "stopes.csv", "loads.csv"]
         self.program = subprocess.Popen(command, stdin=terminal, stdout=terminal)
         os.close(terminal)
 
@@ -32,6 +32,8 @@ class Clerk:
 
 with open("stopes.csv", "w") as file:
     file.write("stope,fired_at,fired_tonnes,tolerance_tonnes\nNorth,2027-01-04 06:00,20,1\n")
+with open("loads.csv", "w") as file:
+    file.write("load,drawn_at,loader,tonnes,stope\nB1,2027-01-04 07:00,LHD-1,12,\n")
 
 clerk = Clerk()
 clerk.press(b"", b"North")
