@@ -7,8 +7,9 @@ import screen_io { ScreenIo }
 import system
 import terminal
 import extra/term_ui as ui
+import ./app { App }
 import ./records { Records }
-import ./view { App }
+import ./view
 
 // Assigns unallocated bucket loads to stopes.
 data Options {
@@ -40,7 +41,7 @@ fn main() -> u8 {
     return io.report(1, "assigner: {system.unquoted_line(e.message)}")
   }
 
-  var app = App { ledger: records.book.ledger }
+  var app = App.new(records)
   ending = run_on_screen(edit app) catch e {
     return io.report(1, "assigner: can't use the terminal: {e}")
   }

@@ -14,9 +14,20 @@ pub data Load { ticket: Text, drawn_at: Moment, loader: Text, tonnes: Tonnage }
 
 pub fn parse_tonnage(text: Str) -> Tonnage? { Tonnage.of(try Tonnes.read(text)) }
 
-// Writes a tonnage with as few decimal places as show it exactly, as in 1,250.5.
-pub fn format_tonnes(tonnes: Tonnes) -> Text {
-  tonnes.text().without_trailing_zeros().with_commas()
+// Returns how many decimal places it takes to write a tonnage exactly.
+pub fn places_in(tonnes: Tonnes) -> Size {
+  kilograms = tonnes.units % 1000
+  if kilograms == 0 { return 0 }
+  if kilograms % 100 == 0 { 1 } else if kilograms % 10 == 0 { 2 } else { 3 }
+}
+
+// Writes a tonnage such as 1,250.5. It's padded with zeros to `places`, and is never rounded.
+pub fn format_tonnes(tonnes: Tonnes, places: Size = 0) -> Text {
+  require places <= 3
+
+  text = tonnes.text().with_commas()
+  unneeded = 3 - max(places, places_in(tonnes))
+  text.first_bytes(text.size - unneeded).trim_suffix(".")
 }
 
 // Reads a time on the mine's own clock, such as 2027-01-04 06:00 or 2027-01-04T06:00:30. It's held
