@@ -5,6 +5,7 @@ import extra/tui { Style }
 import ./app { App }
 import ./ledger { Refusal }
 import ./mine { Load, Stope, Tonnes, format_time, format_tonnes }
+import ./search
 
 const load_columns = [
   ui.TableColumn { title: "Load", width: :at_most(14) },
@@ -30,12 +31,13 @@ table refusal_label(refusal: Refusal) -> Str {
 // This runs again after every key, so the state changes only inside a handler.
 pub fn show(edit app: App) {
   ui.panel("Loads", () => load_list(edit app))
-  ui.panel("Stopes", () => stope_list(edit app))
+  ui.panel(picker_title(app), () => stope_picker(edit app))
   if ui.is_pressed(:char('q'), mods: :ctrl, help: "quit") { ui.quit() }
   ui.key_help()
 }
 
 fn load_list(edit app: App) {
+  search_on_typing(edit app)
   if app.loads.is_empty() { ui.label("Every load has a stope.") }
   app.load_row = ui.table_list(
     "loads",
@@ -44,6 +46,26 @@ fn load_list(edit app: App) {
     app.load_row,
     (row, column) => { load_cell(app, app.loads[row], column) },
   )
+}
+
+// Typing while the loads have the focus begins a new search.
+fn search_on_typing(edit app: App) {
+  if not ui.has_focus("loads") { return }
+  var typed: Text? = none
+  ui.intercept_keys(event => {
+    match event {
+      :key(:char(char), :plain) => typed = "{char}"
+      :paste(text) => typed = text.words().list().join(" ")
+      else => return false
+    }
+
+    true
+  })
+
+  if typed is some(text) {
+    app.search(text)
+    ui.focus("search")
+  }
 }
 
 fn load_cell(app: App, id: Id<Load>, column: Size) {
@@ -56,12 +78,27 @@ fn load_cell(app: App, id: Id<Load>, column: Size) {
   }
 }
 
-fn stope_list(edit app: App) {
+fn picker_title(app: App) -> Text {
+  load = app.ledger().loads.at(app.selected_load() else return "Stopes")
+  "Stopes for {load.ticket}: {format_tonnes(load.tonnes)} t, drawn {format_time(load.drawn_at)}"
+}
+
+fn stope_picker(edit app: App) {
+  var typed = copy app.typed
+  _ = ui.text_input("search", edit typed, placeholder: "Type part of a stope's name")
+  if typed != app.typed { app.search(typed) }
+  if ui.is_pressed(:escape, help: "back to the loads") {
+    app.search("")
+    ui.focus("loads")
+  }
+
+  if app.stopes.is_empty() { ui.label("No stope matches.") }
   app.stope_row = ui.table_list(
     "stopes",
     stope_columns,
     app.stopes.size,
     app.stope_row,
+    takes_focus: false,
     (row, column) => stope_cell(app, app.stopes[row], column),
   )
 }
@@ -72,13 +109,21 @@ fn stope_cell(app: App, id: Id<Stope>, column: Size) {
   refusal = app.refusal(id)
   style = Style { dim: refusal is not none }
   match column {
-    0 => ui.label(stope.name, style)
+    0 => name_cell(stope.name, app.typed, style)
     1 => ui.label(format_time(stope.fired_at), style)
     2 => tonnes_cell(app, stope.fired, style)
     3 => tonnes_cell(app, app.ledger().drawn(id), style)
     4 => tonnes_cell(app, app.ledger().room(id), style)
     else => if refusal is some(reason) { ui.label(refusal_label(reason), Style { color: :red }) }
   }
+}
+
+fn name_cell(name: Str, typed: Str, style: Style) {
+  runs = search.matched_chars(name, typed).map(((char, is_matched)) => {
+    tui.Run { text: "{char}", style: Style { ..style, bold: is_matched, underline: is_matched } }
+  })
+
+  ui.styled_text(runs, wraps: false)
 }
 
 fn tonnes_cell(app: App, tonnes: Tonnes, style: Style = Style {}) {

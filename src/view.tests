@@ -5,6 +5,7 @@ import ./records { Records }
 with Fs, Disk, FileInfo, FileControl = FakeDisk.new(), Log = FakeLog.new()
 
 const down = "\x1b[B"
+const escape = "\x1b"
 
 const stopes = """
   stope,fired_at,fired_tonnes,tolerance_tonnes
@@ -61,6 +62,27 @@ test "each stope shows its tonnages, and why the selected load can't go there" {
 
   later = desk.press(down).text()
   expect not later.contains("no room") and not later.contains("fired later")
+}
+
+fn stope_names(frame: tui.Frame) -> List<Text> {
+  rows(frame, "10").filter(row => row.contains("2027")).map(row => Text(row.first_bytes(10)))
+}
+
+test "typing narrows the stopes, and one that was fired later is still shown" {
+  var desk = Desk()
+  frame = desk.press("nor")
+  expect stope_names(frame) == ["1040 North", "1065 North"]
+  expect frame.text().contains("Stopes for B1: 12.5 t, drawn 2027-01-04 07:00")
+  expect plain(ui.highlighted_text(desk.press(down))).ends_with("3,150.0 fired later")
+  expect desk.press("x").text().contains("No stope matches.")
+  expect stope_names(desk.press("\x7f")).size == 2
+}
+
+test "Esc clears the search and goes back to the loads" {
+  var desk = Desk()
+  expect stope_names(desk.press("\x1b[200~40 south\r\x1b[201~")) == ["1040 South"]
+  expect stope_names(desk.press(escape)).size == 3
+  expect plain(ui.highlighted_text(desk.press(down))).starts_with("B3")
 }
 
 test "it says when there's no backlog" {

@@ -1,0 +1,27 @@
+// Finds stopes from a part of a name.
+import idmap { Id }
+import unicode
+import extra/fuzzy
+import ./mine { Stope }
+import ./sheets { Workbook }
+
+// A capital letter would make a query match case, and the clerk may have Caps Lock on.
+fn query(typed: Str) -> fuzzy.Query { fuzzy.query(unicode.lower(typed)) }
+
+// Returns the stopes that match, the best first. The order takes no account of which can be chosen,
+// so that Enter never falls through to a different stope from the one that was typed.
+pub fn matching_stopes(book: Workbook, typed: Str) -> List<Id<Stope>> {
+  stopes = book.ledger.stopes
+  names = stopes.values.map(stope => copy stope.name)
+  ranked = query(typed).best_match_indexes(names, names.size).map(at => stopes.id_at(at))
+
+  // Words match in any order, so "2 North 1" scores as well as "1 North 2".
+  exact = book.find_stope(typed) else return ranked
+  [exact] + ranked.filter(stope => stope != exact)
+}
+
+// Returns each character of the name, and whether it's one that matched.
+pub fn matched_chars(name: Str, typed: Str) -> List<(Char, Bool)> {
+  offsets = query(typed).match_offsets(name)
+  unicode.char_indices(name).map(((offset, char)) => (char, offsets.has(offset)))
+}
