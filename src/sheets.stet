@@ -9,19 +9,31 @@ pub type File = stopes | loads
 pub data BadLine { file: File, line: Int, problem: Text }
 
 // Both files, and the ledger that they describe.
-pub type Workbook { pub readonly ledger: Ledger, stopes_by_key: Map<Text, Id<Stope>> }
+pub type Workbook {
+  pub readonly stopes_text: Text,
+  pub readonly loads_text: Text,
+  pub readonly ledger: Ledger,
+  stopes_by_key: Map<Text, Id<Stope>>,
+  rows_by_ticket: Map<Text, LoadRow>,
+}
 
-// A row of the loads file. `stope` is empty if the load is unallocated.
-type LoadRow { id: Id<Load>, line: Int, stope: Text }
+// Where a load is in the loads file. `number` and `stope_column` locate its stope's cell.
+type LoadRow { id: Id<Load>, line: Int, number: Size, stope_column: Size }
+
+// A move of a load, as the clerk saw it, between stopes or to or from none. It has names and not
+// ids, so that it means the same after the files have been read again.
+pub data Change { load: Load, from: Text?, to: Text? }
+
+// Someone else has changed what a Change was about.
+pub data Conflict {}
 
 // Fails unless the files keep all of the mine's rules.
 pub fn Workbook.read(stopes_text: Str, loads_text: Str) -> Workbook {
   (stopes, stopes_by_key) = read_stopes(stopes_text)
-  (loads, rows) = read_loads(loads_text)
-  var book = Workbook { ledger: Ledger.new(stopes, loads), stopes_by_key }
-  for _, row in rows {
-    if not row.stope.is_empty() { book.restore_assignment(row) }
-  }
+  (loads, rows_by_ticket, assignments) = read_loads(loads_text)
+  ledger = Ledger.new(stopes, loads)
+  var book = Workbook { stopes_text, loads_text, ledger, stopes_by_key, rows_by_ticket }
+  for (row, stope_name) in assignments { book.restore_assignment(row, stope_name) }
 
   book
 }
@@ -31,17 +43,41 @@ pub fn Workbook.find_stope(self, name: Str) -> Id<Stope>? {
   @stopes_by_key.get(unicode.name_key(name))
 }
 
-fn Workbook.restore_assignment(edit self, row: LoadRow) {
-  stope = @find_stope(row.stope) else fail BadLine {
+// Returns none if the load is unallocated.
+pub fn Workbook.stope_name_of(self, load: Id<Load>) -> Text? {
+  @ledger.stopes.at(try @ledger.stope_of(load)).name
+}
+
+// Makes the change in the ledger, and in the one cell of the loads file that records it.
+pub fn Workbook.apply(edit self, change: Change) {
+  claim if fails { identical(self, old self) }
+
+  row = @rows_by_ticket.get(change.load.ticket) else fail Conflict {}
+  if @ledger.loads.at(row.id) != change.load { fail Conflict {} }
+  if @stope_name_of(row.id) != change.from { fail Conflict {} }
+  if change.to is some(name) {
+    @ledger.assign(row.id, @find_stope(name) else fail Conflict {})
+  } else {
+    @ledger.unassign(row.id)
+  }
+
+  cell = csv.Change.set(row.number, row.stope_column, @stope_name_of(row.id) else "")
+  @loads_text = csv.with_changes(@loads_text, csv.Writer.for_programs(','), [cell]) catch _ {
+    panic("the row was read from this text")
+  }
+}
+
+fn Workbook.restore_assignment(edit self, row: LoadRow, stope_name: Str) {
+  stope = @find_stope(stope_name) else fail BadLine {
     file: :loads,
     line: row.line,
-    problem: "there's no stope called {row.stope}",
+    problem: "there's no stope called {stope_name}",
   }
 
   @ledger.assign(row.id, stope) catch reason {
     problem = match reason {
-      :fired_later => "{row.stope} was fired after this load was drawn"
-      :no_room => "this load takes {row.stope} over its fired tonnage and tolerance"
+      :fired_later => "{stope_name} was fired after this load was drawn"
+      :no_room => "this load takes {stope_name} over its fired tonnage and tolerance"
     }
 
     fail BadLine { file: :loads, line: row.line, problem }
@@ -66,9 +102,12 @@ fn read_stopes(text: Str) -> (IdMap<Stope>, Map<Text, Id<Stope>>) {
   (stopes, by_key)
 }
 
-fn read_loads(text: Str) -> (IdMap<Load>, Map<Text, LoadRow>) {
+// Returns the loads, their rows by ticket, and the rows that name a stope with those names.
+fn read_loads(text: Str) -> (IdMap<Load>, Map<Text, LoadRow>, List<(LoadRow, Text)>) {
   var sheet = Sheet.new(:loads, text, ["load", "drawn_at", "loader", "tonnes", "stope"])
   var loads = IdMap<Load>.new(), by_ticket = Map<Text, LoadRow>()
+  var assignments = List<(LoadRow, Text)>()
+  stope_column = sheet.reader.names.find("stope") else panic("Sheet.new checks for each column")
   while sheet.next() {
     ticket = sheet.name("load")
     if by_ticket.has(ticket) { fail sheet.bad_line("load {ticket} is listed twice") }
@@ -79,10 +118,13 @@ fn read_loads(text: Str) -> (IdMap<Load>, Map<Text, LoadRow>) {
       tonnes: sheet.tonnage("tonnes"),
     })
 
-    by_ticket[ticket] = LoadRow { id, line: sheet.reader.line, stope: sheet.cell("stope") }
+    row = LoadRow { id, line: sheet.reader.line, number: sheet.reader.row_number, stope_column }
+    by_ticket[ticket] = row
+    stope_name = sheet.cell("stope")
+    if not stope_name.is_empty() { assignments.push((row, stope_name)) }
   }
 
-  (loads, by_ticket)
+  (loads, by_ticket, assignments)
 }
 
 // A CSV file that's read a row at a time. Its columns are found by name, and it may have others.

@@ -75,3 +75,40 @@ test "a damaged file is read or refused, with no panic" (position: u16, new_byte
   if new_byte is some(byte) { damaged[at] = byte } else { damaged.truncate(at) }
   _ = Workbook.read(two_stopes, damaged.utf8_lossy()) catch e { expect e.file is :loads }
 }
+
+fn change_of(book: Workbook, position: Size, to: Text?) -> Change {
+  load = book.ledger.loads.id_at(position)
+  Change { load: book.ledger.loads.at(load), from: book.stope_name_of(load), to }
+}
+
+test "a change touches one cell, and leaves every other byte alone" {
+  head = "\u{feff}\r\nnote,load,Stope,drawn_at,loader,tonnes\r\n"
+    + "\"two\nlines\",1, north ,2027-01-04T07:00,A,1.50\r\n\r\n=1+1,2,"
+  tail = ",2027-01-04 07:00, B ,2"
+  var book = Workbook.read(two_stopes, head + tail)
+  book.apply(change_of(book, 1, "South"))
+  expect book.loads_text == head + "South" + tail
+  book.apply(change_of(book, 1, none))
+  expect book.loads_text == head + tail
+}
+
+test "a stope of any name is found again once it's been written" (name: Text) {
+  if unicode.trim(name).is_empty() { return }
+  var stopes = csv.Writer.for_programs(',')
+  stopes.write_row([name, "2027-01-04 06:00", "20", "1"])
+  var book =
+    Workbook.read(stope_header + stopes.take_text(), load_header + "1,2027-01-04 07:00,A,2,")
+  book.apply(change_of(book, 0, name))
+  again = Workbook.read(book.stopes_text, book.loads_text)
+  expect again.ledger.drawn(again.ledger.stopes.id_at(0)) == 2
+}
+
+test "a change is a conflict if its load or its stope isn't as the clerk saw it" {
+  seen = Workbook.read(two_stopes, load_header + "1,2027-01-04 07:00,A,2,")
+  row = each("", "1,2027-01-04 07:00,A,2,South", "1,2027-01-04 07:00,A,3,")
+  var book = Workbook.read(two_stopes, load_header + row)
+  expect book.apply(change_of(seen, 0, "North")) fails Conflict {}
+
+  var unchanged = copy seen
+  expect unchanged.apply(change_of(seen, 0, "East")) fails Conflict {}
+}

@@ -1,0 +1,69 @@
+import system { FakeDisk, FakeLog }
+import ./ledger { Refusal }
+import ./sheets { Conflict }
+
+const stopes = "stope,fired_at,fired_tonnes,tolerance_tonnes\nNorth,2027-01-04 06:00,20,1\n"
+
+fn loads(first_stope: Str, second_stope: Str) -> Text {
+  "load,drawn_at,loader,tonnes,stope\n"
+    + "B1,2027-01-04 07:00,A,12,{first_stope}\nB2,2027-01-04 07:10,A,13,{second_stope}\n"
+}
+
+fn disk_with_records() -> FakeDisk {
+  var disk = FakeDisk.new()
+  disk.files["stopes.csv"] = copy stopes.bytes
+  disk.files["loads.csv"] = loads("", "").into_bytes()
+  disk
+}
+
+with Fs, Disk, FileInfo, FileControl = disk_with_records(), Log = FakeLog.new()
+
+fn open() -> Records { Records.open("stopes.csv", "loads.csv") }
+
+fn Records.put_in_north(edit self, position: Size) {
+  @save(Change { load: @book.ledger.loads.values[position], from: none, to: "North" })
+}
+
+test "a change is saved, along with rows that arrived meanwhile" {
+  var records = open()
+  arrival = "B3,2027-01-04 07:20,A,1,\n"
+  Fs.files["loads.csv"].extend(arrival)
+  records.put_in_north(0)
+  expect Fs.files["loads.csv"] == loads("North", "") + arrival
+  expect records.book.loads_text == loads("North", "") + arrival
+}
+
+test "a clerk can't use room, or take a load, that another has just taken" {
+  var first = open(), second = open(), third = open()
+  first.put_in_north(0)
+  expect second.put_in_north(1) fails Refusal.no_room
+  expect third.put_in_north(0) fails Conflict {}
+  expect Fs.files["loads.csv"] == loads("North", "")
+  expect second.book.loads_text == loads("North", "")
+}
+
+test "a firing time that has just been corrected counts" {
+  var records = open()
+  Fs.files["stopes.csv"] = stopes.replace("06:00", "07:05").into_bytes()
+  expect records.put_in_north(0) fails Refusal.fired_later
+  expect Fs.files["loads.csv"] == loads("", "")
+}
+
+test "a change that can't be saved isn't made" {
+  var records = open()
+  Fs.free_bytes = 0
+  expect records.put_in_north(0) fails FileProblem { .. }
+  expect Fs.files["loads.csv"] == loads("", "") and records.book.loads_text == loads("", "")
+}
+
+test "a loads file that has been spoiled or removed is left that way" {
+  var records = open()
+  spoiled = each(copy "shopping list".bytes, [0xff])
+  Fs.files["loads.csv"] = spoiled
+  expect records.put_in_north(0) fails FileProblem { .. }
+  expect Fs.files["loads.csv"] == spoiled
+
+  io.remove("loads.csv")
+  expect records.put_in_north(0) fails FileProblem { .. }
+  expect not Fs.files.has("loads.csv")
+}
