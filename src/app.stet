@@ -1,9 +1,13 @@
 // The state of the picker, and what the clerk can do to it.
 import idmap { Id }
 import ./ledger { Ledger, Refusal }
-import ./mine { Load, Stope }
-import ./records { Records }
+import ./mine { Load, Stope, format_time, format_tonnes }
+import ./records { FileProblem, Records }
 import ./search
+import ./sheets { Change, Conflict }
+
+// What came of the clerk's last request.
+pub type Notice = done(Text) | refused(Text)
 
 pub type App {
   records: Records,
@@ -16,11 +20,12 @@ pub type App {
   pub stope_row: Size = 0,
   // Enough decimal places for every tonnage, so that a column's points line up.
   pub readonly places: Size = 0,
+  pub readonly notice: Notice? = none,
 }
 
 pub fn App.new(take records: Records) -> App {
   var app = App { records }
-  app.refresh()
+  app.refresh(near: none)
   app
 }
 
@@ -39,12 +44,78 @@ pub fn App.search(edit self, typed: Str) {
   @stope_row = 0
 }
 
-// Works out what's listed from the records.
-fn App.refresh(edit self) {
+// Puts the selected load in the selected stope. Returns true if the search is over, and false if
+// the clerk should choose again.
+pub fn App.assign(edit self) -> Bool {
+  load = @selected_load() else return @refuse("There's no load to assign.")
+  stope = @stopes.get(@stope_row) else return @refuse("No stope matches, so nothing was assigned.")
+  name = copy @ledger().stopes.at(stope).name
+  change = @change_of(load, name)
+  typed = copy @typed
+  reason = @save(change) else return true
+
+  // The files may have been read again, and then the stope has a new id.
+  refuser = @records.book.find_stope(name) else panic("only a stope that exists can refuse a load")
+  @search(typed)
+  @stope_row = @stopes.find(refuser) else panic("it matched the same search before")
+  @refuse(explain(reason, @ledger(), change.load, refuser))
+}
+
+fn App.refuse(edit self, message: Str) -> Bool {
+  @notice = :refused(message)
+  false
+}
+
+fn App.change_of(self, load: Id<Load>, to: Text?) -> Change {
+  Change { load: @ledger().loads.at(load), from: @records.book.stope_name_of(load), to }
+}
+
+// Saves the change and clears the search. It returns a stope's refusal, and reports anything else.
+fn App.save(edit self, change: Change) -> Refusal? {
+  var refusal: Refusal? = none
+  @notice = :done(describe(change))
+  @records.save(change) catch e {
+    ticket = change.load.ticket
+    match e {
+      Refusal(reason) => refusal = reason
+      Conflict(_) =>
+        @notice = :refused("Not done: someone else has changed {ticket} or that stope.")
+      FileProblem(problem) => @notice = :refused("Couldn't save {ticket}: {problem.message}")
+    }
+  }
+
+  @refresh(near: change.load)
+  refusal
+}
+
+fn describe(change: Change) -> Text {
+  "Assigned {change.load.ticket} ({format_tonnes(change.load.tonnes)} t) to {change.to else ""}."
+}
+
+fn explain(reason: Refusal, ledger: Ledger, load: Load, id: Id<Stope>) -> Text {
+  stope = ledger.stopes.at(id)
+  match reason {
+    :fired_later =>
+      "{stope.name} was fired at {format_time(stope.fired_at)}, after {load.ticket} was drawn."
+    :no_room => "{stope.name} has room for {format_tonnes(ledger.room(id))} t, counting its "
+      + "{format_tonnes(stope.tolerance)} t tolerance. {load.ticket} is {format_tonnes(load.tonnes)} t."
+  }
+}
+
+fn list_order(load: Load) -> (Moment, Str) { (load.drawn_at, load.ticket) }
+
+// Works out what's listed from the records, and clears the search. It selects `near`, or the next
+// load if that one isn't listed.
+fn App.refresh(edit self, near: Load?) {
   ledger = @records.book.ledger
   @loads = ledger.loads.ids()
     .filter(load => ledger.stope_of(load) is none)
-    .sorted_by(load => ledger.loads.at(load).drawn_at)
+    .sorted_by(load => list_order(ledger.loads.at(load)))
+  earlier = @loads.partition_point(load => {
+    near is some(anchor) and list_order(ledger.loads.at(load)) < list_order(anchor)
+  })
+
+  @load_row = if earlier < @loads.size { earlier } else { max(@loads.size - 1, 0) }
   @places = places_needed(ledger)
   @search("")
 }

@@ -32,8 +32,26 @@ table refusal_label(refusal: Refusal) -> Str {
 pub fn show(edit app: App) {
   ui.panel("Loads", () => load_list(edit app))
   ui.panel(picker_title(app), () => stope_picker(edit app))
-  if ui.is_pressed(:char('q'), mods: :ctrl, help: "quit") { ui.quit() }
-  ui.key_help()
+  if ui.is_pressed(:char('q'), mods: :ctrl) { ui.quit() }
+  notice_line(app)
+  ui.label(key_help(), ui.theme().muted)
+}
+
+fn notice_line(app: App) {
+  notice = app.notice else return ui.label("")
+  match notice {
+    :done(message) => ui.text(message, Style { color: :green })
+    :refused(message) => ui.text(message, Style { color: :red, bold: true })
+  }
+}
+
+// The library's own help can't list typing or the arrows.
+fn key_help() -> Str {
+  if ui.has_focus("search") {
+    return "↑↓ stope · Enter assign · Esc back to the loads · ^Q quit"
+  }
+
+  "↑↓ load · type a stope's name, or Tab to browse · ^Q quit"
 }
 
 fn load_list(edit app: App) {
@@ -85,9 +103,12 @@ fn picker_title(app: App) -> Text {
 
 fn stope_picker(edit app: App) {
   var typed = copy app.typed
-  _ = ui.text_input("search", edit typed, placeholder: "Type part of a stope's name")
+  is_entered = ui.text_input("search", edit typed, placeholder: "Type part of a stope's name")
   if typed != app.typed { app.search(typed) }
-  if ui.is_pressed(:escape, help: "back to the loads") {
+
+  // Enter does nothing on the loads, so holding it down can't assign a second one.
+  if is_entered and app.assign() { ui.focus("loads") }
+  if ui.is_pressed(:escape) {
     app.search("")
     ui.focus("loads")
   }

@@ -85,6 +85,60 @@ test "Esc clears the search and goes back to the loads" {
   expect plain(ui.highlighted_text(desk.press(down))).starts_with("B3")
 }
 
+// Returns each assigned load in the file, with its stope.
+fn saved() -> List<Text> {
+  Fs.files["loads.csv"].utf8_lossy()
+    .lines()[1..]
+    .filter(line => not line.ends_with(","))
+    .map(line => "{line.cut(',').0} {line.cut_last(',').1 else ""}")
+}
+
+test "Enter assigns the load, saves it and goes on to the next" {
+  var desk = Desk()
+  frame = desk.press("40s\r")
+  expect frame.text().contains("Assigned B1 (12.5 t) to 1040 South.")
+  expect rows(frame, "1040 S") == ["1040 South 2027-01-04 06:00 4,200.0 12.5 4,397.5"]
+  expect rows(frame, "B") == ["B3 2027-01-06 07:00 LHD-3 9.0"]
+  expect saved() == ["B1 1040 South", "B2 1040 North"]
+
+  expect desk.press("nor{down}\r").text().contains("Every load has a stope.")
+  expect desk.press("nor\r").text().contains("There's no load to assign.")
+  expect saved() == ["B3 1065 North", "B1 1040 South", "B2 1040 North"]
+}
+
+test "keys that are typed ahead all count, and a repeated Enter doesn't" {
+  var desk = Desk()
+  _ = desk.press("40s\r\r\r\r65\r")
+  expect saved() == ["B3 1065 North", "B1 1040 South", "B2 1040 North"]
+}
+
+test "a stope that would break a rule can't be chosen, and the search stays to be corrected" {
+  var desk = Desk()
+  expect desk.press("nor\r")
+    .text()
+    .contains("1040 North has room for 11 t, counting its 1 t tolerance. B1 is 12.5 t.")
+  frame = desk.press("{down}\r")
+  expect frame.text().contains("1065 North was fired at 2027-01-05 18:00, after B1 was drawn.")
+  expect plain(ui.highlighted_text(frame)).starts_with("1065 North")
+  expect desk.press("x\r").text().contains("No stope matches, so nothing was assigned.")
+  expect saved() == ["B2 1040 North"]
+}
+
+test "a load that couldn't be saved stays unallocated and selected" {
+  var desk = Desk()
+  Fs.free_bytes = 0
+  frame = desk.press("{down}40s\r")
+  expect frame.text().contains("Couldn't save B3: loads.csv: ")
+  expect plain(ui.highlighted_text(frame)).starts_with("B3") and saved() == ["B2 1040 North"]
+}
+
+test "the clerk keeps their place when earlier loads arrive" {
+  var desk = Desk()
+  Fs.files["loads.csv"].extend("\nB0,2027-01-04 06:30,LHD-1,1,")
+  expect plain(ui.highlighted_text(desk.press("40s\r"))).starts_with("B3")
+  expect saved() == ["B1 1040 South", "B2 1040 North"]
+}
+
 test "it says when there's no backlog" {
   var desk = Desk(loads_text: "load,drawn_at,loader,tonnes,stope")
   expect desk.press("").text().contains("Every load has a stope.")

@@ -37,4 +37,7 @@ with open("loads.csv", "w") as file:
 
 clerk = Clerk()
 clerk.press(b"", b"North")
+clerk.press(b"nor\r", b"Assigned")
 clerk.quit()
+with open("loads.csv") as file:
+    assert file.read().endswith("\nB1,2027-01-04 07:00,LHD-1,12,North\n")
