@@ -9,8 +9,12 @@ import ./sheets { Change, Conflict }
 // What came of the clerk's last request.
 pub type Notice = done(Text) | refused(Text)
 
+pub type Tab = unallocated | assigned
+
 pub type App {
   records: Records,
+  pub readonly tab: Tab = :unallocated,
+  pub readonly unallocated_count: Size = 0,
   // The loads that are listed, oldest first.
   pub readonly loads: List<Id<Load>> = [],
   pub load_row: Size = 0,
@@ -21,6 +25,10 @@ pub type App {
   // Enough decimal places for every tonnage, so that a column's points line up.
   pub readonly places: Size = 0,
   pub readonly notice: Notice? = none,
+  // An unassignment that's waiting for a yes. The file keeps no history to undo one from.
+  pub readonly to_confirm: Change? = none,
+  // Each tab opens at this load, so that a slip is easy to find.
+  last_changed: Load? = none,
 }
 
 pub fn App.new(take records: Records) -> App {
@@ -33,9 +41,16 @@ pub fn App.ledger(self) -> read Ledger { @records.book.ledger }
 
 pub fn App.selected_load(self) -> Id<Load>? { @loads.get(@load_row) }
 
+pub fn App.stope_name_of(self, load: Id<Load>) -> Text? { @records.book.stope_name_of(load) }
+
 // Returns why the selected load can't go to this stope.
 pub fn App.refusal(self, stope: Id<Stope>) -> Refusal? {
   @ledger().refusal(try @selected_load(), stope)
+}
+
+pub fn App.open_tab(edit self, tab: Tab) {
+  @tab = tab
+  @refresh(near: @last_changed)
 }
 
 pub fn App.search(edit self, typed: Str) {
@@ -61,13 +76,23 @@ pub fn App.assign(edit self) -> Bool {
   @refuse(explain(reason, @ledger(), change.load, refuser))
 }
 
+pub fn App.ask_to_unassign(edit self) {
+  load = @selected_load() else return
+  if @ledger().stope_of(load) is not none { @to_confirm = @change_of(load, none) }
+}
+
+pub fn App.answer(edit self, is_confirmed: Bool) {
+  change = @to_confirm.take() else return
+  if is_confirmed and @save(change) is not none { panic("only a stope can refuse a load") }
+}
+
 fn App.refuse(edit self, message: Str) -> Bool {
   @notice = :refused(message)
   false
 }
 
 fn App.change_of(self, load: Id<Load>, to: Text?) -> Change {
-  Change { load: @ledger().loads.at(load), from: @records.book.stope_name_of(load), to }
+  Change { load: @ledger().loads.at(load), from: @stope_name_of(load), to }
 }
 
 // Saves the change and clears the search. It returns a stope's refusal, and reports anything else.
@@ -84,12 +109,20 @@ fn App.save(edit self, change: Change) -> Refusal? {
     }
   }
 
+  @last_changed = change.load
   @refresh(near: change.load)
   refusal
 }
 
 fn describe(change: Change) -> Text {
-  "Assigned {change.load.ticket} ({format_tonnes(change.load.tonnes)} t) to {change.to else ""}."
+  load = "{change.load.ticket} ({format_tonnes(change.load.tonnes)} t)"
+  match (change.from, change.to) {
+    (none, none) => "{load} is already unallocated."
+    (none, some(to)) => "Assigned {load} to {to}."
+    (some(from), none) => "Unassigned {load} from {from}."
+    (some(from), some(to)) if from == to => "{load} is already in {to}."
+    (some(from), some(to)) => "Moved {load} from {from} to {to}."
+  }
 }
 
 fn explain(reason: Refusal, ledger: Ledger, load: Load, id: Id<Stope>) -> Text {
@@ -102,6 +135,10 @@ fn explain(reason: Refusal, ledger: Ledger, load: Load, id: Id<Stope>) -> Text {
   }
 }
 
+fn tab_of(ledger: Ledger, load: Id<Load>) -> Tab {
+  if ledger.stope_of(load) is none { :unallocated } else { :assigned }
+}
+
 fn list_order(load: Load) -> (Moment, Str) { (load.drawn_at, load.ticket) }
 
 // Works out what's listed from the records, and clears the search. It selects `near`, or the next
@@ -109,13 +146,14 @@ fn list_order(load: Load) -> (Moment, Str) { (load.drawn_at, load.ticket) }
 fn App.refresh(edit self, near: Load?) {
   ledger = @records.book.ledger
   @loads = ledger.loads.ids()
-    .filter(load => ledger.stope_of(load) is none)
+    .filter(load => tab_of(ledger, load) == @tab)
     .sorted_by(load => list_order(ledger.loads.at(load)))
   earlier = @loads.partition_point(load => {
     near is some(anchor) and list_order(ledger.loads.at(load)) < list_order(anchor)
   })
 
   @load_row = if earlier < @loads.size { earlier } else { max(@loads.size - 1, 0) }
+  @unallocated_count = ledger.loads.ids().count(load => tab_of(ledger, load) is :unallocated)
   @places = places_needed(ledger)
   @search("")
 }

@@ -2,16 +2,18 @@
 import idmap { Id }
 import extra/term_ui as ui
 import extra/tui { Style }
-import ./app { App }
+import ./app { App, Tab }
 import ./ledger { Refusal }
 import ./mine { Load, Stope, Tonnes, format_time, format_tonnes }
 import ./search
+import ./sheets { Change }
 
 const load_columns = [
   ui.TableColumn { title: "Load", width: :at_most(14) },
   ui.TableColumn { title: "Drawn at", width: :fit },
   ui.TableColumn { title: "Loader", width: :at_most(14) },
   ui.TableColumn { title: "Tonnes", width: :fit, align: :right },
+  ui.TableColumn { title: "Stope" },
 ]
 
 const stope_columns = [
@@ -28,13 +30,19 @@ table refusal_label(refusal: Refusal) -> Str {
   :no_room     => "no room"
 }
 
+table empty_list_message(tab: Tab) -> Str {
+  :unallocated => "Every load has a stope."
+  :assigned    => "No load has a stope yet."
+}
+
 // This runs again after every key, so the state changes only inside a handler.
 pub fn show(edit app: App) {
   ui.panel("Loads", () => load_list(edit app))
   ui.panel(picker_title(app), () => stope_picker(edit app))
   if ui.is_pressed(:char('q'), mods: :ctrl) { ui.quit() }
   notice_line(app)
-  ui.label(key_help(), ui.theme().muted)
+  ui.label(key_help(app.tab), ui.theme().muted)
+  if app.to_confirm is some(change) { unassign_dialog(edit app, change) }
 }
 
 fn notice_line(app: App) {
@@ -46,17 +54,41 @@ fn notice_line(app: App) {
 }
 
 // The library's own help can't list typing or the arrows.
-fn key_help() -> Str {
+fn key_help(tab: Tab) -> Str {
   if ui.has_focus("search") {
-    return "↑↓ stope · Enter assign · Esc back to the loads · ^Q quit"
+    return "↑↓ stope · Enter choose it · Esc back to the loads · ^Q quit"
   }
 
-  "↑↓ load · type a stope's name, or Tab to browse · ^Q quit"
+  match tab {
+    :unallocated => "Type a stope to assign · ↑↓ load · → assigned · Tab stopes · ^Q quit"
+    :assigned => "Type a stope to move · Del unassign · ← unallocated · ^Q quit"
+  }
+}
+
+fn unassign_dialog(edit app: App, change: Change) {
+  ui.dialog("unassign", "Unassign {change.load.ticket}?", () => {
+    stope = change.from else panic("only an assigned load can be unassigned")
+    ui.text("Its {format_tonnes(change.load.tonnes)} t will go back to {stope}.")
+    if ui.is_pressed(:enter, help: "unassign") { app.answer(true) }
+    if ui.is_pressed(:escape, help: "keep") { app.answer(false) }
+    ui.key_help()
+  })
+}
+
+fn load_tabs(edit app: App) {
+  assigned_count = app.ledger().loads.size() - app.unallocated_count
+  unallocated = "Unallocated ({app.unallocated_count.with_commas()})"
+  assigned = "Assigned ({assigned_count.with_commas()})"
+  var chosen = Size(Int(app.tab))
+  ui.tabs("tabs", [unallocated, assigned], edit chosen, takes_focus: false)
+  if Tab.all[chosen] != app.tab { app.open_tab(Tab.all[chosen]) }
 }
 
 fn load_list(edit app: App) {
   search_on_typing(edit app)
-  if app.loads.is_empty() { ui.label("Every load has a stope.") }
+  load_tabs(edit app)
+  if ui.is_pressed(:delete) { app.ask_to_unassign() }
+  if app.loads.is_empty() { ui.label(empty_list_message(app.tab)) }
   app.load_row = ui.table_list(
     "loads",
     load_columns,
@@ -92,7 +124,8 @@ fn load_cell(app: App, id: Id<Load>, column: Size) {
     0 => ui.label(load.ticket)
     1 => ui.label(format_time(load.drawn_at))
     2 => ui.label(load.loader)
-    else => tonnes_cell(app, load.tonnes)
+    3 => tonnes_cell(app, load.tonnes)
+    else => ui.label(app.stope_name_of(id) else "")
   }
 }
 

@@ -5,6 +5,9 @@ import ./records { Records }
 with Fs, Disk, FileInfo, FileControl = FakeDisk.new(), Log = FakeLog.new()
 
 const down = "\x1b[B"
+const right = "\x1b[C"
+const left = "\x1b[D"
+const delete = "\x1b[3~"
 const escape = "\x1b"
 
 const stopes = """
@@ -41,6 +44,11 @@ fn Desk.press(edit self, keys: Str) -> tui.Frame {
 // Drops the borders and the padding.
 fn plain(line: Str) -> Text { line.replace("│", " ").words().list().join(" ") }
 
+// Returns the selected row of the list that has the keys.
+fn selected(frame: tui.Frame) -> Text {
+  plain(ui.highlighted_text(frame).lines().last() else panic("nothing is selected"))
+}
+
 // Returns the table rows that start with `prefix`.
 fn rows(frame: tui.Frame, prefix: Str) -> List<Text> {
   frame.text().lines().map(line => plain(line)).filter(line => line.starts_with(prefix))
@@ -73,7 +81,7 @@ test "typing narrows the stopes, and one that was fired later is still shown" {
   frame = desk.press("nor")
   expect stope_names(frame) == ["1040 North", "1065 North"]
   expect frame.text().contains("Stopes for B1: 12.5 t, drawn 2027-01-04 07:00")
-  expect plain(ui.highlighted_text(desk.press(down))).ends_with("3,150.0 fired later")
+  expect selected(desk.press(down)).ends_with("3,150.0 fired later")
   expect desk.press("x").text().contains("No stope matches.")
   expect stope_names(desk.press("\x7f")).size == 2
 }
@@ -82,7 +90,7 @@ test "Esc clears the search and goes back to the loads" {
   var desk = Desk()
   expect stope_names(desk.press("\x1b[200~40 south\r\x1b[201~")) == ["1040 South"]
   expect stope_names(desk.press(escape)).size == 3
-  expect plain(ui.highlighted_text(desk.press(down))).starts_with("B3")
+  expect selected(desk.press(down)).starts_with("B3")
 }
 
 // Returns each assigned load in the file, with its stope.
@@ -119,7 +127,7 @@ test "a stope that would break a rule can't be chosen, and the search stays to b
     .contains("1040 North has room for 11 t, counting its 1 t tolerance. B1 is 12.5 t.")
   frame = desk.press("{down}\r")
   expect frame.text().contains("1065 North was fired at 2027-01-05 18:00, after B1 was drawn.")
-  expect plain(ui.highlighted_text(frame)).starts_with("1065 North")
+  expect selected(frame).starts_with("1065 North")
   expect desk.press("x\r").text().contains("No stope matches, so nothing was assigned.")
   expect saved() == ["B2 1040 North"]
 }
@@ -129,14 +137,52 @@ test "a load that couldn't be saved stays unallocated and selected" {
   Fs.free_bytes = 0
   frame = desk.press("{down}40s\r")
   expect frame.text().contains("Couldn't save B3: loads.csv: ")
-  expect plain(ui.highlighted_text(frame)).starts_with("B3") and saved() == ["B2 1040 North"]
+  expect selected(frame).starts_with("B3") and saved() == ["B2 1040 North"]
 }
 
 test "the clerk keeps their place when earlier loads arrive" {
   var desk = Desk()
   Fs.files["loads.csv"].extend("\nB0,2027-01-04 06:30,LHD-1,1,")
-  expect plain(ui.highlighted_text(desk.press("40s\r"))).starts_with("B3")
+  expect selected(desk.press("40s\r")).starts_with("B3")
   expect saved() == ["B1 1040 South", "B2 1040 North"]
+}
+
+test "an assigned load can be moved, under the same rules" {
+  var desk = Desk()
+  frame = desk.press(right)
+  expect frame.text().contains("Unallocated (2)") and frame.text().contains("Assigned (1)")
+  expect rows(frame, "B") == ["B2 2027-01-04 08:00 LHD-2 10.0 1040 North"]
+  expect desk.press("40n\r").text().contains("B2 (10 t) is already in 1040 North.")
+  expect desk.press("65\r").text().contains("1065 North was fired at")
+  _ = desk.press(escape)
+
+  moved = desk.press("40s\r")
+  expect moved.text().contains("Moved B2 (10 t) from 1040 North to 1040 South.")
+  expect rows(moved, "1040") == [
+    "1040 North 2027-01-04 06:00 20.0 0.0 21.0",
+    "1040 South 2027-01-04 06:00 4,200.0 10.0 4,400.0",
+  ]
+  expect saved() == ["B2 1040 South"]
+}
+
+test "Delete unassigns a load only after Enter" {
+  var desk = Desk()
+  expect not desk.press(delete).text().contains("Unassign")
+  expect desk.press("{right}{delete}").text().contains("Its 10 t will go back to 1040 North.")
+  _ = desk.press("{delete}40s{escape}")
+  expect saved() == ["B2 1040 North"]
+
+  frame = desk.press("{delete}\r")
+  expect frame.text().contains("Unassigned B2 (10 t) from 1040 North.")
+  expect frame.text().contains("No load has a stope yet.")
+  expect rows(frame, "1040 N") == ["1040 North 2027-01-04 06:00 20.0 0.0 21.0"]
+  expect saved().is_empty()
+}
+
+test "a tab opens at the load that was last changed" {
+  var desk = Desk()
+  expect selected(desk.press("{down}40s\r{right}")).starts_with("B3")
+  expect selected(desk.press("{delete}\r{left}")).starts_with("B3")
 }
 
 test "it says when there's no backlog" {
