@@ -15,9 +15,12 @@ pub type App {
   records: Records,
   pub readonly tab: Tab = :unallocated,
   pub readonly unallocated_count: Size = 0,
-  // The loads that are listed, oldest first.
+  // The tab's loads that match the filter, oldest first.
+  pub readonly filter: Text = "",
   pub readonly loads: List<Id<Load>> = [],
   pub load_row: Size = 0,
+  // What's being typed as the next filter.
+  pub filter_draft: Text? = none,
   // What has been typed of a stope's name, and the stopes that match it.
   pub readonly typed: Text = "",
   pub readonly stopes: List<Id<Stope>> = [],
@@ -51,6 +54,12 @@ pub fn App.refusal(self, stope: Id<Stope>) -> Refusal? {
 pub fn App.open_tab(edit self, tab: Tab) {
   @tab = tab
   @refresh(near: @last_changed)
+}
+
+// An empty filter lists every load. The selection stays where it is if it can.
+pub fn App.set_filter(edit self, filter: Str) {
+  @filter = filter.trim()
+  @refresh(near: @selected_load().map(load => copy @ledger().loads.at(load)))
 }
 
 pub fn App.search(edit self, typed: Str) {
@@ -145,7 +154,7 @@ fn list_order(load: Load) -> (Moment, Str) { (load.drawn_at, load.ticket) }
 // load if that one isn't listed.
 fn App.refresh(edit self, near: Load?) {
   ledger = @records.book.ledger
-  @loads = ledger.loads.ids()
+  @loads = search.matching_loads(@records.book.value, @filter)
     .filter(load => tab_of(ledger, load) == @tab)
     .sorted_by(load => list_order(ledger.loads.at(load)))
   earlier = @loads.partition_point(load => {

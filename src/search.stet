@@ -1,8 +1,8 @@
-// Finds stopes from a part of a name.
+// Finds stopes and loads from what the clerk types.
 import idmap { Id }
 import unicode
 import extra/fuzzy
-import ./mine { Stope }
+import ./mine { Load, Stope }
 import ./sheets { Workbook }
 
 // A capital letter would make a query match case, and the clerk may have Caps Lock on.
@@ -25,3 +25,20 @@ pub fn matched_chars(name: Str, typed: Str) -> List<(Char, Bool)> {
   offsets = query(typed).match_offsets(name)
   unicode.char_indices(name).map(((offset, char)) => (char, offsets.has(offset)))
 }
+
+// Returns the loads that have the text in their ticket, time, loader or stope, whatever its case.
+// This isn't fuzzy, since nearly any number can be picked out of a time.
+pub fn matching_loads(book: Workbook, typed: Str) -> List<Id<Load>> {
+  wanted = unicode.name_key(typed)
+  loads = book.ledger.loads
+  if wanted.is_empty() { return loads.ids() }
+  loads.ids().filter(id => {
+    load = loads.at(id)
+    mentions(load.ticket, wanted)
+      or mentions(mine.format_time(load.drawn_at), wanted)
+      or mentions(load.loader, wanted)
+      or (book.stope_name_of(id) is some(name) and mentions(name, wanted))
+  })
+}
+
+fn mentions(field: Str, wanted: Str) -> Bool { unicode.name_key(field).contains(wanted) }

@@ -30,19 +30,21 @@ table refusal_label(refusal: Refusal) -> Str {
   :no_room     => "no room"
 }
 
-table empty_list_message(tab: Tab) -> Str {
-  :unallocated => "Every load has a stope."
-  :assigned    => "No load has a stope yet."
+table empty_list_message(tab: Tab, is_filtered: Bool) -> Str {
+  _            | true  => "No load in this tab matches."
+  :unallocated | false => "Every load has a stope."
+  :assigned    | false => "No load has a stope yet."
 }
 
 // This runs again after every key, so the state changes only inside a handler.
 pub fn show(edit app: App) {
-  ui.panel("Loads", () => load_list(edit app))
+  ui.panel(loads_title(app), () => load_list(edit app))
   ui.panel(picker_title(app), () => stope_picker(edit app))
   if ui.is_pressed(:char('q'), mods: :ctrl) { ui.quit() }
   notice_line(app)
   ui.label(key_help(app.tab), ui.theme().muted)
   if app.to_confirm is some(change) { unassign_dialog(edit app, change) }
+  filter_dialog(edit app)
 }
 
 fn notice_line(app: App) {
@@ -60,8 +62,8 @@ fn key_help(tab: Tab) -> Str {
   }
 
   match tab {
-    :unallocated => "Type a stope to assign · ↑↓ load · → assigned · Tab stopes · ^Q quit"
-    :assigned => "Type a stope to move · Del unassign · ← unallocated · ^Q quit"
+    :unallocated => "Type a stope to assign · → assigned · / find loads · Tab stopes · ^Q quit"
+    :assigned => "Type a stope to move · Del unassign · ← unallocated · / find loads · ^Q quit"
   }
 }
 
@@ -73,6 +75,25 @@ fn unassign_dialog(edit app: App, change: Change) {
     if ui.is_pressed(:escape, help: "keep") { app.answer(false) }
     ui.key_help()
   })
+}
+
+fn filter_dialog(edit app: App) {
+  var draft = app.filter_draft.take() else return
+  var is_open = true
+  ui.dialog("find", "Find loads", () => {
+    if ui.text_input("filter", edit draft, placeholder: "A load, a date, a loader or a stope") {
+      app.set_filter(draft)
+      is_open = false
+    }
+
+    if ui.is_pressed(:escape) { is_open = false }
+  })
+
+  if is_open { app.filter_draft = draft }
+}
+
+fn loads_title(app: App) -> Text {
+  if app.filter.is_empty() { "Loads" } else { "Loads with \"{app.filter}\" (Esc lists them all)" }
 }
 
 fn load_tabs(edit app: App) {
@@ -88,7 +109,12 @@ fn load_list(edit app: App) {
   search_on_typing(edit app)
   load_tabs(edit app)
   if ui.is_pressed(:delete) { app.ask_to_unassign() }
-  if app.loads.is_empty() { ui.label(empty_list_message(app.tab)) }
+  if ui.is_pressed(:char('/')) { app.filter_draft = "" }
+  if ui.is_pressed(:escape) { app.set_filter("") }
+  if app.loads.is_empty() {
+    ui.label(empty_list_message(app.tab, not app.filter.is_empty()))
+  }
+
   app.load_row = ui.table_list(
     "loads",
     load_columns,
@@ -104,7 +130,7 @@ fn search_on_typing(edit app: App) {
   var typed: Text? = none
   ui.intercept_keys(event => {
     match event {
-      :key(:char(char), :plain) => typed = "{char}"
+      :key(:char(char), :plain) if char != '/' => typed = "{char}"
       :paste(text) => typed = text.words().list().join(" ")
       else => return false
     }

@@ -185,6 +185,23 @@ test "a tab opens at the load that was last changed" {
   expect selected(desk.press("{delete}\r{left}")).starts_with("B3")
 }
 
+test "/ finds loads by ticket, time or loader, and Esc lists them all again" {
+  var desk = Desk()
+  expect rows(desk.press("/{each("b3", "01-06", " LHD-3")}\r"), "B")
+    == ["B3 2027-01-06 07:00 LHD-3 9.0"]
+  frame = desk.press(escape)
+  expect rows(frame, "B").size == 2 and selected(frame).starts_with("B3")
+  expect rows(desk.press("/b3{escape}"), "B").size == 2
+}
+
+test "a stope's loads can be found, to move them out" {
+  var desk = Desk()
+  _ = desk.press("40s\r{right}")
+  expect rows(desk.press("/south\r"), "B") == ["B1 2027-01-04 07:00 LHD-1 12.5 1040 South"]
+  expect desk.press("{delete}\r").text().contains("No load in this tab matches.")
+  expect saved() == ["B2 1040 North"]
+}
+
 test "it says when there's no backlog" {
   var desk = Desk(loads_text: "load,drawn_at,loader,tonnes,stope")
   expect desk.press("").text().contains("Every load has a stope.")
