@@ -6,7 +6,7 @@ import ./records { FileProblem, Records }
 import ./search
 import ./sheets { Change, Conflict }
 
-// What came of the clerk's last request.
+// What came of the clerk's last request. It's shown until the search changes.
 pub type Notice = done(Text) | refused(Text)
 
 pub type Tab = unallocated | assigned
@@ -28,6 +28,9 @@ pub type App {
   // Enough decimal places for every tonnage, so that a column's points line up.
   pub readonly places: Size = 0,
   pub readonly notice: Notice? = none,
+  // A failure that the clerk couldn't have foreseen. It has to be dismissed, so that keys which
+  // were typed ahead for the next load aren't applied to this one.
+  pub alert: Text? = none,
   // An unassignment that's waiting for a yes. The file keeps no history to undo one from.
   pub readonly to_confirm: Change? = none,
   // Each tab opens at this load, so that a slip is easy to find.
@@ -66,6 +69,7 @@ pub fn App.search(edit self, typed: Str) {
   @typed = typed
   @stopes = search.matching_stopes(@records.book.value, typed)
   @stope_row = 0
+  @notice = none
 }
 
 // Puts the selected load in the selected stope. Returns true if the search is over, and false if
@@ -106,21 +110,22 @@ fn App.change_of(self, load: Id<Load>, to: Text?) -> Change {
 
 // Saves the change and clears the search. It returns a stope's refusal, and reports anything else.
 fn App.save(edit self, change: Change) -> Refusal? {
-  var refusal: Refusal? = none
-  @notice = :done(describe(change))
   @records.save(change) catch e {
+    @refresh(near: change.load)
     ticket = change.load.ticket
-    match e {
-      Refusal(reason) => refusal = reason
-      Conflict(_) =>
-        @notice = :refused("Not done: someone else has changed {ticket} or that stope.")
-      FileProblem(problem) => @notice = :refused("Couldn't save {ticket}: {problem.message}")
+    @alert = match e {
+      Refusal(reason) => return reason
+      Conflict(_) => "Someone else has changed {ticket} or that stope, so nothing was done."
+      FileProblem(problem) => "Couldn't save {ticket}: {problem.message}"
     }
+
+    return none
   }
 
-  @last_changed = change.load
   @refresh(near: change.load)
-  refusal
+  @notice = :done(describe(change))
+  @last_changed = change.load
+  none
 }
 
 fn describe(change: Change) -> Text {

@@ -40,11 +40,23 @@ table empty_list_message(tab: Tab, is_filtered: Bool) -> Str {
 pub fn show(edit app: App) {
   ui.panel(loads_title(app), () => load_list(edit app))
   ui.panel(picker_title(app), () => stope_picker(edit app))
-  if ui.is_pressed(:char('q'), mods: :ctrl) { ui.quit() }
+  quit_from_anywhere()
   notice_line(app)
   ui.label(key_help(app.tab), ui.theme().muted)
   if app.to_confirm is some(change) { unassign_dialog(edit app, change) }
   filter_dialog(edit app)
+  if app.alert is some(message) { alert_dialog(edit app, message) }
+}
+
+// An ordinary shortcut wouldn't work while a dialog is open.
+fn quit_from_anywhere() {
+  var is_quitting = false
+  ui.intercept_keys(event => {
+    is_quitting = event is :key(:char('q'), :ctrl)
+    is_quitting
+  })
+
+  if is_quitting { ui.quit() }
 }
 
 fn notice_line(app: App) {
@@ -65,6 +77,14 @@ fn key_help(tab: Tab) -> Str {
     :unallocated => "Type a stope to assign · → assigned · / find loads · Tab stopes · ^Q quit"
     :assigned => "Type a stope to move · Del unassign · ← unallocated · / find loads · ^Q quit"
   }
+}
+
+fn alert_dialog(edit app: App, message: Str) {
+  ui.dialog("alert", "Not done", width: :percent(90), () => {
+    ui.text(message, Style { color: :red, bold: true })
+    if ui.is_pressed(:escape, help: "go on") { app.alert = none }
+    ui.key_help()
+  })
 }
 
 fn unassign_dialog(edit app: App, change: Change) {
@@ -120,7 +140,7 @@ fn load_list(edit app: App) {
     load_columns,
     app.loads.size,
     app.load_row,
-    (row, column) => { load_cell(app, app.loads[row], column) },
+    (row, column) => load_cell(app, app.loads[row], column),
   )
 }
 
@@ -173,7 +193,7 @@ fn stope_picker(edit app: App) {
   }
 
   if app.stopes.is_empty() { ui.label("No stope matches.") }
-  app.stope_row = ui.table_list(
+  selected = ui.table_list(
     "stopes",
     stope_columns,
     app.stopes.size,
@@ -181,6 +201,10 @@ fn stope_picker(edit app: App) {
     takes_focus: false,
     (row, column) => stope_cell(app, app.stopes[row], column),
   )
+
+  // A click can select a stope while the loads have the focus, and Enter should then choose it.
+  if selected != app.stope_row { ui.focus("search") }
+  app.stope_row = selected
 }
 
 // A stope that the selected load can't go to is dimmed, and says why.

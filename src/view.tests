@@ -137,7 +137,46 @@ test "a load that couldn't be saved stays unallocated and selected" {
   Fs.free_bytes = 0
   frame = desk.press("{down}40s\r")
   expect frame.text().contains("Couldn't save B3: loads.csv: ")
-  expect selected(frame).starts_with("B3") and saved() == ["B2 1040 North"]
+
+  // These keys were meant for another load.
+  Fs.free_bytes = 1 << 20
+  expect desk.press("65\r").text().contains("Couldn't save B3")
+  expect selected(desk.press(escape)).starts_with("B3") and saved() == ["B2 1040 North"]
+}
+
+test "a load that another clerk has just assigned isn't moved" {
+  var desk = Desk()
+  Fs.files["loads.csv"] = loads.replace("12.5,", "12.5,1040 South").into_bytes()
+  expect desk.press("40s\r").text().contains("Someone else has changed B1")
+  expect rows(desk.press(escape), "B") == ["B3 2027-01-06 07:00 LHD-3 9.0"]
+}
+
+test "a refusal isn't a change, and its message goes with the search" {
+  var desk = Desk()
+  _ = desk.press("{down}40s\r65\r")
+  expect not desk.press(escape).text().contains("was fired at")
+  expect selected(desk.press(right)).starts_with("B3")
+}
+
+test "a stope can be clicked, and then chosen with Enter" {
+  var desk = Desk()
+  row = desk.press("").text().lines().find_where(line => line.contains("1040 South"))
+    else panic("it's on the screen")
+  _ = desk.press("\x1b[<0;5;{row + 1}M\x1b[<0;5;{row + 1}m")
+  expect desk.press("\r").text().contains("Assigned B1 (12.5 t) to 1040 South.")
+}
+
+test "Ctrl-Q quits from anywhere" {
+  var desk = Desk()
+  _ = desk.press(each("", "40", "/", "{right}{delete}") + "\x11")
+  expect desk.session.has_quit() and saved() == ["B2 1040 North"]
+}
+
+test "a name in the records can't send codes to the terminal" {
+  var desk = Desk(stopes.replace("South", "\x1b[2JSouth"), loads.replace("B1", "B\x1b[2J1"))
+  for keys in ["", "40s", "\r", right, delete] {
+    expect not desk.press(keys).text().contains(escape)
+  }
 }
 
 test "the clerk keeps their place when earlier loads arrive" {
