@@ -1,6 +1,8 @@
 // These tests run the real main on a simulated machine.
 import extra/tui
-import server/scenarios { HostProcess, becomes_true, run_command, start_command, write_file }
+import server/scenarios {
+  HostProcess, becomes_true, power_loss, read_file, wait, run_command, start_command, write_file,
+}
 
 const stopes = """
   stope,fired_at,fired_tonnes,tolerance_tonnes
@@ -63,5 +65,64 @@ test "it says why it can't start" with scenarios {
     mistake = run_command(arguments, has_terminal: true)
     expect mistake.exit_code == 1
       and mistake.stderr == "assigner: stopes.csv, line 4: north is listed twice\n"
+  })
+}
+
+// Returns the loads file with these stopes for its two loads.
+fn loads_in(first: Str, second: Str) -> Text {
+  loads.replace("12,", "12,{first}").replace("13,", "13,{second}")
+}
+
+test "the work carries on where it was after a signal" with scenarios {
+  in_office(() => {
+    clerk = start_clerk()
+    press(clerk, "nor\r", "Assigned B1")
+    clerk.signal(each(:term, :kill))
+    expect clerk.wait_for_exit(10s) is not none
+
+    press(start_clerk(), "nor\r", "North has room for 9 t")
+    expect read_file("loads.csv") == loads_in("North", "")
+  })
+}
+
+test "whatever fails, the file is whole, and has what the screen said was done" with scenarios {
+  in_office(() => {
+    clerk = start_clerk()
+    simulate(() => {
+      clerk.type_text("nor\r")
+      wait(30s)
+    })
+
+    was_reported = screen(clerk).contains("Assigned B1")
+    power_loss()
+    saved = read_file("loads.csv")
+    expect saved == loads_in("North", "") or (saved == loads and not was_reported)
+  })
+}
+
+// What the second clerk types while the first puts B1 in North, and the stopes that the two loads
+// are left in if the first clerk's save comes first or second.
+table Race   | keys: Str     | if_first: (Str, Str) | if_second: (Str, Str) {
+  same_load  | "sou\r"       | ("North", "")        | ("South", "")
+  same_room  | "\x1b[Bnor\r" | ("North", "")        | ("", "North")
+  no_overlap | "\x1b[Bsou\r" | ("North", "South")   | ("North", "South")
+}
+
+test "two clerks at once act as if one came after the other" (race: Race) with scenarios {
+  in_office(() => {
+    first = start_clerk()
+    second = start_clerk()
+
+    // This varies only the order, so that there's an exact answer. The test above has the faults.
+    simulate(only: [], () => {
+      first.type_text("nor\r")
+      second.type_text(race.keys)
+      wait(30s)
+    })
+
+    reported = [first, second].map(clerk => screen(clerk).contains("Assigned B"))
+    expect reported.count(is_done => is_done) == if race is :no_overlap { 2 } else { 1 }
+    (one, two) = if reported[0] { race.if_first } else { race.if_second }
+    expect read_file("loads.csv") == loads_in(one, two)
   })
 }

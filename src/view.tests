@@ -241,6 +241,11 @@ test "a stope's loads can be found, to move them out" {
   expect saved() == ["B2 1040 North"]
 }
 
+test "a very long search just matches nothing" {
+  var desk = Desk()
+  expect desk.press("\x1b[200~{"40".repeat(10_000)}\x1b[201~").text().contains("No stope matches.")
+}
+
 test "it says when there's no backlog" {
   var desk = Desk(loads_text: "load,drawn_at,loader,tonnes,stope")
   expect desk.press("").text().contains("Every load has a stope.")
@@ -268,6 +273,7 @@ table ModelLoad | hour: Int | kg: Int {
 }
 
 type Step = put(ModelLoad, ModelStope) | take_out(ModelLoad) | restart
+type Steps = List<Step> where it.size <= 40
 type Model { homes: Map<ModelLoad, ModelStope> = Map() }
 
 fn in_tonnes(kg: Int) -> Text { "{kg / 1000}.{(kg % 1000).zero_pad(3)}" }
@@ -299,7 +305,7 @@ fn Model.keys_for(self, load: ModelLoad) -> Text {
   "{if @homes.has(load) { right } else { left }}/{load.name}\r"
 }
 
-test "the screen and the file agree with a model" (steps: List<Step>) {
+test "the screen and the file agree with a model" (steps: Steps) {
   stopes_file = "stope,fired_at,fired_tonnes,tolerance_tonnes\n"
     + ModelStope.all
       .map(stope => {
@@ -332,8 +338,10 @@ test "the screen and the file agree with a model" (steps: List<Step>) {
   }
 }
 
+type Choices = List<u8> where it.size <= 100
+
 // A panic in the view would fail this test, and so would a file that the program can't open again.
-test "no keys or clicks spoil the records" (choices: List<u8>) {
+test "no keys or clicks spoil the records" (choices: Choices) {
   var desk = Desk()
   _ = desk.press("")
   for choice in choices {

@@ -1,5 +1,6 @@
 #!/usr/bin/env python3
-"""Types into the built program, $PROGRAM, on a pseudo-terminal."""
+"""Types into the built program, $PROGRAM, on pseudo-terminals, with a large mine's records."""
+import datetime
 import fcntl
 import os
 import pty
@@ -7,6 +8,10 @@ import select
 import struct
 import subprocess
 import termios
+import time
+
+STOPES = 2_000
+LOADS = 200_000
 
 
 class Clerk:
@@ -19,25 +24,44 @@ class Clerk:
 
     def press(self, keys, expected):
         """Types the keys, and waits until the program has drawn the expected text."""
+        start = time.monotonic()
         os.write(self.keyboard, keys)
         drawn = b""
         while expected not in drawn:
             assert select.select([self.keyboard], [], [], 60)[0], (expected, drawn)
             drawn += os.read(self.keyboard, 65536)
+        print(f"{keys} took {time.monotonic() - start:.2f} s")
 
     def quit(self):
         self.press(b"\x11", b"\x1b[?1049l")  # It leaves the alternate screen.
         assert self.program.wait(60) == 0
 
 
-with open("stopes.csv", "w") as file:
-    file.write("stope,fired_at,fired_tonnes,tolerance_tonnes\nNorth,2027-01-04 06:00,20,1\n")
-with open("loads.csv", "w") as file:
-    file.write("load,drawn_at,loader,tonnes,stope\nB1,2027-01-04 07:00,LHD-1,12,\n")
+def loads_file(stopes):
+    lines = ["load,drawn_at,loader,tonnes,stope\n"]
+    for n, stope in enumerate(stopes):
+        drawn_at = datetime.datetime(2026, 1, 1) + datetime.timedelta(minutes=2 * n)
+        lines.append(f"B{n},{drawn_at},LHD-{n % 9},12.5,{stope}\n")
+    return "".join(lines)
 
-clerk = Clerk()
-clerk.press(b"", b"North")
-clerk.press(b"nor\r", b"Assigned")
-clerk.quit()
+
+stopes = [f"North {n % STOPES}" if n % 2 else "" for n in range(LOADS)]
+with open("stopes.csv", "w") as file:
+    file.write("stope,fired_at,fired_tonnes,tolerance_tonnes\n")
+    file.writelines(f"North {n},2025-12-31 06:00,5000,250\n" for n in range(STOPES))
+with open("loads.csv", "w") as file:
+    file.write(loads_file(stopes))
+
+first, second = Clerk(), Clerk()
+first.press(b"", b"Unallocated")
+second.press(b"", b"Unallocated")
+first.press(b"nor 1999\r", b"Assigned B0")
+second.press(b"nor 1998\r", b"Someone")
+second.quit()
+first.press(b"/b199998\r", b"B199998")
+first.press(b"north 7\r", b"199998 (12.5")
+first.quit()
+
+stopes[0], stopes[199_998] = "North 1999", "North 7"
 with open("loads.csv") as file:
-    assert file.read().endswith("\nB1,2027-01-04 07:00,LHD-1,12,North\n")
+    assert file.read() == loads_file(stopes)
