@@ -99,13 +99,7 @@ pub fn Ledger.assign(edit self, load: Id<Load>, stope: Id<Stope>) {
   spec before = @links
   @links.put(stope, load)
   @totals[@stopes.position_of(stope)] += @loads.at(load).tonnes
-  prove every at in 0..@totals.size {
-    kilograms_in(@stopes.id_at(at), @loads, @links)
-      == kilograms_in(@stopes.id_at(at), @loads, before)
-        + (if @stopes.id_at(at) == stope { bucket.tonnes.units } else { 0 })
-  } by {
-    relinked(@stopes.id_at(at), load, @loads, before, @links)
-  }
+  proof relinked(load, @loads, before, @links)
 }
 
 pub fn Ledger.unassign(edit self, load: Id<Load>) {
@@ -116,14 +110,7 @@ pub fn Ledger.unassign(edit self, load: Id<Load>) {
   spec before = @links
   _ = @links.remove_member(load)
   @totals[@stopes.position_of(stope)] -= @loads.at(load).tonnes
-  prove every at in 0..@totals.size {
-    kilograms_in(@stopes.id_at(at), @loads, @links)
-        == kilograms_in(@stopes.id_at(at), @loads, before)
-          - (if @stopes.id_at(at) == stope { @loads.at(load).tonnes.units } else { 0 })
-      and kilograms_in(@stopes.id_at(at), @loads, @links) >= 0
-  } by {
-    relinked(@stopes.id_at(at), load, @loads, before, @links)
-  }
+  proof relinked(load, @loads, before, @links)
 }
 
 // True if the load is now in `to`, its exact tonnage has gone with it, and nothing else has
@@ -145,9 +132,8 @@ pub spec fn is_move(was: Ledger, now: Ledger, load: Id<Load>, to: Id<Stope>?) ->
     })
 }
 
-// Changing one load's link changes what a stope's loads weigh by that load's share alone.
+// Changing one load's link changes what each stope's loads weigh by that load's share alone.
 proof fn relinked(
-  stope: Id<Stope>,
   load: Id<Load>,
   loads: IdMap<Load>,
   was: Groups<Stope, Load>,
@@ -157,14 +143,16 @@ proof fn relinked(
   require every other: Id<Load> { other == load or now.owner_of(other) == was.owner_of(other) }
 
   spec at = loads.position_of(load)
-  claim kilograms_in(stope, loads, now) - share(stope, at, loads, now)
-    == kilograms_in(stope, loads, was) - share(stope, at, loads, was)
-  claim kilograms_in(stope, loads, now) >= 0
-
-  sum_differs_at(
-    range_list(0, loads.size()),
-    at,
-    i => share(stope, i, loads, now),
-    i => share(stope, i, loads, was),
-  )
+  claim every stope: Id<Stope> { kilograms_in(stope, loads, now) >= 0 }
+  claim every stope: Id<Stope> {
+    kilograms_in(stope, loads, now) - share(stope, at, loads, now)
+      == kilograms_in(stope, loads, was) - share(stope, at, loads, was)
+  } by {
+    sum_differs_at(
+      range_list(0, loads.size()),
+      at,
+      i => share(stope, i, loads, now),
+      i => share(stope, i, loads, was),
+    )
+  }
 }
