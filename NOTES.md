@@ -14,3 +14,15 @@
 4. Unassigning or moving a load gives its exact tonnage back to the stope it came from.
 5. What the screen reports as done has been saved, and saving changes nothing else in the records.
 6. One clerk never overwrites another's work without having seen it.
+
+## Other rules
+- Case and the spaces around a name don't matter in a stope's name or a column's, so two stopes can't differ only by those. A ticket's case does matter.
+- A file is refused, with the line of its first mistake, if a ticket or a stope is repeated, a load names a stope that isn't listed, or a cell can't be read exactly. The exit code is then 1.
+- A time with a zone or a fraction of a second is refused. A tonnage is from 0 to 10^15, and is never rounded.
+- Loads are listed oldest first, and by ticket if they tie. After a change the next one is selected, and each tab opens at or just after the load that was last changed.
+- Stopes are listed by how well they match, with a name that's typed in full first, whether or not they can be chosen. With nothing typed, they're in the file's order.
+- A stope that was both fired later and has no room is marked "fired later".
+- Enter does nothing while the loads have the focus, so a repeated Enter can't assign a second load.
+- Both files are read again at each change, and it's judged on what they hold then. Until then, the screen doesn't show what others have done.
+- If someone else has changed the load or removed the stope meanwhile, or the save fails, a dialog says so and ignores typing until Esc. A save waits up to 10 seconds for another clerk's.
+- If the disk fails at the very end of a save, the file may have the change though the dialog said that it couldn't be saved. The next change shows it.

@@ -1,6 +1,60 @@
 # Unallocated Load Assigner
 
-A full-screen picker that assigns unallocated bucket loads to stopes. So far it lists the stopes.
+A full-screen picker for a production clerk. It lists the bucket loads that have no stope. Type part of a stope's name and press Enter, and the load is assigned and saved. A stope that was fired after the load was drawn, or has no room for it, is shown but can't be chosen.
 
     stet build
-    tmp/main sample/stopes.csv sample/loads.csv
+    cp sample/loads.csv tmp/loads.csv
+    tmp/main sample/stopes.csv tmp/loads.csv
+
+Then type `40n1` and Enter, to put load B2109 in 1040 North 1. Do it again, and that stope has no room.
+
+    ╭ Stopes for B2110: 12.6 t, drawn 2027-01-03 08:21 ────────────────────────────╮
+    │Type part of a stope's name                                                   │
+    │Stope                    Fired at         Fired t Drawn t  Room t             │
+    │1040 North 1             2026-12-28 18:00   120.0   121.1     4.9 no room     │
+    │1040 North 2             2027-01-04 06:00 4,200.0    14.2 4,395.8 fired later │
+    │1040 South 1             2027-01-02 18:00 2,650.0    12.7 2,767.3             │
+
+A stope's room is its fired tonnage plus its tolerance, less what has been drawn.
+
+## Keys
+
+| Key | What it does |
+|-|-|
+| letters and digits | Search the stopes for the selected load |
+| ↑ ↓, PgUp, PgDn | Select a load, or a stope while searching |
+| Enter | Assign or move the load to the selected stope |
+| Tab | Go between the loads and the stopes |
+| ← → | Show the unallocated loads or the assigned ones |
+| Delete, then Enter | Unassign the selected load |
+| / | Find loads by ticket, time, loader or stope |
+| Esc | Leave a search or a dialog, or list all the loads again |
+| Ctrl-Q | Quit |
+
+## Files
+
+Both are CSV in UTF-8. The columns may be in any order, and there may be others.
+
+    stope,fired_at,fired_tonnes,tolerance_tonnes
+    1040 North 1,2026-12-28 18:00,120,6
+
+    load,drawn_at,loader,tonnes,stope
+    B2109,2027-01-03 08:12,LHD-03,12.8,
+
+`load` is the load's ticket, which has to be unique, and a blank `stope` means that it's unallocated. Times are on the mine's own clock, and may have seconds. Tonnages have up to three decimal places.
+
+Each change is saved at once, in that load's `stope` cell. The stopes file is only read. Several clerks on one computer can work on the same files. Other programs may change them between saves, but a write at the instant of a save can be lost, and one that keeps the loads file open won't see the new file.
+
+## What's proved
+
+These hold for the ledger in src/ledger.stet, through which every assignment goes, including those that are read from the file:
+
+- No load is in a stope that was fired after it was drawn.
+- A stope's drawn tonnage is exactly what its loads weigh, and is never over its fired tonnage plus its tolerance.
+- A load is in one stope or in none. Assigning, moving or unassigning it changes no other load.
+- Unassigning or moving a load gives its exact tonnage back to the stope it came from.
+- An assignment is refused only if it would break one of those rules, and then nothing changes.
+
+## What's only tested
+
+Reading times and tonnages from the files, writing the ledger's answer back, the search and the screen are tested, partly against a model. So are saving through crashes, power cuts and a failing disk, and two clerks working at once. A script runs the built program on 200,000 loads and 2,000 stopes, where an assignment takes about a fifth of a second.
