@@ -1,11 +1,7 @@
 # Notes
 
 ## Open questions
-- **What if the records already break a rule?** A firing time may be corrected after loads were assigned, or a stope may arrive overdrawn. The program refuses those files and names the line, since it can't know which load is the wrong one. Should it open them, so that the clerk can mend them on the screen?
-- **Is a tolerance in tonnes, or a percentage?** It's taken to be tonnes, stated for each stope.
-- **May a load go to a stope that was fired at the very time it was drawn?** It may, since that firing didn't come after it. No re-entry time is added.
-- **Can a stope be fired more than once?** Each has one firing here. One that's fired ring by ring needs a name for each firing.
-- **Do the mine's clocks change for summer time?** Times have no zone and are compared as written, so a firing and a load in the hour that's repeated could be in the wrong order.
+None.
 
 ## Rules that must always hold
 1. A load never goes to a stope that was fired after the load was drawn.
@@ -16,6 +12,11 @@
 6. One clerk never overwrites another's work without having seen it.
 
 ## Other rules
+- Records that already break a rule are refused, with the line and exit code 1, and have to be mended by hand.
+- A tolerance is in tonnes, and is stated for each stope.
+- A load that was drawn at the very time of a firing may go to that stope.
+- A stope has one firing. One that's fired ring by ring needs a name for each firing.
+- Times have no zone, and are compared as written.
 - Case and the spaces around a name don't matter in a stope's name or a column's, so two stopes can't differ only by those. A ticket's case does matter.
 - A file is refused, with the line of its first mistake, if a ticket or a stope is repeated, a load names a stope that isn't listed, or a cell can't be read exactly. The exit code is then 1.
 - A time with a zone or a fraction of a second is refused. A tonnage is from 0 to 10^15, and is never rounded.
