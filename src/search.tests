@@ -24,6 +24,18 @@ test "a name that's typed in full comes first" {
   expect found(["1 North 2", "2 North 1"], "2 north 1") == ["2 North 1", "1 North 2"]
 }
 
+const norths: [Str] = ["1040 North 1", "1040 North 2", "1040 North 10"]
+
+test "each typed number has to be in a number of its own, with its digits side by side" {
+  expect found(norths, each("1040 north 4", "140 north")).is_empty()
+  expect found(norths, each("1040 nor 10", "40 n 10", "40n10")) == ["1040 North 10"]
+  expect found(norths, "nor 40") == ["1040 North 1", "1040 North 2", "1040 North 10"]
+}
+
+test "numbers have to be in the order that they were typed" {
+  expect found(["1 North 2", "2 North 1"], "2 nor 1") == ["2 North 1"]
+}
+
 test "the letters that matched are marked" {
   expect matched_chars("Peñasco", "NAS").filter(pair => pair.1).map(pair => pair.0)
     == ['ñ', 'a', 's']

@@ -114,6 +114,23 @@ test "Enter assigns the load, saves it and goes on to the next" {
   expect saved() == ["B3 1065 North", "B1 1040 South", "B2 1040 North"]
 }
 
+const numbered_stopes = """
+  stope,fired_at,fired_tonnes,tolerance_tonnes
+  1040 North 1,2027-01-01 06:00,5000,250
+  1040 North 2,2027-01-01 06:00,5000,250
+  1040 North 10,2027-01-01 06:00,5000,250
+  """
+
+const one_load = "load,drawn_at,loader,tonnes,stope\nB1,2027-01-02 06:00,LHD-1,12.5,\n"
+
+test "a number that no stope has assigns nothing" {
+  var desk = Desk(numbered_stopes, one_load)
+  frame = desk.press(each("1040 north 4", "140 north") + "\r")
+  expect Fs.files["loads.csv"] == one_load
+  expect rows(frame, "1040 North").is_empty()
+  expect frame.text().contains("No stope matches, so nothing was assigned.")
+}
+
 test "keys that are typed ahead all count, and a repeated Enter doesn't" {
   var desk = Desk()
   _ = desk.press("40s\r\r\r\r65\r")
