@@ -1,3 +1,5 @@
+import random
+
 fn found(names: [Str], typed: Str) -> List<Text> {
   rows = names.map(name => "{name},2027-01-04 06:00,20,1\n").join("")
   book = Workbook.read(
@@ -39,4 +41,84 @@ test "numbers have to be in the order that they were typed" {
 test "the letters that matched are marked" {
   expect matched_chars("Peñasco", "NAS").filter(pair => pair.1).map(pair => pair.0)
     == ['ñ', 'a', 's']
+}
+
+// A model of the search, written from the rules in README.md. Names and searches are built from
+// their numbers, so it never has to find them in a text. These are inside one another in many ways.
+table ModelNumber | digits: Str {
+  zero            | "0"
+  one             | "1"
+  padded_one      | "01"
+  four            | "4"
+  ten             | "10"
+  level           | "1040"
+}
+
+table Gap | text: Str {
+  space   | " "
+  letter  | "n"
+  word    | " ñor "
+}
+
+// Each number comes after a gap, which keeps it apart from the one before.
+type Phrase = List<(Gap, ModelNumber)> where it.size <= 3
+
+fn spelled(phrase: [(Gap, ModelNumber)]) -> Text {
+  phrase.map(((gap, number)) => "{gap.text}{number.digits}").join("").trim()
+}
+
+// Returns a stope for every sequence of one to three numbers, with gaps that the seed chooses.
+fn model_mine(seed: u64) -> List<Phrase> {
+  var rng = random.new(seed), phrases: List<Phrase> = [[]], stopes = List<Phrase>()
+  for _ in 0..3 {
+    phrases = phrases.flat_map(start => {
+      ModelNumber.all.map(number => Phrase(start + [(Gap.all[rng.below(Gap.all.size)], number)]))
+    })
+
+    stopes.extend(phrases)
+  }
+
+  rng.shuffle(edit stopes)
+  stopes
+}
+
+// Returns every way to give each typed number a different number of the name that it's inside, in
+// order. A way lists their positions in the name.
+fn ways(typed: Phrase, name: Phrase) -> List<List<Int>> {
+  var so_far: List<List<Int>> = [[]]
+  for (_, wanted) in typed {
+    so_far = so_far.flat_map(way => {
+      List
+        .filled_by(name.size, at => at)
+        .filter(at => way.all(taken => taken < at) and name[at].1.digits.contains(wanted.digits))
+        .map(at => way + [at])
+    })
+  }
+
+  so_far
+}
+
+// Returns the stopes that should be listed, in the fuzzy search's order.
+fn model_matches(stopes: [Phrase], typed: Phrase) -> List<Phrase> {
+  names = stopes.map(stope => spelled(stope))
+  fuzzy.query(spelled(typed))
+    .best_match_indexes(names, names.size)
+    .map(at => copy stopes[at])
+    .filter(stope => not ways(typed, stope).is_empty())
+}
+
+fn found_in_model(stopes: [Phrase], typed: Phrase) -> List<Text> {
+  names = stopes.map(stope => spelled(stope))
+  found(names.map(name => name[..]), spelled(typed))
+}
+
+test "a stope is listed just if it has a number for each that was typed" (
+  seed: u64,
+  typed: Phrase,
+) {
+  stopes = model_mine(seed)
+  listed = found_in_model(stopes, typed)
+  expected = model_matches(stopes, typed).map(stope => spelled(stope))
+  for name in listed { expect expected.has(name) }
+  for name in expected { expect listed.count(each_name => each_name == name) == 1 }
 }
