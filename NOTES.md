@@ -10,6 +10,7 @@ None.
 4. Unassigning or moving a load gives its exact tonnage back to the stope it came from.
 5. What the screen reports as done has been saved, and saving changes nothing else in the records.
 6. One clerk never overwrites another's work without having seen it.
+7. No number in a stope's name answers for two numbers that the clerk typed.
 
 ## Other rules
 - Records that already break a rule are refused, with the line and exit code 1, and have to be mended by hand.

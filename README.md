@@ -17,6 +17,14 @@ Then type `40n1` and Enter, to put load B2109 in 1040 North 1. Do it again, and 
 
 A stope's room is its fired tonnage plus its tolerance, less what has been drawn.
 
+## Finding a stope
+
+Type any of a name's characters, in order. Words that are typed with spaces between them may be in any order, and case and accents don't matter.
+
+Numbers are matched more strictly. A number is a run of the digits 0 to 9, so `40n1` has two.
+
+- Each typed number has to be inside a different number of the name, with its digits side by side, and the numbers have to be in the order typed. So `40n1` finds 1040 North 1, but `140 north`, `1040 north 4` and `1 north 40` don't.
+
 ## Keys
 
 | Key | What it does |

@@ -3,6 +3,7 @@ import idmap { Id }
 import unicode
 import extra/fuzzy
 import ./mine { Load, Stope }
+import ./numbers { numbers_in }
 import ./sheets { Workbook }
 
 // A capital letter would make a query match case, and the clerk may have Caps Lock on.
@@ -13,9 +14,13 @@ fn query(typed: Str) -> fuzzy.Query { fuzzy.query(unicode.lower(typed)) }
 pub fn matching_stopes(book: Workbook, typed: Str) -> List<Id<Stope>> {
   stopes = book.ledger.stopes
   names = stopes.values.map(stope => copy stope.name)
-  ranked = query(typed).best_match_indexes(names, names.size).map(at => stopes.id_at(at))
+  wanted = numbers_in(typed)
+  ranked = query(typed)
+    .best_match_indexes(names, names.size)
+    .filter(at => numbers.is_match(wanted, numbers_in(names[at])))
+    .map(at => stopes.id_at(at))
 
-  // Words match in any order, so "2 North 1" scores as well as "1 North 2".
+  // Words match in any order, so "East North" scores as well as "North East".
   exact = book.find_stope(typed) else return ranked
   [exact] + ranked.filter(stope => stope != exact)
 }

@@ -23,7 +23,8 @@ test "with nothing typed, every stope is listed in the file's order" {
 }
 
 test "a name that's typed in full comes first" {
-  expect found(["1 North 2", "2 North 1"], "2 north 1") == ["2 North 1", "1 North 2"]
+  expect found(["1 North 2", "2 North 1"], "2 north 1") == ["2 North 1"]
+  expect found(["North East 1", "East North 1"], "east north 1") == ["East North 1", "North East 1"]
 }
 
 const norths: [Str] = ["1040 North 1", "1040 North 2", "1040 North 10"]
