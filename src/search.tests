@@ -39,6 +39,19 @@ test "numbers have to be in the order that they were typed" {
   expect found(["1 North 2", "2 North 1"], "2 nor 1") == ["2 North 1"]
 }
 
+test "a stope that has a typed number whole comes before one that has it as a part" {
+  expect found(norths, "north 10") == ["1040 North 10", "1040 North 1", "1040 North 2"]
+  expect found(["2040 North 1", "2040 North 2"], "north 2") == ["2040 North 2", "2040 North 1"]
+  expect found(["1040 North 2", "1040 North 10", "1040 North 1"], each("1040 n 1", "40n1"))
+    == ["1040 North 1", "1040 North 10"]
+}
+
+test "leading zeros don't stop a number being whole" {
+  expect found(["1040-N-10", "1040-N-01"], "1040 n 1") == ["1040-N-01", "1040-N-10"]
+  expect found(["N-101", "N-001"], "01") == ["N-001", "N-101"]
+  expect found(["N-01", "N-10", "N-00"], "0")[0] == "N-00"
+}
+
 test "the letters that matched are marked" {
   expect matched_chars("Peñasco", "NAS").filter(pair => pair.1).map(pair => pair.0)
     == ['ñ', 'a', 's']

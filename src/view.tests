@@ -131,6 +131,21 @@ test "a number that no stope has assigns nothing" {
   expect frame.text().contains("No stope matches, so nothing was assigned.")
 }
 
+test "typing a stope's number puts the load in that stope" {
+  var desk = Desk(numbered_stopes, one_load)
+  frame = desk.press(each("north 10", "1040 nor 10") + "\r")
+  expect saved() == ["B1 1040 North 10"]
+  expect frame.text().contains("Assigned B1 (12.5 t) to 1040 North 10.")
+}
+
+test "the stope whose number was typed stays first when it can't be chosen" {
+  var desk = Desk(numbered_stopes.replace("10,2027-01-01", "10,2027-01-03"), one_load)
+  expect rows(desk.press("north 10"), "1040 North")[0]
+    == "1040 North 10 2027-01-03 06:00 5,000.0 0.0 5,250.0 fired later"
+  expect desk.press("\r").text().contains("1040 North 10 was fired at 2027-01-03 06:00, after B1")
+  expect Fs.files["loads.csv"] == one_load
+}
+
 test "keys that are typed ahead all count, and a repeated Enter doesn't" {
   var desk = Desk()
   _ = desk.press("40s\r\r\r\r65\r")
