@@ -136,3 +136,36 @@ test "a stope is listed just if it has a number for each that was typed" (
   for name in listed { expect expected.has(name) }
   for name in expected { expect listed.count(each_name => each_name == name) == 1 }
 }
+
+// Returns how many typed numbers have the same value as the one that this way gives them.
+fn whole_in(way: [Int], typed: Phrase, name: Phrase) -> Int {
+  List
+    .filled_by(way.size, at => at)
+    .count(at => typed[at].1.digits.to_int() == name[way[at]].1.digits.to_int())
+}
+
+fn most_whole(typed: Phrase, name: Phrase) -> Int {
+  ways(typed, name).map(way => whole_in(way, typed, name)).max() else panic("the name matches")
+}
+
+test "stopes are listed by how many typed numbers they have whole" (seed: u64, typed: Phrase) {
+  stopes = model_mine(seed)
+  expected = model_matches(stopes, typed)
+    .sorted_by(stope => (spelled(stope) != spelled(typed), -most_whole(typed, stope)))
+  listed = found_in_model(stopes, typed)
+  expect listed.size == expected.size
+  for row, name in listed { expect name == spelled(expected[row]) }
+}
+
+type Level = Int where 1000 <= it <= 2100
+type StopeNumber = Int where 1 <= it <= 25
+
+// This says what the clerk needs, and takes nothing from the model.
+test "a stope's number, with or without its level, selects that stope and no other" (
+  level: Level,
+  number: StopeNumber,
+) {
+  names = List.filled_by(25, at => "{level} North {at + 1}")
+  typed = each("north {number}", "{level} nor {number}", "{level % 100}n{number}")
+  expect found(names.map(name => name[..]), typed)[0] == "{level} North {number}"
+}
