@@ -11,6 +11,7 @@ None.
 5. What the screen reports as done has been saved, and saving changes nothing else in the records.
 6. One clerk never overwrites another's work without having seen it.
 7. No number in a stope's name answers for two numbers that the clerk typed.
+8. A stope that has all the typed numbers whole, in the order typed, is never listed below one that has only parts of them.
 
 ## Other rules
 - Records that already break a rule are refused, with the line and exit code 1, and have to be mended by hand.
@@ -22,7 +23,7 @@ None.
 - A file is refused, with the line of its first mistake, if a ticket or a stope is repeated, a load names a stope that isn't listed, or a cell can't be read exactly. The exit code is then 1.
 - A time with a zone or a fraction of a second is refused. A tonnage is from 0 to 10^15, and is never rounded.
 - Loads are listed oldest first, and by ticket if they tie. After a change the next one is selected, and each tab opens at or just after the load that was last changed.
-- Stopes are listed by how well they match, with a name that's typed in full first, whether or not they can be chosen. With nothing typed, they're in the file's order.
+- The stopes' order takes no account of which can be chosen. Those that match equally well are listed shortest name first, and then in the file's order. With nothing typed, they're all in the file's order.
 - A stope that was both fired later and has no room is marked "fired later".
 - Enter does nothing while the loads have the focus, so a repeated Enter can't assign a second load.
 - Both files are read again at each change, and it's judged on what they hold then. Until then, the screen doesn't show what others have done.

@@ -17,12 +17,30 @@ pub fn numbers_in(text: Str) -> List<Number> {
   numbers
 }
 
-// True if each typed number is inside a different number of the name, in the order typed.
-pub fn is_match(typed: [Number], name: [Number]) -> Bool {
-  var found: Size = 0
+// True if the typed digits are all of the number, apart from its leading zeros.
+fn is_whole(typed: Str, digits: Str) -> Bool {
+  digits.strip_suffix(typed) is some(leading) and leading.bytes.all(digit => digit == '0')
+}
+
+// A way to find each typed number inside a different number of a name, in the order typed.
+pub data Match { whole_count: Size }
+
+// Returns the match that has the most typed numbers whole, or none if there's no match. Taking the
+// first number that fits wouldn't do, since the 10 of 1040 would hide North 10.
+pub fn best_match(typed: [Number], name: [Number]) -> Match? {
+  // best[count] is the best match so far for the first `count` typed numbers.
+  var best = List<Match?>.filled(typed.size + 1, none)
+  best[0] = Match { whole_count: 0 }
   for number in name {
-    if found < typed.size and number.digits.contains(typed[found].digits) { found += 1 }
+    // This goes backward, so that no match is extended twice by the same number.
+    for at in reverse 0..typed.size {
+      before = best[at] else continue
+      if not number.digits.contains(typed[at].digits) { continue }
+      whole_count = before.whole_count + Int(is_whole(typed[at].digits, number.digits))
+      if best[at + 1] is some(rival) and rival.whole_count >= whole_count { continue }
+      best[at + 1] = Match { whole_count }
+    }
   }
 
-  found == typed.size
+  best[typed.size]
 }

@@ -17,8 +17,9 @@ pub fn matching_stopes(book: Workbook, typed: Str) -> List<Id<Stope>> {
   wanted = numbers_in(typed)
   ranked = query(typed)
     .best_match_indexes(names, names.size)
-    .filter(at => numbers.is_match(wanted, numbers_in(names[at])))
-    .map(at => stopes.id_at(at))
+    .filter_map(at => (at, try numbers.best_match(wanted, numbers_in(names[at]))))
+    .sorted_by(((_, found)) => -found.whole_count)
+    .map(((at, _)) => stopes.id_at(at))
 
   // Words match in any order, so "East North" scores as well as "North East".
   exact = book.find_stope(typed) else return ranked
