@@ -4,6 +4,8 @@
 // A run of the digits 0 to 9, and the byte offset where it starts.
 pub data Number { start: Size, digits: Str }
 
+fn Number.covers(self, offset: Size) -> Bool { @start <= offset < @start + @digits.size }
+
 pub fn numbers_in(text: Str) -> List<Number> {
   var numbers = List<Number>(), start: Size = 0
   for run in text.bytes.chunks_by(byte => byte.is_digit()) {
@@ -23,24 +25,56 @@ fn is_whole(typed: Str, digits: Str) -> Bool {
 }
 
 // A way to find each typed number inside a different number of a name, in the order typed.
-pub data Match { whole_count: Size }
+pub data Match {
+  // For each typed number, which of the name's numbers it's in.
+  places: List<Size> = [],
+  whole_count: Size = 0,
+  preferred_count: Size = 0,
+}
 
 // Returns the match that has the most typed numbers whole, or none if there's no match. Taking the
-// first number that fits wouldn't do, since the 10 of 1040 would hide North 10.
-pub fn best_match(typed: [Number], name: [Number]) -> Match? {
+// first number that fits wouldn't do, since the 10 of 1040 would hide North 10. A tie goes to the
+// match whose numbers cover more of the `preferred` byte offsets.
+pub fn best_match(typed: [Number], name: [Number], preferred: [Size] = []) -> Match? {
   // best[count] is the best match so far for the first `count` typed numbers.
   var best = List<Match?>.filled(typed.size + 1, none)
-  best[0] = Match { whole_count: 0 }
-  for number in name {
+  best[0] = Match {}
+  for place, number in name {
+    covered = preferred.count(offset => number.covers(offset))
+
     // This goes backward, so that no match is extended twice by the same number.
     for at in reverse 0..typed.size {
       before = best[at] else continue
       if not number.digits.contains(typed[at].digits) { continue }
       whole_count = before.whole_count + Int(is_whole(typed[at].digits, number.digits))
-      if best[at + 1] is some(rival) and rival.whole_count >= whole_count { continue }
-      best[at + 1] = Match { whole_count }
+      preferred_count = before.preferred_count + covered
+      if best[at + 1] is some(rival)
+          and (rival.whole_count, rival.preferred_count) >= (whole_count, preferred_count) {
+        continue
+      }
+
+      best[at + 1] = Match { places: before.places + [place], whole_count, preferred_count }
     }
   }
 
   best[typed.size]
+}
+
+// Returns the byte offsets in the name of the digits that matched.
+pub fn Match.offsets(self, typed: [Number], name: [Number]) -> List<Size> {
+  var offsets = List<Size>()
+  for at, place in @places {
+    digits = typed[at].digits
+    number = name[place]
+    skipped = if is_whole(digits, number.digits) {
+      number.digits.size - digits.size
+    } else {
+      number.digits.find_bytes(digits)
+        else panic("a typed number is inside the one that it matched")
+    }
+
+    for offset in skipped..skipped + digits.size { offsets.push(number.start + offset) }
+  }
+
+  offsets
 }

@@ -28,8 +28,18 @@ pub fn matching_stopes(book: Workbook, typed: Str) -> List<Id<Stope>> {
 
 // Returns each character of the name, and whether it's one that matched.
 pub fn matched_chars(name: Str, typed: Str) -> List<(Char, Bool)> {
-  offsets = query(typed).match_offsets(name)
-  unicode.char_indices(name).map(((offset, char)) => (char, offsets.has(offset)))
+  fuzzy_offsets = query(typed).match_offsets(name)
+  wanted = numbers_in(typed)
+  in_name = numbers_in(name)
+
+  // The fuzzy search knows which digits go with the letters, as the last 1 of 1040 North 12 does
+  // in "n1", so it settles a tie.
+  found = numbers.best_match(wanted, in_name, preferred: fuzzy_offsets)
+  digit_offsets = found.map(best => best.offsets(wanted, in_name)) else []
+  unicode.char_indices(name).map(((offset, char)) => {
+    offsets = if char.is_digit() { digit_offsets } else { fuzzy_offsets }
+    (char, offsets.has(offset))
+  })
 }
 
 // Returns the loads that have the text in their ticket, time, loader or stope, whatever its case.

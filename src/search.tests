@@ -57,6 +57,24 @@ test "the letters that matched are marked" {
     == ['ñ', 'a', 's']
 }
 
+// Returns the name with a dot for each character that isn't marked.
+fn marked(name: Str, typed: Str) -> Text {
+  matched_chars(name, typed)
+    .map(((char, is_marked)) => if is_marked { "{char}" } else { "." })
+    .join("")
+}
+
+test marked {
+  "1040 North 10", "north 10" => ".....North.10"
+  "1040 North 1", "north 10"  => "10...North.."
+  "1040 North 1", "1040 n 1"  => "1040.N.....1"
+  "1040 North 10", "40n10"    => "..40.N.....10"
+  "1040 North 12", "n1"       => ".....N.....1."
+  "1040 North 12", "1n"       => "1....N......."
+  "1040-N-01", "n 1"          => ".....N..1"
+  "Peñasco 2 20", "as 20"     => "...as.....20"
+}
+
 // A model of the search, written from the rules in README.md. Names and searches are built from
 // their numbers, so it never has to find them in a text. These are inside one another in many ways.
 table ModelNumber | digits: Str {
@@ -155,6 +173,28 @@ test "stopes are listed by how many typed numbers they have whole" (seed: u64, t
   listed = found_in_model(stopes, typed)
   expect listed.size == expected.size
   for row, name in listed { expect name == spelled(expected[row]) }
+}
+
+test "the marked digits are a best way to match the typed numbers" (seed: u64, typed: Phrase) {
+  for stope in model_matches(model_mine(seed), typed) {
+    name = spelled(stope)
+    shown = marked(name, spelled(typed)).char_list()
+    digit_runs = shown
+      .split_where(char => not char.is_digit())
+      .filter(run => not run.is_empty())
+      .map(run => run.map(char => "{char}").join(""))
+    expect digit_runs == typed.map(((_, number)) => Text(number.digits))
+
+    // Which of the name's numbers each run is in.
+    var way = List<Int>(), place = -1
+    chars = name.char_list()
+    for at, char in chars {
+      if char.is_digit() and (at == 0 or not chars[at - 1].is_digit()) { place += 1 }
+      if shown[at].is_digit() { way.push_unique(place) }
+    }
+
+    expect ways(typed, stope).has(way) and whole_in(way, typed, stope) == most_whole(typed, stope)
+  }
 }
 
 type Level = Int where 1000 <= it <= 2100

@@ -138,6 +138,15 @@ test "typing a stope's number puts the load in that stope" {
   expect frame.text().contains("Assigned B1 (12.5 t) to 1040 North 10.")
 }
 
+test "the digits that a typed number matched are underlined" {
+  var desk = Desk(numbered_stopes, one_load)
+  underlined = desk.press("north 10")
+    .runs()
+    .map(row => row.filter(run => run.style.underline).map(run => copy run.text).join("|"))
+    .filter(row => row.contains("North"))
+  expect underlined == ["North|10", "10|North", "10|North"]
+}
+
 test "the stope whose number was typed stays first when it can't be chosen" {
   var desk = Desk(numbered_stopes.replace("10,2027-01-01", "10,2027-01-03"), one_load)
   expect rows(desk.press("north 10"), "1040 North")[0]
