@@ -69,6 +69,13 @@ These hold for the ledger in src/ledger.stet, through which every assignment goe
 - Unassigning or moving a load gives its exact tonnage back to the stope it came from.
 - An assignment is refused only if it would break one of those rules, and then nothing changes.
 
+These hold for the step of the search that matches numbers, in src/numbers.stet and src/search.stet:
+
+- It keeps a stope just if each typed number is inside a different number of its name, in the order typed. So no number in a name answers for two.
+- It never puts a stope below one that has fewer of the typed numbers whole, counting the best way to match each.
+
 ## What's only tested
 
-Reading times and tonnages from the files, writing the ledger's answer back, the search and the screen are tested, partly against a model. So are saving through crashes, power cuts and a failing disk, and two clerks working at once. A script runs the built program on 200,000 loads and 2,000 stopes, where an assignment takes about a fifth of a second.
+The rest of the search is tested, partly against a model: picking the numbers out of a text, telling whether one is whole, matching letters, putting a full name first, the order of ties and the marks.
+
+Reading times and tonnages from the files, writing the ledger's answer back and the screen are tested too, partly against a model. So are saving through crashes, power cuts and a failing disk, and two clerks working at once. A script runs the built program on 200,000 loads and 2,000 stopes, where an assignment takes about a fifth of a second.

@@ -32,18 +32,67 @@ pub data Match {
   preferred_count: Size = 0,
 }
 
+// True if `places` puts each of the first `count` typed numbers inside a number of the name that
+// comes after the one before, so that none answers for two.
+spec fn is_placing(places: [Size], count: Int, typed: [Number], name: [Number]) -> Bool {
+  places.size == count
+    and count <= typed.size
+    and (every at, place in places {
+      place < name.size and name[place].digits.contains(typed[at].digits)
+    })
+    and (every at in 0..count {
+      every earlier in 0..at { places[earlier] < places[at] }
+    })
+}
+
+// How many of the first `count` typed numbers are whole in their places.
+spec fn whole_among(places: [Size], count: Int, typed: [Number], name: [Number]) -> Int {
+  if count <= 0 or count > places.size or count > typed.size or places[count - 1] >= name.size {
+    return 0
+  }
+
+  whole_among(places, count - 1, typed, name)
+    + Int(is_whole(typed[count - 1].digits, name[places[count - 1]].digits))
+}
+
 // Returns the match that has the most typed numbers whole, or none if there's no match. Taking the
 // first number that fits wouldn't do, since the 10 of 1040 would hide North 10. A tie goes to the
 // match whose numbers cover more of the `preferred` byte offsets.
 pub fn best_match(typed: [Number], name: [Number], preferred: [Size] = []) -> Match? {
+  // No number of the name answers for two, and the count of whole ones is true.
+  claim if result is some(found) {
+    is_placing(found.places, typed.size, typed, name)
+      and found.whole_count == whole_among(found.places, typed.size, typed, name)
+  }
+
+  // If there's a match it's found, and no other has more numbers whole.
+  claim every other: List<Size> {
+    if is_placing(other, typed.size, typed, name) {
+      result is some(found) and found.whole_count >= whole_among(other, typed.size, typed, name)
+    }
+  }
+
   // best[count] is the best match so far for the first `count` typed numbers.
   var best = List<Match?>.filled(typed.size + 1, none)
   best[0] = Match {}
   for place, number in name {
+    invariant best.size == typed.size + 1
+    invariant every count, entry in best { is_sound(entry, count, place, typed, name) }
+    invariant every count, entry in best { is_unbeaten(entry, count, place, typed, name) }
+
     covered = preferred.count(offset => number.covers(offset))
 
     // This goes backward, so that no match is extended twice by the same number.
     for at in reverse 0..typed.size {
+      invariant best.size == typed.size + 1
+      invariant every count, entry in best {
+        is_sound(entry, count, if count > at { place + 1 } else { place }, typed, name)
+      }
+
+      invariant every count, entry in best {
+        is_unbeaten(entry, count, if count > at { place + 1 } else { place }, typed, name)
+      }
+
       before = best[at] else continue
       if not number.digits.contains(typed[at].digits) { continue }
       whole_count = before.whole_count + Int(is_whole(typed[at].digits, number.digits))
@@ -58,6 +107,27 @@ pub fn best_match(typed: [Number], name: [Number], preferred: [Size] = []) -> Ma
   }
 
   best[typed.size]
+}
+
+// True unless the entry is a wrong match for the first `count` typed numbers, or goes past the
+// first `seen` numbers of the name.
+spec fn is_sound(entry: Match?, count: Int, seen: Int, typed: [Number], name: [Number]) -> Bool {
+  if entry is some(found) {
+    is_placing(found.places, count, typed, name)
+      and (every place in found.places { place < seen })
+      and found.whole_count == whole_among(found.places, count, typed, name)
+  }
+}
+
+// True if no full match does better on its first `count` typed numbers within those `seen`.
+spec fn is_unbeaten(entry: Match?, count: Int, seen: Int, typed: [Number], name: [Number]) -> Bool {
+  every other: List<Size> {
+    if is_placing(other, typed.size, typed, name)
+        and 0 <= count <= other.size
+        and (count == 0 or other[count - 1] < seen) {
+      entry is some(found) and found.whole_count >= whole_among(other, count, typed, name)
+    }
+  }
 }
 
 // Returns the byte offsets in the name of the digits that matched.

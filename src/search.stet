@@ -3,7 +3,7 @@ import idmap { Id }
 import unicode
 import extra/fuzzy
 import ./mine { Load, Stope }
-import ./numbers { numbers_in }
+import ./numbers { Number, numbers_in }
 import ./sheets { Workbook }
 
 // A capital letter would make a query match case, and the clerk may have Caps Lock on.
@@ -14,16 +14,39 @@ fn query(typed: Str) -> fuzzy.Query { fuzzy.query(unicode.lower(typed)) }
 pub fn matching_stopes(book: Workbook, typed: Str) -> List<Id<Stope>> {
   stopes = book.ledger.stopes
   names = stopes.values.map(stope => copy stope.name)
-  wanted = numbers_in(typed)
-  ranked = query(typed)
-    .best_match_indexes(names, names.size)
-    .filter_map(at => (at, try numbers.best_match(wanted, numbers_in(names[at]))))
-    .sorted_by(((_, found)) => -found.whole_count)
-    .map(((at, _)) => stopes.id_at(at))
+  fuzzy_order = query(typed).best_match_indexes(names, names.size)
+  ranked = rank_by_numbers(fuzzy_order, names, numbers_in(typed)).map(at => stopes.id_at(at))
 
   // Words match in any order, so "East North" scores as well as "North East".
   exact = book.find_stope(typed) else return ranked
   [exact] + ranked.filter(stope => stope != exact)
+}
+
+// Keeps the candidates whose names have the typed numbers, and puts those with more of them whole
+// first. Ties stay in the candidates' order.
+fn rank_by_numbers(candidates: [Size], names: [Text], wanted: [Number]) -> List<Size> {
+  claim every at in candidates {
+    result.has(at) == (whole_count(names[at], wanted) is not none)
+  }
+
+  claim every at in result { candidates.has(at) }
+  claim every row in 0..result.size {
+    every above in 0..row {
+      whole_count(names[result[above]], wanted) is some(upper)
+        and whole_count(names[result[row]], wanted) is some(lower)
+        and upper >= lower
+    }
+  }
+
+  candidates
+    .filter_map(at => (at, try whole_count(names[at], wanted)))
+    .sorted_by(((_, count)) => -count)
+    .map(((at, _)) => at)
+}
+
+// Returns how many of the typed numbers the name has whole, or none if it doesn't have them all.
+fn whole_count(name: Str, wanted: [Number]) -> Size? {
+  numbers.best_match(wanted, numbers_in(name))?.whole_count
 }
 
 // Returns each character of the name, and whether it's one that matched.
