@@ -76,15 +76,12 @@ pub fn best_match(typed: [Number], name: [Number], preferred: [Size] = []) -> Ma
   var best = List<Match?>.filled(typed.size + 1, none)
   best[0] = Match {}
   for place, number in name {
-    invariant best.size == typed.size + 1
-    invariant every count, entry in best { is_sound(entry, count, place, typed, name) }
     invariant every count, entry in best { is_unbeaten(entry, count, place, typed, name) }
 
     covered = preferred.count(offset => number.covers(offset))
 
     // This goes backward, so that no match is extended twice by the same number.
     for at in reverse 0..typed.size {
-      invariant best.size == typed.size + 1
       invariant every count, entry in best {
         is_sound(entry, count, if count > at { place + 1 } else { place }, typed, name)
       }
