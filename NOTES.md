@@ -1,7 +1,7 @@
 # Notes
 
 ## Open questions
-None.
+- **Does a stope have the typed numbers whole if it only has them in another order?** It's taken not to, since numbers match in the order typed. For `2 1`, the stope 1-20-10-2 matches by its 20 and 10, and so ties with 20-10. This needs a name with three numbers or more.
 
 ## Rules that must always hold
 1. A load never goes to a stope that was fired after the load was drawn.

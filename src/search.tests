@@ -46,6 +46,11 @@ test "a stope that has a typed number whole comes before one that has it as a pa
     == ["1040 North 1", "1040 North 10"]
 }
 
+test "numbers that are whole only in another order don't count as whole" {
+  expect found(["1-20-10-2", "20-10", "2000-1"], "2 1")[0] == "2000-1"
+  expect marked("1-20-10-2", "2 1") == "..2..1..."
+}
+
 test "leading zeros don't stop a number being whole" {
   expect found(["1040-N-10", "1040-N-01"], "1040 n 1") == ["1040-N-01", "1040-N-10"]
   expect found(["N-101", "N-001"], "01") == ["N-001", "N-101"]
