@@ -16,6 +16,26 @@ pub type Workbook {
   stopes_by_key: Map<Text, Id<Stope>>,
   rows_by_ticket: Map<Text, LoadRow>,
 }
+  claim indexes_stopes(@stopes_by_key, @ledger.stopes)
+  claim indexes_loads(@rows_by_ticket, @ledger.loads)
+
+// True if each stope is found by its name, and nothing else is found. So no two share a name.
+spec fn indexes_stopes(by_key: Map<Text, Id<Stope>>, stopes: IdMap<Stope>) -> Bool {
+  (every key, id in by_key { stopes.has(id) and is_called(stopes.at(id), key) })
+    and (every id: Id<Stope> {
+      if stopes.has(id) { by_key.get(unicode.name_key(stopes.at(id).name)) == id }
+    })
+}
+
+spec fn is_called(stope: Stope, key: Str) -> Bool { unicode.name_key(stope.name) == key }
+
+// True if each load is found by its ticket, and nothing else is found. So no two share a ticket.
+spec fn indexes_loads(by_ticket: Map<Text, LoadRow>, loads: IdMap<Load>) -> Bool {
+  (every ticket, row in by_ticket { loads.has(row.id) and loads.at(row.id).ticket == ticket })
+    and (every id: Id<Load> {
+      if loads.has(id) { by_ticket.get(loads.at(id).ticket)?.id == id }
+    })
+}
 
 // Where a load is in the loads file. `number` and `stope_column` locate its stope's cell.
 type LoadRow { id: Id<Load>, line: Int, number: Size, stope_column: Size }
@@ -85,9 +105,13 @@ fn Workbook.restore_assignment(edit self, row: LoadRow, stope_name: Str) {
 }
 
 fn read_stopes(text: Str) -> (IdMap<Stope>, Map<Text, Id<Stope>>) {
+  claim if succeeds { indexes_stopes(result.1, result.0) }
+
   var sheet = Sheet.new(:stopes, text, ["stope", "fired_at", "fired_tonnes", "tolerance_tonnes"])
   var stopes = IdMap<Stope>.new(), by_key = Map<Text, Id<Stope>>()
   while sheet.next() {
+    invariant indexes_stopes(by_key, stopes)
+
     name = sheet.name("stope")
     key = unicode.name_key(name)
     if by_key.has(key) { fail sheet.bad_line("{name} is listed twice") }
@@ -104,11 +128,15 @@ fn read_stopes(text: Str) -> (IdMap<Stope>, Map<Text, Id<Stope>>) {
 
 // Returns the loads, their rows by ticket, and the rows that name a stope with those names.
 fn read_loads(text: Str) -> (IdMap<Load>, Map<Text, LoadRow>, List<(LoadRow, Text)>) {
+  claim if succeeds { indexes_loads(result.1, result.0) }
+
   var sheet = Sheet.new(:loads, text, ["load", "drawn_at", "loader", "tonnes", "stope"])
   var loads = IdMap<Load>.new(), by_ticket = Map<Text, LoadRow>()
   var assignments = List<(LoadRow, Text)>()
   stope_column = sheet.reader.names.find("stope") else panic("Sheet.new checks for each column")
   while sheet.next() {
+    invariant indexes_loads(by_ticket, loads)
+
     ticket = sheet.name("load")
     if by_ticket.has(ticket) { fail sheet.bad_line("load {ticket} is listed twice") }
     id = loads.add(Load {
