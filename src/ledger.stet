@@ -83,15 +83,9 @@ pub fn Ledger.refusal(self, load: Id<Load>, stope: Id<Stope>) -> Refusal? {
 pub fn Ledger.assign(edit self, load: Id<Load>, stope: Id<Stope>) {
   require @loads.has(load) and @stopes.has(stope)
   spec was = old self
-  spec target = was.stopes.at(stope)
-  spec bucket = was.loads.at(load)
 
   // It's refused only if it would break a rule, and then nothing changes.
-  claim succeeds
-    == (target.fired_at <= bucket.drawn_at
-      and (was.stope_of(load) == stope
-        or was.drawn(stope).units + bucket.tonnes.units
-          <= target.fired.units + target.tolerance.units))
+  claim succeeds == is_allowed(was, load, stope)
   claim if fails { identical(self, was) } else { is_move(was, self, load, stope) }
 
   if @refusal(load, stope) is some(reason) { fail reason }
@@ -111,6 +105,16 @@ pub fn Ledger.unassign(edit self, load: Id<Load>) {
   _ = @links.remove_member(load)
   @totals[@stopes.position_of(stope)] -= @loads.at(load).tonnes
   proof relinked(load, @loads, before, @links)
+}
+
+// True if the load can be in the stope without breaking a rule.
+pub spec fn is_allowed(ledger: Ledger, load: Id<Load>, stope: Id<Stope>) -> Bool {
+  target = ledger.stopes.get(stope) else return false
+  bucket = ledger.loads.get(load) else return false
+  target.fired_at <= bucket.drawn_at
+    and (ledger.stope_of(load) == stope
+      or ledger.drawn(stope).units + bucket.tonnes.units
+        <= target.fired.units + target.tolerance.units)
 }
 
 // True if the load is now in `to`, its exact tonnage has gone with it, and nothing else has

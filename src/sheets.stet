@@ -2,7 +2,7 @@
 import csv
 import idmap { Id, IdMap }
 import unicode
-import ./ledger { Ledger }
+import ./ledger { Ledger, Refusal, is_allowed, is_move }
 import ./mine { Load, Stope, Tonnage }
 
 pub type File = stopes | loads
@@ -70,7 +70,37 @@ pub fn Workbook.stope_name_of(self, load: Id<Load>) -> Text? {
 
 // Makes the change in the ledger, and in the one cell of the loads file that records it.
 pub fn Workbook.apply(edit self, change: Change) {
-  claim if fails { identical(self, old self) }
+  spec was = old self
+
+  claim if fails { identical(self, was) } else { is_applied(was, self, change) }
+
+  // It's a conflict just if the load isn't as the clerk saw it, or the chosen stope has gone.
+  claim (fails Conflict) == not any load: Id<Load> {
+    any to: Id<Stope>? {
+      is_as_seen(was.ledger, load, change) and is_chosen(was.ledger, to, change)
+    }
+  }
+
+  // Otherwise it's refused only if it would break a rule.
+  claim every load: Id<Load> {
+    every to: Id<Stope>? {
+      if is_as_seen(was.ledger, load, change) and is_chosen(was.ledger, to, change) {
+        succeeds == if to is some(stope) { is_allowed(was.ledger, load, stope) } else { true }
+      }
+    }
+  }
+
+  // The file is changed by setting that load's cell to its stope's name, and in no other way.
+  claim if succeeds {
+    was.rows_by_ticket.get(change.load.ticket) is some(place)
+      and @loads_text == csv.with_changes(was.loads_text, csv.Writer.for_programs(','), [
+        :set(
+          place.number,
+          place.stope_column,
+          name_of(@ledger, @ledger.stope_of(place.id)) else "",
+        ),
+      ])
+  }
 
   row = @rows_by_ticket.get(change.load.ticket) else fail Conflict {}
   if @ledger.loads.at(row.id) != change.load { fail Conflict {} }
@@ -86,6 +116,35 @@ pub fn Workbook.apply(edit self, change: Change) {
     panic("the row was read from this text")
   }
 }
+
+// True if the load that the clerk saw has gone to the stope that they chose, and no other has
+// moved.
+pub spec fn is_applied(was: Workbook, now: Workbook, change: Change) -> Bool {
+  now.stopes_text == was.stopes_text
+    and identical(now.rows_by_ticket, was.rows_by_ticket)
+    and any load: Id<Load> {
+      is_as_seen(was.ledger, load, change)
+        and is_chosen(was.ledger, now.ledger.stope_of(load), change)
+        and is_move(was.ledger, now.ledger, load, now.ledger.stope_of(load))
+    }
+}
+
+// True if the load's ticket, time, loader, tonnage and stope are all still what the clerk saw.
+pub spec fn is_as_seen(ledger: Ledger, load: Id<Load>, change: Change) -> Bool {
+  ledger.loads.has(load)
+    and ledger.loads.at(load) == change.load
+    and name_of(ledger, ledger.stope_of(load)) == change.from
+}
+
+// True if `to` is the stope that the clerk chose, or is none and they chose to unassign the load.
+spec fn is_chosen(ledger: Ledger, to: Id<Stope>?, change: Change) -> Bool {
+  name = change.to else return to is none
+  to is some(stope)
+    and ledger.stopes.has(stope)
+    and is_called(ledger.stopes.at(stope), unicode.name_key(name))
+}
+
+spec fn name_of(ledger: Ledger, stope: Id<Stope>?) -> Text? { ledger.stopes.get(try stope)?.name }
 
 fn Workbook.restore_assignment(edit self, row: LoadRow, stope_name: Str) {
   stope = @find_stope(stope_name) else fail BadLine {
