@@ -2,11 +2,9 @@
 import csv
 import idmap { Id, IdMap }
 import unicode
+import ./cells { BadLine, Sheet, cell_in, row_count, time_in, tonnage_in }
 import ./ledger { Ledger, Refusal, is_allowed, is_move }
-import ./mine { Load, Stope, Tonnage }
-
-pub type File = stopes | loads
-pub data BadLine { file: File, line: Int, problem: Text }
+import ./mine { Load, Stope }
 
 // Both files, and the ledger that they describe.
 pub type Workbook {
@@ -164,25 +162,45 @@ fn Workbook.restore_assignment(edit self, row: LoadRow, stope_name: Str) {
 }
 
 fn read_stopes(text: Str) -> (IdMap<Stope>, Map<Text, Id<Stope>>) {
-  claim if succeeds { indexes_stopes(result.1, result.0) }
+  claim if succeeds {
+    indexes_stopes(result.1, result.0) and lists_stopes(text, result.0)
+  }
 
   var sheet = Sheet.new(:stopes, text, ["stope", "fired_at", "fired_tonnes", "tolerance_tonnes"])
   var stopes = IdMap<Stope>.new(), by_key = Map<Text, Id<Stope>>()
   while sheet.next() {
     invariant indexes_stopes(by_key, stopes)
+    invariant sheet.is_at(text, stopes.size())
+    invariant every at, stope in stopes.values { is_stope_row(text, at + 1, stope) }
 
     name = sheet.name("stope")
     key = unicode.name_key(name)
     if by_key.has(key) { fail sheet.bad_line("{name} is listed twice") }
-    by_key[key] = stopes.add(Stope {
+    stope = Stope {
       name,
       fired_at: sheet.time("fired_at"),
       fired: sheet.tonnage("fired_tonnes"),
       tolerance: sheet.tonnage("tolerance_tonnes"),
-    })
+    }
+
+    prove is_stope_row(text, stopes.size() + 1, stope)
+    by_key[key] = stopes.add(stope)
   }
 
   (stopes, by_key)
+}
+
+// True if there's one stope for each row of the file, and it's what that row says.
+spec fn lists_stopes(text: Str, stopes: IdMap<Stope>) -> Bool {
+  row_count(text) == stopes.size()
+    and every at, stope in stopes.values { is_stope_row(text, at + 1, stope) }
+}
+
+spec fn is_stope_row(text: Str, row: Int, stope: Stope) -> Bool {
+  cell_in(text, row, "stope") == stope.name
+    and time_in(text, row, "fired_at") == stope.fired_at
+    and tonnage_in(text, row, "fired_tonnes") == stope.fired
+    and tonnage_in(text, row, "tolerance_tonnes") == stope.tolerance
 }
 
 // Returns the loads, their rows by ticket, and the rows that name a stope with those names.
@@ -212,51 +230,4 @@ fn read_loads(text: Str) -> (IdMap<Load>, Map<Text, LoadRow>, List<(LoadRow, Tex
   }
 
   (loads, by_ticket, assignments)
-}
-
-// A CSV file that's read a row at a time. Its columns are found by name, and it may have others.
-type Sheet { file: File, reader: csv.Reader }
-
-fn bad_csv(file: File, failure: csv.ParseError) -> BadLine {
-  BadLine { file, line: failure.line, problem: "{failure.kind.message()}" }
-}
-
-fn Sheet.new(file: File, text: Str, columns: [Str]) -> Sheet {
-  var reader = csv.named_reader(text, ',') catch e { fail bad_csv(file, e) }
-  reader.rename_columns(name => unicode.name_key(name)) catch e { fail bad_csv(file, e) }
-  sheet = Sheet { file, reader }
-  for column in columns {
-    if sheet.reader.names.has("{column}") { continue }
-    fail sheet.bad_line("there's no column called {column}")
-  }
-
-  sheet
-}
-
-fn Sheet.next(edit self) -> Bool {
-  @reader.next() catch e { fail bad_csv(@file, e) }
-}
-
-fn Sheet.bad_line(self, problem: Str) -> BadLine {
-  BadLine { file: @file, line: @reader.line, problem }
-}
-
-fn Sheet.cell(self, column: Str) -> Str {
-  unicode.trim(@reader.get(column) else panic("Sheet.new checks for each column"))
-}
-
-fn Sheet.name(self, column: Str) -> Str {
-  name = @cell(column)
-  if name.is_empty() { fail @bad_line("{column} is blank") }
-  name
-}
-
-fn Sheet.time(self, column: Str) -> Moment {
-  mine.parse_time(@cell(column))
-    else fail @bad_line("{column} has to be a time such as 2027-01-04 06:00")
-}
-
-fn Sheet.tonnage(self, column: Str) -> Tonnage {
-  mine.parse_tonnage(@cell(column))
-    else fail @bad_line("{column} has to be from 0 to 10^15, with at most 3 decimal places")
 }

@@ -1,0 +1,128 @@
+// Reads the cells of a CSV file. The claims count its rows from 1 below the header, and leave out
+// blank lines.
+import csv
+import unicode
+import ./mine { Tonnage }
+
+pub type File = stopes | loads
+pub data BadLine { file: File, line: Int, problem: Text }
+
+// A CSV file that's read a row at a time. Its columns are found by name, and it may have others.
+pub type Sheet { file: File, pub readonly reader: csv.Reader }
+
+fn bad_csv(file: File, failure: csv.ParseError) -> BadLine {
+  BadLine { file, line: failure.line, problem: "{failure.kind.message()}" }
+}
+
+pub fn Sheet.new(file: File, text: Str, columns: [Str]) -> Sheet {
+  claim if succeeds and not columns.is_empty() { result.is_at(text, 0) }
+
+  var reader = csv.named_reader(text, ',') catch e { fail bad_csv(file, e) }
+  proof csv.table_splits_at_first_record(reader.names, csv.without_bom(text.bytes, true), ',')
+  reader.rename_columns(name => unicode.name_key(name)) catch e { fail bad_csv(file, e) }
+  sheet = Sheet { file, reader }
+  for column in columns {
+    if sheet.reader.names.has("{column}") { continue }
+    fail sheet.bad_line("there's no column called {column}")
+  }
+
+  sheet
+}
+
+pub fn Sheet.next(edit self) -> Bool {
+  claim every text: Text, row: Int {
+    if succeeds and (old self).is_at(text, row) {
+      if result { @is_at(text, row + 1) } else { row == row_count(text) }
+    }
+  }
+
+  @reader.next() catch e { fail bad_csv(@file, e) }
+}
+
+pub fn Sheet.bad_line(self, problem: Str) -> BadLine {
+  BadLine { file: @file, line: @reader.line, problem }
+}
+
+pub fn Sheet.cell(self, column: Str) -> Str {
+  claim every text: Text, row: Int {
+    if row > 0 and @is_at(text, row) { cell_in(text, row, column) == result }
+  }
+
+  unicode.trim(@reader.get(column) else panic("Sheet.new checks for each column"))
+}
+
+pub fn Sheet.name(self, column: Str) -> Str {
+  name = @cell(column)
+  if name.is_empty() { fail @bad_line("{column} is blank") }
+  name
+}
+
+pub fn Sheet.time(self, column: Str) -> Moment {
+  claim every text: Text, row: Int {
+    if succeeds and row > 0 and @is_at(text, row) { time_in(text, row, column) == result }
+  }
+
+  mine.parse_time(@cell(column))
+    else fail @bad_line("{column} has to be a time such as 2027-01-04 06:00")
+}
+
+pub fn Sheet.tonnage(self, column: Str) -> Tonnage {
+  claim every text: Text, row: Int {
+    if succeeds and row > 0 and @is_at(text, row) { tonnage_in(text, row, column) == result }
+  }
+
+  mine.parse_tonnage(@cell(column))
+    else fail @bad_line("{column} has to be from 0 to 10^15, with at most 3 decimal places")
+}
+
+// True if the sheet is reading this text, and has just read this row. The header is row 0.
+pub spec fn Sheet.is_at(self, text: Str, row: Int) -> Bool {
+  opaque
+
+  claim if result { 0 <= row <= row_count(text) }
+
+  rows = rows_in(text)
+  0 <= row < rows.size
+    and not @reader.is_exact()
+    and @reader.separator_byte() == ','
+    and csv.table_of(@reader.remaining(), ',') == rows[row + 1..]
+    and @reader.names.size == rows[0].size
+    and (every at, name in @reader.names { is_heading(rows[0][at], name) })
+    and (row == 0 or @reader.row.size == rows[row].size)
+    and (row == 0 or every at, cell in @reader.row { cell.bytes == rows[row][at] })
+}
+
+pub spec fn row_count(text: Str) -> Int { rows_in(text).size - 1 }
+
+// What the file has in this row and under this heading, without the spaces around it.
+pub spec fn cell_in(text: Str, row: Int, column: Str) -> Str? {
+  opaque
+  rows = rows_in(text)
+  if not 0 <= row < rows.size { return none }
+  at = try rows[0].find_where(cell => is_heading(cell, column))
+  if at >= rows[row].size { return none }
+  unicode.trim(try text_of(rows[row][at]))
+}
+
+pub spec fn time_in(text: Str, row: Int, column: Str) -> Moment? {
+  opaque
+  mine.parse_time(try cell_in(text, row, column))
+}
+
+pub spec fn tonnage_in(text: Str, row: Int, column: Str) -> Tonnage? {
+  opaque
+  mine.parse_tonnage(try cell_in(text, row, column))
+}
+
+spec fn rows_in(text: Str) -> List<List<List<u8>>> {
+  csv.table_of(csv.without_bom(text.bytes, true), ',')
+}
+
+spec fn is_heading(cell: [u8], column: Str) -> Bool {
+  text_of(cell) is some(heading) and unicode.name_key(heading) == column
+}
+
+// A proof's lists may be longer than any text, and ordinary code can't be given those.
+spec fn text_of(cell: [u8]) -> Str? {
+  if cell.size <= Size.max_items() { cell.utf8() } else { none }
+}
