@@ -47,13 +47,46 @@ pub data Conflict {}
 
 // Fails unless the files keep all of the mine's rules.
 pub fn Workbook.read(stopes_text: Str, loads_text: Str) -> Workbook {
+  claim if succeeds { is_read_from(result, stopes_text, loads_text) }
+
   (stopes, stopes_by_key) = read_stopes(stopes_text)
   (loads, rows_by_ticket, assignments) = read_loads(loads_text)
   ledger = Ledger.new(stopes, loads)
+  spec start = ledger
   var book = Workbook { stopes_text, loads_text, ledger, stopes_by_key, rows_by_ticket }
-  for (row, stope_name) in assignments { book.restore_assignment(row, stope_name) }
+  for at, (row, stope_name) in assignments {
+    invariant book.stopes_text == stopes_text and book.loads_text == loads_text
+    invariant identical(book.ledger.stopes, start.stopes)
+      and identical(book.ledger.loads, start.loads)
+    invariant every load: Id<Load> {
+      book.ledger.stope_of(load) is none or is_as_written(book.ledger, load, loads_text)
+    }
+
+    invariant every (done, _) in assignments[..at] { book.ledger.stope_of(done.id) is not none }
+
+    book.restore_assignment(row, stope_name)
+  }
 
   book
+}
+
+// True if the book has just the stopes and the loads in these files, and each load is where they
+// say.
+pub spec fn is_read_from(book: Workbook, stopes_text: Str, loads_text: Str) -> Bool {
+  book.stopes_text == stopes_text
+    and book.loads_text == loads_text
+    and lists_stopes(stopes_text, book.ledger.stopes)
+    and lists_loads(loads_text, book.ledger.loads)
+    and every load: Id<Load> {
+      if book.ledger.loads.has(load) { is_as_written(book.ledger, load, loads_text) }
+    }
+}
+
+// True if the load is in the stope that its cell names, or is unallocated and that's blank.
+spec fn is_as_written(ledger: Ledger, load: Id<Load>, loads_text: Str) -> Bool {
+  name = stope_cell(loads_text, ledger.loads, load) else return false
+  stope = ledger.stope_of(load) else return name == ""
+  name != "" and is_called(ledger.stopes.at(stope), unicode.name_key(name))
 }
 
 // Case doesn't matter in a stope's name.
@@ -205,7 +238,11 @@ spec fn is_stope_row(text: Str, row: Int, stope: Stope) -> Bool {
 
 // Returns the loads, their rows by ticket, and the rows that name a stope with those names.
 fn read_loads(text: Str) -> (IdMap<Load>, Map<Text, LoadRow>, List<(LoadRow, Text)>) {
-  claim if succeeds { indexes_loads(result.1, result.0) }
+  claim if succeeds {
+    indexes_loads(result.1, result.0)
+      and lists_loads(text, result.0)
+      and lists_assignments(text, result.0, result.2)
+  }
 
   var sheet = Sheet.new(:loads, text, ["load", "drawn_at", "loader", "tonnes", "stope"])
   var loads = IdMap<Load>.new(), by_ticket = Map<Text, LoadRow>()
@@ -213,16 +250,21 @@ fn read_loads(text: Str) -> (IdMap<Load>, Map<Text, LoadRow>, List<(LoadRow, Tex
   stope_column = sheet.reader.names.find("stope") else panic("Sheet.new checks for each column")
   while sheet.next() {
     invariant indexes_loads(by_ticket, loads)
+    invariant sheet.is_at(text, loads.size())
+    invariant every at, load in loads.values { is_load_row(text, at + 1, load) }
+    invariant lists_assignments(text, loads, assignments)
 
     ticket = sheet.name("load")
     if by_ticket.has(ticket) { fail sheet.bad_line("load {ticket} is listed twice") }
-    id = loads.add(Load {
+    load = Load {
       ticket,
       drawn_at: sheet.time("drawn_at"),
       loader: sheet.cell("loader"),
       tonnes: sheet.tonnage("tonnes"),
-    })
+    }
 
+    prove is_load_row(text, loads.size() + 1, load)
+    id = loads.add(load)
     row = LoadRow { id, line: sheet.reader.line, number: sheet.reader.row_number, stope_column }
     by_ticket[ticket] = row
     stope_name = sheet.cell("stope")
@@ -230,4 +272,33 @@ fn read_loads(text: Str) -> (IdMap<Load>, Map<Text, LoadRow>, List<(LoadRow, Tex
   }
 
   (loads, by_ticket, assignments)
+}
+
+// True if there's one load for each row of the file, and it's what that row says.
+spec fn lists_loads(text: Str, loads: IdMap<Load>) -> Bool {
+  row_count(text) == loads.size()
+    and every at, load in loads.values { is_load_row(text, at + 1, load) }
+}
+
+spec fn is_load_row(text: Str, row: Int, load: Load) -> Bool {
+  cell_in(text, row, "load") == load.ticket
+    and time_in(text, row, "drawn_at") == load.drawn_at
+    and cell_in(text, row, "loader") == load.loader
+    and tonnage_in(text, row, "tonnes") == load.tonnes
+}
+
+// True if these are the loads whose stope cells aren't blank, each with what its cell has.
+spec fn lists_assignments(text: Str, loads: IdMap<Load>, assignments: [(LoadRow, Text)]) -> Bool {
+  (every (row, name) in assignments {
+    loads.has(row.id) and name != "" and stope_cell(text, loads, row.id) == name
+  })
+    and every load: Id<Load> {
+      if loads.has(load) {
+        stope_cell(text, loads, load) == "" or any (row, _) in assignments { row.id == load }
+      }
+    }
+}
+
+spec fn stope_cell(text: Str, loads: IdMap<Load>, load: Id<Load>) -> Str? {
+  if loads.has(load) { cell_in(text, loads.position_of(load) + 1, "stope") } else { none }
 }
