@@ -1,6 +1,6 @@
 // The two files on disk, which other clerks may be changing too.
 import io
-import ./sheets { Change, Workbook }
+import ./sheets { Change, Workbook, is_applied, is_done, is_read_from }
 
 // The screen is frozen while it waits for another clerk's save.
 const longest_wait = 10s
@@ -17,6 +17,10 @@ pub type Records {
 }
 
 pub fn Records.open(stopes: Path, loads: Path) -> Records {
+  claim if succeeds {
+    is_read_from(result.book.value, result.book.stopes_text, result.book.loads_text)
+  }
+
   paths = Paths { stopes, loads }
   Records { paths, book: paths.parse(read_text(stopes), read_text(loads)) }
 }
@@ -24,27 +28,73 @@ pub fn Records.open(stopes: Path, loads: Path) -> Records {
 // Makes the change to the files as they are now, while other clerks wait, so the rules are never
 // judged on old records. `book` shows the change only once it's safely on disk.
 pub fn Records.save(edit self, change: Change) {
-  claim if succeeds { io.update returned _ }
+  // It saves the loads file once, and succeeds only if that saved this change and the book's text.
+  claim before io.update(path, _, _, _) { path == (old self).paths.loads }
+  claim io.update.calls.size <= 1
+  claim if succeeds {
+    io.update returned _
+      and last Records.next_contents(_, _, made, _) returned contents
+      and made == change
+      and contents == @book.loads_text.bytes
+  }
 
-  paths = @paths
+  claim if succeeds {
+    is_done(@book.ledger, change)
+  } else {
+    is_caught_up(old @book.value, @book.value)
+  }
+
+  path = @paths.loads
   var changed = @book
-  io.update(paths.loads, wait: longest_wait, contents => {
-    loads_text = (contents else fail io.error(paths.loads, :missing)).utf8()
-      else fail io.error(paths.loads, :not_utf8)
-    @catch_up(read_text(paths.stopes), loads_text)
-    changed = @book
-    changed.edit_value(book => book.apply(change))
-    copy changed.loads_text.bytes
-  }) catch io.Error(e) {
+  io.update(
+    path,
+    wait: longest_wait,
+    contents => @next_contents(contents, change, edit changed),
+  ) catch io.Error(e) {
     fail FileProblem { message: "{e.unquoted()}" }
   }
 
   @book = changed
 }
 
+// Returns what the loads file should hold after the change, and sets `changed` to the book for
+// that.
+fn Records.next_contents(
+  edit self,
+  contents: [u8]?,
+  change: Change,
+  edit changed: Frozen<Workbook>,
+) -> List<u8> {
+  claim is_caught_up(old @book.value, @book.value)
+
+  // The change is judged on what both files hold now.
+  claim if succeeds {
+    contents == @book.loads_text.bytes
+      and last io.read_text(path, _) returned text
+      and path == @paths.stopes
+      and text == @book.stopes_text
+  }
+
+  claim if succeeds {
+    is_applied(@book.value, changed.value, change) and result == changed.loads_text.bytes
+  }
+
+  loads_text = (contents else fail io.error(@paths.loads, :missing)).utf8()
+    else fail io.error(@paths.loads, :not_utf8)
+  @catch_up(read_text(@paths.stopes), loads_text)
+  changed = copy @book
+  changed.edit_value(book => book.apply(change))
+  copy changed.loads_text.bytes
+}
+
 fn Records.catch_up(edit self, stopes_text: Str, loads_text: Str) {
   if stopes_text == @book.stopes_text and loads_text == @book.loads_text { return }
   @book = @paths.parse(stopes_text, loads_text)
+}
+
+// True if the book is as it was, or has just been read afresh.
+spec fn is_caught_up(was: Workbook, now: Workbook) -> Bool {
+  identical(now, was) or is_read_from(now, now.stopes_text, now.loads_text)
 }
 
 fn read_text(path: Path) -> Text {

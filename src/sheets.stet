@@ -73,6 +73,12 @@ pub fn Workbook.read(stopes_text: Str, loads_text: Str) -> Workbook {
 // True if the book has just the stopes and the loads in these files, and each load is where they
 // say.
 pub spec fn is_read_from(book: Workbook, stopes_text: Str, loads_text: Str) -> Bool {
+  opaque
+
+  claim if result {
+    book.stopes_text == stopes_text and book.loads_text == loads_text
+  }
+
   book.stopes_text == stopes_text
     and book.loads_text == loads_text
     and lists_stopes(stopes_text, book.ledger.stopes)
@@ -151,6 +157,10 @@ pub fn Workbook.apply(edit self, change: Change) {
 // True if the load that the clerk saw has gone to the stope that they chose, and no other has
 // moved.
 pub spec fn is_applied(was: Workbook, now: Workbook, change: Change) -> Bool {
+  opaque
+
+  claim if result { is_done(now.ledger, change) }
+
   now.stopes_text == was.stopes_text
     and identical(now.rows_by_ticket, was.rows_by_ticket)
     and any load: Id<Load> {
@@ -160,8 +170,18 @@ pub spec fn is_applied(was: Workbook, now: Workbook, change: Change) -> Bool {
     }
 }
 
+// True if the load is in the stope that the clerk chose.
+pub spec fn is_done(ledger: Ledger, change: Change) -> Bool {
+  opaque
+  any load: Id<Load> {
+    ledger.loads.has(load)
+      and ledger.loads.at(load) == change.load
+      and is_chosen(ledger, ledger.stope_of(load), change)
+  }
+}
+
 // True if the load's ticket, time, loader, tonnage and stope are all still what the clerk saw.
-pub spec fn is_as_seen(ledger: Ledger, load: Id<Load>, change: Change) -> Bool {
+spec fn is_as_seen(ledger: Ledger, load: Id<Load>, change: Change) -> Bool {
   ledger.loads.has(load)
     and ledger.loads.at(load) == change.load
     and name_of(ledger, ledger.stope_of(load)) == change.from
