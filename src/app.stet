@@ -4,7 +4,7 @@ import ./ledger { Ledger, Refusal }
 import ./mine { Load, Stope, format_time, format_tonnes }
 import ./records { FileProblem, Records }
 import ./search
-import ./sheets { Change, Conflict }
+import ./sheets { Change, Conflict, is_as_seen }
 
 // What came of the clerk's last request. It's shown until the search changes.
 pub type Notice = done(Text) | refused(Text)
@@ -75,6 +75,17 @@ pub fn App.search(edit self, typed: Str) {
 // Puts the selected load in the selected stope. Returns true if the search is over, and false if
 // the clerk should choose again.
 pub fn App.assign(edit self) -> Bool {
+  spec was = old self
+
+  claim Records.save.calls.size
+    == Int(was.selected_load() is not none and was.stope_row < was.stopes.size)
+  claim before Records.save(_, change) {
+    was.is_about_selection(change)
+      and change.to == was.ledger().stopes.at(was.stopes[was.stope_row]).name
+  }
+
+  claim (@notice is :done(_)) == (Records.save returned _)
+
   load = @selected_load() else return @refuse("There's no load to assign.")
   stope = @stopes.get(@stope_row) else return @refuse("No stope matches, so nothing was assigned.")
   name = copy @ledger().stopes.at(stope).name
@@ -90,13 +101,26 @@ pub fn App.assign(edit self) -> Bool {
 }
 
 pub fn App.ask_to_unassign(edit self) {
+  claim Records.save never called
+  claim @to_confirm == old @to_confirm
+    or (@to_confirm is some(change) and @is_about_selection(change) and change.to is none)
+
   load = @selected_load() else return
   if @ledger().stope_of(load) is not none { @to_confirm = @change_of(load, none) }
 }
 
 pub fn App.answer(edit self, is_confirmed: Bool) {
+  claim Records.save.calls.size == Int(is_confirmed and old @to_confirm is not none)
+  claim before Records.save(_, change) { change == old @to_confirm }
+  claim if Records.save called { (@notice is :done(_)) == (Records.save returned _) }
+
   change = @to_confirm.take() else return
   if is_confirmed and @save(change) is not none { panic("only a stope can refuse a load") }
+}
+
+// True if the change is to the selected load, as it's shown.
+spec fn App.is_about_selection(self, change: Change) -> Bool {
+  @selected_load() is some(load) and is_as_seen(@ledger(), load, change)
 }
 
 fn App.refuse(edit self, message: Str) -> Bool {
@@ -110,6 +134,16 @@ fn App.change_of(self, load: Id<Load>, to: Text?) -> Change {
 
 // Saves the change and clears the search. It returns a stope's refusal, and reports anything else.
 fn App.save(edit self, change: Change) -> Refusal? {
+  claim Records.save.calls.size == 1
+  claim before Records.save(_, saved) { saved == change }
+
+  // The screen says that it's done just if it was saved. If it wasn't, the clerk is told.
+  claim if Records.save returned _ {
+    @notice == :done(describe(change)) and result is none
+  } else {
+    @notice is none and (result is not none or @alert is not none)
+  }
+
   @records.save(change) catch e {
     @refresh(near: change.load)
     ticket = change.load.ticket

@@ -11,6 +11,10 @@ import ./app { App }
 import ./records { Records }
 import ./view
 
+// The records are changed only by a save, and only the clerk's two commands make one.
+claim never uses files except [files.read, Records.save]
+claim never uses Records.save except [App.assign, App.answer]
+
 // Assigns unallocated bucket loads to stopes.
 data Options {
   stopes: cli.File,  // a CSV file of stope, fired_at, fired_tonnes and tolerance_tonnes

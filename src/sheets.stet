@@ -181,7 +181,7 @@ pub spec fn is_done(ledger: Ledger, change: Change) -> Bool {
 }
 
 // True if the load's ticket, time, loader, tonnage and stope are all still what the clerk saw.
-spec fn is_as_seen(ledger: Ledger, load: Id<Load>, change: Change) -> Bool {
+pub spec fn is_as_seen(ledger: Ledger, load: Id<Load>, change: Change) -> Bool {
   ledger.loads.has(load)
     and ledger.loads.at(load) == change.load
     and name_of(ledger, ledger.stope_of(load)) == change.from
