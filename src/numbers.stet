@@ -6,21 +6,56 @@ pub data Number { start: Size, digits: Str }
 
 fn Number.covers(self, offset: Size) -> Bool { @start <= offset < @start + @digits.size }
 
+const decimal_digits = ascii_set("0123456789")
+
 pub fn numbers_in(text: Str) -> List<Number> {
-  var numbers = List<Number>(), start: Size = 0
-  for run in text.bytes.chunks_by(byte => byte.is_digit()) {
-    if run[0].is_digit() {
-      numbers.push(Number { start, digits: text[start..start + run.size] })
+  // No number is split, repeated, out of order or left out.
+  claim every number in result { is_full_run(number, text) }
+  claim every at, number in result {
+    every earlier in result[..at] { earlier.start < number.start }
+  }
+
+  claim every at, byte in text.bytes {
+    if byte.is_digit() { is_covered(at, result) }
+  }
+
+  var numbers = List<Number>(), end: Size = 0
+  while text.bytes[end..].find_in(decimal_digits) is some(gap) {
+    invariant end <= text.size
+    invariant end == 0 or end == text.size or not text.bytes[end].is_digit()
+    invariant every number in numbers { is_full_run(number, text) and number.start < end }
+    invariant every at in 0..end {
+      if text.bytes[at].is_digit() { is_covered(at, numbers) }
     }
 
-    start += run.size
+    start = end + gap
+    end = text.bytes.skip(start, decimal_digits)
+    numbers.push(Number { start, digits: text[start..end] })
   }
 
   numbers
 }
 
+// True if the text has these digits at this place, with no other digit just before or after them.
+spec fn is_full_run(number: Number, text: Str) -> Bool {
+  end = number.start + number.digits.size
+  number.start < end <= text.size
+    and text.bytes[number.start..end] == number.digits.bytes
+    and (every at in number.start..end { text.bytes[at].is_digit() })
+    and (number.start == 0 or not text.bytes[number.start - 1].is_digit())
+    and (end == text.size or not text.bytes[end].is_digit())
+}
+
+spec fn is_covered(offset: Int, numbers: [Number]) -> Bool {
+  any number in numbers { number.start <= offset < number.start + number.digits.size }
+}
+
 // True if the typed digits are all of the number, apart from its leading zeros.
 fn is_whole(typed: Str, digits: Str) -> Bool {
+  claim result
+    == (typed.size <= digits.size
+      and digits.bytes == repeated_byte('0', digits.size - typed.size) + typed.bytes)
+
   digits.strip_suffix(typed) is some(leading) and leading.bytes.all(digit => digit == '0')
 }
 
