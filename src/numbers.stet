@@ -80,8 +80,31 @@ spec fn is_placing(places: [Size], count: Int, typed: [Number], name: [Number]) 
     })
 }
 
+// True if the name has a different number for each that was typed, in order.
+pub spec fn has_each(typed: [Number], name: [Number]) -> Bool {
+  opaque
+  any places: List<Size> { is_placing(places, typed.size, typed, name) }
+}
+
+// True if it can also have them all whole.
+pub spec fn has_each_whole(typed: [Number], name: [Number]) -> Bool {
+  opaque
+  any places: List<Size> {
+    is_placing(places, typed.size, typed, name) and are_whole(places, typed.size, typed, name)
+  }
+}
+
+spec fn are_whole(places: [Size], count: Int, typed: [Number], name: [Number]) -> Bool {
+  count <= places.size and count <= typed.size and every at in 0..count {
+    places[at] < name.size and is_whole(typed[at].digits, name[places[at]].digits)
+  }
+}
+
 // How many of the first `count` typed numbers are whole in their places.
 spec fn whole_among(places: [Size], count: Int, typed: [Number], name: [Number]) -> Int {
+  claim 0 <= result <= max(count, 0)
+  claim if count >= 0 { (result == count) == are_whole(places, count, typed, name) }
+
   if count <= 0 or count > places.size or count > typed.size or places[count - 1] >= name.size {
     return 0
   }

@@ -3,7 +3,7 @@ import idmap { Id }
 import unicode
 import extra/fuzzy
 import ./mine { Load, Stope }
-import ./numbers { Number, numbers_in }
+import ./numbers { Number, has_each, has_each_whole, numbers_in }
 import ./sheets { Workbook }
 
 // A capital letter would make a query match case, and the clerk may have Caps Lock on.
@@ -12,14 +12,69 @@ fn query(typed: Str) -> fuzzy.Query { fuzzy.query(unicode.lower(typed)) }
 // Returns the stopes that match, the best first. The order takes no account of which can be chosen,
 // so that Enter never falls through to a different stope from the one that was typed.
 pub fn matching_stopes(book: Workbook, typed: Str) -> List<Id<Stope>> {
+  spec all = book.ledger.stopes
+  spec wanted = numbers_in(typed)
+
+  // No number in a listed name answers for two that were typed.
+  claim every stope in result {
+    all.has(stope) and has_each(wanted, numbers_in(all.at(stope).name))
+  }
+
+  // A stope that has them all whole is never below one that doesn't.
+  claim every row, lower in result {
+    every upper in result[..row] {
+      if has_each_whole(wanted, numbers_in(all.at(lower).name)) {
+        has_each_whole(wanted, numbers_in(all.at(upper).name))
+      }
+    }
+  }
+
+  // Nor is any below one that has fewer whole.
+  claim every row, lower in result {
+    every upper in result[..row] {
+      whole_count(all.at(upper).name, wanted) is some(more)
+        and whole_count(all.at(lower).name, wanted) is some(fewer)
+        and more >= fewer
+    }
+  }
+
+  // A stope whose characters match is left out only for lack of a number.
+  claim every at in fuzzy_matches(all.values.map(stope => stope.name), typed) {
+    result.has(all.id_at(at)) == has_each(wanted, numbers_in(all.values[at].name))
+  }
+
   stopes = book.ledger.stopes
   names = stopes.values.map(stope => copy stope.name)
-  fuzzy_order = query(typed).best_match_indexes(names, names.size)
-  ranked = rank_by_numbers(fuzzy_order, names, numbers_in(typed)).map(at => stopes.id_at(at))
+  var candidates = fuzzy_matches(names, typed)
 
-  // Words match in any order, so "East North" scores as well as "North East".
-  exact = book.find_stope(typed) else return ranked
-  [exact] + ranked.filter(stope => stope != exact)
+  // Words match in any order, so "East North" scores as well as "North East". A full name has every
+  // typed number whole, so ranking by those leaves it first.
+  if book.find_stope(typed) is some(exact) {
+    first = stopes.position_of(exact)
+    candidates = [first] + candidates.filter(at => at != first)
+  }
+
+  ranked = rank_by_numbers(candidates, names, numbers_in(typed))
+  prove identical(names, all.values.map(stope => stope.name))
+  prove every at in fuzzy_matches(names, typed) { candidates.has(at) }
+  listed = ranked.map(at => stopes.id_at(at))
+  prove every at in ranked { at < names.size and listed.has(stopes.id_at(at)) }
+  prove every at in fuzzy_matches(names, typed) { at < names.size }
+  prove every at in fuzzy_matches(names, typed) { names[at] == all.values[at].name }
+  prove every at in fuzzy_matches(names, typed) {
+    ranked.has(at) == (whole_count(names[at], wanted) is not none)
+  }
+
+  prove every at in fuzzy_matches(names, typed) {
+    ranked.has(at) == has_each(wanted, numbers_in(names[at]))
+  }
+
+  listed
+}
+
+// Returns the positions of the names that have the typed characters, the closest first.
+fn fuzzy_matches(names: [Text], typed: Str) -> List<Size> {
+  query(typed).best_match_indexes(names, names.size)
 }
 
 // Keeps the candidates whose names have the typed numbers, and puts those with more of them whole
@@ -46,6 +101,12 @@ fn rank_by_numbers(candidates: [Size], names: [Text], wanted: [Number]) -> List<
 
 // Returns how many of the typed numbers the name has whole, or none if it doesn't have them all.
 fn whole_count(name: Str, wanted: [Number]) -> Size? {
+  claim result == numbers.best_match(wanted, numbers_in(name))?.whole_count
+  claim (result is not none) == has_each(wanted, numbers_in(name))
+  claim if result is some(count) {
+    count <= wanted.size and (count == wanted.size) == has_each_whole(wanted, numbers_in(name))
+  }
+
   numbers.best_match(wanted, numbers_in(name))?.whole_count
 }
 
