@@ -66,6 +66,8 @@ pub fn Ledger.drawn(self, stope: Id<Stope>) -> Tonnes {
 // Returns how much more may be assigned to the stope.
 pub fn Ledger.room(self, stope: Id<Stope>) -> Tonnes {
   require @stopes.has(stope)
+  spec limit = @stopes.at(stope).fired.units + @stopes.at(stope).tolerance.units
+  claim 0 <= result.units == limit - kilograms_in(stope, @loads, @links)
 
   Tonnes(@stopes.at(stope).fired) + @stopes.at(stope).tolerance - @drawn(stope)
 }
@@ -73,6 +75,8 @@ pub fn Ledger.room(self, stope: Id<Stope>) -> Tonnes {
 // Returns why the load can't go to the stope, or none if it can or is already there.
 pub fn Ledger.refusal(self, load: Id<Load>, stope: Id<Stope>) -> Refusal? {
   require @loads.has(load) and @stopes.has(stope)
+  claim (result is none) == is_allowed(self, load, stope)
+  claim (result == :fired_later) == (@loads.at(load).drawn_at < @stopes.at(stope).fired_at)
 
   if @stopes.at(stope).fired_at > @loads.at(load).drawn_at { return :fired_later }
   if @stope_of(load) != stope and @loads.at(load).tonnes > @room(stope) { return :no_room }
