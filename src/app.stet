@@ -96,7 +96,10 @@ pub fn App.assign(edit self) -> Bool {
   // The files may have been read again, and then the stope has a new id.
   refuser = @records.book.find_stope(name) else panic("only a stope that exists can refuse a load")
   @search(typed)
-  @stope_row = @stopes.find(refuser) else panic("it matched the same search before")
+
+  // It may have been respelled too, as from Grosse to Große, and no longer fit what was typed.
+  if not @stopes.has(refuser) { @search(name) }
+  @stope_row = @stopes.find(refuser) else panic("a stope's full name finds it")
   @refuse(explain(reason, @ledger(), change.load, refuser))
 }
 

@@ -173,6 +173,16 @@ test "a stope that would break a rule can't be chosen, and the search stays to b
   expect saved() == ["B2 1040 North"]
 }
 
+test "a refusal is shown though the stope has been respelled, and no longer fits the search" {
+  (before, after, typed) = each(("Grosse", "Große", "ss"), ("Große", "GROSSE", "ß"))
+  var desk = Desk(stopes.replace("1065 North", before))
+  _ = desk.press(typed)
+  Fs.files["stopes.csv"] = stopes.replace("1065 North", after).into_bytes()
+  frame = desk.press("\r")
+  expect frame.text().contains("{after} was fired at 2027-01-05 18:00, after B1")
+  expect selected(frame).starts_with(after) and saved() == ["B2 1040 North"]
+}
+
 test "a load that couldn't be saved stays unallocated and selected" {
   var desk = Desk()
   Fs.free_bytes = 0
