@@ -112,3 +112,69 @@ test "a change is a conflict if its load or its stope isn't as the clerk saw it"
   var unchanged = copy seen
   expect unchanged.apply(change_of(seen, 0, "East")) fails Conflict {}
 }
+
+// Loads files as other programs write them. Only tests cover which bytes a load's stope cell is.
+table Home | stope: Str {
+  nowhere  | ""
+  plain    | "North"
+  awkward  | "Deep, \"B\"\nñ"
+}
+
+type Padding = bare | spaces | quotes
+type BlankLines = Int where 0 <= it <= 2
+data Row { blank_lines: BlankLines, note: Text, home: Home, padding: Padding }
+type Rows = List<Row> where 1 <= it.size <= 6
+data Layout { has_bom: Bool, has_crlf: Bool, has_last_newline: Bool, first_column: u8 }
+type Moves = List<(u8, Home)> where it.size <= 8
+
+fn quoted(cell: Str) -> Text { "\"{cell.replace("\"", "\"\"")}\"" }
+
+fn Row.has_quotes(self) -> Bool { @padding is :quotes or @home is :awkward }
+
+fn Row.stope_cell(self) -> Text {
+  name = if @padding is :spaces { " {@home.stope} " } else { "{@home.stope}" }
+  if @has_quotes() { quoted(name) } else { name }
+}
+
+// The columns are rotated, so that the stope's comes first, last and between.
+fn Layout.line(self, cells: [Text]) -> Text {
+  first = Int(@first_column) % cells.size
+  (cells[first..].map(cell => copy cell) + cells[..first].map(cell => copy cell)).join(",")
+}
+
+fn Layout.file(self, rows: [Row]) -> Text {
+  newline = if @has_crlf { "\r\n" } else { "\n" }
+  var text = if @has_bom { "\u{feff}" } else { "" }
+  text.add(@line(["Stope", "load", "note", "drawn_at", "loader", "tonnes"]))
+  for at, row in rows {
+    text.add(newline.repeat(row.blank_lines + 1))
+    text.add(@line([row.stope_cell(), "B{at}", quoted(row.note), "2027-01-04 07:00", "", "1.0"]))
+  }
+
+  if @has_last_newline { text.add(newline) }
+  text
+}
+
+fn homes_in(book: Workbook) -> List<Text> {
+  book.ledger.loads.ids().map(load => book.stope_name_of(load) else "")
+}
+
+test "in any layout, a change rewrites its own cell, and the file reads back as the ledger" (
+  layout: Layout,
+  start: Rows,
+  moves: Moves,
+) {
+  stopes = two_stopes + "{quoted(Home.awkward.stope)},2027-01-04 06:00,20,1"
+  var rows: List<Row> = start, book = Workbook.read(stopes, layout.file(start))
+  for (choice, home) in moves {
+    at = Int(choice) % rows.size
+    book.apply(change_of(book, at, if home is :nowhere { none } else { home.stope }))
+
+    // A cell that had quotes keeps them.
+    rows[at].padding = if rows[at].has_quotes() { :quotes } else { :bare }
+    rows[at].home = home
+    expect book.loads_text == layout.file(rows)
+    expect homes_in(book) == rows.map(row => Text(row.home.stope))
+    expect homes_in(Workbook.read(stopes, book.loads_text)) == homes_in(book)
+  }
+}
