@@ -1,14 +1,9 @@
 // A Session runs the view with no terminal, on files on a fake disk.
 import system { FakeDisk, FakeLog }
+import ./desk { Desk, delete, down, escape, left, right, rows, selected }
 import ./records { Records }
 
 with Fs, Disk, FileInfo, FileControl = FakeDisk.new(), Log = FakeLog.new()
-
-const down = "\x1b[B"
-const right = "\x1b[C"
-const left = "\x1b[D"
-const delete = "\x1b[3~"
-const escape = "\x1b"
 
 const stopes = """
   stope,fired_at,fired_tonnes,tolerance_tonnes
@@ -25,43 +20,20 @@ const loads = """
   B2,2027-01-04 08:00,LHD-2,10,1040 North
   """
 
-type Desk { app: App, session: ui.Session }
-
-fn Desk.new(stopes_text: Str = stopes, loads_text: Str = loads) -> Desk {
+fn desk_with(stopes_text: Str = stopes, loads_text: Str = loads) -> Desk {
   Fs.files["stopes.csv"] = copy stopes_text.bytes
   Fs.files["loads.csv"] = copy loads_text.bytes
-  app = App.new(Records.open("stopes.csv", "loads.csv"))
-  Desk { app, session: ui.Session.new((80, 24)) }
-}
-
-// Types the keys, and returns the screen.
-fn Desk.press(edit self, keys: Str) -> tui.Frame {
-  @session.send_keys(keys)
-  edit app = @app
-  @session.render((edit provider) => with ui.View = edit provider { show(edit app) })
-}
-
-// Drops the borders and the padding.
-fn plain(line: Str) -> Text { line.replace("│", " ").words().list().join(" ") }
-
-// Returns the selected row of the list that has the keys.
-fn selected(frame: tui.Frame) -> Text {
-  plain(ui.highlighted_text(frame).lines().last() else panic("nothing is selected"))
-}
-
-// Returns the table rows that start with `prefix`.
-fn rows(frame: tui.Frame, prefix: Str) -> List<Text> {
-  frame.text().lines().map(line => plain(line)).filter(line => line.starts_with(prefix))
+  Desk.open()
 }
 
 test "the unallocated loads are listed, oldest first" {
-  var desk = Desk()
+  var desk = desk_with()
   expect rows(desk.press(""), "B")
     == ["B1 2027-01-04 07:00 LHD-1 12.5", "B3 2027-01-06 07:00 LHD-3 9.0"]
 }
 
 test "each stope shows its tonnages, and why the selected load can't go there" {
-  var desk = Desk()
+  var desk = desk_with()
   expect rows(desk.press(""), "10") == [
     "1040 North 2027-01-04 06:00 20.0 10.0 11.0 no room",
     "1040 South 2027-01-04 06:00 4,200.0 0.0 4,410.0",
@@ -77,7 +49,7 @@ fn stope_names(frame: tui.Frame) -> List<Text> {
 }
 
 test "typing narrows the stopes, and one that was fired later is still shown" {
-  var desk = Desk()
+  var desk = desk_with()
   frame = desk.press("nor")
   expect stope_names(frame) == ["1040 North", "1065 North"]
   expect frame.text().contains("Stopes for B1: 12.5 t, drawn 2027-01-04 07:00")
@@ -87,7 +59,7 @@ test "typing narrows the stopes, and one that was fired later is still shown" {
 }
 
 test "Esc clears the search and goes back to the loads" {
-  var desk = Desk()
+  var desk = desk_with()
   expect stope_names(desk.press("\x1b[200~40 south\r\x1b[201~")) == ["1040 South"]
   expect stope_names(desk.press(escape)).size == 3
   expect selected(desk.press(down)).starts_with("B3")
@@ -102,7 +74,7 @@ fn saved() -> List<Text> {
 }
 
 test "Enter assigns the load, saves it and goes on to the next" {
-  var desk = Desk()
+  var desk = desk_with()
   frame = desk.press("40s\r")
   expect frame.text().contains("Assigned B1 (12.5 t) to 1040 South.")
   expect rows(frame, "1040 S") == ["1040 South 2027-01-04 06:00 4,200.0 12.5 4,397.5"]
@@ -124,7 +96,7 @@ const numbered_stopes = """
 const one_load = "load,drawn_at,loader,tonnes,stope\nB1,2027-01-02 06:00,LHD-1,12.5,\n"
 
 test "a number that no stope has assigns nothing" {
-  var desk = Desk(numbered_stopes, one_load)
+  var desk = desk_with(numbered_stopes, one_load)
   frame = desk.press(each("1040 north 4", "140 north") + "\r")
   expect Fs.files["loads.csv"] == one_load
   expect rows(frame, "1040 North").is_empty()
@@ -132,14 +104,14 @@ test "a number that no stope has assigns nothing" {
 }
 
 test "typing a stope's number puts the load in that stope" {
-  var desk = Desk(numbered_stopes, one_load)
+  var desk = desk_with(numbered_stopes, one_load)
   frame = desk.press(each("north 10", "1040 nor 10") + "\r")
   expect saved() == ["B1 1040 North 10"]
   expect frame.text().contains("Assigned B1 (12.5 t) to 1040 North 10.")
 }
 
 test "the digits that a typed number matched are underlined" {
-  var desk = Desk(numbered_stopes, one_load)
+  var desk = desk_with(numbered_stopes, one_load)
   underlined = desk.press("north 10")
     .runs()
     .map(row => row.filter(run => run.style.underline).map(run => copy run.text).join("|"))
@@ -148,7 +120,7 @@ test "the digits that a typed number matched are underlined" {
 }
 
 test "the stope whose number was typed stays first when it can't be chosen" {
-  var desk = Desk(numbered_stopes.replace("10,2027-01-01", "10,2027-01-03"), one_load)
+  var desk = desk_with(numbered_stopes.replace("10,2027-01-01", "10,2027-01-03"), one_load)
   expect rows(desk.press("north 10"), "1040 North")[0]
     == "1040 North 10 2027-01-03 06:00 5,000.0 0.0 5,250.0 fired later"
   expect desk.press("\r").text().contains("1040 North 10 was fired at 2027-01-03 06:00, after B1")
@@ -156,13 +128,13 @@ test "the stope whose number was typed stays first when it can't be chosen" {
 }
 
 test "keys that are typed ahead all count, and a repeated Enter doesn't" {
-  var desk = Desk()
+  var desk = desk_with()
   _ = desk.press("40s\r\r\r\r65\r")
   expect saved() == ["B3 1065 North", "B1 1040 South", "B2 1040 North"]
 }
 
 test "a stope that would break a rule can't be chosen, and the search stays to be corrected" {
-  var desk = Desk()
+  var desk = desk_with()
   expect desk.press("nor\r")
     .text()
     .contains("1040 North has room for 11 t, counting its 1 t tolerance. B1 is 12.5 t.")
@@ -175,7 +147,7 @@ test "a stope that would break a rule can't be chosen, and the search stays to b
 
 test "a refusal is shown though the stope has been respelled, and no longer fits the search" {
   (before, after, typed) = each(("Grosse", "Große", "ss"), ("Große", "GROSSE", "ß"))
-  var desk = Desk(stopes.replace("1065 North", before))
+  var desk = desk_with(stopes.replace("1065 North", before))
   _ = desk.press(typed)
   Fs.files["stopes.csv"] = stopes.replace("1065 North", after).into_bytes()
   frame = desk.press("\r")
@@ -184,7 +156,7 @@ test "a refusal is shown though the stope has been respelled, and no longer fits
 }
 
 test "a load that couldn't be saved stays unallocated and selected" {
-  var desk = Desk()
+  var desk = desk_with()
   Fs.free_bytes = 0
   frame = desk.press("{down}40s\r")
   expect frame.text().contains("Couldn't save B3: loads.csv: ")
@@ -196,21 +168,21 @@ test "a load that couldn't be saved stays unallocated and selected" {
 }
 
 test "a load that another clerk has just assigned isn't moved" {
-  var desk = Desk()
+  var desk = desk_with()
   Fs.files["loads.csv"] = loads.replace("12.5,", "12.5,1040 South").into_bytes()
   expect desk.press("40s\r").text().contains("Someone else has changed B1")
   expect rows(desk.press(escape), "B") == ["B3 2027-01-06 07:00 LHD-3 9.0"]
 }
 
 test "a refusal isn't a change, and its message goes with the search" {
-  var desk = Desk()
+  var desk = desk_with()
   _ = desk.press("{down}40s\r65\r")
   expect not desk.press(escape).text().contains("was fired at")
   expect selected(desk.press(right)).starts_with("B3")
 }
 
 test "a stope can be clicked, and then chosen with Enter" {
-  var desk = Desk()
+  var desk = desk_with()
   row = desk.press("").text().lines().find_where(line => line.contains("1040 South"))
     else panic("it's on the screen")
   _ = desk.press("\x1b[<0;5;{row + 1}M\x1b[<0;5;{row + 1}m")
@@ -218,27 +190,27 @@ test "a stope can be clicked, and then chosen with Enter" {
 }
 
 test "Ctrl-Q quits from anywhere" {
-  var desk = Desk()
+  var desk = desk_with()
   _ = desk.press(each("", "40", "/", "{right}{delete}") + "\x11")
   expect desk.session.has_quit() and saved() == ["B2 1040 North"]
 }
 
 test "a name in the records can't send codes to the terminal" {
-  var desk = Desk(stopes.replace("South", "\x1b[2JSouth"), loads.replace("B1", "B\x1b[2J1"))
+  var desk = desk_with(stopes.replace("South", "\x1b[2JSouth"), loads.replace("B1", "B\x1b[2J1"))
   for keys in ["", "40s", "\r", right, delete] {
     expect not desk.press(keys).text().contains(escape)
   }
 }
 
 test "the clerk keeps their place when earlier loads arrive" {
-  var desk = Desk()
+  var desk = desk_with()
   Fs.files["loads.csv"].extend("\nB0,2027-01-04 06:30,LHD-1,1,")
   expect selected(desk.press("40s\r")).starts_with("B3")
   expect saved() == ["B1 1040 South", "B2 1040 North"]
 }
 
 test "an assigned load can be moved, under the same rules" {
-  var desk = Desk()
+  var desk = desk_with()
   frame = desk.press(right)
   expect frame.text().contains("Unallocated (2)") and frame.text().contains("Assigned (1)")
   expect rows(frame, "B") == ["B2 2027-01-04 08:00 LHD-2 10.0 1040 North"]
@@ -256,7 +228,7 @@ test "an assigned load can be moved, under the same rules" {
 }
 
 test "Delete unassigns a load only after Enter" {
-  var desk = Desk()
+  var desk = desk_with()
   expect not desk.press(delete).text().contains("Unassign")
   expect desk.press("{right}{delete}").text().contains("Its 10 t will go back to 1040 North.")
   _ = desk.press("{delete}40s{escape}")
@@ -270,13 +242,13 @@ test "Delete unassigns a load only after Enter" {
 }
 
 test "a tab opens at the load that was last changed" {
-  var desk = Desk()
+  var desk = desk_with()
   expect selected(desk.press("{down}40s\r{right}")).starts_with("B3")
   expect selected(desk.press("{delete}\r{left}")).starts_with("B3")
 }
 
 test "/ finds loads by ticket, time or loader, and Esc lists them all again" {
-  var desk = Desk()
+  var desk = desk_with()
   expect rows(desk.press("/{each("b3", "01-06", " LHD-3")}\r"), "B")
     == ["B3 2027-01-06 07:00 LHD-3 9.0"]
   frame = desk.press(escape)
@@ -285,7 +257,7 @@ test "/ finds loads by ticket, time or loader, and Esc lists them all again" {
 }
 
 test "a stope's loads can be found, to move them out" {
-  var desk = Desk()
+  var desk = desk_with()
   _ = desk.press("40s\r{right}")
   expect rows(desk.press("/south\r"), "B") == ["B1 2027-01-04 07:00 LHD-1 12.5 1040 South"]
   expect desk.press("{delete}\r").text().contains("No load in this tab matches.")
@@ -293,17 +265,17 @@ test "a stope's loads can be found, to move them out" {
 }
 
 test "a very long search just matches nothing" {
-  var desk = Desk()
+  var desk = desk_with()
   expect desk.press("\x1b[200~{"40".repeat(10_000)}\x1b[201~").text().contains("No stope matches.")
 }
 
 test "it says when there's no backlog" {
-  var desk = Desk(loads_text: "load,drawn_at,loader,tonnes,stope")
+  var desk = desk_with(loads_text: "load,drawn_at,loader,tonnes,stope")
   expect desk.press("").text().contains("Every load has a stope.")
 }
 
 test "a screen of any size can be drawn" (columns: u8, height: u8) {
-  var desk = Desk()
+  var desk = desk_with()
   desk.session.resize((Int(columns), Int(height)))
   _ = desk.press("")
 }
@@ -363,7 +335,7 @@ test "the screen and the file agree with a model" (steps: Steps) {
         "{stope.name},{at_hour(stope.hour)},{in_tonnes(stope.fired_kg)},{in_tonnes(stope.tolerance_kg)}\n"
       })
       .join("")
-  var model = Model {}, desk = Desk(stopes_file, model.loads_file())
+  var model = Model {}, desk = desk_with(stopes_file, model.loads_file())
   for step in steps {
     match step {
       :put(load, stope) => {
@@ -374,7 +346,7 @@ test "the screen and the file agree with a model" (steps: Steps) {
         _ = desk.press("{model.keys_for(load)}{delete}\r")
         _ = model.homes.swap_remove(load)
       }
-      :restart => desk = Desk(stopes_file, Fs.files["loads.csv"].utf8_lossy())
+      :restart => desk = desk_with(stopes_file, Fs.files["loads.csv"].utf8_lossy())
     }
 
     frame = desk.press(escape)
@@ -393,7 +365,7 @@ type Choices = List<u8> where it.size <= 100
 
 // A panic in the view would fail this test, and so would a file that the program can't open again.
 test "no keys or clicks spoil the records" (choices: Choices) {
-  var desk = Desk()
+  var desk = desk_with()
   _ = desk.press("")
   for choice in choices {
     events = desk.session.active_events()

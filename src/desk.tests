@@ -1,0 +1,38 @@
+// A clerk's screen, run with no terminal, on stopes.csv and loads.csv.
+import extra/term_ui as ui
+import extra/tui
+import ./app { App }
+import ./records { Records }
+import ./view
+
+pub const down = "\x1b[B"
+pub const right = "\x1b[C"
+pub const left = "\x1b[D"
+pub const delete = "\x1b[3~"
+pub const escape = "\x1b"
+
+pub data Desk { app: App, session: ui.Session }
+
+pub fn Desk.open(size: (Int, Int) = (80, 24)) -> Desk {
+  Desk { app: App.new(Records.open("stopes.csv", "loads.csv")), session: ui.Session.new(size) }
+}
+
+// Types the keys, and returns the screen.
+pub fn Desk.press(edit self, keys: Str) -> tui.Frame {
+  @session.send_keys(keys)
+  edit app = @app
+  @session.render((edit provider) => with ui.View = edit provider { view.show(edit app) })
+}
+
+// Drops the borders and the padding.
+fn plain(line: Str) -> Text { line.replace("│", " ").words().list().join(" ") }
+
+// Returns the selected row of the list that has the keys.
+pub fn selected(frame: tui.Frame) -> Text {
+  plain(ui.highlighted_text(frame).lines().last() else panic("nothing is selected"))
+}
+
+// Returns the table rows that start with `prefix`.
+pub fn rows(frame: tui.Frame, prefix: Str) -> List<Text> {
+  frame.text().lines().map(line => plain(line)).filter(line => line.starts_with(prefix))
+}
