@@ -1,0 +1,137 @@
+// Two clerks take turns on a drawn mine, and their screens and the files are compared with a model.
+import random
+import system { FakeDisk, FakeLog }
+import extra/tui
+import ./desk { Desk, delete, down, escape, left, right, rows, selected }
+import ./model { Mine, Name, Outcome }
+
+with Fs, Disk, FileInfo, FileControl = FakeDisk.new(), Log = FakeLog.new()
+
+const home = "\x1b[H"
+
+// How the clerk gets to a stope. After the last two, they go down the list to it.
+type Typing = full | capitals | short | vague | nothing
+
+// A u8 chooses among the loads or the stopes that the clerk knows of.
+type Step = put(load: u8, stope: u8, Typing) | take_out(load: u8) | swap_clerks | restart
+type Steps = List<Step> where it.size <= 20
+
+// `seen` is what the files held when this clerk last read them.
+type Clerk { desk: Desk, seen: Mine }
+
+type Office { files: Mine, clerk: Clerk, other_clerk: Clerk }
+
+fn Clerk.new(files: Mine) -> Clerk { Clerk { desk: Desk.open((100, 40)), seen: files } }
+
+fn write_files(files: Mine) {
+  Fs.files["stopes.csv"] = files.stopes_file().into_bytes()
+  Fs.files["loads.csv"] = files.loads_file().into_bytes()
+}
+
+fn Office.new(files: Mine) -> Office {
+  write_files(files)
+  Office { files, clerk: Clerk(files), other_clerk: Clerk(files) }
+}
+
+fn Clerk.open_tab(edit self, is_assigned: Bool) -> tui.Frame {
+  @desk.press("{if is_assigned { right } else { left }}{home}")
+}
+
+fn Clerk.select_load(edit self, load: model.Load) {
+  is_assigned = load.stope is not none
+  _ = @open_tab(is_assigned)
+  row = @seen.listed(is_assigned).find(load) else panic("every load is in a tab")
+  frame = @desk.press(down.repeat(row))
+  expect selected(frame) == @seen.load_line(load)
+  expect rows(frame, "10") == @seen.stope_lines(load)
+}
+
+fn Clerk.select_stope(edit self, name: Name, typing: Typing) {
+  keys = match typing {
+    :full => "{name.full}"
+    :capitals => name.full.upper_ascii()
+    :short => "{name.short}"
+    :vague => "{name.vague}"
+    :nothing => "\t"
+  }
+
+  var frame = @desk.press(keys)
+  if typing is :vague | :nothing {
+    row = rows(frame, "10").find_where(line => line.starts_with("{name.full} 2"))
+      else panic("{keys} should list {name.full}")
+    frame = @desk.press(down.repeat(row))
+  }
+
+  expect selected(frame).starts_with("{name.full} 2")
+}
+
+// Returns what the screen should say once the clerk has asked for the change.
+fn message(outcome: Outcome, load: model.Load, to: Name?) -> Text {
+  subject = "{load.ticket()} ({F64(load.weight.kg) / 1000.0} t)"
+  from_name = load.stope?.full else ""
+  to_name = to?.full else ""
+  match outcome {
+    :done if to is none => "Unassigned {subject} from {from_name}."
+    :done if load.stope is none => "Assigned {subject} to {to_name}."
+    :done if load.stope == to => "{subject} is already in {to_name}."
+    :done => "Moved {subject} from {from_name} to {to_name}."
+    :fired_later => "{to_name} was fired at "
+    :no_room => "{to_name} has room for "
+    :conflict => "Someone else has changed {load.ticket()} or that stope, so nothing was done."
+  }
+}
+
+// Presses the Enter that asks for the change, which is judged on the files as they are now.
+fn Office.confirm(edit self, load: model.Load, to: Name?) {
+  screen = @clerk.desk.press("\r").text()
+  outcome = @files.change(load, to)
+  @clerk.seen = @files
+  expect screen.contains(message(outcome, load, to))
+  _ = @clerk.desk.press(escape)
+}
+
+fn Office.play(edit self, step: Step) {
+  seen = copy @clerk.seen
+  match step {
+    :put(load_choice, stope_choice, typing) => {
+      load = seen.loads[Int(load_choice) % seen.loads.size]
+      name = seen.stopes[Int(stope_choice) % seen.stopes.size].name
+      @clerk.select_load(load)
+      @clerk.select_stope(name, typing)
+      @confirm(load, name)
+    }
+    :take_out(choice) => {
+      assigned = seen.listed(are_assigned: true)
+      if assigned.is_empty() { return }
+      load = assigned[Int(choice) % assigned.size]
+      @clerk.select_load(load)
+      _ = @clerk.desk.press(delete)
+      @confirm(load, none)
+    }
+    :swap_clerks => swap(edit @clerk, edit @other_clerk)
+    :restart => @clerk = Clerk(@files)
+  }
+}
+
+fn Office.check(edit self) {
+  expect Fs.files["stopes.csv"] == @files.stopes_file()
+  expect Fs.files["loads.csv"] == @files.loads_file()
+  seen = copy @clerk.seen
+  for is_assigned in [false, true] {
+    frame = @clerk.open_tab(is_assigned)
+    listed = seen.listed(is_assigned)
+    expect rows(frame, "B") == listed.map(load => seen.load_line(load))
+    expect rows(frame, "10") == seen.stope_lines(listed.first())
+    expect frame.text()
+      .contains("{if is_assigned { "Assigned" } else { "Unallocated" }} ({listed.size})")
+  }
+}
+
+test "in any mine, each clerk's screen and the files agree with a model" (seed: u64, steps: Steps) {
+  set_time_limit(120s)
+  var rng = random.new(seed), office = Office(Mine.random(edit rng))
+  for step in steps {
+    office.play(step)
+    office.check()
+  }
+}

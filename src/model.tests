@@ -1,0 +1,157 @@
+// A model of the mine's records, which is written from SPEC.md and NOTES.md and uses none of the
+// program's code. It has few values, so that times tie and tonnages add up to just under, exactly
+// and just over a stope's limit.
+import random
+
+// Each has part of its name that fits it best, and part that others may fit as well or better.
+pub table Name | full: Str       | short: Str | vague: Str {
+  north_1      | "1040 North 1"  | "40n1"     | "nor 1"
+  north_10     | "1040 North 10" | "north 10" | "1040 n"
+  south_1      | "1040 South 1"  | "sou"      | "1"
+  upper_1      | "1065 North 1"  | "nor 65"   | "th"
+}
+
+// These are in order.
+pub table Time | text: Str {
+  old_year     | "2026-12-31 23:59:59"
+  midnight     | "2027-01-01 00:00"
+  just_after   | "2027-01-01 00:00:01"
+  far_ahead    | "2999-01-01 00:00"
+}
+
+pub table Weight | kg: Int {
+  nothing        | 0
+  speck          | 1
+  bucket         | 10_500
+  heaped         | 10_501
+  two_buckets    | 21_000
+}
+
+pub data Stope { name: Name, fired_at: Time, fired: Weight, tolerance: Weight }
+pub data Load { number: Int, drawn_at: Time, loader: Text, weight: Weight, stope: Name? = none }
+pub data Mine { stopes: List<Stope> = [], loads: List<Load> = [] }
+
+pub type Outcome = done | fired_later | no_room | conflict
+
+pub fn Load.ticket(self) -> Text { "B{@number}" }
+
+fn pick<T: Copy>(edit rng: random.Rng, items: [T]) -> T { items[rng.below(items.size)] }
+
+pub fn random_stope(edit rng: random.Rng, name: Name) -> Stope {
+  Stope {
+    name,
+    fired_at: firing_time(edit rng),
+    fired: pick(edit rng, Weight.all[2..]),
+    tolerance: pick(edit rng, Weight.all),
+  }
+}
+
+// Firings lean early, so that most loads have somewhere to go.
+fn firing_time(edit rng: random.Rng) -> Time { Time.all[min(rng.below(4), rng.below(4))] }
+
+pub fn random_load(edit rng: random.Rng, number: Int) -> Load {
+  Load {
+    number,
+    drawn_at: pick(edit rng, Time.all),
+    loader: "A",
+    weight: pick(edit rng, Weight.all),
+  }
+}
+
+// Returns a mine that keeps the rules, with its rows in any order and some loads assigned.
+pub fn Mine.random(edit rng: random.Rng) -> Mine {
+  var mine = Mine {}
+  for name in rng.sample(Name.all, Size(rng.between(2, 4))) {
+    mine.stopes.push(random_stope(edit rng, name))
+  }
+
+  for number in 0..rng.between(2, 5) { mine.loads.push(random_load(edit rng, number)) }
+  rng.shuffle(edit mine.loads)
+  for load in copy mine.loads {
+    if rng.chance(0.5) { _ = mine.change(load, pick(edit rng, mine.stopes).name) }
+  }
+
+  mine
+}
+
+fn Mine.find(self, name: Name) -> Stope? { @stopes.first_where(stope => stope.name == name) }
+
+fn Mine.drawn_kg(self, stope: Stope) -> Int {
+  @loads.filter(load => load.stope == stope.name).sum(load => load.weight.kg)
+}
+
+fn Mine.room_kg(self, stope: Stope) -> Int {
+  stope.fired.kg + stope.tolerance.kg - @drawn_kg(stope)
+}
+
+// Puts the load that a clerk saw in a stope or in none, unless that would break a rule.
+pub fn Mine.change(edit self, seen: Load, to: Name?) -> Outcome {
+  var after = copy self
+  at = @loads.find(seen) else return :conflict
+  after.loads[at].stope = to
+  if to is some(name) {
+    stope = @find(name) else return :conflict
+    if Int(stope.fired_at) > Int(seen.drawn_at) { return :fired_later }
+    if after.room_kg(stope) < 0 { return :no_room }
+  }
+
+  self = after
+  :done
+}
+
+fn in_tonnes(kg: Int, places: Int = 3) -> Text {
+  "{kg / 1000}.{(kg % 1000).zero_pad(3).first_bytes(places)}".trim_suffix(".")
+}
+
+pub fn Mine.stopes_file(self) -> Text {
+  "stope,fired_at,fired_tonnes,tolerance_tonnes\n"
+    + @stopes
+      .map(stope => {
+        "{stope.name.full},{stope.fired_at.text},{in_tonnes(stope.fired.kg)},{in_tonnes(stope.tolerance.kg)}\n"
+      })
+      .join("")
+}
+
+pub fn Mine.loads_file(self) -> Text {
+  "load,drawn_at,loader,tonnes,stope\n"
+    + @loads
+      .map(load => {
+        "{load.ticket()},{load.drawn_at.text},{load.loader},{in_tonnes(load.weight.kg)},{load.stope?.full else ""}\n"
+      })
+      .join("")
+}
+
+// Returns the loads in a tab, in the order that they're listed.
+pub fn Mine.listed(self, are_assigned: Bool) -> List<Load> {
+  @loads
+    .filter(load => (load.stope is not none) == are_assigned)
+    .sorted_by(load => (Int(load.drawn_at), load.ticket()))
+}
+
+// Every tonnage on the screen has as many decimal places as the most exact one needs.
+fn Mine.shown(self, kg: Int) -> Text {
+  weights = @loads.map(load => load.weight)
+    + @stopes.map(stope => stope.fired)
+    + @stopes.map(stope => stope.tolerance)
+  places = [1000, 100, 10].count(unit => weights.any(weight => weight.kg % unit != 0))
+  in_tonnes(kg, places)
+}
+
+pub fn Mine.load_line(self, load: Load) -> Text {
+  "{load.ticket()} {load.drawn_at.text} {load.loader} {@shown(load.weight.kg)} {load.stope?.full else ""}".trim()
+}
+
+// Returns the stopes' rows on the screen while this load is selected.
+pub fn Mine.stope_lines(self, selected: Load?) -> List<Text> {
+  @stopes.map(stope => {
+    var trial = copy self
+    mark = match selected.map(load => trial.change(load, stope.name)) {
+      some(:fired_later) => " fired later"
+      some(:no_room) => " no room"
+      else => ""
+    }
+
+    tonnages = [stope.fired.kg, @drawn_kg(stope), @room_kg(stope)].map(kg => @shown(kg))
+    "{stope.name.full} {stope.fired_at.text} {tonnages.join(" ")}{mark}"
+  })
+}
