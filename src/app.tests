@@ -1,9 +1,11 @@
-// Two clerks take turns on a drawn mine, and their screens and the files are compared with a model.
+// Two clerks take turns on a drawn mine, while another program edits its files. Their screens and
+// the files are compared with a model.
 import random
 import system { FakeDisk, FakeLog }
 import extra/tui
 import ./desk { Desk, delete, down, escape, left, right, rows, selected }
-import ./model { Mine, Name, Outcome }
+import ./model { Edit, Mine, Name, Outcome }
+import ./records { FileProblem }
 
 with Fs, Disk, FileInfo, FileControl = FakeDisk.new(), Log = FakeLog.new()
 
@@ -13,7 +15,10 @@ const home = "\x1b[H"
 type Typing = full | capitals | short | vague | nothing
 
 // A u8 chooses among the loads or the stopes that the clerk knows of.
-type Step = put(load: u8, stope: u8, Typing) | take_out(load: u8) | swap_clerks | restart
+type Action = put(load: u8, stope: u8, Typing) | take_out(load: u8) | swap_clerks | restart
+
+// The edit comes before the action, or for a change, just before its Enter.
+data Step { outside: (Edit, u8)?, action: Action }
 type Steps = List<Step> where it.size <= 20
 
 // `seen` is what the files held when this clerk last read them.
@@ -77,6 +82,7 @@ fn message(outcome: Outcome, load: model.Load, to: Name?) -> Text {
     :done => "Moved {subject} from {from_name} to {to_name}."
     :fired_later => "{to_name} was fired at "
     :no_room => "{to_name} has room for "
+    :bad_files => "Couldn't save {load.ticket()}: loads.csv, line "
     :conflict => "Someone else has changed {load.ticket()} or that stope, so nothing was done."
   }
 }
@@ -85,31 +91,54 @@ fn message(outcome: Outcome, load: model.Load, to: Name?) -> Text {
 fn Office.confirm(edit self, load: model.Load, to: Name?) {
   screen = @clerk.desk.press("\r").text()
   outcome = @files.change(load, to)
-  @clerk.seen = @files
+  if outcome is not :bad_files { @clerk.seen = @files }
   expect screen.contains(message(outcome, load, to))
   _ = @clerk.desk.press(escape)
 }
 
-fn Office.play(edit self, step: Step) {
-  seen = copy @clerk.seen
-  match step {
+// Types all but the Enter for a change, and returns its load and its stope.
+fn Clerk.prepare(edit self, action: Action) -> (model.Load, Name?)? {
+  match action {
     :put(load_choice, stope_choice, typing) => {
-      load = seen.loads[Int(load_choice) % seen.loads.size]
-      name = seen.stopes[Int(stope_choice) % seen.stopes.size].name
-      @clerk.select_load(load)
-      @clerk.select_stope(name, typing)
-      @confirm(load, name)
+      load = copy @seen.loads[Int(load_choice) % @seen.loads.size]
+      name = @seen.stopes[Int(stope_choice) % @seen.stopes.size].name
+      @select_load(load)
+      @select_stope(name, typing)
+      (load, name)
     }
     :take_out(choice) => {
-      assigned = seen.listed(are_assigned: true)
-      if assigned.is_empty() { return }
+      assigned = @seen.listed(are_assigned: true)
+      if assigned.is_empty() { return none }
       load = assigned[Int(choice) % assigned.size]
-      @clerk.select_load(load)
-      _ = @clerk.desk.press(delete)
-      @confirm(load, none)
+      @select_load(load)
+      _ = @desk.press(delete)
+      (load, none)
     }
+    :swap_clerks | :restart => none
+  }
+}
+
+fn Office.play(edit self, step: Step, edit rng: random.Rng) {
+  request = @clerk.prepare(step.action)
+  before = copy @files
+  if step.outside is some((kind, choice)) {
+    @files.apply(kind, choice, edit rng)
+    write_files(@files)
+  }
+
+  match step.action {
+    :put(_, _, _) | :take_out(_) => if request is some((load, to)) { @confirm(load, to) }
     :swap_clerks => swap(edit @clerk, edit @other_clerk)
-    :restart => @clerk = Clerk(@files)
+    :restart if @files.keeps_rules() => @clerk = Clerk(@files)
+    :restart => expect Desk.open() fails FileProblem { .. }
+  }
+
+  @check()
+
+  // Records that break a rule have to be mended by hand.
+  if not @files.keeps_rules() {
+    @files = before
+    write_files(@files)
   }
 }
 
@@ -130,8 +159,14 @@ fn Office.check(edit self) {
 test "in any mine, each clerk's screen and the files agree with a model" (seed: u64, steps: Steps) {
   set_time_limit(120s)
   var rng = random.new(seed), office = Office(Mine.random(edit rng))
-  for step in steps {
-    office.play(step)
-    office.check()
+  for step in steps { office.play(step, edit rng) }
+}
+
+// Drawn steps seldom edit the very row that a change is about, so this does that in every way.
+test "an edit to the chosen load or stope, just before Enter, is taken into account" (seed: u64) {
+  set_time_limit(120s)
+  for kind in Edit.all {
+    var rng = random.new(seed), office = Office(Mine.random(edit rng))
+    office.play(Step { outside: (kind, 0), action: :put(0, 0, :short) }, edit rng)
   }
 }

@@ -31,13 +31,28 @@ pub data Stope { name: Name, fired_at: Time, fired: Weight, tolerance: Weight }
 pub data Load { number: Int, drawn_at: Time, loader: Text, weight: Weight, stope: Name? = none }
 pub data Mine { stopes: List<Stope> = [], loads: List<Load> = [] }
 
-pub type Outcome = done | fired_later | no_room | conflict
+pub type Outcome = done | fired_later | no_room | conflict | bad_files
+
+// What another program does to a file, with no regard for the rules.
+pub type Edit =
+  | add_load
+  | remove_load
+  | retime_load
+  | reweigh_load
+  | change_loader
+  | set_stope
+  | shuffle_loads
+  | add_stope
+  | remove_stope
+  | retime_firing
+  | resize_stope
+  | shuffle_stopes
 
 pub fn Load.ticket(self) -> Text { "B{@number}" }
 
 fn pick<T: Copy>(edit rng: random.Rng, items: [T]) -> T { items[rng.below(items.size)] }
 
-pub fn random_stope(edit rng: random.Rng, name: Name) -> Stope {
+fn random_stope(edit rng: random.Rng, name: Name) -> Stope {
   Stope {
     name,
     fired_at: firing_time(edit rng),
@@ -49,7 +64,7 @@ pub fn random_stope(edit rng: random.Rng, name: Name) -> Stope {
 // Firings lean early, so that most loads have somewhere to go.
 fn firing_time(edit rng: random.Rng) -> Time { Time.all[min(rng.below(4), rng.below(4))] }
 
-pub fn random_load(edit rng: random.Rng, number: Int) -> Load {
+fn random_load(edit rng: random.Rng, number: Int) -> Load {
   Load {
     number,
     drawn_at: pick(edit rng, Time.all),
@@ -74,6 +89,38 @@ pub fn Mine.random(edit rng: random.Rng) -> Mine {
   mine
 }
 
+// `choice` picks the row. Each file keeps at least one row.
+pub fn Mine.apply(edit self, kind: Edit, choice: u8, edit rng: random.Rng) {
+  load = Int(choice) % @loads.size
+  stope = Int(choice) % @stopes.size
+  match kind {
+    :add_load => {
+      number = (@loads.map(each_load => each_load.number).max() else 0) + 1
+      if @loads.size < 8 { @loads.insert(load, random_load(edit rng, number)) }
+    }
+    :remove_load => if @loads.size > 1 { _ = @loads.remove(load) }
+    :retime_load => @loads[load].drawn_at = pick(edit rng, Time.all)
+    :reweigh_load => @loads[load].weight = pick(edit rng, Weight.all)
+    :change_loader => @loads[load].loader = if @loads[load].loader == "A" { "C" } else { "A" }
+    :set_stope => @loads[load].stope = Name.all.get(rng.below(Name.all.size + 1))
+    :shuffle_loads => rng.shuffle(edit @loads)
+    :add_stope => if Name.all.first_where(name => @find(name) is none) is some(name) {
+      @stopes.insert(stope, random_stope(edit rng, name))
+    }
+    :remove_stope => if @stopes.size > 1 { _ = @stopes.remove(stope) }
+    :retime_firing => @stopes[stope].fired_at = pick(edit rng, Time.all)
+    :resize_stope => @stopes[stope].fired = pick(edit rng, Weight.all)
+    :shuffle_stopes => rng.shuffle(edit @stopes)
+  }
+}
+
+pub fn Mine.keeps_rules(self) -> Bool {
+  @stopes.all(stope => @room_kg(stope) >= 0) and @loads.all(load => {
+    name = load.stope else return true
+    @find(name) is some(stope) and Int(stope.fired_at) <= Int(load.drawn_at)
+  })
+}
+
 fn Mine.find(self, name: Name) -> Stope? { @stopes.first_where(stope => stope.name == name) }
 
 fn Mine.drawn_kg(self, stope: Stope) -> Int {
@@ -86,6 +133,7 @@ fn Mine.room_kg(self, stope: Stope) -> Int {
 
 // Puts the load that a clerk saw in a stope or in none, unless that would break a rule.
 pub fn Mine.change(edit self, seen: Load, to: Name?) -> Outcome {
+  if not @keeps_rules() { return :bad_files }
   var after = copy self
   at = @loads.find(seen) else return :conflict
   after.loads[at].stope = to
