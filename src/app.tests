@@ -4,7 +4,7 @@ import random
 import system { FakeDisk, FakeLog }
 import extra/tui
 import ./desk { Desk, delete, down, escape, left, right, rows, selected }
-import ./model { Edit, Mine, Name, Outcome }
+import ./model { Edit, Mine, Name, message }
 import ./records { FileProblem }
 
 with Fs, Disk, FileInfo, FileControl = FakeDisk.new(), Log = FakeLog.new()
@@ -68,23 +68,6 @@ fn Clerk.select_stope(edit self, name: Name, typing: Typing) {
   }
 
   expect selected(frame).starts_with("{name.full} 2")
-}
-
-// Returns what the screen should say once the clerk has asked for the change.
-fn message(outcome: Outcome, load: model.Load, to: Name?) -> Text {
-  subject = "{load.ticket()} ({F64(load.weight.kg) / 1000.0} t)"
-  from_name = load.stope?.full else ""
-  to_name = to?.full else ""
-  match outcome {
-    :done if to is none => "Unassigned {subject} from {from_name}."
-    :done if load.stope is none => "Assigned {subject} to {to_name}."
-    :done if load.stope == to => "{subject} is already in {to_name}."
-    :done => "Moved {subject} from {from_name} to {to_name}."
-    :fired_later => "{to_name} was fired at "
-    :no_room => "{to_name} has room for "
-    :bad_files => "Couldn't save {load.ticket()}: loads.csv, line "
-    :conflict => "Someone else has changed {load.ticket()} or that stope, so nothing was done."
-  }
 }
 
 // Presses the Enter that asks for the change, which is judged on the files as they are now.

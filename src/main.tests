@@ -1,8 +1,12 @@
 // These tests run the real main on a simulated machine.
+import random
+import sim
 import extra/tui
 import server/scenarios {
   HostProcess, becomes_true, power_loss, read_file, wait, run_command, start_command, write_file,
 }
+import ./desk { delete, down, right }
+import ./model { Mine, Name }
 
 const stopes = """
   stope,fired_at,fired_tonnes,tolerance_tonnes
@@ -39,7 +43,7 @@ fn press(clerk: HostProcess, keys: Str, expected: Str) {
 
 fn start_clerk() -> HostProcess {
   clerk = start_command(arguments, has_terminal: true)
-  press(clerk, "", "North")
+  press(clerk, "", "Unallocated")
   clerk
 }
 
@@ -124,5 +128,126 @@ test "two clerks at once act as if one came after the other" (race: Race) with s
     expect reported.count(is_done => is_done) == if race is :no_overlap { 2 } else { 1 }
     (one, two) = if reported[0] { race.if_first } else { race.if_second }
     expect read_file("loads.csv") == loads_in(one, two)
+  })
+}
+
+// What a clerk types, when B1 is in North and B2 is unallocated. North has room for only one.
+table Command    | keys: Str {
+  move_first     | "\x1b[Csou\r"
+  unassign_first | "\x1b[C\x1b[3~\r"
+  second_north   | "nor\r"
+  second_south   | "sou\r"
+}
+
+// What the two screens say, and the stopes that the two loads are left in.
+data Ending { first: Str, second: Str, stopes: (Str, Str) }
+
+const overtaken = "Someone else has changed B1"
+const moved = "Moved B1 (12 t) from North to South."
+const unassigned = "Unassigned B1 (12 t) from North."
+const no_room = "North has room for 9 t"
+
+// Returns how it ends if the first command is saved first, and if it's saved second.
+fn endings(first: Command, second: Command) -> List<Ending> {
+  (report, home) = if first is :move_first { (moved, "South") } else { (unassigned, "") }
+  match second {
+    :move_first => [
+      Ending { first: report, second: overtaken, stopes: (home, "") },
+      Ending { first: overtaken, second: moved, stopes: ("South", "") },
+    ]
+    :unassign_first => [
+      Ending { first: report, second: overtaken, stopes: (home, "") },
+      Ending { first: overtaken, second: unassigned, stopes: ("", "") },
+    ]
+    :second_north => [
+      Ending { first: report, second: "Assigned B2", stopes: (home, "North") },
+      Ending { first: report, second: no_room, stopes: (home, "") },
+    ]
+    :second_south => [Ending { first: report, second: "Assigned B2", stopes: (home, "South") }]
+  }
+}
+
+fn Ending.has_come(self, first: HostProcess, second: HostProcess) -> Bool {
+  screen(first).contains(@first)
+    and screen(second).contains(@second)
+    and read_file("loads.csv") == loads_in(@stopes.0, @stopes.1)
+}
+
+// This is more file operations than a save takes.
+const last_operation = 40
+
+test "a move or an unassignment can be interrupted anywhere by another change" with scenarios {
+  run_as_written()  // The tests above are rerun with damaged files.
+  (one, other) = (each(Command.move_first, :unassign_first), each(Command.all))
+  operation = each(1..=last_operation)
+  in_office(() => {
+    write_file("loads.csv", loads_in("North", ""))
+    first = start_clerk()
+    second = start_clerk()
+    (_, interruption) = sim.pause_at_file_operation(
+      operation,
+      5s,
+      () => {
+        first.type_text(one.keys)
+        wait(8s)
+      },
+      _ => {
+        second.type_text(other.keys)
+        wait(2s)
+      },
+    )
+
+    if operation == last_operation { expect interruption is none }  // So none was left out.
+    if interruption is none { second.type_text(other.keys) }
+    wait(30s)
+    expect endings(one, other).any(ending => ending.has_come(first, second))
+  })
+}
+
+data Request { load: model.Load, to: Name? }
+
+fn random_request(mine: Mine, edit rng: random.Rng) -> Request {
+  // Two loads are enough for three clerks to get in each other's way.
+  load = mine.loads[rng.below(2)]
+  if load.stope is not none and rng.chance(0.4) { return Request { load, to: none } }
+  Request { load, to: mine.stopes[rng.below(mine.stopes.size)].name }
+}
+
+fn Request.keys(self, mine: Mine) -> Text {
+  is_assigned = @load.stope is not none
+  row = mine.listed(is_assigned).find(@load) else panic("every load is in a tab")
+  "{if is_assigned { right } else { "" }}{down.repeat(row)}{@to?.short else delete}\r"
+}
+
+const orders = [[0, 1, 2], [0, 2, 1], [1, 0, 2], [1, 2, 0], [2, 0, 1], [2, 1, 0]]
+
+test "three clerks' changes of any kind end as if they were made in turn" (seed: u64)
+    with scenarios {
+  set_time_limit(120s)
+  var rng = random.new(seed)
+  start = Mine.random(edit rng)
+  requests = List.filled_by(3, _ => random_request(start, edit rng))
+  in_office(() => {
+    write_file("stopes.csv", start.stopes_file())
+    write_file("loads.csv", start.loads_file())
+    clerks = requests.map(_ => start_clerk())
+
+    // This varies only the order, so that there's an exact answer.
+    simulate(only: [], () => {
+      for at, clerk in clerks { clerk.type_text(requests[at].keys(start)) }
+      wait(30s)
+    })
+
+    screens = clerks.map(clerk => screen(clerk))
+    saved = read_file("loads.csv")
+    expect orders.any(order => {
+      var mine = copy start
+      for at in order {
+        Request { load, to } = requests[at]
+        if not screens[at].contains(model.message(mine.change(load, to), load, to)) { return false }
+      }
+
+      saved == mine.loads_file()
+    })
   })
 }

@@ -203,3 +203,20 @@ pub fn Mine.stope_lines(self, selected: Load?) -> List<Text> {
     "{stope.name.full} {stope.fired_at.text} {tonnages.join(" ")}{mark}"
   })
 }
+
+// Returns what the screen should say once the clerk has asked for the change.
+pub fn message(outcome: Outcome, load: Load, to: Name?) -> Text {
+  subject = "{load.ticket()} ({F64(load.weight.kg) / 1000.0} t)"
+  from_name = load.stope?.full else ""
+  to_name = to?.full else ""
+  match outcome {
+    :done if to is none => "Unassigned {subject} from {from_name}."
+    :done if load.stope is none => "Assigned {subject} to {to_name}."
+    :done if load.stope == to => "{subject} is already in {to_name}."
+    :done => "Moved {subject} from {from_name} to {to_name}."
+    :fired_later => "{to_name} was fired at "
+    :no_room => "{to_name} has room for "
+    :bad_files => "Couldn't save {load.ticket()}: loads.csv, line "
+    :conflict => "Someone else has changed {load.ticket()} or that stope, so nothing was done."
+  }
+}
