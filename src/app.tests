@@ -72,10 +72,17 @@ fn Clerk.select_stope(edit self, name: Name, typing: Typing) {
 
 // Presses the Enter that asks for the change, which is judged on the files as they are now.
 fn Office.confirm(edit self, load: model.Load, to: Name?) {
-  screen = @clerk.desk.press("\r").text()
+  frame = @clerk.desk.press("\r")
   outcome = @files.change(load, to)
   if outcome is not :bad_files { @clerk.seen = @files }
-  expect screen.contains(message(outcome, load, to))
+  expect frame.text().contains(message(outcome, load, to))
+
+  // A second Enter mustn't reach another load or stope, though their rows may have moved.
+  if outcome is :fired_later | :no_room {
+    expect frame.text().contains("Stopes for {load.ticket()}:")
+    expect to is some(name) and selected(frame).starts_with("{name.full} 2")
+  }
+
   _ = @clerk.desk.press(escape)
 }
 
