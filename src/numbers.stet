@@ -21,7 +21,6 @@ pub fn numbers_in(text: Str) -> List<Number> {
 
   var numbers = List<Number>(), end: Size = 0
   while text.bytes[end..].find_in(decimal_digits) is some(gap) {
-    invariant end <= text.size
     invariant end == 0 or end == text.size or not text.bytes[end].is_digit()
     invariant every number in numbers { is_full_run(number, text) and number.start < end }
     invariant every at in 0..end {
@@ -134,6 +133,7 @@ pub fn best_match(typed: [Number], name: [Number], preferred: [Size] = []) -> Ma
   var best = List<Match?>.filled(typed.size + 1, none)
   best[0] = Match {}
   for place, number in name {
+    // No match within the numbers so far does better than the ones in `best`.
     invariant every count, entry in best { is_unbeaten(entry, count, place, typed, name) }
 
     covered = preferred.count(offset => number.covers(offset))

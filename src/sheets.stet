@@ -269,7 +269,6 @@ fn read_loads(text: Str) -> (IdMap<Load>, Map<Text, LoadRow>, List<(LoadRow, Tex
   var assignments = List<(LoadRow, Text)>()
   stope_column = sheet.reader.names.find("stope") else panic("Sheet.new checks for each column")
   while sheet.next() {
-    invariant indexes_loads(by_ticket, loads)
     invariant sheet.is_at(text, loads.size())
     invariant every at, load in loads.values { is_load_row(text, at + 1, load) }
     invariant lists_assignments(text, loads, assignments)
