@@ -2,6 +2,8 @@
 
 ## Open questions
 - **Does a stope have the typed numbers whole if it only has them in another order?** It's taken not to, since numbers match in the order typed. For `2 1`, the stope 1-20-10-2 matches by its 20 and 10, and so ties with 20-10. This needs a name with three numbers or more.
+- **When has a clerk seen another's change?** It's taken to be one second after the save that brought it onto the screen. Rule 6 needs some such time, since keys can be typed ahead.
+- **Should keys that are typed ahead be dropped if another clerk has taken the load that they were meant for?** They aren't. If B2 is assigned elsewhere while this clerk saves B1, a stope that was typed ahead for B2 goes to B3. No rule is broken, and the screen names B3.
 
 ## Rules that must always hold
 1. A load never goes to a stope that was fired after the load was drawn.
@@ -28,4 +30,7 @@
 - Enter does nothing while the loads have the focus, so a repeated Enter can't assign a second load.
 - Both files are read again at each change, and it's judged on what they hold then. Until then, the screen doesn't show what others have done.
 - If someone else has changed the load or removed the stope meanwhile, or the save fails, a dialog says so and ignores typing until Esc. A save waits up to 10 seconds for another clerk's.
+- Until a clerk has paused for a second after a save, a load whose stope someone else changed gets that dialog too, though the screen already shows the change.
+- A load counts as changed if its time, loader, tonnage or stope is different, or its stope has been respelled, if only in its case.
+- If a stope refuses a load, and has been respelled so that it no longer fits what was typed, the search becomes its full name.
 - If the disk fails at the very end of a save, the file may have the change though the dialog said that it couldn't be saved. The next change shows it.

@@ -57,7 +57,7 @@ Both are CSV in UTF-8. The columns may be in any order, and there may be others.
 
 Times have no zone, and are compared as written. That's a limit where the clocks go back at the end of summer time: a firing and a load in the repeated hour can be taken in the wrong order, so the load may be wrongly allowed or refused.
 
-Each change is saved at once, in that load's `stope` cell. The stopes file is only read. Several clerks on one computer can work on the same files. Other programs may change them between saves, but a write at the instant of a save can be lost, and one that keeps the loads file open won't see the new file.
+Each change is saved at once, in that load's `stope` cell. The stopes file is only read. Several clerks on one computer can work on the same files. A change to a load that someone else has moved is refused until you've seen where it is, even if your keys were typed ahead. Other programs may change them between saves, but a write at the instant of a save can be lost, and one that keeps the loads file open won't see the new file.
 
 ## What's proved
 

@@ -4,6 +4,7 @@ import ./ledger { Ledger, Refusal }
 import ./mine { Load, Stope, format_time, format_tonnes }
 import ./records { FileProblem, Records }
 import ./search
+import ./seen { Seen }
 import ./sheets { Change, Conflict, is_as_seen }
 
 // What came of the clerk's last request. It's shown until the search changes.
@@ -13,6 +14,7 @@ pub type Tab = unallocated | assigned
 
 pub type App {
   records: Records,
+  seen: Seen,
   pub readonly tab: Tab = :unallocated,
   pub readonly unallocated_count: Size = 0,
   // The tab's loads that match the filter, oldest first.
@@ -38,7 +40,7 @@ pub type App {
 }
 
 pub fn App.new(take records: Records) -> App {
-  var app = App { records }
+  var app = App { seen: Seen.new(records.book), records }
   app.refresh(near: none)
   app
 }
@@ -77,7 +79,7 @@ pub fn App.search(edit self, typed: Str) {
 pub fn App.assign(edit self) -> Bool {
   spec was = old self
 
-  claim Records.save.calls.size
+  claim App.save.calls.size
     == Int(was.selected_load() is not none and was.stope_row < was.stopes.size)
   claim before Records.save(_, change) {
     was.is_about_selection(change)
@@ -113,9 +115,9 @@ pub fn App.ask_to_unassign(edit self) {
 }
 
 pub fn App.answer(edit self, is_confirmed: Bool) {
-  claim Records.save.calls.size == Int(is_confirmed and old @to_confirm is not none)
+  claim App.save.calls.size == Int(is_confirmed and old @to_confirm is not none)
   claim before Records.save(_, change) { change == old @to_confirm }
-  claim if Records.save called { (@notice is :done(_)) == (Records.save returned _) }
+  claim if App.save called { (@notice is :done(_)) == (Records.save returned _) }
 
   change = @to_confirm.take() else return
   if is_confirmed and @save(change) is not none { panic("only a stope can refuse a load") }
@@ -137,8 +139,10 @@ fn App.change_of(self, load: Id<Load>, to: Text?) -> Change {
 
 // Saves the change and clears the search. It returns a stope's refusal, and reports anything else.
 fn App.save(edit self, change: Change) -> Refusal? {
-  claim Records.save.calls.size == 1
-  claim before Records.save(_, saved) { saved == change }
+  claim Records.save.calls.size == Int(Seen.covers returned true)
+  claim before Records.save(_, saved) {
+    saved == change and last Seen.covers(_, saved) returned true
+  }
 
   // The screen says that it's done just if it was saved. If it wasn't, the clerk is told.
   claim if Records.save returned _ {
@@ -147,22 +151,41 @@ fn App.save(edit self, change: Change) -> Refusal? {
     @notice is none and (result is not none or @alert is not none)
   }
 
-  @records.save(change) catch e {
+  @seen.catch_up(@records.book, Clock.monotonic())
+  if not @seen.covers(change) {
     @refresh(near: change.load)
-    ticket = change.load.ticket
+    @alert = explain_conflict(change)
+    return none
+  }
+
+  @records.save(change) catch e {
+    @show_save(change)
     @alert = match e {
       Refusal(reason) => return reason
-      Conflict(_) => "Someone else has changed {ticket} or that stope, so nothing was done."
-      FileProblem(problem) => "Couldn't save {ticket}: {problem.message}"
+      Conflict(_) => explain_conflict(change)
+      FileProblem(problem) => "Couldn't save {change.load.ticket}: {problem.message}"
     }
 
     return none
   }
 
-  @refresh(near: change.load)
+  @seen.record(change)
+  @show_save(change)
   @notice = :done(describe(change))
   @last_changed = change.load
   none
+}
+
+// Whatever came of a save, it may have read other people's changes.
+fn App.show_save(edit self, change: Change) {
+  claim @notice is none
+
+  @refresh(near: change.load)
+  @seen.end_save(Clock.monotonic())
+}
+
+fn explain_conflict(change: Change) -> Text {
+  "Someone else has changed {change.load.ticket} or that stope, so nothing was done."
 }
 
 fn describe(change: Change) -> Text {
@@ -195,6 +218,8 @@ fn list_order(load: Load) -> (Moment, Str) { (load.drawn_at, load.ticket) }
 // Works out what's listed from the records, and clears the search. It selects `near`, or the next
 // load if that one isn't listed.
 fn App.refresh(edit self, near: Load?) {
+  claim @notice is none
+
   ledger = @records.book.ledger
   @loads = search.matching_loads(@records.book.value, @filter)
     .filter(load => tab_of(ledger, load) == @tab)

@@ -2,6 +2,7 @@
 // the files are compared with a model.
 import random
 import system { FakeDisk, FakeLog }
+import tasks
 import extra/tui
 import ./desk { Desk, delete, down, escape, left, right, rows, selected }
 import ./model { Edit, Mine, Name, message }
@@ -109,6 +110,7 @@ fn Clerk.prepare(edit self, action: Action) -> (model.Load, Name?)? {
 }
 
 fn Office.play(edit self, step: Step, edit rng: random.Rng) {
+  _ = tasks.sleep(1s)  // The clerk reads the screen.
   request = @clerk.prepare(step.action)
   before = copy @files
   if step.outside is some((kind, choice)) {

@@ -204,6 +204,29 @@ test "a move or an unassignment can be interrupted anywhere by another change" w
   })
 }
 
+test "keys that are typed during a slow save can't undo a move that it reads" with scenarios {
+  in_office(() => {
+    write_file("loads.csv", loads_in("South", "North"))
+    clerk = start_clerk()
+    _ = sim.pause_at_file_operation(
+      1,
+      8s,
+      () => {
+        clerk.type_text("{right}{delete}\r")
+        wait(30s)
+      },
+      _ => {
+        write_file("loads.csv", loads_in("South", "South"))
+        clerk.type_text("{delete}\r")
+        wait(5s)
+      },
+    )
+
+    expect screen(clerk).contains("Someone else has changed B2")
+    expect read_file("loads.csv") == loads_in("", "South")
+  })
+}
+
 data Request { load: model.Load, to: Name? }
 
 fn random_request(mine: Mine, edit rng: random.Rng) -> Request {

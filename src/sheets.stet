@@ -100,6 +100,8 @@ pub fn Workbook.find_stope(self, name: Str) -> Id<Stope>? {
   @stopes_by_key.get(unicode.name_key(name))
 }
 
+pub fn Workbook.find_load(self, ticket: Str) -> Id<Load>? { @rows_by_ticket.get(ticket)?.id }
+
 // Returns none if the load is unallocated.
 pub fn Workbook.stope_name_of(self, load: Id<Load>) -> Text? {
   @ledger.stopes.at(try @ledger.stope_of(load)).name

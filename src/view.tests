@@ -1,5 +1,6 @@
 // A Session runs the view with no terminal, on files on a fake disk.
 import system { FakeDisk, FakeLog }
+import tasks
 import ./desk { Desk, delete, down, escape, left, right, rows, selected }
 import ./records { Records }
 
@@ -172,6 +173,29 @@ test "a load that another clerk has just assigned isn't moved" {
   Fs.files["loads.csv"] = loads.replace("12.5,", "12.5,1040 South").into_bytes()
   expect desk.press("40s\r").text().contains("Someone else has changed B1")
   expect rows(desk.press(escape), "B") == ["B3 2027-01-06 07:00 LHD-3 9.0"]
+}
+
+const both_assigned = loads.replace("12.5,", "12.5,1040 South")
+
+test "keys that are typed ahead can't undo another clerk's move before it's been seen" {
+  var desk = desk_with(loads_text: both_assigned)
+  _ = desk.press(right)
+  Fs.files["loads.csv"] = both_assigned.replace("1040 North", "1040 South").into_bytes()
+
+  // B1's save or refusal reads the files again, and the rest of the keys are for B2.
+  (first_keys, first_home) = each(("{delete}\r", none), ("65\r\t{down}", some("B1 1040 South")))
+  frame = desk.press(first_keys + each("{delete}\r", "40n\r"))
+  expect frame.text().contains("Someone else has changed B2")
+  expect saved().filter(row => row != first_home) == ["B2 1040 South"]
+
+  _ = desk.press(escape)
+  _ = tasks.sleep(1s)
+  expect desk.press("40n\r").text().contains("Moved B2 (10 t) from 1040 South to 1040 North.")
+}
+
+test "keys that are typed ahead can undo the clerk's own change" {
+  var desk = desk_with()
+  expect desk.press("40s\r{right}{delete}\r").text().contains("Unassigned B1")
 }
 
 test "a refusal isn't a change, and its message goes with the search" {
