@@ -59,7 +59,7 @@ Times have no zone, and are compared as written. That's a limit where the clocks
 
 Each change is saved at once, in that load's `stope` cell. The stopes file is only read. Several clerks on one computer can work on the same files. A change to a load that someone else has moved is refused until you've seen where it is, even if your keys were typed ahead. Other programs may change them between saves, but a write at the instant of a save can be lost, and one that keeps the loads file open won't see the new file.
 
-## What's proved
+## What's proved, and where each proof stops
 
 These hold for the ledger in src/ledger.stet, through which every assignment goes, including those that are read from the file:
 
@@ -68,14 +68,39 @@ These hold for the ledger in src/ledger.stet, through which every assignment goe
 - A load is in one stope or in none. Assigning, moving or unassigning it changes no other load.
 - Unassigning or moving a load gives its exact tonnage back to the stope it came from.
 - An assignment is refused only if it would break one of those rules, and then nothing changes.
+- The room that it gives for a stope, and its reason for refusing a load, are true.
 
-These hold for the step of the search that matches numbers, in src/numbers.stet and src/search.stet:
+For reading the files, in src/cells.stet and src/sheets.stet:
 
-- It keeps a stope just if each typed number is inside a different number of its name, in the order typed. So no number in a name answers for two.
-- It never puts a stope below one that has fewer of the typed numbers whole, counting the best way to match each.
+- If the files are accepted, the ledger has one stope or load for each row, with that row's values. Each load is in the stope that its cell names, or is unallocated if that's blank. No two loads share a ticket, and no two stopes a name.
 
-## What's only tested
+This stops at turning a cell's text into a time or a tonnage. That, and that good files are accepted, are only tested.
 
-The rest of the search is tested, partly against a model: picking the numbers out of a text, telling whether one is whole, matching letters, putting a full name first, the order of ties and the marks.
+For making a change, in src/sheets.stet, src/records.stet and src/app.stet:
 
-Reading times and tonnages from the files, writing the ledger's answer back and the screen are tested too, partly against a model. So are saving through crashes, power cuts and a failing disk, and two clerks working at once. A script runs the built program on 200,000 loads and 2,000 stopes, where an assignment takes about a fifth of a second.
+- The change that's sent to be saved is for the selected load and the selected stope, or is the unassignment that was confirmed.
+- It's judged on what both files hold during the save.
+- It's refused if the load's time, loader, tonnage or stope isn't what it was when the change was asked for, or the chosen stope has gone. Otherwise the records refuse it only if it would break a rule.
+- If it succeeds, that load is in the chosen stope, or is unallocated, and no other has moved.
+- The loads file's new text comes from setting one cell to that stope's name, or to blank.
+- A change is reported as done just if its save succeeded. Nothing but a save writes to a file.
+
+This stops at the bytes. That the cell which is set is that load's own, and that the rest of the file stays as it was, are only tested. So is that the new text reads back as the same ledger, which the next change relies on if nobody has touched the files. So are taking turns with other clerks, refusing keys that were typed ahead of someone else's change, and drawing the screen.
+
+For the list of stopes that a search gives, in src/numbers.stet and src/search.stet:
+
+- The numbers in a name or a search are just its unbroken runs of digits. A typed number is whole just if it's all of a name's number, apart from leading zeros.
+- A stope is listed only if each typed number is inside a different number of its name, in the order typed. So no number in a name answers for two.
+- A stope that the fuzzy search finds is left out for no other reason.
+- No stope is below one that has fewer of the typed numbers whole, counting the best way to match each. So one that has them all whole is never below one that doesn't.
+
+Matching letters, putting a full name first, the order of ties and the marks are only tested.
+
+## How the rest is tested
+
+- The search is compared with a brute-force model.
+- The screen and both files are compared with a model, in drawn mines. Two clerks type full and partial names, while another program adds, removes, reorders and changes rows in either file, even so that they break a rule.
+- Changes are made to loads files of drawn layouts, and checked byte for byte.
+- Two and three clerks assign, move and unassign at once. A move or an unassignment is also paused before each of its file operations while another clerk acts.
+- An assignment is saved through crashes, power cuts and a failing disk.
+- A script runs the built program on 200,000 loads and 2,000 stopes, where an assignment takes about a fifth of a second.
