@@ -57,7 +57,7 @@ Both are CSV in UTF-8. The columns may be in any order, and there may be others.
 
 Times have no zone, and are compared as written. That's a limit where the clocks go back at the end of summer time: a firing and a load in the repeated hour can be taken in the wrong order, so the load may be wrongly allowed or refused.
 
-Each change is saved at once, in that load's `stope` cell. The stopes file is only read. Several clerks on one computer can work on the same files. A change to a load that someone else has moved is refused until you've seen where it is, even if your keys were typed ahead. Other programs may change them between saves, but a write at the instant of a save can be lost, and one that keeps the loads file open won't see the new file.
+Each change is saved at once, in that load's `stope` cell. The stopes file is only read. Several clerks on one computer can work on the same files. A change to a load that someone else has moved is refused until the screen has shown that for a second, so keys that you type ahead can't undo it. Other programs may change them between saves, but a write at the instant of a save can be lost, and one that keeps the loads file open won't see the new file.
 
 ## What's proved, and where each proof stops
 
@@ -79,11 +79,11 @@ This stops at turning a cell's text into a time or a tonnage. That, and that goo
 For making a change, in src/sheets.stet, src/records.stet and src/app.stet:
 
 - The change that's sent to be saved is for the selected load and the selected stope, or is the unassignment that was confirmed.
-- It's judged on what both files hold during the save.
+- It's saved only after being judged on what both files hold during the save.
 - It's refused if the load's time, loader, tonnage or stope isn't what it was when the change was asked for, or the chosen stope has gone. Otherwise the records refuse it only if it would break a rule.
 - If it succeeds, that load is in the chosen stope, or is unallocated, and no other has moved.
 - The loads file's new text comes from setting one cell to that stope's name, or to blank.
-- A change is reported as done just if its save succeeded. Nothing but a save writes to a file.
+- Those two commands report a change as done just if its save succeeded. Nothing but a save writes to a file.
 
 This stops at the bytes. That the cell which is set is that load's own, and that the rest of the file stays as it was, are only tested. So is that the new text reads back as the same ledger, which the next change relies on if nobody has touched the files. So are taking turns with other clerks, refusing keys that were typed ahead of someone else's change, and drawing the screen.
 
