@@ -5,7 +5,7 @@ import extra/tui
 import server/scenarios {
   HostProcess, becomes_true, power_loss, read_file, wait, run_command, start_command, write_file,
 }
-import ./desk { delete, down, right }
+import ./desk { delete, down, escape, right }
 import ./model { Mine, Name }
 
 const stopes = """
@@ -75,6 +75,14 @@ test "it says why it can't start" with scenarios {
 // Returns the loads file with these stopes for its two loads.
 fn loads_in(first: Str, second: Str) -> Text {
   loads.replace("12,", "12,{first}").replace("13,", "13,{second}")
+}
+
+// Keys arrive together if they're typed during a save, or over a slow link.
+test "Esc and the key after it both count when they arrive together" with scenarios {
+  in_office(() => {
+    press(start_clerk(), "nor{escape}s\r", "Assigned B1")
+    expect read_file("loads.csv") == loads_in("South", "")
+  })
 }
 
 test "the work carries on where it was after a signal" with scenarios {
