@@ -19,7 +19,7 @@ pub fn Desk.open(size: (Int, Int) = (80, 24)) -> Desk {
 
 // Types the keys, and returns the screen.
 pub fn Desk.press(edit self, keys: Str) -> tui.Frame {
-  @session.send_keys(keys)
+  @session.send_keys(keys, uses_alt: view.options.uses_alt)
   edit app = @app
   @session.render((edit provider) => with ui.View = edit provider { view.show(edit app) })
 }

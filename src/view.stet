@@ -8,6 +8,9 @@ import ./mine { Load, Stope, Tonnes, format_time, format_tonnes }
 import ./search
 import ./sheets { Change }
 
+// Keys that are typed ahead arrive together, and Esc and the next one mustn't be read as Alt.
+pub const options = ui.Options { uses_alt: false }
+
 const load_columns = [
   ui.TableColumn { title: "Load", width: :at_most(14) },
   ui.TableColumn { title: "Drawn at", width: :fit },
