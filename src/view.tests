@@ -59,6 +59,11 @@ test "typing narrows the stopes, and one that was fired later is still shown" {
   expect stope_names(desk.press("\x7f")).size == 2
 }
 
+test "an accent that's written as a character of its own is shown in the stopes" {
+  var desk = desk_with(stopes.replace("South", "Pen\u{303}asco"))
+  expect rows(desk.press(""), "1040 Pen\u{303}asco 2027").size == 1
+}
+
 test "Esc clears the search and goes back to the loads" {
   var desk = desk_with()
   expect stope_names(desk.press("\x1b[200~40 south\r\x1b[201~")) == ["1040 South"]
