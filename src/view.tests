@@ -64,6 +64,27 @@ test "an accent that's written as a character of its own is shown in the stopes"
   expect rows(desk.press(""), "1040 Pen\u{303}asco 2027").size == 1
 }
 
+// What a person sees as one letter, though it may be several characters.
+table Letter | text: Str {
+  plain      | "n"
+  digit      | "4"
+  composed   | "ñ"
+  combining  | "n\u{303}"
+  stacked    | "e\u{323}\u{302}"
+  wide       | "北"
+  cluster    | "खु"
+  joined     | "👩\u{200d}🔧"
+}
+
+type Word = List<Letter> where 1 <= it.size <= 8
+
+test "a stope's name is shown as it's written, whichever letters are marked" (word: Word, at: u8) {
+  name = "1040 {word.map(letter => letter.text).join("")}"
+  var desk = desk_with(stopes.replace("1040 South", name))
+  expect rows(desk.press(""), "{name} 2027").size == 1
+  expect rows(desk.press(word[Int(at) % word.size].text), "{name} 2027").size == 1
+}
+
 test "Esc clears the search and goes back to the loads" {
   var desk = desk_with()
   expect stope_names(desk.press("\x1b[200~40 south\r\x1b[201~")) == ["1040 South"]
