@@ -110,8 +110,9 @@ fn whole_count(name: Str, wanted: [Number]) -> Size? {
   numbers.best_match(wanted, numbers_in(name))?.whole_count
 }
 
-// Returns each character of the name, and whether it's one that matched.
-pub fn matched_chars(name: Str, typed: Str) -> List<(Char, Bool)> {
+// Returns each character of the name, and whether it's one that matched. An accent stays with its
+// letter, since it can't be drawn alone.
+pub fn matched_chars(name: Str, typed: Str) -> List<(Text, Bool)> {
   fuzzy_offsets = query(typed).match_offsets(name)
   wanted = numbers_in(typed)
   in_name = numbers_in(name)
@@ -120,10 +121,15 @@ pub fn matched_chars(name: Str, typed: Str) -> List<(Char, Bool)> {
   // in "n1", so it settles a tie.
   found = numbers.best_match(wanted, in_name, preferred: fuzzy_offsets)
   digit_offsets = found.map(best => best.offsets(wanted, in_name)) else []
-  unicode.char_indices(name).map(((offset, char)) => {
-    offsets = if char.is_digit() { digit_offsets } else { fuzzy_offsets }
-    (char, offsets.has(offset))
-  })
+  var chars = List<(Text, Bool)>(), start = 0
+  for char in unicode.graphemes(name) {
+    end = start + char.size
+    offsets = if char.bytes[0].is_digit() { digit_offsets } else { fuzzy_offsets }
+    chars.push((char, offsets.any(offset => start <= offset < end)))
+    start = end
+  }
+
+  chars
 }
 
 // Returns the loads that have the text in their ticket, time, loader or stope, whatever its case.

@@ -59,13 +59,13 @@ test "leading zeros don't stop a number being whole" {
 
 test "the letters that matched are marked" {
   expect matched_chars("Peñasco", "NAS").filter(pair => pair.1).map(pair => pair.0)
-    == ['ñ', 'a', 's']
+    == ["ñ", "a", "s"]
 }
 
 // Returns the name with a dot for each character that isn't marked.
 fn marked(name: Str, typed: Str) -> Text {
   matched_chars(name, typed)
-    .map(((char, is_marked)) => if is_marked { "{char}" } else { "." })
+    .map(((char, is_marked)) => if is_marked { copy char } else { "." })
     .join("")
 }
 

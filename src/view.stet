@@ -227,7 +227,7 @@ fn stope_cell(app: App, id: Id<Stope>, column: Size) {
 
 fn name_cell(name: Str, typed: Str, style: Style) {
   runs = search.matched_chars(name, typed).map(((char, is_matched)) => {
-    tui.Run { text: "{char}", style: Style { ..style, bold: is_matched, underline: is_matched } }
+    tui.Run { text: char, style: Style { ..style, bold: is_matched, underline: is_matched } }
   })
 
   ui.styled_text(runs, wraps: false)
