@@ -231,12 +231,23 @@ test "a refusal isn't a change, and its message goes with the search" {
   expect selected(desk.press(right)).starts_with("B3")
 }
 
+// Clicks in the first line that has the text. Columns count from 1.
+fn Desk.click(edit self, text: Str, column: Int = 5) {
+  row = @press("").text().lines().find_where(line => line.contains(text))
+    else panic("it's on the screen")
+  _ = @press("\x1b[<0;{column};{row + 1}M\x1b[<0;{column};{row + 1}m")
+}
+
 test "a stope can be clicked, and then chosen with Enter" {
   var desk = desk_with()
-  row = desk.press("").text().lines().find_where(line => line.contains("1040 South"))
-    else panic("it's on the screen")
-  _ = desk.press("\x1b[<0;5;{row + 1}M\x1b[<0;5;{row + 1}m")
+  desk.click("1040 South")
   expect desk.press("\r").text().contains("Assigned B1 (12.5 t) to 1040 South.")
+}
+
+test "so can the first stope" {
+  var desk = desk_with(numbered_stopes, one_load)
+  desk.click("1040 North 1 ")
+  expect desk.press("\r").text().contains("Assigned B1 (12.5 t) to 1040 North 1.")
 }
 
 test "Ctrl-Q quits from anywhere" {
