@@ -250,6 +250,15 @@ test "so can the first stope" {
   expect desk.press("\r").text().contains("Assigned B1 (12.5 t) to 1040 North 1.")
 }
 
+test "Enter takes the stope that was clicked, whatever was selected before" {
+  var desk = desk_with(numbered_stopes, one_load)
+  _ = desk.press(each("", "nor", "nor\t", "\t{down}", "\t{down}\t"))
+  name = "1040 North {each(1, 2, 10)}"
+  desk.click("{name} ", column: each(2, 40, 79))
+  _ = desk.press("\r")
+  expect saved() == ["B1 {name}"]
+}
+
 test "Ctrl-Q quits from anywhere" {
   var desk = desk_with()
   _ = desk.press(each("", "40", "/", "{right}{delete}") + "\x11")
