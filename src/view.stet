@@ -196,18 +196,33 @@ fn stope_picker(edit app: App) {
   }
 
   if app.stopes.is_empty() { ui.label("No stope matches.") }
+  var is_clicked = false
   selected = ui.table_list(
     "stopes",
     stope_columns,
     app.stopes.size,
     app.stope_row,
     takes_focus: false,
-    (row, column) => stope_cell(app, app.stopes[row], column),
+    (row, column) => {
+      stope_cell(app, app.stopes[row], column)
+      if watch_for_click() { is_clicked = true }
+    },
   )
 
-  // A click can select a stope while the loads have the focus, and Enter should then choose it.
-  if selected != app.stope_row { ui.focus("search") }
+  // The mouse can select a stope while the loads have the focus, and Enter should then choose it.
+  if is_clicked or selected != app.stope_row { ui.focus("search") }
   app.stope_row = selected
+}
+
+// Unlike ui.is_clicked, this leaves the click for the widget that it's on.
+fn watch_for_click() -> Bool {
+  var is_clicked = false
+  ui.on_event(event => {
+    is_clicked = event is :mouse(mouse) and mouse.act is :press(:left)
+    false
+  })
+
+  is_clicked
 }
 
 // A stope that the selected load can't go to is dimmed, and says why.

@@ -254,9 +254,17 @@ test "Enter takes the stope that was clicked, whatever was selected before" {
   var desk = desk_with(numbered_stopes, one_load)
   _ = desk.press(each("", "nor", "nor\t", "\t{down}", "\t{down}\t"))
   name = "1040 North {each(1, 2, 10)}"
-  desk.click("{name} ", column: each(2, 40, 79))
+  desk.click("{name} ", column: each(2, 40, 78))
   _ = desk.press("\r")
   expect saved() == ["B1 {name}"]
+}
+
+test "a click that's beside the stopes doesn't choose one" {
+  var desk = desk_with(numbered_stopes, one_load)
+  (line, column) = each(("Fired at", 5), ("1040 North 2", 79))
+  desk.click(line, column)
+  _ = desk.press("\r")
+  expect saved().is_empty()
 }
 
 test "Ctrl-Q quits from anywhere" {
