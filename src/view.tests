@@ -137,6 +137,12 @@ test "typing a stope's number puts the load in that stope" {
   expect frame.text().contains("Assigned B1 (12.5 t) to 1040 North 10.")
 }
 
+test "stopes whose names differ only at the end can be told apart" {
+  var desk = desk_with(numbered_stopes.replace("North", "North Hangingwall Panel"), one_load)
+  expect desk.press("hang").text().contains("1040 North Hangingwall Panel 1")
+  expect desk.press(down).text().contains("1040 North Hangingwall Panel 2")
+}
+
 test "the digits that a typed number matched are underlined" {
   var desk = desk_with(numbered_stopes, one_load)
   underlined = desk.press("north 10")
