@@ -143,6 +143,18 @@ test "stopes whose names differ only at the end can be told apart" {
   expect desk.press(down).text().contains("1040 North Hangingwall Panel 2")
 }
 
+type WordCount = Int where 0 <= it <= 20
+type Columns = Int where 40 <= it <= 200
+
+test "the stope that Enter takes is named in full beforehand" (count: WordCount, columns: Columns) {
+  names = numbered_stopes.replace("North", "North{" Upper".repeat(count)}")
+  var desk = desk_with(names, one_load)
+  desk.session.resize((columns, 24))
+  words = desk.press(each("\t", "nor{down}", "n 10")).text().words().list().join(" ")
+  _ = desk.press("\r")
+  expect words.contains("{saved()[0].trim_prefix("B1 ")} ")
+}
+
 test "the digits that a typed number matched are underlined" {
   var desk = desk_with(numbered_stopes, one_load)
   underlined = desk.press("north 10")
