@@ -27,7 +27,7 @@ Numbers are matched more strictly. A number is a run of the digits 0 to 9, so `4
 - A name that's typed in full comes first. After it, stopes that have more of the typed numbers whole come before those with fewer, and ties go by how closely the characters match. 10 is whole in North 10, and only a part in 1040, so `north 10` lists 1040 North 10 above 1040 North 1. A name's leading zeros needn't be typed: 1 is whole in 01.
 - The digits that are marked in a listed name are the ones that the typed numbers matched.
 
-What's typed may still fit several stopes equally, as `north 1` fits 1040 North 1 and 1090 North 1. Enter takes the selected stope even then, so look at which one it is.
+What's typed may still fit several stopes equally, as `north 1` fits 1040 North 1 and 1090 North 1. Enter takes the selected stope even then, so look at which one it is. Its name is given in full below the list.
 
 ## Keys
 

@@ -44,7 +44,7 @@ pub fn show(edit app: App) {
   ui.panel(loads_title(app), () => load_list(edit app))
   ui.panel(picker_title(app), () => stope_picker(edit app))
   quit_from_anywhere()
-  notice_line(app)
+  status_lines(app)
   ui.label(key_help(app.tab), ui.theme().muted)
   if app.to_confirm is some(change) { unassign_dialog(edit app, change) }
   filter_dialog(edit app)
@@ -62,12 +62,16 @@ fn quit_from_anywhere() {
   if is_quitting { ui.quit() }
 }
 
-fn notice_line(app: App) {
-  notice = app.notice else return ui.label("")
-  match notice {
-    :done(message) => ui.text(message, Style { color: :green })
-    :refused(message) => ui.text(message, Style { color: :red, bold: true })
+fn status_lines(app: App) {
+  stope = if ui.has_focus("search") { app.stopes.get(app.stope_row) } else { none }
+  match app.notice {
+    some(:done(message)) => ui.text(message, Style { color: :green })
+    some(:refused(message)) => ui.text(message, Style { color: :red, bold: true })
+    none => if stope is none { ui.label("") }
   }
+
+  // The list cuts off the end of a long name, which is where its number is.
+  if stope is some(id) { ui.text("Selected: {app.ledger().stopes.at(id).name}") }
 }
 
 // The library's own help can't list typing or the arrows.
