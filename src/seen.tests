@@ -1,7 +1,7 @@
 // A clerk types without looking at the screen, so each key is meant for the screen that they
 // expect.
 import system { FakeDisk, FakeLog }
-import ./desk { Desk }
+import ./desk { Desk, delete, down, right }
 
 with Fs, Disk, FileInfo, FileControl = FakeDisk.new(), Log = FakeLog.new()
 
@@ -45,4 +45,83 @@ test "the next load's keys aren't added to a search that has just been refused" 
   frame = desk.press("1\r1\r")
   expect Fs.files["loads.csv"] == mine.loads_file()
   expect frame.text().contains("Stope 1 has room for 0 t")
+}
+
+table Step | keys: Str {
+  stay     | ""
+  next     | down
+  back     | "\x1b[A"
+  first    | "\x1b[H"
+  last     | "\x1b[F"
+}
+
+// A u8 chooses among the stopes.
+type Action = put(u8) | tab_and_put(u8) | take_out
+type Entries = List<(Step, Action)> where it.size <= 5
+
+// The keys for one change, and the load as they're meant to leave it.
+data Request { keys: Text, load: Load }
+
+// Returns what the clerk types, in the belief that every change will succeed.
+fn plan(mine: Mine, is_assigned: Bool, entries: Entries) -> List<Request> {
+  var listed = mine.loads.map(load => load.number), row = 0, requests = List<Request>()
+  for (step, action) in entries {
+    if action is :take_out and not is_assigned { continue }
+    row = match step {
+      :stay => row
+      :next => min(row + 1, listed.size - 1)
+      :back => max(row - 1, 0)
+      :first => 0
+      :last => listed.size - 1
+    }
+
+    stope = match action {
+      :put(choice) | :tab_and_put(choice) => some(mine.stopes[Int(choice) % mine.stopes.size])
+      :take_out => none
+    }
+
+    keys = "{if action is :tab_and_put(_) { "\t" } else { "" }}{stope.map(n => "{n}") else delete}"
+    requests.push(Request {
+      keys: "{step.keys}{keys}\r",
+      load: Load { number: listed[row], stope },
+    })
+
+    if (stope is not none) == is_assigned { continue }
+    _ = listed.remove(row)
+    if listed.is_empty() { break }
+    row = min(row, listed.size - 1)
+  }
+
+  requests
+}
+
+fn Desk.type_ahead(edit self, is_assigned: Bool, requests: [Request]) -> Text {
+  _ = @press(if is_assigned { right } else { "" })
+  @press(requests.map(request => copy request.keys).join("")).text()
+}
+
+// Returns false if there's no such load, or no room for it.
+fn Mine.put(edit self, load: Load) -> Bool {
+  at = @loads.find_where(other => other.number == load.number) else return false
+  others = @loads.count(other => other.stope == 1 and other.number != load.number)
+  if load.stope == 1 and others >= @room { return false }
+  @loads[at] = load
+  true
+}
+
+type Room = Int where 0 <= it <= 2
+
+test "changes that are typed ahead are made as meant, up to the first that's refused" (
+  room: Room,
+  is_assigned: Bool,
+  entries: Entries,
+) {
+  var mine = Mine { ..Mine(6, if is_assigned { 22 } else { none }), room }, desk = mine.open()
+  requests = plan(mine, is_assigned, entries)
+  _ = desk.type_ahead(is_assigned, requests)
+  for request in requests {
+    if not mine.put(request.load) { break }
+  }
+
+  expect Fs.files["loads.csv"] == mine.loads_file()
 }
