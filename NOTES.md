@@ -31,6 +31,7 @@
 - Both files are read again at each change, and it's judged on what they hold then. Until then, the screen doesn't show what others have done.
 - If someone else has changed the load or removed the stope meanwhile, or the save fails, a dialog says so and ignores typing until Esc. A save waits up to 10 seconds for another clerk's.
 - Until a clerk has paused for a second after a save, a load whose stope someone else changed gets that dialog too, though the screen already shows the change.
+- For a second after a refusal, or a search that found nothing, any change gets a dialog instead, unless Esc came first. Its keys may have been meant for the next load.
 - A load counts as changed if its time, loader, tonnage or stope is different, or its stope has been respelled, if only in its case.
 - If a stope refuses a load, and has been respelled so that it no longer fits what was typed, the search becomes its full name.
 - If the disk fails at the very end of a save, the file may have the change though the dialog said that it couldn't be saved. The next change shows it.

@@ -4,7 +4,7 @@ import ./ledger { Ledger, Refusal }
 import ./mine { Load, Stope, format_time, format_tonnes }
 import ./records { FileProblem, Records }
 import ./search
-import ./seen { Seen }
+import ./seen { Seen, Surprise }
 import ./sheets { Change, Conflict, is_as_seen }
 
 // What came of the clerk's last request. It's shown until the search changes.
@@ -105,6 +105,9 @@ pub fn App.assign(edit self) -> Bool {
   @refuse(explain(reason, @ledger(), change.load, refuser))
 }
 
+// The clerk has seen any refusal, so the keys that follow are meant for the screen as it is.
+pub fn App.dismiss_refusal(edit self) { @seen.dismiss_refusal() }
+
 pub fn App.ask_to_unassign(edit self) {
   claim Records.save never called
   claim @to_confirm == old @to_confirm
@@ -129,6 +132,9 @@ spec fn App.is_about_selection(self, change: Change) -> Bool {
 }
 
 fn App.refuse(edit self, message: Str) -> Bool {
+  now = Clock.monotonic()
+  @seen.catch_up(@records.book, now)
+  @seen.show_refusal(message, now)
   @notice = :refused(message)
   false
 }
@@ -139,9 +145,9 @@ fn App.change_of(self, load: Id<Load>, to: Text?) -> Change {
 
 // Saves the change and clears the search. It returns a stope's refusal, and reports anything else.
 fn App.save(edit self, change: Change) -> Refusal? {
-  claim Records.save.calls.size == Int(Seen.covers returned true)
+  claim Records.save.calls.size == Int(Seen.surprise returned none)
   claim before Records.save(_, saved) {
-    saved == change and last Seen.covers(_, saved) returned true
+    saved == change and last Seen.surprise(_, saved) returned none
   }
 
   // The screen says that it's done just if it was saved. If it wasn't, the clerk is told.
@@ -152,9 +158,9 @@ fn App.save(edit self, change: Change) -> Refusal? {
   }
 
   @seen.catch_up(@records.book, Clock.monotonic())
-  if not @seen.covers(change) {
+  if @seen.surprise(change) is some(surprise) {
     @refresh(near: change.load)
-    @alert = explain_conflict(change)
+    @alert = explain_surprise(surprise, change)
     return none
   }
 
@@ -182,6 +188,13 @@ fn App.show_save(edit self, change: Change) {
 
   @refresh(near: change.load)
   @seen.end_save(Clock.monotonic())
+}
+
+fn explain_surprise(surprise: Surprise, change: Change) -> Text {
+  match surprise {
+    :load_changed => explain_conflict(change)
+    :refusal(message) => "{message} What was typed straight after that has been ignored."
+  }
 }
 
 fn explain_conflict(change: Change) -> Text {

@@ -1,7 +1,8 @@
 // A clerk types without looking at the screen, so each key is meant for the screen that they
 // expect.
 import system { FakeDisk, FakeLog }
-import ./desk { Desk, delete, down, right }
+import tasks
+import ./desk { Desk, delete, down, escape, right }
 
 with Fs, Disk, FileInfo, FileControl = FakeDisk.new(), Log = FakeLog.new()
 
@@ -45,6 +46,21 @@ test "the next load's keys aren't added to a search that has just been refused" 
   frame = desk.press("1\r1\r")
   expect Fs.files["loads.csv"] == mine.loads_file()
   expect frame.text().contains("Stope 1 has room for 0 t")
+}
+
+test "a search that was refused can be corrected after a second, or replaced at once after Esc" {
+  var desk = Mine { ..Mine(2), room: 0 }.open()
+  _ = desk.press("1\r")
+  (pause, keys) = each((1s, "1\r"), (0s, "{escape}11\r"), (0s, "1\r{escape}11\r"))
+  _ = tasks.sleep(pause)
+  expect desk.press(keys).text().contains("Assigned B10 (1 t) to Stope 11.")
+}
+
+test "the next load's keys aren't used for a load whose search found nothing" {
+  mine = Mine(2)
+  var desk = mine.open()
+  expect desk.press("3\r\t2\r").text().contains("No stope matches, so nothing was assigned.")
+  expect Fs.files["loads.csv"] == mine.loads_file()
 }
 
 table Step | keys: Str {

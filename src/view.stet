@@ -43,7 +43,7 @@ table empty_list_message(tab: Tab, is_filtered: Bool) -> Str {
 pub fn show(edit app: App) {
   ui.panel(loads_title(app), () => load_list(edit app))
   ui.panel(picker_title(app), () => stope_picker(edit app))
-  quit_from_anywhere()
+  keys_from_anywhere(edit app)
   status_lines(app)
   ui.label(key_help(app.tab), ui.theme().muted)
   if app.to_confirm is some(change) { unassign_dialog(edit app, change) }
@@ -52,9 +52,10 @@ pub fn show(edit app: App) {
 }
 
 // An ordinary shortcut wouldn't work while a dialog is open.
-fn quit_from_anywhere() {
+fn keys_from_anywhere(edit app: App) {
   var is_quitting = false
   ui.intercept_keys(event => {
+    if event is :key(:escape, _) { app.dismiss_refusal() }
     is_quitting = event is :key(:char('q'), :ctrl)
     is_quitting
   })

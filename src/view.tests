@@ -183,6 +183,7 @@ test "a stope that would break a rule can't be chosen, and the search stays to b
   expect desk.press("nor\r")
     .text()
     .contains("1040 North has room for 11 t, counting its 1 t tolerance. B1 is 12.5 t.")
+  _ = tasks.sleep(1s)  // The clerk reads that.
   frame = desk.press("{down}\r")
   expect frame.text().contains("1065 North was fired at 2027-01-05 18:00, after B1 was drawn.")
   expect selected(frame).starts_with("1065 North")
