@@ -63,6 +63,16 @@ test "the next load's keys aren't used for a load whose search found nothing" {
   expect Fs.files["loads.csv"] == mine.loads_file()
 }
 
+test "a stope that's typed ahead for a load that someone else has taken doesn't go to the next" {
+  var mine = Mine(3), desk = mine.open()
+  mine.loads[1].stope = 22
+  mine.write()
+  frame = desk.press("1\r2\r")
+  mine.loads[0].stope = 1
+  expect Fs.files["loads.csv"] == mine.loads_file()
+  expect frame.text().contains("Someone else has just changed the list")
+}
+
 table Step | keys: Str {
   stay     | ""
   next     | down
