@@ -151,3 +151,46 @@ test "changes that are typed ahead are made as meant, up to the first that's ref
 
   expect Fs.files["loads.csv"] == mine.loads_file()
 }
+
+// What someone else does just before the clerk's first save. A u8 chooses the row.
+type Edit = add_load(u8) | remove_load(u8) | switch_tab(u8) | remove_stope(u8)
+
+fn Mine.apply(edit self, change: Edit, home: Int?) {
+  match change {
+    :add_load(choice) => {
+      load = Load { number: 9 + 2 * (Int(choice) % 7), stope: home }
+      if not @loads.any(other => other.number == load.number) { @loads.push(load) }
+    }
+    :remove_load(choice) => _ = @loads.remove(Int(choice) % @loads.size)
+    :switch_tab(choice) => @loads[Int(choice) % @loads.size].stope = if home is none {
+      22
+    } else {
+      none
+    }
+
+    // The last stope stays, since loads may be in it.
+    :remove_stope(choice) => _ = @stopes.remove(Int(choice) % (@stopes.size - 1))
+  }
+}
+
+type Edits = List<Edit> where 1 <= it.size <= 3
+
+test "whatever others do, a change that's typed ahead is made as meant, or stops at a dialog" (
+  edits: Edits,
+  is_assigned: Bool,
+  entries: Entries,
+) {
+  home = if is_assigned { some(22) } else { none }
+  var mine = Mine(6, home), desk = mine.open()
+  requests = plan(mine, is_assigned, entries)
+  for change in edits { mine.apply(change, home) }
+  mine.write()
+  untouched = mine.loads.filter(load => load.stope == home).map(load => load.number)
+  is_stopped = desk.type_ahead(is_assigned, requests).contains("Someone else has")
+  for request in requests {
+    if is_stopped and Fs.files["loads.csv"] == mine.loads_file() { return }
+    expect untouched.has(request.load.number) and mine.put(request.load)
+  }
+
+  expect not is_stopped and Fs.files["loads.csv"] == mine.loads_file()
+}
