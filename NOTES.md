@@ -2,8 +2,7 @@
 
 ## Open questions
 - **Does a stope have the typed numbers whole if it only has them in another order?** It's taken not to, since numbers match in the order typed. For `2 1`, the stope 1-20-10-2 matches by its 20 and 10, and so ties with 20-10. This needs a name with three numbers or more.
-- **When has a clerk seen another's change?** It's taken to be one second after the save that brought it onto the screen. Rule 6 needs some such time, since keys can be typed ahead.
-- **Should keys that are typed ahead be dropped if another clerk has taken the load that they were meant for?** They aren't. If B2 is assigned elsewhere while this clerk saves B1, a stope that was typed ahead for B2 goes to B3. No rule is broken, and the screen names B3.
+- **When has a clerk seen a refusal, or another's change?** It's taken to be one second after their last save or refusal. Rule 6 needs some such time, since keys can be typed ahead. A clerk who types for longer than that without looking isn't protected, and nor is a click or a run of keys such as End and ↑ that goes to an end of the list and comes back. The alternative is a dialog at every refusal, and whenever someone else changes the list.
 
 ## Rules that must always hold
 1. A load never goes to a stope that was fired after the load was drawn.
@@ -30,7 +29,8 @@
 - Enter does nothing while the loads have the focus, so a repeated Enter can't assign a second load.
 - Both files are read again at each change, and it's judged on what they hold then. Until then, the screen doesn't show what others have done.
 - If someone else has changed the load or removed the stope meanwhile, or the save fails, a dialog says so and ignores typing until Esc. A save waits up to 10 seconds for another clerk's.
-- Until a clerk has paused for a second after a save, a load whose stope someone else changed gets that dialog too, though the screen already shows the change.
+- Until a second has passed since a clerk's last save, a load whose stope someone else changed gets that dialog too, though the screen already shows the change.
+- In that second, a change also gets a dialog if someone else has altered the list between the load that was just saved and this one, or a row beyond either. So does an assignment or a move if the stopes' names or order have changed. Changes elsewhere in the list don't hold it up.
 - For a second after a refusal, or a search that found nothing, any change gets a dialog instead, unless Esc came first. Its keys may have been meant for the next load.
 - A load counts as changed if its time, loader, tonnage or stope is different, or its stope has been respelled, if only in its case.
 - If a stope refuses a load, and has been respelled so that it no longer fits what was typed, the search becomes its full name.

@@ -57,7 +57,7 @@ Both are CSV in UTF-8. The columns may be in any order, and there may be others.
 
 Times have no zone, and are compared as written. That's a limit where the clocks go back at the end of summer time: a firing and a load in the repeated hour can be taken in the wrong order, so the load may be wrongly allowed or refused.
 
-Each change is saved at once, in that load's `stope` cell. The stopes file is only read. Several clerks on one computer can work on the same files. A change to a load that someone else has moved is refused until the screen has shown that for a second, so keys that you type ahead can't undo it. Other programs may change them between saves, but a write at the instant of a save can be lost, and one that keeps the loads file open won't see the new file.
+Each change is saved at once, in that load's `stope` cell. The stopes file is only read. Several clerks on one computer can work on the same files. You can type ahead. For a second after a save, a dialog stops your keys if someone else's change would send them to another load or stope, or if they'd undo that change. It also stops them for a second after a refusal, unless you press Esc. NOTES.md has the limits of this. Other programs may change them between saves, but a write at the instant of a save can be lost, and one that keeps the loads file open won't see the new file.
 
 ## What's proved, and where each proof stops
 
@@ -85,7 +85,7 @@ For making a change, in src/sheets.stet, src/records.stet and src/app.stet:
 - The loads file's new text comes from setting one cell to that stope's name, or to blank.
 - Those two commands report a change as done just if its save succeeded. Nothing but a save writes to a file.
 
-This stops at the bytes. That the cell which is set is that load's own, and that the rest of the file stays as it was, are only tested. So is that the new text reads back as the same ledger, which the next change relies on if nobody has touched the files. So are taking turns with other clerks, refusing keys that were typed ahead of someone else's change, and drawing the screen.
+This stops at the bytes. That the cell which is set is that load's own, and that the rest of the file stays as it was, are only tested. So is that the new text reads back as the same ledger, which the next change relies on if nobody has touched the files. So are taking turns with other clerks, stopping keys that were typed ahead, and drawing the screen.
 
 For the list of stopes that a search gives, in src/numbers.stet and src/search.stet:
 
@@ -100,6 +100,7 @@ Matching letters, putting a full name first, the order of ties and the marks are
 
 - The search is compared with a brute-force model.
 - The screen and both files are compared with a model, in drawn mines. Two clerks type full and partial names, while another program adds, removes, reorders and changes rows in either file, even so that they break a rule.
+- Drawn runs of changes are typed ahead, past refusals and other people's edits, and compared with what the clerk meant.
 - Changes are made to loads files of drawn layouts, and checked byte for byte.
 - Two and three clerks assign, move and unassign at once. A move or an unassignment is also paused before each of its file operations while another clerk acts.
 - An assignment is saved through crashes, power cuts and a failing disk.

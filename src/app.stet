@@ -1,7 +1,7 @@
 // The state of the picker, and what the clerk can do to it.
 import idmap { Id }
 import ./ledger { Ledger, Refusal }
-import ./mine { Load, Stope, format_time, format_tonnes }
+import ./mine { Load, Stope, format_time, format_tonnes, list_order }
 import ./records { FileProblem, Records }
 import ./search
 import ./seen { Seen, Surprise }
@@ -147,7 +147,7 @@ fn App.change_of(self, load: Id<Load>, to: Text?) -> Change {
 fn App.save(edit self, change: Change) -> Refusal? {
   claim Records.save.calls.size == Int(Seen.surprise returned none)
   claim before Records.save(_, saved) {
-    saved == change and last Seen.surprise(_, saved) returned none
+    saved == change and last Seen.surprise(change: saved) returned none
   }
 
   // The screen says that it's done just if it was saved. If it wasn't, the clerk is told.
@@ -158,14 +158,16 @@ fn App.save(edit self, change: Change) -> Refusal? {
   }
 
   @seen.catch_up(@records.book, Clock.monotonic())
-  if @seen.surprise(change) is some(surprise) {
+  found =
+    @seen.surprise(change, @records.book.value, @loads, (load, stope) => @is_listed(load, stope))
+  if found is some(surprise) {
     @refresh(near: change.load)
     @alert = explain_surprise(surprise, change)
     return none
   }
 
   @records.save(change) catch e {
-    @show_save(change)
+    @show_save(change, is_done: false)
     @alert = match e {
       Refusal(reason) => return reason
       Conflict(_) => explain_conflict(change)
@@ -175,24 +177,25 @@ fn App.save(edit self, change: Change) -> Refusal? {
     return none
   }
 
-  @seen.record(change)
-  @show_save(change)
+  @show_save(change, is_done: true)
   @notice = :done(describe(change))
   @last_changed = change.load
   none
 }
 
 // Whatever came of a save, it may have read other people's changes.
-fn App.show_save(edit self, change: Change) {
+fn App.show_save(edit self, change: Change, is_done: Bool) {
   claim @notice is none
 
   @refresh(near: change.load)
-  @seen.end_save(Clock.monotonic())
+  @seen.end_save(change, is_done, Clock.monotonic())
 }
 
 fn explain_surprise(surprise: Surprise, change: Change) -> Text {
   match surprise {
     :load_changed => explain_conflict(change)
+    :list_changed => "Someone else has just changed the list, so nothing was done to "
+      + "{change.load.ticket}. Check that it's the load and the stope that you meant."
     :refusal(message) => "{message} What was typed straight after that has been ignored."
   }
 }
@@ -226,7 +229,10 @@ fn tab_of(ledger: Ledger, load: Id<Load>) -> Tab {
   if ledger.stope_of(load) is none { :unallocated } else { :assigned }
 }
 
-fn list_order(load: Load) -> (Moment, Str) { (load.drawn_at, load.ticket) }
+// True if the list would have this load, were it in this stope.
+fn App.is_listed(self, load: Load, stope: Text?) -> Bool {
+  (stope is none) == (@tab is :unallocated) and search.matches_load(@filter, load, stope)
+}
 
 // Works out what's listed from the records, and clears the search. It selects `near`, or the next
 // load if that one isn't listed.

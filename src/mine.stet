@@ -12,6 +12,9 @@ pub data Stope { name: Text, fired_at: Moment, fired: Tonnage, tolerance: Tonnag
 // One bucket of ore. `ticket` is what the records call it, and no other load has the same one.
 pub data Load { ticket: Text, drawn_at: Moment, loader: Text, tonnes: Tonnage }
 
+// Loads are listed oldest first, and by ticket if they tie.
+pub fn list_order(load: Load) -> (Moment, Str) { (load.drawn_at, load.ticket) }
+
 pub fn parse_tonnage(text: Str) -> Tonnage? { Tonnage.of(try Tonnes.read(text)) }
 
 // Returns how many decimal places it takes to write a tonnage exactly.

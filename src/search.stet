@@ -132,19 +132,20 @@ pub fn matched_chars(name: Str, typed: Str) -> List<(Text, Bool)> {
   chars
 }
 
-// Returns the loads that have the text in their ticket, time, loader or stope, whatever its case.
-// This isn't fuzzy, since nearly any number can be picked out of a time.
 pub fn matching_loads(book: Workbook, typed: Str) -> List<Id<Load>> {
-  wanted = unicode.name_key(typed)
   loads = book.ledger.loads
-  if wanted.is_empty() { return loads.ids() }
-  loads.ids().filter(id => {
-    load = loads.at(id)
-    mentions(load.ticket, wanted)
-      or mentions(mine.format_time(load.drawn_at), wanted)
-      or mentions(load.loader, wanted)
-      or (book.stope_name_of(id) is some(name) and mentions(name, wanted))
-  })
+  if typed.is_empty() { return loads.ids() }
+  loads.ids().filter(id => matches_load(typed, loads.at(id), book.stope_name_of(id)))
+}
+
+// True if the load has the text in its ticket, time, loader or stope, whatever its case. This isn't
+// fuzzy, since nearly any number can be picked out of a time.
+pub fn matches_load(typed: Str, load: Load, stope: Text?) -> Bool {
+  wanted = unicode.name_key(typed)
+  mentions(load.ticket, wanted)
+    or mentions(mine.format_time(load.drawn_at), wanted)
+    or mentions(load.loader, wanted)
+    or (stope is some(name) and mentions(name, wanted))
 }
 
 fn mentions(field: Str, wanted: Str) -> Bool { unicode.name_key(field).contains(wanted) }

@@ -1,5 +1,7 @@
 // What the clerk has had time to see. A change may be refused, and a save brings other people's
 // changes onto the screen. Keys that were typed ahead were meant for a screen with neither.
+import idmap { Id }
+import ./mine { Load, list_order }
 import ./sheets { Change, Workbook }
 
 // How long after a save or a refusal the screen is taken to be unread.
@@ -9,12 +11,14 @@ pub type Seen {
   // The records as they were when the clerk last paused, and where they've put loads since.
   book: Frozen<Workbook>,
   own_changes: Map<Text, Text?> = Map(),
+  // The load of the last save, if that succeeded. Keys that are typed ahead go on from there.
+  just_saved: Load? = none,
   refusal: Text? = none,
   unread_since: MonotonicTime? = none,
 }
 
 // What the clerk may not have known when they typed a change.
-pub type Surprise = load_changed | refusal(Text)
+pub type Surprise = load_changed | list_changed | refusal(Text)
 
 pub fn Seen.new(take book: Frozen<Workbook>) -> Seen { Seen { book } }
 
@@ -24,23 +28,35 @@ pub fn Seen.catch_up(edit self, shown: Frozen<Workbook>, now: MonotonicTime) {
   self = Seen.new(shown)
 }
 
-// Returns none if the change can be taken as what the clerk meant.
-pub fn Seen.surprise(self, change: Change) -> Surprise? {
-  if not @covers(change) { return :load_changed }
-  :refusal(try @refusal)
+// Returns none if the change can be taken as what the clerk meant. `listed` are the loads on the
+// screen, and `is_listed` says whether a load would be among them if it were in a given stope.
+pub fn Seen.surprise(
+  self,
+  change: Change,
+  shown: Workbook,
+  listed: [Id<Load>],
+  is_listed: fn(Load, Text?) -> Bool,
+) -> Surprise? {
+  if @stope_of(change.load.ticket) != change.from { return :load_changed }
+  if @refusal is some(message) { return :refusal(message) }
+  span = Span.around(try @just_saved, change.load, shown, listed)
+  actual = listed.filter(id => span.has(shown.ledger.loads.at(id)))
+  expected = @book.ledger.loads.values
+    .filter(load => span.has(load) and is_listed(load, @stope_of(load.ticket)))
+    .sorted_by(load => list_order(load))
+  if actual.map(id => copy shown.ledger.loads.at(id)) != expected { return :list_changed }
+  if change.to is not none and stope_names(shown) != stope_names(@book.value) {
+    return :list_changed
+  }
+
+  none
 }
 
-// True if the clerk knows that the load is where the change would take it from.
-fn Seen.covers(self, change: Change) -> Bool {
-  ticket = change.load.ticket
-  if @own_changes.get(ticket) is some(stope) { return stope == change.from }
-  load = @book.find_load(ticket) else return change.from is none
-  @book.stope_name_of(load) == change.from
+pub fn Seen.end_save(edit self, change: Change, is_done: Bool, now: MonotonicTime) {
+  if is_done { @own_changes[change.load.ticket] = change.to }
+  @just_saved = if is_done { change.load } else { none }
+  @unread_since = now
 }
-
-pub fn Seen.record(edit self, change: Change) { @own_changes[change.load.ticket] = change.to }
-
-pub fn Seen.end_save(edit self, now: MonotonicTime) { @unread_since = now }
 
 pub fn Seen.show_refusal(edit self, message: Str, now: MonotonicTime) {
   @refusal = message
@@ -48,3 +64,35 @@ pub fn Seen.show_refusal(edit self, message: Str, now: MonotonicTime) {
 }
 
 pub fn Seen.dismiss_refusal(edit self) { @refusal = none }
+
+// Returns where the clerk knows the load to be. One that they've never seen counts as unallocated.
+fn Seen.stope_of(self, ticket: Str) -> Text? {
+  if @own_changes.get(ticket) is some(stope) { return stope }
+  @book.stope_name_of(try @book.find_load(ticket))
+}
+
+fn stope_names(book: Workbook) -> List<Text> {
+  book.ledger.stopes.values.map(stope => copy stope.name)
+}
+
+// A stretch of the list of loads. It has no `first` or `last` if it runs off that end.
+type Span { first: Load?, last: Load? }
+
+// Covers the way from one load to the other. It takes in a row on each side as well, since a key
+// may have stopped at an end of the list, or gone past where the clerk thought that was.
+fn Span.around(one: Load, other: Load, book: Workbook, listed: [Id<Load>]) -> Span {
+  loads = book.ledger.loads
+  (early, late) = if list_order(one) < list_order(other) { (one, other) } else { (other, one) }
+  start = listed.partition_point(id => list_order(loads.at(id)) < list_order(early))
+  end = listed.partition_point(id => list_order(loads.at(id)) <= list_order(late))
+  Span {
+    first: listed.get(start - 1).map(id => copy loads.at(id)),
+    last: listed.get(end).map(id => copy loads.at(id)),
+  }
+}
+
+fn Span.has(self, load: Load) -> Bool {
+  if @first is some(first) and list_order(load) < list_order(first) { return false }
+  if @last is some(last) and list_order(load) > list_order(last) { return false }
+  true
+}

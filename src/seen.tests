@@ -7,13 +7,13 @@ import ./desk { Desk, delete, down, escape, right }
 with Fs, Disk, FileInfo, FileControl = FakeDisk.new(), Log = FakeLog.new()
 
 // Each load weighs a tonne, and they're drawn in the order of their numbers.
-data Load { number: Int, stope: Int? = none }
+data Row { number: Int, stope: Int? = none }
 
 // Only the first stope can fill up.
-data Mine { loads: List<Load>, stopes: List<Int> = [1, 2, 11, 12, 21, 22], room: Int = 99 }
+data Mine { loads: List<Row>, stopes: List<Int> = [1, 2, 11, 12, 21, 22], room: Int = 99 }
 
 fn Mine.new(count: Size, stope: Int? = none) -> Mine {
-  Mine { loads: List.filled_by(count, at => Load { number: 10 + 2 * at, stope }) }
+  Mine { loads: List.filled_by(count, at => Row { number: 10 + 2 * at, stope }) }
 }
 
 fn Mine.loads_file(self) -> Text {
@@ -73,6 +73,32 @@ test "a stope that's typed ahead for a load that someone else has taken doesn't 
   expect frame.text().contains("Someone else has just changed the list")
 }
 
+test "a stope that has just been added doesn't take keys that were meant for another" {
+  var desk = Mine { ..Mine(3), stopes: [11] }.open()
+  Mine { ..Mine(3), stopes: [11, 1] }.write()
+  expect desk.press("11\r1\r").text().contains("Someone else has just changed the list")
+}
+
+test "two clerks can both type ahead, in different parts of the list or with different filters" {
+  var mine = Mine(9), first = mine.open(), second = Desk.open()
+  _ = second.press(each(down.repeat(5), "/B2\r"))
+  for at in 0..3 {
+    _ = first.press("1\r")
+    _ = second.press("2\r")
+    mine.loads[at].stope = 1
+    mine.loads[5 + at].stope = 2
+  }
+
+  expect Fs.files["loads.csv"] == mine.loads_file()
+}
+
+test "a clerk who has been told that a load was taken can go straight on to the next" {
+  var mine = Mine(3), desk = mine.open()
+  mine.loads[0].stope = 22
+  mine.write()
+  expect desk.press("1\r{escape}2\r").text().contains("Assigned B12 (1 t) to Stope 2.")
+}
+
 table Step | keys: Str {
   stay     | ""
   next     | down
@@ -86,7 +112,7 @@ type Action = put(u8) | tab_and_put(u8) | take_out
 type Entries = List<(Step, Action)> where it.size <= 5
 
 // The keys for one change, and the load as they're meant to leave it.
-data Request { keys: Text, load: Load }
+data Request { keys: Text, load: Row }
 
 // Returns what the clerk types, in the belief that every change will succeed.
 fn plan(mine: Mine, is_assigned: Bool, entries: Entries) -> List<Request> {
@@ -107,10 +133,7 @@ fn plan(mine: Mine, is_assigned: Bool, entries: Entries) -> List<Request> {
     }
 
     keys = "{if action is :tab_and_put(_) { "\t" } else { "" }}{stope.map(n => "{n}") else delete}"
-    requests.push(Request {
-      keys: "{step.keys}{keys}\r",
-      load: Load { number: listed[row], stope },
-    })
+    requests.push(Request { keys: "{step.keys}{keys}\r", load: Row { number: listed[row], stope } })
 
     if (stope is not none) == is_assigned { continue }
     _ = listed.remove(row)
@@ -127,7 +150,7 @@ fn Desk.type_ahead(edit self, is_assigned: Bool, requests: [Request]) -> Text {
 }
 
 // Returns false if there's no such load, or no room for it.
-fn Mine.put(edit self, load: Load) -> Bool {
+fn Mine.put(edit self, load: Row) -> Bool {
   at = @loads.find_where(other => other.number == load.number) else return false
   others = @loads.count(other => other.stope == 1 and other.number != load.number)
   if load.stope == 1 and others >= @room { return false }
@@ -158,7 +181,7 @@ type Edit = add_load(u8) | remove_load(u8) | switch_tab(u8) | remove_stope(u8)
 fn Mine.apply(edit self, change: Edit, home: Int?) {
   match change {
     :add_load(choice) => {
-      load = Load { number: 9 + 2 * (Int(choice) % 7), stope: home }
+      load = Row { number: 9 + 2 * (Int(choice) % 7), stope: home }
       if not @loads.any(other => other.number == load.number) { @loads.push(load) }
     }
     :remove_load(choice) => _ = @loads.remove(Int(choice) % @loads.size)
@@ -175,7 +198,7 @@ fn Mine.apply(edit self, change: Edit, home: Int?) {
 
 type Edits = List<Edit> where 1 <= it.size <= 3
 
-test "whatever others do, a change that's typed ahead is made as meant, or stops at a dialog" (
+test "whatever others do, a change that's typed ahead is made as meant, or the clerk is told" (
   edits: Edits,
   is_assigned: Bool,
   entries: Entries,
@@ -186,10 +209,13 @@ test "whatever others do, a change that's typed ahead is made as meant, or stops
   for change in edits { mine.apply(change, home) }
   mine.write()
   untouched = mine.loads.filter(load => load.stope == home).map(load => load.number)
-  is_stopped = desk.type_ahead(is_assigned, requests).contains("Someone else has")
+  screen = desk.type_ahead(is_assigned, requests)
+  is_stopped = screen.contains("Someone else has")
   for request in requests {
-    if is_stopped and Fs.files["loads.csv"] == mine.loads_file() { return }
-    expect untouched.has(request.load.number) and mine.put(request.load)
+    has_gone = request.load.stope is some(stope) and not mine.stopes.has(stope)
+    is_told = is_stopped or (has_gone and screen.contains("No stope matches, so nothing"))
+    if is_told and Fs.files["loads.csv"] == mine.loads_file() { return }
+    expect untouched.has(request.load.number) and not has_gone and mine.put(request.load)
   }
 
   expect not is_stopped and Fs.files["loads.csv"] == mine.loads_file()
