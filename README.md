@@ -70,7 +70,7 @@ These hold for the ledger in src/ledger.stet, through which every assignment goe
 - An assignment is refused only if it would break one of those rules, and then nothing changes.
 - The room that it gives for a stope, and its reason for refusing a load, are true.
 
-For reading the files, in src/cells.stet and src/sheets.stet:
+For reading the files, in src/cells.stet, src/sheets.stet and src/records.stet:
 
 - If the files are accepted, the ledger has one stope or load for each row, with that row's values. Each load is in the stope that its cell names, or is unallocated if that's blank. No two loads share a ticket, and no two stopes a name.
 
@@ -80,12 +80,12 @@ For making a change, in src/sheets.stet, src/records.stet and src/app.stet:
 
 - The change that's sent to be saved is for the selected load and the selected stope, or is the unassignment that was confirmed.
 - It's saved only after being judged on what both files hold during the save.
-- It's refused if the load's time, loader, tonnage or stope isn't what it was when the change was asked for, or the chosen stope has gone. Otherwise the records refuse it only if it would break a rule.
+- It's refused if the load's time, loader, tonnage or stope isn't what it was when the change was asked for, or the chosen stope has gone. Otherwise the ledger refuses it only if it would break a rule.
 - If it succeeds, that load is in the chosen stope, or is unallocated, and no other has moved.
 - The loads file's new text comes from setting one cell to that stope's name, or to blank.
-- Those two commands report a change as done just if its save succeeded. Nothing but a save writes to a file.
+- Those two commands report a change as done just if its save succeeded. Nothing but a save writes to a file, and its only write is one update of the loads file.
 
-This stops at the bytes. That the cell which is set is that load's own, and that the rest of the file stays as it was, are only tested. So is that the new text reads back as the same ledger, which the next change relies on if nobody has touched the files. So are taking turns with other clerks, stopping keys that were typed ahead, and drawing the screen.
+This stops at the bytes. That the cell which is set is that load's own, that the rest of the file stays as it was, and that the new text is what's handed to the disk, are only tested. So is that the new text reads back as the same ledger, which the next change relies on if nobody has touched the files. So are taking turns with other clerks, stopping keys that were typed ahead, and drawing the screen. The proofs would also hold if no change ever got as far as the ledger, so only tests show that a good one is saved.
 
 For the list of stopes that a search gives, in src/numbers.stet and src/search.stet:
 

@@ -21,6 +21,14 @@ pub fn Records.open(stopes: Path, loads: Path) -> Records {
     is_read_from(result.book.value, result.book.stopes_text, result.book.loads_text)
   }
 
+  // Those texts are what the two files held.
+  claim if succeeds {
+    (any io.read_text(path, _) returned text { path == stopes and text == result.book.stopes_text })
+      and (any io.read_text(path, _) returned text {
+        path == loads and text == result.book.loads_text
+      })
+  }
+
   paths = Paths { stopes, loads }
   Records { paths, book: paths.parse(read_text(stopes), read_text(loads)) }
 }
@@ -28,9 +36,11 @@ pub fn Records.open(stopes: Path, loads: Path) -> Records {
 // Makes the change to the files as they are now, while other clerks wait, so the rules are never
 // judged on old records. `book` shows the change only once it's safely on disk.
 pub fn Records.save(edit self, change: Change) {
-  // It saves the loads file once, and succeeds only if that saved this change and the book's text.
+  // Its only write is one update of the loads file. It succeeds only if that did, and the book's
+  // text was then worked out for this change. That the update is given that text is only tested.
   claim before io.update(path, _, _, _) { path == (old self).paths.loads }
   claim io.update.calls.size <= 1
+  claim never uses files except [files.read, io.update]
   claim if succeeds {
     io.update returned _
       and last Records.next_contents(_, _, made, _) returned contents
