@@ -1,6 +1,9 @@
 # Notes
 
 ## Open questions
+- **Do the mine's clocks go back at the end of summer time?** They're taken not to. If they do, a load drawn at 02:40 is let into a stope that's fired at the second 02:10, which breaks rule 1. The alternative is times with an offset, or a zone for the mine.
+- **Does another program add loads while clerks are working?** It's taken to open the file afresh each time. A save replaces the file, so a program that keeps it open loses every load that it writes afterward, with no warning. A write at the instant of a save can be lost too. The alternative is to keep the assignments in a file of their own.
+- **Should a clerk be able to mend records that break a rule?** They can't. If a firing time or a tonnage is corrected so that one assigned load breaks a rule, nobody can start or save, even to unassign that load, until the file is mended by hand. The alternative is to list such loads and allow only their repair.
 - **Does a stope have the typed numbers whole if it only has them in another order?** It's taken not to, since numbers match in the order typed. For `2 1`, the stope 1-20-10-2 matches by its 20 and 10, and so ties with 20-10. This needs a name with three numbers or more.
 - **When has a clerk seen a refusal, or another's change?** It's taken to be one second after their last save or refusal. Rule 6 needs some such time, since keys can be typed ahead. A clerk who types for longer than that without looking isn't protected, and nor is a click or a run of keys such as End and ↑ that goes to an end of the list and comes back. The alternative is a dialog at every refusal, and whenever someone else changes the list.
 
@@ -21,9 +24,9 @@
 - A stope has one firing. One that's fired ring by ring needs a name for each firing.
 - Times have no zone, and are compared as written.
 - Case and the spaces around a name don't matter in a stope's name or a column's, so two stopes can't differ only by those. A ticket's case does matter.
-- A file is refused, with the line of its first mistake, if a ticket or a stope is repeated, a load names a stope that isn't listed, or a cell can't be read exactly. The exit code is then 1.
+- A file is refused, with the line of its first mistake, if a ticket, a stope or any column's name is repeated, a load names a stope that isn't listed, or a cell can't be read exactly. The exit code is then 1.
 - A time with a zone or a fraction of a second is refused. A tonnage is from 0 to 10^15, and is never rounded.
-- Loads are listed oldest first, and by ticket if they tie. After a change the next one is selected, and each tab opens at or just after the load that was last changed.
+- Loads are listed oldest first, and by ticket if they tie. After a change the next one is selected if that one has left the list, so a load that's moved usually stays selected. Each tab opens at or just after the load that was last changed.
 - The stopes' order takes no account of which can be chosen. Those that match equally well are listed shortest name first, and then in the file's order. With nothing typed, they're all in the file's order.
 - A stope that was both fired later and has no room is marked "fired later".
 - Enter does nothing while the loads have the focus, so a repeated Enter can't assign a second load.

@@ -324,6 +324,12 @@ test "an assigned load can be moved, under the same rules" {
   expect saved() == ["B2 1040 South"]
 }
 
+test "a load that's moved stays selected, unless it leaves the list" {
+  var desk = desk_with(loads_text: loads.replace(",9,", ",9,1040 North"))
+  (filter, next) = each(("", "B2"), ("/north\r", "B3"))
+  expect selected(desk.press("{right}{filter}40s\r")).starts_with(next)
+}
+
 test "Delete unassigns a load only after Enter" {
   var desk = desk_with()
   expect not desk.press(delete).text().contains("Unassign")
