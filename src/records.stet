@@ -89,6 +89,11 @@ fn Records.next_contents(
     is_applied(@book.value, changed.value, change) and result == changed.loads_text.bytes
   }
 
+  // Whatever a program went on writing to the old file would be lost.
+  claim if succeeds {
+    last io.is_open_for_writing(_) returned is_open and is_open != true
+  }
+
   loads_text = (contents else fail io.error(@paths.loads, :missing)).utf8()
     else fail io.error(@paths.loads, :not_utf8)
   @catch_up(read_text(@paths.stopes), loads_text)

@@ -1,4 +1,6 @@
+import sim
 import system { FakeDisk, FakeLog }
+import tasks
 import ./ledger { Refusal }
 import ./sheets { Conflict }
 
@@ -66,4 +68,40 @@ test "a loads file that has been spoiled or removed is left that way" {
   io.remove("loads.csv")
   expect records.put_in_north(0) fails FileProblem { .. }
   expect not Fs.files.has("loads.csv")
+}
+
+type Milliseconds = Int where 0 <= it <= 2000
+
+test "a logger loses nothing, and a save goes ahead just if it closes the file within a second" (
+  held_for: Milliseconds,
+  cut: u8,
+) {
+  sim.set_max_delay(0ms)  // The answer depends on exact times.
+
+  // It may be in the middle of a row when the save begins.
+  arrival = "B3,2027-01-04 07:20,A,1,\n".bytes
+  at = Int(cut) % (arrival.size + 1)
+  var records = open()
+  (is_saved, _) = tasks.all(
+    () => {
+      _ = tasks.sleep(10ms)
+      records.put_in_north(0) catch FileProblem(problem) {
+        expect problem.message.starts_with("another program has loads.csv open for writing")
+        return false
+      }
+
+      true
+    },
+    () => {
+      logger = io.open_to_write("loads.csv")
+      logger.add(arrival[..at])
+      _ = tasks.sleep(10ms + Duration.from_ms(held_for))
+      logger.add(arrival[at..])
+    },
+  )
+
+  expect Fs.files["loads.csv"] == concat([loads(if is_saved { "North" } else { "" }, ""), arrival])
+
+  // Either may wake first at the second itself, and a sleep can last a little longer.
+  if (held_for - 1000).abs() > 5 { expect is_saved == (held_for < 1000) }
 }
