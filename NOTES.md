@@ -2,7 +2,6 @@
 
 ## Open questions
 - **Do the mine's clocks go back at the end of summer time?** They're taken not to. If they do, a load drawn at 02:40 is let into a stope that's fired at the second 02:10, which breaks rule 1. The alternative is times with an offset, or a zone for the mine.
-- **Does another program add loads while clerks are working?** It's taken to open the file afresh each time. A save replaces the file, so a program that keeps it open loses every load that it writes afterward, with no warning. A write at the instant of a save can be lost too. The alternative is to keep the assignments in a file of their own.
 - **Should a clerk be able to mend records that break a rule?** They can't. If a firing time or a tonnage is corrected so that one assigned load breaks a rule, nobody can start or save, even to unassign that load, until the file is mended by hand. The alternative is to list such loads and allow only their repair.
 - **Does a stope have the typed numbers whole if it only has them in another order?** It's taken not to, since numbers match in the order typed. For `2 1`, the stope 1-20-10-2 matches by its 20 and 10, and so ties with 20-10. This needs a name with three numbers or more.
 - **When has a clerk seen a refusal, or another's change?** It's taken to be one second after their last save or refusal. Rule 6 needs some such time, since keys can be typed ahead. A clerk who types for longer than that without looking isn't protected, and nor is a click or a run of keys such as End and ↑ that goes to an end of the list and comes back. The alternative is a dialog at every refusal, and whenever someone else changes the list.
@@ -32,6 +31,7 @@
 - Enter does nothing while the loads have the focus, so a repeated Enter can't assign a second load.
 - Both files are read again at each change, and it's judged on what they hold then. Until then, the screen doesn't show what others have done.
 - If someone else has changed the load or removed the stope meanwhile, or the save fails, a dialog says so and ignores typing until Esc. A save waits up to 10 seconds for another clerk's.
+- A save waits up to a second for another program to close the loads file, and goes ahead as soon as it does. The dialog about that program comes in place of any refusal or conflict.
 - Until a second has passed since a clerk's last save, a load whose stope someone else changed gets that dialog too, though the screen already shows the change.
 - In that second, a change also gets a dialog if someone else has altered the list between the load that was just saved and this one, or a row beyond either. So does an assignment or a move if the stopes' names or order have changed. Changes elsewhere in the list don't hold it up.
 - For a second after a refusal, or a search that found nothing, any change gets a dialog instead, unless Esc came first. Its keys may have been meant for the next load.

@@ -57,7 +57,15 @@ Both are CSV in UTF-8. The columns may be in any order, and there may be others.
 
 Times have no zone, and are compared as written. That's a limit where the clocks go back at the end of summer time: a firing and a load in the repeated hour can be taken in the wrong order, so the load may be wrongly allowed or refused.
 
-Each change is saved at once, in that load's `stope` cell. The stopes file is only read. Several clerks on one computer can work on the same files. You can type ahead. For a second after a save, a dialog stops your keys if someone else's change would send them to another load or stope, or if they'd undo that change. It also stops them for a second after a refusal, unless you press Esc. NOTES.md has the limits of this. Other programs may change them between saves, but a write at the instant of a save can be lost, and one that keeps the loads file open won't see the new file.
+Each change is saved at once, in that load's `stope` cell. The stopes file is only read. Several clerks on one computer can work on the same files. You can type ahead. For a second after a save, a dialog stops your keys if someone else's change would send them to another load or stope, or if they'd undo that change. It also stops them for a second after a refusal, unless you press Esc. NOTES.md has the limits of this.
+
+### Other programs
+
+Other programs may change either file between saves. A save replaces the loads file, so a program that kept it open, as a logger may, would go on writing to the old one. If a program has the loads file open for writing, and still has it open a second later, nothing is saved and a dialog says why. Readers and other clerks don't count.
+
+The system can only tell that on Linux, for a file on a local disk, and if the file belongs to the user who runs the picker or that user is root. So it can't on a Mac, on Windows, on a network share, or for another user's file. **There the save goes ahead, and every load that such a program adds afterward is lost, with no warning.** Have it open the file afresh for each load.
+
+On any system, a program that opens the file in the instant between that check and the end of the save can lose what it writes.
 
 ## What's proved, and where each proof stops
 
@@ -83,9 +91,10 @@ For making a change, in src/sheets.stet, src/records.stet and src/app.stet:
 - It's refused if the load's time, loader, tonnage or stope isn't what it was when the change was asked for, or the chosen stope has gone. Otherwise the ledger refuses it only if it would break a rule.
 - If it succeeds, that load is in the chosen stope, or is unallocated, and no other has moved.
 - The loads file's new text comes from setting one cell to that stope's name, or to blank.
-- Those two commands report a change as done just if its save succeeded. Nothing but a save writes to a file, and its only write is one update of the loads file.
+- Those two commands report a change as done just if its save succeeded. Nothing but a save writes to a file. It writes only by updating the loads file, and tries no update after one has succeeded.
+- A change isn't saved if the system's last answer was that a program has the file open for writing.
 
-This stops at the bytes. That the cell which is set is that load's own, that the rest of the file stays as it was, and that the new text is what's handed to the disk, are only tested. So is that the new text reads back as the same ledger, which the next change relies on if nobody has touched the files. So are taking turns with other clerks, stopping keys that were typed ahead, and drawing the screen. The proofs would also hold if no change ever got as far as the ledger, so only tests show that a good one is saved.
+This stops at the bytes. That the cell which is set is that load's own, that the rest of the file stays as it was, and that the new text is what's handed to the disk, are only tested. So is that the new text reads back as the same ledger, which the next change relies on if nobody has touched the files. So are asking the system about the right file, the second's wait, taking turns with other clerks, stopping keys that were typed ahead, and drawing the screen. The proofs would also hold if no change ever got as far as the ledger, so only tests show that a good one is saved.
 
 For the list of stopes that a search gives, in src/numbers.stet and src/search.stet:
 
@@ -103,5 +112,6 @@ Matching letters, putting a full name first, the order of ties and the marks are
 - Drawn runs of changes are typed ahead, past refusals and other people's edits, and compared with what the clerk meant.
 - Changes are made to loads files of drawn layouts, and checked byte for byte.
 - Two and three clerks assign, move and unassign at once. A move or an unassignment is also paused before each of its file operations while another clerk acts.
+- A logger holds the loads file open for drawn times, in the middle of a row, while a change is saved.
 - An assignment is saved through crashes, power cuts and a failing disk.
 - A script runs the built program on 200,000 loads and 2,000 stopes, where an assignment takes about a fifth of a second.

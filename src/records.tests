@@ -1,3 +1,4 @@
+import file_details
 import sim
 import system { FakeDisk, FakeLog }
 import tasks
@@ -104,4 +105,32 @@ test "a logger loses nothing, and a save goes ahead just if it closes the file w
 
   // Either may wake first at the second itself, and a sleep can last a little longer.
   if (held_for - 1000).abs() > 5 { expect is_saved == (held_for < 1000) }
+}
+
+test "a logger is noticed if the loads file is given by a link" {
+  file_details.make_symlink("loads.csv", "today.csv")
+  var records = Records.open("stopes.csv", "today.csv")
+  var logger = some(io.open_to_write("loads.csv"))
+  expect records.put_in_north(0) fails FileProblem { .. }
+  expect Fs.files["loads.csv"] == loads("", "")
+
+  _ = logger.take()
+  records.put_in_north(0)
+  expect Fs.files["loads.csv"] == loads("North", "")
+}
+
+test "a logger that opens the file while the change is being judged is noticed" {
+  var records = open()
+  FileInfo.has_writer_in.answer_next(:no)
+  _logger = io.open_to_write("loads.csv")
+  expect records.put_in_north(0) fails FileProblem { .. }
+  expect Fs.files["loads.csv"] == loads("", "")
+}
+
+test "a change is saved if the system can't tell who has the file open" {
+  var records = open()
+  for _ in 0..2 { FileInfo.has_writer_in.answer_next(:unknown) }
+  _logger = io.open_to_write("loads.csv")
+  records.put_in_north(0)
+  expect Fs.files["loads.csv"] == loads("North", "")
 }

@@ -3,10 +3,11 @@ import io
 import system { FakeDisk, FakeLog }
 import tasks
 import extra/tui
-import ./desk { Desk, escape, rows }
+import ./desk { Desk, escape, selected }
 
 with Fs, Disk, FileInfo, FileControl = FakeDisk.new(), Log = FakeLog.new()
 
+const end = "\x1b[F"
 const stopes: Str = embed "../sample/stopes.csv"
 const loads: Str = embed "../sample/loads.csv"
 
@@ -36,7 +37,7 @@ test "nothing is saved while a logger has the loads file open, so its load isn't
 
   if logger.take() is some(file) { file.add(arrival) }
   _ = desk.press(escape)
-  expect rows(desk.pause_and_press("south\r"), "B3000").size == 1
+  expect selected(desk.pause_and_press("south\r{end}")).starts_with("B3000")
   expect Fs.files["loads.csv"] == with_stope(loads, "B2109", "1040 South 1") + arrival
 }
 

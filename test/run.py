@@ -59,7 +59,13 @@ first.press(b"nor 1999\r", b"Assigned B0")
 second.press(b"nor 1998\r", b"Someone")
 second.quit()
 first.press(b"/b199998\r", b"B199998")
-first.press(b"north 7\r", b"199998 (12.5")
+with open("loads.csv", "a") as logger:
+    first.press(b"north 7\r", b"another")
+    logger.write(loads_file(stopes + [""]).splitlines(keepends=True)[-1])
+    stopes.append("")
+first.press(b"\x1b", b"Fired")
+with open("loads.csv"):
+    first.press(b"north 7\r", b"199998 (12.5")
 first.quit()
 
 stopes[0], stopes[199_998] = "North 1999", "North 7"
