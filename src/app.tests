@@ -44,7 +44,7 @@ fn Clerk.open_tab(edit self, is_assigned: Bool) -> tui.Frame {
 }
 
 fn Clerk.select_load(edit self, load: model.Load) {
-  is_assigned = load.stope is not none
+  is_assigned = @seen.is_assigned(load)
   _ = @open_tab(is_assigned)
   row = @seen.listed(is_assigned).find(load) else panic("every load is in a tab")
   frame = @desk.press(down.repeat(row))
@@ -74,12 +74,12 @@ fn Clerk.select_stope(edit self, name: Name, typing: Typing) {
 // Presses the Enter that asks for the change, which is judged on the files as they are now.
 fn Office.confirm(edit self, load: model.Load, to: Name?) {
   frame = @clerk.desk.press("\r")
-  outcome = @files.change(load, to)
+  outcome = @files.change(load, to, was_aside: @clerk.seen.is_aside(load))
   if outcome is not :bad_files { @clerk.seen = @files }
   expect frame.text().contains(message(outcome, load, to))
 
   // A second Enter mustn't reach another load or stope, though their rows may have moved.
-  if outcome is :fired_later | :no_room {
+  if outcome is :fired_later | :no_room | :to_mend {
     expect frame.text().contains("Stopes for {load.ticket()}:")
     expect to is some(name) and selected(frame).starts_with("{name.full} 2")
   }
@@ -98,9 +98,9 @@ fn Clerk.prepare(edit self, action: Action) -> (model.Load, Name?)? {
       (load, name)
     }
     :take_out(choice) => {
-      assigned = @seen.listed(are_assigned: true)
-      if assigned.is_empty() { return none }
-      load = assigned[Int(choice) % assigned.size]
+      named = @seen.loads.filter(load => load.stope is not none)
+      if named.is_empty() { return none }
+      load = named[Int(choice) % named.size]
       @select_load(load)
       _ = @desk.press(delete)
       (load, none)
@@ -121,14 +121,14 @@ fn Office.play(edit self, step: Step, edit rng: random.Rng) {
   match step.action {
     :put(_, _, _) | :take_out(_) => if request is some((load, to)) { @confirm(load, to) }
     :swap_clerks => swap(edit @clerk, edit @other_clerk)
-    :restart if @files.keeps_rules() => @clerk = Clerk(@files)
+    :restart if @files.lists_every_stope() => @clerk = Clerk(@files)
     :restart => expect Desk.open() fails FileProblem { .. }
   }
 
   @check()
 
-  // Records that break a rule have to be mended by hand.
-  if not @files.keeps_rules() {
+  // Records that name an unlisted stope have to be mended by hand.
+  if not @files.lists_every_stope() {
     @files = before
     write_files(@files)
   }
@@ -145,6 +145,14 @@ fn Office.check(edit self) {
     expect rows(frame, "10") == seen.stope_lines(listed.first())
     expect frame.text()
       .contains("{if is_assigned { "Assigned" } else { "Unallocated" }} ({listed.size})")
+    aside = seen.loads.count(load => seen.is_aside(load))
+    count = if aside == 0 {
+      " set aside."
+    } else {
+      "{aside.with_noun("load is", "loads are")} set aside."
+    }
+
+    expect frame.text().contains(count) == (aside > 0)
   }
 }
 

@@ -245,7 +245,7 @@ fn random_request(mine: Mine, edit rng: random.Rng) -> Request {
 }
 
 fn Request.keys(self, mine: Mine) -> Text {
-  is_assigned = @load.stope is not none
+  is_assigned = mine.is_assigned(@load)
   row = mine.listed(is_assigned).find(@load) else panic("every load is in a tab")
   "{if is_assigned { right } else { "" }}{down.repeat(row)}{@to?.short else delete}\r"
 }
@@ -275,7 +275,8 @@ test "three clerks' changes of any kind end as if they were made in turn" (seed:
       var mine = copy start
       for at in order {
         Request { load, to } = requests[at]
-        if not screens[at].contains(model.message(mine.change(load, to), load, to)) { return false }
+        outcome = mine.change(load, to, was_aside: start.is_aside(load))
+        if not screens[at].contains(model.message(outcome, load, to)) { return false }
       }
 
       saved == mine.loads_file()

@@ -31,7 +31,7 @@ pub data Stope { name: Name, fired_at: Time, fired: Weight, tolerance: Weight }
 pub data Load { number: Int, drawn_at: Time, loader: Text, weight: Weight, stope: Name? = none }
 pub data Mine { stopes: List<Stope> = [], loads: List<Load> = [] }
 
-pub type Outcome = done | fired_later | no_room | conflict | bad_files
+pub type Outcome = done | fired_later | no_room | to_mend | conflict | bad_files
 
 // What another program does to a file, with no regard for the rules.
 pub type Edit =
@@ -73,7 +73,8 @@ fn random_load(edit rng: random.Rng, number: Int) -> Load {
   }
 }
 
-// Returns a mine that keeps the rules, with its rows in any order and some loads assigned.
+// Returns a mine with its rows in any order and some loads assigned. In half of them, that was done
+// with no regard for the rules.
 pub fn Mine.random(edit rng: random.Rng) -> Mine {
   var mine = Mine {}
   for name in rng.sample(Name.all, Size(rng.between(2, 4))) {
@@ -82,8 +83,14 @@ pub fn Mine.random(edit rng: random.Rng) -> Mine {
 
   for number in 0..rng.between(2, 5) { mine.loads.push(random_load(edit rng, number)) }
   rng.shuffle(edit mine.loads)
-  for load in copy mine.loads {
-    if rng.chance(0.5) { _ = mine.change(load, pick(edit rng, mine.stopes).name) }
+  if rng.chance(0.5) {
+    for edit load in mine.loads {
+      if rng.chance(0.8) { load.stope = pick(edit rng, mine.stopes[..2]).name }
+    }
+  } else {
+    for load in copy mine.loads {
+      if rng.chance(0.5) { _ = mine.change(load, pick(edit rng, mine.stopes).name) }
+    }
   }
 
   mine
@@ -114,17 +121,43 @@ pub fn Mine.apply(edit self, kind: Edit, choice: u8, edit rng: random.Rng) {
   }
 }
 
-pub fn Mine.keeps_rules(self) -> Bool {
-  @stopes.all(stope => @room_kg(stope) >= 0) and @loads.all(load => {
-    name = load.stope else return true
-    @find(name) is some(stope) and Int(stope.fired_at) <= Int(load.drawn_at)
-  })
+pub fn Mine.lists_every_stope(self) -> Bool {
+  @loads.all(load => not (load.stope is some(name) and @find(name) is none))
 }
 
 fn Mine.find(self, name: Name) -> Stope? { @stopes.first_where(stope => stope.name == name) }
 
+fn is_fired_later(stope: Stope, load: Load) -> Bool { Int(stope.fired_at) > Int(load.drawn_at) }
+
+fn oldest_first(loads: [Load]) -> List<Load> {
+  loads.sorted_by(load => (Int(load.drawn_at), load.ticket()))
+}
+
+// Returns why the load is set aside, if it is.
+pub fn Mine.aside_reason(self, load: Load) -> Str? {
+  stope = try @find(try load.stope)
+  if is_fired_later(stope, load) { return "fired later" }
+  var kg = 0
+  for other in oldest_first(@loads) {
+    if other.stope != stope.name or is_fired_later(stope, other) { continue }
+    kg += other.weight.kg
+    if kg > stope.fired.kg + stope.tolerance.kg { return "no room" }
+    if other == load { break }
+  }
+
+  none
+}
+
+pub fn Mine.is_aside(self, load: Load) -> Bool { @aside_reason(load) is not none }
+
+pub fn Mine.is_assigned(self, load: Load) -> Bool { load.stope is not none and not @is_aside(load) }
+
+fn Mine.needs_mending(self, stope: Stope) -> Bool {
+  @loads.any(load => load.stope == stope.name and @is_aside(load))
+}
+
 fn Mine.drawn_kg(self, stope: Stope) -> Int {
-  @loads.filter(load => load.stope == stope.name).sum(load => load.weight.kg)
+  @loads.filter(load => load.stope == stope.name and @is_assigned(load)).sum(load => load.weight.kg)
 }
 
 fn Mine.room_kg(self, stope: Stope) -> Int {
@@ -132,18 +165,19 @@ fn Mine.room_kg(self, stope: Stope) -> Int {
 }
 
 // Puts the load that a clerk saw in a stope or in none, unless that would break a rule.
-pub fn Mine.change(edit self, seen: Load, to: Name?) -> Outcome {
-  if not @keeps_rules() { return :bad_files }
-  var after = copy self
+pub fn Mine.change(edit self, seen: Load, to: Name?, was_aside: Bool = false) -> Outcome {
+  if not @lists_every_stope() { return :bad_files }
   at = @loads.find(seen) else return :conflict
-  after.loads[at].stope = to
+  if was_aside and not @is_aside(seen) { return :conflict }
   if to is some(name) {
     stope = @find(name) else return :conflict
-    if Int(stope.fired_at) > Int(seen.drawn_at) { return :fired_later }
-    if after.room_kg(stope) < 0 { return :no_room }
+    if seen.stope == name and @is_assigned(seen) { return :done }
+    if is_fired_later(stope, seen) { return :fired_later }
+    if seen.weight.kg > @room_kg(stope) { return :no_room }
+    if @needs_mending(stope) { return :to_mend }
   }
 
-  self = after
+  @loads[at].stope = to
   :done
 }
 
@@ -171,9 +205,7 @@ pub fn Mine.loads_file(self) -> Text {
 
 // Returns the loads in a tab, in the order that they're listed.
 pub fn Mine.listed(self, are_assigned: Bool) -> List<Load> {
-  @loads
-    .filter(load => (load.stope is not none) == are_assigned)
-    .sorted_by(load => (Int(load.drawn_at), load.ticket()))
+  oldest_first(@loads.filter(load => @is_assigned(load) == are_assigned))
 }
 
 // Every tonnage on the screen has as many decimal places as the most exact one needs.
@@ -186,7 +218,8 @@ fn Mine.shown(self, kg: Int) -> Text {
 }
 
 pub fn Mine.load_line(self, load: Load) -> Text {
-  "{load.ticket()} {load.drawn_at.text} {load.loader} {@shown(load.weight.kg)} {load.stope?.full else ""}".trim()
+  place = "{load.stope?.full else ""} {@aside_reason(load) else ""}"
+  "{load.ticket()} {load.drawn_at.text} {load.loader} {@shown(load.weight.kg)} {place}".trim()
 }
 
 // Returns the stopes' rows on the screen while this load is selected.
@@ -196,7 +229,7 @@ pub fn Mine.stope_lines(self, selected: Load?) -> List<Text> {
     mark = match selected.map(load => trial.change(load, stope.name)) {
       some(:fired_later) => " fired later"
       some(:no_room) => " no room"
-      else => ""
+      else => if @needs_mending(stope) { " to mend" } else { "" }
     }
 
     tonnages = [stope.fired.kg, @drawn_kg(stope), @room_kg(stope)].map(kg => @shown(kg))
@@ -216,6 +249,7 @@ pub fn message(outcome: Outcome, load: Load, to: Name?) -> Text {
     :done => "Moved {subject} from {from_name} to {to_name}."
     :fired_later => "{to_name} was fired at "
     :no_room => "{to_name} has room for "
+    :to_mend => "{to_name} has loads to mend"
     :bad_files => "Couldn't save {load.ticket()}: loads.csv, line "
     :conflict => "Someone else has changed {load.ticket()} or that stope, so nothing was done."
   }
