@@ -2,22 +2,23 @@
 
 ## Open questions
 - **Do the mine's clocks go back at the end of summer time?** They're taken not to. If they do, a load drawn at 02:40 is let into a stope that's fired at the second 02:10, which breaks rule 1. The alternative is times with an offset, or a zone for the mine.
-- **Should a clerk be able to mend records that break a rule?** They can't. If a firing time or a tonnage is corrected so that one assigned load breaks a rule, nobody can start or save, even to unassign that load, until the file is mended by hand. The alternative is to list such loads and allow only their repair.
 - **Does a stope have the typed numbers whole if it only has them in another order?** It's taken not to, since numbers match in the order typed. For `2 1`, the stope 1-20-10-2 matches by its 20 and 10, and so ties with 20-10. This needs a name with three numbers or more.
 - **When has a clerk seen a refusal, or another's change?** It's taken to be one second after their last save or refusal. Rule 6 needs some such time, since keys can be typed ahead. A clerk who types for longer than that without looking isn't protected, and nor is a click or a run of keys such as End and ↑ that goes to an end of the list and comes back. The alternative is a dialog at every refusal, and whenever someone else changes the list.
 
 ## Rules that must always hold
-1. A load never goes to a stope that was fired after the load was drawn.
-2. A stope is never assigned more than its fired tonnage plus its tolerance.
-3. Every load is in exactly one stope or is unallocated, so none is lost or counted twice.
-4. Unassigning or moving a load gives its exact tonnage back to the stope it came from.
-5. What the screen reports as done has been saved, and saving changes nothing else in the records.
+1. No load ever goes to, or counts as being in, a stope that was fired after the load was drawn.
+2. The loads that count as being in a stope never weigh more than its fired tonnage plus its tolerance.
+3. Every load is in exactly one stope or is unallocated, so none is lost or counted twice. One that's set aside is unallocated.
+4. Unassigning or moving a load gives its exact tonnage back to the stope it came from, where loads that were set aside may then take the room.
+5. What the screen reports as done has been saved, and a save changes no cell but the one that the clerk asked for.
 6. One clerk never overwrites another's work without having seen it.
 7. No number in a stope's name answers for two numbers that the clerk typed.
 8. A stope that has all the typed numbers whole, in the order typed, is never listed below one that has only parts of them.
+9. No save adds a load to a stope that's in breach in the files, or puts one in breach.
+10. What's set aside follows from the two files alone. After a save, it and the tonnages are just what a fresh start would show.
+11. Nothing is saved while the system says that another program has the loads file open for writing.
 
 ## Other rules
-- Records that already break a rule are refused, with the line and exit code 1, and have to be mended by hand.
 - A tolerance is in tonnes, and is stated for each stope.
 - A load that was drawn at the very time of a firing may go to that stope.
 - A stope has one firing. One that's fired ring by ring needs a name for each firing.
@@ -25,9 +26,12 @@
 - Case and the spaces around a name don't matter in a stope's name or a column's, so two stopes can't differ only by those. A ticket's case does matter.
 - A file is refused, with the line of its first mistake, if a ticket, a stope or any column's name is repeated, a load names a stope that isn't listed, or a cell can't be read exactly. The exit code is then 1.
 - A time with a zone or a fraction of a second is refused. A tonnage is from 0 to 10^15, and is never rounded.
-- Loads are listed oldest first, and by ticket if they tie. After a change the next one is selected if that one has left the list, so a load that's moved usually stays selected. Each tab opens at or just after the load that was last changed.
+- Loads are listed oldest first, and by ticket if they tie. After a change the next one is selected if that one has left the list, so a load that's moved, or a set-aside one that's cleared, usually stays selected. Each tab opens at or just after the load that was last changed.
 - The stopes' order takes no account of which can be chosen. Those that match equally well are listed shortest name first, and then in the file's order. With nothing typed, they're all in the file's order.
 - A stope that was both fired later and has no room is marked "fired later".
+- A stope is marked "to mend" even if no load is selected, or the selected one is in it. Choosing it for that load only says that it's already there.
+- `/` looks in the open tab, so `aside` finds loads only in Unallocated. It has to be typed whole, or as `set aside`.
+- Tickets that tie are ordered as text, so B10 gets a stope's room before B9.
 - Enter does nothing while the loads have the focus, so a repeated Enter can't assign a second load.
 - Both files are read again at each change, and it's judged on what they hold then. Until then, the screen doesn't show what others have done.
 - If someone else has changed the load or removed the stope meanwhile, or the save fails, a dialog says so and ignores typing until Esc. A save waits up to 10 seconds for another clerk's.
@@ -35,6 +39,7 @@
 - Until a second has passed since a clerk's last save, a load whose stope someone else changed gets that dialog too, though the screen already shows the change.
 - In that second, a change also gets a dialog if someone else has altered the list between the load that was just saved and this one, or a row beyond either. So does an assignment or a move if the stopes' names or order have changed. Changes elsewhere in the list don't hold it up.
 - For a second after a refusal, or a search that found nothing, any change gets a dialog instead, unless Esc came first. Its keys may have been meant for the next load.
-- A load counts as changed if its time, loader, tonnage or stope is different, or its stope has been respelled, if only in its case.
+- A load counts as changed if its time, loader, tonnage or stope is different, or its stope has been respelled, if only in its case. So does one that the clerk saw set aside, and that's in its stope again.
+- A load that has been set aside since the clerk saw it can still be moved or unassigned. If the chosen stope refuses it, the Unallocated tab opens at it.
 - If a stope refuses a load, and has been respelled so that it no longer fits what was typed, the search becomes its full name.
 - If the disk fails at the very end of a save, the file may have the change though the dialog said that it couldn't be saved. The next change shows it.

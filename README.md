@@ -29,6 +29,19 @@ Numbers are matched more strictly. A number is a run of the digits 0 to 9, so `4
 
 What's typed may still fit several stopes equally, as `north 1` fits 1040 North 1 and 1090 North 1. Enter takes the selected stope even then, so look at which one it is. Its name is given in full below the list.
 
+## Loads that are set aside
+
+A survey may correct a firing time or a tonnage, so that a stope can't have all the loads whose cells name it. The picker sets those aside, and carries on.
+
+- A load is set aside as "fired later" if its stope was fired after it was drawn.
+- The stope's other loads are taken oldest first, and by ticket if they tie. The first that would take it over its fired tonnage plus its tolerance is set aside as "no room", and so are all that follow.
+
+A set-aside load counts as unallocated, and isn't in the stope's drawn tonnage. Its row shows the stope and the reason, and the selected one's are given in full below the lists. The screen says how many there are, and `/aside` finds them.
+
+Its cell stays as it is until you assign the load to another stope, or clear it by Delete and Enter. If the correction is taken back or room is freed, a load that fits is in its stope again, with no write to its cell.
+
+A stope that has loads set aside takes no load until none is left. It's marked "to mend", unless "fired later" or "no room" applies. Its other loads can still be moved out or unassigned.
+
 ## Keys
 
 | Key | What it does |
@@ -38,8 +51,8 @@ What's typed may still fit several stopes equally, as `north 1` fits 1040 North 
 | Enter | Assign or move the load to the selected stope |
 | Tab | Go between the loads and the stopes |
 | ← → | Show the unallocated loads or the assigned ones |
-| Delete, then Enter | Unassign the selected load |
-| / | Find loads by ticket, time, loader or stope |
+| Delete, then Enter | Unassign the selected load, or clear one that's set aside |
+| / | Find loads by ticket, time, loader or stope, or by the word `aside` |
 | Esc | Leave a search or a dialog, or list all the loads again |
 | Ctrl-Q | Quit |
 

@@ -5,7 +5,7 @@ import ./mine { Load, Stope, format_time, format_tonnes, list_order }
 import ./records { FileProblem, Records }
 import ./search
 import ./seen { Seen, Surprise }
-import ./sheets { Change, Conflict, is_as_seen }
+import ./sheets { Change, Conflict, Place, is_as_seen }
 
 // What came of the clerk's last request. It's shown until the search changes.
 pub type Notice = done(Text) | refused(Text)
@@ -17,6 +17,7 @@ pub type App {
   seen: Seen,
   pub readonly tab: Tab = :unallocated,
   pub readonly unallocated_count: Size = 0,
+  pub readonly aside_count: Int = 0,
   // The tab's loads that match the filter, oldest first.
   pub readonly filter: Text = "",
   pub readonly loads: List<Id<Load>> = [],
@@ -49,11 +50,15 @@ pub fn App.ledger(self) -> read Ledger { @records.book.ledger }
 
 pub fn App.selected_load(self) -> Id<Load>? { @loads.get(@load_row) }
 
-pub fn App.stope_name_of(self, load: Id<Load>) -> Text? { @records.book.stope_name_of(load) }
+pub fn App.place_of(self, load: Id<Load>) -> Place { @records.book.place_of(load) }
 
-// Returns why the selected load can't go to this stope.
+// Returns why the selected load can't go to this stope, or else why no other could.
 pub fn App.refusal(self, stope: Id<Stope>) -> Refusal? {
-  @ledger().refusal(try @selected_load(), stope)
+  if @selected_load() is some(load) and @ledger().refusal(load, stope) is some(reason) {
+    return reason
+  }
+
+  if @ledger().needs_mending(stope) { :to_mend } else { none }
 }
 
 pub fn App.open_tab(edit self, tab: Tab) {
@@ -95,6 +100,12 @@ pub fn App.assign(edit self) -> Bool {
   typed = copy @typed
   reason = @save(change) else return true
 
+  // The load may have just been set aside. The search mustn't be left aimed at another.
+  if @selected_load() != @records.book.find_load(change.load.ticket) {
+    @tab = :unallocated
+    @refresh(near: change.load)
+  }
+
   // The files may have been read again, and then the stope has a new id.
   refuser = @records.book.find_stope(name) else panic("only a stope that exists can refuse a load")
   @search(typed)
@@ -114,7 +125,7 @@ pub fn App.ask_to_unassign(edit self) {
     or (@to_confirm is some(change) and @is_about_selection(change) and change.to is none)
 
   load = @selected_load() else return
-  if @ledger().stope_of(load) is not none { @to_confirm = @change_of(load, none) }
+  if @ledger().named_stope(load) is not none { @to_confirm = @change_of(load, none) }
 }
 
 pub fn App.answer(edit self, is_confirmed: Bool) {
@@ -140,7 +151,7 @@ fn App.refuse(edit self, message: Str) -> Bool {
 }
 
 fn App.change_of(self, load: Id<Load>, to: Text?) -> Change {
-  Change { load: @ledger().loads.at(load), from: @stope_name_of(load), to }
+  Change { load: @ledger().loads.at(load), from: @place_of(load), to }
 }
 
 // Saves the change and clears the search. It returns a stope's refusal, and reports anything else.
@@ -159,7 +170,7 @@ fn App.save(edit self, change: Change) -> Refusal? {
 
   @seen.catch_up(@records.book, Clock.monotonic())
   found =
-    @seen.surprise(change, @records.book.value, @loads, (load, stope) => @is_listed(load, stope))
+    @seen.surprise(change, @records.book.value, @loads, (load, place) => @is_listed(load, place))
   if found is some(surprise) {
     @refresh(near: change.load)
     @alert = explain_surprise(surprise, change)
@@ -206,7 +217,7 @@ fn explain_conflict(change: Change) -> Text {
 
 fn describe(change: Change) -> Text {
   load = "{change.load.ticket} ({format_tonnes(change.load.tonnes)} t)"
-  match (change.from, change.to) {
+  match (change.from.stope, change.to) {
     (none, none) => "{load} is already unallocated."
     (none, some(to)) => "Assigned {load} to {to}."
     (some(from), none) => "Unassigned {load} from {from}."
@@ -222,6 +233,7 @@ fn explain(reason: Refusal, ledger: Ledger, load: Load, id: Id<Stope>) -> Text {
       "{stope.name} was fired at {format_time(stope.fired_at)}, after {load.ticket} was drawn."
     :no_room => "{stope.name} has room for {format_tonnes(ledger.room(id))} t, counting its "
       + "{format_tonnes(stope.tolerance)} t tolerance. {load.ticket} is {format_tonnes(load.tonnes)} t."
+    :to_mend => "{stope.name} has loads to mend, and takes none while any is set aside."
   }
 }
 
@@ -229,9 +241,10 @@ fn tab_of(ledger: Ledger, load: Id<Load>) -> Tab {
   if ledger.stope_of(load) is none { :unallocated } else { :assigned }
 }
 
-// True if the list would have this load, were it in this stope.
-fn App.is_listed(self, load: Load, stope: Text?) -> Bool {
-  (stope is none) == (@tab is :unallocated) and search.matches_load(@filter, load, stope)
+// True if the list would have this load, were it in this place.
+fn App.is_listed(self, load: Load, place: Place) -> Bool {
+  is_unallocated = place.stope is none or place.is_aside
+  is_unallocated == (@tab is :unallocated) and search.matches_load(@filter, load, place)
 }
 
 // Works out what's listed from the records, and clears the search. It selects `near`, or the next
@@ -249,6 +262,7 @@ fn App.refresh(edit self, near: Load?) {
 
   @load_row = if earlier < @loads.size { earlier } else { max(@loads.size - 1, 0) }
   @unallocated_count = ledger.loads.ids().count(load => tab_of(ledger, load) is :unallocated)
+  @aside_count = ledger.aside_count()
   @places = places_needed(ledger)
   @search("")
 }

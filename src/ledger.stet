@@ -1,19 +1,24 @@
 // Which stope each load is in. The mine's rules are claims on Ledger, and only this module can
 // change one. The claims count in kilograms, which are a tonnage's `units`.
 import idmap { Groups, Id, IdMap }
-import ./mine { Load, Stope, Tonnes }
+import ./mine { Load, Stope, Tonnes, list_order }
 
-pub type Refusal = fired_later | no_room
+pub type Refusal = fired_later | no_room | to_mend
 
 pub type Ledger {
   pub readonly stopes: IdMap<Stope>,
   pub readonly loads: IdMap<Load>,
   links: Groups<Stope, Load>,
+  // The loads that the records give to a stope which can't have them. They count as unallocated.
+  asides: Groups<Stope, Load>,
   // The tonnage assigned to each stope, in the order of `stopes`.
   totals: List<Tonnes>,
 }
-  // A load has at most one link, which is to a stope that exists.
-  claim @links.joins(@stopes, @loads)
+  // A load is in one stope that exists, or is set aside from one, or neither.
+  claim @links.joins(@stopes, @loads) and @asides.joins(@stopes, @loads)
+  claim every load: Id<Load> {
+    @links.owner_of(load) is none or @asides.owner_of(load) is none
+  }
 
   // No load is in a stope that was fired after it was drawn.
   claim every load: Id<Load> {
@@ -44,17 +49,48 @@ spec fn share(stope: Id<Stope>, at: Int, loads: IdMap<Load>, links: Groups<Stope
   }
 }
 
-// Every load starts unallocated.
-pub fn Ledger.new(take stopes: IdMap<Stope>, take loads: IdMap<Load>) -> Ledger {
+// Puts each load in the stope that's named for it, or sets it aside.
+pub fn Ledger.new(
+  take stopes: IdMap<Stope>,
+  take loads: IdMap<Load>,
+  take named: Groups<Stope, Load>,
+) -> Ledger {
+  proved require named.joins(stopes, loads)
   claim identical(result.stopes, stopes) and identical(result.loads, loads)
-  claim every load: Id<Load> { result.stope_of(load) is none }
+  claim every load: Id<Load> { result.named_stope(load) == named.owner_of(load) }
 
   totals = List.filled(stopes.size(), Tonnes(0))
-  Ledger { stopes, loads, links: Groups.new(), totals }
+  var ledger = Ledger { stopes, loads, links: Groups.new(), asides: named, totals }
+  for stope in ledger.stopes.ids() { ledger.settle(stope) }
+  ledger
 }
 
-// Returns none if the load is unallocated.
+// Returns none if the load is unallocated, as one that's set aside is.
 pub fn Ledger.stope_of(self, load: Id<Load>) -> Id<Stope>? { @links.owner_of(load) }
+
+// Returns the stope that the load is in, or is set aside from.
+pub fn Ledger.named_stope(self, load: Id<Load>) -> Id<Stope>? {
+  @links.owner_of(load) else @asides.owner_of(load)
+}
+
+// Returns none unless the load is set aside.
+pub fn Ledger.aside_reason(self, load: Id<Load>) -> Refusal? {
+  if @is_fired_later(load, try @asides.owner_of(load)) { :fired_later } else { :no_room }
+}
+
+pub fn Ledger.aside_count(self) -> Int {
+  @stopes.ids().sum(stope => @asides.members_of(stope).size)
+}
+
+pub fn Ledger.needs_mending(self, stope: Id<Stope>) -> Bool {
+  claim result == any load: Id<Load> { @asides.owner_of(load) == stope }
+
+  not @asides.members_of(stope).is_empty()
+}
+
+fn Ledger.is_fired_later(self, load: Id<Load>, stope: Id<Stope>) -> Bool {
+  @stopes.at(stope).fired_at > @loads.at(load).drawn_at
+}
 
 pub fn Ledger.drawn(self, stope: Id<Stope>) -> Tonnes {
   require @stopes.has(stope)
@@ -77,9 +113,15 @@ pub fn Ledger.refusal(self, load: Id<Load>, stope: Id<Stope>) -> Refusal? {
   require @loads.has(load) and @stopes.has(stope)
   claim (result is none) == is_allowed(self, load, stope)
   claim (result == :fired_later) == (@loads.at(load).drawn_at < @stopes.at(stope).fired_at)
+  claim if result == :no_room { @loads.at(load).tonnes > @room(stope) }
+  claim if result == :to_mend {
+    @needs_mending(stope) and @loads.at(load).tonnes <= @room(stope)
+  }
 
-  if @stopes.at(stope).fired_at > @loads.at(load).drawn_at { return :fired_later }
-  if @stope_of(load) != stope and @loads.at(load).tonnes > @room(stope) { return :no_room }
+  if @stope_of(load) == stope { return none }
+  if @is_fired_later(load, stope) { return :fired_later }
+  if @loads.at(load).tonnes > @room(stope) { return :no_room }
+  if @needs_mending(stope) { return :to_mend }
   none
 }
 
@@ -93,20 +135,45 @@ pub fn Ledger.assign(edit self, load: Id<Load>, stope: Id<Stope>) {
   claim if fails { identical(self, was) } else { is_move(was, self, load, stope) }
 
   if @refusal(load, stope) is some(reason) { fail reason }
+  if @stope_of(load) == stope { return }
   @unassign(load)
+  @link(load, stope)
+}
+
+// Leaves the load with no stope, even if it's set aside. That may let others back in.
+pub fn Ledger.unassign(edit self, load: Id<Load>) {
+  require @loads.has(load)
+  claim is_move(old self, self, load, none)
+
+  stope = @named_stope(load) else return
+  @unlink(load)
+  @settle(stope)
+}
+
+// Takes in the stope's set-aside loads that were drawn since its firing, oldest first, up to the
+// first that doesn't fit.
+fn Ledger.settle(edit self, stope: Id<Stope>) {
+  waiting = @asides.members_of(stope)
+    .filter(load => not @is_fired_later(load, stope))
+    .sorted_by(load => list_order(@loads.at(load)))
+  for load in waiting {
+    if @loads.at(load).tonnes > @room(stope) { return }
+    @link(load, stope)
+  }
+}
+
+fn Ledger.link(edit self, load: Id<Load>, stope: Id<Stope>) {
   spec before = @links
+  _ = @asides.remove_member(load)
   @links.put(stope, load)
   @totals[@stopes.position_of(stope)] += @loads.at(load).tonnes
   proof relinked(load, @loads, before, @links)
 }
 
-pub fn Ledger.unassign(edit self, load: Id<Load>) {
-  require @loads.has(load)
-  claim is_move(old self, self, load, none)
-
-  stope = @stope_of(load) else return
+fn Ledger.unlink(edit self, load: Id<Load>) {
   spec before = @links
-  _ = @links.remove_member(load)
+  _ = @asides.remove_member(load)
+  stope = @links.remove_member(load) else return
   @totals[@stopes.position_of(stope)] -= @loads.at(load).tonnes
   proof relinked(load, @loads, before, @links)
 }
@@ -117,21 +184,29 @@ pub spec fn is_allowed(ledger: Ledger, load: Id<Load>, stope: Id<Stope>) -> Bool
   bucket = ledger.loads.get(load) else return false
   target.fired_at <= bucket.drawn_at
     and (ledger.stope_of(load) == stope
-      or ledger.drawn(stope).units + bucket.tonnes.units
-        <= target.fired.units + target.tolerance.units)
+      or (not ledger.needs_mending(stope)
+        and ledger.drawn(stope).units + bucket.tonnes.units
+          <= target.fired.units + target.tolerance.units))
 }
 
 // True if the load is now in `to`, its exact tonnage has gone with it, and nothing else has
-// changed.
+// changed, except that loads which were set aside from the stope that it left may be in it again.
 pub spec fn is_move(was: Ledger, now: Ledger, load: Id<Load>, to: Id<Stope>?) -> Bool {
   identical(now.stopes, was.stopes)
     and identical(now.loads, was.loads)
     and was.loads.has(load)
+    and now.stope_of(load) == to
     and (every other: Id<Load> {
-      now.stope_of(other) == if other == load { to } else { was.stope_of(other) }
+      now.named_stope(other) == if other == load { to } else { was.named_stope(other) }
+    })
+    and (every other: Id<Load> {
+      if other != load and now.stope_of(other) != was.stope_of(other) {
+        was.stope_of(other) is none and now.stope_of(other) == was.named_stope(load)
+      }
     })
     and (every stope: Id<Stope> {
-      if was.stopes.has(stope) {
+      if was.stopes.has(stope)
+          and not (was.named_stope(load) == stope and was.needs_mending(stope)) {
         now.drawn(stope).units
           == was.drawn(stope).units
             - (if was.stope_of(load) == stope { was.loads.at(load).tonnes.units } else { 0 })

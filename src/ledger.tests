@@ -12,7 +12,7 @@ fn ledger_with(buckets: [(Moment, mine.Tonnage)]) -> Ledger {
     _ = loads.add(Load { ticket: "{at}", drawn_at, loader: "LHD-1", tonnes })
   }
 
-  Ledger.new(stopes, loads)
+  Ledger.new(stopes, loads, Groups.new())
 }
 
 fn Ledger.put(edit self, load: Size, stope: Size) {

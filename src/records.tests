@@ -3,7 +3,7 @@ import sim
 import system { FakeDisk, FakeLog }
 import tasks
 import ./ledger { Refusal }
-import ./sheets { Conflict }
+import ./sheets { Conflict, Place }
 
 const stopes = "stope,fired_at,fired_tonnes,tolerance_tonnes\nNorth,2027-01-04 06:00,20,1\n"
 
@@ -24,7 +24,7 @@ with Fs, Disk, FileInfo, FileControl = disk_with_records(), Log = FakeLog.new()
 fn open() -> Records { Records.open("stopes.csv", "loads.csv") }
 
 fn Records.put_in_north(edit self, position: Size) {
-  @save(Change { load: @book.ledger.loads.values[position], from: none, to: "North" })
+  @save(Change { load: @book.ledger.loads.values[position], from: Place {}, to: "North" })
 }
 
 test "a change is saved, along with rows that arrived meanwhile" {

@@ -2,7 +2,7 @@
 // changes onto the screen. Keys that were typed ahead were meant for a screen with neither.
 import idmap { Id }
 import ./mine { Load, list_order }
-import ./sheets { Change, Workbook }
+import ./sheets { Change, Place, Workbook }
 
 // How long after a save or a refusal the screen is taken to be unread.
 const time_to_read = 1s
@@ -29,20 +29,20 @@ pub fn Seen.catch_up(edit self, shown: Frozen<Workbook>, now: MonotonicTime) {
 }
 
 // Returns none if the change can be taken as what the clerk meant. `listed` are the loads on the
-// screen, and `is_listed` says whether a load would be among them if it were in a given stope.
+// screen, and `is_listed` says whether a load would be among them if it were in a given place.
 pub fn Seen.surprise(
   self,
   change: Change,
   shown: Workbook,
   listed: [Id<Load>],
-  is_listed: fn(Load, Text?) -> Bool,
+  is_listed: fn(Load, Place) -> Bool,
 ) -> Surprise? {
-  if @stope_of(change.load.ticket) != change.from { return :load_changed }
+  if @place_of(change.load.ticket).stope != change.from.stope { return :load_changed }
   if @refusal is some(message) { return :refusal(message) }
   span = Span.around(try @just_saved, change.load, shown, listed)
   actual = listed.filter(id => span.has(shown.ledger.loads.at(id)))
   expected = @book.ledger.loads.values
-    .filter(load => span.has(load) and is_listed(load, @stope_of(load.ticket)))
+    .filter(load => span.has(load) and is_listed(load, @place_of(load.ticket)))
     .sorted_by(load => list_order(load))
   if actual.map(id => copy shown.ledger.loads.at(id)) != expected { return :list_changed }
   if change.to is not none and stope_names(shown) != stope_names(@book.value) {
@@ -66,9 +66,9 @@ pub fn Seen.show_refusal(edit self, message: Str, now: MonotonicTime) {
 pub fn Seen.dismiss_refusal(edit self) { @refusal = none }
 
 // Returns where the clerk knows the load to be. One that they've never seen counts as unallocated.
-fn Seen.stope_of(self, ticket: Str) -> Text? {
-  if @own_changes.get(ticket) is some(stope) { return stope }
-  @book.stope_name_of(try @book.find_load(ticket))
+fn Seen.place_of(self, ticket: Str) -> Place {
+  if @own_changes.get(ticket) is some(stope) { return Place { stope } }
+  @book.place_of(@book.find_load(ticket) else return Place {})
 }
 
 fn stope_names(book: Workbook) -> List<Text> {

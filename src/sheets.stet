@@ -1,9 +1,9 @@
 // The CSV files that hold the mine's records. Nothing here touches the disk.
 import csv
-import idmap { Id, IdMap }
+import idmap { Groups, Id, IdMap }
 import unicode
 import ./cells { BadLine, Sheet, cell_in, row_count, time_in, tonnage_in }
-import ./ledger { Ledger, Refusal, is_allowed, is_move }
+import ./ledger { Ledger, is_allowed, is_move }
 import ./mine { Load, Stope }
 
 // Both files, and the ledger that they describe.
@@ -38,36 +38,31 @@ spec fn indexes_loads(by_ticket: Map<Text, LoadRow>, loads: IdMap<Load>) -> Bool
 // Where a load is in the loads file. `number` and `stope_column` locate its stope's cell.
 type LoadRow { id: Id<Load>, line: Int, number: Size, stope_column: Size }
 
+// The stope that a load's cell names, and whether the load is set aside from it.
+pub data Place { stope: Text? = none, is_aside: Bool = false }
+
 // A move of a load, as the clerk saw it, between stopes or to or from none. It has names and not
 // ids, so that it means the same after the files have been read again.
-pub data Change { load: Load, from: Text?, to: Text? }
+pub data Change { load: Load, from: Place, to: Text? }
 
 // Someone else has changed what a Change was about.
 pub data Conflict {}
 
-// Fails unless the files keep all of the mine's rules.
+// A load that would break one of the mine's rules is set aside. Any other mistake fails.
 pub fn Workbook.read(stopes_text: Str, loads_text: Str) -> Workbook {
   claim if succeeds { is_read_from(result, stopes_text, loads_text) }
 
   (stopes, stopes_by_key) = read_stopes(stopes_text)
   (loads, rows_by_ticket, assignments) = read_loads(loads_text)
-  ledger = Ledger.new(stopes, loads)
-  spec start = ledger
-  var book = Workbook { stopes_text, loads_text, ledger, stopes_by_key, rows_by_ticket }
-  for at, (row, stope_name) in assignments {
-    invariant book.stopes_text == stopes_text and book.loads_text == loads_text
-    invariant identical(book.ledger.stopes, start.stopes)
-      and identical(book.ledger.loads, start.loads)
-    invariant every load: Id<Load> {
-      book.ledger.stope_of(load) is none or is_as_written(book.ledger, load, loads_text)
-    }
-
-    invariant every (done, _) in assignments[..at] { book.ledger.stope_of(done.id) is not none }
-
-    book.restore_assignment(row, stope_name)
+  var named = Groups<Stope, Load>.new()
+  for (row, name) in assignments {
+    stope = stopes_by_key.get(unicode.name_key(name))
+      else fail BadLine { file: :loads, line: row.line, problem: "there's no stope called {name}" }
+    named.put(stope, row.id)
   }
 
-  book
+  ledger = Ledger.new(stopes, loads, named)
+  Workbook { stopes_text, loads_text, ledger, stopes_by_key, rows_by_ticket }
 }
 
 // True if the book has just the stopes and the loads in these files, and each load is where they
@@ -88,10 +83,11 @@ pub spec fn is_read_from(book: Workbook, stopes_text: Str, loads_text: Str) -> B
     }
 }
 
-// True if the load is in the stope that its cell names, or is unallocated and that's blank.
+// True if the load is in, or set aside from, the stope that its cell names, or has none and that's
+// blank.
 spec fn is_as_written(ledger: Ledger, load: Id<Load>, loads_text: Str) -> Bool {
   name = stope_cell(loads_text, ledger.loads, load) else return false
-  stope = ledger.stope_of(load) else return name == ""
+  stope = ledger.named_stope(load) else return name == ""
   name != "" and is_called(ledger.stopes.at(stope), unicode.name_key(name))
 }
 
@@ -102,9 +98,9 @@ pub fn Workbook.find_stope(self, name: Str) -> Id<Stope>? {
 
 pub fn Workbook.find_load(self, ticket: Str) -> Id<Load>? { @rows_by_ticket.get(ticket)?.id }
 
-// Returns none if the load is unallocated.
-pub fn Workbook.stope_name_of(self, load: Id<Load>) -> Text? {
-  @ledger.stopes.at(try @ledger.stope_of(load)).name
+pub fn Workbook.place_of(self, load: Id<Load>) -> Place {
+  stope = @ledger.named_stope(load) else return Place {}
+  Place { stope: @ledger.stopes.at(stope).name, is_aside: @ledger.stope_of(load) is none }
 }
 
 // Makes the change in the ledger, and in the one cell of the loads file that records it.
@@ -143,21 +139,24 @@ pub fn Workbook.apply(edit self, change: Change) {
 
   row = @rows_by_ticket.get(change.load.ticket) else fail Conflict {}
   if @ledger.loads.at(row.id) != change.load { fail Conflict {} }
-  if @stope_name_of(row.id) != change.from { fail Conflict {} }
+  if @place_of(row.id).stope != change.from.stope { fail Conflict {} }
+
+  // The clerk meant to mend it, and doesn't know that it's in its stope again.
+  if change.from.is_aside and @ledger.stope_of(row.id) is not none { fail Conflict {} }
   if change.to is some(name) {
     @ledger.assign(row.id, @find_stope(name) else fail Conflict {})
   } else {
     @ledger.unassign(row.id)
   }
 
-  cell = csv.Change.set(row.number, row.stope_column, @stope_name_of(row.id) else "")
+  cell = csv.Change.set(row.number, row.stope_column, @place_of(row.id).stope else "")
   @loads_text = csv.with_changes(@loads_text, csv.Writer.for_programs(','), [cell]) catch _ {
     panic("the row was read from this text")
   }
 }
 
-// True if the load that the clerk saw has gone to the stope that they chose, and no other has
-// moved.
+// True if the load that the clerk saw has gone to the stope that they chose, and no other's
+// cell names a different stope.
 pub spec fn is_applied(was: Workbook, now: Workbook, change: Change) -> Bool {
   opaque
 
@@ -182,11 +181,13 @@ pub spec fn is_done(ledger: Ledger, change: Change) -> Bool {
   }
 }
 
-// True if the load's ticket, time, loader, tonnage and stope are all still what the clerk saw.
+// True if the load's ticket, time, loader, tonnage and stope are all still what the clerk saw, and
+// if they saw it set aside, it still is.
 pub spec fn is_as_seen(ledger: Ledger, load: Id<Load>, change: Change) -> Bool {
   ledger.loads.has(load)
     and ledger.loads.at(load) == change.load
-    and name_of(ledger, ledger.stope_of(load)) == change.from
+    and name_of(ledger, ledger.named_stope(load)) == change.from.stope
+    and not (change.from.is_aside and ledger.stope_of(load) is not none)
 }
 
 // True if `to` is the stope that the clerk chose, or is none and they chose to unassign the load.
@@ -198,23 +199,6 @@ spec fn is_chosen(ledger: Ledger, to: Id<Stope>?, change: Change) -> Bool {
 }
 
 spec fn name_of(ledger: Ledger, stope: Id<Stope>?) -> Text? { ledger.stopes.get(try stope)?.name }
-
-fn Workbook.restore_assignment(edit self, row: LoadRow, stope_name: Str) {
-  stope = @find_stope(stope_name) else fail BadLine {
-    file: :loads,
-    line: row.line,
-    problem: "there's no stope called {stope_name}",
-  }
-
-  @ledger.assign(row.id, stope) catch reason {
-    problem = match reason {
-      :fired_later => "{stope_name} was fired after this load was drawn"
-      :no_room => "this load takes {stope_name} over its fired tonnage and tolerance"
-    }
-
-    fail BadLine { file: :loads, line: row.line, problem }
-  }
-}
 
 fn read_stopes(text: Str) -> (IdMap<Stope>, Map<Text, Id<Stope>>) {
   claim if succeeds {

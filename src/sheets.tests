@@ -51,22 +51,56 @@ test "loads that arrive with a stope count toward it" {
     == [false, true, false]
 }
 
-test "records that already break a rule are refused" {
+// Returns why each load is set aside.
+fn reasons(book: Workbook) -> List<ledger.Refusal?> {
+  book.ledger.loads.ids().map(load => book.ledger.aside_reason(load))
+}
+
+fn book_with(rows: Str) -> Workbook { Workbook.read(two_stopes, load_header + rows) }
+
+test "a load that breaks a rule is set aside, and other mistakes are refused" {
   first = "1,2027-01-04 07:00,A,21,North\n"
-  expect loads_problem(first) == "nothing"
-  expect loads_problem(first + "2,2027-01-04 05:59:59,A,1,South")
-    == "loads 3: South was fired after this load was drawn"
-  expect loads_problem(first + "2,2027-01-04 07:00,A,0.001,North")
-    == "loads 3: this load takes North over its fired tonnage and tolerance"
+  expect reasons(book_with(first)) == [none]
+  expect reasons(book_with(first + "2,2027-01-04 05:59:59,A,1,South")) == [none, :fired_later]
+  expect reasons(book_with(first + "2,2027-01-04 07:00,A,0.001,North")) == [none, :no_room]
   expect loads_problem(first + "1,2027-01-04 07:00,A,1,South") == "loads 3: load 1 is listed twice"
   expect loads_problem(first + "2,2027-01-04 07:00,A,1,East")
     == "loads 3: there's no stope called East"
 }
 
+test "room goes to loads by time and then ticket, and a load that's too early takes none" {
+  rows = """
+    A,2999-01-04 07:00,A,0,North
+    C,2027-01-04 07:00,A,11,North
+    B,2027-01-04 07:00,A,11,North
+    D,2027-01-04 05:00,A,11,North
+    """
+  var book = book_with(rows)
+  expect reasons(book) == [:no_room, :no_room, none, :fired_later]
+
+  // Putting a load where it already is doesn't give up its room.
+  book.apply(change_of(book, 2, "North"))
+  expect reasons(book) == [:no_room, :no_room, none, :fired_later]
+
+  book.apply(change_of(book, 2, "South"))
+  expect reasons(book) == [none, none, none, :fired_later]
+  expect book.loads_text
+    == load_header + rows.replace("B,2027-01-04 07:00,A,11,North", "B,2027-01-04 07:00,A,11,South")
+}
+
+test "a load can be taken out if it has just been set aside, but not if it has just got back in" {
+  rows = "1,2027-01-04 07:00,A,2,North"
+  var counted = book_with(rows)
+  var aside = Workbook.read(two_stopes.replace("06:00", "08:00"), load_header + rows)
+  expect counted.apply(change_of(aside, 0, each(none, some("South")))) fails Conflict {}
+  aside.apply(change_of(counted, 0, none))
+  expect aside.loads_text == load_header + "1,2027-01-04 07:00,A,2,"
+}
+
 test "the largest tonnages don't overflow" {
   stopes = stope_header + "North,2027-01-04 06:00,1e15,1e15"
   rows = [1, 2, 3].map(n => "{n},2027-01-04 07:00,A,1e15,North\n").join("")
-  expect Workbook.read(stopes, load_header + rows) fails BadLine { line: 4, .. }
+  expect reasons(Workbook.read(stopes, load_header + rows)) == [none, none, :no_room]
 }
 
 test "a damaged file is read or refused, with no panic" (position: u16, new_byte: u8?) {
@@ -78,7 +112,7 @@ test "a damaged file is read or refused, with no panic" (position: u16, new_byte
 
 fn change_of(book: Workbook, position: Size, to: Text?) -> Change {
   load = book.ledger.loads.id_at(position)
-  Change { load: book.ledger.loads.at(load), from: book.stope_name_of(load), to }
+  Change { load: book.ledger.loads.at(load), from: book.place_of(load), to }
 }
 
 test "a change touches one cell, and leaves every other byte alone" {
@@ -156,7 +190,7 @@ fn Layout.file(self, rows: [Row]) -> Text {
 }
 
 fn homes_in(book: Workbook) -> List<Text> {
-  book.ledger.loads.ids().map(load => book.stope_name_of(load) else "")
+  book.ledger.loads.ids().map(load => book.place_of(load).stope else "")
 }
 
 test "in any layout, a change rewrites its own cell, and the file reads back as the ledger" (

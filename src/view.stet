@@ -17,6 +17,7 @@ const load_columns = [
   ui.TableColumn { title: "Loader", width: :at_most(14) },
   ui.TableColumn { title: "Tonnes", width: :fit, align: :right },
   ui.TableColumn { title: "Stope" },
+  ui.TableColumn { title: "", width: :fit },  // It's left out unless some load is set aside.
 ]
 
 const stope_columns = [
@@ -31,6 +32,7 @@ const stope_columns = [
 table refusal_label(refusal: Refusal) -> Str {
   :fired_later => "fired later"
   :no_room     => "no room"
+  :to_mend     => "to mend"
 }
 
 table empty_list_message(tab: Tab, is_filtered: Bool) -> Str {
@@ -45,7 +47,7 @@ pub fn show(edit app: App) {
   ui.panel(picker_title(app), () => stope_picker(edit app))
   keys_from_anywhere(edit app)
   status_lines(app)
-  ui.label(key_help(app.tab), ui.theme().muted)
+  ui.label(key_help(app), ui.theme().muted)
   if app.to_confirm is some(change) { unassign_dialog(edit app, change) }
   filter_dialog(edit app)
   if app.alert is some(message) { alert_dialog(edit app, message) }
@@ -64,24 +66,40 @@ fn keys_from_anywhere(edit app: App) {
 }
 
 fn status_lines(app: App) {
+  if app.aside_count > 0 {
+    count = app.aside_count.with_noun("load is", "loads are")
+    ui.text("{count} set aside. Look in Unallocated, with /aside.", Style { color: :yellow })
+  }
+
+  aside = aside_line(app)
+  if aside is some(line) { ui.text(line, Style { color: :yellow }) }
   stope = if ui.has_focus("search") { app.stopes.get(app.stope_row) } else { none }
   match app.notice {
     some(:done(message)) => ui.text(message, Style { color: :green })
     some(:refused(message)) => ui.text(message, Style { color: :red, bold: true })
-    none => if stope is none { ui.label("") }
+    none => if stope is none and aside is none { ui.label("") }
   }
 
   // The list cuts off the end of a long name, which is where its number is.
   if stope is some(id) { ui.text("Selected: {app.ledger().stopes.at(id).name}") }
 }
 
+// Returns none unless the selected load is set aside. Its row may cut off the stope's name.
+fn aside_line(app: App) -> Text? {
+  load = try app.selected_load()
+  reason = refusal_label(try app.ledger().aside_reason(load))
+  "This one is set aside ({reason}) from {try app.place_of(load).stope}"
+}
+
 // The library's own help can't list typing or the arrows.
-fn key_help(tab: Tab) -> Str {
+fn key_help(app: App) -> Str {
   if ui.has_focus("search") {
     return "↑↓ stope · Enter choose it · Esc back to the loads · ^Q quit"
   }
 
-  match tab {
+  match app.tab {
+    :unallocated if app.selected_load() is some(load) and app.place_of(load).is_aside =>
+      "Type a stope to assign · Del clear · → assigned · / find loads · ^Q quit"
     :unallocated => "Type a stope to assign · → assigned · / find loads · Tab stopes · ^Q quit"
     :assigned => "Type a stope to move · Del unassign · ← unallocated · / find loads · ^Q quit"
   }
@@ -97,8 +115,13 @@ fn alert_dialog(edit app: App, message: Str) {
 
 fn unassign_dialog(edit app: App, change: Change) {
   ui.dialog("unassign", "Unassign {change.load.ticket}?", () => {
-    stope = change.from else panic("only an assigned load can be unassigned")
-    ui.text("Its {format_tonnes(change.load.tonnes)} t will go back to {stope}.")
+    stope = change.from.stope else panic("only a load that has a stope can be unassigned")
+    if change.from.is_aside {
+      ui.text("Its cell will no longer name {stope}.")
+    } else {
+      ui.text("Its {format_tonnes(change.load.tonnes)} t will go back to {stope}.")
+    }
+
     if ui.is_pressed(:enter, help: "unassign") { app.answer(true) }
     if ui.is_pressed(:escape, help: "keep") { app.answer(false) }
     ui.key_help()
@@ -145,7 +168,7 @@ fn load_list(edit app: App) {
 
   app.load_row = ui.table_list(
     "loads",
-    load_columns,
+    load_columns[..load_columns.size - Int(app.aside_count == 0)],
     app.loads.size,
     app.load_row,
     (row, column) => load_cell(app, app.loads[row], column),
@@ -179,7 +202,8 @@ fn load_cell(app: App, id: Id<Load>, column: Size) {
     1 => ui.label(format_time(load.drawn_at))
     2 => ui.label(load.loader)
     3 => tonnes_cell(app, load.tonnes)
-    else => ui.label(app.stope_name_of(id) else "")
+    4 => ui.label(app.place_of(id).stope else "")
+    else => refusal_cell(app.ledger().aside_reason(id))
   }
 }
 
@@ -241,8 +265,12 @@ fn stope_cell(app: App, id: Id<Stope>, column: Size) {
     2 => tonnes_cell(app, stope.fired, style)
     3 => tonnes_cell(app, app.ledger().drawn(id), style)
     4 => tonnes_cell(app, app.ledger().room(id), style)
-    else => if refusal is some(reason) { ui.label(refusal_label(reason), Style { color: :red }) }
+    else => refusal_cell(refusal)
   }
+}
+
+fn refusal_cell(refusal: Refusal?) {
+  if refusal is some(reason) { ui.label(refusal_label(reason), Style { color: :red }) }
 }
 
 fn name_cell(name: Str, typed: Str, style: Style) {

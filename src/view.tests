@@ -367,6 +367,52 @@ test "a stope's loads can be found, to move them out" {
   expect saved() == ["B2 1040 North"]
 }
 
+const corrected = stopes.replace("North,2027-01-04 06:00", "North,2027-01-04 09:00")
+
+test "a set-aside load's stope and reason can be read in full at 80 columns" (count: WordCount) {
+  name = "1040 North{" Upper".repeat(count)} 7"
+  wide = loads.replace("B2,", "B2-2027-01-04-DAY,").replace("LHD-2", "Sandvik LH517i 02")
+  var desk = desk_with(corrected.replace("1040 North", name), wide.replace("1040 North", name))
+  frame = desk.press(down)
+  expect selected(frame).ends_with(" fired later")
+  expect frame.text().words().list().join(" ").contains("(fired later) from {name} ")
+}
+
+test "Delete clears a set-aside load only after Enter, and promises no tonnage back" {
+  var desk = desk_with(corrected)
+  expect desk.press(down).text().contains("Del clear")
+  expect desk.press(delete).text().contains("Its cell will no longer name 1040 North.")
+  _ = desk.press(escape)
+  expect saved() == ["B2 1040 North"]
+  expect selected(desk.press("{delete}\r")) == "B2 2027-01-04 08:00 LHD-2 10.0"
+  expect saved().is_empty()
+}
+
+test "a load is in its stope again, with no write to its cell, if the correction is taken back" {
+  written = loads.replace("1040 North", " 1040 NORTH")
+  var desk = desk_with(corrected, written)
+  Fs.files["stopes.csv"] = copy stopes.bytes
+  frame = desk.press("40s\r{right}")
+  expect rows(frame, "B2") == ["B2 2027-01-04 08:00 LHD-2 10.0 1040 North"]
+  expect not frame.text().contains("aside")
+  expect Fs.files["loads.csv"] == written.replace("12.5,", "12.5,1040 South")
+}
+
+test "a load that's refused stays selected, though it has just been set aside" {
+  var desk = desk_with(loads_text: loads.replace(",9,", ",9,1040 South"))
+  _ = desk.press("{right}65")
+  Fs.files["stopes.csv"] = copy corrected.bytes
+  screen = desk.press("\r").text()
+  expect screen.contains("1065 North was fired at") and screen.contains("Stopes for B2:")
+}
+
+test "/ finds a set-aside load by its stope or the word aside, but not by a part of that" {
+  var desk = desk_with(corrected)
+  (typed, count) = each(("north", 1), ("ASIDE", 1), ("set aside", 1), ("side", 0))
+  expect rows(desk.press("/{typed}\r"), "B").map(row => Text(row.first_bytes(2)))
+    == List.filled(Size(count), "B2")
+}
+
 test "a very long search just matches nothing" {
   var desk = desk_with()
   expect desk.press("\x1b[200~{"40".repeat(10_000)}\x1b[201~").text().contains("No stope matches.")
