@@ -37,7 +37,7 @@
 - If someone else has changed the load or removed the stope meanwhile, or the save fails, a dialog says so and ignores typing until Esc. A save waits up to 10 seconds for another clerk's.
 - A save waits up to a second for another program to close the loads file, and goes ahead as soon as it does. The dialog about that program comes in place of any refusal or conflict.
 - Until a second has passed since a clerk's last save, a load whose stope someone else changed gets that dialog too, though the screen already shows the change.
-- In that second, a change also gets a dialog if someone else has altered the list between the load that was just saved and this one, or a row beyond either. So does an assignment or a move if the stopes' names or order have changed. Changes elsewhere in the list don't hold it up.
+- In that second, a change also gets a dialog if someone else has altered the list between the load that was just saved and this one, or a row beyond either. So does an assignment or a move if the stopes' names or order have changed. Changes elsewhere in the list don't hold it up. A load that has been set aside or let back in alters the list too, even if the clerk's own change did that.
 - For a second after a refusal, or a search that found nothing, any change gets a dialog instead, unless Esc came first. Its keys may have been meant for the next load.
 - A load counts as changed if its time, loader, tonnage or stope is different, or its stope has been respelled, if only in its case. So does one that the clerk saw set aside, and that's in its stope again.
 - A load that has been set aside since the clerk saw it can still be moved or unassigned. If the chosen stope refuses it, the Unallocated tab opens at it.

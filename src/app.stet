@@ -207,6 +207,8 @@ fn explain_surprise(surprise: Surprise, change: Change) -> Text {
     :load_changed => explain_conflict(change)
     :list_changed => "Someone else has just changed the list, so nothing was done to "
       + "{change.load.ticket}. Check that it's the load and the stope that you meant."
+    :asides_changed => "What's set aside has just changed, so nothing was done to "
+      + "{change.load.ticket}. Check that it's the load that you meant."
     :refusal(message) => "{message} What was typed straight after that has been ignored."
   }
 }

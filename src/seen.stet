@@ -18,7 +18,7 @@ pub type Seen {
 }
 
 // What the clerk may not have known when they typed a change.
-pub type Surprise = load_changed | list_changed | refusal(Text)
+pub type Surprise = load_changed | list_changed | asides_changed | refusal(Text)
 
 pub fn Seen.new(take book: Frozen<Workbook>) -> Seen { Seen { book } }
 
@@ -44,7 +44,16 @@ pub fn Seen.surprise(
   expected = @book.ledger.loads.values
     .filter(load => span.has(load) and is_listed(load, @place_of(load.ticket)))
     .sorted_by(load => list_order(load))
-  if actual.map(id => copy shown.ledger.loads.at(id)) != expected { return :list_changed }
+  if actual.map(id => copy shown.ledger.loads.at(id)) != expected {
+    // The clerk's own change can let a load back into its stope.
+    is_by_asides = shown.ledger.loads.ids().any(id => {
+      load = shown.ledger.loads.at(id)
+      span.has(load) and differ_only_in_aside(@place_of(load.ticket), shown.place_of(id))
+    })
+
+    return if is_by_asides { :asides_changed } else { :list_changed }
+  }
+
   if change.to is not none and stope_names(shown) != stope_names(@book.value) {
     return :list_changed
   }
@@ -69,6 +78,10 @@ pub fn Seen.dismiss_refusal(edit self) { @refusal = none }
 fn Seen.place_of(self, ticket: Str) -> Place {
   if @own_changes.get(ticket) is some(stope) { return Place { stope } }
   @book.place_of(@book.find_load(ticket) else return Place {})
+}
+
+fn differ_only_in_aside(one: Place, other: Place) -> Bool {
+  one.stope == other.stope and one.is_aside != other.is_aside
 }
 
 fn stope_names(book: Workbook) -> List<Text> {

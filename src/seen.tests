@@ -99,6 +99,39 @@ test "a clerk who has been told that a load was taken can go straight on to the 
   expect desk.press("1\r{escape}2\r").text().contains("Assigned B12 (1 t) to Stope 2.")
 }
 
+test "keys that are typed ahead stop if the clerk's own change has let a load back in" {
+  // B12 and B14 are set aside, and B12 gets B10's room.
+  var mine = Mine { ..Mine(4, stope: 1), room: 1 }
+  mine.loads[3].stope = 22
+  var desk = mine.open()
+  expect desk.press("{right}{delete}\r{delete}\r")
+    .text()
+    .contains("What's set aside has just changed")
+  mine.loads[0].stope = none
+  expect Fs.files["loads.csv"] == mine.loads_file()
+}
+
+test "keys that are typed ahead stop at a load that a correction has just set aside" {
+  var mine = Mine(3)
+  mine.loads[1].stope = 1
+  var desk = mine.open()
+  mine.room = 0
+  mine.write()
+  expect desk.press("2\r2\r").text().contains("What's set aside has just changed")
+  mine.loads[0].stope = 2
+  expect Fs.files["loads.csv"] == mine.loads_file()
+}
+
+test "set-aside loads can be cleared or assigned by keys that are typed ahead" {
+  var mine = Mine { ..Mine(3, stope: 1), room: 0 }, desk = mine.open()
+  _ = desk.press(each("/aside\r{delete}\r2\r{delete}\r", "{delete}\r{down}2\r{delete}\r"))
+  for at, edit load in mine.loads {
+    load.stope = if at == 1 { 2 } else { none }
+  }
+
+  expect Fs.files["loads.csv"] == mine.loads_file()
+}
+
 table Step | keys: Str {
   stay     | ""
   next     | down
