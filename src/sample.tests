@@ -4,6 +4,7 @@ import system { FakeDisk, FakeLog }
 import tasks
 import extra/tui
 import ./desk { Desk, delete, down, escape, left, right, rows, selected }
+import ./records { FileProblem }
 
 with Fs, Disk, FileInfo, FileControl = FakeDisk.new(), Log = FakeLog.new()
 
@@ -131,4 +132,35 @@ test "a firing can be corrected while the picker is running" {
   expect not after.text().contains("set aside")
   expect Fs.files["loads.csv"]
     == with_stope(with_stope(loads, "B2109", "1065 East 3"), "B2116", "1040 South 1")
+}
+
+// Returns why the picker won't start on this loads file.
+fn problem_with(loads_text: Str) -> Text {
+  _ = desk_with(loads_text: loads_text) catch FileProblem(problem) { return problem.message }
+  "nothing"
+}
+
+test "a row of only commas and spaces is skipped, kept and counted as a line" {
+  padded = loads.replace("stope\n", "stope\n,, ,,\n")
+  var desk = desk_with(stopes + ",,,\n", padded)
+  screen = desk.press("").text()
+  expect screen.contains("Unallocated (9)") and screen.contains("Assigned (11)")
+  _ = desk.press("south\r")
+  expect Fs.files["loads.csv"] == with_stope(padded, "B2109", "1040 South 1")
+  expect problem_with(padded.replace("13.3,1040", "x,1040"))
+    .starts_with("loads.csv, line 3: tonnes")
+}
+
+// Adds two columns in front.
+fn with_columns(text: Str, headings: Str) -> Text {
+  "{headings},{text.replace("\nB", "\nwet,oversize,B")}"
+}
+
+test "a column's name may be repeated, unless the picker reads it" {
+  var desk = desk_with(loads_text: with_columns(loads, "note,note"))
+  _ = desk.press("south\r")
+  expect Fs.files["loads.csv"]
+    == with_columns(with_stope(loads, "B2109", "1040 South 1"), "note,note")
+  expect problem_with(with_columns(loads, "note,tonnes"))
+    == "loads.csv, line 1: two columns have the same name"
 }
