@@ -155,10 +155,41 @@ table Home | stope: Str {
 }
 
 type Padding = bare | spaces | quotes
-type BlankLines = Int where 0 <= it <= 2
-data Row { blank_lines: BlankLines, note: Text, home: Home, padding: Padding }
+
+// A row that's skipped may have any number of cells.
+table EmptyCell | text: Str {
+  nothing       | ""
+  spaces        | "  "
+  other_spaces  | "\t\u{a0}"
+  quoted        | "\"\""
+  quoted_space  | "\" \""
+}
+
+type EmptyRow = List<EmptyCell> where it.size <= 9
+type EmptyRows = List<EmptyRow> where it.size <= 2
+
+// The columns that aren't read. Only a stopes file's `fired_at` is.
+table Heading | text: Str {
+  note        | "note"
+  respelled   | " NOTE"
+  unnamed     | ""
+  fired_at    | "fired_at"
+}
+
+type Headings = List<Heading> where 1 <= it.size <= 3
+data Row { empty_above: EmptyRows, note: Text, home: Home, padding: Padding }
 type Rows = List<Row> where 1 <= it.size <= 6
-data Layout { has_bom: Bool, has_crlf: Bool, has_last_newline: Bool, first_column: u8 }
+
+data Layout {
+  has_bom: Bool,
+  has_crlf: Bool,
+  has_last_newline: Bool,
+  first_column: u8,
+  extras: Headings,
+  empty_at_top: EmptyRows,
+  empty_at_end: EmptyRows,
+}
+
 type Moves = List<(u8, Home)> where it.size <= 8
 
 fn quoted(cell: Str) -> Text { "\"{cell.replace("\"", "\"\"")}\"" }
@@ -176,17 +207,23 @@ fn Layout.line(self, cells: [Text]) -> Text {
   (cells[first..].map(cell => copy cell) + cells[..first].map(cell => copy cell)).join(",")
 }
 
+fn empty_lines(rows: EmptyRows) -> List<Text> {
+  rows.map(row => row.map(cell => cell.text).join(","))
+}
+
 fn Layout.file(self, rows: [Row]) -> Text {
-  newline = if @has_crlf { "\r\n" } else { "\n" }
-  var text = if @has_bom { "\u{feff}" } else { "" }
-  text.add(@line(["Stope", "load", "note", "drawn_at", "loader", "tonnes"]))
+  var lines = empty_lines(@empty_at_top)
+  headings: List<Text> = ["Stope", "load", "drawn_at", "loader", "tonnes"]
+  lines.push(@line(headings + @extras.map(heading => Text(heading.text))))
   for at, row in rows {
-    text.add(newline.repeat(row.blank_lines + 1))
-    text.add(@line([row.stope_cell(), "B{at}", quoted(row.note), "2027-01-04 07:00", "", "1.0"]))
+    lines.append(empty_lines(row.empty_above))
+    cells: List<Text> = [row.stope_cell(), "B{at}", "2027-01-04 07:00", "", "1.0"]
+    lines.push(@line(cells + @extras.map(_ => quoted(row.note))))
   }
 
-  if @has_last_newline { text.add(newline) }
-  text
+  lines.append(empty_lines(@empty_at_end))
+  if @has_last_newline { lines.push("") }
+  "{if @has_bom { "\u{feff}" } else { "" }}{lines.join(if @has_crlf { "\r\n" } else { "\n" })}"
 }
 
 fn homes_in(book: Workbook) -> List<Text> {
@@ -211,4 +248,35 @@ test "in any layout, a change rewrites its own cell, and the file reads back as 
     expect homes_in(book) == rows.map(row => Text(row.home.stope))
     expect homes_in(Workbook.read(stopes, book.loads_text)) == homes_in(book)
   }
+}
+
+test "in any layout, a mistake is reported at its own line" (layout: Layout, start: Rows) {
+  file = layout.file(start.map(row => Row { ..row, note: "", home: :plain }))
+  (good, bad, problem) = each(
+    ("1.0", "x", "tonnes has to be"),
+    ("1.0", "1,0", "a row has a different number of cells"),
+    ("B0", " ", "load is blank"),
+    ("loader", "driver", "there's no column called loader"),
+    ("loader", "loader, TONNES", "two columns have the same name"),
+  )
+  line = file.cut_text(good).0.count("\n") + 1
+  _ = Workbook.read(two_stopes, file.replace(good, bad)) catch e {
+    expect e.line == line and e.problem.starts_with(problem)
+    return
+  }
+
+  expect false
+}
+
+test "a stopes file can have empty rows anywhere, and repeat the other columns" (empty: EmptyRows) {
+  lines: List<Text> = ["load,{stope_header.trim()},load", "a,North,2027-01-04 06:00,20,1,b"]
+  text = lines.flat_map(line => empty_lines(empty) + [line]).join("\n")
+  (stopes, _) = read_stopes("{text}\n{empty_lines(empty).join("\n")}")
+  expect stopes.values.map(stope => (stope.name, stope.fired, stope.tolerance))
+    == [("North", 20, 1)]
+}
+
+test "a row isn't skipped if any of its cells has something, even one that isn't read" {
+  text = "note,{stope_header}{each("x,,,,", ",,,,0")}"
+  expect stopes_problem(text) == "2: stope is blank"
 }
