@@ -24,7 +24,8 @@
 - A stope has one firing. One that's fired ring by ring needs a name for each firing.
 - Times have no zone, and are compared as written.
 - Case and the spaces around a name don't matter in a stope's name or a column's, so two stopes can't differ only by those. A ticket's case does matter.
-- A file is refused, with the line of its first mistake, if a ticket, a stope or any column's name is repeated, a load names a stope that isn't listed, or a cell can't be read exactly. The exit code is then 1.
+- A file is refused, with the line of its first mistake, if a ticket, a stope or the name of a column that the picker reads is repeated, a load names a stope that isn't listed, or a cell can't be read exactly. The exit code is then 1.
+- A row whose cells are all empty or spaces is skipped however many cells it has, and even above the heading. Tabs and other white space count as spaces.
 - A time with a zone or a fraction of a second is refused. A tonnage is from 0 to 10^15, and is never rounded.
 - Loads are listed oldest first, and by ticket if they tie. After a change the next one is selected if that one has left the list, so a load that's moved, or a set-aside one that's cleared, usually stays selected. Each tab opens at or just after the load that was last changed.
 - The stopes' order takes no account of which can be chosen. Those that match equally well are listed shortest name first, and then in the file's order. With nothing typed, they're all in the file's order.

@@ -58,7 +58,7 @@ A stope that has loads set aside takes no load until none is left. It's marked "
 
 ## Files
 
-Both are CSV in UTF-8. The columns may be in any order, and there may be others.
+Both are CSV in UTF-8. The columns may be in any order, and there may be others, whose names may be repeated. A row whose cells are all empty or spaces is skipped. Saves keep those rows and columns byte for byte, and the line numbers in messages count the rows.
 
     stope,fired_at,fired_tonnes,tolerance_tonnes
     1040 North 1,2026-12-28 18:00,120,6

@@ -1,5 +1,5 @@
 // Reads the cells of a CSV file. The claims count its rows from 1 below the header, and leave out
-// blank lines.
+// those whose cells are all empty or spaces.
 import csv
 import unicode
 import ./mine { Tonnage }
@@ -8,22 +8,23 @@ pub type File = stopes | loads
 pub data BadLine { file: File, line: Int, problem: Text }
 
 // A CSV file that's read a row at a time. Its columns are found by name, and it may have others.
-pub type Sheet { file: File, pub readonly reader: csv.Reader }
+pub type Sheet { file: File, pub readonly reader: csv.Reader, headings: List<Text> }
 
-fn bad_csv(file: File, failure: csv.ParseError) -> BadLine {
-  BadLine { file, line: failure.line, problem: "{failure.kind.message()}" }
-}
-
+// Fails unless each of `columns` is there just once. Other columns' names may be repeated.
 pub fn Sheet.new(file: File, text: Str, columns: [Str]) -> Sheet {
   claim if succeeds and not columns.is_empty() { result.is_at(text, 0) }
 
-  var reader = csv.named_reader(text, ',') catch e { fail bad_csv(file, e) }
-  proof csv.table_splits_at_first_record(reader.names, csv.without_bom(text.bytes, true), ',')
-  reader.rename_columns(name => unicode.name_key(name)) catch e { fail bad_csv(file, e) }
-  sheet = Sheet { file, reader }
+  var sheet = Sheet { file, reader: csv.reader(text, ','), headings: [] }
+  if next_filled_row(file, edit sheet.reader) {
+    sheet.headings = sheet.reader.row.map(name => unicode.name_key(name))
+  }
+
   for column in columns {
-    if sheet.reader.names.has("{column}") { continue }
-    fail sheet.bad_line("there's no column called {column}")
+    count = sheet.headings.count(heading => heading == column)
+    if count == 0 { fail sheet.bad_line("there's no column called {column}") }
+    if count > 1 {
+      fail sheet.bad_line("{csv.ErrorKind.duplicate_column.message()}")
+    }
   }
 
   sheet
@@ -36,7 +37,24 @@ pub fn Sheet.next(edit self) -> Bool {
     }
   }
 
-  @reader.next() catch e { fail bad_csv(@file, e) }
+  if not next_filled_row(@file, edit @reader) { return false }
+  if @reader.row.size != @headings.size {
+    fail @bad_line("{csv.ErrorKind.wrong_cell_count.message()}")
+  }
+
+  true
+}
+
+// Skips rows whose cells are all empty or spaces, however many cells they have.
+fn next_filled_row(file: File, edit reader: csv.Reader) -> Bool {
+  loop {
+    has_row = reader.next() catch e {
+      fail BadLine { file, line: e.line, problem: "{e.kind.message()}" }
+    }
+
+    if not has_row { return false }
+    if reader.row.any(cell => not unicode.trim(cell).is_empty()) { return true }
+  }
 }
 
 pub fn Sheet.bad_line(self, problem: Str) -> BadLine {
@@ -48,7 +66,11 @@ pub fn Sheet.cell(self, column: Str) -> Str {
     if row > 0 and @is_at(text, row) { cell_in(text, row, column) == result }
   }
 
-  unicode.trim(@reader.get(column) else panic("Sheet.new checks for each column"))
+  unicode.trim(@reader.row[@position_of(column)])
+}
+
+pub fn Sheet.position_of(self, column: Str) -> Size {
+  @headings.find_where(heading => heading == column) else panic("Sheet.new checks for each column")
 }
 
 pub fn Sheet.name(self, column: Str) -> Str {
@@ -85,9 +107,9 @@ pub spec fn Sheet.is_at(self, text: Str, row: Int) -> Bool {
   0 <= row < rows.size
     and not @reader.is_exact()
     and @reader.separator_byte() == ','
-    and csv.table_of(@reader.remaining(), ',') == rows[row + 1..]
-    and @reader.names.size == rows[0].size
-    and (every at, name in @reader.names { is_heading(rows[0][at], name) })
+    and filled_rows(@reader.remaining()) == rows[row + 1..]
+    and @headings.size == rows[0].size
+    and (every at, name in @headings { is_heading(rows[0][at], name) })
     and (row == 0 or @reader.row.size == rows[row].size)
     and (row == 0 or every at, cell in @reader.row { cell.bytes == rows[row][at] })
 }
@@ -115,7 +137,17 @@ pub spec fn tonnage_in(text: Str, row: Int, column: Str) -> Tonnage? {
 }
 
 spec fn rows_in(text: Str) -> List<List<List<u8>>> {
-  csv.table_of(csv.without_bom(text.bytes, true), ',')
+  filled_rows(csv.without_bom(text.bytes, true))
+}
+
+spec fn filled_rows(text: [u8]) -> List<List<List<u8>>> {
+  csv.table_of(text, ',').filter(row => is_filled(row))
+}
+
+spec fn is_filled(row: [List<u8>]) -> Bool {
+  any cell in row {
+    text_of(cell) is some(written) and unicode.trim(written) != ""
+  }
 }
 
 spec fn is_heading(cell: [u8], column: Str) -> Bool {

@@ -253,7 +253,7 @@ fn read_loads(text: Str) -> (IdMap<Load>, Map<Text, LoadRow>, List<(LoadRow, Tex
   var sheet = Sheet.new(:loads, text, ["load", "drawn_at", "loader", "tonnes", "stope"])
   var loads = IdMap<Load>.new(), by_ticket = Map<Text, LoadRow>()
   var assignments = List<(LoadRow, Text)>()
-  stope_column = sheet.reader.names.find("stope") else panic("Sheet.new checks for each column")
+  stope_column = sheet.position_of("stope")
   while sheet.next() {
     invariant sheet.is_at(text, loads.size())
     invariant every at, load in loads.values { is_load_row(text, at + 1, load) }
