@@ -84,30 +84,32 @@ On any system, a program that opens the file in the instant between that check a
 
 These hold for the ledger in src/ledger.stet, through which every assignment goes, including those that are read from the file:
 
-- No load is in a stope that was fired after it was drawn.
+- No load is in a stope that was fired after it was drawn. One that's set aside is in no stope.
 - A stope's drawn tonnage is exactly what its loads weigh, and is never over its fired tonnage plus its tolerance.
-- A load is in one stope or in none. Assigning, moving or unassigning it changes no other load.
-- Unassigning or moving a load gives its exact tonnage back to the stope it came from.
+- A load is in one stope or in none. Assigning, moving or unassigning it changes no other load, except that those set aside from the stope that it left may be let back in. So no change sets a load aside.
+- Unassigning or moving a load gives its exact tonnage back to the stope it came from, which then also counts any loads that are let back in.
+- A stope that has loads set aside takes no other load.
 - An assignment is refused only if it would break one of those rules, and then nothing changes.
-- The room that it gives for a stope, and its reason for refusing a load, are true.
+- The room that it gives for a stope, and its reasons for refusing a load or setting one aside, are true.
 
 For reading the files, in src/cells.stet, src/sheets.stet and src/records.stet:
 
-- If the files are accepted, the ledger has one stope or load for each row, with that row's values. Each load is in the stope that its cell names, or is unallocated if that's blank. No two loads share a ticket, and no two stopes a name.
+- If the files are accepted, the ledger has one stope or load for each row that isn't empty, with that row's values. Each load is in, or set aside from, the stope that its cell names, or is unallocated if that's blank. No two loads share a ticket, and no two stopes a name.
+- On reading, and after every change, the loads that are set aside are just those that the rule above gives.
 
-This stops at turning a cell's text into a time or a tonnage. That, and that good files are accepted, are only tested.
+This stops at turning a cell's text into a time or a tonnage. That, the line numbers in messages, that good files are accepted and that a repeated column is refused are only tested.
 
 For making a change, in src/sheets.stet, src/records.stet and src/app.stet:
 
 - The change that's sent to be saved is for the selected load and the selected stope, or is the unassignment that was confirmed.
 - It's saved only after being judged on what both files hold during the save.
-- It's refused if the load's time, loader, tonnage or stope isn't what it was when the change was asked for, or the chosen stope has gone. Otherwise the ledger refuses it only if it would break a rule.
-- If it succeeds, that load is in the chosen stope, or is unallocated, and no other has moved.
+- It's refused if the load's time, loader, tonnage or stope isn't what it was when the change was asked for, if it was set aside then and is back in its stope, or if the chosen stope has gone. Otherwise the ledger refuses it only if it would break a rule.
+- If it succeeds, that load is in the chosen stope, or is unallocated, and no other has moved except by being let back in.
 - The loads file's new text comes from setting one cell to that stope's name, or to blank.
 - Those two commands report a change as done just if its save succeeded. Nothing but a save writes to a file. It writes only by updating the loads file, and tries no update after one has succeeded.
 - A change isn't saved if the system's last answer was that a program has the file open for writing.
 
-This stops at the bytes. That the cell which is set is that load's own, that the rest of the file stays as it was, and that the new text is what's handed to the disk, are only tested. So is that the new text reads back as the same ledger, which the next change relies on if nobody has touched the files. So are asking the system about the right file, the second's wait, taking turns with other clerks, stopping keys that were typed ahead, and drawing the screen. The proofs would also hold if no change ever got as far as the ledger, so only tests show that a good one is saved.
+This stops at the bytes. That the cell which is set is that load's own, that the rest of the file stays as it was, and that the new text is what's handed to the disk, are only tested. So is that the new text reads back as the same ledger, which the next change relies on if nobody has touched the files. So are asking the system about the right file, the second's wait, taking turns with other clerks, stopping keys that were typed ahead, and drawing the screen, with its count of set-aside loads. The proofs would also hold if no change ever got as far as the ledger, so only tests show that a good one is saved.
 
 For the list of stopes that a search gives, in src/numbers.stet and src/search.stet:
 
@@ -121,9 +123,9 @@ Matching letters, putting a full name first, the order of ties and the marks are
 ## How the rest is tested
 
 - The search is compared with a brute-force model.
-- The screen and both files are compared with a model, in drawn mines. Two clerks type full and partial names, while another program adds, removes, reorders and changes rows in either file, even so that they break a rule.
+- The screen and both files are compared with a model, in drawn mines. Two clerks type full and partial names, while another program adds, removes, reorders and changes rows in either file, even so that they break a rule. The model works out what's set aside afresh each time.
 - Drawn runs of changes are typed ahead, past refusals and other people's edits, and compared with what the clerk meant.
-- Changes are made to loads files of drawn layouts, and checked byte for byte.
+- Changes are made to loads files of drawn layouts, with empty rows and repeated columns, and checked byte for byte.
 - Two and three clerks assign, move and unassign at once. A move or an unassignment is also paused before each of its file operations while another clerk acts.
 - A logger holds the loads file open for drawn times, in the middle of a row, while a change is saved.
 - An assignment is saved through crashes, power cuts and a failing disk.

@@ -47,12 +47,38 @@ pub fn Sheet.next(edit self) -> Bool {
 
 // Skips rows whose cells are all empty or spaces, however many cells they have.
 fn next_filled_row(file: File, edit reader: csv.Reader) -> Bool {
+  spec rows = filled_rows((old reader).remaining())
+  spec is_plain = not (old reader).is_exact() and (old reader).separator_byte() == ','
+  claim if succeeds and is_plain {
+    not reader.is_exact()
+      and reader.separator_byte() == ','
+      and if result {
+        rows.size > 0
+          and filled_rows(reader.remaining()) == rows[1..]
+          and has_cells(reader.row, rows[0])
+      } else {
+        rows.size == 0
+      }
+  }
+
   loop {
+    invariant if is_plain {
+      not reader.is_exact()
+        and reader.separator_byte() == ','
+        and filled_rows(reader.remaining()) == rows
+    }
+
+    spec ahead = csv.table_of(reader.remaining(), ',')
     has_row = reader.next() catch e {
       fail BadLine { file, line: e.line, problem: "{e.kind.message()}" }
     }
 
     if not has_row { return false }
+    prove if is_plain { ahead.size > 0 and has_cells(reader.row, ahead[0]) }
+    prove if is_plain {
+      is_filled(ahead[0]) == reader.row.any(cell => not unicode.trim(cell).is_empty())
+    }
+
     if reader.row.any(cell => not unicode.trim(cell).is_empty()) { return true }
   }
 }
@@ -110,8 +136,11 @@ pub spec fn Sheet.is_at(self, text: Str, row: Int) -> Bool {
     and filled_rows(@reader.remaining()) == rows[row + 1..]
     and @headings.size == rows[0].size
     and (every at, name in @headings { is_heading(rows[0][at], name) })
-    and (row == 0 or @reader.row.size == rows[row].size)
-    and (row == 0 or every at, cell in @reader.row { cell.bytes == rows[row][at] })
+    and (row == 0 or has_cells(@reader.row, rows[row]))
+}
+
+spec fn has_cells(row: [Text], cells: [List<u8>]) -> Bool {
+  row.size == cells.size and every at, cell in row { cell.bytes == cells[at] }
 }
 
 pub spec fn row_count(text: Str) -> Int { rows_in(text).size - 1 }

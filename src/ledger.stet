@@ -1,5 +1,7 @@
 // Which stope each load is in. The mine's rules are claims on Ledger, and only this module can
 // change one. The claims count in kilograms, which are a tonnage's `units`.
+part ledger_proofs
+
 import idmap { Groups, Id, IdMap }
 import ./mine { Load, Stope, Tonnes, list_order }
 
@@ -36,6 +38,9 @@ pub type Ledger {
     0 <= @totals[at].units <= stope.fired.units + stope.tolerance.units
   }
 
+  // A stope's room goes to its oldest loads.
+  claim every stope: Id<Stope> { @is_in_order(stope) }
+
 spec fn kilograms_in(stope: Id<Stope>, loads: IdMap<Load>, links: Groups<Stope, Load>) -> Int {
   range_list(0, loads.size()).sum(at => share(stope, at, loads, links))
 }
@@ -58,10 +63,19 @@ pub fn Ledger.new(
   proved require named.joins(stopes, loads)
   claim identical(result.stopes, stopes) and identical(result.loads, loads)
   claim every load: Id<Load> { result.named_stope(load) == named.owner_of(load) }
+  claim result.is_settled()
 
   totals = List.filled(stopes.size(), Tonnes(0))
   var ledger = Ledger { stopes, loads, links: Groups.new(), asides: named, totals }
-  for stope in ledger.stopes.ids() { ledger.settle(stope) }
+  spec start = ledger
+  ids = ledger.stopes.ids()
+  for at, stope in ids {
+    invariant has_same_records(start, ledger)
+    invariant every done in ids[..at] { ledger.is_settled_at(done) }
+
+    ledger.settle(stope)
+  }
+
   ledger
 }
 
@@ -75,6 +89,11 @@ pub fn Ledger.named_stope(self, load: Id<Load>) -> Id<Stope>? {
 
 // Returns none unless the load is set aside.
 pub fn Ledger.aside_reason(self, load: Id<Load>) -> Refusal? {
+  claim (result is not none) == (@named_stope(load) != @stope_of(load))
+  claim if result is some(reason) and @named_stope(load) is some(stope) {
+    reason == if is_in_time(self, load, stope) { :no_room } else { :fired_later }
+  }
+
   if @is_fired_later(load, try @asides.owner_of(load)) { :fired_later } else { :no_room }
 }
 
@@ -133,6 +152,7 @@ pub fn Ledger.assign(edit self, load: Id<Load>, stope: Id<Stope>) {
   // It's refused only if it would break a rule, and then nothing changes.
   claim succeeds == is_allowed(was, load, stope)
   claim if fails { identical(self, was) } else { is_move(was, self, load, stope) }
+  claim if was.is_settled() { @is_settled() }
 
   if @refusal(load, stope) is some(reason) { fail reason }
   if @stope_of(load) == stope { return }
@@ -144,6 +164,7 @@ pub fn Ledger.assign(edit self, load: Id<Load>, stope: Id<Stope>) {
 pub fn Ledger.unassign(edit self, load: Id<Load>) {
   require @loads.has(load)
   claim is_move(old self, self, load, none)
+  claim if (old self).is_settled() { @is_settled() }
 
   stope = @named_stope(load) else return
   @unlink(load)
@@ -153,16 +174,36 @@ pub fn Ledger.unassign(edit self, load: Id<Load>) {
 // Takes in the stope's set-aside loads that were drawn since its firing, oldest first, up to the
 // first that doesn't fit.
 fn Ledger.settle(edit self, stope: Id<Stope>) {
+  require @stopes.has(stope)
+  spec was = old self
+  claim has_same_records(was, self) and takes_in_only(was, self, stope)
+  claim @is_settled_at(stope)
+  claim every other: Id<Stope> {
+    if was.is_settled_at(other) { @is_settled_at(other) }
+  }
+
   waiting = @asides.members_of(stope)
     .filter(load => not @is_fired_later(load, stope))
     .sorted_by(load => list_order(@loads.at(load)))
-  for load in waiting {
+  for at, load in waiting {
+    invariant has_same_records(was, self) and takes_in_only(was, self, stope)
+    invariant every other: Id<Load> { @is_waiting(other, stope) == waiting[at..].has(other) }
+
     if @loads.at(load).tonnes > @room(stope) { return }
     @link(load, stope)
   }
 }
 
 fn Ledger.link(edit self, load: Id<Load>, stope: Id<Stope>) {
+  proved require @stope_of(load) is none
+    and is_in_time(self, load, stope)
+    and @has_room(load, stope)
+  proved require every other: Id<Load> {
+    if @is_waiting(other, stope) { is_no_later(@loads, load, other) }
+  }
+
+  claim is_relinked(old self, self, load, stope)
+
   spec before = @links
   _ = @asides.remove_member(load)
   @links.put(stope, load)
@@ -171,6 +212,9 @@ fn Ledger.link(edit self, load: Id<Load>, stope: Id<Stope>) {
 }
 
 fn Ledger.unlink(edit self, load: Id<Load>) {
+  require @loads.has(load)
+  claim is_relinked(old self, self, load, none)
+
   spec before = @links
   _ = @asides.remove_member(load)
   stope = @links.remove_member(load) else return
@@ -215,27 +259,78 @@ pub spec fn is_move(was: Ledger, now: Ledger, load: Id<Load>, to: Id<Stope>?) ->
     })
 }
 
-// Changing one load's link changes what each stope's loads weigh by that load's share alone.
-proof fn relinked(
-  load: Id<Load>,
-  loads: IdMap<Load>,
-  was: Groups<Stope, Load>,
-  now: Groups<Stope, Load>,
-) {
-  require loads.has(load)
-  require every other: Id<Load> { other == load or now.owner_of(other) == was.owner_of(other) }
+// The rule for setting aside, which takes no account of where any load is now. A load is in the
+// stope that's named for it just if that was fired in time, and can hold it and all that are ahead.
+pub spec fn stope_by_rule(ledger: Ledger, load: Id<Load>) -> Id<Stope>? {
+  stope = try ledger.named_stope(load)
+  if not is_in_time(ledger, load, stope) { return none }
+  limit = ledger.stopes.at(stope).fired.units + ledger.stopes.at(stope).tolerance.units
+  needed = range_list(0, ledger.loads.size()).sum(at => share_up_to(load, stope, at, ledger))
+  if needed <= limit { stope } else { none }
+}
 
-  spec at = loads.position_of(load)
-  claim every stope: Id<Stope> { kilograms_in(stope, loads, now) >= 0 }
-  claim every stope: Id<Stope> {
-    kilograms_in(stope, loads, now) - share(stope, at, loads, now)
-      == kilograms_in(stope, loads, was) - share(stope, at, loads, was)
-  } by {
-    sum_differs_at(
-      range_list(0, loads.size()),
-      at,
-      i => share(stope, i, loads, now),
-      i => share(stope, i, loads, was),
-    )
+// What the load at this position asks of the stope, if its turn is no later than `last`'s.
+spec fn share_up_to(last: Id<Load>, stope: Id<Stope>, at: Int, ledger: Ledger) -> Int {
+  if not 0 <= at < ledger.loads.size() { return 0 }
+  load = ledger.loads.id_at(at)
+  if ledger.named_stope(load) == stope
+      and is_in_time(ledger, load, stope)
+      and is_no_later(ledger.loads, load, last) {
+    ledger.loads.values[at].tonnes.units
+  } else {
+    0
   }
+}
+
+spec fn Ledger.is_in_order(self, stope: Id<Stope>) -> Bool {
+  every load: Id<Load> {
+    every waiting: Id<Load> {
+      if @links.owner_of(load) == stope and @is_waiting(waiting, stope) {
+        is_no_later(@loads, load, waiting)
+      }
+    }
+  }
+}
+
+// True if the load is set aside from the stope only for lack of room.
+spec fn Ledger.is_waiting(self, load: Id<Load>, stope: Id<Stope>) -> Bool {
+  @asides.owner_of(load) == stope and is_in_time(self, load, stope)
+}
+
+spec fn is_in_time(ledger: Ledger, load: Id<Load>, stope: Id<Stope>) -> Bool {
+  ledger.stopes.has(stope)
+    and ledger.loads.has(load)
+    and ledger.stopes.at(stope).fired_at <= ledger.loads.at(load).drawn_at
+}
+
+spec fn is_no_later(loads: IdMap<Load>, one: Id<Load>, other: Id<Load>) -> Bool {
+  first = loads.get(one) else return false
+  second = loads.get(other) else return false
+  first.drawn_at < second.drawn_at
+    or (first.drawn_at == second.drawn_at and first.ticket <= second.ticket)
+}
+
+// True if no load is set aside that could be in its stope.
+pub spec fn Ledger.is_settled(self) -> Bool {
+  every stope: Id<Stope> { @is_settled_at(stope) }
+}
+
+// True if each load that's waiting doesn't fit, or is behind one that doesn't.
+spec fn Ledger.is_settled_at(self, stope: Id<Stope>) -> Bool {
+  every load: Id<Load> {
+    if @is_waiting(load, stope) {
+      any first: Id<Load> {
+        @is_waiting(first, stope)
+          and is_no_later(@loads, first, load)
+          and not @has_room(first, stope)
+      }
+    }
+  }
+}
+
+spec fn Ledger.has_room(self, load: Id<Load>, stope: Id<Stope>) -> Bool {
+  target = @stopes.get(stope) else return false
+  bucket = @loads.get(load) else return false
+  kilograms_in(stope, @loads, @links) + bucket.tonnes.units
+    <= target.fired.units + target.tolerance.units
 }

@@ -16,6 +16,7 @@ pub type Workbook {
 }
   claim indexes_stopes(@stopes_by_key, @ledger.stopes)
   claim indexes_loads(@rows_by_ticket, @ledger.loads)
+  claim @ledger.is_settled()
 
 // True if each stope is found by its name, and nothing else is found. So no two share a name.
 spec fn indexes_stopes(by_key: Map<Text, Id<Stope>>, stopes: IdMap<Stope>) -> Bool {
@@ -55,7 +56,16 @@ pub fn Workbook.read(stopes_text: Str, loads_text: Str) -> Workbook {
   (stopes, stopes_by_key) = read_stopes(stopes_text)
   (loads, rows_by_ticket, assignments) = read_loads(loads_text)
   var named = Groups<Stope, Load>.new()
-  for (row, name) in assignments {
+  for at, (row, name) in assignments {
+    invariant named.joins(stopes, loads)
+    invariant every load: Id<Load> {
+      if named.owner_of(load) is some(stope) {
+        names_stope(loads_text, loads, load, stopes.at(stope))
+      }
+    }
+
+    invariant every (done, _) in assignments[..at] { named.owner_of(done.id) is not none }
+
     stope = stopes_by_key.get(unicode.name_key(name))
       else fail BadLine { file: :loads, line: row.line, problem: "there's no stope called {name}" }
     named.put(stope, row.id)
@@ -86,9 +96,21 @@ pub spec fn is_read_from(book: Workbook, stopes_text: Str, loads_text: Str) -> B
 // True if the load is in, or set aside from, the stope that its cell names, or has none and that's
 // blank.
 spec fn is_as_written(ledger: Ledger, load: Id<Load>, loads_text: Str) -> Bool {
-  name = stope_cell(loads_text, ledger.loads, load) else return false
-  stope = ledger.named_stope(load) else return name == ""
-  name != "" and is_called(ledger.stopes.at(stope), unicode.name_key(name))
+  stope = ledger.named_stope(load) else return stope_cell(loads_text, ledger.loads, load) == ""
+  names_stope(loads_text, ledger.loads, load, ledger.stopes.at(stope))
+}
+
+spec fn names_stope(loads_text: Str, loads: IdMap<Load>, load: Id<Load>, stope: Stope) -> Bool {
+  name = stope_cell(loads_text, loads, load) else return false
+  name != "" and is_called(stope, unicode.name_key(name))
+}
+
+// What's set aside follows from the stopes, the loads and the stopes that are named for them. So
+// it's the same after any changes as it would be if those were read afresh.
+pub proof fn sets_aside_by_the_rule(book: Workbook, load: Id<Load>) {
+  claim book.ledger.stope_of(load) == ledger.stope_by_rule(book.ledger, load)
+
+  ledger.follows_rule(book.ledger, load)
 }
 
 // Case doesn't matter in a stope's name.

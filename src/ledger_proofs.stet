@@ -1,0 +1,134 @@
+// Lemmas about the ledger, and what its private steps claim.
+part of ledger
+
+// True if they have the same stopes and loads, and name the same stope for each load.
+spec fn has_same_records(was: Ledger, now: Ledger) -> Bool {
+  identical(now.stopes, was.stopes)
+    and identical(now.loads, was.loads)
+    and every load: Id<Load> { now.named_stope(load) == was.named_stope(load) }
+}
+
+// True if any load that has moved was waiting for this stope, and is now in it.
+spec fn takes_in_only(was: Ledger, now: Ledger, stope: Id<Stope>) -> Bool {
+  (every load: Id<Load> {
+    (now.links.owner_of(load) == was.links.owner_of(load)
+        and now.asides.owner_of(load) == was.asides.owner_of(load))
+      or (was.is_waiting(load, stope) and now.links.owner_of(load) == stope)
+  })
+    and every other: Id<Stope> {
+      if other != stope or not was.needs_mending(stope) {
+        kilograms_in(other, now.loads, now.links) == kilograms_in(other, was.loads, was.links)
+      }
+    }
+}
+
+// True if the load is now in `to`, with its tonnage, and nothing else has changed.
+spec fn is_relinked(was: Ledger, now: Ledger, load: Id<Load>, to: Id<Stope>?) -> Bool {
+  identical(now.stopes, was.stopes)
+    and identical(now.loads, was.loads)
+    and was.loads.has(load)
+    and (every other: Id<Load> {
+      now.links.owner_of(other) == (if other == load { to } else { was.links.owner_of(other) })
+        and now.asides.owner_of(other)
+          == (if other == load { none } else { was.asides.owner_of(other) })
+    })
+    and every stope: Id<Stope> {
+      kilograms_in(stope, now.loads, now.links)
+        == kilograms_in(stope, was.loads, was.links)
+          - (if was.stope_of(load) == stope { was.loads.at(load).tonnes.units } else { 0 })
+          + (if to == stope { was.loads.at(load).tonnes.units } else { 0 })
+    }
+}
+
+// A settled ledger keeps the rule for setting aside, if no two of its loads share a ticket.
+pub proof fn follows_rule(ledger: Ledger, load: Id<Load>) {
+  spec loads = ledger.loads
+
+  require ledger.is_settled()
+  require every one: Id<Load> {
+    every other: Id<Load> {
+      if loads.has(one) and loads.has(other) and loads.at(one).ticket == loads.at(other).ticket {
+        one == other
+      }
+    }
+  }
+
+  claim ledger.stope_of(load) == stope_by_rule(ledger, load)
+
+  spec positions = range_list(0, loads.size())
+  if ledger.stope_of(load) is some(stope) {
+    // All that are ahead of it are in the stope too.
+    prove ledger.is_in_order(stope)
+    sum_le(
+      positions,
+      at => share_up_to(load, stope, at, ledger),
+      at => share(stope, at, loads, ledger.links),
+    )
+    prove kilograms_in(stope, loads, ledger.links)
+      == ledger.totals[ledger.stopes.position_of(stope)].units
+  } else if ledger.named_stope(load) is some(stope) and ledger.is_waiting(load, stope) {
+    prove ledger.is_settled_at(stope)
+    prove every first: Id<Load> {
+      if ledger.is_waiting(first, stope) and is_no_later(loads, first, load) {
+        kilograms_in(stope, loads, ledger.links) + loads.at(first).tonnes.units
+          <= positions.sum(at => share_up_to(load, stope, at, ledger))
+      }
+    } by {
+      if ledger.is_waiting(first, stope) and is_no_later(loads, first, load) {
+        is_behind(ledger, load, stope, first)
+      }
+    }
+  }
+}
+
+// A waiting load is behind all that the stope has, as well as any older one that's waiting.
+proof fn is_behind(ledger: Ledger, load: Id<Load>, stope: Id<Stope>, first: Id<Load>) {
+  spec loads = ledger.loads
+  spec positions = range_list(0, loads.size())
+
+  require ledger.is_waiting(load, stope) and ledger.is_waiting(first, stope)
+  require is_no_later(loads, first, load)
+
+  claim kilograms_in(stope, loads, ledger.links) + loads.at(first).tonnes.units
+    <= positions.sum(at => share_up_to(load, stope, at, ledger))
+
+  spec place = loads.position_of(first)
+  spec extra = loads.at(first).tonnes.units
+  prove ledger.is_in_order(stope)
+  sum_differs_at(
+    positions,
+    place,
+    at => share(stope, at, loads, ledger.links) + (if at == place { extra } else { 0 }),
+    at => share(stope, at, loads, ledger.links),
+  )
+  sum_le(
+    positions,
+    at => share(stope, at, loads, ledger.links) + (if at == place { extra } else { 0 }),
+    at => share_up_to(load, stope, at, ledger),
+  )
+}
+
+// Changing one load's link changes what each stope's loads weigh by that load's share alone.
+proof fn relinked(
+  load: Id<Load>,
+  loads: IdMap<Load>,
+  was: Groups<Stope, Load>,
+  now: Groups<Stope, Load>,
+) {
+  require loads.has(load)
+  require every other: Id<Load> { other == load or now.owner_of(other) == was.owner_of(other) }
+
+  spec at = loads.position_of(load)
+  claim every stope: Id<Stope> { kilograms_in(stope, loads, now) >= 0 }
+  claim every stope: Id<Stope> {
+    kilograms_in(stope, loads, now) - share(stope, at, loads, now)
+      == kilograms_in(stope, loads, was) - share(stope, at, loads, was)
+  } by {
+    sum_differs_at(
+      range_list(0, loads.size()),
+      at,
+      i => share(stope, i, loads, now),
+      i => share(stope, i, loads, was),
+    )
+  }
+}
