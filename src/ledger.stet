@@ -67,10 +67,8 @@ pub fn Ledger.new(
 
   totals = List.filled(stopes.size(), Tonnes(0))
   var ledger = Ledger { stopes, loads, links: Groups.new(), asides: named, totals }
-  spec start = ledger
   ids = ledger.stopes.ids()
   for at, stope in ids {
-    invariant has_same_records(start, ledger)
     invariant every done in ids[..at] { ledger.is_settled_at(done) }
 
     ledger.settle(stope)

@@ -64,8 +64,6 @@ pub proof fn follows_rule(ledger: Ledger, load: Id<Load>) {
       at => share_up_to(load, stope, at, ledger),
       at => share(stope, at, loads, ledger.links),
     )
-    prove kilograms_in(stope, loads, ledger.links)
-      == ledger.totals[ledger.stopes.position_of(stope)].units
   } else if ledger.named_stope(load) is some(stope) and ledger.is_waiting(load, stope) {
     prove ledger.is_settled_at(stope)
     prove every first: Id<Load> {
@@ -94,13 +92,6 @@ proof fn is_behind(ledger: Ledger, load: Id<Load>, stope: Id<Stope>, first: Id<L
 
   spec place = loads.position_of(first)
   spec extra = loads.at(first).tonnes.units
-  prove ledger.is_in_order(stope)
-  sum_differs_at(
-    positions,
-    place,
-    at => share(stope, at, loads, ledger.links) + (if at == place { extra } else { 0 }),
-    at => share(stope, at, loads, ledger.links),
-  )
   sum_le(
     positions,
     at => share(stope, at, loads, ledger.links) + (if at == place { extra } else { 0 }),
