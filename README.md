@@ -129,4 +129,4 @@ Matching letters, putting a full name first, the order of ties and the marks are
 - Two and three clerks assign, move and unassign at once. A move or an unassignment is also paused before each of its file operations while another clerk acts.
 - A logger holds the loads file open for drawn times, in the middle of a row, while a change is saved.
 - An assignment is saved through crashes, power cuts and a failing disk.
-- A script runs the built program on 200,000 loads and 2,000 stopes, where an assignment takes about a fifth of a second.
+- A script runs the built program on 200,000 loads and 2,000 stopes, where an assignment takes about a fifth of a second. It also holds the file open as a logger would, and has 100,000 loads set aside.

@@ -71,3 +71,19 @@ first.quit()
 stopes[0], stopes[199_998] = "North 1999", "North 7"
 with open("loads.csv") as file:
     assert file.read() == loads_file(stopes)
+
+# After a survey, one stope is named by every load and has room for half of them.
+with open("stopes.csv", "a") as file:
+    file.write(f"Deep,2025-12-31 06:00,{12.5 * LOADS / 2},0\n")
+stopes = ["Deep"] * LOADS
+with open("loads.csv", "w") as file:
+    file.write(loads_file(stopes))
+
+clerk = Clerk()
+clerk.press(b"", b"100,000 loads are set aside")
+clerk.press(b"\x1b[C\x1b[3~\r", b"99,999 loads are set aside")
+clerk.quit()
+
+stopes[0] = ""
+with open("loads.csv") as file:
+    assert file.read() == loads_file(stopes)
