@@ -1,9 +1,7 @@
 # Notes
 
 ## Open questions
-- **Do the mine's clocks go back at the end of summer time?** They're taken not to. If they do, a load drawn at 02:40 is let into a stope that's fired at the second 02:10, which breaks rule 1. The alternative is times with an offset, or a zone for the mine.
-- **Does a stope have the typed numbers whole if it only has them in another order?** It's taken not to, since numbers match in the order typed. For `2 1`, the stope 1-20-10-2 matches by its 20 and 10, and so ties with 20-10. This needs a name with three numbers or more.
-- **When has a clerk seen a refusal, or another's change?** It's taken to be one second after their last save or refusal. Rule 6 needs some such time, since keys can be typed ahead. A clerk who types for longer than that without looking isn't protected, and nor is a click or a run of keys such as End and ↑ that goes to an end of the list and comes back. The alternative is a dialog at every refusal, and whenever someone else changes the list.
+- **May a clerk clear or assign a set-aside load that has meanwhile got back into its stope?** It's taken that they may not until they've seen that, by rule 6, so they get the dialog for a changed load. The alternative is to go ahead, since its cell is the same.
 
 ## Rules that must always hold
 1. No load ever goes to, or counts as being in, a stope that was fired after the load was drawn.
@@ -22,12 +20,13 @@
 - A tolerance is in tonnes, and is stated for each stope.
 - A load that was drawn at the very time of a firing may go to that stope.
 - A stope has one firing. One that's fired ring by ring needs a name for each firing.
-- Times have no zone, and are compared as written.
+- Times have no zone, and are compared as written, since the mine's clock doesn't go back.
 - Case and the spaces around a name don't matter in a stope's name or a column's, so two stopes can't differ only by those. A ticket's case does matter.
 - A file is refused, with the line of its first mistake, if a ticket, a stope or the name of a column that the picker reads is repeated, a load names a stope that isn't listed, or a cell can't be read exactly. The exit code is then 1.
 - A row whose cells are all empty or spaces is skipped however many cells it has, and even above the heading. Tabs and other white space count as spaces.
 - A time with a zone or a fraction of a second is refused. A tonnage is from 0 to 10^15, and is never rounded.
 - Loads are listed oldest first, and by ticket if they tie. After a change the next one is selected if that one has left the list, so a load that's moved, or a set-aside one that's cleared, usually stays selected. Each tab opens at or just after the load that was last changed.
+- Numbers that a name has whole only in another order don't count as whole. For `2 1`, the stope 1-20-10-2 matches by its 20 and 10, and so ties with 20-10.
 - The stopes' order takes no account of which can be chosen. Those that match equally well are listed shortest name first, and then in the file's order. With nothing typed, they're all in the file's order.
 - A stope that was both fired later and has no room is marked "fired later".
 - A stope is marked "to mend" even if no load is selected, or the selected one is in it. Choosing it for that load only says that it's already there.
@@ -37,6 +36,7 @@
 - Both files are read again at each change, and it's judged on what they hold then. Until then, the screen doesn't show what others have done.
 - If someone else has changed the load or removed the stope meanwhile, or the save fails, a dialog says so and ignores typing until Esc. A save waits up to 10 seconds for another clerk's.
 - A save waits up to a second for another program to close the loads file, and goes ahead as soon as it does. The dialog about that program comes in place of any refusal or conflict.
+- A clerk counts as having seen the screen one second after their last save or refusal. One who types for longer than that without looking isn't protected, and nor is a click, or a run of keys such as End and ↑ that goes to an end of the list and comes back.
 - Until a second has passed since a clerk's last save, a load whose stope someone else changed gets that dialog too, though the screen already shows the change.
 - In that second, a change also gets a dialog if someone else has altered the list between the load that was just saved and this one, or a row beyond either. So does an assignment or a move if the stopes' names or order have changed. Changes elsewhere in the list don't hold it up. A load that has been set aside or let back in alters the list too, even if the clerk's own change did that.
 - For a second after a refusal, or a search that found nothing, any change gets a dialog instead, unless Esc came first. Its keys may have been meant for the next load.

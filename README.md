@@ -68,7 +68,7 @@ Both are CSV in UTF-8. The columns may be in any order, and there may be others,
 
 `load` is the load's ticket, which has to be unique, and a blank `stope` means that it's unallocated. Times are on the mine's own clock, and may have seconds. Tonnages have up to three decimal places.
 
-Times have no zone, and are compared as written. That's a limit where the clocks go back at the end of summer time: a firing and a load in the repeated hour can be taken in the wrong order, so the load may be wrongly allowed or refused.
+Times have no zone, and are compared as written. The mine's clock doesn't go back. If it did, a firing and a load in the repeated hour could be taken in the wrong order, so the load might be wrongly allowed or refused.
 
 Each change is saved at once, in that load's `stope` cell. The stopes file is only read. Several clerks on one computer can work on the same files. You can type ahead. For a second after a save, a dialog stops your keys if someone else's change would send them to another load or stope, or if they'd undo that change. It also stops them for a second after a refusal, unless you press Esc. NOTES.md has the limits of this.
 
