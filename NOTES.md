@@ -1,20 +1,22 @@
 # Notes
 
 ## Open questions
-- **May a clerk clear or assign a set-aside load that has meanwhile got back into its stope?** It's taken that they may not until they've seen that, by rule 6, so they get the dialog for a changed load. The alternative is to go ahead, since its cell is the same.
+None.
 
 ## Rules that must always hold
 1. No load ever goes to, or counts as being in, a stope that was fired after the load was drawn.
 2. The loads that count as being in a stope never weigh more than its fired tonnage plus its tolerance.
 3. Every load is in exactly one stope or is unallocated, so none is lost or counted twice. One that's set aside is unallocated.
 4. Unassigning or moving a load gives its exact tonnage back to the stope it came from, where loads that were set aside may then take the room.
-5. What the screen reports as done has been saved, and a save changes no cell but the one that the clerk asked for.
+5. What the screen reports as done has been saved, and a save changes no cell but those of the loads that the clerk asked for.
 6. One clerk never overwrites another's work without having seen it.
 7. No number in a stope's name answers for two numbers that the clerk typed.
 8. A stope that has all the typed numbers whole, in the order typed, is never listed below one that has only parts of them.
 9. No save adds a load to a stope that's in breach in the files, or puts one in breach.
 10. What's set aside follows from the two files alone. After a save, it and the tonnages are just what a fresh start would show.
 11. Nothing is saved while the system says that another program has the loads file open for writing.
+12. A change to several loads, or an undo, is saved for all of them or none, even through a crash. Every rule above holds for it too.
+13. Only the clerk marks a load. One that arrives later is never marked by itself.
 
 ## Other rules
 - A tolerance is in tonnes, and is stated for each stope.
@@ -29,7 +31,7 @@
 - Numbers that a name has whole only in another order don't count as whole. For `2 1`, the stope 1-20-10-2 matches by its 20 and 10, and so ties with 20-10.
 - The stopes' order takes no account of which can be chosen. Those that match equally well are listed shortest name first, and then in the file's order. With nothing typed, they're all in the file's order.
 - A stope that was both fired later and has no room is marked "fired later".
-- A stope is marked "to mend" even if no load is selected, or the selected one is in it. Choosing it for that load only says that it's already there.
+- A stope is marked "to mend" even if no load is selected, or the selected one is in it. Choosing it for that load only says that it's already there. It refuses marked loads even if they're all in it.
 - `/` looks in the open tab, so `aside` finds loads only in Unallocated. It has to be typed whole, or as `set aside`.
 - Tickets that tie are ordered as text, so B10 gets a stope's room before B9.
 - Enter does nothing while the loads have the focus, so a repeated Enter can't assign a second load.
@@ -44,3 +46,21 @@
 - A load that has been set aside since the clerk saw it can still be moved or unassigned. If the chosen stope refuses it, the Unallocated tab opens at it.
 - If a stope refuses a load, and has been respelled so that it no longer fits what was typed, the search becomes its full name.
 - If the disk fails at the very end of a save, the file may have the change though the dialog said that it couldn't be saved. The next change shows it.
+
+### Marks
+- Loaders are compared as stopes' names are. A load whose loader is blank is a run by itself.
+- A run's gaps are measured from each of the loader's loads to the next, and it carries on past loads that the filter hides. Cells that spell one stope differently name the same thing.
+- Space on the last load leaves it selected. Entering the filter that's already in force keeps the marks.
+- A marked load is compared with what it was when it was marked. If several have changed, the dialog names the earliest.
+- The marks stay if the chosen stope has gone, or if keys that were typed ahead are stopped for any reason but a marked load's stope having changed. The selection stays too.
+- A marked load that's set aside meanwhile stays marked, though it has left the tab. The screen says how many aren't listed.
+- The cell of a marked load that's already where it's sent isn't written. Delete does nothing if no marked load's cell names a stope.
+- For keys that are typed ahead, the list has to be unaltered from the earliest load of the last save to every marked load, and a row beyond.
+
+### Undo
+- It covers just the loads whose stope the save changed, so it doesn't matter what has become of those that were already there.
+- It writes a stope's name as the stopes file has it, however the cell was spelled before.
+- It never sets a load aside again. One that was set aside goes back only if its stope would now take it.
+- A load that has been set aside since the save can still be taken back.
+- An undo can't be undone. Like any save, it clears the marks and selects the first listed load at or after its earliest. If it's refused, the marks and the selection stay.
+- It can be typed ahead whatever others have done to the list, but not in the second after a refusal. Being told that there's nothing to undo counts as a refusal.
