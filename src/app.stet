@@ -1,6 +1,7 @@
 // The state of the picker, and what the clerk can do to it.
 import idmap { Id }
 import ./ledger { Ledger, Refusal }
+import ./loaders { Neighbors, Trails }
 import ./mine { Load, Stope, format_time, format_tonnes, list_order }
 import ./records { FileProblem, Records }
 import ./search
@@ -15,6 +16,7 @@ pub type Tab = unallocated | assigned
 pub type App {
   records: Records,
   seen: Seen,
+  trails: Frozen<Trails>,
   pub readonly tab: Tab = :unallocated,
   pub readonly unallocated_count: Size = 0,
   pub readonly aside_count: Int = 0,
@@ -41,7 +43,8 @@ pub type App {
 }
 
 pub fn App.new(take records: Records) -> App {
-  var app = App { seen: Seen.new(records.book), records }
+  trails = Frozen.of(Trails.new(records.book.ledger))
+  var app = App { seen: Seen.new(records.book), trails, records }
   app.refresh(near: none)
   app
 }
@@ -51,6 +54,10 @@ pub fn App.ledger(self) -> read Ledger { @records.book.ledger }
 pub fn App.selected_load(self) -> Id<Load>? { @loads.get(@load_row) }
 
 pub fn App.place_of(self, load: Id<Load>) -> Place { @records.book.place_of(load) }
+
+pub fn App.neighbors(self, load: Id<Load>) -> Neighbors {
+  @trails.neighbors(@ledger(), @ledger().loads.at(load))
+}
 
 // Returns why the selected load can't go to this stope, or else why no other could.
 pub fn App.refusal(self, stope: Id<Stope>) -> Refusal? {
@@ -198,6 +205,7 @@ fn App.save(edit self, change: Change) -> Refusal? {
 fn App.show_save(edit self, change: Change, is_done: Bool) {
   claim @notice is none
 
+  @trails = Frozen.of(Trails.new(@ledger()))
   @refresh(near: change.load)
   @seen.end_save(change, is_done, Clock.monotonic())
 }

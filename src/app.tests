@@ -50,6 +50,7 @@ fn Clerk.select_load(edit self, load: model.Load) {
   frame = @desk.press(down.repeat(row))
   expect selected(frame) == @seen.load_line(load)
   expect rows(frame, "10") == @seen.stope_lines(load)
+  expect rows(frame, "Same loader") == @seen.loader_lines(load)
 }
 
 fn Clerk.select_stope(edit self, name: Name, typing: Typing) {

@@ -68,7 +68,7 @@ fn random_load(edit rng: random.Rng, number: Int) -> Load {
   Load {
     number,
     drawn_at: pick(edit rng, Time.all),
-    loader: "A",
+    loader: pick(edit rng, ["A", "A", "a", "C", ""]),
     weight: pick(edit rng, Weight.all),
   }
 }
@@ -219,7 +219,29 @@ fn Mine.shown(self, kg: Int) -> Text {
 
 pub fn Mine.load_line(self, load: Load) -> Text {
   place = "{load.stope?.full else ""} {@aside_reason(load) else ""}"
-  "{load.ticket()} {load.drawn_at.text} {load.loader} {@shown(load.weight.kg)} {place}".trim()
+  line = "{load.ticket()} {load.drawn_at.text} {load.loader} {@shown(load.weight.kg)} {place}"
+  line.words().list().join(" ")
+}
+
+// Returns the loads of this one's loader, itself among them, oldest first.
+fn Mine.trail(self, load: Load) -> List<Load> {
+  oldest_first(@loads).filter(other => {
+    other == load or (load.loader != "" and other.loader.equals_no_case_ascii(load.loader))
+  })
+}
+
+// Returns what the screen says of where the load's loader was.
+pub fn Mine.loader_lines(self, load: Load) -> List<Text> {
+  trail = @trail(load)
+  at = trail.find(load) else panic("a load is in its own trail")
+  before = trail[..at].last_where(other => @is_assigned(other))
+  after = trail[at + 1..].first_where(other => @is_assigned(other))
+  ["Same loader before: {stope_and_time(before)}", "Same loader after: {stope_and_time(after)}"]
+}
+
+fn stope_and_time(neighbor: Load?) -> Text {
+  load = neighbor else return "none"
+  "{load.stope?.full else ""} at {load.drawn_at.text}"
 }
 
 // Returns the stopes' rows on the screen while this load is selected.

@@ -164,3 +164,19 @@ test "a column's name may be repeated, unless the picker reads it" {
   expect problem_with(with_columns(loads, "note,tonnes"))
     == "loads.csv, line 1: two columns have the same name"
 }
+
+test "a load shows where its loader was before and after, whatever the filter hides" {
+  var desk = desk_with()
+  expect rows(desk.press(each("", "/B2109\r")), "Same loader") == [
+    "Same loader before: 1040 North 1 at 2027-01-02 07:47",
+    "Same loader after: 1040 North 2 at 2027-01-05 14:30",
+  ]
+  expect rows(desk.press("/B2113\r"), "Same loader")
+    == ["Same loader before: none", "Same loader after: 1040 South 1 at 2027-01-04 10:05"]
+}
+
+test "a load that's set aside doesn't show where its loader was" {
+  var desk = desk_with(stopes.replace("120,6", "80,4"))
+  expect rows(desk.press("/B2109\r"), "Same loader before")
+    == ["Same loader before: 1040 North 1 at 2027-01-02 07:35"]
+}

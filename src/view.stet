@@ -44,6 +44,7 @@ table empty_list_message(tab: Tab, is_filtered: Bool) -> Str {
 // This runs again after every key, so the state changes only inside a handler.
 pub fn show(edit app: App) {
   ui.panel(loads_title(app), () => load_list(edit app))
+  loader_lines(app)
   ui.panel(picker_title(app), () => stope_picker(edit app))
   keys_from_anywhere(edit app)
   status_lines(app)
@@ -63,6 +64,19 @@ fn keys_from_anywhere(edit app: App) {
   })
 
   if is_quitting { ui.quit() }
+}
+
+// Says where the selected load's loader was. A long name wraps, since its number is at the end.
+fn loader_lines(app: App) {
+  neighbors = app.neighbors(app.selected_load() else return)
+  ui.text("Same loader before: {stope_and_time(app, neighbors.before)}")
+  ui.text("Same loader after:  {stope_and_time(app, neighbors.after)}")
+}
+
+fn stope_and_time(app: App, neighbor: Id<Load>?) -> Text {
+  load = neighbor else return "none"
+  stope = app.place_of(load).stope else panic("a neighbor is in a stope")
+  "{stope} at {format_time(app.ledger().loads.at(load).drawn_at)}"
 }
 
 fn status_lines(app: App) {

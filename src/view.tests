@@ -155,6 +155,17 @@ test "the stope that Enter takes is named in full beforehand" (count: WordCount,
   expect words.contains("{saved()[0].trim_prefix("B1 ")} ")
 }
 
+test "where the loader was can be read in full at 80 by 24" (count: WordCount) {
+  name = "1040 North{" Upper".repeat(count)} 1"
+  around = "B0,2027-01-02 05:00:01,lhd-1,1,{name}\nB2,2027-01-02 07:00:01,LHD-1,1,{name}\n"
+  var desk = desk_with(numbered_stopes.replace("1040 North 1,", "{name},"), one_load + around)
+  frame = desk.press("")
+  words = frame.text().words().list().join(" ")
+  expect words.contains("before: {name} at 2027-01-02 05:00:01")
+  expect words.contains("after: {name} at 2027-01-02 07:00:01")
+  expect selected(frame).starts_with("B1") and rows(frame, "1040 North").size == 3
+}
+
 test "the digits that a typed number matched are underlined" {
   var desk = desk_with(numbered_stopes, one_load)
   underlined = desk.press("north 10")
