@@ -1,12 +1,12 @@
 // The state of the picker, and what the clerk can do to it.
 import idmap { Id }
-import ./ledger { Ledger, Refusal }
+import ./ledger { Ledger, Refusal, Refused }
 import ./loaders { Neighbors, Trails }
 import ./mine { Load, Stope, format_time, format_tonnes, list_order }
 import ./records { FileProblem, Records }
 import ./search
 import ./seen { Seen, Surprise }
-import ./sheets { Change, Conflict, Place, is_as_seen }
+import ./sheets { Change, Conflict, Move, Place, is_as_seen }
 
 // What came of the clerk's last request. It's shown until the search changes.
 pub type Notice = done(Text) | refused(Text)
@@ -95,7 +95,7 @@ pub fn App.assign(edit self) -> Bool {
     == Int(was.selected_load() is not none and was.stope_row < was.stopes.size)
   claim before Records.save(_, change) {
     was.is_about_selection(change)
-      and change.to == was.ledger().stopes.at(was.stopes[was.stope_row]).name
+      and change.first().to == was.ledger().stopes.at(was.stopes[was.stope_row]).name
   }
 
   claim (@notice is :done(_)) == (Records.save returned _)
@@ -108,9 +108,9 @@ pub fn App.assign(edit self) -> Bool {
   reason = @save(change) else return true
 
   // The load may have just been set aside. The search mustn't be left aimed at another.
-  if @selected_load() != @records.book.find_load(change.load.ticket) {
+  if @selected_load() != @records.book.find_load(change.first().load.ticket) {
     @tab = :unallocated
-    @refresh(near: change.load)
+    @refresh(near: change.first().load)
   }
 
   // The files may have been read again, and then the stope has a new id.
@@ -120,7 +120,7 @@ pub fn App.assign(edit self) -> Bool {
   // It may have been respelled too, as from Grosse to Große, and no longer fit what was typed.
   if not @stopes.has(refuser) { @search(name) }
   @stope_row = @stopes.find(refuser) else panic("a stope's full name finds it")
-  @refuse(explain(reason, @ledger(), change.load, refuser))
+  @refuse(explain(reason, @ledger(), change.first().load, refuser))
 }
 
 // The clerk has seen any refusal, so the keys that follow are meant for the screen as it is.
@@ -129,7 +129,7 @@ pub fn App.dismiss_refusal(edit self) { @seen.dismiss_refusal() }
 pub fn App.ask_to_unassign(edit self) {
   claim Records.save never called
   claim @to_confirm == old @to_confirm
-    or (@to_confirm is some(change) and @is_about_selection(change) and change.to is none)
+    or (@to_confirm is some(change) and @is_about_selection(change) and change.first().to is none)
 
   load = @selected_load() else return
   if @ledger().named_stope(load) is not none { @to_confirm = @change_of(load, none) }
@@ -146,7 +146,7 @@ pub fn App.answer(edit self, is_confirmed: Bool) {
 
 // True if the change is to the selected load, as it's shown.
 spec fn App.is_about_selection(self, change: Change) -> Bool {
-  @selected_load() is some(load) and is_as_seen(@ledger(), load, change)
+  @selected_load() is some(load) and change.moves is [move] and is_as_seen(@ledger(), load, move)
 }
 
 fn App.refuse(edit self, message: Str) -> Bool {
@@ -158,7 +158,8 @@ fn App.refuse(edit self, message: Str) -> Bool {
 }
 
 fn App.change_of(self, load: Id<Load>, to: Text?) -> Change {
-  Change { load: @ledger().loads.at(load), from: @place_of(load), to }
+  move = Move { load: @ledger().loads.at(load), from: @place_of(load), to }
+  Change { kind: :selected, moves: [move] }
 }
 
 // Saves the change and clears the search. It returns a stope's refusal, and reports anything else.
@@ -179,7 +180,7 @@ fn App.save(edit self, change: Change) -> Refusal? {
   found =
     @seen.surprise(change, @records.book.value, @loads, (load, place) => @is_listed(load, place))
   if found is some(surprise) {
-    @refresh(near: change.load)
+    @refresh(near: change.first().load)
     @alert = explain_surprise(surprise, change)
     return none
   }
@@ -187,9 +188,9 @@ fn App.save(edit self, change: Change) -> Refusal? {
   @records.save(change) catch e {
     @show_save(change, is_done: false)
     @alert = match e {
-      Refusal(reason) => return reason
+      Refused(refused) => return refused.reason
       Conflict(_) => explain_conflict(change)
-      FileProblem(problem) => "Couldn't save {change.load.ticket}: {problem.message}"
+      FileProblem(problem) => "Couldn't save {change.first().load.ticket}: {problem.message}"
     }
 
     return none
@@ -197,7 +198,7 @@ fn App.save(edit self, change: Change) -> Refusal? {
 
   @show_save(change, is_done: true)
   @notice = :done(describe(change))
-  @last_changed = change.load
+  @last_changed = change.first().load
   none
 }
 
@@ -206,7 +207,7 @@ fn App.show_save(edit self, change: Change, is_done: Bool) {
   claim @notice is none
 
   @trails = Frozen.of(Trails.new(@ledger()))
-  @refresh(near: change.load)
+  @refresh(near: change.first().load)
   @seen.end_save(change, is_done, Clock.monotonic())
 }
 
@@ -214,20 +215,20 @@ fn explain_surprise(surprise: Surprise, change: Change) -> Text {
   match surprise {
     :load_changed => explain_conflict(change)
     :list_changed => "Someone else has just changed the list, so nothing was done to "
-      + "{change.load.ticket}. Check that it's the load and the stope that you meant."
+      + "{change.first().load.ticket}. Check that it's the load and the stope that you meant."
     :asides_changed => "What's set aside has just changed, so nothing was done to "
-      + "{change.load.ticket}. Check that it's the load that you meant."
+      + "{change.first().load.ticket}. Check that it's the load that you meant."
     :refusal(message) => "{message} What was typed straight after that has been ignored."
   }
 }
 
 fn explain_conflict(change: Change) -> Text {
-  "Someone else has changed {change.load.ticket} or that stope, so nothing was done."
+  "Someone else has changed {change.first().load.ticket} or that stope, so nothing was done."
 }
 
 fn describe(change: Change) -> Text {
-  load = "{change.load.ticket} ({format_tonnes(change.load.tonnes)} t)"
-  match (change.from.stope, change.to) {
+  load = "{change.first().load.ticket} ({format_tonnes(change.first().load.tonnes)} t)"
+  match (change.first().from.stope, change.first().to) {
     (none, none) => "{load} is already unallocated."
     (none, some(to)) => "Assigned {load} to {to}."
     (some(from), none) => "Unassigned {load} from {from}."

@@ -7,6 +7,15 @@ import ./mine { Load, Stope, Tonnes, list_order }
 
 pub type Refusal = fired_later | no_room | to_mend
 
+// A load, and the stope that it's to go to, or none.
+pub data Transfer { load: Id<Load>, to: Id<Stope>? }
+
+// What some loads ask of a stope together. Those that are in it already add no kilograms. The sum
+// may be more than a Tonnes can hold.
+pub data Intake { earliest: Load, kilograms: i128 }
+
+pub data Refused { reason: Refusal, stope: Id<Stope>, intake: Intake }
+
 pub type Ledger {
   pub readonly stopes: IdMap<Stope>,
   pub readonly loads: IdMap<Load>,
@@ -136,37 +145,57 @@ pub fn Ledger.refusal(self, load: Id<Load>, stope: Id<Stope>) -> Refusal? {
   }
 
   if @stope_of(load) == stope { return none }
-  if @is_fired_later(load, stope) { return :fired_later }
-  if @loads.at(load).tonnes > @room(stope) { return :no_room }
+  bucket = @loads.at(load)
+  @intake_refusal(Intake { earliest: bucket, kilograms: bucket.tonnes.units }, stope)
+}
+
+// Returns why the stope can't take these loads together, or none if it can.
+pub fn Ledger.intake_refusal(self, intake: Intake, stope: Id<Stope>) -> Refusal? {
+  require @stopes.has(stope)
+
+  if @stopes.at(stope).fired_at > intake.earliest.drawn_at { return :fired_later }
+  if intake.kilograms > @room(stope).units { return :no_room }
   if @needs_mending(stope) { return :to_mend }
   none
 }
 
-// Puts the load in the stope, and takes it out of any that it was in.
-pub fn Ledger.assign(edit self, load: Id<Load>, stope: Id<Stope>) {
-  require @loads.has(load) and @stopes.has(stope)
+// Takes each load out of any stope that it's in or set aside from, and puts it where it's to go.
+// That may let others back in.
+pub fn Ledger.transfer(edit self, transfers: [Transfer]) {
+  proved require are_well_formed(self, transfers)
   spec was = old self
 
-  // It's refused only if it would break a rule, and then nothing changes.
-  claim succeeds == is_allowed(was, load, stope)
-  claim if fails { identical(self, was) } else { is_move(was, self, load, stope) }
+  // They're refused only if they would break a rule, and then nothing changes.
+  claim succeeds == are_allowed(was, transfers)
+  claim if fails { identical(self, was) } else { are_moved(was, self, transfers) }
   claim if was.is_settled() { @is_settled() }
 
-  if @refusal(load, stope) is some(reason) { fail reason }
-  if @stope_of(load) == stope { return }
-  @unassign(load)
-  @link(load, stope)
+  for stope, intake in @intakes(transfers) {
+    if @intake_refusal(intake, stope) is some(reason) { fail Refused { reason, stope, intake } }
+  }
+
+  // Each stope is settled just once, since it may have very many loads set aside.
+  left = Set.of(transfers.filter_map(transfer => @named_stope(transfer.load)))
+  for transfer in transfers {
+    @unlink(transfer.load)
+    if transfer.to is some(stope) { @link(transfer.load, stope) }
+  }
+
+  for stope in left { @settle(stope) }
 }
 
-// Leaves the load with no stope, even if it's set aside. That may let others back in.
-pub fn Ledger.unassign(edit self, load: Id<Load>) {
-  require @loads.has(load)
-  claim is_move(old self, self, load, none)
-  claim if (old self).is_settled() { @is_settled() }
+// Returns what the transfers ask of each stope that any of them goes to.
+fn Ledger.intakes(self, transfers: [Transfer]) -> Map<Id<Stope>, Intake> {
+  var intakes = Map<Id<Stope>, Intake>()
+  for transfer in transfers {
+    stope = transfer.to else continue
+    load = @loads.at(transfer.load)
+    edit intake = intakes.get_or_insert_by(stope, () => Intake { earliest: load, kilograms: 0 })
+    if list_order(load) < list_order(intake.earliest) { intake.earliest = load }
+    if @stope_of(transfer.load) != stope { intake.kilograms += load.tonnes.units }
+  }
 
-  stope = @named_stope(load) else return
-  @unlink(load)
-  @settle(stope)
+  intakes
 }
 
 // Takes in the stope's set-aside loads that were drawn since its firing, oldest first, up to the
@@ -231,30 +260,81 @@ pub spec fn is_allowed(ledger: Ledger, load: Id<Load>, stope: Id<Stope>) -> Bool
           <= target.fired.units + target.tolerance.units))
 }
 
-// True if the load is now in `to`, its exact tonnage has gone with it, and nothing else has
-// changed, except that loads which were set aside from the stope that it left may be in it again.
-pub spec fn is_move(was: Ledger, now: Ledger, load: Id<Load>, to: Id<Stope>?) -> Bool {
+// True if the loads and the stopes exist, and no load is there twice.
+pub spec fn are_well_formed(ledger: Ledger, transfers: [Transfer]) -> Bool {
+  every at, transfer in transfers {
+    ledger.loads.has(transfer.load)
+      and (if transfer.to is some(stope) { ledger.stopes.has(stope) } else { true })
+      and every earlier in 0..at { transfers[earlier].load != transfer.load }
+  }
+}
+
+// True if each stope was fired in time for the loads that go to it, has none set aside, and has
+// room for them all.
+pub spec fn are_allowed(ledger: Ledger, transfers: [Transfer]) -> Bool {
+  every transfer in transfers {
+    if transfer.to is some(stope) {
+      is_in_time(ledger, transfer.load, stope)
+        and not ledger.needs_mending(stope)
+        and arriving(ledger, transfers, stope) <= ledger.room(stope).units
+    }
+  }
+}
+
+// What the loads weigh that go to the stope, and aren't in it already.
+spec fn arriving(ledger: Ledger, transfers: [Transfer], stope: Id<Stope>) -> Int {
+  transfers.sum(transfer => {
+    is_arriving = transfer.to == stope and ledger.stope_of(transfer.load) != stope
+    if is_arriving { weight(ledger, transfer.load) } else { 0 }
+  })
+}
+
+// What the loads weigh that are in the stope, and go elsewhere.
+spec fn leaving(ledger: Ledger, transfers: [Transfer], stope: Id<Stope>) -> Int {
+  transfers.sum(transfer => {
+    is_leaving = transfer.to != stope and ledger.stope_of(transfer.load) == stope
+    if is_leaving { weight(ledger, transfer.load) } else { 0 }
+  })
+}
+
+spec fn weight(ledger: Ledger, load: Id<Load>) -> Int {
+  if ledger.loads.has(load) { ledger.loads.at(load).tonnes.units } else { 0 }
+}
+
+// True if each load is now where it was to go, its exact tonnage has gone with it, and nothing else
+// has changed, except that loads which were set aside from a stope that one left may be in it
+// again.
+pub spec fn are_moved(was: Ledger, now: Ledger, transfers: [Transfer]) -> Bool {
   identical(now.stopes, was.stopes)
     and identical(now.loads, was.loads)
-    and was.loads.has(load)
-    and now.stope_of(load) == to
-    and (every other: Id<Load> {
-      now.named_stope(other) == if other == load { to } else { was.named_stope(other) }
+    and (every transfer in transfers {
+      now.stope_of(transfer.load) == transfer.to and now.named_stope(transfer.load) == transfer.to
     })
     and (every other: Id<Load> {
-      if other != load and now.stope_of(other) != was.stope_of(other) {
-        was.stope_of(other) is none and now.stope_of(other) == was.named_stope(load)
+      if not is_among(transfers, other) {
+        now.named_stope(other) == was.named_stope(other)
+          and (now.stope_of(other) == was.stope_of(other)
+            or (now.stope_of(other) is some(stope) and is_left(was, transfers, stope)))
       }
     })
     and (every stope: Id<Stope> {
       if was.stopes.has(stope)
-          and not (was.named_stope(load) == stope and was.needs_mending(stope)) {
+          and not (is_left(was, transfers, stope) and was.needs_mending(stope)) {
         now.drawn(stope).units
           == was.drawn(stope).units
-            - (if was.stope_of(load) == stope { was.loads.at(load).tonnes.units } else { 0 })
-            + (if to == stope { was.loads.at(load).tonnes.units } else { 0 })
+            - leaving(was, transfers, stope)
+            + arriving(was, transfers, stope)
       }
     })
+}
+
+spec fn is_among(transfers: [Transfer], load: Id<Load>) -> Bool {
+  any transfer in transfers { transfer.load == load }
+}
+
+// True if one of the loads is in the stope, or is set aside from it.
+spec fn is_left(ledger: Ledger, transfers: [Transfer], stope: Id<Stope>) -> Bool {
+  any transfer in transfers { ledger.named_stope(transfer.load) == stope }
 }
 
 // The rule for setting aside, which takes no account of where any load is now. A load is in the

@@ -15,13 +15,18 @@ fn ledger_with(buckets: [(Moment, mine.Tonnage)]) -> Ledger {
   Ledger.new(stopes, loads, Groups.new())
 }
 
-fn Ledger.put(edit self, load: Size, stope: Size) {
-  @assign(@loads.id_at(load), @stopes.id_at(stope))
+// The loads and the stopes are given by their positions.
+fn Ledger.put_all(edit self, moves: [(Size, Size?)]) {
+  @transfer(moves.map(((load, stope)) => {
+    Transfer { load: @loads.id_at(load), to: stope.map(at => @stopes.id_at(at)) }
+  }))
 }
+
+fn Ledger.put(edit self, load: Size, stope: Size?) { @put_all([(load, stope)]) }
 
 test "a load can be drawn at the firing or long after it, but not a second before" {
   var ledger = ledger_with([(six - 1s, 1), (six, 2), (six + 24h * 365_000, 4)])
-  expect ledger.put(0, 0) fails :fired_later
+  expect ledger.put(0, 0) fails Refused { reason: :fired_later, .. }
   ledger.put(1, 0)
   ledger.put(2, 0)
   expect ledger.totals == [6, 0]
@@ -31,7 +36,7 @@ test "a stope can be filled to its tolerance, and not a kilogram more" {
   var ledger = ledger_with([(six, 10.5), (six, 10.5), (six, 0.001)])
   ledger.put(0, 0)
   ledger.put(1, 0)
-  expect ledger.put(2, 0) fails :no_room
+  expect ledger.put(2, 0) fails Refused { reason: :no_room, .. }
 
   // A load that's already there takes no more room.
   ledger.put(1, 0)
@@ -43,9 +48,33 @@ test "a load's tonnage goes with it, and stays if its move is refused" {
   ledger.put(0, 0)
   ledger.put(0, 1)
   ledger.put(1, 0)
-  expect ledger.put(0, 0) fails :no_room
+  expect ledger.put(0, 0) fails Refused { reason: :no_room, .. }
   expect ledger.totals == [9, 12.345]
 
-  for _ in 0..2 { ledger.unassign(ledger.loads.id_at(0)) }
+  for _ in 0..2 { ledger.put(0, none) }
   expect ledger.totals == [9, 0] and ledger.stope_of(ledger.loads.id_at(0)) is none
+}
+
+test "loads are judged together, and those that are there already need no room" {
+  var ledger = ledger_with([(six, 10.5), (six, 10.5), (six, 0.001)])
+  ledger.put(0, 0)
+  expect ledger.put_all([(1, 0), (2, 0)]) fails Refused { reason: :no_room, .. }
+  expect ledger.totals == [10.5, 0]
+
+  ledger.put_all([(0, 0), (1, 0), (2, 1)])
+  expect ledger.totals == [21, 0.001]
+}
+
+test "no load moves if any stope refuses its own, wherever the early one is among them" {
+  var ledger = ledger_with([(six, 1), (six, 2), (six - 1s, 4)])
+  expect ledger.put_all([(0, 0), (1, 1), (2, 1)]) fails Refused { reason: :fired_later, .. }
+  expect ledger.totals == [0, 0]
+}
+
+test "loads that weigh more together than a tonnage can hold are refused" {
+  var ledger = ledger_with(List.filled(20, (six, mine.Tonnage(1_000_000_000_000_000))))
+  expect ledger.put_all(List.filled_by(20, at => (at, some(Size(0))))) fails Refused {
+    reason: :no_room,
+    ..,
+  }
 }

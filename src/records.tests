@@ -2,8 +2,8 @@ import file_details
 import sim
 import system { FakeDisk, FakeLog }
 import tasks
-import ./ledger { Refusal }
-import ./sheets { Conflict, Place }
+import ./ledger { Refused }
+import ./sheets { Conflict, Move, Place }
 
 const stopes = "stope,fired_at,fired_tonnes,tolerance_tonnes\nNorth,2027-01-04 06:00,20,1\n"
 
@@ -24,7 +24,8 @@ with Fs, Disk, FileInfo, FileControl = disk_with_records(), Log = FakeLog.new()
 fn open() -> Records { Records.open("stopes.csv", "loads.csv") }
 
 fn Records.put_in_north(edit self, position: Size) {
-  @save(Change { load: @book.ledger.loads.values[position], from: Place {}, to: "North" })
+  move = Move { load: @book.ledger.loads.values[position], from: Place {}, to: "North" }
+  @save(Change { kind: :selected, moves: [move] })
 }
 
 test "a change is saved, along with rows that arrived meanwhile" {
@@ -39,8 +40,8 @@ test "a change is saved, along with rows that arrived meanwhile" {
 test "a clerk can't use room, or take a load, that another has just taken" {
   var first = open(), second = open(), third = open()
   first.put_in_north(0)
-  expect second.put_in_north(1) fails Refusal.no_room
-  expect third.put_in_north(0) fails Conflict {}
+  expect second.put_in_north(1) fails Refused { reason: :no_room, .. }
+  expect third.put_in_north(0) fails Conflict.load_changed("B1")
   expect Fs.files["loads.csv"] == loads("North", "")
   expect second.book.loads_text == loads("North", "")
 }
@@ -48,7 +49,7 @@ test "a clerk can't use room, or take a load, that another has just taken" {
 test "a firing time that has just been corrected counts" {
   var records = open()
   Fs.files["stopes.csv"] = stopes.replace("06:00", "07:05").into_bytes()
-  expect records.put_in_north(0) fails Refusal.fired_later
+  expect records.put_in_north(0) fails Refused { reason: :fired_later, .. }
   expect Fs.files["loads.csv"] == loads("", "")
 }
 

@@ -37,9 +37,10 @@ pub fn Seen.surprise(
   listed: [Id<Load>],
   is_listed: fn(Load, Place) -> Bool,
 ) -> Surprise? {
-  if @place_of(change.load.ticket).stope != change.from.stope { return :load_changed }
+  move = change.first()
+  if @place_of(move.load.ticket).stope != move.from.stope { return :load_changed }
   if @refusal is some(message) { return :refusal(message) }
-  span = Span.around(try @just_saved, change.load, shown, listed)
+  span = Span.around(try @just_saved, move.load, shown, listed)
   actual = listed.filter(id => span.has(shown.ledger.loads.at(id)))
   expected = @book.ledger.loads.values
     .filter(load => span.has(load) and is_listed(load, @place_of(load.ticket)))
@@ -54,16 +55,15 @@ pub fn Seen.surprise(
     return if is_by_asides { :asides_changed } else { :list_changed }
   }
 
-  if change.to is not none and stope_names(shown) != stope_names(@book.value) {
-    return :list_changed
-  }
+  if move.to is not none and stope_names(shown) != stope_names(@book.value) { return :list_changed }
 
   none
 }
 
 pub fn Seen.end_save(edit self, change: Change, is_done: Bool, now: MonotonicTime) {
-  if is_done { @own_changes[change.load.ticket] = change.to }
-  @just_saved = if is_done { change.load } else { none }
+  move = change.first()
+  if is_done { @own_changes[move.load.ticket] = move.to }
+  @just_saved = if is_done { move.load } else { none }
   @unread_since = now
 }
 

@@ -3,7 +3,7 @@ import csv
 import idmap { Groups, Id, IdMap }
 import unicode
 import ./cells { BadLine, Sheet, cell_in, row_count, time_in, tonnage_in }
-import ./ledger { Ledger, is_allowed, is_move }
+import ./ledger { Ledger, Transfer, are_allowed, are_moved, are_well_formed }
 import ./mine { Load, Stope }
 
 // Both files, and the ledger that they describe.
@@ -44,10 +44,21 @@ pub data Place { stope: Text? = none, is_aside: Bool = false }
 
 // A move of a load, as the clerk saw it, between stopes or to or from none. It has names and not
 // ids, so that it means the same after the files have been read again.
-pub data Change { load: Load, from: Place, to: Text? }
+pub data Move { load: Load, from: Place, to: Text? }
 
-// Someone else has changed what a Change was about.
-pub data Conflict {}
+// How the clerk chose the loads.
+pub type Kind = selected | marked
+
+// They're oldest first, and no load has two.
+pub type Moves = List<Move> where it.size > 0
+
+// Moves that are made all together, or not at all.
+pub data Change { kind: Kind, moves: Moves }
+
+pub fn Change.first(self) -> read Move { @moves[0] }
+
+// Someone else has changed or removed the load with this ticket, or removed the stope of this name.
+pub type Conflict = load_changed(Text) | stope_gone(Text)
 
 // A load that would break one of the mine's rules is set aside. Any other mistake fails.
 pub fn Workbook.read(stopes_text: Str, loads_text: Str) -> Workbook {
@@ -125,60 +136,95 @@ pub fn Workbook.place_of(self, load: Id<Load>) -> Place {
   Place { stope: @ledger.stopes.at(stope).name, is_aside: @ledger.stope_of(load) is none }
 }
 
-// Makes the change in the ledger, and in the one cell of the loads file that records it.
+// Makes the change in the ledger, and in the cells of the loads file that record it.
 pub fn Workbook.apply(edit self, change: Change) {
   spec was = old self
 
   claim if fails { identical(self, was) } else { is_applied(was, self, change) }
 
-  // It's a conflict just if the load isn't as the clerk saw it, or the chosen stope has gone.
-  claim (fails Conflict) == not any load: Id<Load> {
-    any to: Id<Stope>? {
-      is_as_seen(was.ledger, load, change) and is_chosen(was.ledger, to, change)
-    }
-  }
+  // It's a conflict just if a load isn't as the clerk saw it, or a chosen stope has gone.
+  claim (fails Conflict) == not is_current(was.ledger, change)
 
   // Otherwise it's refused only if it would break a rule.
-  claim every load: Id<Load> {
-    every to: Id<Stope>? {
-      if is_as_seen(was.ledger, load, change) and is_chosen(was.ledger, to, change) {
-        succeeds == if to is some(stope) { is_allowed(was.ledger, load, stope) } else { true }
-      }
-    }
+  claim if is_current(was.ledger, change) {
+    succeeds
+      == (is_already_there(was.ledger, change.kind, was.transfers_for(change))
+        or are_allowed(was.ledger, was.transfers_for(change)))
   }
 
-  // The file is changed by setting that load's cell to its stope's name, and in no other way.
+  // The file is changed by setting those loads' cells to their stopes' names, and in no other way.
   claim if succeeds {
-    was.rows_by_ticket.get(change.load.ticket) is some(place)
-      and @loads_text == csv.with_changes(was.loads_text, csv.Writer.for_programs(','), [
-        :set(
-          place.number,
-          place.stope_column,
-          name_of(@ledger, @ledger.stope_of(place.id)) else "",
-        ),
-      ])
+    @loads_text == csv.with_changes(
+      was.loads_text,
+      csv.Writer.for_programs(','),
+      was.cells_for(change.kind, was.transfers_for(change)),
+    )
   }
 
-  row = @rows_by_ticket.get(change.load.ticket) else fail Conflict {}
-  if @ledger.loads.at(row.id) != change.load { fail Conflict {} }
-  if @place_of(row.id).stope != change.from.stope { fail Conflict {} }
-
-  // The clerk meant to mend it, and doesn't know that it's in its stope again.
-  if change.from.is_aside and @ledger.stope_of(row.id) is not none { fail Conflict {} }
-  if change.to is some(name) {
-    @ledger.assign(row.id, @find_stope(name) else fail Conflict {})
-  } else {
-    @ledger.unassign(row.id)
-  }
-
-  cell = csv.Change.set(row.number, row.stope_column, @place_of(row.id).stope else "")
-  @loads_text = csv.with_changes(@loads_text, csv.Writer.for_programs(','), [cell]) catch _ {
-    panic("the row was read from this text")
+  if @conflict(change) is some(conflict) { fail conflict }
+  transfers = @transfers_for(change)
+  cells = @cells_for(change.kind, transfers)
+  if not is_already_there(@ledger, change.kind, transfers) { @ledger.transfer(transfers) }
+  @loads_text = csv.with_changes(@loads_text, csv.Writer.for_programs(','), cells) catch _ {
+    panic("the rows were read from this text")
   }
 }
 
-// True if the load that the clerk saw has gone to the stope that they chose, and no other's
-// cell names a different stope.
+// A load that has changed counts before a stope that has gone.
+fn Workbook.conflict(self, change: Change) -> Conflict? {
+  for move in change.moves {
+    if not @has_as_seen(move) { return :load_changed(move.load.ticket) }
+  }
+
+  for move in change.moves {
+    if move.to is some(name) and @find_stope(name) is none { return :stope_gone(name) }
+  }
+
+  none
+}
+
+fn Workbook.has_as_seen(self, move: Move) -> Bool {
+  load = @find_load(move.load.ticket) else return false
+  place = @place_of(load)
+
+  // The clerk meant to mend it, and doesn't know that it's in its stope again.
+  if move.from.is_aside and not place.is_aside { return false }
+  @ledger.loads.at(load) == move.load and place.stope == move.from.stope
+}
+
+fn Workbook.transfers_for(self, change: Change) -> List<Transfer> {
+  var transfers = List<Transfer>(), loads = Set<Id<Load>>()
+  for move in change.moves {
+    load = @find_load(move.load.ticket) else panic("there's no conflict")
+    to = move.to.map(name => @find_stope(name) else panic("there's no conflict"))
+    if not loads.add(load) { panic("no load has two moves") }
+    transfers.push(Transfer { load, to })
+  }
+
+  transfers
+}
+
+// True if the selected load is in the chosen stope, which then doesn't refuse it for any reason.
+fn is_already_there(ledger: Ledger, kind: Kind, transfers: [Transfer]) -> Bool {
+  kind is :selected
+    and transfers is [only]
+    and only.to is some(stope)
+    and ledger.stope_of(only.load) == stope
+}
+
+// A marked load that stays where it is keeps its cell, however that's spelled.
+fn Workbook.cells_for(self, kind: Kind, transfers: [Transfer]) -> List<csv.Change> {
+  transfers
+    .filter(transfer => kind is :selected or @ledger.named_stope(transfer.load) != transfer.to)
+    .map(transfer => {
+      row = @rows_by_ticket[@ledger.loads.at(transfer.load).ticket]
+      name = transfer.to.map(stope => copy @ledger.stopes.at(stope).name)
+      csv.Change.set(row.number, row.stope_column, name else "")
+    })
+}
+
+// True if each load that the clerk saw has gone to the stope that they chose, and no other's cell
+// names a different stope.
 pub spec fn is_applied(was: Workbook, now: Workbook, change: Change) -> Bool {
   opaque
 
@@ -186,35 +232,52 @@ pub spec fn is_applied(was: Workbook, now: Workbook, change: Change) -> Bool {
 
   now.stopes_text == was.stopes_text
     and identical(now.rows_by_ticket, was.rows_by_ticket)
-    and any load: Id<Load> {
-      is_as_seen(was.ledger, load, change)
-        and is_chosen(was.ledger, now.ledger.stope_of(load), change)
-        and is_move(was.ledger, now.ledger, load, now.ledger.stope_of(load))
+    and any transfers: List<Transfer> {
+      stand_for(was.ledger, transfers, change) and are_moved(was.ledger, now.ledger, transfers)
     }
 }
 
-// True if the load is in the stope that the clerk chose.
+// True if each load is in the stope that the clerk chose.
 pub spec fn is_done(ledger: Ledger, change: Change) -> Bool {
   opaque
-  any load: Id<Load> {
-    ledger.loads.has(load)
-      and ledger.loads.at(load) == change.load
-      and is_chosen(ledger, ledger.stope_of(load), change)
+  every move in change.moves {
+    any load: Id<Load> {
+      ledger.loads.has(load)
+        and ledger.loads.at(load) == move.load
+        and is_chosen(ledger, ledger.stope_of(load), move)
+    }
+  }
+}
+
+// True if each load is as the clerk saw it, and each stope that they chose is still there.
+spec fn is_current(ledger: Ledger, change: Change) -> Bool {
+  every move in change.moves {
+    (any load: Id<Load> { is_as_seen(ledger, load, move) })
+      and any to: Id<Stope>? { is_chosen(ledger, to, move) }
+  }
+}
+
+// True if there's one transfer for each move, of the load that was seen to the stope that was
+// chosen.
+spec fn stand_for(ledger: Ledger, transfers: [Transfer], change: Change) -> Bool {
+  transfers.size == change.moves.size and every at, transfer in transfers {
+    is_as_seen(ledger, transfer.load, change.moves[at])
+      and is_chosen(ledger, transfer.to, change.moves[at])
   }
 }
 
 // True if the load's ticket, time, loader, tonnage and stope are all still what the clerk saw, and
 // if they saw it set aside, it still is.
-pub spec fn is_as_seen(ledger: Ledger, load: Id<Load>, change: Change) -> Bool {
+pub spec fn is_as_seen(ledger: Ledger, load: Id<Load>, move: Move) -> Bool {
   ledger.loads.has(load)
-    and ledger.loads.at(load) == change.load
-    and name_of(ledger, ledger.named_stope(load)) == change.from.stope
-    and not (change.from.is_aside and ledger.stope_of(load) is not none)
+    and ledger.loads.at(load) == move.load
+    and name_of(ledger, ledger.named_stope(load)) == move.from.stope
+    and not (move.from.is_aside and ledger.stope_of(load) is not none)
 }
 
 // True if `to` is the stope that the clerk chose, or is none and they chose to unassign the load.
-spec fn is_chosen(ledger: Ledger, to: Id<Stope>?, change: Change) -> Bool {
-  name = change.to else return to is none
+spec fn is_chosen(ledger: Ledger, to: Id<Stope>?, move: Move) -> Bool {
+  name = move.to else return to is none
   to is some(stope)
     and ledger.stopes.has(stope)
     and is_called(ledger.stopes.at(stope), unicode.name_key(name))

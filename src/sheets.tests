@@ -92,7 +92,9 @@ test "a load can be taken out if it has just been set aside, but not if it has j
   rows = "1,2027-01-04 07:00,A,2,North"
   var counted = book_with(rows)
   var aside = Workbook.read(two_stopes.replace("06:00", "08:00"), load_header + rows)
-  expect counted.apply(change_of(aside, 0, each(none, some("South")))) fails Conflict {}
+  expect counted.apply(change_of(aside, 0, each(none, some("South")))) fails Conflict.load_changed(
+    "1"
+  )
   aside.apply(change_of(counted, 0, none))
   expect aside.loads_text == load_header + "1,2027-01-04 07:00,A,2,"
 }
@@ -110,9 +112,13 @@ test "a damaged file is read or refused, with no panic" (position: u16, new_byte
   _ = Workbook.read(two_stopes, damaged.utf8_lossy()) catch e { expect e.file is :loads }
 }
 
-fn change_of(book: Workbook, position: Size, to: Text?) -> Change {
+fn move_of(book: Workbook, position: Size, to: Text?) -> Move {
   load = book.ledger.loads.id_at(position)
-  Change { load: book.ledger.loads.at(load), from: book.place_of(load), to }
+  Move { load: book.ledger.loads.at(load), from: book.place_of(load), to }
+}
+
+fn change_of(book: Workbook, position: Size, to: Text?) -> Change {
+  Change { kind: :selected, moves: [move_of(book, position, to)] }
 }
 
 test "a change touches one cell, and leaves every other byte alone" {
@@ -141,10 +147,10 @@ test "a change is a conflict if its load or its stope isn't as the clerk saw it"
   seen = Workbook.read(two_stopes, load_header + "1,2027-01-04 07:00,A,2,")
   row = each("", "1,2027-01-04 07:00,A,2,South", "1,2027-01-04 07:00,A,3,")
   var book = Workbook.read(two_stopes, load_header + row)
-  expect book.apply(change_of(seen, 0, "North")) fails Conflict {}
+  expect book.apply(change_of(seen, 0, "North")) fails Conflict.load_changed("1")
 
   var unchanged = copy seen
-  expect unchanged.apply(change_of(seen, 0, "East")) fails Conflict {}
+  expect unchanged.apply(change_of(seen, 0, "East")) fails Conflict.stope_gone("East")
 }
 
 // Loads files as other programs write them. Only tests cover which bytes a load's stope cell is.
@@ -190,7 +196,7 @@ data Layout {
   empty_at_end: EmptyRows,
 }
 
-type Moves = List<(u8, Home)> where it.size <= 8
+type Choices = List<(u8, Home)> where it.size <= 8
 
 fn quoted(cell: Str) -> Text { "\"{cell.replace("\"", "\"\"")}\"" }
 
@@ -233,7 +239,7 @@ fn homes_in(book: Workbook) -> List<Text> {
 test "in any layout, a change rewrites its own cell, and the file reads back as the ledger" (
   layout: Layout,
   start: Rows,
-  moves: Moves,
+  moves: Choices,
 ) {
   stopes = two_stopes + "{quoted(Home.awkward.stope)},2027-01-04 06:00,20,1"
   var rows: List<Row> = start, book = Workbook.read(stopes, layout.file(start))
@@ -248,6 +254,29 @@ test "in any layout, a change rewrites its own cell, and the file reads back as 
     expect homes_in(book) == rows.map(row => Text(row.home.stope))
     expect homes_in(Workbook.read(stopes, book.loads_text)) == homes_in(book)
   }
+}
+
+test "in any layout, a change to several loads rewrites just the cells of those that move" (
+  layout: Layout,
+  start: Rows,
+  marks: [Bool; 6],
+  home: Home,
+) {
+  stopes = two_stopes + "{quoted(Home.awkward.stope)},2027-01-04 06:00,20,1"
+  var rows: List<Row> = start, book = Workbook.read(stopes, layout.file(start))
+  var moves = List<Move>()
+  for at, edit row in rows {
+    if not marks[at] { continue }
+    moves.push(move_of(book, at, if home is :nowhere { none } else { home.stope }))
+    if row.home == home { continue }
+    row.padding = if row.has_quotes() { :quotes } else { :bare }
+    row.home = home
+  }
+
+  book.apply(Change { kind: :marked, moves: Moves.of(moves) else return })
+  expect book.loads_text == layout.file(rows)
+  expect homes_in(book) == rows.map(row => Text(row.home.stope))
+  expect homes_in(Workbook.read(stopes, book.loads_text)) == homes_in(book)
 }
 
 test "in any layout, a mistake is reported at its own line" (layout: Layout, start: Rows) {

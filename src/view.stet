@@ -6,7 +6,7 @@ import ./app { App, Tab }
 import ./ledger { Refusal }
 import ./mine { Load, Stope, Tonnes, format_time, format_tonnes }
 import ./search
-import ./sheets { Change }
+import ./sheets { Move }
 
 // Keys that are typed ahead arrive together, and Esc and the next one mustn't be read as Alt.
 pub const options = ui.Options { uses_alt: false }
@@ -49,7 +49,7 @@ pub fn show(edit app: App) {
   keys_from_anywhere(edit app)
   status_lines(app)
   ui.label(key_help(app), ui.theme().muted)
-  if app.to_confirm is some(change) { unassign_dialog(edit app, change) }
+  if app.to_confirm is some(change) { unassign_dialog(edit app, change.first()) }
   filter_dialog(edit app)
   if app.alert is some(message) { alert_dialog(edit app, message) }
 }
@@ -127,13 +127,13 @@ fn alert_dialog(edit app: App, message: Str) {
   })
 }
 
-fn unassign_dialog(edit app: App, change: Change) {
-  ui.dialog("unassign", "Unassign {change.load.ticket}?", () => {
-    stope = change.from.stope else panic("only a load that has a stope can be unassigned")
-    if change.from.is_aside {
+fn unassign_dialog(edit app: App, move: Move) {
+  ui.dialog("unassign", "Unassign {move.load.ticket}?", () => {
+    stope = move.from.stope else panic("only a load that has a stope can be unassigned")
+    if move.from.is_aside {
       ui.text("Its cell will no longer name {stope}.")
     } else {
-      ui.text("Its {format_tonnes(change.load.tonnes)} t will go back to {stope}.")
+      ui.text("Its {format_tonnes(move.load.tonnes)} t will go back to {stope}.")
     }
 
     if ui.is_pressed(:enter, help: "unassign") { app.answer(true) }
