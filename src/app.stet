@@ -2,6 +2,7 @@
 import idmap { Id }
 import ./ledger { Ledger, Refusal, Refused }
 import ./loaders { Neighbors, Trails }
+import ./marks { Marks, Tally }
 import ./mine { Load, Stope, format_time, format_tonnes, list_order }
 import ./records { FileProblem, Records }
 import ./search
@@ -24,6 +25,9 @@ pub type App {
   pub readonly filter: Text = "",
   pub readonly loads: List<Id<Load>> = [],
   pub load_row: Size = 0,
+  marks: Frozen<Marks> = Frozen.of(Marks.new()),
+  // It's none unless some load is marked.
+  pub readonly marked: Tally? = none,
   // What's being typed as the next filter.
   pub filter_draft: Text? = none,
   // What has been typed of a stope's name, and the stopes that match it.
@@ -69,15 +73,44 @@ pub fn App.refusal(self, stope: Id<Stope>) -> Refusal? {
 }
 
 pub fn App.open_tab(edit self, tab: Tab) {
+  @clear_marks()
   @tab = tab
   @refresh(near: @last_changed)
 }
 
 // An empty filter lists every load. The selection stays where it is if it can.
 pub fn App.set_filter(edit self, filter: Str) {
+  if filter.trim() != @filter { @clear_marks() }
   @filter = filter.trim()
   @refresh(near: @selected_load().map(load => copy @ledger().loads.at(load)))
 }
+
+pub fn App.is_marked(self, load: Id<Load>) -> Bool { @marks.has(@ledger().loads.at(load)) }
+
+// Marks or unmarks the selected load, and selects the next.
+pub fn App.toggle_mark(edit self) {
+  load = @selected_load() else return
+  book = @records.book
+  @marks.edit_value(marks => marks.toggle(book.value, load))
+  @count_marks()
+  if @load_row + 1 < @loads.size { @load_row += 1 }
+}
+
+// Adds the listed loads of the selected one's run to the marks.
+pub fn App.mark_run(edit self) {
+  run = Set.of(loaders.run_of(@ledger(), @selected_load() else return))
+  book = @records.book
+  listed = @loads.filter(load => run.has(load))
+  @marks.edit_value(marks => for load in listed { marks.add(book.value, load) })
+  @count_marks()
+}
+
+pub fn App.clear_marks(edit self) {
+  @marks = Frozen.of(Marks.new())
+  @count_marks()
+}
+
+fn App.count_marks(edit self) { @marked = @marks.tally() }
 
 pub fn App.search(edit self, typed: Str) {
   @typed = typed

@@ -1,4 +1,5 @@
 // A clerk's screen, run with no terminal, on stopes.csv and loads.csv.
+import tasks
 import extra/term_ui as ui
 import extra/tui
 import ./app { App }
@@ -10,6 +11,7 @@ pub const right = "\x1b[C"
 pub const left = "\x1b[D"
 pub const delete = "\x1b[3~"
 pub const escape = "\x1b"
+pub const ctrl_r = "\x12"
 
 pub data Desk { app: App, session: ui.Session }
 
@@ -24,6 +26,11 @@ pub fn Desk.press(edit self, keys: Str) -> tui.Frame {
   @session.render((edit provider) => with ui.View = edit provider { view.show(edit app) })
 }
 
+pub fn Desk.pause_and_press(edit self, keys: Str) -> tui.Frame {
+  _ = tasks.sleep(1s)
+  @press(keys)
+}
+
 // Drops the borders and the padding.
 fn plain(line: Str) -> Text { line.replace("│", " ").words().list().join(" ") }
 
@@ -35,4 +42,9 @@ pub fn selected(frame: tui.Frame) -> Text {
 // Returns the table rows that start with `prefix`.
 pub fn rows(frame: tui.Frame, prefix: Str) -> List<Text> {
   frame.text().lines().map(line => plain(line)).filter(line => line.starts_with(prefix))
+}
+
+// Returns the tickets of the rows that are shown as marked.
+pub fn marked(frame: tui.Frame) -> List<Text> {
+  rows(frame, "* ").map(row => Text(row.words().list()[1]))
 }

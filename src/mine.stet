@@ -33,6 +33,14 @@ pub fn format_tonnes(tonnes: Tonnes, places: Size = 0) -> Text {
   text.first_bytes(text.size - unneeded).trim_suffix(".")
 }
 
+// Writes a sum of tonnages as format_tonnes does, though it may be more than a Tonnes can hold.
+pub fn format_total(kilograms: i128) -> Text {
+  require kilograms >= 0
+
+  fraction = format_tonnes(Tonnes.units(Int(kilograms % 1000))).trim_prefix("0")
+  "{(kilograms / 1000).text().with_commas()}{fraction}"
+}
+
 // Reads a time on the mine's own clock, such as 2027-01-04 06:00 or 2027-01-04T06:00:30. It's held
 // as if it were in UTC. A fraction of a second is refused, since dropping any of it could make a
 // later firing look like a tie.

@@ -61,3 +61,7 @@ test "times are in the order that they're written in, whichever field first diff
   expect (first < second) == (one < other) and (first == second) == (one == other)
   expect format_time(first) == written(one).trim_suffix(":00")
 }
+
+test "a total is written as the same tonnage would be" (tonnes: Tonnage) {
+  expect format_total(tonnes.units) == format_tonnes(tonnes)
+}

@@ -1,33 +1,13 @@
 // A clerk works on the files in sample/, and pauses between changes.
 import io
 import system { FakeDisk, FakeLog }
-import tasks
-import extra/tui
-import ./desk { Desk, delete, down, escape, left, right, rows, selected }
+import ./desk { delete, down, escape, left, right, rows, selected }
 import ./records { FileProblem }
+import ./sample_files { desk_with, drawn_from, loads, stopes, with_stope }
 
 with Fs, Disk, FileInfo, FileControl = FakeDisk.new(), Log = FakeLog.new()
 
 const end = "\x1b[F"
-const stopes: Str = embed "../sample/stopes.csv"
-const loads: Str = embed "../sample/loads.csv"
-
-fn desk_with(stopes_text: Str = stopes, loads_text: Str = loads) -> Desk {
-  Fs.files["stopes.csv"] = copy stopes_text.bytes
-  Fs.files["loads.csv"] = copy loads_text.bytes
-  Desk.open()
-}
-
-fn Desk.pause_and_press(edit self, keys: Str) -> tui.Frame {
-  _ = tasks.sleep(1s)
-  @press(keys)
-}
-
-// Returns the text with this in the last cell of the load's row.
-fn with_stope(text: Str, ticket: Str, stope: Str) -> Text {
-  row = text.lines().first_where(line => line.starts_with(ticket)) else panic("it has a row")
-  text.replace(row, "{row.cut_last(',').0},{stope}")
-}
 
 test "nothing is saved while a logger has the loads file open, so its load isn't lost" {
   arrival = "B3000,2027-01-06 12:00,LHD-03,13,\n"
@@ -50,11 +30,6 @@ test "a program that only reads the loads file doesn't hold up a save" {
 }
 
 const fired_later = stopes.replace("2026-12-28 18:00", "2027-01-02 07:15")
-
-// Returns the tonnage that's drawn from a stope, and its room and mark.
-fn drawn_from(frame: tui.Frame, stope: Str) -> Text {
-  rows(frame, "{stope} 202")[0].words().list()[6..].join(" ")
-}
 
 test "loads that a corrected firing makes too early are set aside" {
   var desk = desk_with(fired_later)

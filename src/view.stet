@@ -4,7 +4,8 @@ import extra/term_ui as ui
 import extra/tui { Style }
 import ./app { App, Tab }
 import ./ledger { Refusal }
-import ./mine { Load, Stope, Tonnes, format_time, format_tonnes }
+import ./marks { Tally }
+import ./mine { Load, Stope, Tonnes, format_time, format_tonnes, format_total }
 import ./search
 import ./sheets { Move }
 
@@ -12,6 +13,7 @@ import ./sheets { Move }
 pub const options = ui.Options { uses_alt: false }
 
 const load_columns = [
+  ui.TableColumn { title: "", width: :fixed(1) },  // It's left out unless some load is marked.
   ui.TableColumn { title: "Load", width: :at_most(14) },
   ui.TableColumn { title: "Drawn at", width: :fit },
   ui.TableColumn { title: "Loader", width: :at_most(14) },
@@ -87,15 +89,21 @@ fn status_lines(app: App) {
 
   aside = aside_line(app)
   if aside is some(line) { ui.text(line, Style { color: :yellow }) }
+  if app.marked is some(tally) { ui.text(marks_line(tally), Style { bold: true }) }
   stope = if ui.has_focus("search") { app.stopes.get(app.stope_row) } else { none }
   match app.notice {
     some(:done(message)) => ui.text(message, Style { color: :green })
     some(:refused(message)) => ui.text(message, Style { color: :red, bold: true })
-    none => if stope is none and aside is none { ui.label("") }
+    none => if stope is none and aside is none and app.marked is none { ui.label("") }
   }
 
   // The list cuts off the end of a long name, which is where its number is.
   if stope is some(id) { ui.text("Selected: {app.ledger().stopes.at(id).name}") }
+}
+
+fn marks_line(tally: Tally) -> Text {
+  "{tally.count.with_commas()} marked: {format_total(tally.kilograms)} t, "
+    + "drawn {format_time(tally.first.drawn_at)} to {format_time(tally.last_drawn_at)}"
 }
 
 // Returns none unless the selected load is set aside. Its row may cut off the stope's name.
@@ -158,7 +166,8 @@ fn filter_dialog(edit app: App) {
 }
 
 fn loads_title(app: App) -> Text {
-  if app.filter.is_empty() { "Loads" } else { "Loads with \"{app.filter}\" (Esc lists them all)" }
+  if app.filter.is_empty() { return "Loads" }
+  "Loads with \"{app.filter}\"{if app.marked is none { " (Esc lists them all)" } else { "" }}"
 }
 
 fn load_tabs(edit app: App) {
@@ -171,22 +180,51 @@ fn load_tabs(edit app: App) {
 }
 
 fn load_list(edit app: App) {
+  mark_on_keys(edit app)
   search_on_typing(edit app)
-  load_tabs(edit app)
+  ui.row(gap: 1, () => {
+    load_tabs(edit app)
+    ui.label(marking_help(app), ui.theme().muted, align: :right, width: :fill)
+  })
+
   if ui.is_pressed(:delete) { app.ask_to_unassign() }
   if ui.is_pressed(:char('/')) { app.filter_draft = "" }
-  if ui.is_pressed(:escape) { app.set_filter("") }
+  if ui.is_pressed(:escape) {
+    if app.marked is none { app.set_filter("") } else { app.clear_marks() }
+  }
+
   if app.loads.is_empty() {
     ui.label(empty_list_message(app.tab, not app.filter.is_empty()))
   }
 
+  first_column = Size(Int(app.marked is none))
   app.load_row = ui.table_list(
     "loads",
-    load_columns[..load_columns.size - Int(app.aside_count == 0)],
+    load_columns[first_column..load_columns.size - Int(app.aside_count == 0)],
     app.loads.size,
     app.load_row,
-    (row, column) => load_cell(app, app.loads[row], column),
+    (row, column) => load_cell(app, app.loads[row], first_column + column),
   )
+}
+
+// The line of keys at the bottom has no room for these.
+fn marking_help(app: App) -> Str {
+  if not ui.has_focus("loads") { return "" }
+  if app.marked is none { "Space mark · ^R run" } else { "Space · ^R run · Esc unmark" }
+}
+
+// This comes before search_on_typing, so that Space doesn't begin a search.
+fn mark_on_keys(edit app: App) {
+  if not ui.has_focus("loads") { return }
+  ui.intercept_keys(event => {
+    match event {
+      :key(:char(' '), :plain) => app.toggle_mark()
+      :key(:char('r'), :ctrl) => app.mark_run()
+      else => return false
+    }
+
+    true
+  })
 }
 
 // Typing while the loads have the focus begins a new search.
@@ -212,11 +250,12 @@ fn search_on_typing(edit app: App) {
 fn load_cell(app: App, id: Id<Load>, column: Size) {
   load = app.ledger().loads.at(id)
   match column {
-    0 => ui.label(load.ticket)
-    1 => ui.label(format_time(load.drawn_at))
-    2 => ui.label(load.loader)
-    3 => tonnes_cell(app, load.tonnes)
-    4 => ui.label(app.place_of(id).stope else "")
+    0 => if app.is_marked(id) { ui.label("*", Style { bold: true }) }
+    1 => ui.label(load.ticket)
+    2 => ui.label(format_time(load.drawn_at))
+    3 => ui.label(load.loader)
+    4 => tonnes_cell(app, load.tonnes)
+    5 => ui.label(app.place_of(id).stope else "")
     else => refusal_cell(app.ledger().aside_reason(id))
   }
 }
