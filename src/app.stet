@@ -3,11 +3,12 @@ import idmap { Id }
 import ./ledger { Ledger, Refusal, Refused }
 import ./loaders { Neighbors, Trails }
 import ./marks { Marks, Tally }
-import ./mine { Load, Stope, format_time, format_tonnes, list_order }
+import ./mine { Load, Stope, list_order }
 import ./records { FileProblem, Records }
 import ./search
-import ./seen { Seen, Surprise }
+import ./seen { Seen }
 import ./sheets { Change, Conflict, Move, Place, is_as_seen }
+import ./wording { describe }
 
 // What came of the clerk's last request. It's shown until the search changes.
 pub type Notice = done(Text) | refused(Text)
@@ -28,6 +29,8 @@ pub type App {
   marks: Frozen<Marks> = Frozen.of(Marks.new()),
   // It's none unless some load is marked.
   pub readonly marked: Tally? = none,
+  // Someone else's change may take a marked load off the list.
+  pub readonly unlisted_marks: Int = 0,
   // What's being typed as the next filter.
   pub filter_draft: Text? = none,
   // What has been typed of a stope's name, and the stopes that match it.
@@ -41,7 +44,7 @@ pub type App {
   // were typed ahead for the next load aren't applied to this one.
   pub alert: Text? = none,
   // An unassignment that's waiting for a yes. The file keeps no history to undo one from.
-  pub readonly to_confirm: Change? = none,
+  pub readonly to_confirm: Frozen<Change>? = none,
   // Each tab opens at this load, so that a slip is easy to find.
   last_changed: Load? = none,
 }
@@ -63,8 +66,10 @@ pub fn App.neighbors(self, load: Id<Load>) -> Neighbors {
   @trails.neighbors(@ledger(), @ledger().loads.at(load))
 }
 
-// Returns why the selected load can't go to this stope, or else why no other could.
+// Returns why the marked loads can't go to this stope. If there are none, it returns why the
+// selected load can't, or else why no other could.
 pub fn App.refusal(self, stope: Id<Stope>) -> Refusal? {
+  if @marked is some(tally) { return @ledger().intake_refusal(tally.intake(stope), stope) }
   if @selected_load() is some(load) and @ledger().refusal(load, stope) is some(reason) {
     return reason
   }
@@ -82,8 +87,11 @@ pub fn App.open_tab(edit self, tab: Tab) {
 pub fn App.set_filter(edit self, filter: Str) {
   if filter.trim() != @filter { @clear_marks() }
   @filter = filter.trim()
-  @refresh(near: @selected_load().map(load => copy @ledger().loads.at(load)))
+  @refresh(near: @selection())
 }
+
+// Unlike its id, this can be used after the files have been read again.
+fn App.selection(self) -> Load? { @selected_load().map(load => copy @ledger().loads.at(load)) }
 
 pub fn App.is_marked(self, load: Id<Load>) -> Bool { @marks.has(@ledger().loads.at(load)) }
 
@@ -110,7 +118,11 @@ pub fn App.clear_marks(edit self) {
   @count_marks()
 }
 
-fn App.count_marks(edit self) { @marked = @marks.tally() }
+fn App.count_marks(edit self) {
+  @marked = @marks.tally(@records.book.value)
+  @unlisted_marks =
+    @marked.map(tally => tally.count - @loads.count(load => @is_marked(load))) else 0
+}
 
 pub fn App.search(edit self, typed: Str) {
   @typed = typed
@@ -119,41 +131,37 @@ pub fn App.search(edit self, typed: Str) {
   @notice = none
 }
 
-// Puts the selected load in the selected stope. Returns true if the search is over, and false if
-// the clerk should choose again.
+// Puts the marked loads, or else the selected one, in the selected stope. Returns true if the
+// search is over, and false if the clerk should choose again.
 pub fn App.assign(edit self) -> Bool {
   spec was = old self
 
-  claim App.save.calls.size
-    == Int(was.selected_load() is not none and was.stope_row < was.stopes.size)
+  claim App.save.calls.size == Int(was.has_loads_to_change() and was.stope_row < was.stopes.size)
   claim before Records.save(_, change) {
-    was.is_about_selection(change)
-      and change.first().to == was.ledger().stopes.at(was.stopes[was.stope_row]).name
+    was.is_asked_for(change, was.ledger().stopes.at(was.stopes[was.stope_row]).name)
   }
 
   claim (@notice is :done(_)) == (Records.save returned _)
 
-  load = @selected_load() else return @refuse("There's no load to assign.")
+  if not @has_loads_to_change() { return @refuse("There's no load to assign.") }
   stope = @stopes.get(@stope_row) else return @refuse("No stope matches, so nothing was assigned.")
   name = copy @ledger().stopes.at(stope).name
-  change = @change_of(load, name)
+  change = @change_to(name)
   typed = copy @typed
-  reason = @save(change) else return true
+  refused = @save(change) else return true
 
-  // The load may have just been set aside. The search mustn't be left aimed at another.
-  if @selected_load() != @records.book.find_load(change.first().load.ticket) {
+  // The selected load may have just been set aside. The search mustn't be left aimed at another.
+  load = change.first().load
+  if change.kind is :selected and @selected_load() != @records.book.find_load(load.ticket) {
     @tab = :unallocated
-    @refresh(near: change.first().load)
+    @refresh(near: load)
   }
 
-  // The files may have been read again, and then the stope has a new id.
-  refuser = @records.book.find_stope(name) else panic("only a stope that exists can refuse a load")
+  // The stope may have been respelled, as from Grosse to Große, and no longer fit what was typed.
   @search(typed)
-
-  // It may have been respelled too, as from Grosse to Große, and no longer fit what was typed.
-  if not @stopes.has(refuser) { @search(name) }
-  @stope_row = @stopes.find(refuser) else panic("a stope's full name finds it")
-  @refuse(explain(reason, @ledger(), change.first().load, refuser))
+  if not @stopes.has(refused.stope) { @search(name) }
+  @stope_row = @stopes.find(refused.stope) else panic("a stope's full name finds it")
+  @refuse(wording.explain_refusal(refused, change, @ledger()))
 }
 
 // The clerk has seen any refusal, so the keys that follow are meant for the screen as it is.
@@ -162,24 +170,30 @@ pub fn App.dismiss_refusal(edit self) { @seen.dismiss_refusal() }
 pub fn App.ask_to_unassign(edit self) {
   claim Records.save never called
   claim @to_confirm == old @to_confirm
-    or (@to_confirm is some(change) and @is_about_selection(change) and change.first().to is none)
+    or (@to_confirm is some(change) and @is_asked_for(change.value, none))
 
-  load = @selected_load() else return
-  if @ledger().named_stope(load) is not none { @to_confirm = @change_of(load, none) }
+  if not @has_loads_to_change() { return }
+  change = @change_to(none)
+  if change.moves.any(move => move.from.stope is not none) { @to_confirm = Frozen.of(change) }
 }
 
 pub fn App.answer(edit self, is_confirmed: Bool) {
   claim App.save.calls.size == Int(is_confirmed and old @to_confirm is not none)
-  claim before Records.save(_, change) { change == old @to_confirm }
+  claim before Records.save(_, change) { old @to_confirm is some(asked) and change == asked.value }
   claim if App.save called { (@notice is :done(_)) == (Records.save returned _) }
 
   change = @to_confirm.take() else return
-  if is_confirmed and @save(change) is not none { panic("only a stope can refuse a load") }
+  if is_confirmed and @save(change.value) is not none { panic("only a stope can refuse a load") }
 }
 
-// True if the change is to the selected load, as it's shown.
-spec fn App.is_about_selection(self, change: Change) -> Bool {
-  @selected_load() is some(load) and change.moves is [move] and is_as_seen(@ledger(), load, move)
+// True if the change sends just the marked loads to this stope. If none is marked, it sends just
+// the selected load, as it's shown.
+spec fn App.is_asked_for(self, change: Change, to: Text?) -> Bool {
+  if not @marks.is_empty() { return @marks.are_sent_by(change, to) }
+  @selected_load() is some(load)
+    and change.moves is [move]
+    and is_as_seen(@ledger(), load, move)
+    and move.to == to
 }
 
 fn App.refuse(edit self, message: Str) -> Bool {
@@ -190,13 +204,19 @@ fn App.refuse(edit self, message: Str) -> Bool {
   false
 }
 
-fn App.change_of(self, load: Id<Load>, to: Text?) -> Change {
+fn App.has_loads_to_change(self) -> Bool { not @marks.is_empty() or @selected_load() is not none }
+
+fn App.change_to(self, to: Text?) -> Change {
+  require @has_loads_to_change()
+
+  if not @marks.is_empty() { return @marks.change_to(to) }
+  load = @loads[@load_row]
   move = Move { load: @ledger().loads.at(load), from: @place_of(load), to }
   Change { kind: :selected, moves: [move] }
 }
 
 // Saves the change and clears the search. It returns a stope's refusal, and reports anything else.
-fn App.save(edit self, change: Change) -> Refusal? {
+fn App.save(edit self, change: Change) -> Refused? {
   claim Records.save.calls.size == Int(Seen.surprise returned none)
   claim before Records.save(_, saved) {
     saved == change and last Seen.surprise(change: saved) returned none
@@ -212,73 +232,40 @@ fn App.save(edit self, change: Change) -> Refusal? {
   @seen.catch_up(@records.book, Clock.monotonic())
   found =
     @seen.surprise(change, @records.book.value, @loads, (load, place) => @is_listed(load, place))
+  selection = @selection()
   if found is some(surprise) {
-    @refresh(near: change.first().load)
-    @alert = explain_surprise(surprise, change)
+    if surprise is :load_changed(_) { @clear_marks() }
+    @refresh(near: selection)
+    @alert = wording.explain_surprise(surprise, change)
     return none
   }
 
   @records.save(change) catch e {
-    @show_save(change, is_done: false)
+    if e is Conflict(:load_changed(_)) { @clear_marks() }
+    @show_save(change, is_done: false, near: selection)
     @alert = match e {
-      Refused(refused) => return refused.reason
-      Conflict(_) => explain_conflict(change)
-      FileProblem(problem) => "Couldn't save {change.first().load.ticket}: {problem.message}"
+      Refused(refused) => return refused
+      Conflict(conflict) => wording.explain_conflict(conflict, change)
+      FileProblem(problem) => wording.explain_file_problem(problem.message, change)
     }
 
     return none
   }
 
-  @show_save(change, is_done: true)
-  @notice = :done(describe(change))
+  @clear_marks()
   @last_changed = change.first().load
+  @show_save(change, is_done: true, near: @last_changed)
+  @notice = :done(describe(change))
   none
 }
 
 // Whatever came of a save, it may have read other people's changes.
-fn App.show_save(edit self, change: Change, is_done: Bool) {
+fn App.show_save(edit self, change: Change, is_done: Bool, near: Load?) {
   claim @notice is none
 
   @trails = Frozen.of(Trails.new(@ledger()))
-  @refresh(near: change.first().load)
+  @refresh(near)
   @seen.end_save(change, is_done, Clock.monotonic())
-}
-
-fn explain_surprise(surprise: Surprise, change: Change) -> Text {
-  match surprise {
-    :load_changed => explain_conflict(change)
-    :list_changed => "Someone else has just changed the list, so nothing was done to "
-      + "{change.first().load.ticket}. Check that it's the load and the stope that you meant."
-    :asides_changed => "What's set aside has just changed, so nothing was done to "
-      + "{change.first().load.ticket}. Check that it's the load that you meant."
-    :refusal(message) => "{message} What was typed straight after that has been ignored."
-  }
-}
-
-fn explain_conflict(change: Change) -> Text {
-  "Someone else has changed {change.first().load.ticket} or that stope, so nothing was done."
-}
-
-fn describe(change: Change) -> Text {
-  load = "{change.first().load.ticket} ({format_tonnes(change.first().load.tonnes)} t)"
-  match (change.first().from.stope, change.first().to) {
-    (none, none) => "{load} is already unallocated."
-    (none, some(to)) => "Assigned {load} to {to}."
-    (some(from), none) => "Unassigned {load} from {from}."
-    (some(from), some(to)) if from == to => "{load} is already in {to}."
-    (some(from), some(to)) => "Moved {load} from {from} to {to}."
-  }
-}
-
-fn explain(reason: Refusal, ledger: Ledger, load: Load, id: Id<Stope>) -> Text {
-  stope = ledger.stopes.at(id)
-  match reason {
-    :fired_later =>
-      "{stope.name} was fired at {format_time(stope.fired_at)}, after {load.ticket} was drawn."
-    :no_room => "{stope.name} has room for {format_tonnes(ledger.room(id))} t, counting its "
-      + "{format_tonnes(stope.tolerance)} t tolerance. {load.ticket} is {format_tonnes(load.tonnes)} t."
-    :to_mend => "{stope.name} has loads to mend, and takes none while any is set aside."
-  }
 }
 
 fn tab_of(ledger: Ledger, load: Id<Load>) -> Tab {
@@ -308,6 +295,7 @@ fn App.refresh(edit self, near: Load?) {
   @unallocated_count = ledger.loads.ids().count(load => tab_of(ledger, load) is :unallocated)
   @aside_count = ledger.aside_count()
   @places = places_needed(ledger)
+  @count_marks()
   @search("")
 }
 

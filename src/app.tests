@@ -4,13 +4,11 @@ import random
 import system { FakeDisk, FakeLog }
 import tasks
 import extra/tui
-import ./desk { Desk, delete, down, escape, left, right, rows, selected }
+import ./desk { Desk, delete, down, escape, home, left, right, rows, selected }
 import ./model { Edit, Mine, Name, message }
 import ./records { FileProblem }
 
 with Fs, Disk, FileInfo, FileControl = FakeDisk.new(), Log = FakeLog.new()
-
-const home = "\x1b[H"
 
 // How the clerk gets to a stope. After the last two, they go down the list to it.
 type Typing = full | capitals | short | vague | nothing

@@ -7,6 +7,8 @@ import ./records { Records }
 import ./view
 
 pub const down = "\x1b[B"
+pub const home = "\x1b[H"
+pub const end = "\x1b[F"
 pub const right = "\x1b[C"
 pub const left = "\x1b[D"
 pub const delete = "\x1b[3~"
@@ -33,6 +35,9 @@ pub fn Desk.pause_and_press(edit self, keys: Str) -> tui.Frame {
 
 // Drops the borders and the padding.
 fn plain(line: Str) -> Text { line.replace("│", " ").words().list().join(" ") }
+
+// True if the screen has these words, even if they wrap.
+pub fn says(frame: tui.Frame, words: Str) -> Bool { plain(frame.text()).contains(words) }
 
 // Returns the selected row of the list that has the keys.
 pub fn selected(frame: tui.Frame) -> Text {

@@ -1,8 +1,9 @@
 // The loads that the clerk has marked. They're kept as they were seen and not by id, so they mean
 // the same after the files have been read again, and any change to one is noticed.
 import idmap { Id }
-import ./mine { Load, list_order }
-import ./sheets { Place, Workbook }
+import ./ledger { Intake }
+import ./mine { Load, Stope, list_order }
+import ./sheets { Change, Move, Place, Workbook }
 
 data Mark { load: Load, place: Place }
 
@@ -10,13 +11,17 @@ pub type Marks { by_ticket: Map<Text, Mark> = Map() }
 
 // What the marked loads come to. The screen needs it for every key.
 pub type Tally {
-  pub readonly count: Size,
-  pub readonly kilograms: i128,
+  pub readonly count: Size = 0,
+  pub readonly kilograms: i128 = 0,
   pub readonly first: Load,
   pub readonly last_drawn_at: Moment,
+  // How much of them each stope has already.
+  kilograms_in: Map<Id<Stope>, i128> = Map(),
 }
 
 pub fn Marks.new() -> Marks { Marks {} }
+
+pub fn Marks.is_empty(self) -> Bool { @by_ticket.is_empty() }
 
 pub fn Marks.has(self, load: Load) -> Bool { @by_ticket.has(load.ticket) }
 
@@ -29,28 +34,53 @@ pub fn Marks.toggle(edit self, book: Workbook, id: Id<Load>) {
   if @by_ticket.swap_remove(book.ledger.loads.at(id).ticket) is none { @add(book, id) }
 }
 
+// Returns the change that sends every marked load to this stope, or to none.
+pub fn Marks.change_to(self, to: Text?) -> Change {
+  require not @is_empty()
+  claim @are_sent_by(result, to)
+
+  moves = @by_ticket.map((_, mark) => Move { load: mark.load, from: mark.place, to })
+  Change { kind: :marked, moves: moves.sorted_by(move => list_order(move.load)) }
+}
+
+// True if the change sends each marked load, as it was seen, to this stope, and moves no other.
+pub spec fn Marks.are_sent_by(self, change: Change, to: Text?) -> Bool {
+  (every _, mark in @by_ticket {
+    any move in change.moves { is_sent_by(mark, move, to) }
+  })
+    and every move in change.moves {
+      any _, mark in @by_ticket { is_sent_by(mark, move, to) }
+    }
+}
+
+spec fn is_sent_by(mark: Mark, move: Move, to: Text?) -> Bool {
+  move.load == mark.load and move.from == mark.place and move.to == to
+}
+
 // Returns none if no load is marked.
-pub fn Marks.tally(self) -> Tally? {
+pub fn Marks.tally(self, book: Workbook) -> Tally? {
   var tally: Tally? = none
-  for _, mark in @by_ticket {
-    load = mark.load
+  for ticket, mark in @by_ticket {
     if tally is none {
-      tally = Tally {
-        count: @by_ticket.size,
-        kilograms: 0,
-        first: load,
-        last_drawn_at: load.drawn_at,
-      }
+      tally = Tally { first: mark.load, last_drawn_at: mark.load.drawn_at }
     }
 
-    if edit tally is some(so_far) { so_far.add(load) }
+    stope = if book.find_load(ticket) is some(id) { book.ledger.stope_of(id) } else { none }
+    if edit tally is some(so_far) { so_far.add(mark.load, stope) }
   }
 
   tally
 }
 
-fn Tally.add(edit self, load: Load) {
+fn Tally.add(edit self, load: Load, stope: Id<Stope>?) {
+  @count += 1
   @kilograms += load.tonnes.units
   if list_order(load) < list_order(@first) { @first = load }
   @last_drawn_at = max(@last_drawn_at, load.drawn_at)
+  if stope is some(id) { @kilograms_in.get_or_insert(id, 0) += load.tonnes.units }
+}
+
+// Returns what the marked loads would ask of the stope.
+pub fn Tally.intake(self, stope: Id<Stope>) -> Intake {
+  Intake { earliest: @first, kilograms: @kilograms - (@kilograms_in.get(stope) else 0) }
 }

@@ -1,13 +1,11 @@
 // A clerk works on the files in sample/, and pauses between changes.
 import io
 import system { FakeDisk, FakeLog }
-import ./desk { delete, down, escape, left, right, rows, selected }
+import ./desk { delete, down, end, escape, left, right, rows, selected }
 import ./records { FileProblem }
 import ./sample_files { desk_with, drawn_from, loads, stopes, with_stope }
 
 with Fs, Disk, FileInfo, FileControl = FakeDisk.new(), Log = FakeLog.new()
-
-const end = "\x1b[F"
 
 test "nothing is saved while a logger has the loads file open, so its load isn't lost" {
   arrival = "B3000,2027-01-06 12:00,LHD-03,13,\n"

@@ -18,6 +18,12 @@ pub fn with_stope(text: Str, ticket: Str, stope: Str) -> Text {
   text.replace(row, "{row.cut_last(',').0},{stope}")
 }
 
+pub fn with_stopes(text: Str, tickets: [Str], stope: Str) -> Text {
+  var changed = Text(text)
+  for ticket in tickets { changed = with_stope(changed, ticket, stope) }
+  changed
+}
+
 // Returns the tonnage that's drawn from a stope, and its room and mark.
 pub fn drawn_from(frame: tui.Frame, stope: Str) -> Text {
   rows(frame, "{stope} 202")[0].words().list()[6..].join(" ")

@@ -10,15 +10,15 @@ const time_to_read = 1s
 pub type Seen {
   // The records as they were when the clerk last paused, and where they've put loads since.
   book: Frozen<Workbook>,
-  own_changes: Map<Text, Text?> = Map(),
-  // The load of the last save, if that succeeded. Keys that are typed ahead go on from there.
+  own_changes: Frozen<Map<Text, Text?>> = Frozen.of(Map()),
+  // The earliest load of the last save, if that succeeded. Typing ahead goes on from there.
   just_saved: Load? = none,
   refusal: Text? = none,
   unread_since: MonotonicTime? = none,
 }
 
 // What the clerk may not have known when they typed a change.
-pub type Surprise = load_changed | list_changed | asides_changed | refusal(Text)
+pub type Surprise = load_changed(Text) | list_changed | asides_changed | refusal(Text)
 
 pub fn Seen.new(take book: Frozen<Workbook>) -> Seen { Seen { book } }
 
@@ -37,10 +37,13 @@ pub fn Seen.surprise(
   listed: [Id<Load>],
   is_listed: fn(Load, Place) -> Bool,
 ) -> Surprise? {
-  move = change.first()
-  if @place_of(move.load.ticket).stope != move.from.stope { return :load_changed }
+  for move in change.moves {
+    ticket = move.load.ticket
+    if @place_of(ticket).stope != move.from.stope { return :load_changed(ticket) }
+  }
+
   if @refusal is some(message) { return :refusal(message) }
-  span = Span.around(try @just_saved, move.load, shown, listed)
+  span = Span.around(try @just_saved, change, shown, listed)
   actual = listed.filter(id => span.has(shown.ledger.loads.at(id)))
   expected = @book.ledger.loads.values
     .filter(load => span.has(load) and is_listed(load, @place_of(load.ticket)))
@@ -55,15 +58,19 @@ pub fn Seen.surprise(
     return if is_by_asides { :asides_changed } else { :list_changed }
   }
 
-  if move.to is not none and stope_names(shown) != stope_names(@book.value) { return :list_changed }
+  if change.first().to is not none and stope_names(shown) != stope_names(@book.value) {
+    return :list_changed
+  }
 
   none
 }
 
 pub fn Seen.end_save(edit self, change: Change, is_done: Bool, now: MonotonicTime) {
-  move = change.first()
-  if is_done { @own_changes[move.load.ticket] = move.to }
-  @just_saved = if is_done { move.load } else { none }
+  if is_done {
+    @own_changes.edit_value(own => for move in change.moves { own[move.load.ticket] = move.to })
+  }
+
+  @just_saved = if is_done { change.first().load } else { none }
   @unread_since = now
 }
 
@@ -91,11 +98,17 @@ fn stope_names(book: Workbook) -> List<Text> {
 // A stretch of the list of loads. It has no `first` or `last` if it runs off that end.
 type Span { first: Load?, last: Load? }
 
-// Covers the way from one load to the other. It takes in a row on each side as well, since a key
-// may have stopped at an end of the list, or gone past where the clerk thought that was.
-fn Span.around(one: Load, other: Load, book: Workbook, listed: [Id<Load>]) -> Span {
+// Covers the way from a load to each of the change's. It takes in a row on each side as well, since
+// a key may have stopped at an end of the list, or gone past where the clerk thought that was.
+fn Span.around(from: Load, change: Change, book: Workbook, listed: [Id<Load>]) -> Span {
   loads = book.ledger.loads
-  (early, late) = if list_order(one) < list_order(other) { (one, other) } else { (other, one) }
+  early = if list_order(from) < list_order(change.first().load) {
+    from
+  } else {
+    change.first().load
+  }
+
+  late = if list_order(from) > list_order(change.last().load) { from } else { change.last().load }
   start = listed.partition_point(id => list_order(loads.at(id)) < list_order(early))
   end = listed.partition_point(id => list_order(loads.at(id)) <= list_order(late))
   Span {

@@ -2,7 +2,7 @@
 // expect.
 import system { FakeDisk, FakeLog }
 import tasks
-import ./desk { Desk, delete, down, escape, right }
+import ./desk { Desk, ctrl_r, delete, down, escape, marked, right, says }
 
 with Fs, Disk, FileInfo, FileControl = FakeDisk.new(), Log = FakeLog.new()
 
@@ -129,6 +129,31 @@ test "set-aside loads can be cleared or assigned by keys that are typed ahead" {
     load.stope = if at == 1 { 2 } else { none }
   }
 
+  expect Fs.files["loads.csv"] == mine.loads_file()
+}
+
+test "a run that's typed ahead stops if a load has arrived anywhere in it" {
+  var mine = Mine(6), desk = mine.open()
+  mine.loads.push(Row { number: each(13, 19, 21) })
+  mine.write()
+  expect says(desk.press("1\r{ctrl_r}2\r"), "Someone else has just changed the list")
+  mine.loads[0].stope = 1
+  expect Fs.files["loads.csv"] == mine.loads_file()
+}
+
+test "marks that are typed ahead can't undo another clerk's move of any of their loads" {
+  var mine = Mine(4, stope: 22), desk = mine.open()
+  mine.loads[3].stope = 21
+  mine.write()
+  expect says(desk.press("{right}1\r{down}   2\r"), "Someone else has changed or removed B16")
+  mine.loads[0].stope = 1
+  expect marked(desk.press(escape)).is_empty() and Fs.files["loads.csv"] == mine.loads_file()
+}
+
+test "the next keys aren't used for marked loads that have just been refused" {
+  mine = Mine { ..Mine(3), room: 1 }
+  var desk = mine.open()
+  expect says(desk.press("  1\r1\r"), "What was typed straight after that has been ignored.")
   expect Fs.files["loads.csv"] == mine.loads_file()
 }
 

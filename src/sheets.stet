@@ -57,6 +57,8 @@ pub data Change { kind: Kind, moves: Moves }
 
 pub fn Change.first(self) -> read Move { @moves[0] }
 
+pub fn Change.last(self) -> read Move { @moves[@moves.size - 1] }
+
 // Someone else has changed or removed the load with this ticket, or removed the stope of this name.
 pub type Conflict = load_changed(Text) | stope_gone(Text)
 

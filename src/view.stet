@@ -7,7 +7,8 @@ import ./ledger { Refusal }
 import ./marks { Tally }
 import ./mine { Load, Stope, Tonnes, format_time, format_tonnes, format_total }
 import ./search
-import ./sheets { Move }
+import ./sheets { Change }
+import ./wording
 
 // Keys that are typed ahead arrive together, and Esc and the next one mustn't be read as Alt.
 pub const options = ui.Options { uses_alt: false }
@@ -51,7 +52,8 @@ pub fn show(edit app: App) {
   keys_from_anywhere(edit app)
   status_lines(app)
   ui.label(key_help(app), ui.theme().muted)
-  if app.to_confirm is some(change) { unassign_dialog(edit app, change.first()) }
+  to_confirm = copy app.to_confirm
+  if to_confirm is some(change) { unassign_dialog(edit app, change.value) }
   filter_dialog(edit app)
   if app.alert is some(message) { alert_dialog(edit app, message) }
 }
@@ -89,7 +91,10 @@ fn status_lines(app: App) {
 
   aside = aside_line(app)
   if aside is some(line) { ui.text(line, Style { color: :yellow }) }
-  if app.marked is some(tally) { ui.text(marks_line(tally), Style { bold: true }) }
+  if app.marked is some(tally) {
+    ui.text(marks_line(tally, app.unlisted_marks), Style { bold: true })
+  }
+
   stope = if ui.has_focus("search") { app.stopes.get(app.stope_row) } else { none }
   match app.notice {
     some(:done(message)) => ui.text(message, Style { color: :green })
@@ -101,9 +106,10 @@ fn status_lines(app: App) {
   if stope is some(id) { ui.text("Selected: {app.ledger().stopes.at(id).name}") }
 }
 
-fn marks_line(tally: Tally) -> Text {
+fn marks_line(tally: Tally, unlisted: Int) -> Text {
   "{tally.count.with_commas()} marked: {format_total(tally.kilograms)} t, "
     + "drawn {format_time(tally.first.drawn_at)} to {format_time(tally.last_drawn_at)}"
+    + if unlisted > 0 { " ({unlisted.with_commas()} no longer listed)" } else { "" }
 }
 
 // Returns none unless the selected load is set aside. Its row may cut off the stope's name.
@@ -135,15 +141,9 @@ fn alert_dialog(edit app: App, message: Str) {
   })
 }
 
-fn unassign_dialog(edit app: App, move: Move) {
-  ui.dialog("unassign", "Unassign {move.load.ticket}?", () => {
-    stope = move.from.stope else panic("only a load that has a stope can be unassigned")
-    if move.from.is_aside {
-      ui.text("Its cell will no longer name {stope}.")
-    } else {
-      ui.text("Its {format_tonnes(move.load.tonnes)} t will go back to {stope}.")
-    }
-
+fn unassign_dialog(edit app: App, change: Change) {
+  ui.dialog("unassign", "Unassign {wording.subject(change)}?", () => {
+    ui.text(wording.foretell_unassignment(change))
     if ui.is_pressed(:enter, help: "unassign") { app.answer(true) }
     if ui.is_pressed(:escape, help: "keep") { app.answer(false) }
     ui.key_help()
@@ -261,6 +261,7 @@ fn load_cell(app: App, id: Id<Load>, column: Size) {
 }
 
 fn picker_title(app: App) -> Text {
+  if app.marked is not none { return "Stopes for the marked loads" }
   load = app.ledger().loads.at(app.selected_load() else return "Stopes")
   "Stopes for {load.ticket}: {format_tonnes(load.tonnes)} t, drawn {format_time(load.drawn_at)}"
 }
@@ -307,7 +308,7 @@ fn watch_for_click() -> Bool {
   is_clicked
 }
 
-// A stope that the selected load can't go to is dimmed, and says why.
+// A stope that the loads can't go to is dimmed, and says why.
 fn stope_cell(app: App, id: Id<Stope>, column: Size) {
   stope = app.ledger().stopes.at(id)
   refusal = app.refusal(id)
