@@ -15,6 +15,9 @@ pub type Notice = done(Text) | refused(Text)
 
 pub type Tab = unallocated | assigned
 
+// The change that would take back a save, and what the clerk was told of that save.
+pub data Undo { change: Frozen<Change>, summary: Text }
+
 pub type App {
   records: Records,
   seen: Seen,
@@ -43,8 +46,9 @@ pub type App {
   // A failure that the clerk couldn't have foreseen. It has to be dismissed, so that keys which
   // were typed ahead for the next load aren't applied to this one.
   pub alert: Text? = none,
-  // An unassignment that's waiting for a yes. The file keeps no history to undo one from.
+  // An unassignment or an undo that's waiting for a yes.
   pub readonly to_confirm: Frozen<Change>? = none,
+  pub readonly undo: Undo? = none,
   // Each tab opens at this load, so that a slip is easy to find.
   last_changed: Load? = none,
 }
@@ -177,13 +181,30 @@ pub fn App.ask_to_unassign(edit self) {
   if change.moves.any(move => move.from.stope is not none) { @to_confirm = Frozen.of(change) }
 }
 
+pub fn App.ask_to_undo(edit self) {
+  claim Records.save never called
+  claim if @undo is some(undo) {
+    @to_confirm == undo.change
+  } else {
+    @to_confirm == old @to_confirm
+  }
+
+  if @undo is some(undo) {
+    @to_confirm = undo.change
+  } else {
+    _ = @refuse("There's nothing to undo.")
+  }
+}
+
 pub fn App.answer(edit self, is_confirmed: Bool) {
   claim App.save.calls.size == Int(is_confirmed and old @to_confirm is not none)
   claim before Records.save(_, change) { old @to_confirm is some(asked) and change == asked.value }
   claim if App.save called { (@notice is :done(_)) == (Records.save returned _) }
 
   change = @to_confirm.take() else return
-  if is_confirmed and @save(change.value) is not none { panic("only a stope can refuse a load") }
+  if is_confirmed and @save(change.value) is some(refused) {
+    @alert = wording.explain_refusal(refused, change.value, @ledger())
+  }
 }
 
 // True if the change sends just the marked loads to this stope. If none is marked, it sends just
@@ -241,7 +262,7 @@ fn App.save(edit self, change: Change) -> Refused? {
   }
 
   @records.save(change) catch e {
-    if e is Conflict(:load_changed(_)) { @clear_marks() }
+    if change.kind is :marked and e is Conflict(:load_changed(_)) { @clear_marks() }
     @show_save(change, is_done: false, near: selection)
     @alert = match e {
       Refused(refused) => return refused
@@ -250,6 +271,12 @@ fn App.save(edit self, change: Change) -> Refused? {
     }
 
     return none
+  }
+
+  if change.kind is :undo {
+    @undo = none
+  } else if @records.book.undo_of(change) is some(back) {
+    @undo = Undo { change: Frozen.of(back), summary: describe(change) }
   }
 
   @clear_marks()

@@ -14,6 +14,7 @@ pub const left = "\x1b[D"
 pub const delete = "\x1b[3~"
 pub const escape = "\x1b"
 pub const ctrl_r = "\x12"
+pub const ctrl_u = "\x15"
 
 pub data Desk { app: App, session: ui.Session }
 

@@ -37,6 +37,8 @@ pub fn Seen.surprise(
   listed: [Id<Load>],
   is_listed: fn(Load, Place) -> Bool,
 ) -> Surprise? {
+  // An undo isn't aimed by the screen, so only a refusal can make it mean something else.
+  if change.kind is :undo { return :refusal(try @refusal) }
   for move in change.moves {
     ticket = move.load.ticket
     if @place_of(ticket).stope != move.from.stope { return :load_changed(ticket) }

@@ -46,8 +46,8 @@ pub data Place { stope: Text? = none, is_aside: Bool = false }
 // ids, so that it means the same after the files have been read again.
 pub data Move { load: Load, from: Place, to: Text? }
 
-// How the clerk chose the loads.
-pub type Kind = selected | marked
+// Which loads a change is to. An undo's are those of an earlier change.
+pub type Kind = selected | marked | undo
 
 // They're oldest first, and no load has two.
 pub type Moves = List<Move> where it.size > 0
@@ -170,6 +170,33 @@ pub fn Workbook.apply(edit self, change: Change) {
   @loads_text = csv.with_changes(@loads_text, csv.Writer.for_programs(','), cells) catch _ {
     panic("the rows were read from this text")
   }
+}
+
+// Returns the change that takes back one which has just been applied, or none if that moved no
+// load.
+pub fn Workbook.undo_of(self, change: Change) -> Change? {
+  // Just the loads that were sent somewhere else go back, each to where it was.
+  claim (result is none) == every move in change.moves { move.from.stope == move.to }
+  claim if result is some(undo) {
+    (every back in undo.moves {
+      any move in change.moves { takes_back(back, move) }
+    })
+      and every move in change.moves {
+        move.from.stope == move.to or any back in undo.moves { takes_back(back, move) }
+      }
+  }
+
+  moves = change.moves.filter(move => move.from.stope != move.to).map(move => {
+    // The stope may have been respelled since the clerk chose it.
+    id = @find_load(move.load.ticket) else panic("it has just been moved")
+    Move { load: move.load, from: @place_of(id), to: move.from.stope }
+  })
+
+  Change { kind: :undo, moves: try Moves.of(moves) }
+}
+
+spec fn takes_back(back: Move, move: Move) -> Bool {
+  back.load == move.load and back.to == move.from.stope and move.from.stope != move.to
 }
 
 // A load that has changed counts before a stope that has gone.

@@ -53,7 +53,14 @@ pub fn show(edit app: App) {
   status_lines(app)
   ui.label(key_help(app), ui.theme().muted)
   to_confirm = copy app.to_confirm
-  if to_confirm is some(change) { unassign_dialog(edit app, change.value) }
+  if to_confirm is some(change) {
+    if change.kind is :undo {
+      undo_dialog(edit app)
+    } else {
+      unassign_dialog(edit app, change.value)
+    }
+  }
+
   filter_dialog(edit app)
   if app.alert is some(message) { alert_dialog(edit app, message) }
 }
@@ -126,6 +133,8 @@ fn key_help(app: App) -> Str {
   }
 
   match app.tab {
+    _ if app.marked is not none =>
+      "Type a stope for the marked loads · Del unassign them · Esc unmark · ^Q quit"
     :unallocated if app.selected_load() is some(load) and app.place_of(load).is_aside =>
       "Type a stope to assign · Del clear · → assigned · / find loads · ^Q quit"
     :unallocated => "Type a stope to assign · → assigned · / find loads · Tab stopes · ^Q quit"
@@ -144,10 +153,21 @@ fn alert_dialog(edit app: App, message: Str) {
 fn unassign_dialog(edit app: App, change: Change) {
   ui.dialog("unassign", "Unassign {wording.subject(change)}?", () => {
     ui.text(wording.foretell_unassignment(change))
-    if ui.is_pressed(:enter, help: "unassign") { app.answer(true) }
-    if ui.is_pressed(:escape, help: "keep") { app.answer(false) }
-    ui.key_help()
+    answer_keys(edit app, "unassign")
   })
+}
+
+fn undo_dialog(edit app: App) {
+  ui.dialog("undo", "Undo your last change?", width: :percent(90), () => {
+    ui.text(app.undo?.summary else panic("only a saved change can be undone"))
+    answer_keys(edit app, "undo")
+  })
+}
+
+fn answer_keys(edit app: App, action: Str) {
+  if ui.is_pressed(:enter, help: action) { app.answer(true) }
+  if ui.is_pressed(:escape, help: "keep") { app.answer(false) }
+  ui.key_help()
 }
 
 fn filter_dialog(edit app: App) {
@@ -180,13 +200,19 @@ fn load_tabs(edit app: App) {
 }
 
 fn load_list(edit app: App) {
-  mark_on_keys(edit app)
   search_on_typing(edit app)
   ui.row(gap: 1, () => {
     load_tabs(edit app)
-    ui.label(marking_help(app), ui.theme().muted, align: :right, width: :fill)
+
+    // The line of keys at the bottom has no room for these.
+    if ui.has_focus("loads") {
+      ui.label("Space mark · ^R run · ^U undo", ui.theme().muted, align: :right, width: :fill)
+    }
   })
 
+  if ui.is_pressed(:char(' ')) { app.toggle_mark() }
+  if ui.is_pressed(:char('r'), mods: :ctrl) { app.mark_run() }
+  if ui.is_pressed(:char('u'), mods: :ctrl) { app.ask_to_undo() }
   if ui.is_pressed(:delete) { app.ask_to_unassign() }
   if ui.is_pressed(:char('/')) { app.filter_draft = "" }
   if ui.is_pressed(:escape) {
@@ -207,33 +233,13 @@ fn load_list(edit app: App) {
   )
 }
 
-// The line of keys at the bottom has no room for these.
-fn marking_help(app: App) -> Str {
-  if not ui.has_focus("loads") { return "" }
-  if app.marked is none { "Space mark · ^R run" } else { "Space · ^R run · Esc unmark" }
-}
-
-// This comes before search_on_typing, so that Space doesn't begin a search.
-fn mark_on_keys(edit app: App) {
-  if not ui.has_focus("loads") { return }
-  ui.intercept_keys(event => {
-    match event {
-      :key(:char(' '), :plain) => app.toggle_mark()
-      :key(:char('r'), :ctrl) => app.mark_run()
-      else => return false
-    }
-
-    true
-  })
-}
-
 // Typing while the loads have the focus begins a new search.
 fn search_on_typing(edit app: App) {
   if not ui.has_focus("loads") { return }
   var typed: Text? = none
   ui.intercept_keys(event => {
     match event {
-      :key(:char(char), :plain) if char != '/' => typed = "{char}"
+      :key(:char(char), :plain) if char is not '/' | ' ' => typed = "{char}"
       :paste(text) => typed = text.words().list().join(" ")
       else => return false
     }

@@ -14,7 +14,13 @@ pub fn subject(change: Change) -> Text {
   match change.kind {
     :selected => change.first().load.ticket
     :marked => "the marked loads"
+    :undo => "the loads of your last change"
   }
+}
+
+// An undo's dialogs say so, since nothing else on the screen shows what was asked for.
+fn opening(change: Change) -> Str {
+  if change.kind is :undo { "Couldn't undo. " } else { "" }
 }
 
 pub fn foretell_unassignment(change: Change) -> Text {
@@ -33,6 +39,7 @@ pub fn describe(change: Change) -> Text {
   match change.kind {
     :selected => describe_move(change.first())
     :marked => describe_marked(change)
+    :undo => "Undid the change to {count_and_tonnage(change.moves)}."
   }
 }
 
@@ -69,7 +76,7 @@ pub fn explain_refusal(refused: Refused, change: Change, ledger: Ledger) -> Text
   load = refused.intake.earliest
   room = ledger.room(refused.stope)
   tolerance = "counting its {format_tonnes(stope.tolerance)} t tolerance"
-  match refused.reason {
+  reason = match refused.reason {
     :fired_later =>
       "{stope.name} was fired at {format_time(stope.fired_at)}, after {load.ticket} was drawn."
     :no_room if change.kind is :selected =>
@@ -80,6 +87,8 @@ pub fn explain_refusal(refused: Refused, change: Change, ledger: Ledger) -> Text
         + "It has {format_tonnes(room)} t left, {tolerance}."
     :to_mend => "{stope.name} has loads to mend, and takes none while any is set aside."
   }
+
+  "{opening(change)}{reason}"
 }
 
 pub fn explain_conflict(conflict: Conflict, change: Change) -> Text {
@@ -89,7 +98,7 @@ pub fn explain_conflict(conflict: Conflict, change: Change) -> Text {
     :stope_gone(name) => "removed {name}"
   }
 
-  "Someone else has {what}, so nothing was done."
+  "{opening(change)}Someone else has {what}, so nothing was done."
 }
 
 pub fn explain_surprise(surprise: Surprise, change: Change) -> Text {
@@ -110,5 +119,6 @@ pub fn explain_surprise(surprise: Surprise, change: Change) -> Text {
 }
 
 pub fn explain_file_problem(problem: Str, change: Change) -> Text {
+  if change.kind is :undo { return "Couldn't undo: {problem}" }
   "Couldn't save {subject(change)}: {problem}"
 }
