@@ -4,7 +4,9 @@ import random
 import system { FakeDisk, FakeLog }
 import tasks
 import extra/tui
-import ./desk { Desk, delete, down, escape, home, left, right, rows, selected }
+import ./desk {
+  Desk, ctrl_r, ctrl_u, delete, down, escape, home, left, marked, right, rows, says, selected,
+}
 import ./model { Edit, Mine, Name, message }
 import ./records { FileProblem }
 
@@ -14,18 +16,28 @@ with Fs, Disk, FileInfo, FileControl = FakeDisk.new(), Log = FakeLog.new()
 type Typing = full | capitals | short | vague | nothing
 
 // A u8 chooses among the loads or the stopes that the clerk knows of.
-type Action = put(load: u8, stope: u8, Typing) | take_out(load: u8) | swap_clerks | restart
+type Action =
+  | put(load: u8, stope: u8, Typing)
+  | take_out(load: u8)
+  | change_marked(Marking)
+  | undo
+  | swap_clerks
+  | restart
+
+// The first choice is among all the loads, and the rest are in its tab. No stope means Delete.
+data Marking { first: Choice, others: [Choice?; 3], stope: u8? }
+data Choice { load: u8, is_run: Bool }
 
 // The edit comes before the action, or for a change, just before its Enter.
 data Step { outside: (Edit, u8)?, action: Action }
 type Steps = List<Step> where it.size <= 20
 
 // `seen` is what the files held when this clerk last read them.
-type Clerk { desk: Desk, seen: Mine }
+type Clerk { desk: Desk, seen: Mine, undo: List<model.Move> = [] }
 
 type Office { files: Mine, clerk: Clerk, other_clerk: Clerk }
 
-fn Clerk.new(files: Mine) -> Clerk { Clerk { desk: Desk.open((100, 40)), seen: files } }
+fn Clerk.new(files: Mine) -> Clerk { Clerk { desk: Desk.open((120, 40)), seen: files } }
 
 fn write_files(files: Mine) {
   Fs.files["stopes.csv"] = files.stopes_file().into_bytes()
@@ -75,6 +87,7 @@ fn Office.confirm(edit self, load: model.Load, to: Name?) {
   frame = @clerk.desk.press("\r")
   outcome = @files.change(load, to, was_aside: @clerk.seen.is_aside(load))
   if outcome is not :bad_files { @clerk.seen = @files }
+  if outcome is :done { @clerk.remember([model.Move { seen: load, to }]) }
   expect frame.text().contains(message(outcome, load, to))
 
   // A second Enter mustn't reach another load or stope, though their rows may have moved.
@@ -104,13 +117,85 @@ fn Clerk.prepare(edit self, action: Action) -> (model.Load, Name?)? {
       _ = @desk.press(delete)
       (load, none)
     }
-    :swap_clerks | :restart => none
+    :change_marked(_) | :undo | :swap_clerks | :restart => none
   }
+}
+
+fn Clerk.remember(edit self, moves: [model.Move]) {
+  undo = model.undo_of(moves)
+  if not undo.is_empty() { @undo = undo }
+}
+
+// Marks loads in one tab, and returns them, oldest first.
+fn Clerk.mark(edit self, choices: [Choice]) -> List<model.Load> {
+  is_assigned = @seen.is_assigned(@seen.loads[Int(choices[0].load) % @seen.loads.size])
+  listed = @seen.listed(is_assigned)
+  var frame = @open_tab(is_assigned), marks = Set<Int>()
+  for choice in choices {
+    row = Int(choice.load) % listed.size
+    frame = @desk.press("{home}{down.repeat(row)}{if choice.is_run { ctrl_r } else { " " }}")
+    if choice.is_run {
+      for load in @seen.run(listed[row]) { _ = marks.add(load.number) }
+    } else if not marks.add(listed[row].number) {
+      _ = marks.swap_remove(listed[row].number)
+    }
+  }
+
+  loads = listed.filter(load => marks.has(load.number))
+  expect marked(frame) == loads.map(load => load.ticket())
+  if loads.first() is some(first) and loads.last() is some(last) {
+    times = "{first.drawn_at.text} to {last.drawn_at.text}"
+    expect says(frame, "{loads.size} marked: {model.total(loads)}, drawn {times}")
+    expect rows(frame, "10") == @seen.stope_lines(none, loads)
+  }
+
+  loads
+}
+
+// Types all but the Enter for a change to marked loads or an undo, and returns its moves.
+fn Clerk.prepare_moves(edit self, action: Action) -> List<model.Move> {
+  if action is :undo {
+    question = if @undo.is_empty() { "nothing to undo" } else { "Undo your last change?" }
+    expect says(@desk.press(ctrl_u), question)
+    return @undo
+  }
+
+  :change_marked(marking) = action else return []
+  loads = @mark([marking.first] + marking.others.filter_map(choice => choice))
+  to = marking.stope.map(choice => @seen.stopes[Int(choice) % @seen.stopes.size].name)
+  if loads.is_empty() { return [] }
+  if to is some(name) {
+    @select_stope(name, :short)
+  } else {
+    has_stope = loads.any(load => load.stope is not none)
+    expect says(@desk.press(delete), "({model.total(loads)}) will have no stope") == has_stope
+    if not has_stope { return [] }
+  }
+
+  loads.map(load => model.Move { seen: load, was_aside: @seen.is_aside(load), to })
+}
+
+fn Office.confirm_moves(edit self, moves: [model.Move], is_undo: Bool) {
+  frame = @clerk.desk.press("\r")
+  verdict = @files.change_all(moves)
+  if verdict.outcome is not :bad_files { @clerk.seen = @files }
+  if verdict.outcome is :done {
+    loads = moves.map(move => copy move.seen)
+    expect says(frame, "{loads.size.with_noun("load", "loads")} ({model.total(loads)})")
+    if is_undo { @clerk.undo = [] } else { @clerk.remember(moves) }
+  } else {
+    expect says(frame, verdict.words)
+    _ = @clerk.desk.press(escape)
+  }
+
+  keeps_marks = not is_undo and verdict.outcome is not :done | :conflict
+  expect says(@clerk.desk.press(""), "{moves.size} marked: ") == keeps_marks
 }
 
 fn Office.play(edit self, step: Step, edit rng: random.Rng) {
   _ = tasks.sleep(1s)  // The clerk reads the screen.
   request = @clerk.prepare(step.action)
+  moves = @clerk.prepare_moves(step.action)
   before = copy @files
   if step.outside is some((kind, choice)) {
     @files.apply(kind, choice, edit rng)
@@ -119,6 +204,10 @@ fn Office.play(edit self, step: Step, edit rng: random.Rng) {
 
   match step.action {
     :put(_, _, _) | :take_out(_) => if request is some((load, to)) { @confirm(load, to) }
+    :change_marked(_) | :undo => {
+      if not moves.is_empty() { @confirm_moves(moves, is_undo: step.action is :undo) }
+      _ = @clerk.desk.press(escape.repeat(2))  // The search and the marks may be left.
+    }
     :swap_clerks => swap(edit @clerk, edit @other_clerk)
     :restart if @files.lists_every_stope() => @clerk = Clerk(@files)
     :restart => expect Desk.open() fails FileProblem { .. }
@@ -168,4 +257,16 @@ test "an edit to the chosen load or stope, just before Enter, is taken into acco
     var rng = random.new(seed), office = Office(Mine.random(edit rng))
     office.play(Step { outside: (kind, 0), action: :put(0, 0, :short) }, edit rng)
   }
+}
+
+// Drawn steps seldom get as far as an undo of several loads, so this leads up to one.
+test "marked loads are changed and that's undone as in the model, whatever is edited between" (
+  seed: u64,
+  marking: Marking,
+  edits: [(Edit, u8)?; 3],
+) {
+  set_time_limit(120s)
+  var rng = random.new(seed), office = Office(Mine.random(edit rng))
+  office.play(Step { outside: edits[0], action: :change_marked(marking) }, edit rng)
+  for outside in edits[1..] { office.play(Step { outside, action: :undo }, edit rng) }
 }

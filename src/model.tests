@@ -31,7 +31,7 @@ pub data Stope { name: Name, fired_at: Time, fired: Weight, tolerance: Weight }
 pub data Load { number: Int, drawn_at: Time, loader: Text, weight: Weight, stope: Name? = none }
 pub data Mine { stopes: List<Stope> = [], loads: List<Load> = [] }
 
-pub type Outcome = done | fired_later | no_room | to_mend | conflict | bad_files
+pub type Outcome = done | fired_later | no_room | to_mend | conflict | stope_gone | bad_files
 
 // What another program does to a file, with no regard for the rules.
 pub type Edit =
@@ -181,6 +181,86 @@ pub fn Mine.change(edit self, seen: Load, to: Name?, was_aside: Bool = false) ->
   :done
 }
 
+// Returns the load's run. Only the last of the times is over 30 minutes from the others.
+pub fn Mine.run(self, load: Load) -> List<Load> {
+  trail = @trail(load)
+  at = trail.find(load) else panic("a load is in its own trail")
+  trail.filter(other => {
+    there = trail.find(other) else panic("it's from the trail")
+    trail[min(at, there)..max(at, there) + 1].all(between => {
+      (between.drawn_at is :far_ahead) == (load.drawn_at is :far_ahead)
+        and between.stope == load.stope
+        and @is_assigned(between) == @is_assigned(load)
+    })
+  })
+}
+
+// One load of a change to marked loads, or of an undo.
+pub data Move { seen: Load, was_aside: Bool = false, to: Name? }
+
+// What came of such a change, and part of what the screen should say if it wasn't done.
+pub data Verdict { outcome: Outcome, words: Text = "" }
+
+// Judges loads together, which are oldest first.
+fn Mine.judge(self, loads: [Load], stope: Stope) -> Verdict {
+  name = stope.name.full
+  if loads.first_where(load => is_fired_later(stope, load)) is some(early) {
+    words = "{name} was fired at {stope.fired_at.text}, after {early.ticket()} was"
+    return Verdict { outcome: :fired_later, words }
+  }
+
+  newcomers = loads.filter(load => not (load.stope == stope.name and @is_assigned(load)))
+  over = newcomers.sum(load => load.weight.kg) - @room_kg(stope)
+  if over > 0 {
+    return Verdict { outcome: :no_room, words: "{name} is short of room by {F64(over) / 1000.0} t" }
+  }
+
+  if @needs_mending(stope) {
+    return Verdict { outcome: :to_mend, words: "{name} has loads to mend" }
+  }
+
+  Verdict { outcome: :done }
+}
+
+// Makes all the moves, which are oldest first, or none.
+pub fn Mine.change_all(edit self, moves: [Move]) -> Verdict {
+  if not @lists_every_stope() {
+    return Verdict { outcome: :bad_files, words: ": loads.csv, line " }
+  }
+
+  for move in moves {
+    if not @loads.has(move.seen) or (move.was_aside and not @is_aside(move.seen)) {
+      return Verdict { outcome: :conflict, words: "changed or removed {move.seen.ticket()}," }
+    }
+  }
+
+  names = moves.filter_map(move => move.to)
+  if names.first_where(name => @find(name) is none) is some(name) {
+    return Verdict { outcome: :stope_gone, words: "Someone else has removed {name.full}," }
+  }
+
+  for name in names {
+    loads = moves.filter(move => move.to == name).map(move => copy move.seen)
+    verdict = @judge(loads, @find(name) else panic("none has gone"))
+    if verdict.outcome is not :done { return verdict }
+  }
+
+  for edit load in @loads {
+    if moves.first_where(move => move.seen == load) is some(move) { load.stope = move.to }
+  }
+
+  Verdict { outcome: :done }
+}
+
+// Returns the moves that take these back.
+pub fn undo_of(moves: [Move]) -> List<Move> {
+  moves
+    .filter(move => move.seen.stope != move.to)
+    .map(move => Move { seen: Load { ..move.seen, stope: move.to }, to: move.seen.stope })
+}
+
+pub fn total(loads: [Load]) -> Text { "{F64(loads.sum(load => load.weight.kg)) / 1000.0} t" }
+
 fn in_tonnes(kg: Int, places: Int = 3) -> Text {
   "{kg / 1000}.{(kg % 1000).zero_pad(3).first_bytes(places)}".trim_suffix(".")
 }
@@ -244,11 +324,17 @@ fn stope_and_time(neighbor: Load?) -> Text {
   "{load.stope?.full else ""} at {load.drawn_at.text}"
 }
 
-// Returns the stopes' rows on the screen while this load is selected.
-pub fn Mine.stope_lines(self, selected: Load?) -> List<Text> {
+// Returns the stopes' rows on the screen while this load is selected, and these are marked.
+pub fn Mine.stope_lines(self, selected: Load?, marked: [Load] = []) -> List<Text> {
   @stopes.map(stope => {
     var trial = copy self
-    mark = match selected.map(load => trial.change(load, stope.name)) {
+    outcome = if marked.is_empty() {
+      selected.map(load => trial.change(load, stope.name))
+    } else {
+      @judge(marked, stope).outcome
+    }
+
+    mark = match outcome {
       some(:fired_later) => " fired later"
       some(:no_room) => " no room"
       else => if @needs_mending(stope) { " to mend" } else { "" }
@@ -273,6 +359,7 @@ pub fn message(outcome: Outcome, load: Load, to: Name?) -> Text {
     :no_room => "{to_name} has room for "
     :to_mend => "{to_name} has loads to mend"
     :bad_files => "Couldn't save {load.ticket()}: loads.csv, line "
-    :conflict => "Someone else has changed {load.ticket()} or that stope, so nothing was done."
+    :conflict | :stope_gone =>
+      "Someone else has changed {load.ticket()} or that stope, so nothing was done."
   }
 }
