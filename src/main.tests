@@ -5,7 +5,7 @@ import extra/tui
 import server/scenarios {
   HostProcess, becomes_true, power_loss, read_file, wait, run_command, start_command, write_file,
 }
-import ./desk { delete, down, escape, right }
+import ./desk { ctrl_u, delete, down, escape, right }
 import ./model { Mine, Name }
 
 const stopes = """
@@ -109,6 +109,57 @@ test "whatever fails, the file is whole, and has what the screen said was done" 
     power_loss()
     saved = read_file("loads.csv")
     expect saved == loads_in("North", "") or (saved == loads and not was_reported)
+  })
+}
+
+test "whatever fails, marked loads or their undo are saved all together or not at all"
+    with scenarios {
+  is_undo = each(false, true)
+  in_office(() => {
+    clerk = start_clerk()
+    both = loads_in("South", "South")
+    if is_undo { press(clerk, "  sou\r", "Assigned 2 loads") }
+    (keys, report, before, after) = if is_undo {
+      ("{ctrl_u}\r", "Undid", both, loads)
+    } else {
+      ("  sou\r", "Assigned 2 loads", loads, both)
+    }
+
+    simulate(() => {
+      clerk.type_text(keys)
+      wait(30s)
+    })
+
+    was_reported = screen(clerk).contains(report)
+    power_loss()
+    saved = read_file("loads.csv")
+    expect saved == after or (saved == before and not was_reported)
+  })
+}
+
+test "marked loads or their undo race with another clerk's change as if one came first"
+    with scenarios {
+  is_undo = each(false, true)
+  in_office(() => {
+    first = start_clerk()
+    if is_undo { press(first, "  sou\r", "Assigned 2 loads") }
+    second = start_clerk()
+
+    // This varies only the order, so that there's an exact answer.
+    simulate(only: [], () => {
+      first.type_text(if is_undo { "{ctrl_u}\r" } else { "  sou\r" })
+      second.type_text("{if is_undo { right } else { "" }}{down}nor\r")
+      wait(30s)
+    })
+
+    (before, after) = if is_undo { ("South", "") } else { ("", "South") }
+    if screen(second).contains("Someone else has changed B2") {
+      expect screen(first).contains("2 loads (25 t)")
+      expect read_file("loads.csv") == loads_in(after, after)
+    } else {
+      expect screen(first).contains("changed or removed B2")
+      expect read_file("loads.csv") == loads_in(before, "North")
+    }
   })
 }
 

@@ -167,15 +167,16 @@ table Step | keys: Str {
 
 // A u8 chooses among the stopes.
 type Action = put(u8) | tab_and_put(u8) | take_out
-type Entries = List<(Step, Action)> where it.size <= 5
+type MarkCount = Int where 0 <= it <= 3
+type Entries = List<(Step, MarkCount, Action)> where it.size <= 5
 
-// The keys for one change, and the load as they're meant to leave it.
-data Request { keys: Text, load: Row }
+// The keys for one change, and the loads as they're meant to leave them.
+data Request { keys: Text, loads: List<Row> }
 
 // Returns what the clerk types, in the belief that every change will succeed.
 fn plan(mine: Mine, is_assigned: Bool, entries: Entries) -> List<Request> {
   var listed = mine.loads.map(load => load.number), row = 0, requests = List<Request>()
-  for (step, action) in entries {
+  for (step, mark_count, action) in entries {
     if action is :take_out and not is_assigned { continue }
     row = match step {
       :stay => row
@@ -191,10 +192,15 @@ fn plan(mine: Mine, is_assigned: Bool, entries: Entries) -> List<Request> {
     }
 
     keys = "{if action is :tab_and_put(_) { "\t" } else { "" }}{stope.map(n => "{n}") else delete}"
-    requests.push(Request { keys: "{step.keys}{keys}\r", load: Row { number: listed[row], stope } })
+    marks = min(mark_count, listed.size - row)
+    end = row + max(marks, 1)
+    requests.push(Request {
+      keys: "{step.keys}{" ".repeat(marks)}{keys}\r",
+      loads: listed[row..end].map(number => Row { number, stope }),
+    })
 
     if (stope is not none) == is_assigned { continue }
-    _ = listed.remove(row)
+    listed.remove_range(row, end)
     if listed.is_empty() { break }
     row = min(row, listed.size - 1)
   }
@@ -216,6 +222,16 @@ fn Mine.put(edit self, load: Row) -> Bool {
   true
 }
 
+fn Mine.put_all(edit self, loads: [Row]) -> Bool {
+  var after = copy self
+  for load in loads {
+    if not after.put(load) { return false }
+  }
+
+  self = after
+  true
+}
+
 type Room = Int where 0 <= it <= 2
 
 test "changes that are typed ahead are made as meant, up to the first that's refused" (
@@ -227,7 +243,7 @@ test "changes that are typed ahead are made as meant, up to the first that's ref
   requests = plan(mine, is_assigned, entries)
   _ = desk.type_ahead(is_assigned, requests)
   for request in requests {
-    if not mine.put(request.load) { break }
+    if not mine.put_all(request.loads) { break }
   }
 
   expect Fs.files["loads.csv"] == mine.loads_file()
@@ -270,10 +286,11 @@ test "whatever others do, a change that's typed ahead is made as meant, or the c
   screen = desk.type_ahead(is_assigned, requests)
   is_stopped = screen.contains("Someone else has")
   for request in requests {
-    has_gone = request.load.stope is some(stope) and not mine.stopes.has(stope)
+    has_gone = request.loads[0].stope is some(stope) and not mine.stopes.has(stope)
     is_told = is_stopped or (has_gone and screen.contains("No stope matches, so nothing"))
     if is_told and Fs.files["loads.csv"] == mine.loads_file() { return }
-    expect untouched.has(request.load.number) and not has_gone and mine.put(request.load)
+    expect request.loads.all(load => untouched.has(load.number))
+    expect not has_gone and mine.put_all(request.loads)
   }
 
   expect not is_stopped and Fs.files["loads.csv"] == mine.loads_file()

@@ -30,18 +30,26 @@ class Clerk:
         while expected not in drawn:
             assert select.select([self.keyboard], [], [], 60)[0], (expected, drawn)
             drawn += os.read(self.keyboard, 65536)
-        print(f"{keys} took {time.monotonic() - start:.2f} s")
+        took = time.monotonic() - start
+        print(f"{keys} took {took:.2f} s")
+        return took
+
+    def redraw_after(self, keys, expected):
+        """Adds Ctrl-L, since a message is drawn only where it differs from the one before."""
+        return self.press(keys + b"\x0c", expected)
 
     def quit(self):
         self.press(b"\x11", b"\x1b[?1049l")  # It leaves the alternate screen.
         assert self.program.wait(60) == 0
 
 
-def loads_file(stopes):
+def loads_file(stopes, run=range(0)):
+    """One loader draws all the loads in `run`, and no others."""
     lines = ["load,drawn_at,loader,tonnes,stope\n"]
     for n, stope in enumerate(stopes):
         drawn_at = datetime.datetime(2026, 1, 1) + datetime.timedelta(minutes=2 * n)
-        lines.append(f"B{n},{drawn_at},LHD-{n % 9},12.5,{stope}\n")
+        loader = "LHD-X" if n in run else f"LHD-{n % 9}"
+        lines.append(f"B{n},{drawn_at},{loader},12.5,{stope}\n")
     return "".join(lines)
 
 
@@ -87,3 +95,41 @@ clerk.quit()
 stopes[0] = ""
 with open("loads.csv") as file:
     assert file.read() == loads_file(stopes)
+
+# A run takes about as long as one load. Deep has room for 100,000.
+for size in [5_000, 100_000]:
+    run = range(1, size + 1)
+    stopes = ["" if n <= size else f"North {n % STOPES}" for n in range(LOADS)]
+    with open("loads.csv", "w") as file:
+        file.write(loads_file(stopes, run))
+
+    clerk = Clerk()
+    clerk.press(b"", b"Unallocated")
+    one = clerk.redraw_after(b"deep\r", b"Assigned B0")
+    clerk.redraw_after(b"\x15\r", b"Undid")
+    times = [clerk.redraw_after(b"\x1b[B\x12", f"{size:,} marked".encode())]
+    times.append(clerk.redraw_after(b"deep\r", b"to Deep."))
+    with open("loads.csv") as file:
+        saved = ["Deep" if n in run else stope for n, stope in enumerate(stopes)]
+        assert file.read() == loads_file(saved, run)
+    times.append(clerk.redraw_after(b"\x15\r", b"Undid"))
+    clerk.quit()
+    with open("loads.csv") as file:
+        assert file.read() == loads_file(stopes, run)
+
+    # This leaves room for a busy machine, but not for a pass over the file for each load.
+    assert max(times) < 10 * one + 2, (one, times)
+
+# The stope that they leave takes in as many of its set-aside loads.
+run = range(LOADS)
+with open("loads.csv", "w") as file:
+    file.write(loads_file(["Deep"] * LOADS, run))
+
+clerk = Clerk()
+clerk.press(b"", b"100,000 loads are set aside")
+clerk.redraw_after(b"\x1b[C\x12", b"marked")
+clerk.redraw_after(b"\x1b[3~\r", b"Unassigned 100,000 loads")
+clerk.redraw_after(b"\x15\r", b"short")
+clerk.quit()
+with open("loads.csv") as file:
+    assert file.read() == loads_file([""] * (LOADS // 2) + ["Deep"] * (LOADS // 2), run)
