@@ -152,6 +152,11 @@ pub fn Ledger.refusal(self, load: Id<Load>, stope: Id<Stope>) -> Refusal? {
 // Returns why the stope can't take these loads together, or none if it can.
 pub fn Ledger.intake_refusal(self, intake: Intake, stope: Id<Stope>) -> Refusal? {
   require @stopes.has(stope)
+  spec is_early = intake.earliest.drawn_at < @stopes.at(stope).fired_at
+  spec is_over = intake.kilograms > @room(stope).units
+  claim (result is none) == not (is_early or is_over or @needs_mending(stope))
+  claim (result == :fired_later) == is_early
+  claim (result == :no_room) == (is_over and not is_early)
 
   if @stopes.at(stope).fired_at > intake.earliest.drawn_at { return :fired_later }
   if intake.kilograms > @room(stope).units { return :no_room }
@@ -170,24 +175,42 @@ pub fn Ledger.transfer(edit self, transfers: [Transfer]) {
   claim if fails { identical(self, was) } else { are_moved(was, self, transfers) }
   claim if was.is_settled() { @is_settled() }
 
-  for stope, intake in @intakes(transfers) {
-    if @intake_refusal(intake, stope) is some(reason) { fail Refused { reason, stope, intake } }
-  }
+  if @first_refusal(transfers) is some(refused) { fail refused }
 
   // Each stope is settled just once, since it may have very many loads set aside.
-  left = Set.of(transfers.filter_map(transfer => @named_stope(transfer.load)))
-  for transfer in transfers {
-    @unlink(transfer.load)
-    if transfer.to is some(stope) { @link(transfer.load, stope) }
+  left = @stopes_left_by(transfers)
+  @relink(transfers)
+  spec relinked = self
+  @settle_each(left)
+  proof moved_by_steps(was, relinked, self, transfers, left)
+}
+
+fn Ledger.first_refusal(self, transfers: [Transfer]) -> Refused? {
+  proved require are_well_formed(self, transfers)
+  claim (result is none) == are_allowed(self, transfers)
+  claim if result is some(refused) {
+    is_intake(self, transfers, refused.stope, refused.intake)
+      and @stopes.has(refused.stope)
+      and @intake_refusal(refused.intake, refused.stope) == refused.reason
   }
 
-  for stope in left { @settle(stope) }
+  for stope, intake in @intakes(transfers) {
+    if @intake_refusal(intake, stope) is some(reason) { return Refused { reason, stope, intake } }
+  }
+
+  none
 }
 
 // Returns what the transfers ask of each stope that any of them goes to.
 fn Ledger.intakes(self, transfers: [Transfer]) -> Map<Id<Stope>, Intake> {
+  proved require are_well_formed(self, transfers)
+  claim are_intakes(self, transfers, result)
+
   var intakes = Map<Id<Stope>, Intake>()
-  for transfer in transfers {
+  for at, transfer in transfers {
+    invariant are_intakes(self, transfers[..at], intakes)
+
+    proof one_more(self, transfers, at)
     stope = transfer.to else continue
     load = @loads.at(transfer.load)
     edit intake = intakes.get_or_insert_by(stope, () => Intake { earliest: load, kilograms: 0 })
@@ -196,6 +219,38 @@ fn Ledger.intakes(self, transfers: [Transfer]) -> Map<Id<Stope>, Intake> {
   }
 
   intakes
+}
+
+fn Ledger.stopes_left_by(self, transfers: [Transfer]) -> List<Id<Stope>> {
+  claim every stope: Id<Stope> { result.has(stope) == is_left(self, transfers, stope) }
+
+  Set.of(transfers.filter_map(transfer => @named_stope(transfer.load))).keys()
+}
+
+// Puts each load where it's to go, and lets no other back in.
+fn Ledger.relink(edit self, transfers: [Transfer]) {
+  proved require are_well_formed(self, transfers) and are_allowed(self, transfers)
+  spec was = old self
+  claim are_relinked(was, self, transfers)
+
+  for at, transfer in transfers {
+    invariant are_relinked(was, self, transfers[..at])
+
+    proof one_more(was, transfers, at)
+    @unlink(transfer.load)
+    if transfer.to is some(stope) { @link(transfer.load, stope) }
+  }
+}
+
+fn Ledger.settle_each(edit self, stopes: [Id<Stope>]) {
+  proved require every stope in stopes { @stopes.has(stope) }
+  claim are_settled(old self, self, stopes)
+
+  for at, stope in stopes {
+    invariant are_settled(old self, self, stopes[..at])
+
+    @settle(stope)
+  }
 }
 
 // Takes in the stope's set-aside loads that were drawn since its firing, oldest first, up to the
@@ -279,6 +334,19 @@ pub spec fn are_allowed(ledger: Ledger, transfers: [Transfer]) -> Bool {
         and arriving(ledger, transfers, stope) <= ledger.room(stope).units
     }
   }
+}
+
+// True if the intake has the earliest of the loads that go to the stope, and what they'd add to it.
+spec fn is_intake(ledger: Ledger, transfers: [Transfer], stope: Id<Stope>, intake: Intake) -> Bool {
+  intake.kilograms == arriving(ledger, transfers, stope)
+    and (any transfer in transfers {
+      transfer.to == stope and ledger.loads.get(transfer.load) == intake.earliest
+    })
+    and every transfer in transfers {
+      if transfer.to == stope and ledger.loads.get(transfer.load) is some(load) {
+        intake.earliest.drawn_at <= load.drawn_at
+      }
+    }
 }
 
 // What the loads weigh that go to the stope, and aren't in it already.

@@ -40,6 +40,104 @@ spec fn is_relinked(was: Ledger, now: Ledger, load: Id<Load>, to: Id<Stope>?) ->
     }
 }
 
+// True if each load is now where it was to go, with its tonnage, and nothing else has changed.
+spec fn are_relinked(was: Ledger, now: Ledger, transfers: [Transfer]) -> Bool {
+  identical(now.stopes, was.stopes)
+    and identical(now.loads, was.loads)
+    and (every transfer in transfers {
+      now.links.owner_of(transfer.load) == transfer.to
+        and now.asides.owner_of(transfer.load) is none
+    })
+    and (every other: Id<Load> {
+      is_among(transfers, other)
+        or (now.links.owner_of(other) == was.links.owner_of(other)
+          and now.asides.owner_of(other) == was.asides.owner_of(other))
+    })
+    and every stope: Id<Stope> {
+      kilograms_in(stope, now.loads, now.links)
+        == kilograms_in(stope, was.loads, was.links)
+          - leaving(was, transfers, stope)
+          + arriving(was, transfers, stope)
+    }
+}
+
+// True if these stopes have taken in what they can, and nothing else has changed.
+spec fn are_settled(was: Ledger, now: Ledger, stopes: [Id<Stope>]) -> Bool {
+  has_same_records(was, now)
+    and (every load: Id<Load> {
+      now.stope_of(load) == was.stope_of(load)
+        or (now.stope_of(load) is some(stope) and stopes.has(stope))
+    })
+    and (every stope: Id<Stope> {
+      if stopes.has(stope) or was.is_settled_at(stope) { now.is_settled_at(stope) }
+    })
+    and every stope: Id<Stope> {
+      if not stopes.has(stope) or not was.needs_mending(stope) {
+        kilograms_in(stope, now.loads, now.links) == kilograms_in(stope, was.loads, was.links)
+      }
+    }
+}
+
+// True if there's a true intake for just the stopes that the transfers go to.
+spec fn are_intakes(
+  ledger: Ledger,
+  transfers: [Transfer],
+  intakes: Map<Id<Stope>, Intake>,
+) -> Bool {
+  (every transfer in transfers {
+    if transfer.to is some(stope) { intakes.has(stope) }
+  })
+    and every stope: Id<Stope> {
+      if intakes.get(stope) is some(intake) {
+        is_intake(ledger, transfers, stope, intake)
+      } else {
+        arriving(ledger, transfers, stope) == 0
+      }
+    }
+}
+
+// What the transfer at this position adds to those before it.
+proof fn one_more(ledger: Ledger, transfers: [Transfer], at: Int) {
+  require 0 <= at < transfers.size
+
+  spec transfer = transfers[at]
+  spec from = ledger.stope_of(transfer.load)
+  spec kilograms = weight(ledger, transfer.load)
+  claim every stope: Id<Stope> {
+    arriving(ledger, transfers[..at + 1], stope)
+      == arriving(ledger, transfers[..at], stope)
+        + (if transfer.to == stope and from != stope { kilograms } else { 0 })
+  }
+
+  claim every stope: Id<Stope> {
+    leaving(ledger, transfers[..at + 1], stope)
+      == leaving(ledger, transfers[..at], stope)
+        + (if transfer.to != stope and from == stope { kilograms } else { 0 })
+  }
+
+  claim every stope: Id<Stope> {
+    arriving(ledger, transfers[..at + 1], stope) <= arriving(ledger, transfers, stope)
+  }
+
+  claim every stope: Id<Stope> { leaving(ledger, transfers[..at + 1], stope) >= 0 }
+}
+
+// Relinking the loads, and then settling the stopes that they left, is all that a transfer takes.
+proof fn moved_by_steps(
+  was: Ledger,
+  relinked: Ledger,
+  now: Ledger,
+  transfers: [Transfer],
+  left: [Id<Stope>],
+) {
+  require are_allowed(was, transfers) and are_relinked(was, relinked, transfers)
+  require are_settled(relinked, now, left)
+  require every stope: Id<Stope> { left.has(stope) == is_left(was, transfers, stope) }
+
+  claim are_moved(was, now, transfers)
+  claim if was.is_settled() { now.is_settled() }
+}
+
 // A settled ledger keeps the rule for setting aside, if no two of its loads share a ticket.
 pub proof fn follows_rule(ledger: Ledger, load: Id<Load>) {
   spec loads = ledger.loads

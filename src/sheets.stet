@@ -201,6 +201,8 @@ spec fn takes_back(back: Move, move: Move) -> Bool {
 
 // A load that has changed counts before a stope that has gone.
 fn Workbook.conflict(self, change: Change) -> Conflict? {
+  claim (result is none) == is_current(@ledger, change)
+
   for move in change.moves {
     if not @has_as_seen(move) { return :load_changed(move.load.ticket) }
   }
@@ -213,17 +215,28 @@ fn Workbook.conflict(self, change: Change) -> Conflict? {
 }
 
 fn Workbook.has_as_seen(self, move: Move) -> Bool {
+  claim result == any id: Id<Load> { is_as_seen(@ledger, id, move) }
+
   load = @find_load(move.load.ticket) else return false
-  place = @place_of(load)
 
   // The clerk meant to mend it, and doesn't know that it's in its stope again.
-  if move.from.is_aside and not place.is_aside { return false }
-  @ledger.loads.at(load) == move.load and place.stope == move.from.stope
+  if move.from.is_aside and @ledger.stope_of(load) is not none { return false }
+  @ledger.loads.at(load) == move.load and @place_of(load).stope == move.from.stope
 }
 
 fn Workbook.transfers_for(self, change: Change) -> List<Transfer> {
+  proved require is_current(@ledger, change)
+  claim stand_for(@ledger, result, change) and are_well_formed(@ledger, result)
+
   var transfers = List<Transfer>(), loads = Set<Id<Load>>()
-  for move in change.moves {
+  for at, move in change.moves {
+    invariant transfers.size == at and are_well_formed(@ledger, transfers)
+    invariant every row, transfer in transfers {
+      loads.has(transfer.load)
+        and is_as_seen(@ledger, transfer.load, change.moves[row])
+        and is_chosen(@ledger, transfer.to, change.moves[row])
+    }
+
     load = @find_load(move.load.ticket) else panic("there's no conflict")
     to = move.to.map(name => @find_stope(name) else panic("there's no conflict"))
     if not loads.add(load) { panic("no load has two moves") }
@@ -243,13 +256,38 @@ fn is_already_there(ledger: Ledger, kind: Kind, transfers: [Transfer]) -> Bool {
 
 // A marked load that stays where it is keeps its cell, however that's spelled.
 fn Workbook.cells_for(self, kind: Kind, transfers: [Transfer]) -> List<csv.Change> {
-  transfers
-    .filter(transfer => kind is :selected or @ledger.named_stope(transfer.load) != transfer.to)
-    .map(transfer => {
-      row = @rows_by_ticket[@ledger.loads.at(transfer.load).ticket]
-      name = transfer.to.map(stope => copy @ledger.stopes.at(stope).name)
-      csv.Change.set(row.number, row.stope_column, name else "")
-    })
+  proved require are_well_formed(@ledger, transfers)
+  claim every cell in result {
+    any transfer in transfers {
+      @is_cell_for(transfer, cell)
+        and (kind is :selected or @ledger.named_stope(transfer.load) != transfer.to)
+    }
+  }
+
+  claim every transfer in transfers {
+    @ledger.named_stope(transfer.load) == transfer.to
+      or any cell in result { @is_cell_for(transfer, cell) }
+  }
+
+  var cells = List<csv.Change>()
+  for transfer in transfers {
+    if kind is not :selected and @ledger.named_stope(transfer.load) == transfer.to { continue }
+    row = @rows_by_ticket[@ledger.loads.at(transfer.load).ticket]
+    name = transfer.to.map(stope => copy @ledger.stopes.at(stope).name)
+    cells.push(:set(row.number, row.stope_column, name else ""))
+  }
+
+  cells
+}
+
+// True if it sets the load's own cell to the name of the stope that it goes to, or to blank.
+spec fn Workbook.is_cell_for(self, transfer: Transfer, cell: csv.Change) -> Bool {
+  @ledger.loads.get(transfer.load) is some(load)
+    and @rows_by_ticket.get(load.ticket) is some(row)
+    and cell is :set(number, column, name)
+    and number == row.number
+    and column == row.stope_column
+    and name == (name_of(@ledger, transfer.to) else "")
 }
 
 // True if each load that the clerk saw has gone to the stope that they chose, and no other's cell
