@@ -43,7 +43,7 @@ None.
 - In that second, a change also gets a dialog if someone else has altered the list between the load that was just saved and this one, or a row beyond either. So does an assignment or a move if the stopes' names or order have changed. Changes elsewhere in the list don't hold it up. A load that has been set aside or let back in alters the list too, even if the clerk's own change did that.
 - For a second after a refusal, or a search that found nothing, any change gets a dialog instead, unless Esc came first. Its keys may have been meant for the next load.
 - A load counts as changed if its time, loader, tonnage or stope is different, or its stope has been respelled, if only in its case. So does one that the clerk saw set aside, and that's in its stope again.
-- A load that has been set aside since the clerk saw it can still be moved or unassigned. If the chosen stope refuses it, the Unallocated tab opens at it.
+- A load that has been set aside since the clerk saw it can still be moved or unassigned. If the chosen stope refuses it, and it isn't marked, the Unallocated tab opens at it.
 - If a stope refuses a load, and has been respelled so that it no longer fits what was typed, the search becomes its full name.
 - If the disk fails at the very end of a save, the file may have the change though the dialog said that it couldn't be saved. The next change shows it.
 
@@ -52,10 +52,10 @@ None.
 - A run's gaps are measured from each of the loader's loads to the next, and it carries on past loads that the filter hides. Cells that spell one stope differently name the same thing.
 - Space on the last load leaves it selected. Entering the filter that's already in force keeps the marks.
 - A marked load is compared with what it was when it was marked. If several have changed, the dialog names the earliest.
-- The marks stay if the chosen stope has gone, or if keys that were typed ahead are stopped for any reason but a marked load's stope having changed. The selection stays too.
+- The marks stay if the chosen stope has gone, or if keys that were typed ahead are stopped for any reason but a marked load having changed. The selection stays too.
 - A marked load that's set aside meanwhile stays marked, though it has left the tab. The screen says how many aren't listed.
 - The cell of a marked load that's already where it's sent isn't written. Delete does nothing if no marked load's cell names a stope.
-- For keys that are typed ahead, the list has to be unaltered from the earliest load of the last save to every marked load, and a row beyond.
+- For keys that are typed ahead, the list has to be unaltered from the earliest load of the last save to every marked load, and a row beyond. A change to a load that isn't listed doesn't stop them, though it may lengthen or shorten a run.
 
 ### Undo
 - It covers just the loads whose stope the save changed, so it doesn't matter what has become of those that were already there.

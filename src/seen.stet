@@ -42,6 +42,7 @@ pub fn Seen.surprise(
   for move in change.moves {
     ticket = move.load.ticket
     if @place_of(ticket).stope != move.from.stope { return :load_changed(ticket) }
+    if change.kind is :marked and @knows_otherwise(move.load) { return :load_changed(ticket) }
   }
 
   if @refusal is some(message) { return :refusal(message) }
@@ -87,6 +88,11 @@ pub fn Seen.dismiss_refusal(edit self) { @refusal = none }
 fn Seen.place_of(self, ticket: Str) -> Place {
   if @own_changes.get(ticket) is some(stope) { return Place { stope } }
   @book.place_of(@book.find_load(ticket) else return Place {})
+}
+
+// True if the clerk knows the load with another time, loader or tonnage.
+fn Seen.knows_otherwise(self, load: Load) -> Bool {
+  @book.find_load(load.ticket) is some(id) and @book.ledger.loads.at(id) != load
 }
 
 fn differ_only_in_aside(one: Place, other: Place) -> Bool {

@@ -150,6 +150,16 @@ test "marks that are typed ahead can't undo another clerk's move of any of their
   expect marked(desk.press(escape)).is_empty() and Fs.files["loads.csv"] == mine.loads_file()
 }
 
+test "a load that's marked ahead is named if someone else has just changed its tonnage" {
+  var mine = Mine(3), desk = mine.open()
+  (before, after) = ("06:14,A,1,", "06:14,A,2,")
+  Fs.files["loads.csv"] = mine.loads_file().replace(before, after).into_bytes()
+  expect says(desk.press("1\r  2\r"), "Someone else has changed or removed B14")
+  mine.loads[0].stope = 1
+  expect marked(desk.press(escape)).is_empty()
+  expect Fs.files["loads.csv"] == mine.loads_file().replace(before, after)
+}
+
 test "the next keys aren't used for marked loads that have just been refused" {
   mine = Mine { ..Mine(3), room: 1 }
   var desk = mine.open()
