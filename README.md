@@ -42,19 +42,50 @@ Its cell stays as it is until you assign the load to another stope, or clear it 
 
 A stope that has loads set aside takes no load until none is left. It's marked "to mend", unless "fired later" or "no room" applies. Its other loads can still be moved out or unassigned.
 
+## Many loads at once
+
+Two lines below the loads show where the selected load's loader was: the stope and time of its nearest assigned load before this one and after it, or "none". The filter doesn't affect them, and set-aside loads don't count. Loaders match whatever their case, and a blank one matches no other.
+
+Space marks or unmarks a load, and Ctrl-R marks the selected load's whole run. A run is one loader's loads in order, both ways from the selected one. It stops at a gap of over 30 minutes, and before a load that's in the other tab or whose cell names something different. Loads that the filter hides aren't marked. Esc clears the marks, and so does changing the tab or the filter.
+
+    │* B2109 2027-01-03 08:12 LHD-03   12.8                                        │
+    │* B2110 2027-01-03 08:21 LHD-03   12.6                                        │
+    │  B2112 2027-01-03 09:52 LHD-07   14.3                                        │
+
+    2 marked: 25.4 t, drawn 2027-01-03 08:12 to 2027-01-03 08:21
+
+While any are marked, choosing a stope assigns or moves just those, and Delete and Enter unassigns them. Each stope is judged for them together. Those that are already in it stay, and need no room. The first of these that applies refuses them all:
+
+1. "fired later", if any was drawn before the firing. The refusal names the earliest.
+2. "no room", if together they don't fit. The refusal says by how many tonnes.
+3. "to mend", if the stope has loads set aside, even marked ones.
+
+The marks stay after a refusal or a failed save. If someone else has changed or removed a marked load, a dialog names it, nothing is saved and the marks are cleared. After a save they're cleared too, and the first listed load at or after the earliest of them is selected, or else the last.
+
+## Undo
+
+Ctrl-U offers to take back your last saved change, of one load or many. Each load that it changed goes back to its own stope, or to unallocated. There's one step, it lasts until you quit, and a save that changed nothing doesn't replace it.
+
+An undo is judged on what the files hold now. A dialog refuses all of it if someone else has changed one of its loads, or an old stope has gone or would refuse its loads, even ones that it had set aside. You can try it again later.
+
 ## Keys
 
 | Key | What it does |
 |-|-|
-| letters and digits | Search the stopes for the selected load |
+| letters and digits | Search the stopes |
 | ↑ ↓, PgUp, PgDn | Select a load, or a stope while searching |
-| Enter | Assign or move the load to the selected stope |
+| Space | Mark or unmark the selected load, and select the next |
+| Ctrl-R | Add the selected load's run to the marks |
+| Enter | Assign or move the marked loads, or else the selected one, to the selected stope |
 | Tab | Go between the loads and the stopes |
 | ← → | Show the unallocated loads or the assigned ones |
-| Delete, then Enter | Unassign the selected load, or clear one that's set aside |
+| Delete, then Enter | Unassign the marked loads, or else the selected one, even if they're set aside |
+| Ctrl-U, then Enter | Undo your last change |
 | / | Find loads by ticket, time, loader or stope, or by the word `aside` |
-| Esc | Leave a search or a dialog, or list all the loads again |
+| Esc | Leave a search or a dialog, or else clear the marks, or else list all the loads again |
 | Ctrl-Q | Quit |
+
+Space, Ctrl-R and Ctrl-U do those things while the loads have the focus.
 
 ## Files
 
@@ -70,7 +101,7 @@ Both are CSV in UTF-8. The columns may be in any order, and there may be others,
 
 Times have no zone, and are compared as written. The mine's clock doesn't go back. If it did, a firing and a load in the repeated hour could be taken in the wrong order, so the load might be wrongly allowed or refused.
 
-Each change is saved at once, in that load's `stope` cell. The stopes file is only read. Several clerks on one computer can work on the same files. You can type ahead. For a second after a save, a dialog stops your keys if someone else's change would send them to another load or stope, or if they'd undo that change. It also stops them for a second after a refusal, unless you press Esc. NOTES.md has the limits of this.
+Each change is saved at once, in its loads' `stope` cells, for all of them or none. The stopes file is only read. Several clerks on one computer can work on the same files. You can type ahead. For a second after a save, a dialog stops your keys if someone else's change would send them to another load or stope, or if they'd undo that change. It also stops them for a second after a refusal, unless you press Esc. NOTES.md has the limits of this.
 
 ### Other programs
 
@@ -86,11 +117,11 @@ These hold for the ledger in src/ledger.stet, through which every assignment goe
 
 - No load is in a stope that was fired after it was drawn. One that's set aside is in no stope.
 - A stope's drawn tonnage is exactly what its loads weigh, and is never over its fired tonnage plus its tolerance.
-- A load is in one stope or in none. Assigning, moving or unassigning it changes no other load, except that those set aside from the stope that it left may be let back in. So no change sets a load aside.
+- A load is in one stope or in none. Assigning, moving or unassigning loads changes no other load, except that those set aside from a stope that they left may be let back in. So no change sets a load aside.
 - Unassigning or moving a load gives its exact tonnage back to the stope it came from, which then also counts any loads that are let back in.
 - A stope that has loads set aside takes no other load.
-- An assignment is refused only if it would break one of those rules, and then nothing changes.
-- The room that it gives for a stope, and its reasons for refusing a load or setting one aside, are true.
+- Loads that are changed together all go where they're sent, or nothing changes. They're refused just if a stope that they're sent to was fired after one of its own was drawn, hasn't the room for those that it would gain, or has loads set aside.
+- The room that it gives for a stope, and its reasons for refusing one load or setting one aside, are true.
 
 For reading the files, in src/cells.stet, src/sheets.stet and src/records.stet:
 
@@ -99,17 +130,18 @@ For reading the files, in src/cells.stet, src/sheets.stet and src/records.stet:
 
 This stops at turning a cell's text into a time or a tonnage. That, the line numbers in messages, that good files are accepted and that a repeated column is refused are only tested.
 
-For making a change, in src/sheets.stet, src/records.stet and src/app.stet:
+For making a change, in src/sheets.stet, src/records.stet, src/marks.stet and src/app.stet:
 
-- The change that's sent to be saved is for the selected load and the selected stope, or is the unassignment that was confirmed.
-- It's saved only after being judged on what both files hold during the save.
-- It's refused if the load's time, loader, tonnage or stope isn't what it was when the change was asked for, if it was set aside then and is back in its stope, or if the chosen stope has gone. Otherwise the ledger refuses it only if it would break a rule.
-- If it succeeds, that load is in the chosen stope, or is unallocated, and no other has moved except by being let back in.
-- The loads file's new text comes from setting one cell to that stope's name, or to blank.
-- Those two commands report a change as done just if its save succeeded. Nothing but a save writes to a file. It writes only by updating the loads file, and tries no update after one has succeeded.
+- The change that's sent to be saved is for just the marked loads, or the selected one if none is marked, and for the selected stope. Or it's the unassignment or the undo that was confirmed.
+- The undo that's worked out for a change has just the loads that it sent somewhere else, and sends each back where it was.
+- A change is saved only after being judged on what both files hold during the save.
+- It's refused if any load's time, loader, tonnage or stope isn't what the clerk saw, if one was set aside then and is back in its stope, or if a chosen stope has gone. Otherwise only the ledger refuses it, as above. A selected load that's in the chosen stope already is never refused by it.
+- If it succeeds, each of its loads is in the chosen stope, or is unallocated, and no other has moved except by being let back in.
+- The loads file's new text comes from setting one cell for each load that moves, to its stope's name or to blank. No cell is set for a marked load that stays, or for a load that isn't in the change.
+- A change is reported as done just if its save succeeded. Nothing but a save writes to a file. It writes only by updating the loads file, and tries no update after one has succeeded.
 - A change isn't saved if the system's last answer was that a program has the file open for writing.
 
-This stops at the bytes. That the cell which is set is that load's own, that the rest of the file stays as it was, and that the new text is what's handed to the disk, are only tested. So is that the new text reads back as the same ledger, which the next change relies on if nobody has touched the files. So are asking the system about the right file, the second's wait, taking turns with other clerks, stopping keys that were typed ahead, and drawing the screen, with its count of set-aside loads. The proofs would also hold if no change ever got as far as the ledger, so only tests show that a good one is saved.
+This stops at the bytes. That each cell which is set is its load's own, that the rest of the file stays as it was, and that the new text is what's handed to the disk, are only tested. So is that the new text reads back as the same ledger, which the next change relies on if nobody has touched the files. So are asking the system about the right file, the second's wait, taking turns with other clerks, stopping keys that were typed ahead, and drawing the screen, with its count of set-aside loads. So are where a loader was, which loads a run has, when marks are kept or cleared, their totals, the reasons and figures that are shown for refusing them, and which change Ctrl-U offers to undo. The proofs would also hold if no change ever got as far as the ledger, so only tests show that a good one is saved.
 
 For the list of stopes that a search gives, in src/numbers.stet and src/search.stet:
 
@@ -123,10 +155,10 @@ Matching letters, putting a full name first, the order of ties and the marks are
 ## How the rest is tested
 
 - The search is compared with a brute-force model.
-- The screen and both files are compared with a model, in drawn mines. Two clerks type full and partial names, while another program adds, removes, reorders and changes rows in either file, even so that they break a rule. The model works out what's set aside afresh each time.
-- Drawn runs of changes are typed ahead, past refusals and other people's edits, and compared with what the clerk meant.
+- The screen and both files are compared with a model, in drawn mines. Two clerks type full and partial names, mark loads and runs, and undo, while another program adds, removes, reorders and changes rows in either file, even so that they break a rule. The model works out what's set aside afresh each time.
+- Drawn changes, to one load or several, are typed ahead, past refusals and other people's edits, and compared with what the clerk meant.
 - Changes are made to loads files of drawn layouts, with empty rows and repeated columns, and checked byte for byte.
-- Two and three clerks assign, move and unassign at once. A move or an unassignment is also paused before each of its file operations while another clerk acts.
+- Two and three clerks assign, move and unassign at once. A move or an unassignment is also paused before each of its file operations while another clerk acts. A change to marked loads, and its undo, race with another clerk's move.
 - A logger holds the loads file open for drawn times, in the middle of a row, while a change is saved.
-- An assignment is saved through crashes, power cuts and a failing disk.
-- A script runs the built program on 200,000 loads and 2,000 stopes, where an assignment takes about a fifth of a second. It also holds the file open as a logger would, and has 100,000 loads set aside.
+- An assignment, a change to marked loads and an undo are each saved through crashes, power cuts and a failing disk.
+- A script runs the built program on 200,000 loads and 2,000 stopes, where an assignment takes about a fifth of a second. So does assigning a run of 5,000, or undoing that. It also changes runs of 100,000, holds the file open as a logger would, and has 100,000 loads set aside.
