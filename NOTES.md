@@ -55,7 +55,7 @@ None.
 - The marks stay if the chosen stope has gone, or if keys that were typed ahead are stopped for any reason but a marked load having changed. The selection stays too.
 - A marked load that's set aside meanwhile stays marked, though it has left the tab. The screen says how many aren't listed.
 - The cell of a marked load that's already where it's sent isn't written. Delete does nothing if no marked load's cell names a stope.
-- For keys that are typed ahead, the list has to be unaltered from the earliest load of the last save to every marked load, and a row beyond. A change to a load that isn't listed doesn't stop them, though it may lengthen or shorten a run.
+- For keys that are typed ahead, the list has to be unaltered from the earliest load of the last save to every marked load, and a row beyond, or to its end if the last load is selected. A change to a load that isn't listed doesn't stop them, though it may lengthen or shorten a run.
 
 ### Undo
 - It covers just the loads whose stope the save changed, so it doesn't matter what has become of those that were already there.

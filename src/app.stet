@@ -251,8 +251,13 @@ fn App.save(edit self, change: Change) -> Refused? {
   }
 
   @seen.catch_up(@records.book, Clock.monotonic())
-  found =
-    @seen.surprise(change, @records.book.value, @loads, (load, place) => @is_listed(load, place))
+  found = @seen.surprise(
+    change,
+    @records.book.value,
+    @loads,
+    @selected_load(),
+    (load, place) => @is_listed(load, place),
+  )
   selection = @selection()
   if found is some(surprise) {
     if surprise is :load_changed(_) { @clear_marks() }

@@ -37,7 +37,7 @@ type Clerk { desk: Desk, seen: Mine, undo: List<model.Move> = [] }
 
 type Office { files: Mine, clerk: Clerk, other_clerk: Clerk }
 
-fn Clerk.new(files: Mine) -> Clerk { Clerk { desk: Desk.open((120, 40)), seen: files } }
+fn Clerk.new(files: Mine) -> Clerk { Clerk { desk: Desk.open((100, 40)), seen: files } }
 
 fn write_files(files: Mine) {
   Fs.files["stopes.csv"] = files.stopes_file().into_bytes()

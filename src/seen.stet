@@ -35,6 +35,7 @@ pub fn Seen.surprise(
   change: Change,
   shown: Workbook,
   listed: [Id<Load>],
+  selected: Id<Load>?,
   is_listed: fn(Load, Place) -> Bool,
 ) -> Surprise? {
   // An undo isn't aimed by the screen, so only a refusal can make it mean something else.
@@ -46,7 +47,10 @@ pub fn Seen.surprise(
   }
 
   if @refusal is some(message) { return :refusal(message) }
-  span = Span.around(try @just_saved, change, shown, listed)
+  var span = Span.around(try @just_saved, change, shown, listed)
+
+  // Space stays on the last load, so it may have unmarked that when it was meant for one beyond.
+  if selected == listed.last() { span.last = none }
   actual = listed.filter(id => span.has(shown.ledger.loads.at(id)))
   expected = @book.ledger.loads.values
     .filter(load => span.has(load) and is_listed(load, @place_of(load.ticket)))

@@ -160,6 +160,15 @@ test "a load that's marked ahead is named if someone else has just changed its t
   expect Fs.files["loads.csv"] == mine.loads_file().replace(before, after)
 }
 
+test "Space that's typed ahead past a new end of the list doesn't save just some of the loads" {
+  var mine = Mine(6), desk = mine.open()
+  for at in [4, 5] { mine.loads[at].stope = 22 }
+  mine.write()
+  expect says(desk.press("1\r1\r   2\r"), "Someone else has just changed the list")
+  for at in [0, 1] { mine.loads[at].stope = 1 }
+  expect Fs.files["loads.csv"] == mine.loads_file()
+}
+
 test "the next keys aren't used for marked loads that have just been refused" {
   mine = Mine { ..Mine(3), room: 1 }
   var desk = mine.open()
