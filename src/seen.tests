@@ -169,6 +169,14 @@ test "Space that's typed ahead past a new end of the list doesn't save just some
   expect Fs.files["loads.csv"] == mine.loads_file()
 }
 
+test "Delete that's typed ahead does nothing if others have taken all the loads that were left" {
+  var mine = Mine(6, stope: 22), desk = mine.open()
+  mine.loads.truncate(3)
+  mine.write()
+  expect says(desk.press("{right}   {delete}\r{delete}\r"), "No load has a stope yet.")
+  expect Fs.files["loads.csv"] == Mine(3).loads_file()
+}
+
 test "the next keys aren't used for marked loads that have just been refused" {
   mine = Mine { ..Mine(3), room: 1 }
   var desk = mine.open()
@@ -306,7 +314,14 @@ test "whatever others do, a change that's typed ahead is made as meant, or the c
   is_stopped = screen.contains("Someone else has")
   for request in requests {
     has_gone = request.loads[0].stope is some(stope) and not mine.stopes.has(stope)
-    is_told = is_stopped or (has_gone and screen.contains("No stope matches, so nothing"))
+
+    // If the tab has no load left, there's no change to stop, and the empty list tells the clerk.
+    is_emptied = mine.loads.all(load => (load.stope is not none) != is_assigned)
+      and screen.contains(
+        if is_assigned { "No load has a stope" } else { "Every load has a stope" }
+      )
+    is_told =
+      is_stopped or is_emptied or (has_gone and screen.contains("No stope matches, so nothing"))
     if is_told and Fs.files["loads.csv"] == mine.loads_file() { return }
     expect request.loads.all(load => untouched.has(load.number))
     expect not has_gone and mine.put_all(request.loads)
