@@ -1,10 +1,10 @@
 # Notes
 
 ## Open questions
-None.
+- Should a planned stope take loads? The ticket doesn't say. It takes none, and those whose cells name it are set aside, since nothing shows that it was fired before they were drawn (rule 1). So if it has been fired and planning is behind, its loads wait until the time is filled in.
 
 ## Rules that must always hold
-1. No load ever goes to, or counts as being in, a stope that was fired after the load was drawn.
+1. No load ever goes to, or counts as being in, a stope that was fired after the load was drawn, or that's still planned.
 2. The loads that count as being in a stope never weigh more than its fired tonnage plus its tolerance.
 3. Every load is in exactly one stope or is unallocated, so none is lost or counted twice. One that's set aside is unallocated.
 4. Unassigning or moving a load gives its exact tonnage back to the stope it came from, where loads that were set aside may then take the room.
@@ -17,6 +17,8 @@ None.
 11. Nothing is saved while the system says that another program has the loads file open for writing.
 12. A change to several loads, or an undo, is saved for all of them or none, even through a crash. Every rule above holds for it too.
 13. Only the clerk marks a load. One that arrives later is never marked by itself.
+14. A planned stope never stops a clerk from working with the other stopes, and changes none of their figures.
+15. The stopes file is only read.
 
 ## Other rules
 - A tolerance is in tonnes, and is stated for each stope.
@@ -46,6 +48,11 @@ None.
 - A load that has been set aside since the clerk saw it can still be moved or unassigned. If the chosen stope refuses it, and it isn't marked, the Unallocated tab opens at it.
 - If a stope refuses a load, and has been respelled so that it no longer fits what was typed, the search becomes its full name.
 - If the disk fails at the very end of a save, the file may have the change though the dialog said that it couldn't be saved. The next change shows it.
+
+### Planned stopes
+- A planned stope is marked "not fired" in place of any other reason, even if no load is selected. It refuses an undo too.
+- Its tonnages count toward the number of decimal places that every tonnage is padded to.
+- One that has just been added or removed changes the stopes' names or order as any other does, so an assignment that's typed ahead gets that dialog. Its keys could otherwise select another stope.
 
 ### Marks
 - Loaders are compared as stopes' names are. A load whose loader is blank is a run by itself.
