@@ -78,6 +78,7 @@ pub fn App.refusal(self, stope: Id<Stope>) -> Refusal? {
     return reason
   }
 
+  if @ledger().stopes.at(stope).fired_at is none { return :not_fired }
   if @ledger().needs_mending(stope) { :to_mend } else { none }
 }
 

@@ -5,7 +5,7 @@ part ledger_proofs
 import idmap { Groups, Id, IdMap }
 import ./mine { Load, Stope, Tonnes, list_order }
 
-pub type Refusal = fired_later | no_room | to_mend
+pub type Refusal = not_fired | fired_later | no_room | to_mend
 
 // A load, and the stope that it's to go to, or none.
 pub data Transfer { load: Id<Load>, to: Id<Stope>? }
@@ -31,10 +31,10 @@ pub type Ledger {
     @links.owner_of(load) is none or @asides.owner_of(load) is none
   }
 
-  // No load is in a stope that was fired after it was drawn.
+  // No load is in a stope that's planned, or was fired after it was drawn.
   claim every load: Id<Load> {
     if @links.owner_of(load) is some(stope) {
-      @stopes.at(stope).fired_at <= @loads.at(load).drawn_at
+      @stopes.at(stope).fired_at is some(fired_at) and fired_at <= @loads.at(load).drawn_at
     }
   }
 
@@ -98,10 +98,13 @@ pub fn Ledger.named_stope(self, load: Id<Load>) -> Id<Stope>? {
 pub fn Ledger.aside_reason(self, load: Id<Load>) -> Refusal? {
   claim (result is not none) == (@named_stope(load) != @stope_of(load))
   claim if result is some(reason) and @named_stope(load) is some(stope) {
-    reason == if is_in_time(self, load, stope) { :no_room } else { :fired_later }
+    reason == match @stopes.at(stope).fired_at {
+      none => :not_fired
+      some(fired_at) => if fired_at <= @loads.at(load).drawn_at { :no_room } else { :fired_later }
+    }
   }
 
-  if @is_fired_later(load, try @asides.owner_of(load)) { :fired_later } else { :no_room }
+  firing_refusal(@stopes.at(try @asides.owner_of(load)), @loads.at(load)) else :no_room
 }
 
 pub fn Ledger.aside_count(self) -> Int {
@@ -114,8 +117,10 @@ pub fn Ledger.needs_mending(self, stope: Id<Stope>) -> Bool {
   not @asides.members_of(stope).is_empty()
 }
 
-fn Ledger.is_fired_later(self, load: Id<Load>, stope: Id<Stope>) -> Bool {
-  @stopes.at(stope).fired_at > @loads.at(load).drawn_at
+// Returns none if the stope had been fired when the load was drawn.
+fn firing_refusal(stope: Stope, load: Load) -> Refusal? {
+  fired_at = stope.fired_at else return :not_fired
+  if fired_at > load.drawn_at { :fired_later } else { none }
 }
 
 pub fn Ledger.drawn(self, stope: Id<Stope>) -> Tonnes {
@@ -138,7 +143,8 @@ pub fn Ledger.room(self, stope: Id<Stope>) -> Tonnes {
 pub fn Ledger.refusal(self, load: Id<Load>, stope: Id<Stope>) -> Refusal? {
   require @loads.has(load) and @stopes.has(stope)
   claim (result is none) == is_allowed(self, load, stope)
-  claim (result == :fired_later) == (@loads.at(load).drawn_at < @stopes.at(stope).fired_at)
+  claim (result == :not_fired) == (@stopes.at(stope).fired_at is none)
+  claim (result == :fired_later) == is_fired_after(@stopes.at(stope), @loads.at(load))
   claim if result == :no_room { @loads.at(load).tonnes > @room(stope) }
   claim if result == :to_mend {
     @needs_mending(stope) and @loads.at(load).tonnes <= @room(stope)
@@ -152,13 +158,15 @@ pub fn Ledger.refusal(self, load: Id<Load>, stope: Id<Stope>) -> Refusal? {
 // Returns why the stope can't take these loads together, or none if it can.
 pub fn Ledger.intake_refusal(self, intake: Intake, stope: Id<Stope>) -> Refusal? {
   require @stopes.has(stope)
-  spec is_early = intake.earliest.drawn_at < @stopes.at(stope).fired_at
+  spec is_planned = @stopes.at(stope).fired_at is none
+  spec is_early = is_fired_after(@stopes.at(stope), intake.earliest)
   spec is_over = intake.kilograms > @room(stope).units
-  claim (result is none) == not (is_early or is_over or @needs_mending(stope))
+  claim (result is none) == not (is_planned or is_early or is_over or @needs_mending(stope))
+  claim (result == :not_fired) == is_planned
   claim (result == :fired_later) == is_early
-  claim (result == :no_room) == (is_over and not is_early)
+  claim (result == :no_room) == (is_over and not is_planned and not is_early)
 
-  if @stopes.at(stope).fired_at > intake.earliest.drawn_at { return :fired_later }
+  if firing_refusal(@stopes.at(stope), intake.earliest) is some(reason) { return reason }
   if intake.kilograms > @room(stope).units { return :no_room }
   if @needs_mending(stope) { return :to_mend }
   none
@@ -265,7 +273,7 @@ fn Ledger.settle(edit self, stope: Id<Stope>) {
   }
 
   waiting = @asides.members_of(stope)
-    .filter(load => not @is_fired_later(load, stope))
+    .filter(load => firing_refusal(@stopes.at(stope), @loads.at(load)) is none)
     .sorted_by(load => list_order(@loads.at(load)))
   for at, load in waiting {
     invariant has_same_records(was, self) and takes_in_only(was, self, stope)
@@ -308,7 +316,7 @@ fn Ledger.unlink(edit self, load: Id<Load>) {
 pub spec fn is_allowed(ledger: Ledger, load: Id<Load>, stope: Id<Stope>) -> Bool {
   target = ledger.stopes.get(stope) else return false
   bucket = ledger.loads.get(load) else return false
-  target.fired_at <= bucket.drawn_at
+  is_in_time(ledger, load, stope)
     and (ledger.stope_of(load) == stope
       or (not ledger.needs_mending(stope)
         and ledger.drawn(stope).units + bucket.tonnes.units
@@ -446,7 +454,12 @@ spec fn Ledger.is_waiting(self, load: Id<Load>, stope: Id<Stope>) -> Bool {
 spec fn is_in_time(ledger: Ledger, load: Id<Load>, stope: Id<Stope>) -> Bool {
   ledger.stopes.has(stope)
     and ledger.loads.has(load)
-    and ledger.stopes.at(stope).fired_at <= ledger.loads.at(load).drawn_at
+    and ledger.stopes.at(stope).fired_at is some(fired_at)
+    and fired_at <= ledger.loads.at(load).drawn_at
+}
+
+spec fn is_fired_after(stope: Stope, load: Load) -> Bool {
+  stope.fired_at is some(fired_at) and load.drawn_at < fired_at
 }
 
 spec fn is_no_later(loads: IdMap<Load>, one: Id<Load>, other: Id<Load>) -> Bool {

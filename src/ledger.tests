@@ -1,13 +1,11 @@
 const six = Moment.from_ms(0) + 6h
 
-// Two stopes that were fired at six o'clock, and hold 20 t with a tolerance of 1 t. The loads have
-// these times and tonnages.
-fn ledger_with(buckets: [(Moment, mine.Tonnage)]) -> Ledger {
+// Two stopes that hold 20 t with a tolerance of 1 t. The first was fired at six o'clock. The loads
+// have these times and tonnages.
+fn ledger_with(buckets: [(Moment, mine.Tonnage)], second_firing: Moment? = six) -> Ledger {
   var stopes = IdMap<Stope>.new(), loads = IdMap<Load>.new()
-  for name in ["North", "South"] {
-    _ = stopes.add(Stope { name, fired_at: six, fired: 20, tolerance: 1 })
-  }
-
+  _ = stopes.add(Stope { name: "North", fired_at: six, fired: 20, tolerance: 1 })
+  _ = stopes.add(Stope { name: "South", fired_at: second_firing, fired: 20, tolerance: 1 })
   for at, (drawn_at, tonnes) in buckets {
     _ = loads.add(Load { ticket: "{at}", drawn_at, loader: "LHD-1", tonnes })
   }
@@ -30,6 +28,19 @@ test "a load can be drawn at the firing or long after it, but not a second befor
   ledger.put(1, 0)
   ledger.put(2, 0)
   expect ledger.totals == [6, 0]
+}
+
+test "a planned stope takes no load, whenever it was drawn and whatever it weighs" {
+  drawn_at = each(six - 24h * 365_000, Moment.from_ms(0), six + 24h * 365_000)
+  tonnes: mine.Tonnage = each(0, 1, 22)
+  var ledger = ledger_with([(six, 2), (drawn_at, tonnes)], second_firing: none)
+  expect ledger.put(1, 1) fails Refused { reason: :not_fired, .. }
+  expect ledger.put_all([(0, 0), (1, 1)]) fails Refused { reason: :not_fired, .. }
+  expect ledger.totals == [0, 0]
+
+  ledger.put(0, 0)
+  expect ledger.put(0, 1) fails Refused { reason: :not_fired, .. }
+  expect ledger.totals == [2, 0]
 }
 
 test "a stope can be filled to its tolerance, and not a kilogram more" {

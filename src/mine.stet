@@ -7,7 +7,8 @@ pub type Tonnes = Decimal(3)
 // The upper bound only leaves room to add two of them.
 pub type Tonnage = Tonnes where 0 <= it <= 1_000_000_000_000_000
 
-pub data Stope { name: Text, fired_at: Moment, fired: Tonnage, tolerance: Tonnage }
+// A stope that has no `fired_at` is planned, and `fired` is then its design tonnage.
+pub data Stope { name: Text, fired_at: Moment?, fired: Tonnage, tolerance: Tonnage }
 
 // One bucket of ore. `ticket` is what the records call it, and no other load has the same one.
 pub data Load { ticket: Text, drawn_at: Moment, loader: Text, tonnes: Tonnage }

@@ -14,7 +14,7 @@ test "columns are found by name, in a file as a spreadsheet saves it" {
   stopes = by_id.values
   expect stopes.map(stope => (stope.name, stope.fired, stope.tolerance))
     == [("North, upper", 20, 0.5)]
-  expect mine.format_time(stopes[0].fired_at) == "2027-01-04 06:00"
+  expect stopes[0].fired_at.map(moment => mine.format_time(moment)) == "2027-01-04 06:00"
 }
 
 test "a mistake in the stopes is reported with its line" {

@@ -33,6 +33,7 @@ const stope_columns = [
 ]
 
 table refusal_label(refusal: Refusal) -> Str {
+  :not_fired   => "not fired"
   :fired_later => "fired later"
   :no_room     => "no room"
   :to_mend     => "to mend"
@@ -321,7 +322,7 @@ fn stope_cell(app: App, id: Id<Stope>, column: Size) {
   style = Style { dim: refusal is not none }
   match column {
     0 => name_cell(stope.name, app.typed, style)
-    1 => ui.label(format_time(stope.fired_at), style)
+    1 => ui.label(stope.fired_at.map(moment => format_time(moment)) else "planned", style)
     2 => tonnes_cell(app, stope.fired, style)
     3 => tonnes_cell(app, app.ledger().drawn(id), style)
     4 => tonnes_cell(app, app.ledger().room(id), style)

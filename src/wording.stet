@@ -77,8 +77,11 @@ pub fn explain_refusal(refused: Refused, change: Change, ledger: Ledger) -> Text
   room = ledger.room(refused.stope)
   tolerance = "counting its {format_tonnes(stope.tolerance)} t tolerance"
   reason = match refused.reason {
-    :fired_later =>
-      "{stope.name} was fired at {format_time(stope.fired_at)}, after {load.ticket} was drawn."
+    :not_fired => "{stope.name} is planned, and takes no load until it has a firing time."
+    :fired_later => {
+      fired_at = stope.fired_at else panic("a stope that was fired later has a time")
+      "{stope.name} was fired at {format_time(fired_at)}, after {load.ticket} was drawn."
+    }
     :no_room if change.kind is :selected =>
       "{stope.name} has room for {format_tonnes(room)} t, {tolerance}. "
         + "{load.ticket} is {format_tonnes(load.tonnes)} t."
