@@ -7,6 +7,7 @@ import server/scenarios {
 }
 import ./desk { ctrl_u, delete, down, escape, right }
 import ./model { Mine, Name }
+import ./sample_files
 
 const stopes = """
   stope,fired_at,fired_tonnes,tolerance_tonnes
@@ -70,6 +71,47 @@ test "it says why it can't start" with scenarios {
     expect mistake.exit_code == 1
       and mistake.stderr == "assigner: stopes.csv, line 4: north is listed twice\n"
   })
+}
+
+// Expects the picker to refuse these files, with a message that starts so.
+fn expect_refused(stopes_text: Str, loads_text: Str, message: Str) {
+  in_office(() => {
+    write_file("stopes.csv", stopes_text)
+    write_file("loads.csv", loads_text)
+    refused = run_command(arguments, has_terminal: true)
+    expect refused.exit_code == 1 and refused.stderr.starts_with("assigner: {message}")
+  })
+}
+
+test "a row that only looks like a planned stope is refused" with scenarios {
+  (row, problem) = each(
+    ("1090 North 2,planned,5200,260", "fired_at has to be a time"),
+    ("1090 North 2,,lots,260", "fired_tonnes has to be"),
+    ("1090 North 2,,5200,-1", "tolerance_tonnes has to be"),
+    ("1090 North 2,2027-01-02 06:00,,260", "fired_tonnes has to be"),
+    ("1090 North 2,2027-01-02 06:00,5200, ", "tolerance_tonnes has to be"),
+    ("1090 north 1,,5200,260", "1090 north 1 is listed twice"),
+    (",,5200,260", "stope is blank"),
+    ("1090 North 2", "a row has a different number of cells"),
+  )
+  expect_refused(
+    "{sample_files.stopes}{row}\n",
+    sample_files.loads,
+    "stopes.csv, line 8: {problem}",
+  )
+}
+
+test "a load still needs its time" with scenarios {
+  undated = sample_files.loads.replace("B2109,2027-01-03 08:12", "B2109,")
+  expect_refused(sample_files.stopes, undated, "loads.csv, line 10: drawn_at has to be a time")
+}
+
+test "the stopes aren't all planned if their file has no fired_at column" with scenarios {
+  expect_refused(
+    "stope,fired_tonnes,tolerance_tonnes\n1040 North 1,120,6\n",
+    sample_files.loads,
+    "stopes.csv, line 1: there's no column called fired_at",
+  )
 }
 
 // Returns the loads file with these stopes for its two loads.

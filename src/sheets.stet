@@ -4,7 +4,7 @@ import idmap { Groups, Id, IdMap }
 import unicode
 import ./cells { BadLine, Sheet, cell_in, row_count, time_in, tonnage_in }
 import ./ledger { Ledger, Transfer, are_allowed, are_moved, are_well_formed }
-import ./mine { Load, Stope }
+import ./mine { Load, Stope, Tonnage }
 
 // Both files, and the ledger that they describe.
 pub type Workbook {
@@ -367,11 +367,12 @@ fn read_stopes(text: Str) -> (IdMap<Stope>, Map<Text, Id<Stope>>) {
     name = sheet.name("stope")
     key = unicode.name_key(name)
     if by_key.has(key) { fail sheet.bad_line("{name} is listed twice") }
+    is_planned = sheet.cell("fired_at").is_empty()
     stope = Stope {
       name,
-      fired_at: sheet.time("fired_at"),
-      fired: sheet.tonnage("fired_tonnes"),
-      tolerance: sheet.tonnage("tolerance_tonnes"),
+      fired_at: if is_planned { none } else { sheet.time("fired_at") },
+      fired: stope_tonnage(sheet, "fired_tonnes", is_planned),
+      tolerance: stope_tonnage(sheet, "tolerance_tonnes", is_planned),
     }
 
     prove is_stope_row(text, stopes.size() + 1, stope)
@@ -379,6 +380,11 @@ fn read_stopes(text: Str) -> (IdMap<Stope>, Map<Text, Id<Stope>>) {
   }
 
   (stopes, by_key)
+}
+
+// Only a planned stope may leave a tonnage blank.
+fn stope_tonnage(sheet: Sheet, column: Str, is_planned: Bool) -> Tonnage {
+  if is_planned and sheet.cell(column).is_empty() { 0 } else { sheet.tonnage(column) }
 }
 
 // True if there's one stope for each row of the file, and it's what that row says.
@@ -389,9 +395,22 @@ spec fn lists_stopes(text: Str, stopes: IdMap<Stope>) -> Bool {
 
 spec fn is_stope_row(text: Str, row: Int, stope: Stope) -> Bool {
   cell_in(text, row, "stope") == stope.name
-    and time_in(text, row, "fired_at") == stope.fired_at
-    and tonnage_in(text, row, "fired_tonnes") == stope.fired
-    and tonnage_in(text, row, "tolerance_tonnes") == stope.tolerance
+    and (match stope.fired_at {
+      none => cell_in(text, row, "fired_at") == ""
+      some(fired_at) =>
+        cell_in(text, row, "fired_at") != "" and time_in(text, row, "fired_at") == fired_at
+    })
+    and is_stope_tonnage(text, row, "fired_tonnes", stope.fired)
+    and is_stope_tonnage(text, row, "tolerance_tonnes", stope.tolerance)
+}
+
+// True if the cell has this tonnage. A blank one counts as 0 if the row has no firing time.
+spec fn is_stope_tonnage(text: Str, row: Int, column: Str, tonnes: Tonnage) -> Bool {
+  if cell_in(text, row, "fired_at") == "" and cell_in(text, row, column) == "" {
+    tonnes == 0
+  } else {
+    tonnage_in(text, row, column) == tonnes
+  }
 }
 
 // Returns the loads, their rows by ticket, and the rows that name a stope with those names.
