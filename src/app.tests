@@ -63,6 +63,11 @@ fn Clerk.select_load(edit self, load: model.Load) {
   expect rows(frame, "Same loader") == @seen.loader_lines(load)
 }
 
+// True if the stope's whole name is followed by a time or by "planned".
+fn is_row_of(line: Str, name: Name) -> Bool {
+  line.starts_with("{name.full} 2") or line.starts_with("{name.full} planned")
+}
+
 fn Clerk.select_stope(edit self, name: Name, typing: Typing) {
   keys = match typing {
     :full => "{name.full}"
@@ -74,12 +79,12 @@ fn Clerk.select_stope(edit self, name: Name, typing: Typing) {
 
   var frame = @desk.press(keys)
   if typing is :vague | :nothing {
-    row = rows(frame, "10").find_where(line => line.starts_with("{name.full} 2"))
+    row = rows(frame, "10").find_where(line => is_row_of(line, name))
       else panic("{keys} should list {name.full}")
     frame = @desk.press(down.repeat(row))
   }
 
-  expect selected(frame).starts_with("{name.full} 2")
+  expect is_row_of(selected(frame), name)
 }
 
 // Presses the Enter that asks for the change, which is judged on the files as they are now.
@@ -91,9 +96,9 @@ fn Office.confirm(edit self, load: model.Load, to: Name?) {
   expect frame.text().contains(message(outcome, load, to))
 
   // A second Enter mustn't reach another load or stope, though their rows may have moved.
-  if outcome is :fired_later | :no_room | :to_mend {
+  if outcome is :not_fired | :fired_later | :no_room | :to_mend {
     expect frame.text().contains("Stopes for {load.ticket()}:")
-    expect to is some(name) and selected(frame).starts_with("{name.full} 2")
+    expect to is some(name) and is_row_of(selected(frame), name)
   }
 
   _ = @clerk.desk.press(escape)

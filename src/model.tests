@@ -27,11 +27,20 @@ pub table Weight | kg: Int {
   two_buckets    | 21_000
 }
 
-pub data Stope { name: Name, fired_at: Time, fired: Weight, tolerance: Weight }
+// A planned stope has no time.
+pub data Stope { name: Name, fired_at: Time?, fired: Weight, tolerance: Weight }
 pub data Load { number: Int, drawn_at: Time, loader: Text, weight: Weight, stope: Name? = none }
 pub data Mine { stopes: List<Stope> = [], loads: List<Load> = [] }
 
-pub type Outcome = done | fired_later | no_room | to_mend | conflict | stope_gone | bad_files
+pub type Outcome =
+  | done
+  | not_fired
+  | fired_later
+  | no_room
+  | to_mend
+  | conflict
+  | stope_gone
+  | bad_files
 
 // What another program does to a file, with no regard for the rules.
 pub type Edit =
@@ -45,6 +54,7 @@ pub type Edit =
   | add_stope
   | remove_stope
   | retime_firing
+  | clear_firing
   | resize_stope
   | shuffle_stopes
 
@@ -55,7 +65,7 @@ fn pick<T: Copy>(edit rng: random.Rng, items: [T]) -> T { items[rng.below(items.
 fn random_stope(edit rng: random.Rng, name: Name) -> Stope {
   Stope {
     name,
-    fired_at: firing_time(edit rng),
+    fired_at: if rng.chance(0.15) { none } else { firing_time(edit rng) },
     fired: pick(edit rng, Weight.all[2..]),
     tolerance: pick(edit rng, Weight.all),
   }
@@ -116,6 +126,7 @@ pub fn Mine.apply(edit self, kind: Edit, choice: u8, edit rng: random.Rng) {
     }
     :remove_stope => if @stopes.size > 1 { _ = @stopes.remove(stope) }
     :retime_firing => @stopes[stope].fired_at = pick(edit rng, Time.all)
+    :clear_firing => @stopes[stope].fired_at = none
     :resize_stope => @stopes[stope].fired = pick(edit rng, Weight.all)
     :shuffle_stopes => rng.shuffle(edit @stopes)
   }
@@ -127,7 +138,14 @@ pub fn Mine.lists_every_stope(self) -> Bool {
 
 fn Mine.find(self, name: Name) -> Stope? { @stopes.first_where(stope => stope.name == name) }
 
-fn is_fired_later(stope: Stope, load: Load) -> Bool { Int(stope.fired_at) > Int(load.drawn_at) }
+fn Stope.is_planned(self) -> Bool { @fired_at is none }
+
+// What the screen shows under "Fired at".
+fn Stope.firing(self) -> Str { @fired_at?.text else "planned" }
+
+fn is_fired_later(stope: Stope, load: Load) -> Bool {
+  stope.fired_at is some(time) and Int(time) > Int(load.drawn_at)
+}
 
 fn oldest_first(loads: [Load]) -> List<Load> {
   loads.sorted_by(load => (Int(load.drawn_at), load.ticket()))
@@ -136,6 +154,7 @@ fn oldest_first(loads: [Load]) -> List<Load> {
 // Returns why the load is set aside, if it is.
 pub fn Mine.aside_reason(self, load: Load) -> Str? {
   stope = try @find(try load.stope)
+  if stope.is_planned() { return "not fired" }
   if is_fired_later(stope, load) { return "fired later" }
   var kg = 0
   for other in oldest_first(@loads) {
@@ -172,6 +191,7 @@ pub fn Mine.change(edit self, seen: Load, to: Name?, was_aside: Bool = false) ->
   if to is some(name) {
     stope = @find(name) else return :conflict
     if seen.stope == name and @is_assigned(seen) { return :done }
+    if stope.is_planned() { return :not_fired }
     if is_fired_later(stope, seen) { return :fired_later }
     if seen.weight.kg > @room_kg(stope) { return :no_room }
     if @needs_mending(stope) { return :to_mend }
@@ -204,8 +224,12 @@ pub data Verdict { outcome: Outcome, words: Text = "" }
 // Judges loads together, which are oldest first.
 fn Mine.judge(self, loads: [Load], stope: Stope) -> Verdict {
   name = stope.name.full
+  if stope.is_planned() {
+    return Verdict { outcome: :not_fired, words: "{name} is planned" }
+  }
+
   if loads.first_where(load => is_fired_later(stope, load)) is some(early) {
-    words = "{name} was fired at {stope.fired_at.text}, after {early.ticket()} was"
+    words = "{name} was fired at {stope.firing()}, after {early.ticket()} was"
     return Verdict { outcome: :fired_later, words }
   }
 
@@ -269,7 +293,11 @@ pub fn Mine.stopes_file(self) -> Text {
   "stope,fired_at,fired_tonnes,tolerance_tonnes\n"
     + @stopes
       .map(stope => {
-        "{stope.name.full},{stope.fired_at.text},{in_tonnes(stope.fired.kg)},{in_tonnes(stope.tolerance.kg)}\n"
+        tonnages = [stope.fired, stope.tolerance].map(weight => {
+          if stope.is_planned() and weight is :nothing { "" } else { in_tonnes(weight.kg) }
+        })
+
+        "{stope.name.full},{stope.fired_at?.text else ""},{tonnages.join(",")}\n"
       })
       .join("")
 }
@@ -335,13 +363,14 @@ pub fn Mine.stope_lines(self, selected: Load?, marked: [Load] = []) -> List<Text
     }
 
     mark = match outcome {
+      _ if stope.is_planned() => " not fired"
       some(:fired_later) => " fired later"
       some(:no_room) => " no room"
       else => if @needs_mending(stope) { " to mend" } else { "" }
     }
 
     tonnages = [stope.fired.kg, @drawn_kg(stope), @room_kg(stope)].map(kg => @shown(kg))
-    "{stope.name.full} {stope.fired_at.text} {tonnages.join(" ")}{mark}"
+    "{stope.name.full} {stope.firing()} {tonnages.join(" ")}{mark}"
   })
 }
 
@@ -355,6 +384,7 @@ pub fn message(outcome: Outcome, load: Load, to: Name?) -> Text {
     :done if load.stope is none => "Assigned {subject} to {to_name}."
     :done if load.stope == to => "{subject} is already in {to_name}."
     :done => "Moved {subject} from {from_name} to {to_name}."
+    :not_fired => "{to_name} is planned"
     :fired_later => "{to_name} was fired at "
     :no_room => "{to_name} has room for "
     :to_mend => "{to_name} has loads to mend"
