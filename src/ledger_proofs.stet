@@ -138,6 +138,19 @@ proof fn moved_by_steps(
   claim if was.is_settled() { now.is_settled() }
 }
 
+// No ore is ever booked against rock that's still standing.
+pub proof fn draws_nothing_while_planned(ledger: Ledger, stope: Id<Stope>) {
+  require ledger.stopes.has(stope) and ledger.stopes.at(stope).fired_at is none
+
+  claim ledger.drawn(stope) == 0
+
+  sum_le(
+    range_list(0, ledger.loads.size()),
+    at => share(stope, at, ledger.loads, ledger.links),
+    _ => 0,
+  )
+}
+
 // A settled ledger keeps the rule for setting aside, if no two of its loads share a ticket.
 pub proof fn follows_rule(ledger: Ledger, load: Id<Load>) {
   spec loads = ledger.loads
