@@ -133,3 +133,28 @@ clerk.redraw_after(b"\x15\r", b"short")
 clerk.quit()
 with open("loads.csv") as file:
     assert file.read() == loads_file([""] * (LOADS // 2) + ["Deep"] * (LOADS // 2), run)
+
+# Half the stopes are planned, and every load names one of them until planning gives it a time.
+with open("stopes.csv") as file:
+    planned = file.read() + "".join(f"Lower {n},,,\n" for n in range(STOPES)) + "Next,,5000000,\n"
+with open("stopes.csv", "w") as file:
+    file.write(planned)
+with open("loads.csv", "w") as file:
+    file.write(loads_file(["Next"] * LOADS))
+
+clerk = Clerk()
+clerk.press(b"", b"200,000 loads are set aside")
+clerk.redraw_after(b"next\r", b"Next is planned")
+clerk.redraw_after(b"\x1bdeep\r", b"199,999 loads are set aside")
+fired = planned.replace("Next,,5000000,", "Next,2025-12-31 06:00,5000000,0")
+with open("stopes.csv", "w") as file:
+    file.write(fired)
+
+# The selected load is in its stope by now, so it isn't as the clerk saw it.
+clerk.redraw_after(b"deep\r", b"Someone else has changed B1 ")
+clerk.redraw_after(b"\x1b[C", b"Assigned (200,000)")
+clerk.quit()
+with open("loads.csv") as file:
+    assert file.read() == loads_file(["Deep"] + ["Next"] * (LOADS - 1))
+with open("stopes.csv") as file:
+    assert file.read() == fired
