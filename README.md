@@ -1,6 +1,6 @@
 # Unallocated Load Assigner
 
-A full-screen picker for a production clerk. It lists the bucket loads that have no stope. Type part of a stope's name and press Enter, and the load is assigned and saved. A stope that was fired after the load was drawn, or has no room for it, is shown but can't be chosen.
+A full-screen picker for a production clerk. It lists the bucket loads that have no stope. Type part of a stope's name and press Enter, and the load is assigned and saved. A stope that's only planned, was fired after the load was drawn, or has no room for it, is shown but can't be chosen.
 
     stet build
     cp sample/loads.csv tmp/loads.csv
@@ -29,18 +29,32 @@ Numbers are matched more strictly. A number is a run of the digits 0 to 9, so `4
 
 What's typed may still fit several stopes equally, as `north 1` fits 1040 North 1 and 1090 North 1. Enter takes the selected stope even then, so look at which one it is. Its name is given in full below the list.
 
+## Planned stopes
+
+To list a stope that has no firing time yet, leave its `fired_at` empty, or only spaces. Don't write the word "planned" there. Its `fired_tonnes` is its design tonnage, and either of its tonnages may be blank, which counts as 0.
+
+    stope,fired_at,fired_tonnes,tolerance_tonnes
+    1090 North 2,,5200,260
+    1115 West 1,,,
+
+It's listed and found like any other stope, but takes no load. Loads whose cells name it are set aside.
+
+    │1090 North 2             planned          5,200.0     0.0 5,460.0 not fired   │
+
+Once its time is filled in, it needs both tonnages. It's then an ordinary stope from the next change that you ask for, which reads the files again.
+
 ## Loads that are set aside
 
 A survey may correct a firing time or a tonnage, so that a stope can't have all the loads whose cells name it. The picker sets those aside, and carries on.
 
-- A load is set aside as "fired later" if its stope was fired after it was drawn.
+- A load is set aside as "not fired" if its stope is planned, or as "fired later" if its stope was fired after it was drawn.
 - The stope's other loads are taken oldest first, and by ticket if they tie. The first that would take it over its fired tonnage plus its tolerance is set aside as "no room", and so are all that follow.
 
 A set-aside load counts as unallocated, and isn't in the stope's drawn tonnage. Its row shows the stope and the reason, and the selected one's are given in full below the lists. The screen says how many there are, and `/aside` finds them.
 
 Its cell stays as it is until you assign the load to another stope, or clear it by Delete and Enter. If the correction is taken back or room is freed, a load that fits is in its stope again, with no write to its cell.
 
-A stope that has loads set aside takes no load until none is left. It's marked "to mend", unless "fired later" or "no room" applies. Its other loads can still be moved out or unassigned.
+A stope that has loads set aside takes no load until none is left. It's marked "to mend", unless "not fired", "fired later" or "no room" applies. Its other loads can still be moved out or unassigned.
 
 ## Many loads at once
 
@@ -56,9 +70,10 @@ Space marks or unmarks a load, and Ctrl-R marks the selected load's whole run. A
 
 While any are marked, choosing a stope assigns or moves just those, and Delete and Enter unassigns them. Each stope is judged for them together. Those that are already in it stay, and need no room. The first of these that applies refuses them all:
 
-1. "fired later", if any was drawn before the firing. The refusal names the earliest.
-2. "no room", if together they don't fit. The refusal says by how many tonnes.
-3. "to mend", if the stope has loads set aside, even marked ones.
+1. "not fired", if the stope is planned.
+2. "fired later", if any was drawn before the firing. The refusal names the earliest.
+3. "no room", if together they don't fit. The refusal says by how many tonnes.
+4. "to mend", if the stope has loads set aside, even marked ones.
 
 The marks stay after a refusal or a failed save. If someone else has changed or removed a marked load, a dialog names it, nothing is saved and the marks are cleared. After a save they're cleared too, and the first listed load at or after the earliest of them is selected, or else the last.
 
@@ -115,20 +130,20 @@ On any system, a program that opens the file in the instant between that check a
 
 These hold for the ledger in src/ledger.stet, through which every assignment goes, including those that are read from the file:
 
-- No load is in a stope that was fired after it was drawn. One that's set aside is in no stope.
+- No load is in a stope that's planned, or was fired after it was drawn. One that's set aside is in no stope. So a planned stope's drawn tonnage is 0.
 - A stope's drawn tonnage is exactly what its loads weigh, and is never over its fired tonnage plus its tolerance.
 - A load is in one stope or in none. Assigning, moving or unassigning loads changes no other load, except that those set aside from a stope that they left may be let back in. So no change sets a load aside.
 - Unassigning or moving a load gives its exact tonnage back to the stope it came from, which then also counts any loads that are let back in.
 - A stope that has loads set aside takes no other load.
-- Loads that are changed together all go where they're sent, or nothing changes. They're refused just if a stope that they're sent to was fired after one of its own was drawn, hasn't the room for those that it would gain, or has loads set aside.
+- Loads that are changed together all go where they're sent, or nothing changes. They're refused just if a stope that they're sent to is planned, was fired after one of its own was drawn, hasn't the room for those that it would gain, or has loads set aside.
 - The room that it gives for a stope, and its reasons for refusing one load or setting one aside, are true.
 
 For reading the files, in src/cells.stet, src/sheets.stet and src/records.stet:
 
-- If the files are accepted, the ledger has one stope or load for each row that isn't empty, with that row's values. Each load is in, or set aside from, the stope that its cell names, or is unallocated if that's blank. No two loads share a ticket, and no two stopes a name.
+- If the files are accepted, the ledger has one stope or load for each row that isn't empty, with that row's values. A stope is planned just if its `fired_at` is blank, and a blank tonnage of a planned stope counts as 0. Each load is in, or set aside from, the stope that its cell names, or is unallocated if that's blank. No two loads share a ticket, and no two stopes a name.
 - On reading, and after every change, the loads that are set aside are just those that the rule above gives.
 
-This stops at turning a cell's text into a time or a tonnage. That, the line numbers in messages, that good files are accepted and that a repeated column is refused are only tested.
+This stops at turning a cell's text into a time or a tonnage. That, the line numbers in messages, that good files are accepted, planned stopes included, and that a repeated column is refused are only tested.
 
 For making a change, in src/sheets.stet, src/records.stet, src/marks.stet and src/app.stet:
 
@@ -155,10 +170,10 @@ Matching letters, putting a full name first, the order of ties and the marks are
 ## How the rest is tested
 
 - The search is compared with a brute-force model.
-- The screen and both files are compared with a model, in drawn mines. Two clerks type full and partial names, mark loads and runs, and undo, while another program adds, removes, reorders and changes rows in either file, even so that they break a rule. The model works out what's set aside afresh each time.
+- The screen and both files are compared with a model, in drawn mines. Two clerks type full and partial names, mark loads and runs, and undo, while another program adds, removes, reorders and changes rows in either file, even so that they break a rule. It also fills in and clears firing times. The model works out what's set aside afresh each time.
 - Drawn changes, to one load or several, are typed ahead, past refusals and other people's edits, and compared with what the clerk meant.
 - Changes are made to loads files of drawn layouts, with empty rows and repeated columns, and checked byte for byte.
 - Two and three clerks assign, move and unassign at once. A move or an unassignment is also paused before each of its file operations while another clerk acts. A change to marked loads, and its undo, race with another clerk's move.
 - A logger holds the loads file open for drawn times, in the middle of a row, while a change is saved.
 - An assignment, a change to marked loads and an undo are each saved through crashes, power cuts and a failing disk.
-- A script runs the built program on 200,000 loads and 2,000 stopes, where an assignment takes about a fifth of a second. So does assigning a run of 5,000, or undoing that. It also changes runs of 100,000, holds the file open as a logger would, and has 100,000 loads set aside.
+- A script runs the built program on 200,000 loads and 2,000 stopes, where an assignment takes about a fifth of a second. So does assigning a run of 5,000, or undoing that. It also changes runs of 100,000, holds the file open as a logger would, has 100,000 loads set aside, and has all 200,000 name a planned stope.
