@@ -128,44 +128,51 @@ On any system, a program that opens the file in the instant between that check a
 
 ## What's proved, and where each proof stops
 
-These hold for the ledger in src/ledger.stet, through which every assignment goes, including those that are read from the file:
+The ledger, in src/ledger.stet, is the picker's record of which stope each load is in. Every assignment goes through it, including those that are read from the file. These hold for it:
 
 - No load is in a stope that's planned, or was fired after it was drawn. One that's set aside is in no stope. So a planned stope's drawn tonnage is 0.
 - A stope's drawn tonnage is exactly what its loads weigh, and is never over its fired tonnage plus its tolerance.
 - A load is in one stope or in none. Assigning, moving or unassigning loads changes no other load, except that those set aside from a stope that they left may be let back in. So no change sets a load aside.
 - Unassigning or moving a load gives its exact tonnage back to the stope it came from, which then also counts any loads that are let back in.
 - A stope that has loads set aside takes no other load.
-- Loads that are changed together all go where they're sent, or nothing changes. They're refused just if a stope that they're sent to is planned, was fired after one of its own was drawn, hasn't the room for those that it would gain, or has loads set aside.
-- The room that it gives for a stope, and its reasons for refusing one load or setting one aside, are true.
+- Loads that are changed together all go where they're sent, or nothing changes. They're refused just if a stope that they're sent to is planned, was fired after a load that's sent to it was drawn, hasn't the room for those that it would gain, or has loads set aside.
+- A stope's room is worked out correctly, and so is the reason for refusing one load or setting one aside.
 
 For reading the files, in src/cells.stet, src/sheets.stet and src/records.stet:
 
 - If the files are accepted, the ledger has one stope or load for each row that isn't empty, with that row's values. A stope is planned just if its `fired_at` is blank, and a blank tonnage of a planned stope counts as 0. Each load is in, or set aside from, the stope that its cell names, or is unallocated if that's blank. No two loads share a ticket, and no two stopes a name.
-- On reading, and after every change, the loads that are set aside are just those that the rule above gives.
+- On reading, and after every change, the loads that are set aside are just those that the rule under "Loads that are set aside" gives.
 
-This stops at turning a cell's text into a time or a tonnage. That, the line numbers in messages, that good files are accepted, planned stopes included, and that a repeated column is refused are only tested.
+It's only tested that a cell's text becomes the right time or tonnage, that good files are accepted, planned stopes included, that a repeated column is refused, and that messages give the right line.
 
 For making a change, in src/sheets.stet, src/records.stet, src/marks.stet and src/app.stet:
 
 - The change that's sent to be saved is for just the marked loads, or the selected one if none is marked, and for the selected stope. Or it's the unassignment or the undo that was confirmed.
 - The undo that's worked out for a change has just the loads that it sent somewhere else, and sends each back where it was.
-- A change is saved only after being judged on what both files hold during the save.
-- It's refused if any load's time, loader, tonnage or stope isn't what the clerk saw, if one was set aside then and is back in its stope, or if a chosen stope has gone. Otherwise only the ledger refuses it, as above. A selected load that's in the chosen stope already is never refused by it.
+- A change is saved only after being judged on what both files hold during the save. That's proved for the stopes file. For the loads file, it's only tested that the text which is judged is what's on the disk then, and so that others' changes aren't overwritten.
+- It's refused if any load's time, loader, tonnage or stope isn't what the clerk saw, if one was set aside then and is back in its stope, or if a chosen stope has gone. For marked loads and for an undo, remembering what the clerk saw is only tested.
+- Otherwise, judging it refuses only what the ledger refuses, as above, and never a selected load that's in the chosen stope already.
 - If it succeeds, each of its loads is in the chosen stope, or is unallocated, and no other has moved except by being let back in.
 - The loads file's new text comes from setting one cell for each load that moves, to its stope's name or to blank. No cell is set for a marked load that stays, or for a load that isn't in the change.
 - A change is reported as done just if its save succeeded. Nothing but a save writes to a file. It writes only by updating the loads file, and tries no update after one has succeeded.
 - A change isn't saved if the system's last answer was that a program has the file open for writing.
 
-This stops at the bytes. That each cell which is set is its load's own, that the rest of the file stays as it was, and that the new text is what's handed to the disk, are only tested. So is that the new text reads back as the same ledger, which the next change relies on if nobody has touched the files. So are asking the system about the right file, the second's wait, taking turns with other clerks, stopping keys that were typed ahead, and drawing the screen, with its count of set-aside loads. So are where a loader was, which loads a run has, when marks are kept or cleared, their totals, the reasons and figures that are shown for refusing them, and which change Ctrl-U offers to undo. The proofs would also hold if no change ever got as far as the ledger, so only tests show that a good one is saved.
+Those proofs would also hold if no change were ever saved, so only tests show that a good one is. These are only tested too:
+
+- **Keys and clicks:** which load or stope each one selects or marks, that Enter confirms a dialog and Esc doesn't, and stopping keys that were typed ahead.
+- **The file's bytes:** that each cell which is set is its load's own, that the rest stays as it was, and that the new text is what's written. Also that it reads back as the same ledger, which the next change relies on.
+- **Sharing the file:** taking turns with other clerks, asking the system about the right file, and waiting a second for a program to close it.
+- **Marks and undo:** which loads a run has, when marks are kept or cleared, and which change Ctrl-U offers to undo.
+- **The screen:** all that's drawn, including the count of set-aside loads, where a loader was, the marked loads' totals, and the reasons and figures for refusing them.
 
 For the list of stopes that a search gives, in src/numbers.stet and src/search.stet:
 
 - The numbers in a name or a search are just its unbroken runs of digits. A typed number is whole just if it's all of a name's number, apart from leading zeros.
 - A stope is listed only if each typed number is inside a different number of its name, in the order typed. So no number in a name answers for two.
-- A stope that the fuzzy search finds is left out for no other reason.
+- A stope that matches the typed characters is left out for no other reason.
 - No stope is below one that has fewer of the typed numbers whole, counting the best way to match each. So one that has them all whole is never below one that doesn't.
 
-Matching letters, putting a full name first, the order of ties and the marks are only tested.
+Matching letters, putting a full name first, the order of ties and which characters are underlined are only tested.
 
 ## How the rest is tested
 
