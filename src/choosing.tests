@@ -1,0 +1,28 @@
+// A clerk chooses a stope, starting from the files in sample/, and pauses between changes.
+import system { FakeDisk, FakeLog }
+import ./desk { Desk, escape }
+import ./sample_files { desk_with, loads, stopes, with_stope }
+
+with Fs, Disk, FileInfo, FileControl = FakeDisk.new(), Log = FakeLog.new()
+
+// Opens the sample with these stopes at the end of its file.
+fn desk_adding(names: [Str]) -> Desk {
+  desk_with(stopes + names.map(name => "{name},2027-01-01 06:00,5000,250\n").join(""))
+}
+
+// Types a new search, and returns the names that it lists.
+fn Desk.search(edit self, typed: Str) -> List<Text> {
+  _ = @press(escape + typed)
+  @app.stopes.map(stope => copy @app.ledger().stopes.at(stope).name)
+}
+
+test "a name with a slash doesn't lose to a worse match" {
+  var desk = desk_adding(["1115 West 1", "1115 East 1 H/W"])
+  expect desk.search("h/w") == ["1115 East 1 H/W"]
+  expect desk.search(each("15e1", "1115e1")) == ["1115 East 1 H/W", "1115 West 1"]
+  _ = desk.press("\r")
+  expect Fs.files["loads.csv"] == with_stope(loads, "B2109", "1115 East 1 H/W")
+
+  desk = desk_adding(["1115 East 1", "1115 South 1 F/W"])
+  expect desk.search("15s1")[0] == "1115 South 1 F/W"
+}
