@@ -214,3 +214,47 @@ test "a stope's number, with or without its level, selects that stope and no oth
   typed = each("north {number}", "{level} nor {number}", "{level % 100}n{number}")
   expect found(names.map(name => name[..]), typed)[0] == "{level} North {number}"
 }
+
+// Words that begin with one another's letters, or have them inside.
+table Word | text: Str {
+  east     | "East"
+  west     | "West"
+  sub      | "Sub"
+  block    | "Block"
+  e        | "E"
+  b        | "B"
+  w        | "W"
+}
+
+// Returns a few words and numbers, each followed by a space or by `joint`.
+fn drawn_name(edit rng: random.Rng, joint: Str) -> Text {
+  pieces = Word.all.map(word => word.text) + ModelNumber.all.map(number => number.digits)
+  var name = ""
+  for _ in 0..rng.between(2, 5) {
+    name += "{pieces[rng.below(pieces.size)]}{if rng.chance(0.5) { joint } else { " " }}"
+  }
+
+  name.first_bytes(name.size - 1)
+}
+
+// Returns some of the name's characters, in order.
+fn abbreviated(edit rng: random.Rng, name: Str) -> Text {
+  name.char_list().filter(_ => rng.chance(0.4)).map(char => "{char}").join("")
+}
+
+// The fuzzy search is made for paths, but no mark has a meaning of its own in a stope's name.
+test "any punctuation is matched, ranked and underlined as a hyphen is" (seed: u64) {
+  var rng = random.new(seed)
+  names = Set.of(List.filled_by(60, _ => drawn_name(edit rng, "-"))).keys()
+  typed = abbreviated(edit rng, names[0])
+  expected = found(names.map(name => name[..]), typed)
+  for mark in `!#$%&'()*+./:;<=>?@[\]^_{|}~`.chars {
+    respelled = names.map(name => name.replace("-", "{mark}"))
+    retyped = typed.replace("-", "{mark}")
+    listed = found(respelled.map(name => name[..]), retyped)
+    expect listed == expected.map(name => name.replace("-", "{mark}"))
+    for row, name in listed {
+      expect marked(name, retyped) == marked(expected[row], typed).replace("-", "{mark}")
+    }
+  }
+}
