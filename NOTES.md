@@ -32,6 +32,7 @@
 - Loads are listed oldest first, and by ticket if they tie. After a change the next one is selected if that one has left the list, so a load that's moved, or a set-aside one that's cleared, usually stays selected. Each tab opens at or just after the load that was last changed.
 - Numbers that a name has whole only in another order don't count as whole. For `2 1`, the stope 1-20-10-2 matches by its 20 and 10, and so ties with 20-10.
 - The stopes' order takes no account of which can be chosen. Those that match equally well are listed shortest name first, and then in the file's order. With nothing typed, they're all in the file's order.
+- A backslash ranks as a hyphen too. A typed slash or hyphen matches only itself, so `h-w` doesn't find H/W.
 - A stope that was both fired later and has no room is marked "fired later".
 - A stope is marked "to mend" even if no load is selected, or the selected one is in it. Choosing it for that load only says that it's already there. It refuses marked loads even if they're all in it.
 - `/` looks in the open tab, so `aside` finds loads only in Unallocated. It has to be typed whole, or as `set aside`.

@@ -19,7 +19,7 @@ A stope's room is its fired tonnage plus its tolerance, less what has been drawn
 
 ## Finding a stope
 
-Type any of a name's characters, in order. Words that are typed with spaces between them may be in any order, and case and accents don't matter.
+Type any of a name's characters, in order. Words that are typed with spaces between them may be in any order, and case and accents don't matter. A slash in a name, as in H/W, ranks just as a hyphen would.
 
 Numbers are matched more strictly. A number is a run of the digits 0 to 9, so `40n1` has two.
 

@@ -7,7 +7,11 @@ import ./numbers { Number, has_each, has_each_whole, numbers_in }
 import ./sheets { Place, Workbook }
 
 // A capital letter would make a query match case, and the clerk may have Caps Lock on.
-fn query(typed: Str) -> fuzzy.Query { fuzzy.query(unicode.lower(typed)) }
+fn query(typed: Str) -> fuzzy.Query { fuzzy.query(unicode.lower(without_slashes(typed))) }
+
+// The fuzzy search takes a name with a slash for a path, and favors its last part. These stand-ins
+// score as a hyphen does without matching one, and keep every byte's offset.
+fn without_slashes(text: Str) -> Text { text.replace("/", "\x01").replace("\\", "\x02") }
 
 // Returns the stopes that match, the best first. The order takes no account of which can be chosen,
 // so that Enter never falls through to a different stope from the one that was typed.
@@ -74,7 +78,7 @@ pub fn matching_stopes(book: Workbook, typed: Str) -> List<Id<Stope>> {
 
 // Returns the positions of the names that have the typed characters, the closest first.
 fn fuzzy_matches(names: [Text], typed: Str) -> List<Size> {
-  query(typed).best_match_indexes(names, names.size)
+  query(typed).best_match_indexes(names.map(name => without_slashes(name)), names.size)
 }
 
 // Keeps the candidates whose names have the typed numbers, and puts those with more of them whole
@@ -113,7 +117,7 @@ fn whole_count(name: Str, wanted: [Number]) -> Size? {
 // Returns each character of the name, and whether it's one that matched. An accent stays with its
 // letter, since it can't be drawn alone.
 pub fn matched_chars(name: Str, typed: Str) -> List<(Text, Bool)> {
-  fuzzy_offsets = query(typed).match_offsets(name)
+  fuzzy_offsets = query(typed).match_offsets(without_slashes(name))
   wanted = numbers_in(typed)
   in_name = numbers_in(name)
 
