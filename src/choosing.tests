@@ -1,6 +1,6 @@
 // A clerk chooses a stope, starting from the files in sample/, and pauses between changes.
 import system { FakeDisk, FakeLog }
-import ./desk { Desk, escape }
+import ./desk { Desk, escape, says }
 import ./sample_files { desk_with, loads, stopes, with_stope }
 
 with Fs, Disk, FileInfo, FileControl = FakeDisk.new(), Log = FakeLog.new()
@@ -25,4 +25,16 @@ test "a name with a slash doesn't lose to a worse match" {
 
   desk = desk_adding(["1115 East 1", "1115 South 1 F/W"])
   expect desk.search("15s1")[0] == "1115 South 1 F/W"
+}
+
+test "a stope's letter isn't found in a word that was typed too" {
+  var desk = desk_adding(["1040 Block A", "1040 Block B", "1040 East A", "1040 East E"])
+  expect desk.search(each("40 block b", "b block", "40 BLÖCK B")) == ["1040 Block B"]
+  expect desk.search("40 east e") == ["1040 East E"]
+}
+
+test "a letter that no stope has, or only a planned one, assigns nothing" {
+  (block_b, refusal) = each(("", "No stope matches, so"), ("1040 Block B,,,", "Block B is planned"))
+  var desk = desk_with("{stopes}1040 Block A,2027-01-01 06:00,5000,250\n{block_b}")
+  expect says(desk.press("1040 block b\r"), refusal) and Fs.files["loads.csv"] == loads
 }
