@@ -2,6 +2,7 @@
 import idmap { Id }
 import unicode
 import extra/fuzzy
+import ./letters { has_each_letter, letters_in }
 import ./mine { Load, Stope }
 import ./numbers { Number, has_each, has_each_whole, numbers_in }
 import ./sheets { Place, Workbook }
@@ -24,7 +25,12 @@ pub fn matching_stopes(book: Workbook, typed: Str) -> List<Id<Stope>> {
     all.has(stope) and has_each(wanted, numbers_in(all.at(stope).name))
   }
 
-  // A stope that has them all whole is never below one that doesn't.
+  // Nor does any letter.
+  claim every stope in result {
+    has_each_letter(letters_in(typed), letters_in(all.at(stope).name))
+  }
+
+  // A stope that has all the numbers whole is never below one that doesn't.
   claim every row, lower in result {
     every upper in result[..row] {
       if has_each_whole(wanted, numbers_in(all.at(lower).name)) {

@@ -237,6 +237,10 @@ fn drawn_name(edit rng: random.Rng, joint: Str) -> Text {
   name.first_bytes(name.size - 1)
 }
 
+fn drawn_names(edit rng: random.Rng, joint: Str = " ") -> List<Text> {
+  Set.of(List.filled_by(60, _ => drawn_name(edit rng, joint))).keys()
+}
+
 // Returns some of the name's characters, in order.
 fn abbreviated(edit rng: random.Rng, name: Str) -> Text {
   name.char_list().filter(_ => rng.chance(0.4)).map(char => "{char}").join("")
@@ -245,7 +249,7 @@ fn abbreviated(edit rng: random.Rng, name: Str) -> Text {
 // The fuzzy search is made for paths, but no mark has a meaning of its own in a stope's name.
 test "any punctuation is matched, ranked and underlined as a hyphen is" (seed: u64) {
   var rng = random.new(seed)
-  names = Set.of(List.filled_by(60, _ => drawn_name(edit rng, "-"))).keys()
+  names = drawn_names(edit rng, "-")
   typed = abbreviated(edit rng, names[0])
   expected = found(names.map(name => name[..]), typed)
   for mark in `!#$%&'()*+./:;<=>?@[\]^_{|}~`.chars {
@@ -256,5 +260,41 @@ test "any punctuation is matched, ranked and underlined as a hyphen is" (seed: u
     for row, name in listed {
       expect marked(name, retyped) == marked(expected[row], typed).replace("-", "{mark}")
     }
+  }
+}
+
+// Returns the starts of a few words, most of them from the name, in any order.
+fn drawn_search(edit rng: random.Rng, name: Str) -> Text {
+  words = name.words().list() + Word.all.map(word => word.text)
+  List
+    .filled_by(Size(rng.between(1, 3)), _ => {
+      word = words[min(rng.below(words.size), rng.below(words.size))]
+      Text(word.first_bytes(rng.between(1, word.size)))
+    })
+    .join(" ")
+}
+
+// Crosses one of the name's letters out for each that was typed.
+fn has_letters_to_spare(name: Str, typed: Str) -> Bool {
+  var left = name.lower_ascii().char_list()
+  for char in typed.lower_ascii().chars {
+    if char is 'a'..='z' { _ = left.remove(left.find(char) else return false) }
+  }
+
+  true
+}
+
+test "a stope that has each typed word is listed just if no letter has to answer for two" (
+  seed: u64,
+) {
+  var rng = random.new(seed)
+  names = drawn_names(edit rng)
+  typed = drawn_search(edit rng, names[0]).words().filter(word => not word[0].is_digit()).join(" ")
+  e = each("E", "É", "e\u{301}")
+  respelled = names.map(name => name.replace("E", e))
+  listed = found(respelled.map(name => name[..]), typed.replace("s", each("s", "Š")))
+  for at, name in names {
+    has_words = fuzzy.query(typed.lower_ascii()).score(name) is not none
+    expect listed.has(respelled[at]) == (has_words and has_letters_to_spare(name, typed))
   }
 }

@@ -1,0 +1,16 @@
+// The letters of a stope's name, or of what the clerk types, whatever their case and accents.
+import text_search
+import unicode
+
+pub fn letters_in(text: Str) -> List<Char> { plain(text).filter(char => unicode.is_letter(char)) }
+
+// Two spellings of one stope's name give the same characters. Folding leaves some accents on their
+// letters, as in й, though the fuzzy search ignores them.
+fn plain(text: Str) -> List<Char> {
+  unicode.nfd(text_search.fold(unicode.name_key(text))).char_list()
+}
+
+// True if each typed letter can have one of the name's to itself.
+pub spec fn has_each_letter(typed: [Char], name: [Char]) -> Bool {
+  every letter: Char { typed.count(other => other == letter) <= name.count(other => other == letter) }
+}
