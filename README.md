@@ -21,6 +21,8 @@ A stope's room is its fired tonnage plus its tolerance, less what has been drawn
 
 Type any of a name's characters, in order. Words that are typed with spaces between them may be in any order, and case and accents don't matter. A slash in a name, as in H/W, ranks just as a hyphen would.
 
+A stope is listed only if its name has each letter at least as many times as you typed it. So `40 block b` and `b block` find 1040 Block B, but not 1040 Block A.
+
 Numbers are matched more strictly. A number is a run of the digits 0 to 9, so `40n1` has two.
 
 - Each typed number has to be inside a different number of the name, with its digits side by side, and the numbers have to be in the order typed. So `40n1` finds 1040 North 1, but `140 north`, `1040 north 4` and `1 north 40` don't.

@@ -1,4 +1,6 @@
-// The letters of a stope's name, or of what the clerk types, whatever their case and accents.
+// Matches the letters that the clerk types with those in a stope's name, whatever their case and
+// accents. A fuzzy search looks for each word afresh, so by itself it would find "block b" in
+// Block A.
 import text_search
 import unicode
 
@@ -12,5 +14,16 @@ fn plain(text: Str) -> List<Char> {
 
 // True if each typed letter can have one of the name's to itself.
 pub spec fn has_each_letter(typed: [Char], name: [Char]) -> Bool {
-  every letter: Char { typed.count(other => other == letter) <= name.count(other => other == letter) }
+  every letter: Char {
+    typed.count(other => other == letter) <= name.count(other => other == letter)
+  }
+}
+
+pub fn has_letters(name: Str, wanted: [Char]) -> Bool {
+  claim result == has_each_letter(wanted, letters_in(name))
+
+  letters = letters_in(name)
+  wanted.all(letter => {
+    wanted.count(other => other == letter) <= letters.count(other => other == letter)
+  })
 }

@@ -2,7 +2,7 @@
 import idmap { Id }
 import unicode
 import extra/fuzzy
-import ./letters { has_each_letter, letters_in }
+import ./letters { has_each_letter, has_letters, letters_in }
 import ./mine { Load, Stope }
 import ./numbers { Number, has_each, has_each_whole, numbers_in }
 import ./sheets { Place, Workbook }
@@ -48,9 +48,11 @@ pub fn matching_stopes(book: Workbook, typed: Str) -> List<Id<Stope>> {
     }
   }
 
-  // A stope whose characters match is left out only for lack of a number.
+  // A stope whose characters match is left out only for lack of a number or a letter.
   claim every at in fuzzy_matches(all.values.map(stope => stope.name), typed) {
-    result.has(all.id_at(at)) == has_each(wanted, numbers_in(all.values[at].name))
+    result.has(all.id_at(at))
+      == (has_each(wanted, numbers_in(all.values[at].name))
+        and has_each_letter(letters_in(typed), letters_in(all.values[at].name)))
   }
 
   stopes = book.ledger.stopes
@@ -64,6 +66,8 @@ pub fn matching_stopes(book: Workbook, typed: Str) -> List<Id<Stope>> {
     candidates = [first] + candidates.filter(at => at != first)
   }
 
+  typed_letters = letters_in(typed)
+  candidates.retain(at => has_letters(names[at], typed_letters))
   ranked = rank_by_numbers(candidates, names, numbers_in(typed))
   prove identical(names, all.values.map(stope => stope.name))
   prove every at in fuzzy_matches(names, typed) { candidates.has(at) }
@@ -139,7 +143,24 @@ pub fn matched_chars(name: Str, typed: Str) -> List<(Text, Bool)> {
     start = end
   }
 
+  mark_missing_letters(edit chars, typed)
   chars
+}
+
+// The fuzzy search may have marked one letter for two that were typed, as the first B of Block B is
+// for "block b". This marks another, at the start of a word if it can.
+fn mark_missing_letters(edit chars: [(Text, Bool)], typed: Str) {
+  by_char = chars.map(((char, _)) => letters_in(char))
+  var missing = letters_in(typed)
+  order = List
+    .filled_by(chars.size, at => at)
+    .sorted_by(at => (not chars[at].1, at > 0 and not by_char[at - 1].is_empty()))
+  for at in order {
+    for letter in by_char[at] {
+      _ = missing.remove(missing.find(letter) else continue)
+      chars[at].1 = true
+    }
+  }
 }
 
 pub fn matching_loads(book: Workbook, typed: Str) -> List<Id<Load>> {

@@ -18,6 +18,19 @@ test "a part of a name finds it, whatever its case and accents" {
   expect found(levels, "west").is_empty()
 }
 
+test "counting letters hides no name that's spelled with other marks or capitals" {
+  (name, typed) = each(
+    ("Große", "GROSSE"),
+    ("Große", "oß"),
+    ("Sørø", "so ro"),
+    ("İnce", "INC"),
+    ("Южный", "ныи"),
+    ("ΟΔΟΣ 1", "οδοσ"),
+    ("한국", "하"),
+  )
+  expect found([name], typed) == [Text(name)]
+}
+
 test "with nothing typed, every stope is listed in the file's order" {
   expect found(levels, each("", " ")).join("|") == levels.join("|")
 }
@@ -70,14 +83,16 @@ fn marked(name: Str, typed: Str) -> Text {
 }
 
 test marked {
-  "1040 North 10", "north 10" => ".....North.10"
-  "1040 North 1", "north 10"  => "10...North.."
-  "1040 North 1", "1040 n 1"  => "1040.N.....1"
-  "1040 North 10", "40n10"    => "..40.N.....10"
-  "1040 North 12", "n1"       => ".....N.....1."
-  "1040 North 12", "1n"       => "1....N......."
-  "1040-N-01", "n 1"          => ".....N..1"
-  "Peñasco 2 20", "as 20"     => "...as.....20"
+  "1040 North 10", "north 10"  => ".....North.10"
+  "1040 North 1", "north 10"   => "10...North.."
+  "1040 North 1", "1040 n 1"   => "1040.N.....1"
+  "1040 North 10", "40n10"     => "..40.N.....10"
+  "1040 North 12", "n1"        => ".....N.....1."
+  "1040 North 12", "1n"        => "1....N......."
+  "1040-N-01", "n 1"           => ".....N..1"
+  "Peñasco 2 20", "as 20"      => "...as.....20"
+  "1040 Block B", "40 block b" => "..40.Block.B"
+  "Level East E", "e east"     => "......East.E"
 }
 
 // A model of the search, written from the rules in README.md. Names and searches are built from
@@ -142,6 +157,9 @@ fn model_matches(stopes: [Phrase], typed: Phrase) -> List<Phrase> {
     .best_match_indexes(names, names.size)
     .map(at => copy stopes[at])
     .filter(stope => not ways(typed, stope).is_empty())
+    .filter(stope => {
+      has_letters_to_spare(spelled(stope).replace("ñ", "n"), spelled(typed).replace("ñ", "n"))
+    })
 }
 
 fn found_in_model(stopes: [Phrase], typed: Phrase) -> List<Text> {
@@ -149,7 +167,7 @@ fn found_in_model(stopes: [Phrase], typed: Phrase) -> List<Text> {
   found(names.map(name => name[..]), spelled(typed))
 }
 
-test "a stope is listed just if it has a number for each that was typed" (
+test "a stope is listed just if it has a number and a letter for each that was typed" (
   seed: u64,
   typed: Phrase,
 ) {
@@ -296,5 +314,15 @@ test "a stope that has each typed word is listed just if no letter has to answer
   for at, name in names {
     has_words = fuzzy.query(typed.lower_ascii()).score(name) is not none
     expect listed.has(respelled[at]) == (has_words and has_letters_to_spare(name, typed))
+  }
+}
+
+test "as many letters are marked as were typed" (seed: u64) {
+  var rng = random.new(seed)
+  names = drawn_names(edit rng)
+  typed = drawn_search(edit rng, names[0])
+  for name in found(names.map(each_name => each_name[..]), typed) {
+    shown = marked(name, typed)
+    expect has_letters_to_spare(shown, typed) and has_letters_to_spare(typed, shown)
   }
 }
