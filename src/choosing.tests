@@ -38,3 +38,42 @@ test "a letter that no stope has, or only a planned one, assigns nothing" {
   var desk = desk_with("{stopes}1040 Block A,2027-01-01 06:00,5000,250\n{block_b}")
   expect says(desk.press("1040 block b\r"), refusal) and Fs.files["loads.csv"] == loads
 }
+
+const rings: [Str] = [
+  "1115 North 1 Ring 1",
+  "1115 North 1 Ring 2",
+  "1115 North 2 Ring 1",
+  "1115 North 2 Ring 2",
+]
+
+test "a number that's typed after a word is looked for after that word" {
+  var desk = desk_adding(rings)
+  expect desk.search(each("1115 north 2", "15 n 2", "1115 North 2 Ring"))
+    == ["1115 North 2 Ring 1", "1115 North 2 Ring 2", "1115 North 1 Ring 2"]
+  _ = desk.press("\r")
+  expect Fs.files["loads.csv"] == with_stope(loads, "B2109", "1115 North 2 Ring 1")
+}
+
+test "planned rings refuse the load, which doesn't go to another stope's ring" {
+  firings = rings.map(name => {
+    "{name},{if name.contains("North 2") { "" } else { "2027-01-01 06:00" }},5000,250\n"
+  })
+
+  var desk = desk_with(stopes + firings.join(""))
+  expect says(desk.press("1115 north 2\r"), "1115 North 2 Ring 1 is planned")
+  expect Fs.files["loads.csv"] == loads
+}
+
+test "the order of a word and a number chooses between stopes, but hides none" {
+  var desk = desk_adding(["Level 2 Stope 3", "Level 3 Stope 2", "12 North 3", "9 North 12"])
+  expect desk.search("stope 2")[0] == "Level 3 Stope 2"
+  expect desk.search("level 2")[0] == "Level 2 Stope 3"
+  expect desk.search("north 12")[0] == "9 North 12"
+  expect desk.search("12 north")[0] == "12 North 3"
+  expect desk.search("north 1040") == ["1040 North 1", "1040 North 2"]
+}
+
+test "a number counts as whole in a row only if it's whole there" {
+  var desk = desk_adding(["1115 North 21 Ring 1", "1115 North 1 Ring 10"])
+  expect desk.search("1115 north 1") == ["1115 North 1 Ring 10", "1115 North 21 Ring 1"]
+}
