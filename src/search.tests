@@ -189,10 +189,41 @@ fn most_whole(typed: Phrase, name: Phrase) -> Int {
   ways(typed, name).map(way => whole_in(way, typed, name)).max() else panic("the name matches")
 }
 
-test "stopes are listed by how many typed numbers they have whole" (seed: u64, typed: Phrase) {
+// Returns the phrase's words and numbers, in lower case and without accents.
+fn model_pieces(phrase: Phrase) -> List<Text> {
+  phrase
+    .flat_map(((gap, number)) => [gap.text.trim().replace("ñ", "n"), Text(number.digits)])
+    .filter(piece => not piece.is_empty())
+}
+
+// Returns the most numbers that are whole in any row of the name that has the typed pieces, or -1
+// if there's no such row.
+fn most_whole_in_a_row(typed: [Text], name: [Text]) -> Int {
+  if typed.size > name.size { return -1 }
+  var whole = 0, is_row = true
+  for at, piece in typed {
+    if piece.to_int() is some(number) {
+      is_row = is_row and name[at].contains(piece)
+      whole += Int(name[at].to_int() == number and name[at].size >= piece.size)
+    } else {
+      is_row = is_row and name[at].starts_with(piece)
+    }
+  }
+
+  later = if name.is_empty() { -1 } else { most_whole_in_a_row(typed, name[1..]) }
+  max(if is_row { whole } else { -1 }, later)
+}
+
+test "stopes are listed by how many typed numbers they have whole, and then in a row" (
+  seed: u64,
+  typed: Phrase,
+) {
   stopes = model_mine(seed)
-  expected = model_matches(stopes, typed)
-    .sorted_by(stope => (spelled(stope) != spelled(typed), -most_whole(typed, stope)))
+  expected = model_matches(stopes, typed).sorted_by(stope => {
+    in_a_row = most_whole_in_a_row(model_pieces(typed), model_pieces(stope))
+    (spelled(stope) != spelled(typed), -most_whole(typed, stope), -in_a_row)
+  })
+
   listed = found_in_model(stopes, typed)
   expect listed.size == expected.size
   for row, name in listed { expect name == spelled(expected[row]) }
@@ -325,4 +356,23 @@ test "as many letters are marked as were typed" (seed: u64) {
     shown = marked(name, typed)
     expect has_letters_to_spare(shown, typed) and has_letters_to_spare(typed, shown)
   }
+}
+
+// This too says what the clerk needs, and takes nothing from the model.
+test "words that are copied from a name select a stope that has them side by side" (seed: u64) {
+  var rng = random.new(seed), names = List<Text>()
+  numbers = rng.sample([1, 2, 3, 12, 21], 3)
+  for level in numbers {
+    for stope in numbers {
+      for ring in numbers { names.push("{level} North {stope} Ring {ring}") }
+    }
+  }
+
+  rng.shuffle(edit names)
+  words = names[rng.below(names.size)].words().list()
+  start = each(0..5)
+  typed = words[start..each(start + 1..=5)].join(" ")
+  first = found(names.map(name => name[..]), typed)[0]
+  expect " {first} ".contains(" {typed} ")
+  expect marked(first, typed).trim_chars(".") == typed.replace(" ", ".")
 }
