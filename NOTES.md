@@ -11,7 +11,7 @@
 5. What the screen reports as done has been saved, and a save changes no cell but those of the loads that the clerk asked for.
 6. One clerk never overwrites another's work without having seen it.
 7. No letter or number in a stope's name answers for two that the clerk typed.
-8. A stope that has all the typed numbers whole, in the order typed, is never listed below one that has only parts of them.
+8. A stope with more of the typed numbers whole is never listed below one with fewer.
 9. No save adds a load to a stope that's in breach in the files, or puts one in breach.
 10. What's set aside follows from the two files alone. After a save, it and the tonnages are just what a fresh start would show.
 11. Nothing is saved while the system says that another program has the loads file open for writing.
@@ -32,6 +32,7 @@
 - Loads are listed oldest first, and by ticket if they tie. After a change the next one is selected if that one has left the list, so a load that's moved, or a set-aside one that's cleared, usually stays selected. Each tab opens at or just after the load that was last changed.
 - Numbers that a name has whole only in another order don't count as whole. For `2 1`, the stope 1-20-10-2 matches by its 20 and 10, and so ties with 20-10.
 - The stopes' order takes no account of which can be chosen. Those that match equally well are listed shortest name first, and then in the file's order. With nothing typed, they're all in the file's order.
+- Anything but a letter, its accent or a digit ends a piece, so H/W and O'Neil each have two. If a name has the typed pieces in several rows, the best counts.
 - When letters are counted, one that stands for two counts as those, so ß is ss and æ is ae.
 - A backslash ranks as a hyphen too. A typed slash or hyphen matches only itself, so `h-w` doesn't find H/W.
 - A stope that was both fired later and has no room is marked "fired later".

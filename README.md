@@ -19,17 +19,25 @@ A stope's room is its fired tonnage plus its tolerance, less what has been drawn
 
 ## Finding a stope
 
-Type any of a name's characters, in order. Words that are typed with spaces between them may be in any order, and case and accents don't matter. A slash in a name, as in H/W, ranks just as a hyphen would.
+Type any of a name's characters, in order. Words that are typed with spaces between them may be in any order, and case and accents don't matter.
 
 A stope is listed only if its name has each letter at least as many times as you typed it. So `40 block b` and `b block` find 1040 Block B, but not 1040 Block A.
 
 Numbers are matched more strictly. A number is a run of the digits 0 to 9, so `40n1` has two.
 
 - Each typed number has to be inside a different number of the name, with its digits side by side, and the numbers have to be in the order typed. So `40n1` finds 1040 North 1, but `140 north`, `1040 north 4` and `1 north 40` don't.
-- A name that's typed in full comes first. After it, stopes that have more of the typed numbers whole come before those with fewer, and ties go by how closely the characters match. 10 is whole in North 10, and only a part in 1040, so `north 10` lists 1040 North 10 above 1040 North 1. A name's leading zeros needn't be typed: 1 is whole in 01.
+- A typed number is whole if it's all of a name's number. 10 is whole in North 10, and only a part in 1040. A name's leading zeros needn't be typed: 1 is whole in 01.
 - The digits that are marked in a listed name are the ones that the typed numbers matched.
 
-What's typed may still fit several stopes equally, as `north 1` fits 1040 North 1 and 1090 North 1. Enter takes the selected stope even then, so look at which one it is. Its name is given in full below the list.
+A name, and what you type, is made of pieces: runs of letters, and numbers. A name has the typed pieces *in a row* if they match pieces of it that are side by side and in the same order, with letters at the start of a word and digits inside a number. The stopes are listed in this order:
+
+1. A name that's typed in full.
+2. Those that have more of the typed numbers whole. So `north 10` lists 1040 North 10 above 1040 North 1.
+3. Among those that tie, the ones with the pieces in a row. So `1115 north 2` lists 1115 North 2 Ring 1 above 1115 North 1 Ring 2.
+4. Of those, the ones with more numbers whole in that row. So `1115 north 1` lists 1115 North 1 Ring 10 above 1115 North 21 Ring 1.
+5. Those whose characters match more closely. A slash in a name, as in H/W, ranks just as a hyphen would.
+
+What's typed can still fit several stopes equally, as `north 1` fits 1040 North 1 and 1090 North 1, and `1115 north 2` fits each of that stope's rings. Enter takes the selected stope even then, so look at which one it is. Its name is given in full below the list.
 
 ## Planned stopes
 

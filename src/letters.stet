@@ -6,6 +6,15 @@ import unicode
 
 pub fn letters_in(text: Str) -> List<Char> { plain(text).filter(char => unicode.is_letter(char)) }
 
+// Returns the runs of letters. An accent or a vowel sign doesn't end one.
+pub fn words_in(text: Str) -> List<Text> {
+  plain(text)
+    .filter(char => unicode.category(char) is not :nonspacing_mark | :spacing_mark)
+    .split_where(char => not unicode.is_letter(char))
+    .filter(run => not run.is_empty())
+    .map(run => run.map(char => "{char}").join(""))
+}
+
 // Two spellings of one stope's name give the same characters. Folding leaves some accents on their
 // letters, as in й, though the fuzzy search ignores them.
 fn plain(text: Str) -> List<Char> {

@@ -50,7 +50,7 @@ spec fn is_covered(offset: Int, numbers: [Number]) -> Bool {
 }
 
 // True if the typed digits are all of the number, apart from its leading zeros.
-fn is_whole(typed: Str, digits: Str) -> Bool {
+pub fn is_whole(typed: Str, digits: Str) -> Bool {
   claim result
     == (typed.size <= digits.size
       and digits.bytes == repeated_byte('0', digits.size - typed.size) + typed.bytes)

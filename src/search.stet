@@ -5,6 +5,7 @@ import extra/fuzzy
 import ./letters { has_each_letter, has_letters, letters_in }
 import ./mine { Load, Stope }
 import ./numbers { Number, has_each, has_each_whole, numbers_in }
+import ./pieces { Piece, best_row, pieces_in, row_offsets }
 import ./sheets { Place, Workbook }
 
 // A capital letter would make a query match case, and the clerk may have Caps Lock on.
@@ -59,8 +60,8 @@ pub fn matching_stopes(book: Workbook, typed: Str) -> List<Id<Stope>> {
   names = stopes.values.map(stope => copy stope.name)
   var candidates = fuzzy_matches(names, typed)
 
-  // Words match in any order, so "East North" scores as well as "North East". A full name has every
-  // typed number whole, so ranking by those leaves it first.
+  // Words match in any order, so "East North" scores as well as "North East". A full name has the
+  // typed pieces in a row, with every number whole, so ranking leaves it first.
   if book.find_stope(typed) is some(exact) {
     first = stopes.position_of(exact)
     candidates = [first] + candidates.filter(at => at != first)
@@ -68,7 +69,7 @@ pub fn matching_stopes(book: Workbook, typed: Str) -> List<Id<Stope>> {
 
   typed_letters = letters_in(typed)
   candidates.retain(at => has_letters(names[at], typed_letters))
-  ranked = rank_by_numbers(candidates, names, numbers_in(typed))
+  ranked = rank(candidates, names, numbers_in(typed), pieces_in(typed))
   prove identical(names, all.values.map(stope => stope.name))
   prove every at in fuzzy_matches(names, typed) { candidates.has(at) }
   listed = ranked.map(at => stopes.id_at(at))
@@ -92,8 +93,8 @@ fn fuzzy_matches(names: [Text], typed: Str) -> List<Size> {
 }
 
 // Keeps the candidates whose names have the typed numbers, and puts those with more of them whole
-// first. Ties stay in the candidates' order.
-fn rank_by_numbers(candidates: [Size], names: [Text], wanted: [Number]) -> List<Size> {
+// first, and then those with a better row. Ties stay in the candidates' order.
+fn rank(candidates: [Size], names: [Text], wanted: [Number], typed: [Piece]) -> List<Size> {
   claim every at in candidates {
     result.has(at) == (whole_count(names[at], wanted) is not none)
   }
@@ -108,9 +109,14 @@ fn rank_by_numbers(candidates: [Size], names: [Text], wanted: [Number]) -> List<
   }
 
   candidates
-    .filter_map(at => (at, try whole_count(names[at], wanted)))
-    .sorted_by(((_, count)) => -count)
-    .map(((at, _)) => at)
+    .filter_map(at => (at, try whole_count(names[at], wanted), row_score(names[at], typed)))
+    .sorted_by(((_, count, score)) => (-count, -score))
+    .map(((at, _, _)) => at)
+}
+
+// Returns how many typed numbers are whole in the name's best row. Having no row is worse than any.
+fn row_score(name: Str, typed: [Piece]) -> Int {
+  best_row(typed, pieces_in(name))?.whole_count else -1
 }
 
 // Returns how many of the typed numbers the name has whole, or none if it doesn't have them all.
@@ -131,9 +137,10 @@ pub fn matched_chars(name: Str, typed: Str) -> List<(Text, Bool)> {
   wanted = numbers_in(typed)
   in_name = numbers_in(name)
 
-  // The fuzzy search knows which digits go with the letters, as the last 1 of 1040 North 12 does
-  // in "n1", so it settles a tie.
-  found = numbers.best_match(wanted, in_name, preferred: fuzzy_offsets)
+  // A row shows which digits go with the letters, as the last 1 of 1040 North 12 does in "n1", so
+  // it settles a tie. If there's no row, the fuzzy search does.
+  preferred = row_offsets(pieces_in(typed), pieces_in(name)) else copy fuzzy_offsets
+  found = numbers.best_match(wanted, in_name, preferred)
   digit_offsets = found.map(best => best.offsets(wanted, in_name)) else []
   var chars = List<(Text, Bool)>(), start = 0
   for char in unicode.graphemes(name) {
