@@ -1,7 +1,7 @@
 // A clerk chooses a stope, starting from the files in sample/, and pauses between changes.
 import system { FakeDisk, FakeLog }
-import ./desk { Desk, escape, says }
-import ./sample_files { desk_with, loads, stopes, with_stope }
+import ./desk { Desk, backspace, ctrl_u, delete, down, end, escape, right, says }
+import ./sample_files { desk_with, drawn_from, loads, stopes, with_stope }
 
 with Fs, Disk, FileInfo, FileControl = FakeDisk.new(), Log = FakeLog.new()
 
@@ -76,4 +76,42 @@ test "the order of a word and a number chooses between stopes, but hides none" {
 test "a number counts as whole in a row only if it's whole there" {
   var desk = desk_adding(["1115 North 21 Ring 1", "1115 North 1 Ring 10"])
   expect desk.search("1115 north 1") == ["1115 North 1 Ring 10", "1115 North 21 Ring 1"]
+}
+
+test "Delete and Enter unassigns a load while the stopes have the focus" {
+  var desk = desk_with()
+  _ = desk.press(right + end)
+  match each(none, some("\t"), some("x{backspace}")) {
+    some(keys) => _ = desk.press(keys)
+    none => desk.click("2027-01-02 18:00")  // 1040 South 1
+  }
+
+  frame = desk.press("{delete}\r")
+  expect Fs.files["loads.csv"] == with_stope(loads, "B2116", "")
+  expect drawn_from(frame, "1040 North 2").starts_with("0.0 ")
+}
+
+test "Delete and Enter saves nothing for a load that has no stope" {
+  var desk = desk_with()
+  _ = desk.press("\t{delete}\r")
+  expect Fs.files["loads.csv"] == loads and desk.session.focused_name() == "loads"
+}
+
+test "after a refusal, Ctrl-U clears the search, and then offers the undo" {
+  var desk = desk_with()
+  _ = desk.press("40s1\r")
+  expect says(desk.pause_and_press("40n2\r"), "1040 North 2 was fired at")
+  frame = desk.pause_and_press("{ctrl_u}\r")
+  expect Fs.files["loads.csv"] == with_stope(loads, "B2109", "1040 South 1")
+  expect says(frame, "No stope is chosen")
+  _ = desk.pause_and_press("{ctrl_u}\r")
+  expect Fs.files["loads.csv"] == loads
+}
+
+test "a search that's rubbed out assigns nothing until a stope is picked" {
+  var desk = desk_with()
+  _ = desk.press("x{backspace}\r")
+  expect Fs.files["loads.csv"] == loads
+  _ = desk.pause_and_press("{down}{down}\r")
+  expect Fs.files["loads.csv"] == with_stope(loads, "B2109", "1040 South 1")
 }

@@ -6,12 +6,14 @@ import ./app { App }
 import ./records { Records }
 import ./view
 
+pub const up = "\x1b[A"
 pub const down = "\x1b[B"
 pub const home = "\x1b[H"
 pub const end = "\x1b[F"
 pub const right = "\x1b[C"
 pub const left = "\x1b[D"
 pub const delete = "\x1b[3~"
+pub const backspace = "\x7f"
 pub const escape = "\x1b"
 pub const ctrl_r = "\x12"
 pub const ctrl_u = "\x15"
@@ -33,6 +35,18 @@ pub fn Desk.pause_and_press(edit self, keys: Str) -> tui.Frame {
   _ = tasks.sleep(1s)
   @press(keys)
 }
+
+// Returns the first row of the screen that has the text.
+pub fn Desk.row_with(edit self, text: Str) -> Int {
+  @press("").text().lines().find_where(line => line.contains(text)) else panic("it's on the screen")
+}
+
+// Rows count from 0, and columns from 1.
+pub fn Desk.click_at(edit self, row: Int, column: Int = 5) {
+  _ = @press("\x1b[<0;{column};{row + 1}M\x1b[<0;{column};{row + 1}m")
+}
+
+pub fn Desk.click(edit self, text: Str, column: Int = 5) { @click_at(@row_with(text), column) }
 
 // Drops the borders and the padding.
 fn plain(line: Str) -> Text { line.replace("│", " ").words().list().join(" ") }

@@ -261,13 +261,6 @@ test "a refusal isn't a change, and its message goes with the search" {
   expect selected(desk.press(right)).starts_with("B3")
 }
 
-// Clicks in the first line that has the text. Columns count from 1.
-fn Desk.click(edit self, text: Str, column: Int = 5) {
-  row = @press("").text().lines().find_where(line => line.contains(text))
-    else panic("it's on the screen")
-  _ = @press("\x1b[<0;{column};{row + 1}M\x1b[<0;{column};{row + 1}m")
-}
-
 test "a stope can be clicked, and then chosen with Enter" {
   var desk = desk_with()
   desk.click("1040 South")
