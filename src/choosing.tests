@@ -1,7 +1,7 @@
 // A clerk chooses a stope, starting from the files in sample/, and pauses between changes.
 import system { FakeDisk, FakeLog }
-import ./desk { Desk, backspace, ctrl_u, delete, down, end, escape, right, says }
-import ./sample_files { desk_with, drawn_from, loads, stopes, with_stope }
+import ./desk { Desk, backspace, ctrl_u, delete, down, end, escape, home, right, says, up }
+import ./sample_files { desk_with, drawn_from, loads, stopes, with_stope, with_stopes }
 
 with Fs, Disk, FileInfo, FileControl = FakeDisk.new(), Log = FakeLog.new()
 
@@ -114,4 +114,94 @@ test "a search that's rubbed out assigns nothing until a stope is picked" {
   expect Fs.files["loads.csv"] == loads
   _ = desk.pause_and_press("{down}{down}\r")
   expect Fs.files["loads.csv"] == with_stope(loads, "B2109", "1040 South 1")
+}
+
+// What a clerk may do on the way to Enter. A step with no keys is a click on its text.
+table Step     | keys: Str     | clicked: Str {
+  tab          | "\t"          | ""
+  letter       | "s"           | ""
+  space        | " "           | ""
+  rub_letter   | backspace     | ""
+  rub_word     | "\x17"        | ""
+  rub_to_start | ctrl_u        | ""
+  rub_to_end   | "{home}\x0b"  | ""
+  rub_first    | home + delete | ""
+  take_back    | "\x1f"        | ""
+  row_up       | up            | ""
+  row_down     | down          | ""
+  page_up      | "\x1b[5~"     | ""
+  page_down    | "\x1b[6~"     | ""
+  last         | end           | ""
+  other_tab    | right         | ""
+  leave        | escape        | ""
+  click_stope  | ""            | "2027-01-02 18:00"
+  click_load   | ""            | "LHD-"
+  click_search | ""            | "Type part of"
+}
+
+type Steps = List<Step> where it.size <= 12
+
+// Returns false if there's nothing to click. Any dialog that the step opens is closed.
+fn Desk.take_step(edit self, step: Step) -> Bool {
+  if not @press(step.keys).text().contains(step.clicked) { return false }
+  if step.keys.is_empty() { @click(step.clicked) }
+  if @app.to_confirm is not none { _ = @press(escape) }
+  true
+}
+
+fn Desk.is_on_stopes(self) -> Bool { @session.focused_name() == "search" }
+
+test "with nothing typed, Delete or Ctrl-U and Enter only unassigns or undoes" (steps: Steps) {
+  var desk = desk_with()
+  _ = desk.press("40s1\r{each("", right)}\t")
+  saved = Fs.files["loads.csv"].utf8_lossy()
+  for step in steps { _ = desk.take_step(step) }
+  if not desk.app.typed.is_blank() {
+    _ = desk.press(if desk.is_on_stopes() { end + ctrl_u } else { "\t{end}{ctrl_u}" })
+  }
+
+  ledger = desk.app.ledger()
+  unassigned = with_stopes(
+    saved,
+    desk.app.loads
+      .filter(load => {
+        if desk.app.marked is none {
+          load == desk.app.selected_load()
+        } else {
+          desk.app.is_marked(load)
+        }
+      })
+      .map(load => ledger.loads.at(load).ticket[..]),
+    "",
+  )
+  (key, expected) = each((delete, unassigned), (ctrl_u, Text(loads)))
+  _ = desk.pause_and_press("{key}\r")
+  expect Fs.files["loads.csv"] == expected and not desk.is_on_stopes()
+}
+
+test "Enter is refused just if the search was rubbed out, and nothing was typed or picked since" (
+  steps: Steps,
+) {
+  var desk = desk_with(), is_rubbed_out = false
+  _ = desk.press(each("\t", "s", "s{backspace}s"))
+  for step in steps {
+    (typed, was_on_stopes) = (copy desk.app.typed, desk.is_on_stopes())
+    if not desk.take_step(step) { continue }
+    is_pick = step is :click_stope
+      or (was_on_stopes and step is :row_up | :row_down | :page_up | :page_down)
+      or (not was_on_stopes and step is :tab)
+
+    // These two leave the search as it was at the start.
+    is_left = was_on_stopes and not desk.is_on_stopes() and step is not :tab | :click_load
+    if is_pick or is_left or not desk.app.typed.is_blank() {
+      is_rubbed_out = false
+    } else if desk.app.typed.size < typed.size {
+      is_rubbed_out = was_on_stopes
+    }
+  }
+
+  is_refused = is_rubbed_out and desk.is_on_stopes()
+  frame = desk.pause_and_press("\r")
+  if is_refused { expect Fs.files["loads.csv"] == loads }
+  expect says(frame, "No stope is chosen") == is_refused
 }
