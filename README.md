@@ -110,7 +110,9 @@ An undo is judged on what the files hold now. A dialog refuses all of it if some
 | Esc | Leave a search or a dialog, or else clear the marks, or else list all the loads again |
 | Ctrl-Q | Quit |
 
-Space, Ctrl-R and Ctrl-U do those things while the loads have the focus.
+Space and Ctrl-R do those things while the loads have the focus. So do Delete and Ctrl-U, which also return to the loads and act there if the stopes have the focus and the search is empty. While something is typed, they edit it.
+
+Once you've rubbed out a search, by any key, Enter is refused until you type again, or pick a stope by a click, ↑, ↓, PgUp or PgDn. Tab from the loads, and then Enter, takes the selected stope.
 
 ## Files
 

@@ -40,6 +40,8 @@ pub type App {
   pub readonly typed: Text = "",
   pub readonly stopes: List<Id<Stope>> = [],
   pub stope_row: Size = 0,
+  // Rubbing out a search selects the first stope in the file, which the clerk hasn't chosen.
+  is_rubbed_out: Bool = false,
   // Enough decimal places for every tonnage, so that a column's points line up.
   pub readonly places: Size = 0,
   pub readonly notice: Notice? = none,
@@ -133,15 +135,27 @@ pub fn App.search(edit self, typed: Str) {
   @typed = typed
   @stopes = search.matching_stopes(@records.book.value, typed)
   @stope_row = 0
+  @is_rubbed_out = false
   @notice = none
 }
+
+// Takes the clerk's edit of the search. Spaces alone don't count as typing.
+pub fn App.edit_search(edit self, typed: Str) {
+  is_rubbed_out = typed.is_blank() and (@is_rubbed_out or typed.size < @typed.size)
+  @search(typed)
+  @is_rubbed_out = is_rubbed_out
+}
+
+// The clerk has gone to the selected stope by a key or a click, so Enter may take it.
+pub fn App.pick_stope(edit self) { @is_rubbed_out = false }
 
 // Puts the marked loads, or else the selected one, in the selected stope. Returns true if the
 // search is over, and false if the clerk should choose again.
 pub fn App.assign(edit self) -> Bool {
   spec was = old self
 
-  claim App.save.calls.size == Int(was.has_loads_to_change() and was.stope_row < was.stopes.size)
+  claim App.save.calls.size
+    == Int(was.has_loads_to_change() and not was.is_rubbed_out and was.stope_row < was.stopes.size)
   claim before Records.save(_, change) {
     was.is_asked_for(change, was.ledger().stopes.at(was.stopes[was.stope_row]).name)
   }
@@ -150,6 +164,10 @@ pub fn App.assign(edit self) -> Bool {
 
   if not @has_loads_to_change() { return @refuse("There's no load to assign.") }
   stope = @stopes.get(@stope_row) else return @refuse("No stope matches, so nothing was assigned.")
+  if @is_rubbed_out {
+    return @refuse("No stope is chosen, so nothing was assigned. Type or pick one.")
+  }
+
   name = copy @ledger().stopes.at(stope).name
   change = @change_to(name)
   typed = copy @typed

@@ -274,16 +274,15 @@ fn picker_title(app: App) -> Text {
 }
 
 fn stope_picker(edit app: App) {
+  watch_for_pick(edit app)
+  leave_empty_search(edit app)
   var typed = copy app.typed
   is_entered = ui.text_input("search", edit typed, placeholder: "Type part of a stope's name")
-  if typed != app.typed { app.search(typed) }
+  if typed != app.typed { app.edit_search(typed) }
 
   // Enter does nothing on the loads, so holding it down can't assign a second one.
   if is_entered and app.assign() { ui.focus("loads") }
-  if ui.is_pressed(:escape) {
-    app.search("")
-    ui.focus("loads")
-  }
+  if ui.is_pressed(:escape) { leave_search(edit app) }
 
   if app.stopes.is_empty() { ui.label("No stope matches.") }
   var is_clicked = false
@@ -301,7 +300,38 @@ fn stope_picker(edit app: App) {
 
   // The mouse can select a stope while the loads have the focus, and Enter should then choose it.
   if is_clicked or selected != app.stope_row { ui.focus("search") }
+  if is_clicked { app.pick_stope() }
   app.stope_row = selected
+}
+
+fn leave_search(edit app: App) {
+  app.search("")
+  ui.focus("loads")
+}
+
+// Delete and Ctrl-U have nothing to edit in an empty search, so they're meant for the loads.
+fn leave_empty_search(edit app: App) {
+  if not ui.has_focus("search") or not app.typed.is_blank() { return }
+  ui.intercept_keys(event => {
+    if event is not :key(:delete, :plain) | :key(:char('u'), :ctrl) { return false }
+    leave_search(edit app)
+    if event is :key(:delete, _) { app.ask_to_unassign() } else { app.ask_to_undo() }
+    true
+  })
+}
+
+// A key counts even if the selection stays where it is, as Up does on the first stope.
+fn watch_for_pick(edit app: App) {
+  (is_on_loads, is_on_stopes) = (ui.has_focus("loads"), ui.has_focus("search"))
+  ui.intercept_keys(event => {
+    match event {
+      :key(:tab, _) if is_on_loads => app.pick_stope()
+      :key(:up | :down | :page_up | :page_down, :plain) if is_on_stopes => app.pick_stope()
+      else => {}
+    }
+
+    false
+  })
 }
 
 // Unlike ui.is_clicked, this leaves the click for the widget that it's on.
