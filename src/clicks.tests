@@ -1,7 +1,8 @@
 // A clerk clicks on the lists, which may move as the lines around them come and go.
+import random
 import system { FakeDisk, FakeLog }
 import tasks
-import ./desk { Desk }
+import ./desk { Desk, down, end, escape }
 import ./sample_files { desk_with, drawn_from, loads, with_stope }
 
 with Fs, Disk, FileInfo, FileControl = FakeDisk.new(), Log = FakeLog.new()
@@ -19,4 +20,75 @@ test "a double click on a stope selects that stope, though the list moves" {
   expect Fs.files["loads.csv"]
     == with_stope(with_stope(loads, "B2109", "1040 North 1"), "B2110", "1040 South 1")
   expect drawn_from(frame, "1040 South 1").starts_with("25.3 ")
+}
+
+// Opens a mine whose long names and set-aside loads change how many lines are around the lists.
+fn drawn_desk(edit rng: random.Rng) -> Desk {
+  names = List.filled_by(12, at => "S{at}{" Upper".repeat(rng.below(3) * rng.below(15))}")
+  stope_rows = names.map(name => "{name},2027-01-0{rng.between(1, 2)} 06:00,5000,250\n")
+  load_rows = List.filled_by(30, at => {
+    stope = if rng.chance(0.6) { names[rng.below(names.size)][..] } else { "" }
+    "B{at},2027-01-01 07:{at.zero_pad(2)},LHD-{rng.below(3)},12,{stope}\n"
+  })
+
+  desk_with(
+    "stope,fired_at,fired_tonnes,tolerance_tonnes\n{stope_rows.join("")}",
+    "load,drawn_at,loader,tonnes,stope\n{load_rows.join("")}",
+  )
+}
+
+// Returns the ticket or the first word of the stope that's selected, in the list that has the keys.
+fn Desk.selection(self) -> Text {
+  ledger = @app.ledger()
+  if @session.focused_name() == "loads" {
+    return @app.selected_load().map(load => copy ledger.loads.at(load).ticket) else ""
+  }
+
+  Text(ledger.stopes.at(@app.stopes[@app.stope_row]).name.cut(' ').0)
+}
+
+// Clicks, and expects that to select any load or stope whose name is in that row of the screen.
+fn Desk.click_to_select(edit self, row: Int) {
+  line = @press("").text().lines().get(row).map(text => Text(text)) else ""
+  @click_at(row)
+  word = (line.strip_prefix("│") else return).cut(' ').0
+  if word.trim_chars(ascii_set("BS")).to_int() is not none { expect @selection() == word }
+}
+
+type Columns = Int where 1 <= it <= 200
+type Rows = Int where 1 <= it <= 50
+
+test "the second half of a double click changes nothing, at any size of screen" (
+  seed: u64,
+  columns: Columns,
+  height: Rows,
+) {
+  var rng = random.new(seed), desk = drawn_desk(edit rng)
+  desk.session.resize((columns, height))
+  for _ in 0..10 {
+    _ = desk.pause_and_press(rng.choice(["", "\t", end, "\t\x1b[6~", "s1\r", escape]) else "")
+    row = rng.below(height)
+    desk.click_to_select(row)
+    first = (desk.selection(), desk.app.load_row, desk.app.stope_row)
+    _ = tasks.sleep(Duration.from_ms(rng.below(500)))
+    desk.click_at(row, column: rng.between(4, 6))
+    expect (desk.selection(), desk.app.load_row, desk.app.stope_row) == first
+  }
+}
+
+test "any other click selects the row that it's on" (seed: u64, height: Rows) {
+  var rng = random.new(seed), desk = drawn_desk(edit rng), row = 0
+  desk.session.resize((80, height))
+  for _ in 0..20 {
+    match rng.below(5) {
+      0 => _ = tasks.sleep(500ms)
+      1 => _ = desk.press(rng.choice([down, end, "\x1b[6~", "s"]) else "")
+      2 => _ = desk.press("\x1b[<65;5;{row + 1}M".repeat(5))     // The wheel.
+      3 => desk.click_at(1, column: rng.choice([5, 25]) else 5)  // A tab.
+      else => row = (row + rng.between(1, 3)) % height
+    }
+
+    if desk.app.stopes.is_empty() { _ = desk.press(escape) }
+    desk.click_to_select(row)
+  }
 }
