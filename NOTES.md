@@ -41,7 +41,8 @@
 - `/` looks in the open tab, so `aside` finds loads only in Unallocated. It has to be typed whole, or as `set aside`.
 - Tickets that tie are ordered as text, so B10 gets a stope's room before B9.
 - Enter does nothing while the loads have the focus, so a repeated Enter can't assign a second load.
-- A search of only spaces counts as empty. After one is rubbed out, ↑ picks the first stope though the selection doesn't move, and the wheel picks none. Enter's refusal then holds up the next second's changes, as any other does.
+- A search of only spaces counts as empty. After one is rubbed out, ↑ picks the first stope though the selection doesn't move, and moving it by the wheel picks one too. Enter's refusal then holds up the next second's changes, as any other does.
+- A click is the second half of a double click if it's under half a second after the last, in the same row of the screen and at most a column away, with no key between them. Turning the wheel over a list's cell ends one too.
 - Both files are read again at each change, and it's judged on what they hold then. Until then, the screen doesn't show what others have done.
 - If someone else has changed the load or removed the stope meanwhile, or the save fails, a dialog says so and ignores typing until Esc. A save waits up to 10 seconds for another clerk's.
 - A save waits up to a second for another program to close the loads file, and goes ahead as soon as it does. The dialog about that program comes in place of any refusal or conflict.

@@ -114,6 +114,8 @@ Space and Ctrl-R do those things while the loads have the focus. So do Delete an
 
 Once you've rubbed out a search, by any key, Enter is refused until you type again, or pick a stope by a click, ↑, ↓, PgUp or PgDn. Tab from the loads, and then Enter, takes the selected stope.
 
+A click selects a load or a stope. A double click selects the row that its first click was on, even if the list moves in between.
+
 ## Files
 
 Both are CSV in UTF-8. The columns may be in any order, and there may be others, whose names may be repeated. A row whose cells are all empty or spaces is skipped. Saves keep those rows and columns byte for byte, and the line numbers in messages count the rows.

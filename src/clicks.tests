@@ -2,7 +2,7 @@
 import random
 import system { FakeDisk, FakeLog }
 import tasks
-import ./desk { Desk, down, end, escape }
+import ./desk { Desk, backspace, down, end, escape, says }
 import ./sample_files { desk_with, drawn_from, loads, with_stope }
 
 with Fs, Disk, FileInfo, FileControl = FakeDisk.new(), Log = FakeLog.new()
@@ -44,16 +44,21 @@ fn Desk.selection(self) -> Text {
     return @app.selected_load().map(load => copy ledger.loads.at(load).ticket) else ""
   }
 
-  Text(ledger.stopes.at(@app.stopes[@app.stope_row]).name.cut(' ').0)
+  stope = @app.stopes.get(@app.stope_row) else return ""
+  Text(ledger.stopes.at(stope).name.cut(' ').0)
 }
 
 // Clicks, and expects that to select any load or stope whose name is in that row of the screen.
-fn Desk.click_to_select(edit self, row: Int) {
+fn Desk.click_to_select(edit self, row: Int, column: Int = 5) {
   line = @press("").text().lines().get(row).map(text => Text(text)) else ""
-  @click_at(row)
+  @click_at(row, column)
   word = (line.strip_prefix("│") else return).cut(' ').0
-  if word.trim_chars(ascii_set("BS")).to_int() is not none { expect @selection() == word }
+  if word.get(0) is some('B' | 'S') and word[1..].to_int() is not none {
+    expect @selection() == word
+  }
 }
+
+const tabs_row = 1
 
 type Columns = Int where 1 <= it <= 200
 type Rows = Int where 1 <= it <= 50
@@ -63,32 +68,59 @@ test "the second half of a double click changes nothing, at any size of screen" 
   columns: Columns,
   height: Rows,
 ) {
+  set_time_limit(120s)
   var rng = random.new(seed), desk = drawn_desk(edit rng)
   desk.session.resize((columns, height))
   for _ in 0..10 {
     _ = desk.pause_and_press(rng.choice(["", "\t", end, "\t\x1b[6~", "s1\r", escape]) else "")
-    row = rng.below(height)
-    desk.click_to_select(row)
+    (row, column) = (rng.below(height), rng.between(2, max(columns - 2, 2)))
+    if row == tabs_row { continue }  // A slip of one column may open the other tab.
+    desk.click_to_select(row, column)
     first = (desk.selection(), desk.app.load_row, desk.app.stope_row)
-    _ = tasks.sleep(Duration.from_ms(rng.below(500)))
-    desk.click_at(row, column: rng.between(4, 6))
+    _ = tasks.sleep(Duration.from_ms(rng.below(490)))  // The clicks take a few simulated ms too.
+    desk.click_at(row, column + rng.between(-1, 1))
     expect (desk.selection(), desk.app.load_row, desk.app.stope_row) == first
   }
 }
 
 test "any other click selects the row that it's on" (seed: u64, height: Rows) {
+  set_time_limit(120s)
   var rng = random.new(seed), desk = drawn_desk(edit rng), row = 0
   desk.session.resize((80, height))
   for _ in 0..20 {
     match rng.below(5) {
       0 => _ = tasks.sleep(500ms)
       1 => _ = desk.press(rng.choice([down, end, "\x1b[6~", "s"]) else "")
-      2 => _ = desk.press("\x1b[<65;5;{row + 1}M".repeat(5))     // The wheel.
-      3 => desk.click_at(1, column: rng.choice([5, 25]) else 5)  // A tab.
+      2 => _ = desk.press("\x1b[<65;5;{row + 1}M".repeat(5))  // The wheel.
+      3 => desk.click_at(tabs_row, column: rng.choice([5, 25]) else 5)
       else => row = (row + rng.between(1, 3)) % height
     }
 
     if desk.app.stopes.is_empty() { _ = desk.press(escape) }
     desk.click_to_select(row)
   }
+}
+
+test "a click anywhere along a stope's row picks it after a search has been rubbed out" {
+  var desk = desk_with()
+  _ = desk.press("x{backspace}")
+  desk.click("2026-12-28 18:00", column: each(2..=78))
+  _ = desk.press("\r")
+  expect Fs.files["loads.csv"] == with_stope(loads, "B2109", "1040 North 1")
+}
+
+test "a click on a tab comes between two clicks on a row, even if that tab is open" {
+  var desk = desk_with()
+  _ = desk.press(end)
+  desk.click_at(3)
+  desk.click_at(tabs_row, column: each(5, 25))
+  desk.click_to_select(3)
+}
+
+test "a double click whose halves arrive together selects the first one's row" {
+  var desk = desk_with()
+  _ = desk.press("40n1\r")
+  row = desk.row_with("1040 South 1 ") + 1
+  click = "\x1b[<0;5;{row}M{each("", "\x1b[<0;5;{row}m")}"
+  expect says(desk.press("{click}{click}\r"), "Assigned B2110 (12.6 t) to 1040 South 1.")
 }

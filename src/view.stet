@@ -3,6 +3,7 @@ import idmap { Id }
 import extra/term_ui as ui
 import extra/tui { Style }
 import ./app { App, Tab }
+import ./clicks { Click }
 import ./ledger { Refusal }
 import ./marks { Tally }
 import ./mine { Load, Stope, Tonnes, format_time, format_tonnes, format_total }
@@ -47,6 +48,7 @@ table empty_list_message(tab: Tab, is_filtered: Bool) -> Str {
 
 // This runs again after every key, so the state changes only inside a handler.
 pub fn show(edit app: App) {
+  watch_for_double_click(edit app)
   ui.panel(loads_title(app), () => load_list(edit app))
   loader_lines(app)
   ui.panel(picker_title(app), () => stope_picker(edit app))
@@ -64,6 +66,35 @@ pub fn show(edit app: App) {
 
   filter_dialog(edit app)
   if app.alert is some(message) { alert_dialog(edit app, message) }
+}
+
+// Takes back whatever the second half of a double click has selected. This has to come first, to
+// see the keys that other handlers take. It gets a click last, with its place on the whole screen.
+fn watch_for_double_click(edit app: App) {
+  ui.intercept_keys(_ => {
+    app.last_click = none
+    false
+  })
+
+  mouse = mouse_event() else return
+  if mouse.act is not :press(:left) { return }
+  click = Click {
+    column: mouse.column,
+    row: mouse.row,
+    at: Clock.monotonic(),
+    load_row: app.load_row,
+    stope_row: app.stope_row,
+  }
+
+  if app.last_click is some(first) and click.repeats(first) {
+    app.load_row = first.load_row
+    app.stope_row = first.stope_row
+
+    // The focus doesn't move until every handler has had the click, so this keeps it where it is.
+    ui.focus(if ui.has_focus("loads") { "loads" } else { "search" })
+  }
+
+  app.last_click = Click { ..click, load_row: app.load_row, stope_row: app.stope_row }
 }
 
 // An ordinary shortcut wouldn't work while a dialog is open.
@@ -198,6 +229,9 @@ fn load_tabs(edit app: App) {
   var chosen = Size(Int(app.tab))
   ui.tabs("tabs", [unallocated, assigned], edit chosen, takes_focus: false)
   if Tab.all[chosen] != app.tab { app.open_tab(Tab.all[chosen]) }
+
+  // The tabs take a click's press, so this goes by its release.
+  if mouse_event() is not none { app.last_click = none }
 }
 
 fn load_list(edit app: App) {
@@ -230,7 +264,10 @@ fn load_list(edit app: App) {
     load_columns[first_column..load_columns.size - Int(app.aside_count == 0)],
     app.loads.size,
     app.load_row,
-    (row, column) => load_cell(app, app.loads[row], first_column + column),
+    (row, column) => {
+      load_cell(app, app.loads[row], first_column + column)
+      watch_for_wheel(edit app)
+    },
   )
 }
 
@@ -285,7 +322,10 @@ fn stope_picker(edit app: App) {
   if ui.is_pressed(:escape) { leave_search(edit app) }
 
   if app.stopes.is_empty() { ui.label("No stope matches.") }
-  var is_clicked = false
+  ui.with_size((columns, _) => stope_list(edit app, columns))
+}
+
+fn stope_list(edit app: App, columns: Size) {
   selected = ui.table_list(
     "stopes",
     stope_columns,
@@ -294,13 +334,23 @@ fn stope_picker(edit app: App) {
     takes_focus: false,
     (row, column) => {
       stope_cell(app, app.stopes[row], column)
-      if watch_for_click() { is_clicked = true }
+      watch_for_wheel(edit app)
     },
   )
 
+  // The headings are in row 0, and the last column is kept for a scroll bar.
+  (first, end) = ui.visible_items("stopes")
+  is_clicked = mouse_event() is some(mouse)
+    and mouse.act is :press(:left)
+    and 1 <= mouse.row <= end - first
+    and mouse.column < columns - 1
+
   // The mouse can select a stope while the loads have the focus, and Enter should then choose it.
-  if is_clicked or selected != app.stope_row { ui.focus("search") }
-  if is_clicked { app.pick_stope() }
+  if is_clicked or selected != app.stope_row {
+    app.pick_stope()
+    ui.focus("search")
+  }
+
   app.stope_row = selected
 }
 
@@ -334,15 +384,20 @@ fn watch_for_pick(edit app: App) {
   })
 }
 
-// Unlike ui.is_clicked, this leaves the click for the widget that it's on.
-fn watch_for_click() -> Bool {
-  var is_clicked = false
+// A list takes the wheel, so only its cells can see that.
+fn watch_for_wheel(edit app: App) {
+  if mouse_event()?.act is some(:scroll_up | :scroll_down) { app.last_click = none }
+}
+
+// Unlike ui.is_clicked, this leaves the event for the widget that it's on.
+fn mouse_event() -> tui.MouseEvent? {
+  var found: tui.MouseEvent? = none
   ui.on_event(event => {
-    is_clicked = event is :mouse(mouse) and mouse.act is :press(:left)
+    if event is :mouse(mouse) { found = mouse }
     false
   })
 
-  is_clicked
+  found
 }
 
 // A stope that the loads can't go to is dimmed, and says why.
