@@ -23,6 +23,7 @@ fn plain(text: Str) -> List<Char> {
 
 // True if each typed letter can have one of the name's to itself.
 pub spec fn has_each_letter(typed: [Char], name: [Char]) -> Bool {
+  opaque
   every letter: Char {
     typed.count(other => other == letter) <= name.count(other => other == letter)
   }

@@ -25,11 +25,24 @@ fn fits(typed: Piece, piece: Piece) -> Bool {
   }
 }
 
+spec fn is_row(start: Int, typed: [Piece], name: [Piece]) -> Bool {
+  0 <= start <= name.size - typed.size
+    and every at, piece in typed { fits(piece, name[start + at]) }
+}
+
+// True if the typed pieces fit some of the name's that are side by side and in the same order.
+pub spec fn has_row(typed: [Piece], name: [Piece]) -> Bool {
+  opaque
+  any start in 0..name.size { is_row(start, typed, name) }
+}
+
 // The pieces of a name that have the typed ones in a row.
 pub data Row { start: Size, whole_count: Size }
 
 // Returns none unless the typed pieces fit the name's from this one on.
 fn row_at(start: Size, typed: [Piece], name: [Piece]) -> Row? {
+  claim (result is not none) == is_row(start, typed, name)
+
   if start + typed.size > name.size { return none }
   var whole_count: Size = 0
   for at, piece in typed {
@@ -44,6 +57,14 @@ fn row_at(start: Size, typed: [Piece], name: [Piece]) -> Row? {
 
 // Returns the first of the rows that have the most typed numbers whole, or none if there's no row.
 pub fn best_row(typed: [Piece], name: [Piece]) -> Row? {
+  claim (result is not none) == has_row(typed, name)
+  claim if result is some(found) { row_at(found.start, typed, name) == found }
+  claim every start in 0..name.size {
+    if row_at(start, typed, name) is some(row) {
+      result is some(found) and found.whole_count >= row.whole_count
+    }
+  }
+
   var best: Row? = none
   for start in 0..name.size {
     row = row_at(start, typed, name) else continue

@@ -5,7 +5,7 @@ import extra/fuzzy
 import ./letters { has_each_letter, has_letters, letters_in }
 import ./mine { Load, Stope }
 import ./numbers { Number, has_each, has_each_whole, numbers_in }
-import ./pieces { Piece, best_row, pieces_in, row_offsets }
+import ./pieces { Piece, best_row, has_row, pieces_in, row_offsets }
 import ./sheets { Place, Workbook }
 
 // A capital letter would make a query match case, and the clerk may have Caps Lock on.
@@ -49,6 +49,16 @@ pub fn matching_stopes(book: Workbook, typed: Str) -> List<Id<Stope>> {
     }
   }
 
+  // Of those that have as many, none is below one that has a worse row.
+  claim every row, lower in result {
+    every upper in result[..row] {
+      if whole_count(all.at(upper).name, wanted) == whole_count(all.at(lower).name, wanted) {
+        row_score(all.at(upper).name, pieces_in(typed))
+          >= row_score(all.at(lower).name, pieces_in(typed))
+      }
+    }
+  }
+
   // A stope whose characters match is left out only for lack of a number or a letter.
   claim every at in fuzzy_matches(all.values.map(stope => stope.name), typed) {
     result.has(all.id_at(at))
@@ -71,17 +81,22 @@ pub fn matching_stopes(book: Workbook, typed: Str) -> List<Id<Stope>> {
   candidates.retain(at => has_letters(names[at], typed_letters))
   ranked = rank(candidates, names, numbers_in(typed), pieces_in(typed))
   prove identical(names, all.values.map(stope => stope.name))
-  prove every at in fuzzy_matches(names, typed) { candidates.has(at) }
+  prove every at in fuzzy_matches(names, typed) {
+    at < names.size and candidates.has(at) == has_letters(names[at], typed_letters)
+  }
+
   listed = ranked.map(at => stopes.id_at(at))
   prove every at in ranked { at < names.size and listed.has(stopes.id_at(at)) }
   prove every at in fuzzy_matches(names, typed) { at < names.size }
   prove every at in fuzzy_matches(names, typed) { names[at] == all.values[at].name }
   prove every at in fuzzy_matches(names, typed) {
-    ranked.has(at) == (whole_count(names[at], wanted) is not none)
+    ranked.has(at) == (candidates.has(at) and whole_count(names[at], wanted) is not none)
   }
 
   prove every at in fuzzy_matches(names, typed) {
-    ranked.has(at) == has_each(wanted, numbers_in(names[at]))
+    ranked.has(at)
+      == (has_each(wanted, numbers_in(names[at]))
+        and has_each_letter(typed_letters, letters_in(names[at])))
   }
 
   listed
@@ -105,6 +120,8 @@ fn rank(candidates: [Size], names: [Text], wanted: [Number], typed: [Piece]) -> 
       whole_count(names[result[above]], wanted) is some(upper)
         and whole_count(names[result[row]], wanted) is some(lower)
         and upper >= lower
+        and (upper > lower
+          or row_score(names[result[above]], typed) >= row_score(names[result[row]], typed))
     }
   }
 
@@ -116,6 +133,8 @@ fn rank(candidates: [Size], names: [Text], wanted: [Number], typed: [Piece]) -> 
 
 // Returns how many typed numbers are whole in the name's best row. Having no row is worse than any.
 fn row_score(name: Str, typed: [Piece]) -> Int {
+  claim (result >= 0) == has_row(typed, pieces_in(name))
+
   best_row(typed, pieces_in(name))?.whole_count else -1
 }
 
