@@ -1,7 +1,7 @@
 # Notes
 
 ## Open questions
-- Should a planned stope take loads? The ticket doesn't say. It takes none, and those whose cells name it are set aside, since nothing shows that it was fired before they were drawn (rule 1). So if it has been fired and planning is behind, its loads wait until the time is filled in.
+- Should a typed word have to begin a word of the name? Letters are only counted, as the ticket asks. So if there's no Block B, `40 block b` still lists 1040 Block A Sub, by the b of Sub, and Enter takes it. The stricter rule would stop `nth` finding North.
 
 ## Rules that must always hold
 1. No load ever goes to, or counts as being in, a stope that was fired after the load was drawn, or that's still planned.

@@ -173,24 +173,26 @@ For making a change, in src/sheets.stet, src/records.stet, src/marks.stet and sr
 
 Those proofs would also hold if no change were ever saved, so only tests show that a good one is. These are only tested too:
 
-- **Keys and clicks:** which load or stope each one selects or marks, that Enter confirms a dialog and Esc doesn't, and stopping keys that were typed ahead.
+- **Keys and clicks:** which load or stope each one selects or marks, double clicks included, that Enter confirms a dialog and Esc doesn't, and stopping keys that were typed ahead. Also that Delete and Ctrl-U leave an empty search, and that Enter is refused once one has been rubbed out.
 - **The file's bytes:** that each cell which is set is its load's own, that the rest stays as it was, and that the new text is what's written. Also that it reads back as the same ledger, which the next change relies on.
 - **Sharing the file:** taking turns with other clerks, asking the system about the right file, and waiting a second for a program to close it.
 - **Marks and undo:** which loads a run has, when marks are kept or cleared, and which change Ctrl-U offers to undo.
 - **The screen:** all that's drawn, including the count of set-aside loads, where a loader was, the marked loads' totals, and the reasons and figures for refusing them.
 
-For the list of stopes that a search gives, in src/numbers.stet and src/search.stet:
+For the list of stopes that a search gives, in src/numbers.stet, src/letters.stet, src/pieces.stet and src/search.stet:
 
 - The numbers in a name or a search are just its unbroken runs of digits. A typed number is whole just if it's all of a name's number, apart from leading zeros.
-- A stope is listed only if each typed number is inside a different number of its name, in the order typed. So no number in a name answers for two.
+- A stope is listed only if each typed number is inside a different number of its name, in the order typed, and its name has each letter at least as many times as it was typed. So no number or letter in a name answers for two.
 - A stope that matches the typed characters is left out for no other reason.
 - No stope is below one that has fewer of the typed numbers whole, counting the best way to match each. So one that has them all whole is never below one that doesn't.
+- Of two that have as many whole, one that has the typed pieces in a row is never below one that doesn't, or below one with fewer numbers whole in its best row.
 
-Matching letters, putting a full name first, the order of ties and which characters are underlined are only tested.
+These are only tested: finding a text's letters and pieces whatever their case and accents, whether one piece fits another, counting a row's whole numbers, matching the typed characters, putting a full name first, the order of the remaining ties, how a slash ranks, and which characters are underlined.
 
 ## How the rest is tested
 
-- The search is compared with a brute-force model.
+- The search is compared with a brute-force model. In drawn names, words that are copied from one have to select a stope that has them side by side, and other punctuation has to rank as a hyphen does.
+- Drawn keys and clicks end with Enter, or with Delete or Ctrl-U and Enter, which mustn't take a stope that wasn't chosen. Both lists are double-clicked on screens of drawn sizes.
 - The screen and both files are compared with a model, in drawn mines. Two clerks type full and partial names, mark loads and runs, and undo, while another program adds, removes, reorders and changes rows in either file, even so that they break a rule. It also fills in and clears firing times. The model works out what's set aside afresh each time.
 - Drawn changes, to one load or several, are typed ahead, past refusals and other people's edits, and compared with what the clerk meant.
 - Changes are made to loads files of drawn layouts, with empty rows and repeated columns, and checked byte for byte.
