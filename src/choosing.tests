@@ -5,10 +5,12 @@ import ./sample_files { desk_with, drawn_from, loads, stopes, with_stope, with_s
 
 with Fs, Disk, FileInfo, FileControl = FakeDisk.new(), Log = FakeLog.new()
 
-// Opens the sample with these stopes at the end of its file.
-fn desk_adding(names: [Str]) -> Desk {
-  desk_with(stopes + names.map(name => "{name},2027-01-01 06:00,5000,250\n").join(""))
+// Returns the sample's stopes with these at the end.
+fn stopes_with(names: [Str]) -> Text {
+  stopes + names.map(name => "{name},2027-01-01 06:00,5000,250\n").join("")
 }
+
+fn desk_adding(names: [Str]) -> Desk { desk_with(stopes_with(names)) }
 
 // Types a new search, and returns the names that it lists.
 fn Desk.search(edit self, typed: Str) -> List<Text> {
@@ -27,10 +29,26 @@ test "a name with a slash doesn't lose to a worse match" {
   expect desk.search("15s1")[0] == "1115 South 1 F/W"
 }
 
+test "a typed slash or hyphen matches only itself" {
+  var desk = desk_adding(["1115 East 1 H-W", "1115 East 2 H/W"])
+  expect desk.search("h-w") == ["1115 East 1 H-W"]
+  expect desk.search("h/w") == ["1115 East 2 H/W"]
+  expect desk.search("hw") == ["1115 East 1 H-W", "1115 East 2 H/W"]
+}
+
 test "a stope's letter isn't found in a word that was typed too" {
   var desk = desk_adding(["1040 Block A", "1040 Block B", "1040 East A", "1040 East E"])
   expect desk.search(each("40 block b", "b block", "40 BLÖCK B")) == ["1040 Block B"]
   expect desk.search("40 east e") == ["1040 East E"]
+}
+
+test "a typed word needn't begin a word of the name" {
+  var desk = desk_adding(["1040 Block A", "1040 Block A Sub"])
+  expect desk.search("40 block b") == ["1040 Block A Sub"]
+  expect desk.search("nth") == ["1040 North 1", "1040 North 2", "1090 North 1"]
+
+  desk = desk_adding(["1040 Block A", "1040 Block A Sub", "1040 Block B"])
+  expect desk.search("40 block b") == ["1040 Block B", "1040 Block A Sub"]
 }
 
 test "a letter that no stope has, or only a planned one, assigns nothing" {
@@ -76,6 +94,18 @@ test "the order of a word and a number chooses between stopes, but hides none" {
 test "a number counts as whole in a row only if it's whole there" {
   var desk = desk_adding(["1115 North 21 Ring 1", "1115 North 1 Ring 10"])
   expect desk.search("1115 north 1") == ["1115 North 1 Ring 10", "1115 North 21 Ring 1"]
+}
+
+test "a stope that has just been added is found only once a change has read the files" {
+  var desk = desk_with()
+  Fs.files["stopes.csv"] = stopes_with(["1115 West 1"]).into_bytes()
+  expect says(desk.press("15w1\r"), "No stope matches, so") and Fs.files["loads.csv"] == loads
+
+  _ = desk.pause_and_press("{escape}40s1\r")
+  saved = with_stope(loads, "B2109", "1040 South 1")
+  expect Fs.files["loads.csv"] == saved
+  _ = desk.pause_and_press("15w1\r")
+  expect Fs.files["loads.csv"] == with_stope(saved, "B2110", "1115 West 1")
 }
 
 test "Delete and Enter unassigns a load while the stopes have the focus" {

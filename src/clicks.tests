@@ -2,7 +2,7 @@
 import random
 import system { FakeDisk, FakeLog }
 import tasks
-import ./desk { Desk, backspace, down, end, escape, says }
+import ./desk { Desk, backspace, down, end, escape, says, wheel_down }
 import ./sample_files { desk_with, drawn_from, loads, with_stope }
 
 with Fs, Disk, FileInfo, FileControl = FakeDisk.new(), Log = FakeLog.new()
@@ -91,7 +91,7 @@ test "any other click selects the row that it's on" (seed: u64, height: Rows) {
     match rng.below(5) {
       0 => _ = tasks.sleep(500ms)
       1 => _ = desk.press(rng.choice([down, end, "\x1b[6~", "s"]) else "")
-      2 => _ = desk.press("\x1b[<65;5;{row + 1}M".repeat(5))  // The wheel.
+      2 => _ = desk.press(wheel_down(row).repeat(5))
       3 => desk.click_at(tabs_row, column: rng.choice([5, 25]) else 5)
       else => row = (row + rng.between(1, 3)) % height
     }
@@ -107,6 +107,13 @@ test "a click anywhere along a stope's row picks it after a search has been rubb
   desk.click("2026-12-28 18:00", column: each(2..=78))
   _ = desk.press("\r")
   expect Fs.files["loads.csv"] == with_stope(loads, "B2109", "1040 North 1")
+}
+
+test "so does moving the selection by the wheel" {
+  var desk = desk_with()
+  _ = desk.press("{end}x{backspace}")
+  _ = desk.press(wheel_down(desk.row_with("1065 East 3 ")) + "\r")
+  expect Fs.files["loads.csv"] == with_stope(loads, "B2120", "1040 North 2")
 }
 
 test "a click on a tab comes between two clicks on a row, even if that tab is open" {

@@ -18,6 +18,9 @@ pub const escape = "\x1b"
 pub const ctrl_r = "\x12"
 pub const ctrl_u = "\x15"
 
+// Returns what the terminal sends for one notch of the wheel over this row of the screen.
+pub fn wheel_down(row: Int) -> Text { "\x1b[<65;5;{row + 1}M" }
+
 pub data Desk { app: App, session: ui.Session }
 
 pub fn Desk.open(size: (Int, Int) = (80, 24)) -> Desk {

@@ -106,6 +106,15 @@ test "a load still needs its time" with scenarios {
   expect_refused(sample_files.stopes, undated, "loads.csv, line 10: drawn_at has to be a time")
 }
 
+test "a stope that isn't listed is reported only if there's no other mistake" with scenarios {
+  misspelled = sample_files.with_stope(sample_files.loads, "B2102", "1040 Nrth 1")
+  (loads_text, mistake) = each(
+    (misspelled.replace("08:12,LHD-03,12.8", "08:12,LHD-03,lots"), "line 10: tonnes has to be"),
+    (misspelled, "line 3: there's no stope called 1040 Nrth 1"),
+  )
+  expect_refused(sample_files.stopes, loads_text, "loads.csv, {mistake}")
+}
+
 test "the stopes aren't all planned if their file has no fired_at column" with scenarios {
   expect_refused(
     "stope,fired_tonnes,tolerance_tonnes\n1040 North 1,120,6\n",

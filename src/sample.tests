@@ -93,6 +93,16 @@ test "a load that would fit is set aside behind one that doesn't" {
   expect Fs.files["loads.csv"] == with_stope(loads, "B2107", "")
 }
 
+test "tickets that tie get a stope's room in their order as text" {
+  tied = ["B9", "B10"].map(ticket => "{ticket},2027-01-02 08:00,LHD-03,10,1040 North 1\n")
+  var desk = desk_with(loads_text: loads + tied.join(""))
+  expect rows(desk.press("/aside\r"), "B")
+    == ["B9 2027-01-02 08:00 LHD-03 10.0 1040 North 1 no room"]
+  frame = desk.press("{right}/B10\r")
+  expect rows(frame, "B") == ["B10 2027-01-02 08:00 LHD-03 10.0 1040 North 1"]
+  expect drawn_from(frame, "1040 North 1") == "118.3 7.7 to mend"
+}
+
 test "a firing can be corrected while the picker is running" {
   var desk = desk_with()
   Fs.files["stopes.csv"] = stopes.replace("2027-01-04 06:00", "2027-01-05 15:00").into_bytes()

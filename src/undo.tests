@@ -118,6 +118,14 @@ test "a save can be undone though it found its stope respelled" {
   expect Fs.files["loads.csv"] == loads
 }
 
+test "an undo writes a stope's name as the stopes file has it" {
+  var desk = desk_with(loads_text: with_stope(loads, "B2111", "1065 EAST 3"))
+  _ = desk.press("{right}/B2111\r{delete}\r")
+  expect Fs.files["loads.csv"] == with_stope(loads, "B2111", "")
+  _ = desk.pause_and_press(undo)
+  expect Fs.files["loads.csv"] == loads
+}
+
 test "an undo that fails keeps the marks, and one that's saved clears them" {
   var desk = desk_with()
   _ = desk.press("{ctrl_r}south\r")

@@ -3,6 +3,7 @@ import system { FakeDisk, FakeLog }
 import tasks
 import ./desk { Desk, delete, down, escape, left, right, rows, selected }
 import ./records { Records }
+import ./sample_files
 
 with Fs, Disk, FileInfo, FileControl = FakeDisk.new(), Log = FakeLog.new()
 
@@ -361,6 +362,17 @@ test "/ finds loads by ticket, time or loader, and Esc lists them all again" {
   frame = desk.press(escape)
   expect rows(frame, "B").size == 2 and selected(frame).starts_with("B3")
   expect rows(desk.press("/b3{escape}"), "B").size == 2
+}
+
+test "a loader's name is cut off in the list, but / looks at all of it" {
+  long_names = sample_files.loads.replace("LHD-0", "Sandvik LH517i #0")
+  var desk = desk_with(sample_files.stopes, long_names)
+  desk.session.resize((200, 40))
+  expect rows(desk.press("/#07\r"), "B") == [
+    "B2112 2027-01-03 09:52 Sandvik LH517… 14.3",
+    "B2118 2027-01-05 17:55 Sandvik LH517… 13.7",
+    "B2119 2027-01-06 09:02 Sandvik LH517… 13.4",
+  ]
 }
 
 test "a stope's loads can be found, to move them out" {
