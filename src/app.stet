@@ -1,6 +1,6 @@
 // The state of the picker, and what the clerk can do to it.
 import idmap { Id }
-import ./clicks { Click }
+import ./clicks { Clicks }
 import ./ledger { Ledger, Refusal, Refused }
 import ./loaders { Neighbors, Trails }
 import ./marks { Marks, Tally }
@@ -54,8 +54,7 @@ pub type App {
   pub readonly undo: Undo? = none,
   // Each tab opens at this load, so that a slip is easy to find.
   last_changed: Load? = none,
-  // It may be the first half of a double click, until the clerk does anything else.
-  pub last_click: Click? = none,
+  pub clicks: Clicks = Clicks.new(),
 }
 
 pub fn App.new(take records: Records) -> App {

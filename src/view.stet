@@ -3,7 +3,7 @@ import idmap { Id }
 import extra/term_ui as ui
 import extra/tui { Style }
 import ./app { App, Tab }
-import ./clicks { Click }
+import ./clicks { Selection }
 import ./ledger { Refusal }
 import ./marks { Tally }
 import ./mine { Load, Stope, Tonnes, format_time, format_tonnes, format_total }
@@ -68,33 +68,20 @@ pub fn show(edit app: App) {
   if app.alert is some(message) { alert_dialog(edit app, message) }
 }
 
-// Takes back whatever the second half of a double click has selected. This has to come first, to
-// see the keys that other handlers take. It gets a click last, with its place on the whole screen.
+// This has to come first, to see the keys that other handlers take.
 fn watch_for_double_click(edit app: App) {
   ui.intercept_keys(_ => {
-    app.last_click = none
+    app.clicks.interrupt()
     false
   })
 
-  mouse = mouse_event() else return
-  if mouse.act is not :press(:left) { return }
-  click = Click {
-    column: mouse.column,
-    row: mouse.row,
-    at: Clock.monotonic(),
-    load_row: app.load_row,
-    stope_row: app.stope_row,
-  }
+  selection = Selection { load_row: app.load_row, stope_row: app.stope_row }
+  first = app.clicks.watch_screen(selection) else return
+  app.load_row = first.load_row
+  app.stope_row = first.stope_row
 
-  if app.last_click is some(first) and click.repeats(first) {
-    app.load_row = first.load_row
-    app.stope_row = first.stope_row
-
-    // The focus doesn't move until every handler has had the click, so this keeps it where it is.
-    ui.focus(if ui.has_focus("loads") { "loads" } else { "search" })
-  }
-
-  app.last_click = Click { ..click, load_row: app.load_row, stope_row: app.stope_row }
+  // The focus doesn't move until every handler has had the click, so this keeps it where it is.
+  ui.focus(if ui.has_focus("loads") { "loads" } else { "search" })
 }
 
 // An ordinary shortcut wouldn't work while a dialog is open.
@@ -229,9 +216,7 @@ fn load_tabs(edit app: App) {
   var chosen = Size(Int(app.tab))
   ui.tabs("tabs", [unallocated, assigned], edit chosen, takes_focus: false)
   if Tab.all[chosen] != app.tab { app.open_tab(Tab.all[chosen]) }
-
-  // The tabs take a click's press, so this goes by its release.
-  if mouse_event() is not none { app.last_click = none }
+  app.clicks.watch_tabs()
 }
 
 fn load_list(edit app: App) {
@@ -266,7 +251,7 @@ fn load_list(edit app: App) {
     app.load_row,
     (row, column) => {
       load_cell(app, app.loads[row], first_column + column)
-      watch_for_wheel(edit app)
+      app.clicks.watch_cell()
     },
   )
 }
@@ -334,14 +319,13 @@ fn stope_list(edit app: App, columns: Size) {
     takes_focus: false,
     (row, column) => {
       stope_cell(app, app.stopes[row], column)
-      watch_for_wheel(edit app)
+      app.clicks.watch_cell()
     },
   )
 
   // The headings are in row 0, and the last column is kept for a scroll bar.
   (first, end) = ui.visible_items("stopes")
-  is_clicked = mouse_event() is some(mouse)
-    and mouse.act is :press(:left)
+  is_clicked = clicks.left_press() is some(mouse)
     and 1 <= mouse.row <= end - first
     and mouse.column < columns - 1
 
@@ -382,22 +366,6 @@ fn watch_for_pick(edit app: App) {
 
     false
   })
-}
-
-// A list takes the wheel, so only its cells can see that.
-fn watch_for_wheel(edit app: App) {
-  if mouse_event()?.act is some(:scroll_up | :scroll_down) { app.last_click = none }
-}
-
-// Unlike ui.is_clicked, this leaves the event for the widget that it's on.
-fn mouse_event() -> tui.MouseEvent? {
-  var found: tui.MouseEvent? = none
-  ui.on_event(event => {
-    if event is :mouse(mouse) { found = mouse }
-    false
-  })
-
-  found
 }
 
 // A stope that the loads can't go to is dimmed, and says why.
