@@ -9,6 +9,7 @@ import ./records { FileProblem, Records }
 import ./search
 import ./seen { Seen }
 import ./sheets { Change, Conflict, Move, Place, is_as_seen }
+import ./stope_list { StopeList }
 import ./wording { describe }
 
 // What came of the clerk's last request. It's shown until the search changes.
@@ -37,12 +38,7 @@ pub type App {
   pub readonly unlisted_marks: Int = 0,
   // What's being typed as the next filter.
   pub filter_draft: Text? = none,
-  // What has been typed of a stope's name, and the stopes that match it.
-  pub readonly typed: Text = "",
-  pub readonly stopes: List<Id<Stope>> = [],
-  pub stope_row: Size = 0,
-  // Rubbing out a search selects the first stope in the file, which the clerk hasn't chosen.
-  is_rubbed_out: Bool = false,
+  pub stopes: StopeList,
   // Enough decimal places for every tonnage, so that a column's points line up.
   pub readonly places: Size = 0,
   pub readonly notice: Notice? = none,
@@ -59,7 +55,8 @@ pub type App {
 
 pub fn App.new(take records: Records) -> App {
   trails = Frozen.of(Trails.new(records.book.ledger))
-  var app = App { seen: Seen.new(records.book), trails, records }
+  stopes = StopeList(records.book.value, "")
+  var app = App { seen: Seen.new(records.book), trails, stopes, records }
   app.refresh(near: none)
   app
 }
@@ -134,45 +131,40 @@ fn App.count_marks(edit self) {
 }
 
 pub fn App.search(edit self, typed: Str) {
-  @typed = typed
-  @stopes = search.matching_stopes(@records.book.value, typed)
-  @stope_row = 0
-  @is_rubbed_out = false
+  @stopes = StopeList(@records.book.value, typed)
   @notice = none
 }
 
-// Takes the clerk's edit of the search. Spaces alone don't count as typing.
 pub fn App.edit_search(edit self, typed: Str) {
-  is_rubbed_out = typed.is_blank() and (@is_rubbed_out or typed.size < @typed.size)
-  @search(typed)
-  @is_rubbed_out = is_rubbed_out
+  @stopes.retype(@records.book.value, typed)
+  @notice = none
 }
-
-// The clerk has gone to the selected stope by a key or a click, so Enter may take it.
-pub fn App.pick_stope(edit self) { @is_rubbed_out = false }
 
 // Puts the marked loads, or else the selected one, in the selected stope. Returns true if the
 // search is over, and false if the clerk should choose again.
 pub fn App.assign(edit self) -> Bool {
   spec was = old self
 
-  claim App.save.calls.size
-    == Int(was.has_loads_to_change() and not was.is_rubbed_out and was.stope_row < was.stopes.size)
+  claim App.save.calls.size == Int(
+    was.has_loads_to_change()
+      and not was.stopes.is_rubbed_out
+      and was.stopes.row < was.stopes.ids.size
+  )
   claim before Records.save(_, change) {
-    was.is_asked_for(change, was.ledger().stopes.at(was.stopes[was.stope_row]).name)
+    was.is_asked_for(change, was.ledger().stopes.at(was.stopes.ids[was.stopes.row]).name)
   }
 
   claim (@notice is :done(_)) == (Records.save returned _)
 
   if not @has_loads_to_change() { return @refuse("There's no load to assign.") }
-  stope = @stopes.get(@stope_row) else return @refuse("No stope matches, so nothing was assigned.")
-  if @is_rubbed_out {
+  stope = @stopes.selected() else return @refuse("No stope matches, so nothing was assigned.")
+  if @stopes.is_rubbed_out {
     return @refuse("No stope is chosen, so nothing was assigned. Type or pick one.")
   }
 
   name = copy @ledger().stopes.at(stope).name
   change = @change_to(name)
-  typed = copy @typed
+  typed = copy @stopes.typed
   refused = @save(change) else return true
 
   // The selected load may have just been set aside. The search mustn't be left aimed at another.
@@ -184,8 +176,8 @@ pub fn App.assign(edit self) -> Bool {
 
   // The stope may have been respelled, as from Grosse to Große, and no longer fit what was typed.
   @search(typed)
-  if not @stopes.has(refused.stope) { @search(name) }
-  @stope_row = @stopes.find(refused.stope) else panic("a stope's full name finds it")
+  if not @stopes.ids.has(refused.stope) { @search(name) }
+  @stopes.row = @stopes.ids.find(refused.stope) else panic("a stope's full name finds it")
   @refuse(wording.explain_refusal(refused, change, @ledger()))
 }
 

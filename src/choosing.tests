@@ -15,7 +15,7 @@ fn desk_adding(names: [Str]) -> Desk { desk_with(stopes_with(names)) }
 // Types a new search, and returns the names that it lists.
 fn Desk.search(edit self, typed: Str) -> List<Text> {
   _ = @press(escape + typed)
-  @app.stopes.map(stope => copy @app.ledger().stopes.at(stope).name)
+  @app.stopes.ids.map(stope => copy @app.ledger().stopes.at(stope).name)
 }
 
 test "a name with a slash doesn't lose to a worse match" {
@@ -186,7 +186,7 @@ test "with nothing typed, Delete or Ctrl-U and Enter only unassigns or undoes" (
   _ = desk.press("40s1\r{each("", right)}\t")
   saved = Fs.files["loads.csv"].utf8_lossy()
   for step in steps { _ = desk.take_step(step) }
-  if not desk.app.typed.is_blank() {
+  if not desk.app.stopes.typed.is_blank() {
     _ = desk.press(if desk.is_on_stopes() { end + ctrl_u } else { "\t{end}{ctrl_u}" })
   }
 
@@ -215,7 +215,7 @@ test "Enter is refused just if the search was rubbed out, and nothing was typed 
   var desk = desk_with(), is_rubbed_out = false
   _ = desk.press(each("\t", "s", "s{backspace}s"))
   for step in steps {
-    (typed, was_on_stopes) = (copy desk.app.typed, desk.is_on_stopes())
+    (typed, was_on_stopes) = (copy desk.app.stopes.typed, desk.is_on_stopes())
     if not desk.take_step(step) { continue }
     is_pick = step is :click_stope
       or (was_on_stopes and step is :row_up | :row_down | :page_up | :page_down)
@@ -223,9 +223,9 @@ test "Enter is refused just if the search was rubbed out, and nothing was typed 
 
     // These two leave the search as it was at the start.
     is_left = was_on_stopes and not desk.is_on_stopes() and step is not :tab | :click_load
-    if is_pick or is_left or not desk.app.typed.is_blank() {
+    if is_pick or is_left or not desk.app.stopes.typed.is_blank() {
       is_rubbed_out = false
-    } else if desk.app.typed.size < typed.size {
+    } else if desk.app.stopes.typed.size < typed.size {
       is_rubbed_out = was_on_stopes
     }
   }

@@ -44,7 +44,7 @@ fn Desk.selection(self) -> Text {
     return @app.selected_load().map(load => copy ledger.loads.at(load).ticket) else ""
   }
 
-  stope = @app.stopes.get(@app.stope_row) else return ""
+  stope = @app.stopes.selected() else return ""
   Text(ledger.stopes.at(stope).name.cut(' ').0)
 }
 
@@ -76,10 +76,10 @@ test "the second half of a double click changes nothing, at any size of screen" 
     (row, column) = (rng.below(height), rng.between(2, max(columns - 2, 2)))
     if row == tabs_row { continue }  // A slip of one column may open the other tab.
     desk.click_to_select(row, column)
-    first = (desk.selection(), desk.app.load_row, desk.app.stope_row)
+    first = (desk.selection(), desk.app.load_row, desk.app.stopes.row)
     _ = tasks.sleep(Duration.from_ms(rng.below(490)))  // The clicks take a few simulated ms too.
     desk.click_at(row, column + rng.between(-1, 1))
-    expect (desk.selection(), desk.app.load_row, desk.app.stope_row) == first
+    expect (desk.selection(), desk.app.load_row, desk.app.stopes.row) == first
   }
 }
 
@@ -96,7 +96,7 @@ test "any other click selects the row that it's on" (seed: u64, height: Rows) {
       else => row = (row + rng.between(1, 3)) % height
     }
 
-    if desk.app.stopes.is_empty() { _ = desk.press(escape) }
+    if desk.app.stopes.ids.is_empty() { _ = desk.press(escape) }
     desk.click_to_select(row)
   }
 }

@@ -75,10 +75,10 @@ fn watch_for_double_click(edit app: App) {
     false
   })
 
-  selection = Selection { load_row: app.load_row, stope_row: app.stope_row }
+  selection = Selection { load_row: app.load_row, stope_row: app.stopes.row }
   first = app.clicks.watch_screen(selection) else return
   app.load_row = first.load_row
-  app.stope_row = first.stope_row
+  app.stopes.row = first.stope_row
 
   // The focus doesn't move until every handler has had the click, so this keeps it where it is.
   ui.focus(if ui.has_focus("loads") { "loads" } else { "search" })
@@ -121,7 +121,7 @@ fn status_lines(app: App) {
     ui.text(marks_line(tally, app.unlisted_marks), Style { bold: true })
   }
 
-  stope = if ui.has_focus("search") { app.stopes.get(app.stope_row) } else { none }
+  stope = if ui.has_focus("search") { app.stopes.selected() } else { none }
   match app.notice {
     some(:done(message)) => ui.text(message, Style { color: :green })
     some(:refused(message)) => ui.text(message, Style { color: :red, bold: true })
@@ -298,15 +298,15 @@ fn picker_title(app: App) -> Text {
 fn stope_picker(edit app: App) {
   watch_for_pick(edit app)
   leave_empty_search(edit app)
-  var typed = copy app.typed
+  var typed = copy app.stopes.typed
   is_entered = ui.text_input("search", edit typed, placeholder: "Type part of a stope's name")
-  if typed != app.typed { app.edit_search(typed) }
+  if typed != app.stopes.typed { app.edit_search(typed) }
 
   // Enter does nothing on the loads, so holding it down can't assign a second one.
   if is_entered and app.assign() { ui.focus("loads") }
   if ui.is_pressed(:escape) { leave_search(edit app) }
 
-  if app.stopes.is_empty() { ui.label("No stope matches.") }
+  if app.stopes.ids.is_empty() { ui.label("No stope matches.") }
   ui.with_size((columns, _) => stope_list(edit app, columns))
 }
 
@@ -314,11 +314,11 @@ fn stope_list(edit app: App, columns: Size) {
   selected = ui.table_list(
     "stopes",
     stope_columns,
-    app.stopes.size,
-    app.stope_row,
+    app.stopes.ids.size,
+    app.stopes.row,
     takes_focus: false,
     (row, column) => {
-      stope_cell(app, app.stopes[row], column)
+      stope_cell(app, app.stopes.ids[row], column)
       app.clicks.watch_cell()
     },
   )
@@ -330,12 +330,12 @@ fn stope_list(edit app: App, columns: Size) {
     and mouse.column < columns - 1
 
   // The mouse can select a stope while the loads have the focus, and Enter should then choose it.
-  if is_clicked or selected != app.stope_row {
-    app.pick_stope()
+  if is_clicked or selected != app.stopes.row {
+    app.stopes.pick()
     ui.focus("search")
   }
 
-  app.stope_row = selected
+  app.stopes.row = selected
 }
 
 fn leave_search(edit app: App) {
@@ -345,7 +345,7 @@ fn leave_search(edit app: App) {
 
 // Delete and Ctrl-U have nothing to edit in an empty search, so they're meant for the loads.
 fn leave_empty_search(edit app: App) {
-  if not ui.has_focus("search") or not app.typed.is_blank() { return }
+  if not ui.has_focus("search") or not app.stopes.typed.is_blank() { return }
   ui.intercept_keys(event => {
     if event is not :key(:delete, :plain) | :key(:char('u'), :ctrl) { return false }
     leave_search(edit app)
@@ -359,8 +359,8 @@ fn watch_for_pick(edit app: App) {
   (is_on_loads, is_on_stopes) = (ui.has_focus("loads"), ui.has_focus("search"))
   ui.intercept_keys(event => {
     match event {
-      :key(:tab, _) if is_on_loads => app.pick_stope()
-      :key(:up | :down | :page_up | :page_down, :plain) if is_on_stopes => app.pick_stope()
+      :key(:tab, _) if is_on_loads => app.stopes.pick()
+      :key(:up | :down | :page_up | :page_down, :plain) if is_on_stopes => app.stopes.pick()
       else => {}
     }
 
@@ -374,7 +374,7 @@ fn stope_cell(app: App, id: Id<Stope>, column: Size) {
   refusal = app.refusal(id)
   style = Style { dim: refusal is not none }
   match column {
-    0 => name_cell(stope.name, app.typed, style)
+    0 => name_cell(stope.name, app.stopes.typed, style)
     1 => ui.label(stope.fired_at.map(moment => format_time(moment)) else "planned", style)
     2 => tonnes_cell(app, stope.fired, style)
     3 => tonnes_cell(app, app.ledger().drawn(id), style)
