@@ -1,9 +1,9 @@
-// What the screen shows, and what each key does: the loads above, and the stopes below.
+// What the screen shows: the loads above, and the stopes below. input.stet says what each key does.
 import idmap { Id }
 import extra/term_ui as ui
 import extra/tui { Style }
 import ./app { App, Tab }
-import ./clicks { Selection }
+import ./input { Control, focused }
 import ./ledger { Refusal }
 import ./marks { Tally }
 import ./mine { Load, Stope, Tonnes, format_time, format_tonnes, format_total }
@@ -48,11 +48,10 @@ table empty_list_message(tab: Tab, is_filtered: Bool) -> Str {
 
 // This runs again after every key, so the state changes only inside a handler.
 pub fn show(edit app: App) {
-  watch_for_double_click(edit app)
-  ui.panel(loads_title(app), () => load_list(edit app))
+  input.watch_screen(edit app)
+  ui.panel(loads_title(app), () => loads_panel(edit app))
   loader_lines(app)
-  ui.panel(picker_title(app), () => stope_picker(edit app))
-  keys_from_anywhere(edit app)
+  ui.panel(stopes_title(app), () => stopes_panel(edit app))
   status_lines(app)
   ui.label(key_help(app), ui.theme().muted)
   to_confirm = copy app.to_confirm
@@ -66,34 +65,6 @@ pub fn show(edit app: App) {
 
   filter_dialog(edit app)
   if app.alert is some(message) { alert_dialog(edit app, message) }
-}
-
-// This has to come first, to see the keys that other handlers take.
-fn watch_for_double_click(edit app: App) {
-  ui.intercept_keys(_ => {
-    app.clicks.interrupt()
-    false
-  })
-
-  selection = Selection { load_row: app.load_row, stope_row: app.stopes.row }
-  first = app.clicks.watch_screen(selection) else return
-  app.load_row = first.load_row
-  app.stopes.row = first.stope_row
-
-  // The focus doesn't move until every handler has had the click, so this keeps it where it is.
-  ui.focus(if ui.has_focus("loads") { "loads" } else { "search" })
-}
-
-// An ordinary shortcut wouldn't work while a dialog is open.
-fn keys_from_anywhere(edit app: App) {
-  var is_quitting = false
-  ui.intercept_keys(event => {
-    if event is :key(:escape, _) { app.dismiss_refusal() }
-    is_quitting = event is :key(:char('q'), :ctrl)
-    is_quitting
-  })
-
-  if is_quitting { ui.quit() }
 }
 
 // Says where the selected load's loader was. A long name wraps, since its number is at the end.
@@ -121,7 +92,7 @@ fn status_lines(app: App) {
     ui.text(marks_line(tally, app.unlisted_marks), Style { bold: true })
   }
 
-  stope = if ui.has_focus("search") { app.stopes.selected() } else { none }
+  stope = if focused() == :search { app.stopes.selected() } else { none }
   match app.notice {
     some(:done(message)) => ui.text(message, Style { color: :green })
     some(:refused(message)) => ui.text(message, Style { color: :red, bold: true })
@@ -147,7 +118,7 @@ fn aside_line(app: App) -> Text? {
 
 // The library's own help can't list typing or the arrows.
 fn key_help(app: App) -> Str {
-  if ui.has_focus("search") {
+  if focused() == :search {
     return "↑↓ stope · Enter choose it · Esc back to the loads · ^Q quit"
   }
 
@@ -219,33 +190,24 @@ fn load_tabs(edit app: App) {
   app.clicks.watch_tabs()
 }
 
-fn load_list(edit app: App) {
-  search_on_typing(edit app)
+fn loads_panel(edit app: App) {
   ui.row(gap: 1, () => {
     load_tabs(edit app)
 
     // The line of keys at the bottom has no room for these.
-    if ui.has_focus("loads") {
+    if focused() == :loads {
       ui.label("Space mark · ^R run · ^U undo", ui.theme().muted, align: :right, width: :fill)
     }
   })
 
-  if ui.is_pressed(:char(' ')) { app.toggle_mark() }
-  if ui.is_pressed(:char('r'), mods: :ctrl) { app.mark_run() }
-  if ui.is_pressed(:char('u'), mods: :ctrl) { app.ask_to_undo() }
-  if ui.is_pressed(:delete) { app.ask_to_unassign() }
-  if ui.is_pressed(:char('/')) { app.filter_draft = "" }
-  if ui.is_pressed(:escape) {
-    if app.marked is none { app.set_filter("") } else { app.clear_marks() }
-  }
-
+  input.watch_loads(edit app)
   if app.loads.is_empty() {
     ui.label(empty_list_message(app.tab, not app.filter.is_empty()))
   }
 
   first_column = Size(Int(app.marked is none))
   app.load_row = ui.table_list(
-    "loads",
+    Control.loads.name,
     load_columns[first_column..load_columns.size - Int(app.aside_count == 0)],
     app.loads.size,
     app.load_row,
@@ -254,26 +216,6 @@ fn load_list(edit app: App) {
       app.clicks.watch_cell()
     },
   )
-}
-
-// Typing while the loads have the focus begins a new search.
-fn search_on_typing(edit app: App) {
-  if not ui.has_focus("loads") { return }
-  var typed: Text? = none
-  ui.intercept_keys(event => {
-    match event {
-      :key(:char(char), :plain) if char is not '/' | ' ' => typed = "{char}"
-      :paste(text) => typed = text.words().list().join(" ")
-      else => return false
-    }
-
-    true
-  })
-
-  if typed is some(text) {
-    app.search(text)
-    ui.focus("search")
-  }
 }
 
 fn load_cell(app: App, id: Id<Load>, column: Size) {
@@ -289,28 +231,22 @@ fn load_cell(app: App, id: Id<Load>, column: Size) {
   }
 }
 
-fn picker_title(app: App) -> Text {
+fn stopes_title(app: App) -> Text {
   if app.marked is not none { return "Stopes for the marked loads" }
   load = app.ledger().loads.at(app.selected_load() else return "Stopes")
   "Stopes for {load.ticket}: {format_tonnes(load.tonnes)} t, drawn {format_time(load.drawn_at)}"
 }
 
-fn stope_picker(edit app: App) {
-  watch_for_pick(edit app)
-  leave_empty_search(edit app)
+fn stopes_panel(edit app: App) {
   var typed = copy app.stopes.typed
-  is_entered = ui.text_input("search", edit typed, placeholder: "Type part of a stope's name")
-  if typed != app.stopes.typed { app.edit_search(typed) }
-
-  // Enter does nothing on the loads, so holding it down can't assign a second one.
-  if is_entered and app.assign() { ui.focus("loads") }
-  if ui.is_pressed(:escape) { leave_search(edit app) }
-
+  is_entered =
+    ui.text_input(Control.search.name, edit typed, placeholder: "Type part of a stope's name")
+  input.watch_search(edit app, typed, is_entered)
   if app.stopes.ids.is_empty() { ui.label("No stope matches.") }
-  ui.with_size((columns, _) => stope_list(edit app, columns))
+  ui.with_size((columns, _) => stope_table(edit app, columns))
 }
 
-fn stope_list(edit app: App, columns: Size) {
+fn stope_table(edit app: App, columns: Size) {
   selected = ui.table_list(
     "stopes",
     stope_columns,
@@ -323,49 +259,8 @@ fn stope_list(edit app: App, columns: Size) {
     },
   )
 
-  // The headings are in row 0, and the last column is kept for a scroll bar.
   (first, end) = ui.visible_items("stopes")
-  is_clicked = clicks.left_press() is some(mouse)
-    and 1 <= mouse.row <= end - first
-    and mouse.column < columns - 1
-
-  // The mouse can select a stope while the loads have the focus, and Enter should then choose it.
-  if is_clicked or selected != app.stopes.row {
-    app.stopes.pick()
-    ui.focus("search")
-  }
-
-  app.stopes.row = selected
-}
-
-fn leave_search(edit app: App) {
-  app.search("")
-  ui.focus("loads")
-}
-
-// Delete and Ctrl-U have nothing to edit in an empty search, so they're meant for the loads.
-fn leave_empty_search(edit app: App) {
-  if not ui.has_focus("search") or not app.stopes.typed.is_blank() { return }
-  ui.intercept_keys(event => {
-    if event is not :key(:delete, :plain) | :key(:char('u'), :ctrl) { return false }
-    leave_search(edit app)
-    if event is :key(:delete, _) { app.ask_to_unassign() } else { app.ask_to_undo() }
-    true
-  })
-}
-
-// A key counts even if the selection stays where it is, as Up does on the first stope.
-fn watch_for_pick(edit app: App) {
-  (is_on_loads, is_on_stopes) = (ui.has_focus("loads"), ui.has_focus("search"))
-  ui.intercept_keys(event => {
-    match event {
-      :key(:tab, _) if is_on_loads => app.stopes.pick()
-      :key(:up | :down | :page_up | :page_down, :plain) if is_on_stopes => app.stopes.pick()
-      else => {}
-    }
-
-    false
-  })
+  input.watch_stopes(edit app, selected, columns, visible_rows: end - first)
 }
 
 // A stope that the loads can't go to is dimmed, and says why.
