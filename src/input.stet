@@ -97,11 +97,11 @@ pub fn watch_search(edit app: App, typed: Str, is_entered: Bool) {
 }
 
 // `selected` is the row that the list's widget has selected, and the rest is the size that it has.
-pub fn watch_stopes(edit app: App, selected: Size, columns: Size, visible_rows: Int) {
+pub fn watch_stopes(edit app: App, selected: Size, width: Size, visible_rows: Int) {
   // The headings are in row 0, and the last column is kept for a scroll bar.
   is_clicked = clicks.left_press() is some(mouse)
     and 1 <= mouse.row <= visible_rows
-    and mouse.column < columns - 1
+    and mouse.column < width - 1
 
   // The mouse can select a stope while the loads have the focus, and Enter should then choose it.
   if is_clicked or selected != app.stopes.row {

@@ -14,24 +14,24 @@ import ./wording
 // Keys that are typed ahead arrive together, and Esc and the next one mustn't be read as Alt.
 pub const options = ui.Options { uses_alt: false }
 
-const load_columns = [
-  ui.TableColumn { title: "", width: :fixed(1) },  // It's left out unless some load is marked.
-  ui.TableColumn { title: "Load", width: :at_most(14) },
-  ui.TableColumn { title: "Drawn at", width: :fit },
-  ui.TableColumn { title: "Loader", width: :at_most(14) },
-  ui.TableColumn { title: "Tonnes", width: :fit, align: :right },
-  ui.TableColumn { title: "Stope" },
-  ui.TableColumn { title: "", width: :fit },  // It's left out unless some load is set aside.
-]
+table LoadColumn | layout: ui.TableColumn {
+  mark           | ui.TableColumn { title: "", width: :fixed(1) }
+  ticket         | ui.TableColumn { title: "Load", width: :at_most(14) }
+  drawn_at       | ui.TableColumn { title: "Drawn at", width: :fit }
+  loader         | ui.TableColumn { title: "Loader", width: :at_most(14) }
+  tonnes         | ui.TableColumn { title: "Tonnes", width: :fit, align: :right }
+  stope          | ui.TableColumn { title: "Stope" }
+  aside_reason   | ui.TableColumn { title: "", width: :fit }
+}
 
-const stope_columns = [
-  ui.TableColumn { title: "Stope" },
-  ui.TableColumn { title: "Fired at", width: :fit },
-  ui.TableColumn { title: "Fired t", width: :fit, align: :right },
-  ui.TableColumn { title: "Drawn t", width: :fit, align: :right },
-  ui.TableColumn { title: "Room t", width: :fit, align: :right },
-  ui.TableColumn { title: "", width: :fixed(11) },
-]
+table StopeColumn | layout: ui.TableColumn {
+  stope           | ui.TableColumn { title: "Stope" }
+  fired_at        | ui.TableColumn { title: "Fired at", width: :fit }
+  fired           | ui.TableColumn { title: "Fired t", width: :fit, align: :right }
+  drawn           | ui.TableColumn { title: "Drawn t", width: :fit, align: :right }
+  room            | ui.TableColumn { title: "Room t", width: :fit, align: :right }
+  refusal         | ui.TableColumn { title: "", width: :fixed(11) }
+}
 
 table refusal_label(refusal: Refusal) -> Str {
   :not_fired   => "not fired"
@@ -205,29 +205,41 @@ fn loads_panel(edit app: App) {
     ui.label(empty_list_message(app.tab, not app.filter.is_empty()))
   }
 
-  first_column = Size(Int(app.marked is none))
+  load_table(edit app)
+}
+
+fn load_table(edit app: App) {
+  columns = LoadColumn.all.filter(column => is_needed(app, column))
   app.load_row = ui.table_list(
     Control.loads.name,
-    load_columns[first_column..load_columns.size - Int(app.aside_count == 0)],
+    columns.map(column => column.layout),
     app.loads.size,
     app.load_row,
     (row, column) => {
-      load_cell(app, app.loads[row], first_column + column)
+      load_cell(app, app.loads[row], columns[column])
       app.clicks.watch_cell()
     },
   )
 }
 
-fn load_cell(app: App, id: Id<Load>, column: Size) {
+fn is_needed(app: App, column: LoadColumn) -> Bool {
+  match column {
+    :mark => app.marked is not none
+    :aside_reason => app.aside_count > 0
+    else => true
+  }
+}
+
+fn load_cell(app: App, id: Id<Load>, column: LoadColumn) {
   load = app.ledger().loads.at(id)
   match column {
-    0 => if app.is_marked(id) { ui.label("*", Style { bold: true }) }
-    1 => ui.label(load.ticket)
-    2 => ui.label(format_time(load.drawn_at))
-    3 => ui.label(load.loader)
-    4 => tonnes_cell(app, load.tonnes)
-    5 => ui.label(app.place_of(id).stope else "")
-    else => refusal_cell(app.ledger().aside_reason(id))
+    :mark => if app.is_marked(id) { ui.label("*", Style { bold: true }) }
+    :ticket => ui.label(load.ticket)
+    :drawn_at => ui.label(format_time(load.drawn_at))
+    :loader => ui.label(load.loader)
+    :tonnes => tonnes_cell(app, load.tonnes)
+    :stope => ui.label(app.place_of(id).stope else "")
+    :aside_reason => refusal_cell(app.ledger().aside_reason(id))
   }
 }
 
@@ -243,38 +255,38 @@ fn stopes_panel(edit app: App) {
     ui.text_input(Control.search.name, edit typed, placeholder: "Type part of a stope's name")
   input.watch_search(edit app, typed, is_entered)
   if app.stopes.ids.is_empty() { ui.label("No stope matches.") }
-  ui.with_size((columns, _) => stope_table(edit app, columns))
+  ui.with_size((width, _) => stope_table(edit app, width))
 }
 
-fn stope_table(edit app: App, columns: Size) {
+fn stope_table(edit app: App, width: Size) {
   selected = ui.table_list(
     "stopes",
-    stope_columns,
+    StopeColumn.all.map(column => column.layout),
     app.stopes.ids.size,
     app.stopes.row,
     takes_focus: false,
     (row, column) => {
-      stope_cell(app, app.stopes.ids[row], column)
+      stope_cell(app, app.stopes.ids[row], StopeColumn.all[column])
       app.clicks.watch_cell()
     },
   )
 
   (first, end) = ui.visible_items("stopes")
-  input.watch_stopes(edit app, selected, columns, visible_rows: end - first)
+  input.watch_stopes(edit app, selected, width, visible_rows: end - first)
 }
 
 // A stope that the loads can't go to is dimmed, and says why.
-fn stope_cell(app: App, id: Id<Stope>, column: Size) {
+fn stope_cell(app: App, id: Id<Stope>, column: StopeColumn) {
   stope = app.ledger().stopes.at(id)
   refusal = app.refusal(id)
   style = Style { dim: refusal is not none }
   match column {
-    0 => name_cell(stope.name, app.stopes.typed, style)
-    1 => ui.label(stope.fired_at.map(moment => format_time(moment)) else "planned", style)
-    2 => tonnes_cell(app, stope.fired, style)
-    3 => tonnes_cell(app, app.ledger().drawn(id), style)
-    4 => tonnes_cell(app, app.ledger().room(id), style)
-    else => refusal_cell(refusal)
+    :stope => name_cell(stope.name, app.stopes.typed, style)
+    :fired_at => ui.label(stope.fired_at.map(moment => format_time(moment)) else "planned", style)
+    :fired => tonnes_cell(app, stope.fired, style)
+    :drawn => tonnes_cell(app, app.ledger().drawn(id), style)
+    :room => tonnes_cell(app, app.ledger().room(id), style)
+    :refusal => refusal_cell(refusal)
   }
 }
 
