@@ -2,9 +2,10 @@
 import idmap { Id }
 import ./clicks { Clicks }
 import ./ledger { Ledger, Refusal, Refused }
-import ./loaders { Neighbors, Trails }
+import ./loaders { Neighbors }
 import ./marks { Marks, Tally }
 import ./mine { Load, Stope, list_order }
+import ./overview { Overview }
 import ./records { FileProblem, Records }
 import ./search
 import ./seen { Seen }
@@ -23,10 +24,8 @@ pub data Undo { change: Frozen<Change>, summary: Text }
 pub type App {
   records: Records,
   seen: Seen,
-  trails: Frozen<Trails>,
+  pub readonly overview: Overview,
   pub readonly tab: Tab = :unallocated,
-  pub readonly unallocated_count: Size = 0,
-  pub readonly aside_count: Int = 0,
   // The tab's loads that match the filter, oldest first.
   pub readonly filter: Text = "",
   pub readonly loads: List<Id<Load>> = [],
@@ -39,8 +38,6 @@ pub type App {
   // What's being typed as the next filter.
   pub filter_draft: Text? = none,
   pub stopes: StopeList,
-  // Enough decimal places for every tonnage, so that a column's points line up.
-  pub readonly places: Size = 0,
   pub readonly notice: Notice? = none,
   // A failure that the clerk couldn't have foreseen. It has to be dismissed, so that keys which
   // were typed ahead for the next load aren't applied to this one.
@@ -54,9 +51,9 @@ pub type App {
 }
 
 pub fn App.new(take records: Records) -> App {
-  trails = Frozen.of(Trails.new(records.book.ledger))
+  overview = Overview(records.book.ledger)
   stopes = StopeList(records.book.value, "")
-  var app = App { seen: Seen.new(records.book), trails, stopes, records }
+  var app = App { seen: Seen.new(records.book), overview, stopes, records }
   app.refresh(near: none)
   app
 }
@@ -68,7 +65,7 @@ pub fn App.selected_load(self) -> Id<Load>? { @loads.get(@load_row) }
 pub fn App.place_of(self, load: Id<Load>) -> Place { @records.book.place_of(load) }
 
 pub fn App.neighbors(self, load: Id<Load>) -> Neighbors {
-  @trails.neighbors(@ledger(), @ledger().loads.at(load))
+  @overview.trails.neighbors(@ledger(), @ledger().loads.at(load))
 }
 
 // Returns why the marked loads can't go to this stope. If there are none, it returns why the
@@ -308,7 +305,7 @@ fn App.save(edit self, change: Change) -> Refused? {
 fn App.show_save(edit self, change: Change, is_done: Bool, near: Load?) {
   claim @notice is none
 
-  @trails = Frozen.of(Trails.new(@ledger()))
+  @overview = Overview(@ledger())
   @refresh(near)
   @seen.end_save(change, is_done, Clock.monotonic())
 }
@@ -337,19 +334,6 @@ fn App.refresh(edit self, near: Load?) {
   })
 
   @load_row = if earlier < @loads.size { earlier } else { max(@loads.size - 1, 0) }
-  @unallocated_count = ledger.loads.ids().count(load => tab_of(ledger, load) is :unallocated)
-  @aside_count = ledger.aside_count()
-  @places = places_needed(ledger)
   @count_marks()
   @search("")
-}
-
-fn places_needed(ledger: Ledger) -> Size {
-  var places: Size = 0
-  for load in ledger.loads.values { places = max(places, mine.places_in(load.tonnes)) }
-  for stope in ledger.stopes.values {
-    places = max(places, max(mine.places_in(stope.fired), mine.places_in(stope.tolerance)))
-  }
-
-  places
 }

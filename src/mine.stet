@@ -19,18 +19,18 @@ pub fn list_order(load: Load) -> (Moment, Str) { (load.drawn_at, load.ticket) }
 pub fn parse_tonnage(text: Str) -> Tonnage? { Tonnage.of(try Tonnes.read(text)) }
 
 // Returns how many decimal places it takes to write a tonnage exactly.
-pub fn places_in(tonnes: Tonnes) -> Size {
+pub fn decimals_in(tonnes: Tonnes) -> Size {
   kilograms = tonnes.units % 1000
   if kilograms == 0 { return 0 }
   if kilograms % 100 == 0 { 1 } else if kilograms % 10 == 0 { 2 } else { 3 }
 }
 
-// Writes a tonnage such as 1,250.5. It's padded with zeros to `places`, and is never rounded.
-pub fn format_tonnes(tonnes: Tonnes, places: Size = 0) -> Text {
-  require places <= 3
+// Writes a tonnage such as 1,250.5. It's padded with zeros to `decimals`, and is never rounded.
+pub fn format_tonnes(tonnes: Tonnes, decimals: Size = 0) -> Text {
+  require decimals <= 3
 
   text = tonnes.text().with_commas()
-  unneeded = 3 - max(places, places_in(tonnes))
+  unneeded = 3 - max(decimals, decimals_in(tonnes))
   text.first_bytes(text.size - unneeded).trim_suffix(".")
 }
 

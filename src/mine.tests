@@ -8,7 +8,8 @@ test "a tonnage is read exactly or not at all" {
 test "a tonnage is never rounded when it's written" {
   expect format_tonnes(4200) == "4,200" and format_tonnes(0) == "0"
   expect format_tonnes(1250.5) == "1,250.5" and format_tonnes(0.001) == "0.001"
-  expect format_tonnes(4200, places: 1) == "4,200.0" and format_tonnes(0.25, places: 1) == "0.25"
+  expect format_tonnes(4200, decimals: 1) == "4,200.0"
+    and format_tonnes(0.25, decimals: 1) == "0.25"
 }
 
 test "any tonnage reads back as it's shown" (tonnage: Tonnage) {

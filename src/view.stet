@@ -81,8 +81,8 @@ fn stope_and_time(app: App, neighbor: Id<Load>?) -> Text {
 }
 
 fn status_lines(app: App) {
-  if app.aside_count > 0 {
-    count = app.aside_count.with_noun("load is", "loads are")
+  if app.overview.aside_count > 0 {
+    count = app.overview.aside_count.with_noun("load is", "loads are")
     ui.text("{count} set aside. Look in Unallocated, with /aside.", Style { color: :yellow })
   }
 
@@ -181,8 +181,8 @@ fn loads_title(app: App) -> Text {
 }
 
 fn load_tabs(edit app: App) {
-  assigned_count = app.ledger().loads.size() - app.unallocated_count
-  unallocated = "Unallocated ({app.unallocated_count.with_commas()})"
+  assigned_count = app.ledger().loads.size() - app.overview.unallocated_count
+  unallocated = "Unallocated ({app.overview.unallocated_count.with_commas()})"
   assigned = "Assigned ({assigned_count.with_commas()})"
   var chosen = Size(Int(app.tab))
   ui.tabs("tabs", [unallocated, assigned], edit chosen, takes_focus: false)
@@ -225,7 +225,7 @@ fn load_table(edit app: App) {
 fn is_needed(app: App, column: LoadColumn) -> Bool {
   match column {
     :mark => app.marked is not none
-    :aside_reason => app.aside_count > 0
+    :aside_reason => app.overview.aside_count > 0
     else => true
   }
 }
@@ -303,5 +303,5 @@ fn name_cell(name: Str, typed: Str, style: Style) {
 }
 
 fn tonnes_cell(app: App, tonnes: Tonnes, style: Style = Style {}) {
-  ui.label(format_tonnes(tonnes, app.places), style, align: :right)
+  ui.label(format_tonnes(tonnes, app.overview.decimals), style, align: :right)
 }
