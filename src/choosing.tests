@@ -193,12 +193,12 @@ test "with nothing typed, Delete or Ctrl-U and Enter only unassigns or undoes" (
   ledger = desk.app.ledger()
   unassigned = with_stopes(
     saved,
-    desk.app.loads
+    desk.app.loads.ids
       .filter(load => {
-        if desk.app.marked is none {
-          load == desk.app.selected_load()
+        if desk.app.loads.marks.is_empty() {
+          load == desk.app.loads.selected()
         } else {
-          desk.app.is_marked(load)
+          desk.app.loads.marks.has(ledger.loads.at(load))
         }
       })
       .map(load => ledger.loads.at(load).ticket[..]),

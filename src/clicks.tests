@@ -41,7 +41,7 @@ fn drawn_desk(edit rng: random.Rng) -> Desk {
 fn Desk.selection(self) -> Text {
   ledger = @app.ledger()
   if @session.focused_name() == "loads" {
-    return @app.selected_load().map(load => copy ledger.loads.at(load).ticket) else ""
+    return @app.loads.selected().map(load => copy ledger.loads.at(load).ticket) else ""
   }
 
   stope = @app.stopes.selected() else return ""
@@ -76,10 +76,10 @@ test "the second half of a double click changes nothing, at any size of screen" 
     (row, column) = (rng.below(height), rng.between(2, max(columns - 2, 2)))
     if row == tabs_row { continue }  // A slip of one column may open the other tab.
     desk.click_to_select(row, column)
-    first = (desk.selection(), desk.app.load_row, desk.app.stopes.row)
+    first = (desk.selection(), desk.app.loads.row, desk.app.stopes.row)
     _ = tasks.sleep(Duration.from_ms(rng.below(490)))  // The clicks take a few simulated ms too.
     desk.click_at(row, column + rng.between(-1, 1))
-    expect (desk.selection(), desk.app.load_row, desk.app.stopes.row) == first
+    expect (desk.selection(), desk.app.loads.row, desk.app.stopes.row) == first
   }
 }
 

@@ -30,9 +30,9 @@ pub fn watch_screen(edit app: App) {
     take_key(edit app, control, event)
   })
 
-  selection = Selection { load_row: app.load_row, stope_row: app.stopes.row }
+  selection = Selection { load_row: app.loads.row, stope_row: app.stopes.row }
   if app.clicks.watch_screen(selection) is some(first) {
-    app.load_row = first.load_row
+    app.loads.row = first.load_row
     app.stopes.row = first.stope_row
 
     // The focus doesn't move until every handler has had the click, so this keeps it where it is.
@@ -85,7 +85,7 @@ pub fn watch_loads(edit app: App) {
   if ui.is_pressed(:delete) { app.ask_to_unassign() }
   if ui.is_pressed(:char('/')) { app.filter_draft = "" }
   if ui.is_pressed(:escape) {
-    if app.marked is none { app.set_filter("") } else { app.clear_marks() }
+    if app.loads.marks.is_empty() { app.set_filter("") } else { app.loads.clear_marks() }
   }
 }
 

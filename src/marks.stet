@@ -7,7 +7,14 @@ import ./sheets { Change, Move, Place, Workbook }
 
 data Mark { load: Load, place: Place }
 
-pub type Marks { by_ticket: Map<Text, Mark> = Map() }
+pub type Marks {
+  // It's frozen because the screen's state is copied for every key.
+  by_ticket: Frozen<Map<Text, Mark>> = Frozen.of(Map()),
+  // It's none just if no load is marked.
+  pub readonly tally: Tally? = none,
+  // Someone else's change may take a marked load off the list.
+  pub readonly unlisted_count: Int = 0,
+}
 
 // What the marked loads come to. The screen needs it for every key.
 pub type Tally {
@@ -25,13 +32,31 @@ pub fn Marks.is_empty(self) -> Bool { @by_ticket.is_empty() }
 
 pub fn Marks.has(self, load: Load) -> Bool { @by_ticket.has(load.ticket) }
 
-pub fn Marks.add(edit self, book: Workbook, id: Id<Load>) {
-  load = book.ledger.loads.at(id)
-  @by_ticket[load.ticket] = Mark { load, place: book.place_of(id) }
+// Marks or unmarks a load that's listed.
+pub fn Marks.toggle(edit self, book: Workbook, id: Id<Load>) {
+  @by_ticket.edit_value(marks => {
+    if marks.swap_remove(book.ledger.loads.at(id).ticket) is none { add_mark(edit marks, book, id) }
+  })
+
+  @tally = tally_of(@by_ticket.value, book)
 }
 
-pub fn Marks.toggle(edit self, book: Workbook, id: Id<Load>) {
-  if @by_ticket.swap_remove(book.ledger.loads.at(id).ticket) is none { @add(book, id) }
+// Marks loads that are listed.
+pub fn Marks.add_all(edit self, book: Workbook, ids: [Id<Load>]) {
+  @by_ticket.edit_value(marks => for id in ids { add_mark(edit marks, book, id) })
+  @tally = tally_of(@by_ticket.value, book)
+}
+
+fn add_mark(edit marks: Map<Text, Mark>, book: Workbook, id: Id<Load>) {
+  load = book.ledger.loads.at(id)
+  marks[load.ticket] = Mark { load, place: book.place_of(id) }
+}
+
+// Brings the counts up to date, after the records or the list have changed.
+pub fn Marks.recount(edit self, book: Workbook, listed: [Id<Load>]) {
+  if @is_empty() { return }
+  @tally = tally_of(@by_ticket.value, book)
+  @unlisted_count = @by_ticket.size - listed.count(id => @has(book.ledger.loads.at(id)))
 }
 
 // Returns the change that sends every marked load to this stope, or to none.
@@ -45,11 +70,11 @@ pub fn Marks.change_to(self, to: Text?) -> Change {
 
 // True if the change sends each marked load, as it was seen, to this stope, and moves no other.
 pub spec fn Marks.are_sent_by(self, change: Change, to: Text?) -> Bool {
-  (every _, mark in @by_ticket {
+  (every _, mark in @by_ticket.value {
     any move in change.moves { is_sent_by(mark, move, to) }
   })
     and every move in change.moves {
-      any _, mark in @by_ticket { is_sent_by(mark, move, to) }
+      any _, mark in @by_ticket.value { is_sent_by(mark, move, to) }
     }
 }
 
@@ -57,10 +82,9 @@ spec fn is_sent_by(mark: Mark, move: Move, to: Text?) -> Bool {
   move.load == mark.load and move.from == mark.place and move.to == to
 }
 
-// Returns none if no load is marked.
-pub fn Marks.tally(self, book: Workbook) -> Tally? {
+fn tally_of(marks: Map<Text, Mark>, book: Workbook) -> Tally? {
   var tally: Tally? = none
-  for ticket, mark in @by_ticket {
+  for ticket, mark in marks {
     if tally is none {
       tally = Tally { first: mark.load, last_drawn_at: mark.load.drawn_at }
     }

@@ -2,9 +2,10 @@
 import idmap { Id }
 import extra/term_ui as ui
 import extra/tui { Style }
-import ./app { App, Tab }
+import ./app { App }
 import ./input { Control, focused }
 import ./ledger { Refusal }
+import ./load_list { Tab }
 import ./marks { Tally }
 import ./mine { Load, Stope, Tonnes, format_time, format_tonnes, format_total }
 import ./search
@@ -69,7 +70,7 @@ pub fn show(edit app: App) {
 
 // Says where the selected load's loader was. A long name wraps, since its number is at the end.
 fn loader_lines(app: App) {
-  neighbors = app.neighbors(app.selected_load() else return)
+  neighbors = app.neighbors(app.loads.selected() else return)
   ui.text("Same loader before: {stope_and_time(app, neighbors.before)}")
   ui.text("Same loader after:  {stope_and_time(app, neighbors.after)}")
 }
@@ -88,15 +89,15 @@ fn status_lines(app: App) {
 
   aside = aside_line(app)
   if aside is some(line) { ui.text(line, Style { color: :yellow }) }
-  if app.marked is some(tally) {
-    ui.text(marks_line(tally, app.unlisted_marks), Style { bold: true })
+  if app.loads.marks.tally is some(tally) {
+    ui.text(marks_line(tally, app.loads.marks.unlisted_count), Style { bold: true })
   }
 
   stope = if focused() == :search { app.stopes.selected() } else { none }
   match app.notice {
     some(:done(message)) => ui.text(message, Style { color: :green })
     some(:refused(message)) => ui.text(message, Style { color: :red, bold: true })
-    none => if stope is none and aside is none and app.marked is none { ui.label("") }
+    none => if stope is none and aside is none and app.loads.marks.is_empty() { ui.label("") }
   }
 
   // The list cuts off the end of a long name, which is where its number is.
@@ -111,7 +112,7 @@ fn marks_line(tally: Tally, unlisted: Int) -> Text {
 
 // Returns none unless the selected load is set aside. Its row may cut off the stope's name.
 fn aside_line(app: App) -> Text? {
-  load = try app.selected_load()
+  load = try app.loads.selected()
   reason = refusal_label(try app.ledger().aside_reason(load))
   "This one is set aside ({reason}) from {try app.place_of(load).stope}"
 }
@@ -122,10 +123,10 @@ fn key_help(app: App) -> Str {
     return "↑↓ stope · Enter choose it · Esc back to the loads · ^Q quit"
   }
 
-  match app.tab {
-    _ if app.marked is not none =>
+  match app.loads.tab {
+    _ if not app.loads.marks.is_empty() =>
       "Type a stope for the marked loads · Del unassign them · Esc unmark · ^Q quit"
-    :unallocated if app.selected_load() is some(load) and app.place_of(load).is_aside =>
+    :unallocated if app.loads.selected() is some(load) and app.place_of(load).is_aside =>
       "Type a stope to assign · Del clear · → assigned · / find loads · ^Q quit"
     :unallocated => "Type a stope to assign · → assigned · / find loads · Tab stopes · ^Q quit"
     :assigned => "Type a stope to move · Del unassign · ← unallocated · / find loads · ^Q quit"
@@ -176,17 +177,17 @@ fn filter_dialog(edit app: App) {
 }
 
 fn loads_title(app: App) -> Text {
-  if app.filter.is_empty() { return "Loads" }
-  "Loads with \"{app.filter}\"{if app.marked is none { " (Esc lists them all)" } else { "" }}"
+  if app.loads.filter.is_empty() { return "Loads" }
+  "Loads with \"{app.loads.filter}\"{if app.loads.marks.is_empty() { " (Esc lists them all)" } else { "" }}"
 }
 
 fn load_tabs(edit app: App) {
   assigned_count = app.ledger().loads.size() - app.overview.unallocated_count
   unallocated = "Unallocated ({app.overview.unallocated_count.with_commas()})"
   assigned = "Assigned ({assigned_count.with_commas()})"
-  var chosen = Size(Int(app.tab))
+  var chosen = Size(Int(app.loads.tab))
   ui.tabs("tabs", [unallocated, assigned], edit chosen, takes_focus: false)
-  if Tab.all[chosen] != app.tab { app.open_tab(Tab.all[chosen]) }
+  if Tab.all[chosen] != app.loads.tab { app.open_tab(Tab.all[chosen]) }
   app.clicks.watch_tabs()
 }
 
@@ -201,8 +202,8 @@ fn loads_panel(edit app: App) {
   })
 
   input.watch_loads(edit app)
-  if app.loads.is_empty() {
-    ui.label(empty_list_message(app.tab, not app.filter.is_empty()))
+  if app.loads.ids.is_empty() {
+    ui.label(empty_list_message(app.loads.tab, not app.loads.filter.is_empty()))
   }
 
   load_table(edit app)
@@ -210,13 +211,13 @@ fn loads_panel(edit app: App) {
 
 fn load_table(edit app: App) {
   columns = LoadColumn.all.filter(column => is_needed(app, column))
-  app.load_row = ui.table_list(
+  app.loads.row = ui.table_list(
     Control.loads.name,
     columns.map(column => column.layout),
-    app.loads.size,
-    app.load_row,
+    app.loads.ids.size,
+    app.loads.row,
     (row, column) => {
-      load_cell(app, app.loads[row], columns[column])
+      load_cell(app, app.loads.ids[row], columns[column])
       app.clicks.watch_cell()
     },
   )
@@ -224,7 +225,7 @@ fn load_table(edit app: App) {
 
 fn is_needed(app: App, column: LoadColumn) -> Bool {
   match column {
-    :mark => app.marked is not none
+    :mark => not app.loads.marks.is_empty()
     :aside_reason => app.overview.aside_count > 0
     else => true
   }
@@ -233,7 +234,7 @@ fn is_needed(app: App, column: LoadColumn) -> Bool {
 fn load_cell(app: App, id: Id<Load>, column: LoadColumn) {
   load = app.ledger().loads.at(id)
   match column {
-    :mark => if app.is_marked(id) { ui.label("*", Style { bold: true }) }
+    :mark => if app.loads.marks.has(load) { ui.label("*", Style { bold: true }) }
     :ticket => ui.label(load.ticket)
     :drawn_at => ui.label(format_time(load.drawn_at))
     :loader => ui.label(load.loader)
@@ -244,8 +245,8 @@ fn load_cell(app: App, id: Id<Load>, column: LoadColumn) {
 }
 
 fn stopes_title(app: App) -> Text {
-  if app.marked is not none { return "Stopes for the marked loads" }
-  load = app.ledger().loads.at(app.selected_load() else return "Stopes")
+  if not app.loads.marks.is_empty() { return "Stopes for the marked loads" }
+  load = app.ledger().loads.at(app.loads.selected() else return "Stopes")
   "Stopes for {load.ticket}: {format_tonnes(load.tonnes)} t, drawn {format_time(load.drawn_at)}"
 }
 
