@@ -15,6 +15,15 @@ import ./wording { describe }
 // What came of the clerk's last request. It's shown until the search changes.
 pub type Notice = done(Text) | refused(Text)
 
+pub type Dialog =
+  // What's being typed as the next filter.
+  | find(Text)
+  // An unassignment or an undo that's waiting for a yes.
+  | confirm(Frozen<Change>)
+  // A failure that the clerk couldn't have foreseen. It has to be dismissed, so that keys which
+  // were typed ahead for the next load aren't applied to this one.
+  | alert(Text)
+
 // The change that would take back a save, and what the clerk was told of that save.
 pub data Undo { change: Frozen<Change>, summary: Text }
 
@@ -23,15 +32,9 @@ pub type App {
   seen: Seen,
   pub readonly overview: Overview,
   pub loads: LoadList,
-  // What's being typed as the next filter.
-  pub filter_draft: Text? = none,
   pub stopes: StopeList,
   pub readonly notice: Notice? = none,
-  // A failure that the clerk couldn't have foreseen. It has to be dismissed, so that keys which
-  // were typed ahead for the next load aren't applied to this one.
-  pub alert: Text? = none,
-  // An unassignment or an undo that's waiting for a yes.
-  pub readonly to_confirm: Frozen<Change>? = none,
+  pub readonly dialog: Dialog? = none,
   pub readonly undo: Undo? = none,
   // Each tab opens at this load, so that a slip is easy to find.
   last_changed: Load? = none,
@@ -143,39 +146,42 @@ pub fn App.assign(edit self) -> Bool {
 // The clerk has seen any refusal, so the keys that follow are meant for the screen as it is.
 pub fn App.dismiss_refusal(edit self) { @seen.dismiss_refusal() }
 
+pub fn App.ask_for_filter(edit self, draft: Str) { @dialog = :find(draft) }
+
+pub fn App.close_dialog(edit self) { @dialog = none }
+
 pub fn App.ask_to_unassign(edit self) {
   claim Records.save never called
-  claim @to_confirm == old @to_confirm
-    or (@to_confirm is some(change) and @loads.asks_for(@ledger(), change.value, none))
+  claim @dialog == old @dialog
+    or (@dialog is some(:confirm(change)) and @loads.asks_for(@ledger(), change.value, none))
 
   if not @loads.has_loads_to_change() { return }
   change = @loads.change_to(@records.book.value, none)
-  if change.moves.any(move => move.from.stope is not none) { @to_confirm = Frozen.of(change) }
+  if change.moves.any(move => move.from.stope is not none) { @dialog = :confirm(Frozen.of(change)) }
 }
 
 pub fn App.ask_to_undo(edit self) {
   claim Records.save never called
-  claim if @undo is some(undo) {
-    @to_confirm == undo.change
-  } else {
-    @to_confirm == old @to_confirm
-  }
+  claim if @undo is some(undo) { @dialog == :confirm(undo.change) } else { @dialog == old @dialog }
 
   if @undo is some(undo) {
-    @to_confirm = undo.change
+    @dialog = :confirm(undo.change)
   } else {
     _ = @refuse("There's nothing to undo.")
   }
 }
 
 pub fn App.answer(edit self, is_confirmed: Bool) {
-  claim App.save.calls.size == Int(is_confirmed and old @to_confirm is not none)
-  claim before Records.save(_, change) { old @to_confirm is some(asked) and change == asked.value }
+  claim App.save.calls.size == Int(is_confirmed and old @dialog is some(:confirm(_)))
+  claim before Records.save(_, change) {
+    old @dialog is some(:confirm(asked)) and change == asked.value
+  }
+
   claim if App.save called { (@notice is :done(_)) == (Records.save returned _) }
 
-  change = @to_confirm.take() else return
+  some(:confirm(change)) = @dialog.take() else return
   if is_confirmed and @save(change.value) is some(refused) {
-    @alert = wording.explain_refusal(refused, change.value, @ledger())
+    @dialog = :alert(wording.explain_refusal(refused, change.value, @ledger()))
   }
 }
 
@@ -198,7 +204,7 @@ fn App.save(edit self, change: Change) -> Refused? {
   claim if Records.save returned _ {
     @notice == :done(describe(change)) and result is none
   } else {
-    @notice is none and (result is not none or @alert is not none)
+    @notice is none and (result is not none or @dialog is some(:alert(_)))
   }
 
   @seen.catch_up(@records.book, Clock.monotonic())
@@ -213,18 +219,18 @@ fn App.save(edit self, change: Change) -> Refused? {
   if found is some(surprise) {
     if surprise is :load_changed(_) { @loads.clear_marks() }
     @refresh(near: selection)
-    @alert = wording.explain_surprise(surprise, change)
+    @dialog = :alert(wording.explain_surprise(surprise, change))
     return none
   }
 
   @records.save(change) catch e {
     if change.kind is :marked and e is Conflict(:load_changed(_)) { @loads.clear_marks() }
     @show_save(change, is_done: false, near: selection)
-    @alert = match e {
+    @dialog = :alert(match e {
       Refused(refused) => return refused
       Conflict(conflict) => wording.explain_conflict(conflict, change)
       FileProblem(problem) => wording.explain_file_problem(problem.message, change)
-    }
+    })
 
     return none
   }

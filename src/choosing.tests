@@ -175,7 +175,7 @@ type Steps = List<Step> where it.size <= 12
 fn Desk.take_step(edit self, step: Step) -> Bool {
   if not @press(step.keys).text().contains(step.clicked) { return false }
   if step.keys.is_empty() { @click(step.clicked) }
-  if @app.to_confirm is not none { _ = @press(escape) }
+  if @app.dialog is some(:confirm(_)) { _ = @press(escape) }
   true
 }
 

@@ -83,7 +83,7 @@ pub fn watch_loads(edit app: App) {
   if ui.is_pressed(:char('r'), mods: :ctrl) { app.mark_run() }
   if ui.is_pressed(:char('u'), mods: :ctrl) { app.ask_to_undo() }
   if ui.is_pressed(:delete) { app.ask_to_unassign() }
-  if ui.is_pressed(:char('/')) { app.filter_draft = "" }
+  if ui.is_pressed(:char('/')) { app.ask_for_filter("") }
   if ui.is_pressed(:escape) {
     if app.loads.marks.is_empty() { app.set_filter("") } else { app.loads.clear_marks() }
   }

@@ -37,7 +37,7 @@ test "a planned stope that arrives meanwhile holds up neither a change nor its u
   var desk = desk_with()
   io.save("stopes.csv", planned)
   _ = desk.press("  1040 South 1\r")
-  expect desk.app.alert is none
+  expect desk.app.dialog is none
   expect drawn_from(desk.press("south"), "1040 South 1") == "38.1 2,741.9"
   expect Fs.files["loads.csv"] == with_stopes(loads, ["B2109", "B2110"], "1040 South 1")
   expect rows(desk.pause_and_press("{escape}90n2"), "10") == [planned_row]

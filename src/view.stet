@@ -3,14 +3,13 @@ import idmap { Id }
 import extra/term_ui as ui
 import extra/tui { Style }
 import ./app { App }
+import ./dialogs
 import ./input { Control, focused }
 import ./ledger { Refusal }
 import ./load_list { Tab }
 import ./marks { Tally }
 import ./mine { Load, Stope, Tonnes, format_time, format_tonnes, format_total }
 import ./search
-import ./sheets { Change }
-import ./wording
 
 // Keys that are typed ahead arrive together, and Esc and the next one mustn't be read as Alt.
 pub const options = ui.Options { uses_alt: false }
@@ -55,17 +54,7 @@ pub fn show(edit app: App) {
   ui.panel(stopes_title(app), () => stopes_panel(edit app))
   status_lines(app)
   ui.label(key_help(app), ui.theme().muted)
-  to_confirm = copy app.to_confirm
-  if to_confirm is some(change) {
-    if change.kind is :undo {
-      undo_dialog(edit app)
-    } else {
-      unassign_dialog(edit app, change.value)
-    }
-  }
-
-  filter_dialog(edit app)
-  if app.alert is some(message) { alert_dialog(edit app, message) }
+  dialogs.show(edit app)
 }
 
 // Says where the selected load's loader was. A long name wraps, since its number is at the end.
@@ -131,49 +120,6 @@ fn key_help(app: App) -> Str {
     :unallocated => "Type a stope to assign · → assigned · / find loads · Tab stopes · ^Q quit"
     :assigned => "Type a stope to move · Del unassign · ← unallocated · / find loads · ^Q quit"
   }
-}
-
-fn alert_dialog(edit app: App, message: Str) {
-  ui.dialog("alert", "Not done", width: :percent(90), () => {
-    ui.text(message, Style { color: :red, bold: true })
-    if ui.is_pressed(:escape, help: "go on") { app.alert = none }
-    ui.key_help()
-  })
-}
-
-fn unassign_dialog(edit app: App, change: Change) {
-  ui.dialog("unassign", "Unassign {wording.subject(change)}?", () => {
-    ui.text(wording.foretell_unassignment(change))
-    answer_keys(edit app, "unassign")
-  })
-}
-
-fn undo_dialog(edit app: App) {
-  ui.dialog("undo", "Undo your last change?", width: :percent(90), () => {
-    ui.text(app.undo?.summary else panic("only a saved change can be undone"))
-    answer_keys(edit app, "undo")
-  })
-}
-
-fn answer_keys(edit app: App, action: Str) {
-  if ui.is_pressed(:enter, help: action) { app.answer(true) }
-  if ui.is_pressed(:escape, help: "keep") { app.answer(false) }
-  ui.key_help()
-}
-
-fn filter_dialog(edit app: App) {
-  var draft = app.filter_draft.take() else return
-  var is_open = true
-  ui.dialog("find", "Find loads", () => {
-    if ui.text_input("filter", edit draft, placeholder: "A load, a date, a loader or a stope") {
-      app.set_filter(draft)
-      is_open = false
-    }
-
-    if ui.is_pressed(:escape) { is_open = false }
-  })
-
-  if is_open { app.filter_draft = draft }
 }
 
 fn loads_title(app: App) -> Text {
