@@ -7,10 +7,10 @@ import ./loaders { Neighbors }
 import ./mine { Load, Stope }
 import ./overview { Overview }
 import ./records { FileProblem, Records }
-import ./seen { Seen }
+import ./seen { Seen, Surprise }
 import ./sheets { Change, Conflict, Place }
 import ./stope_list { StopeList }
-import ./wording { describe }
+import ./wording { Failure, describe }
 
 // What came of the clerk's last request. It's shown until the search changes.
 pub type Notice = done(Text) | refused(Text)
@@ -103,12 +103,9 @@ pub fn App.edit_search(edit self, typed: Str) {
 // search is over, and false if the clerk should choose again.
 pub fn App.assign(edit self) -> Bool {
   spec was = old self
+  spec has_chosen = was.stopes.row < was.stopes.ids.size and not was.stopes.is_rubbed_out
 
-  claim App.save.calls.size == Int(
-    was.loads.has_loads_to_change()
-      and not was.stopes.is_rubbed_out
-      and was.stopes.row < was.stopes.ids.size
-  )
+  claim App.submit.calls.size == Int(was.loads.has_loads_to_change() and has_chosen)
   claim before Records.save(_, change) {
     was.loads.asks_for(
       was.ledger(),
@@ -117,30 +114,41 @@ pub fn App.assign(edit self) -> Bool {
     )
   }
 
-  claim (@notice is :done(_)) == (Records.save returned _)
-
-  if not @loads.has_loads_to_change() { return @refuse("There's no load to assign.") }
-  stope = @stopes.selected() else return @refuse("No stope matches, so nothing was assigned.")
-  if @stopes.is_rubbed_out {
-    return @refuse("No stope is chosen, so nothing was assigned. Type or pick one.")
+  // The screen says that it's done just if it was saved. If it wasn't, the clerk is told.
+  claim if last Records.save(_, change) returned _ {
+    @notice == :done(describe(change)) and result
+  } else {
+    @notice is some(:refused(_)) or (@notice is none and @dialog is some(:alert(_)))
   }
 
-  name = copy @ledger().stopes.at(stope).name
+  if @missing_choice() is some(message) {
+    @refuse(message)
+    return false
+  }
+
+  name = copy @ledger().stopes.at(@stopes.ids[@stopes.row]).name
   change = @loads.change_to(@records.book.value, name)
-  typed = copy @stopes.typed
-  refused = @save(change) else return true
-
-  // The selected load may have just been set aside. The search mustn't be left aimed at another.
-  load = change.first().load
-  if change.kind is :selected and @loads.selected() != @records.book.find_load(load.ticket) {
-    @loads.open_tab(@records.book.value, :unallocated, near: load)
+  failure = @submit(change)
+  if failure is some(:refused(refused)) {
+    @loads.return_to(@records.book.value, change)
+    @stopes.return_to(@records.book.value, refused.stope, name)
+    @refuse(wording.explain_failure(:refused(refused), change, @ledger()))
+    return false
   }
 
-  // The stope may have been respelled, as from Grosse to Große, and no longer fit what was typed.
-  @search(typed)
-  if not @stopes.ids.has(refused.stope) { @search(name) }
-  @stopes.row = @stopes.ids.find(refused.stope) else panic("a stope's full name finds it")
-  @refuse(wording.explain_refusal(refused, change, @ledger()))
+  @report(change, failure)
+  true
+}
+
+// Returns what to tell the clerk, if they haven't chosen both a load and a stope.
+fn App.missing_choice(self) -> Text? {
+  if not @loads.has_loads_to_change() { return "There's no load to assign." }
+  if @stopes.selected() is none { return "No stope matches, so nothing was assigned." }
+  if @stopes.is_rubbed_out {
+    return "No stope is chosen, so nothing was assigned. Type or pick one."
+  }
+
+  none
 }
 
 // The clerk has seen any refusal, so the keys that follow are meant for the screen as it is.
@@ -167,99 +175,106 @@ pub fn App.ask_to_undo(edit self) {
   if @undo is some(undo) {
     @dialog = :confirm(undo.change)
   } else {
-    _ = @refuse("There's nothing to undo.")
+    @refuse("There's nothing to undo.")
   }
 }
 
 pub fn App.answer(edit self, is_confirmed: Bool) {
-  claim App.save.calls.size == Int(is_confirmed and old @dialog is some(:confirm(_)))
+  claim App.submit.calls.size == Int(is_confirmed and old @dialog is some(:confirm(_)))
   claim before Records.save(_, change) {
     old @dialog is some(:confirm(asked)) and change == asked.value
   }
 
-  claim if App.save called { (@notice is :done(_)) == (Records.save returned _) }
+  // The screen says that it's done just if it was saved. If it wasn't, the clerk is told.
+  claim if last Records.save(_, change) returned _ {
+    @notice == :done(describe(change))
+  } else if App.submit called {
+    @notice is none and @dialog is some(:alert(_))
+  }
 
-  some(:confirm(change)) = @dialog.take() else return
-  if is_confirmed and @save(change.value) is some(refused) {
-    @dialog = :alert(wording.explain_refusal(refused, change.value, @ledger()))
+  some(:confirm(change)) = copy @dialog else return
+  @close_dialog()
+  if is_confirmed {
+    failure = @submit(change.value)
+    @report(change.value, failure)
   }
 }
 
-fn App.refuse(edit self, message: Str) -> Bool {
-  now = Clock.monotonic()
-  @seen.catch_up(@records.book, now)
-  @seen.show_refusal(message, now)
-  @notice = :refused(message)
-  false
-}
-
-// Saves the change and clears the search. It returns a stope's refusal, and reports anything else.
-fn App.save(edit self, change: Change) -> Refused? {
+// Saves the change, unless it was typed ahead for another screen. That may read the files again, so
+// the caller has to list the stopes afresh.
+fn App.submit(edit self, change: Change) -> Failure? {
   claim Records.save.calls.size == Int(Seen.surprise returned none)
   claim before Records.save(_, saved) {
     saved == change and last Seen.surprise(change: saved) returned none
   }
 
-  // The screen says that it's done just if it was saved. If it wasn't, the clerk is told.
-  claim if Records.save returned _ {
-    @notice == :done(describe(change)) and result is none
-  } else {
-    @notice is none and (result is not none or @dialog is some(:alert(_)))
-  }
+  claim (result is none) == (Records.save returned _)
 
+  surprise = @surprise(change) else return @save(change)
+  if surprise is :load_changed(_) { @loads.clear_marks() }
+  :surprise(surprise)
+}
+
+// Returns none if the clerk has had time to see all that the change depends on.
+fn App.surprise(edit self, change: Change) -> Surprise? {
   @seen.catch_up(@records.book, Clock.monotonic())
-  found = @seen.surprise(
+  @seen.surprise(
     change,
     @records.book.value,
     @loads.ids,
     @loads.selected(),
     (load, place) => @loads.would_have(load, place),
   )
-  selection = @loads.selection(@records.book.value)
-  if found is some(surprise) {
-    if surprise is :load_changed(_) { @loads.clear_marks() }
-    @refresh(near: selection)
-    @dialog = :alert(wording.explain_surprise(surprise, change))
-    return none
-  }
+}
 
+fn App.save(edit self, change: Change) -> Failure? {
+  selection = @loads.selection(@records.book.value)
   @records.save(change) catch e {
     if change.kind is :marked and e is Conflict(:load_changed(_)) { @loads.clear_marks() }
-    @show_save(change, is_done: false, near: selection)
-    @dialog = :alert(match e {
-      Refused(refused) => return refused
-      Conflict(conflict) => wording.explain_conflict(conflict, change)
-      FileProblem(problem) => wording.explain_file_problem(problem.message, change)
-    })
-
-    return none
+    @show_records(change, is_done: false, near: selection)
+    return match e {
+      Refused(refused) => :refused(refused)
+      Conflict(conflict) => :conflict(conflict)
+      FileProblem(problem) => :file_problem(problem.message)
+    }
   }
 
-  if change.kind is :undo {
-    @undo = none
-  } else if @records.book.undo_of(change) is some(back) {
-    @undo = Undo { change: Frozen.of(back), summary: describe(change) }
-  }
-
+  @keep_undo(change)
   @loads.clear_marks()
   @last_changed = change.first().load
-  @show_save(change, is_done: true, near: @last_changed)
-  @notice = :done(describe(change))
+  @show_records(change, is_done: true, near: @last_changed)
   none
 }
 
-// Whatever came of a save, it may have read other people's changes.
-fn App.show_save(edit self, change: Change, is_done: Bool, near: Load?) {
-  claim @notice is none
+// An undo can't be undone, and a save that moved no load leaves the last undo as it is.
+fn App.keep_undo(edit self, saved: Change) {
+  if saved.kind is :undo {
+    @undo = none
+  } else if @records.book.undo_of(saved) is some(back) {
+    @undo = Undo { change: Frozen.of(back), summary: describe(saved) }
+  }
+}
 
+// Whatever came of a save, it may have read other people's changes.
+fn App.show_records(edit self, change: Change, is_done: Bool, near: Load?) {
   @overview = Overview(@ledger())
-  @refresh(near)
+  @loads.relist(@records.book.value, near)
   @seen.end_save(change, is_done, Clock.monotonic())
 }
 
-fn App.refresh(edit self, near: Load?) {
-  claim @notice is none
-
-  @loads.relist(@records.book.value, near)
+// Ends the search, and says what came of the change.
+fn App.report(edit self, change: Change, failure: Failure?) {
   @search("")
+  match failure {
+    none => @notice = :done(describe(change))
+    some(reason) => @dialog = :alert(wording.explain_failure(reason, change, @ledger()))
+  }
+}
+
+// Says why nothing was done, with no dialog, so that the clerk can correct the search.
+fn App.refuse(edit self, message: Str) {
+  now = Clock.monotonic()
+  @seen.catch_up(@records.book, now)
+  @seen.show_refusal(message, now)
+  @notice = :refused(message)
 }

@@ -45,6 +45,15 @@ pub fn LoadList.set_filter(edit self, book: Workbook, filter: Str) {
   @relist(book, near: @selection(book))
 }
 
+// Selects the load of a change that has just been refused, so that the search isn't left aimed at
+// another. It may have been set aside meanwhile, and so be in the other tab.
+pub fn LoadList.return_to(edit self, book: Workbook, change: Change) {
+  load = change.first().load
+  if change.kind is :selected and @selected() != book.find_load(load.ticket) {
+    @open_tab(book, :unallocated, near: load)
+  }
+}
+
 // Works out what's listed. It selects `near`, or the next load if that one isn't listed.
 pub fn LoadList.relist(edit self, book: Workbook, near: Load?) {
   ledger = book.ledger

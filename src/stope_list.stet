@@ -27,3 +27,11 @@ pub fn StopeList.retype(edit self, book: Workbook, typed: Str) {
 
 // The clerk has gone to the selected stope by a key or the mouse, so Enter may take it.
 pub fn StopeList.pick(edit self) { @is_rubbed_out = false }
+
+// Selects the stope that just refused a change, for which the files were read again. It may have
+// been respelled, as from Grosse to Große, and no longer fit the search, which then becomes `name`.
+pub fn StopeList.return_to(edit self, book: Workbook, stope: Id<Stope>, name: Str) {
+  self = StopeList(book, @typed)
+  if not @ids.has(stope) { self = StopeList(book, name) }
+  @row = @ids.find(stope) else panic("a stope's full name finds it")
+}

@@ -4,6 +4,9 @@ import ./mine { format_time, format_tonnes, format_total }
 import ./seen { Surprise }
 import ./sheets { Change, Conflict, Move }
 
+// Why a change wasn't saved.
+pub type Failure = surprise(Surprise) | refused(Refused) | conflict(Conflict) | file_problem(Text)
+
 // Such as "2 loads (25.4 t)".
 fn count_and_tonnage(moves: [Move]) -> Text {
   kilograms = moves.sum(move => i128(move.load.tonnes.units))
@@ -71,7 +74,16 @@ fn describe_marked(change: Change) -> Text {
   "{done} The rest of the {all} were already {there}."
 }
 
-pub fn explain_refusal(refused: Refused, change: Change, ledger: Ledger) -> Text {
+pub fn explain_failure(failure: Failure, change: Change, ledger: Ledger) -> Text {
+  match failure {
+    :surprise(surprise) => explain_surprise(surprise, change)
+    :refused(refused) => explain_refusal(refused, change, ledger)
+    :conflict(conflict) => explain_conflict(conflict, change)
+    :file_problem(problem) => explain_file_problem(problem, change)
+  }
+}
+
+fn explain_refusal(refused: Refused, change: Change, ledger: Ledger) -> Text {
   stope = ledger.stopes.at(refused.stope)
   load = refused.intake.earliest
   room = ledger.room(refused.stope)
@@ -94,7 +106,7 @@ pub fn explain_refusal(refused: Refused, change: Change, ledger: Ledger) -> Text
   "{opening(change)}{reason}"
 }
 
-pub fn explain_conflict(conflict: Conflict, change: Change) -> Text {
+fn explain_conflict(conflict: Conflict, change: Change) -> Text {
   what = match conflict {
     _ if change.kind is :selected => "changed {subject(change)} or that stope"
     :load_changed(ticket) => "changed or removed {ticket}"
@@ -104,7 +116,7 @@ pub fn explain_conflict(conflict: Conflict, change: Change) -> Text {
   "{opening(change)}Someone else has {what}, so nothing was done."
 }
 
-pub fn explain_surprise(surprise: Surprise, change: Change) -> Text {
+fn explain_surprise(surprise: Surprise, change: Change) -> Text {
   check = if change.kind is :selected {
     "Check that it's the load"
   } else {
@@ -121,7 +133,7 @@ pub fn explain_surprise(surprise: Surprise, change: Change) -> Text {
   }
 }
 
-pub fn explain_file_problem(problem: Str, change: Change) -> Text {
+fn explain_file_problem(problem: Str, change: Change) -> Text {
   if change.kind is :undo { return "Couldn't undo: {problem}" }
   "Couldn't save {subject(change)}: {problem}"
 }
