@@ -1,10 +1,10 @@
 // The loads that are listed, and which of them the clerk has selected or marked.
 import idmap { Id }
 import ./ledger { Ledger }
+import ./load_filter
 import ./loaders
 import ./marks { Marks }
 import ./mine { Load, list_order }
-import ./search
 import ./sheets { Change, Move, Place, Workbook, is_as_seen }
 
 pub type Tab = unallocated | assigned
@@ -57,7 +57,7 @@ pub fn LoadList.return_to(edit self, book: Workbook, change: Change) {
 // Works out what's listed. It selects `near`, or the next load if that one isn't listed.
 pub fn LoadList.relist(edit self, book: Workbook, near: Load?) {
   ledger = book.ledger
-  @ids = search.matching_loads(book, @filter)
+  @ids = load_filter.matching_loads(book, @filter)
     .filter(load => tab_of(ledger, load) == @tab)
     .sorted_by(load => list_order(ledger.loads.at(load)))
   earlier = @ids.partition_point(load => {
@@ -75,7 +75,7 @@ fn tab_of(ledger: Ledger, load: Id<Load>) -> Tab {
 // True if the list would have this load, were it in this place.
 pub fn LoadList.would_have(self, load: Load, place: Place) -> Bool {
   is_unallocated = place.stope is none or place.is_aside
-  is_unallocated == (@tab is :unallocated) and search.matches_load(@filter, load, place)
+  is_unallocated == (@tab is :unallocated) and load_filter.matches_load(@filter, load, place)
 }
 
 // Marks or unmarks the selected load, and selects the next.

@@ -1,19 +1,11 @@
-// Finds stopes and loads from what the clerk types.
+// Finds the stopes that match what the clerk types, and ranks them.
 import idmap { Id }
-import unicode
-import extra/fuzzy
+import ./characters { fuzzy_matches }
 import ./letters { has_each_letter, has_letters, letters_in }
-import ./mine { Load, Stope }
+import ./mine { Stope }
 import ./numbers { Number, has_each, has_each_whole, numbers_in }
-import ./pieces { Piece, best_row, has_row, pieces_in, row_offsets }
-import ./sheets { Place, Workbook }
-
-// A capital letter would make a query match case, and the clerk may have Caps Lock on.
-fn query(typed: Str) -> fuzzy.Query { fuzzy.query(unicode.lower(without_slashes(typed))) }
-
-// The fuzzy search takes a name with a slash for a path, and favors its last part. These stand-ins
-// score as a hyphen does without matching one, and keep every byte's offset.
-fn without_slashes(text: Str) -> Text { text.replace("/", "\x01").replace("\\", "\x02") }
+import ./pieces { Piece, best_row, has_row, pieces_in }
+import ./sheets { Workbook }
 
 // Returns the stopes that match, the best first. The order takes no account of which can be chosen,
 // so that Enter never falls through to a different stope from the one that was typed.
@@ -102,11 +94,6 @@ pub fn matching_stopes(book: Workbook, typed: Str) -> List<Id<Stope>> {
   listed
 }
 
-// Returns the positions of the names that have the typed characters, the closest first.
-fn fuzzy_matches(names: [Text], typed: Str) -> List<Size> {
-  query(typed).best_match_indexes(names.map(name => without_slashes(name)), names.size)
-}
-
 // Keeps the candidates whose names have the typed numbers, and puts those with more of them whole
 // first, and then those with a better row. Ties stay in the candidates' order.
 fn rank(candidates: [Size], names: [Text], wanted: [Number], typed: [Piece]) -> List<Size> {
@@ -148,63 +135,3 @@ fn whole_count(name: Str, wanted: [Number]) -> Size? {
 
   numbers.best_match(wanted, numbers_in(name))?.whole_count
 }
-
-// Returns each character of the name, and whether it's one that matched. An accent stays with its
-// letter, since it can't be drawn alone.
-pub fn matched_chars(name: Str, typed: Str) -> List<(Text, Bool)> {
-  fuzzy_offsets = query(typed).match_offsets(without_slashes(name))
-  wanted = numbers_in(typed)
-  in_name = numbers_in(name)
-
-  // A row shows which digits go with the letters, as the last 1 of 1040 North 12 does in "n1", so
-  // it settles a tie. If there's no row, the fuzzy search does.
-  preferred = row_offsets(pieces_in(typed), pieces_in(name)) else copy fuzzy_offsets
-  found = numbers.best_match(wanted, in_name, preferred)
-  digit_offsets = found.map(best => best.offsets(wanted, in_name)) else []
-  var chars = List<(Text, Bool)>(), start = 0
-  for char in unicode.graphemes(name) {
-    end = start + char.size
-    offsets = if char.bytes[0].is_digit() { digit_offsets } else { fuzzy_offsets }
-    chars.push((char, offsets.any(offset => start <= offset < end)))
-    start = end
-  }
-
-  mark_missing_letters(edit chars, typed)
-  chars
-}
-
-// The fuzzy search may have marked one letter for two that were typed, as the first B of Block B is
-// for "block b". This marks another, at the start of a word if it can.
-fn mark_missing_letters(edit chars: [(Text, Bool)], typed: Str) {
-  by_char = chars.map(((char, _)) => letters_in(char))
-  var missing = letters_in(typed)
-  order = List
-    .filled_by(chars.size, at => at)
-    .sorted_by(at => (not chars[at].1, at > 0 and not by_char[at - 1].is_empty()))
-  for at in order {
-    for letter in by_char[at] {
-      _ = missing.remove(missing.find(letter) else continue)
-      chars[at].1 = true
-    }
-  }
-}
-
-pub fn matching_loads(book: Workbook, typed: Str) -> List<Id<Load>> {
-  loads = book.ledger.loads
-  if typed.is_empty() { return loads.ids() }
-  loads.ids().filter(id => matches_load(typed, loads.at(id), book.place_of(id)))
-}
-
-// True if the load has the text in its ticket, time, loader or stope, whatever its case, or if the
-// text is "aside" and it's set aside. This isn't fuzzy, since nearly any number can be picked out
-// of a time.
-pub fn matches_load(typed: Str, load: Load, place: Place) -> Bool {
-  wanted = unicode.name_key(typed)
-  mentions(load.ticket, wanted)
-    or mentions(mine.format_time(load.drawn_at), wanted)
-    or mentions(load.loader, wanted)
-    or (place.stope is some(name) and mentions(name, wanted))
-    or (place.is_aside and wanted is "aside" | "set aside")
-}
-
-fn mentions(field: Str, wanted: Str) -> Bool { unicode.name_key(field).contains(wanted) }

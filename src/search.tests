@@ -1,4 +1,7 @@
+// Which stopes a search lists, in what order, and what's underlined in them.
 import random
+import extra/fuzzy
+import ./underlining { underline }
 
 fn found(names: [Str], typed: Str) -> List<Text> {
   rows = names.map(name => "{name},2027-01-04 06:00,20,1\n").join("")
@@ -61,7 +64,7 @@ test "a stope that has a typed number whole comes before one that has it as a pa
 
 test "numbers that are whole only in another order don't count as whole" {
   expect found(["1-20-10-2", "20-10", "2000-1"], "2 1")[0] == "2000-1"
-  expect marked("1-20-10-2", "2 1") == "..2..1..."
+  expect underlined("1-20-10-2", "2 1") == "..2..1..."
 }
 
 test "leading zeros don't stop a number being whole" {
@@ -70,19 +73,19 @@ test "leading zeros don't stop a number being whole" {
   expect found(["N-01", "N-10", "N-00"], "0")[0] == "N-00"
 }
 
-test "the letters that matched are marked" {
-  expect matched_chars("Peñasco", "NAS").filter(pair => pair.1).map(pair => pair.0)
+test "the letters that matched are underlined" {
+  expect underline("Peñasco", "NAS").filter(glyph => glyph.is_underlined).map(glyph => glyph.text)
     == ["ñ", "a", "s"]
 }
 
-// Returns the name with a dot for each character that isn't marked.
-fn marked(name: Str, typed: Str) -> Text {
-  matched_chars(name, typed)
-    .map(((char, is_marked)) => if is_marked { copy char } else { "." })
+// Returns the name with a dot for each character that isn't underlined.
+fn underlined(name: Str, typed: Str) -> Text {
+  underline(name, typed)
+    .map(glyph => if glyph.is_underlined { copy glyph.text } else { "." })
     .join("")
 }
 
-test marked {
+test underlined {
   "1040 North 10", "north 10"  => ".....North.10"
   "1040 North 1", "north 10"   => "10...North.."
   "1040 North 1", "1040 n 1"   => "1040.N.....1"
@@ -229,10 +232,10 @@ test "stopes are listed by how many typed numbers they have whole, and then in a
   for row, name in listed { expect name == spelled(expected[row]) }
 }
 
-test "the marked digits are a best way to match the typed numbers" (seed: u64, typed: Phrase) {
+test "the underlined digits are a best way to match the typed numbers" (seed: u64, typed: Phrase) {
   for stope in model_matches(model_mine(seed), typed) {
     name = spelled(stope)
-    shown = marked(name, spelled(typed)).char_list()
+    shown = underlined(name, spelled(typed)).char_list()
     digit_runs = shown
       .split_where(char => not char.is_digit())
       .filter(run => not run.is_empty())
@@ -307,7 +310,7 @@ test "any punctuation is matched, ranked and underlined as a hyphen is" (seed: u
     listed = found(respelled.map(name => name[..]), retyped)
     expect listed == expected.map(name => name.replace("-", "{mark}"))
     for row, name in listed {
-      expect marked(name, retyped) == marked(expected[row], typed).replace("-", "{mark}")
+      expect underlined(name, retyped) == underlined(expected[row], typed).replace("-", "{mark}")
     }
   }
 }
@@ -348,12 +351,12 @@ test "a stope that has each typed word is listed just if no letter has to answer
   }
 }
 
-test "as many letters are marked as were typed" (seed: u64) {
+test "as many letters are underlined as were typed" (seed: u64) {
   var rng = random.new(seed)
   names = drawn_names(edit rng)
   typed = drawn_search(edit rng, names[0])
   for name in found(names.map(each_name => each_name[..]), typed) {
-    shown = marked(name, typed)
+    shown = underlined(name, typed)
     expect has_letters_to_spare(shown, typed) and has_letters_to_spare(typed, shown)
   }
 }
@@ -374,5 +377,5 @@ test "words that are copied from a name select a stope that has them side by sid
   typed = words[start..each(start + 1..=5)].join(" ")
   first = found(names.map(name => name[..]), typed)[0]
   expect " {first} ".contains(" {typed} ")
-  expect marked(first, typed).trim_chars(".") == typed.replace(" ", ".")
+  expect underlined(first, typed).trim_chars(".") == typed.replace(" ", ".")
 }

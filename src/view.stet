@@ -9,7 +9,7 @@ import ./ledger { Refusal }
 import ./load_list { Tab }
 import ./marks { Tally }
 import ./mine { Load, Stope, Tonnes, format_time, format_tonnes, format_total }
-import ./search
+import ./underlining { underline }
 
 // Keys that are typed ahead arrive together, and Esc and the next one mustn't be read as Alt.
 pub const options = ui.Options { uses_alt: false }
@@ -242,8 +242,9 @@ fn refusal_cell(refusal: Refusal?) {
 }
 
 fn name_cell(name: Str, typed: Str, style: Style) {
-  runs = search.matched_chars(name, typed).map(((char, is_matched)) => {
-    tui.Run { text: char, style: Style { ..style, bold: is_matched, underline: is_matched } }
+  runs = underline(name, typed).map(glyph => tui.Run {
+    text: glyph.text,
+    style: Style { ..style, bold: glyph.is_underlined, underline: glyph.is_underlined },
   })
 
   ui.styled_text(runs, wraps: false)
