@@ -1,14 +1,14 @@
 // The state of the picker, and what the clerk can do to it.
 import idmap { Id }
+import ./changes { Change, Conflict }
 import ./clicks { Clicks }
 import ./ledger { Ledger, Refusal, Refused }
 import ./load_list { LoadList, Tab }
 import ./loaders { Neighbors }
-import ./mine { Load, Stope }
+import ./mine { Load, Place, Stope }
 import ./overview { Overview }
 import ./records { FileProblem, Records }
 import ./seen { Seen, Surprise }
-import ./sheets { Change, Conflict, Place }
 import ./stope_list { StopeList }
 import ./wording { Failure, describe }
 

@@ -2,7 +2,7 @@
 import extra/term_ui as ui
 import extra/tui { Style }
 import ./app { App }
-import ./sheets { Change }
+import ./changes { Change }
 import ./wording
 
 pub fn show(edit app: App) {

@@ -1,8 +1,8 @@
 // Finds loads from what the clerk types after a slash.
 import idmap { Id }
 import unicode
-import ./mine { Load }
-import ./sheets { Place, Workbook }
+import ./mine { Load, Place }
+import ./workbook { Workbook }
 
 pub fn matching_loads(book: Workbook, typed: Str) -> List<Id<Load>> {
   loads = book.ledger.loads

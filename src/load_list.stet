@@ -1,11 +1,12 @@
 // The loads that are listed, and which of them the clerk has selected or marked.
 import idmap { Id }
+import ./changes { Change, Move }
 import ./ledger { Ledger }
 import ./load_filter
 import ./loaders
 import ./marks { Marks }
-import ./mine { Load, list_order }
-import ./sheets { Change, Move, Place, Workbook, is_as_seen }
+import ./mine { Load, Place, list_order }
+import ./workbook { Workbook, is_as_seen }
 
 pub type Tab = unallocated | assigned
 

@@ -1,9 +1,10 @@
 // The loads that the clerk has marked. They're kept as they were seen and not by id, so they mean
 // the same after the files have been read again, and any change to one is noticed.
 import idmap { Id }
+import ./changes { Change, Move }
 import ./ledger { Intake }
-import ./mine { Load, Stope, list_order }
-import ./sheets { Change, Move, Place, Workbook }
+import ./mine { Load, Place, Stope, list_order }
+import ./workbook { Workbook }
 
 data Mark { load: Load, place: Place }
 

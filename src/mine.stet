@@ -13,6 +13,9 @@ pub data Stope { name: Text, fired_at: Moment?, fired: Tonnage, tolerance: Tonna
 // One bucket of ore. `ticket` is what the records call it, and no other load has the same one.
 pub data Load { ticket: Text, drawn_at: Moment, loader: Text, tonnes: Tonnage }
 
+// The stope that a load's cell names, and whether the load is set aside from it.
+pub data Place { stope: Text? = none, is_aside: Bool = false }
+
 // Loads are listed oldest first, and by ticket if they tie.
 pub fn list_order(load: Load) -> (Moment, Str) { (load.drawn_at, load.ticket) }
 

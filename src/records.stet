@@ -1,7 +1,8 @@
 // The two files on disk, which other clerks may be changing too.
 import io
 import tasks
-import ./sheets { Change, Workbook, is_applied, is_done, is_read_from }
+import ./changes { Change }
+import ./workbook { Workbook, is_applied, is_done, is_read_from }
 import ./writers { Writers }
 
 // The screen is frozen while it waits for another clerk's save.

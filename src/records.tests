@@ -2,8 +2,9 @@ import file_details
 import sim
 import system { FakeDisk, FakeLog }
 import tasks
+import ./changes { Conflict, Move }
 import ./ledger { Refused }
-import ./sheets { Conflict, Move, Place }
+import ./mine { Place }
 
 const stopes = "stope,fired_at,fired_tonnes,tolerance_tonnes\nNorth,2027-01-04 06:00,20,1\n"
 

@@ -6,7 +6,7 @@ import ./letters { has_each_letter, has_letters, letters_in }
 import ./mine { Stope }
 import ./numbers { Number, has_each, has_each_whole, numbers_in }
 import ./pieces { Piece, best_row, has_row, pieces_in }
-import ./sheets { Workbook }
+import ./workbook { Workbook }
 
 // Returns the stopes that match, the best first. The order takes no account of which can be chosen,
 // so that Enter never falls through to a different stope from the one that was typed.

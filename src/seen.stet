@@ -1,8 +1,9 @@
 // What the clerk has had time to see. A change may be refused, and a save brings other people's
 // changes onto the screen. Keys that were typed ahead were meant for a screen with neither.
 import idmap { Id }
-import ./mine { Load, list_order }
-import ./sheets { Change, Place, Workbook }
+import ./changes { Change }
+import ./mine { Load, Place, list_order }
+import ./workbook { Workbook }
 
 // How long after a save or a refusal the screen is taken to be unread.
 const time_to_read = 1s

@@ -2,7 +2,7 @@
 import idmap { Id }
 import ./mine { Stope }
 import ./search
-import ./sheets { Workbook }
+import ./workbook { Workbook }
 
 pub type StopeList {
   pub readonly typed: Text,

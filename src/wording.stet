@@ -1,8 +1,8 @@
 // What the clerk is told about a change.
+import ./changes { Change, Conflict, Move }
 import ./ledger { Ledger, Refused }
 import ./mine { format_time, format_tonnes, format_total }
 import ./seen { Surprise }
-import ./sheets { Change, Conflict, Move }
 
 // Why a change wasn't saved.
 pub type Failure = surprise(Surprise) | refused(Refused) | conflict(Conflict) | file_problem(Text)
