@@ -47,8 +47,8 @@ type LoadRow { id: Id<Load>, line: Int, number: Size, stope_column: Size }
 pub fn Workbook.read(stopes_text: Str, loads_text: Str) -> Workbook {
   claim if succeeds { is_read_from(result, stopes_text, loads_text) }
 
-  (stopes, stopes_by_key) = read_stopes(stopes_text)
-  (loads, rows_by_ticket, assignments) = read_loads(loads_text)
+  StopesFile { stopes, stopes_by_key } = read_stopes(stopes_text)
+  LoadsFile { loads, rows_by_ticket, assignments } = read_loads(loads_text)
   var named = Groups<Stope, Load>.new()
   for at, (row, name) in assignments {
     invariant named.joins(stopes, loads)
@@ -119,9 +119,11 @@ pub fn Workbook.place_of(self, load: Id<Load>) -> Place {
   Place { stope: @ledger.stopes.at(stope).name, is_aside: @ledger.stope_of(load) is none }
 }
 
-fn read_stopes(text: Str) -> (IdMap<Stope>, Map<Text, Id<Stope>>) {
+data StopesFile { stopes: IdMap<Stope>, stopes_by_key: Map<Text, Id<Stope>> }
+
+fn read_stopes(text: Str) -> StopesFile {
   claim if succeeds {
-    indexes_stopes(result.1, result.0) and lists_stopes(text, result.0)
+    indexes_stopes(result.stopes_by_key, result.stopes) and lists_stopes(text, result.stopes)
   }
 
   var sheet = Sheet.new(:stopes, text, ["stope", "fired_at", "fired_tonnes", "tolerance_tonnes"])
@@ -146,7 +148,7 @@ fn read_stopes(text: Str) -> (IdMap<Stope>, Map<Text, Id<Stope>>) {
     by_key[key] = stopes.add(stope)
   }
 
-  (stopes, by_key)
+  StopesFile { stopes, stopes_by_key: by_key }
 }
 
 // Only a planned stope may leave a tonnage blank.
@@ -180,12 +182,18 @@ spec fn is_stope_tonnage(text: Str, row: Int, column: Str, tonnes: Tonnage) -> B
   }
 }
 
-// Returns the loads, their rows by ticket, and the rows that name a stope with those names.
-fn read_loads(text: Str) -> (IdMap<Load>, Map<Text, LoadRow>, List<(LoadRow, Text)>) {
+data LoadsFile {
+  loads: IdMap<Load>,
+  rows_by_ticket: Map<Text, LoadRow>,
+  // The rows whose cells name a stope, each with that name.
+  assignments: List<(LoadRow, Text)>,
+}
+
+fn read_loads(text: Str) -> LoadsFile {
   claim if succeeds {
-    indexes_loads(result.1, result.0)
-      and lists_loads(text, result.0)
-      and lists_assignments(text, result.0, result.2)
+    indexes_loads(result.rows_by_ticket, result.loads)
+      and lists_loads(text, result.loads)
+      and lists_assignments(text, result.loads, result.assignments)
   }
 
   var sheet = Sheet.new(:loads, text, ["load", "drawn_at", "loader", "tonnes", "stope"])
@@ -214,7 +222,7 @@ fn read_loads(text: Str) -> (IdMap<Load>, Map<Text, LoadRow>, List<(LoadRow, Tex
     if not stope_name.is_empty() { assignments.push((row, stope_name)) }
   }
 
-  (loads, by_ticket, assignments)
+  LoadsFile { loads, rows_by_ticket: by_ticket, assignments }
 }
 
 // True if there's one load for each row of the file, and it's what that row says.

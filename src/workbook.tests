@@ -7,11 +7,11 @@ fn stopes_problem(text: Str) -> Text {
 }
 
 test "columns are found by name, in a file as a spreadsheet saves it" {
-  (by_id, _) = read_stopes(
+  file = read_stopes(
     "\u{feff}Tolerance_Tonnes,level, stope ,fired_tonnes,fired_at\r\n"
       + "0.5,1040,\" North, upper \", 20,2027-01-04 06:00\r\n"
   )
-  stopes = by_id.values
+  stopes = file.stopes.values
   expect stopes.map(stope => (stope.name, stope.fired, stope.tolerance))
     == [("North, upper", 20, 0.5)]
   expect stopes[0].fired_at.map(moment => mine.format_time(moment)) == "2027-01-04 06:00"
@@ -300,7 +300,7 @@ test "in any layout, a mistake is reported at its own line" (layout: Layout, sta
 test "a stopes file can have empty rows anywhere, and repeat the other columns" (empty: EmptyRows) {
   lines: List<Text> = ["load,{stope_header.trim()},load", "a,North,2027-01-04 06:00,20,1,b"]
   text = lines.flat_map(line => empty_lines(empty) + [line]).join("\n")
-  (stopes, _) = read_stopes("{text}\n{empty_lines(empty).join("\n")}")
+  stopes = read_stopes("{text}\n{empty_lines(empty).join("\n")}").stopes
   expect stopes.values.map(stope => (stope.name, stope.fired, stope.tolerance))
     == [("North", 20, 1)]
 }
