@@ -1,6 +1,8 @@
 // A clerk chooses a stope, starting from the files in sample/, and pauses between changes.
 import system { FakeDisk, FakeLog }
-import ./desk { Desk, backspace, ctrl_u, delete, down, end, escape, home, right, says, up }
+import ./desk {
+  Desk, backspace, ctrl_u, delete, down, end, escape, home, page_down, page_up, right, says, up,
+}
 import ./sample_files { desk_with, drawn_from, loads, stopes, with_stope, with_stopes }
 
 with Fs, Disk, FileInfo, FileControl = FakeDisk.new(), Log = FakeLog.new()
@@ -159,8 +161,8 @@ table Step     | keys: Str     | clicked: Str {
   take_back    | "\x1f"        | ""
   row_up       | up            | ""
   row_down     | down          | ""
-  page_up      | "\x1b[5~"     | ""
-  page_down    | "\x1b[6~"     | ""
+  page_up      | page_up       | ""
+  page_down    | page_down     | ""
   last         | end           | ""
   other_tab    | right         | ""
   leave        | escape        | ""

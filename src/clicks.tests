@@ -2,7 +2,8 @@
 import random
 import system { FakeDisk, FakeLog }
 import tasks
-import ./desk { Desk, backspace, down, end, escape, says, wheel_down }
+import ./desk { Desk, backspace, down, end, escape, page_down, says, wheel_down }
+import ./headings { loads_heading, stopes_heading }
 import ./sample_files { desk_with, drawn_from, loads, with_stope }
 
 with Fs, Disk, FileInfo, FileControl = FakeDisk.new(), Log = FakeLog.new()
@@ -31,10 +32,7 @@ fn drawn_desk(edit rng: random.Rng) -> Desk {
     "B{at},2027-01-01 07:{at.zero_pad(2)},LHD-{rng.below(3)},12,{stope}\n"
   })
 
-  desk_with(
-    "stope,fired_at,fired_tonnes,tolerance_tonnes\n{stope_rows.join("")}",
-    "load,drawn_at,loader,tonnes,stope\n{load_rows.join("")}",
-  )
+  desk_with("{stopes_heading}{stope_rows.join("")}", "{loads_heading}{load_rows.join("")}")
 }
 
 // Returns the ticket or the first word of the stope that's selected, in the list that has the keys.
@@ -72,7 +70,7 @@ test "the second half of a double click changes nothing, at any size of screen" 
   var rng = random.new(seed), desk = drawn_desk(edit rng)
   desk.session.resize((columns, height))
   for _ in 0..10 {
-    _ = desk.pause_and_press(rng.choice(["", "\t", end, "\t\x1b[6~", "s1\r", escape]) else "")
+    _ = desk.pause_and_press(rng.choice(["", "\t", end, "\t{page_down}", "s1\r", escape]) else "")
     (row, column) = (rng.below(height), rng.between(2, max(columns - 2, 2)))
     if row == tabs_row { continue }  // A slip of one column may open the other tab.
     desk.click_to_select(row, column)
@@ -90,7 +88,7 @@ test "any other click selects the row that it's on" (seed: u64, height: Rows) {
   for _ in 0..20 {
     match rng.below(5) {
       0 => _ = tasks.sleep(500ms)
-      1 => _ = desk.press(rng.choice([down, end, "\x1b[6~", "s"]) else "")
+      1 => _ = desk.press(rng.choice([down, end, page_down, "s"]) else "")
       2 => _ = desk.press(wheel_down(row).repeat(5))
       3 => desk.click_at(tabs_row, column: rng.choice([5, 25]) else 5)
       else => row = (row + rng.between(1, 3)) % height

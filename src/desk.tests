@@ -10,13 +10,19 @@ pub const up = "\x1b[A"
 pub const down = "\x1b[B"
 pub const home = "\x1b[H"
 pub const end = "\x1b[F"
+pub const page_up = "\x1b[5~"
+pub const page_down = "\x1b[6~"
 pub const right = "\x1b[C"
 pub const left = "\x1b[D"
 pub const delete = "\x1b[3~"
 pub const backspace = "\x7f"
 pub const escape = "\x1b"
+pub const ctrl_c = "\x03"
+pub const ctrl_q = "\x11"
 pub const ctrl_r = "\x12"
 pub const ctrl_u = "\x15"
+
+pub fn pasted(text: Str) -> Text { "\x1b[200~{text}\x1b[201~" }
 
 // Returns what the terminal sends for one notch of the wheel over this row of the screen.
 pub fn wheel_down(row: Int) -> Text { "\x1b[<65;5;{row + 1}M" }

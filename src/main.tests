@@ -5,17 +5,16 @@ import extra/tui
 import server/scenarios {
   HostProcess, becomes_true, power_loss, read_file, wait, run_command, start_command, write_file,
 }
-import ./desk { ctrl_u, delete, down, escape, right }
+import ./desk { ctrl_c, ctrl_q, ctrl_u, delete, down, escape, right }
+import ./headings { loads_heading, stopes_heading }
 import ./model { Mine, Name }
 import ./sample_files
 
-const stopes = """
-  stope,fired_at,fired_tonnes,tolerance_tonnes
+const stopes = stopes_heading + """
   North,2027-01-04 06:00,20,1
   South,2027-01-04 06:00,500,25
   """
-const loads = """
-  load,drawn_at,loader,tonnes,stope
+const loads = loads_heading + """
   B1,2027-01-04 07:00,LHD-1,12,
   B2,2027-01-04 07:10,LHD-2,13,
   """
@@ -49,7 +48,7 @@ fn start_clerk() -> HostProcess {
 }
 
 test "Ctrl-Q quits, and Ctrl-C isn't a success" with scenarios {
-  (key, exit_code) = each(("\x11", 0), ("\x03", 130))
+  (key, exit_code) = each((ctrl_q, 0), (ctrl_c, 130))
   in_office(() => {
     clerk = start_clerk()
     clerk.type_text(key)
@@ -218,8 +217,8 @@ test "marked loads or their undo race with another clerk's change as if one came
 // are left in if the first clerk's save comes first or second.
 table Race   | keys: Str     | if_first: (Str, Str) | if_second: (Str, Str) {
   same_load  | "sou\r"       | ("North", "")        | ("South", "")
-  same_room  | "\x1b[Bnor\r" | ("North", "")        | ("", "North")
-  no_overlap | "\x1b[Bsou\r" | ("North", "South")   | ("North", "South")
+  same_room  | "{down}nor\r" | ("North", "")        | ("", "North")
+  no_overlap | "{down}sou\r" | ("North", "South")   | ("North", "South")
 }
 
 test "two clerks at once act as if one came after the other" (race: Race) with scenarios {
@@ -243,8 +242,8 @@ test "two clerks at once act as if one came after the other" (race: Race) with s
 
 // What a clerk types, when B1 is in North and B2 is unallocated. North has room for only one.
 table Command    | keys: Str {
-  move_first     | "\x1b[Csou\r"
-  unassign_first | "\x1b[C\x1b[3~\r"
+  move_first     | "{right}sou\r"
+  unassign_first | "{right}{delete}\r"
   second_north   | "nor\r"
   second_south   | "sou\r"
 }

@@ -2,6 +2,7 @@
 // program's code. It has few values, so that times tie and tonnages add up to just under, exactly
 // and just over a stope's limit.
 import random
+import ./headings { loads_heading, stopes_heading }
 
 // Each has part of its name that fits it best, and part that others may fit as well or better.
 pub table Name | full: Str       | short: Str | vague: Str {
@@ -290,7 +291,7 @@ fn in_tonnes(kg: Int, places: Int = 3) -> Text {
 }
 
 pub fn Mine.stopes_file(self) -> Text {
-  "stope,fired_at,fired_tonnes,tolerance_tonnes\n"
+  stopes_heading
     + @stopes
       .map(stope => {
         tonnages = [stope.fired, stope.tolerance].map(weight => {
@@ -303,7 +304,7 @@ pub fn Mine.stopes_file(self) -> Text {
 }
 
 pub fn Mine.loads_file(self) -> Text {
-  "load,drawn_at,loader,tonnes,stope\n"
+  loads_heading
     + @loads
       .map(load => {
         "{load.ticket()},{load.drawn_at.text},{load.loader},{in_tonnes(load.weight.kg)},{load.stope?.full else ""}\n"

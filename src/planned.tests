@@ -2,6 +2,7 @@
 import io
 import system { FakeDisk, FakeLog }
 import ./desk { ctrl_u, delete, down, escape, right, rows, says }
+import ./headings { loads_heading }
 import ./sample_files { desk_with, drawn_from, loads, stopes, with_stope, with_stopes }
 
 with Fs, Disk, FileInfo, FileControl = FakeDisk.new(), Log = FakeLog.new()
@@ -69,7 +70,7 @@ test "a planned stope refuses loads, and the same keys work once it has a time" 
 }
 
 test "a planned stope is marked even if no load is selected" {
-  var desk = desk_with(planned, "load,drawn_at,loader,tonnes,stope")
+  var desk = desk_with(planned, loads_heading.trim())
   expect rows(desk.press("90n2"), "10") == [planned_row]
 }
 

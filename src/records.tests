@@ -3,13 +3,14 @@ import sim
 import system { FakeDisk, FakeLog }
 import tasks
 import ./changes { Conflict, Move }
+import ./headings { loads_heading, stopes_heading }
 import ./ledger { Refused }
 import ./mine { Place }
 
-const stopes = "stope,fired_at,fired_tonnes,tolerance_tonnes\nNorth,2027-01-04 06:00,20,1\n"
+const stopes = "{stopes_heading}North,2027-01-04 06:00,20,1\n"
 
 fn loads(first_stope: Str, second_stope: Str) -> Text {
-  "load,drawn_at,loader,tonnes,stope\n"
+  loads_heading
     + "B1,2027-01-04 07:00,A,12,{first_stope}\nB2,2027-01-04 07:10,A,13,{second_stope}\n"
 }
 

@@ -1,7 +1,7 @@
 // A clerk works on the files in sample/, and pauses between changes.
 import io
 import system { FakeDisk, FakeLog }
-import ./desk { delete, down, end, escape, left, right, rows, selected }
+import ./desk { ctrl_q, delete, down, end, escape, left, right, rows, selected }
 import ./records { FileProblem }
 import ./sample_files { desk_with, drawn_from, loads, stopes, with_stope }
 
@@ -41,7 +41,7 @@ test "loads that a corrected firing makes too early are set aside" {
     "B2102 2027-01-02 07:11 LHD-03 13.5 1040 North 1 fired later",
   ]
   expect drawn_from(frame, "1040 North 1") == "81.5 44.5 fired later"
-  _ = desk.press("\x11")
+  _ = desk.press(ctrl_q)
   expect Fs.files["stopes.csv"] == fired_later and Fs.files["loads.csv"] == loads
 }
 

@@ -1,14 +1,12 @@
 // Which stopes a search lists, in what order, and what's underlined in them.
 import random
 import extra/fuzzy
+import ./headings { loads_heading, stopes_heading }
 import ./underlining { underline }
 
 fn found(names: [Str], typed: Str) -> List<Text> {
   rows = names.map(name => "{name},2027-01-04 06:00,20,1\n").join("")
-  book = Workbook.read(
-    "stope,fired_at,fired_tonnes,tolerance_tonnes\n{rows}",
-    "load,drawn_at,loader,tonnes,stope",
-  )
+  book = Workbook.read("{stopes_heading}{rows}", loads_heading)
   matching_stopes(book, typed).map(stope => copy book.ledger.stopes.at(stope).name)
 }
 

@@ -2,7 +2,8 @@
 // expect.
 import system { FakeDisk, FakeLog }
 import tasks
-import ./desk { Desk, ctrl_r, delete, down, escape, marked, right, says }
+import ./desk { Desk, ctrl_r, delete, down, end, escape, home, marked, right, says, up }
+import ./headings { loads_heading, stopes_heading }
 
 with Fs, Disk, FileInfo, FileControl = FakeDisk.new(), Log = FakeLog.new()
 
@@ -22,7 +23,7 @@ fn Mine.loads_file(self) -> Text {
     "B{load.number},2027-01-02 06:{load.number.zero_pad(2)},A,1,{stope}\n"
   })
 
-  "load,drawn_at,loader,tonnes,stope\n" + rows.join("")
+  loads_heading + rows.join("")
 }
 
 fn Mine.write(self) {
@@ -30,8 +31,7 @@ fn Mine.write(self) {
     "Stope {number},2027-01-01 06:00,{if number == 1 { @room } else { 99 }},0\n"
   })
 
-  Fs.files["stopes.csv"] =
-    ("stope,fired_at,fired_tonnes,tolerance_tonnes\n" + rows.join("")).into_bytes()
+  Fs.files["stopes.csv"] = (stopes_heading + rows.join("")).into_bytes()
   Fs.files["loads.csv"] = @loads_file().into_bytes()
 }
 
@@ -187,9 +187,9 @@ test "the next keys aren't used for marked loads that have just been refused" {
 table Step | keys: Str {
   stay     | ""
   next     | down
-  back     | "\x1b[A"
-  first    | "\x1b[H"
-  last     | "\x1b[F"
+  back     | up
+  first    | home
+  last     | end
 }
 
 // A u8 chooses among the stopes.
@@ -220,14 +220,14 @@ fn plan(mine: Mine, is_assigned: Bool, entries: Entries) -> List<Request> {
 
     keys = "{if action is :tab_and_put(_) { "\t" } else { "" }}{stope.map(n => "{n}") else delete}"
     marks = min(mark_count, listed.size - row)
-    end = row + max(marks, 1)
+    past = row + max(marks, 1)
     requests.push(Request {
       keys: "{step.keys}{" ".repeat(marks)}{keys}\r",
-      loads: listed[row..end].map(number => Row { number, stope }),
+      loads: listed[row..past].map(number => Row { number, stope }),
     })
 
     if (stope is not none) == is_assigned { continue }
-    listed.remove_range(row, end)
+    listed.remove_range(row, past)
     if listed.is_empty() { break }
     row = min(row, listed.size - 1)
   }
@@ -279,14 +279,14 @@ test "changes that are typed ahead are made as meant, up to the first that's ref
 // What someone else does just before the clerk's first save. A u8 chooses the row.
 type Edit = add_load(u8) | remove_load(u8) | switch_tab(u8) | remove_stope(u8)
 
-fn Mine.apply(edit self, change: Edit, home: Int?) {
+fn Mine.apply(edit self, change: Edit, start: Int?) {
   match change {
     :add_load(choice) => {
-      load = Row { number: 9 + 2 * (Int(choice) % 7), stope: home }
+      load = Row { number: 9 + 2 * (Int(choice) % 7), stope: start }
       if not @loads.any(other => other.number == load.number) { @loads.push(load) }
     }
     :remove_load(choice) => _ = @loads.remove(Int(choice) % @loads.size)
-    :switch_tab(choice) => @loads[Int(choice) % @loads.size].stope = if home is none {
+    :switch_tab(choice) => @loads[Int(choice) % @loads.size].stope = if start is none {
       22
     } else {
       none
@@ -304,12 +304,12 @@ test "whatever others do, a change that's typed ahead is made as meant, or the c
   is_assigned: Bool,
   entries: Entries,
 ) {
-  home = if is_assigned { some(22) } else { none }
-  var mine = Mine(6, home), desk = mine.open()
+  start = if is_assigned { some(22) } else { none }
+  var mine = Mine(6, start), desk = mine.open()
   requests = plan(mine, is_assigned, entries)
-  for change in edits { mine.apply(change, home) }
+  for change in edits { mine.apply(change, start) }
   mine.write()
-  untouched = mine.loads.filter(load => load.stope == home).map(load => load.number)
+  untouched = mine.loads.filter(load => load.stope == start).map(load => load.number)
   screen = desk.type_ahead(is_assigned, requests)
   is_stopped = screen.contains("Someone else has")
   for request in requests {

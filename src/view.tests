@@ -1,41 +1,24 @@
 // A Session runs the view with no terminal, on files on a fake disk.
 import system { FakeDisk, FakeLog }
 import tasks
-import ./desk { Desk, delete, down, escape, left, right, rows, selected }
+import ./desk {
+  Desk, backspace, ctrl_q, delete, down, escape, left, pasted, right, rows, says, selected,
+}
+import ./headings { loads_heading, stopes_heading }
 import ./records { Records }
-import ./sample_files
+import ./sample_files { desk_with }
+import ./small_mine { corrected, loads, numbered_stopes, one_load, saved, stopes }
 
 with Fs, Disk, FileInfo, FileControl = FakeDisk.new(), Log = FakeLog.new()
 
-const stopes = """
-  stope,fired_at,fired_tonnes,tolerance_tonnes
-  1040 North,2027-01-04 06:00,20,1
-  1040 South,2027-01-04 06:00,4200,210
-  1065 North,2027-01-05 18:00,3000,150
-  """
-
-// These are out of order on purpose.
-const loads = """
-  load,drawn_at,loader,tonnes,stope
-  B3,2027-01-06 07:00,LHD-3,9,
-  B1,2027-01-04 07:00,LHD-1,12.5,
-  B2,2027-01-04 08:00,LHD-2,10,1040 North
-  """
-
-fn desk_with(stopes_text: Str = stopes, loads_text: Str = loads) -> Desk {
-  Fs.files["stopes.csv"] = copy stopes_text.bytes
-  Fs.files["loads.csv"] = copy loads_text.bytes
-  Desk.open()
-}
-
 test "the unallocated loads are listed, oldest first" {
-  var desk = desk_with()
+  var desk = desk_with(stopes, loads)
   expect rows(desk.press(""), "B")
     == ["B1 2027-01-04 07:00 LHD-1 12.5", "B3 2027-01-06 07:00 LHD-3 9.0"]
 }
 
 test "each stope shows its tonnages, and why the selected load can't go there" {
-  var desk = desk_with()
+  var desk = desk_with(stopes, loads)
   expect rows(desk.press(""), "10") == [
     "1040 North 2027-01-04 06:00 20.0 10.0 11.0 no room",
     "1040 South 2027-01-04 06:00 4,200.0 0.0 4,410.0",
@@ -51,17 +34,17 @@ fn stope_names(frame: tui.Frame) -> List<Text> {
 }
 
 test "typing narrows the stopes, and one that was fired later is still shown" {
-  var desk = desk_with()
+  var desk = desk_with(stopes, loads)
   frame = desk.press("nor")
   expect stope_names(frame) == ["1040 North", "1065 North"]
   expect frame.text().contains("Stopes for B1: 12.5 t, drawn 2027-01-04 07:00")
   expect selected(desk.press(down)).ends_with("3,150.0 fired later")
   expect desk.press("x").text().contains("No stope matches.")
-  expect stope_names(desk.press("\x7f")).size == 2
+  expect stope_names(desk.press(backspace)).size == 2
 }
 
 test "an accent that's written as a character of its own is shown in the stopes" {
-  var desk = desk_with(stopes.replace("South", "Pen\u{303}asco"))
+  var desk = desk_with(stopes.replace("South", "Pen\u{303}asco"), loads)
   expect rows(desk.press(""), "1040 Pen\u{303}asco 2027").size == 1
 }
 
@@ -81,28 +64,20 @@ type Word = List<Letter> where 1 <= it.size <= 8
 
 test "a stope's name is shown as it's written, whichever letters are marked" (word: Word, at: u8) {
   name = "1040 {word.map(letter => letter.text).join("")}"
-  var desk = desk_with(stopes.replace("1040 South", name))
+  var desk = desk_with(stopes.replace("1040 South", name), loads)
   expect rows(desk.press(""), "{name} 2027").size == 1
   expect rows(desk.press(word[Int(at) % word.size].text), "{name} 2027").size == 1
 }
 
 test "Esc clears the search and goes back to the loads" {
-  var desk = desk_with()
-  expect stope_names(desk.press("\x1b[200~40 south\r\x1b[201~")) == ["1040 South"]
+  var desk = desk_with(stopes, loads)
+  expect stope_names(desk.press(pasted("40 south\r"))) == ["1040 South"]
   expect stope_names(desk.press(escape)).size == 3
   expect selected(desk.press(down)).starts_with("B3")
 }
 
-// Returns each assigned load in the file, with its stope.
-fn saved() -> List<Text> {
-  Fs.files["loads.csv"].utf8_lossy()
-    .lines()[1..]
-    .filter(line => not line.ends_with(","))
-    .map(line => "{line.cut(',').0} {line.cut_last(',').1 else ""}")
-}
-
 test "Enter assigns the load, saves it and goes on to the next" {
-  var desk = desk_with()
+  var desk = desk_with(stopes, loads)
   frame = desk.press("40s\r")
   expect frame.text().contains("Assigned B1 (12.5 t) to 1040 South.")
   expect rows(frame, "1040 S") == ["1040 South 2027-01-04 06:00 4,200.0 12.5 4,397.5"]
@@ -113,15 +88,6 @@ test "Enter assigns the load, saves it and goes on to the next" {
   expect desk.press("nor\r").text().contains("There's no load to assign.")
   expect saved() == ["B3 1065 North", "B1 1040 South", "B2 1040 North"]
 }
-
-const numbered_stopes = """
-  stope,fired_at,fired_tonnes,tolerance_tonnes
-  1040 North 1,2027-01-01 06:00,5000,250
-  1040 North 2,2027-01-01 06:00,5000,250
-  1040 North 10,2027-01-01 06:00,5000,250
-  """
-
-const one_load = "load,drawn_at,loader,tonnes,stope\nB1,2027-01-02 06:00,LHD-1,12.5,\n"
 
 test "a number that no stope has assigns nothing" {
   var desk = desk_with(numbered_stopes, one_load)
@@ -151,9 +117,9 @@ test "the stope that Enter takes is named in full beforehand" (count: WordCount,
   names = numbered_stopes.replace("North", "North{" Upper".repeat(count)}")
   var desk = desk_with(names, one_load)
   desk.session.resize((columns, 24))
-  words = desk.press(each("\t", "nor{down}", "n 10")).text().words().list().join(" ")
+  frame = desk.press(each("\t", "nor{down}", "n 10"))
   _ = desk.press("\r")
-  expect words.contains("{saved()[0].trim_prefix("B1 ")} ")
+  expect says(frame, "{saved()[0].trim_prefix("B1 ")} ")
 }
 
 test "where the loader was can be read in full at 80 by 24" (count: WordCount) {
@@ -161,9 +127,8 @@ test "where the loader was can be read in full at 80 by 24" (count: WordCount) {
   around = "B0,2027-01-02 05:00:01,lhd-1,1,{name}\nB2,2027-01-02 07:00:01,LHD-1,1,{name}\n"
   var desk = desk_with(numbered_stopes.replace("1040 North 1,", "{name},"), one_load + around)
   frame = desk.press("")
-  words = frame.text().words().list().join(" ")
-  expect words.contains("before: {name} at 2027-01-02 05:00:01")
-  expect words.contains("after: {name} at 2027-01-02 07:00:01")
+  expect says(frame, "before: {name} at 2027-01-02 05:00:01")
+  expect says(frame, "after: {name} at 2027-01-02 07:00:01")
   expect selected(frame).starts_with("B1") and rows(frame, "1040 North").size == 3
 }
 
@@ -185,13 +150,13 @@ test "the stope whose number was typed stays first when it can't be chosen" {
 }
 
 test "keys that are typed ahead all count, and a repeated Enter doesn't" {
-  var desk = desk_with()
+  var desk = desk_with(stopes, loads)
   _ = desk.press("40s\r\r\r\r65\r")
   expect saved() == ["B3 1065 North", "B1 1040 South", "B2 1040 North"]
 }
 
 test "a stope that would break a rule can't be chosen, and the search stays to be corrected" {
-  var desk = desk_with()
+  var desk = desk_with(stopes, loads)
   expect desk.press("nor\r")
     .text()
     .contains("1040 North has room for 11 t, counting its 1 t tolerance. B1 is 12.5 t.")
@@ -205,7 +170,7 @@ test "a stope that would break a rule can't be chosen, and the search stays to b
 
 test "a refusal is shown though the stope has been respelled, and no longer fits the search" {
   (before, after, typed) = each(("Grosse", "Große", "ss"), ("Große", "GROSSE", "ß"))
-  var desk = desk_with(stopes.replace("1065 North", before))
+  var desk = desk_with(stopes.replace("1065 North", before), loads)
   _ = desk.press(typed)
   Fs.files["stopes.csv"] = stopes.replace("1065 North", after).into_bytes()
   frame = desk.press("\r")
@@ -214,7 +179,7 @@ test "a refusal is shown though the stope has been respelled, and no longer fits
 }
 
 test "a load that couldn't be saved stays unallocated and selected" {
-  var desk = desk_with()
+  var desk = desk_with(stopes, loads)
   Fs.free_bytes = 0
   frame = desk.press("{down}40s\r")
   expect frame.text().contains("Couldn't save B3: loads.csv: ")
@@ -226,7 +191,7 @@ test "a load that couldn't be saved stays unallocated and selected" {
 }
 
 test "a load that another clerk has just assigned isn't moved" {
-  var desk = desk_with()
+  var desk = desk_with(stopes, loads)
   Fs.files["loads.csv"] = loads.replace("12.5,", "12.5,1040 South").into_bytes()
   expect desk.press("40s\r").text().contains("Someone else has changed B1")
   expect rows(desk.press(escape), "B") == ["B3 2027-01-06 07:00 LHD-3 9.0"]
@@ -235,7 +200,7 @@ test "a load that another clerk has just assigned isn't moved" {
 const both_assigned = loads.replace("12.5,", "12.5,1040 South")
 
 test "keys that are typed ahead can't undo another clerk's move before it's been seen" {
-  var desk = desk_with(loads_text: both_assigned)
+  var desk = desk_with(stopes, both_assigned)
   _ = desk.press(right)
   Fs.files["loads.csv"] = both_assigned.replace("1040 North", "1040 South").into_bytes()
 
@@ -251,19 +216,19 @@ test "keys that are typed ahead can't undo another clerk's move before it's been
 }
 
 test "keys that are typed ahead can undo the clerk's own change" {
-  var desk = desk_with()
+  var desk = desk_with(stopes, loads)
   expect desk.press("40s\r{right}{delete}\r").text().contains("Unassigned B1")
 }
 
 test "a refusal isn't a change, and its message goes with the search" {
-  var desk = desk_with()
+  var desk = desk_with(stopes, loads)
   _ = desk.press("{down}40s\r65\r")
   expect not desk.press(escape).text().contains("was fired at")
   expect selected(desk.press(right)).starts_with("B3")
 }
 
 test "a stope can be clicked, and then chosen with Enter" {
-  var desk = desk_with()
+  var desk = desk_with(stopes, loads)
   desk.click("1040 South")
   expect desk.press("\r").text().contains("Assigned B1 (12.5 t) to 1040 South.")
 }
@@ -292,8 +257,8 @@ test "a click that's beside the stopes doesn't choose one" {
 }
 
 test "Ctrl-Q quits from anywhere" {
-  var desk = desk_with()
-  _ = desk.press(each("", "40", "/", "{right}{delete}") + "\x11")
+  var desk = desk_with(stopes, loads)
+  _ = desk.press(each("", "40", "/", "{right}{delete}") + ctrl_q)
   expect desk.session.has_quit() and saved() == ["B2 1040 North"]
 }
 
@@ -305,14 +270,14 @@ test "a name in the records can't send codes to the terminal" {
 }
 
 test "the clerk keeps their place when earlier loads arrive" {
-  var desk = desk_with()
+  var desk = desk_with(stopes, loads)
   Fs.files["loads.csv"].extend("\nB0,2027-01-04 06:30,LHD-1,1,")
   expect selected(desk.press("40s\r")).starts_with("B3")
   expect saved() == ["B1 1040 South", "B2 1040 North"]
 }
 
 test "an assigned load can be moved, under the same rules" {
-  var desk = desk_with()
+  var desk = desk_with(stopes, loads)
   frame = desk.press(right)
   expect frame.text().contains("Unallocated (2)") and frame.text().contains("Assigned (1)")
   expect rows(frame, "B") == ["B2 2027-01-04 08:00 LHD-2 10.0 1040 North"]
@@ -330,13 +295,13 @@ test "an assigned load can be moved, under the same rules" {
 }
 
 test "a load that's moved stays selected, unless it leaves the list" {
-  var desk = desk_with(loads_text: loads.replace(",9,", ",9,1040 North"))
+  var desk = desk_with(stopes, loads.replace(",9,", ",9,1040 North"))
   (filter, next) = each(("", "B2"), ("/north\r", "B3"))
   expect selected(desk.press("{right}{filter}40s\r")).starts_with(next)
 }
 
 test "Delete unassigns a load only after Enter" {
-  var desk = desk_with()
+  var desk = desk_with(stopes, loads)
   expect not desk.press(delete).text().contains("Unassign")
   expect desk.press("{right}{delete}").text().contains("Its 10 t will go back to 1040 North.")
   _ = desk.press("{delete}40s{escape}")
@@ -350,13 +315,13 @@ test "Delete unassigns a load only after Enter" {
 }
 
 test "a tab opens at the load that was last changed" {
-  var desk = desk_with()
+  var desk = desk_with(stopes, loads)
   expect selected(desk.press("{down}40s\r{right}")).starts_with("B3")
   expect selected(desk.press("{delete}\r{left}")).starts_with("B3")
 }
 
 test "/ finds loads by ticket, time or loader, and Esc lists them all again" {
-  var desk = desk_with()
+  var desk = desk_with(stopes, loads)
   expect rows(desk.press("/{each("b3", "01-06", " LHD-3")}\r"), "B")
     == ["B3 2027-01-06 07:00 LHD-3 9.0"]
   frame = desk.press(escape)
@@ -376,14 +341,12 @@ test "a loader's name is cut off in the list, but / looks at all of it" {
 }
 
 test "a stope's loads can be found, to move them out" {
-  var desk = desk_with()
+  var desk = desk_with(stopes, loads)
   _ = desk.press("40s\r{right}")
   expect rows(desk.press("/south\r"), "B") == ["B1 2027-01-04 07:00 LHD-1 12.5 1040 South"]
   expect desk.press("{delete}\r").text().contains("No load in this tab matches.")
   expect saved() == ["B2 1040 North"]
 }
-
-const corrected = stopes.replace("North,2027-01-04 06:00", "North,2027-01-04 09:00")
 
 test "a set-aside load's stope and reason can be read in full at 80 columns" (count: WordCount) {
   name = "1040 North{" Upper".repeat(count)} 7"
@@ -391,11 +354,11 @@ test "a set-aside load's stope and reason can be read in full at 80 columns" (co
   var desk = desk_with(corrected.replace("1040 North", name), wide.replace("1040 North", name))
   frame = desk.press(down)
   expect selected(frame).ends_with(" fired later")
-  expect frame.text().words().list().join(" ").contains("(fired later) from {name} ")
+  expect says(frame, "(fired later) from {name} ")
 }
 
 test "Delete clears a set-aside load only after Enter, and promises no tonnage back" {
-  var desk = desk_with(corrected)
+  var desk = desk_with(corrected, loads)
   expect desk.press(down).text().contains("Del clear")
   expect desk.press(delete).text().contains("Its cell will no longer name 1040 North.")
   _ = desk.press(escape)
@@ -415,7 +378,7 @@ test "a load is in its stope again, with no write to its cell, if the correction
 }
 
 test "a load that's refused stays selected, though it has just been set aside" {
-  var desk = desk_with(loads_text: loads.replace(",9,", ",9,1040 South"))
+  var desk = desk_with(stopes, loads.replace(",9,", ",9,1040 South"))
   _ = desk.press("{right}65")
   Fs.files["stopes.csv"] = copy corrected.bytes
   screen = desk.press("\r").text()
@@ -423,24 +386,24 @@ test "a load that's refused stays selected, though it has just been set aside" {
 }
 
 test "/ finds a set-aside load by its stope or the word aside, but not by a part of that" {
-  var desk = desk_with(corrected)
+  var desk = desk_with(corrected, loads)
   (typed, count) = each(("north", 1), ("ASIDE", 1), ("set aside", 1), ("side", 0))
   expect rows(desk.press("/{typed}\r"), "B").map(row => Text(row.first_bytes(2)))
     == List.filled(Size(count), "B2")
 }
 
 test "a very long search just matches nothing" {
-  var desk = desk_with()
-  expect desk.press("\x1b[200~{"40".repeat(10_000)}\x1b[201~").text().contains("No stope matches.")
+  var desk = desk_with(stopes, loads)
+  expect desk.press(pasted("40".repeat(10_000))).text().contains("No stope matches.")
 }
 
 test "it says when there's no backlog" {
-  var desk = desk_with(loads_text: "load,drawn_at,loader,tonnes,stope")
+  var desk = desk_with(stopes, loads_heading.trim())
   expect desk.press("").text().contains("Every load has a stope.")
 }
 
 test "a screen of any size can be drawn" (columns: u8, height: u8) {
-  var desk = desk_with()
+  var desk = desk_with(stopes, loads)
   desk.session.resize((Int(columns), Int(height)))
   _ = desk.press("")
 }
@@ -480,7 +443,7 @@ fn Model.put(edit self, load: ModelLoad, stope: ModelStope) {
 }
 
 fn Model.loads_file(self) -> Text {
-  "load,drawn_at,loader,tonnes,stope\n"
+  loads_heading
     + ModelLoad.all
       .map(load => {
         "{load.name},{at_hour(load.hour)},A,{in_tonnes(load.kg)},{@homes.get(load)?.name else ""}\n"
@@ -494,7 +457,7 @@ fn Model.keys_for(self, load: ModelLoad) -> Text {
 }
 
 test "the screen and the file agree with a model" (steps: Steps) {
-  stopes_file = "stope,fired_at,fired_tonnes,tolerance_tonnes\n"
+  stopes_file = stopes_heading
     + ModelStope.all
       .map(stope => {
         "{stope.name},{at_hour(stope.hour)},{in_tonnes(stope.fired_kg)},{in_tonnes(stope.tolerance_kg)}\n"
@@ -530,7 +493,7 @@ type Choices = List<u8> where it.size <= 100
 
 // A panic in the view would fail this test, and so would a file that the program can't open again.
 test "no keys or clicks spoil the records" (choices: Choices) {
-  var desk = desk_with()
+  var desk = desk_with(stopes, loads)
   _ = desk.press("")
   for choice in choices {
     events = desk.session.active_events()

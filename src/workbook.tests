@@ -1,4 +1,4 @@
-const stope_header = "stope,fired_at,fired_tonnes,tolerance_tonnes\n"
+import ./headings { loads_heading, stopes_heading }
 
 // Returns what's wrong with a stopes file.
 fn stopes_problem(text: Str) -> Text {
@@ -22,21 +22,20 @@ test "a mistake in the stopes is reported with its line" {
   expect stopes_problem("") == "1: there's no column called stope"
   expect stopes_problem("stope,fired_at,fired_tonnes\n")
     == "1: there's no column called tolerance_tonnes"
-  expect stopes_problem(stope_header + north + north.upper_ascii()) == "3: NORTH is listed twice"
-  expect stopes_problem(stope_header + " ,2027-01-04 06:00,20,1") == "2: stope is blank"
-  expect stopes_problem(stope_header + "North,4/1/27,20,1")
+  expect stopes_problem(stopes_heading + north + north.upper_ascii()) == "3: NORTH is listed twice"
+  expect stopes_problem(stopes_heading + " ,2027-01-04 06:00,20,1") == "2: stope is blank"
+  expect stopes_problem(stopes_heading + "North,4/1/27,20,1")
     == "2: fired_at has to be a time such as 2027-01-04 06:00"
-  expect stopes_problem(stope_header + "North,2027-01-04 06:00,20,5%")
+  expect stopes_problem(stopes_heading + "North,2027-01-04 06:00,20,5%")
     == "2: tolerance_tonnes has to be from 0 to 10^15, with at most 3 decimal places"
-  expect stopes_problem(stope_header + north + "South,2027-01-04 06:00").starts_with("3: ")
+  expect stopes_problem(stopes_heading + north + "South,2027-01-04 06:00").starts_with("3: ")
 }
 
-const load_header = "load,drawn_at,loader,tonnes,stope\n"
-const two_stopes = stope_header + "North,2027-01-04 06:00,20,1\nSouth,2027-01-04 06:00,20,1\n"
+const two_stopes = stopes_heading + "North,2027-01-04 06:00,20,1\nSouth,2027-01-04 06:00,20,1\n"
 
 // Returns what's wrong with these rows of a loads file.
 fn loads_problem(rows: Str) -> Text {
-  _ = Workbook.read(two_stopes, load_header + rows) catch e {
+  _ = Workbook.read(two_stopes, loads_heading + rows) catch e {
     return "{e.file} {e.line}: {e.problem}"
   }
 
@@ -45,7 +44,7 @@ fn loads_problem(rows: Str) -> Text {
 
 test "loads that arrive with a stope count toward it" {
   rows = "1,2027-01-04 07:00,A,10.5, north\n2,2027-01-04 07:00,A,3, \n3,2027-01-04 06:00,,2,North"
-  book = Workbook.read(two_stopes, load_header + rows)
+  book = Workbook.read(two_stopes, loads_heading + rows)
   expect book.ledger.stopes.ids().map(stope => book.ledger.drawn(stope)) == [12.5, 0]
   expect book.ledger.loads.ids().map(load => book.ledger.stope_of(load) is none)
     == [false, true, false]
@@ -56,7 +55,7 @@ fn reasons(book: Workbook) -> List<ledger.Refusal?> {
   book.ledger.loads.ids().map(load => book.ledger.aside_reason(load))
 }
 
-fn book_with(rows: Str) -> Workbook { Workbook.read(two_stopes, load_header + rows) }
+fn book_with(rows: Str) -> Workbook { Workbook.read(two_stopes, loads_heading + rows) }
 
 test "a load that breaks a rule is set aside, and other mistakes are refused" {
   first = "1,2027-01-04 07:00,A,21,North\n"
@@ -85,28 +84,29 @@ test "room goes to loads by time and then ticket, and a load that's too early ta
   book.apply(change_of(book, 2, "South"))
   expect reasons(book) == [none, none, none, :fired_later]
   expect book.loads_text
-    == load_header + rows.replace("B,2027-01-04 07:00,A,11,North", "B,2027-01-04 07:00,A,11,South")
+    == loads_heading
+      + rows.replace("B,2027-01-04 07:00,A,11,North", "B,2027-01-04 07:00,A,11,South")
 }
 
 test "a load can be taken out if it has just been set aside, but not if it has just got back in" {
   rows = "1,2027-01-04 07:00,A,2,North"
   var counted = book_with(rows)
-  var aside = Workbook.read(two_stopes.replace("06:00", "08:00"), load_header + rows)
+  var aside = Workbook.read(two_stopes.replace("06:00", "08:00"), loads_heading + rows)
   expect counted.apply(change_of(aside, 0, each(none, some("South")))) fails Conflict.load_changed(
     "1"
   )
   aside.apply(change_of(counted, 0, none))
-  expect aside.loads_text == load_header + "1,2027-01-04 07:00,A,2,"
+  expect aside.loads_text == loads_heading + "1,2027-01-04 07:00,A,2,"
 }
 
 test "the largest tonnages don't overflow" {
-  stopes = stope_header + "North,2027-01-04 06:00,1e15,1e15"
+  stopes = stopes_heading + "North,2027-01-04 06:00,1e15,1e15"
   rows = [1, 2, 3].map(n => "{n},2027-01-04 07:00,A,1e15,North\n").join("")
-  expect reasons(Workbook.read(stopes, load_header + rows)) == [none, none, :no_room]
+  expect reasons(Workbook.read(stopes, loads_heading + rows)) == [none, none, :no_room]
 }
 
 test "a damaged file is read or refused, with no panic" (position: u16, new_byte: u8?) {
-  var damaged = copy (load_header + "1,2027-01-04 07:00:05,\"A, B\",10.5,North\r\n").bytes
+  var damaged = copy (loads_heading + "1,2027-01-04 07:00:05,\"A, B\",10.5,North\r\n").bytes
   at = Int(position) % damaged.size
   if new_byte is some(byte) { damaged[at] = byte } else { damaged.truncate(at) }
   _ = Workbook.read(two_stopes, damaged.utf8_lossy()) catch e { expect e.file is :loads }
@@ -137,16 +137,16 @@ test "a stope of any name is found again once it's been written" (name: Text) {
   var stopes = csv.Writer.for_programs(',')
   stopes.write_row([name, "2027-01-04 06:00", "20", "1"])
   var book =
-    Workbook.read(stope_header + stopes.take_text(), load_header + "1,2027-01-04 07:00,A,2,")
+    Workbook.read(stopes_heading + stopes.take_text(), loads_heading + "1,2027-01-04 07:00,A,2,")
   book.apply(change_of(book, 0, name))
   again = Workbook.read(book.stopes_text, book.loads_text)
   expect again.ledger.drawn(again.ledger.stopes.id_at(0)) == 2
 }
 
 test "a change is a conflict if its load or its stope isn't as the clerk saw it" {
-  seen = Workbook.read(two_stopes, load_header + "1,2027-01-04 07:00,A,2,")
+  seen = Workbook.read(two_stopes, loads_heading + "1,2027-01-04 07:00,A,2,")
   row = each("", "1,2027-01-04 07:00,A,2,South", "1,2027-01-04 07:00,A,3,")
-  var book = Workbook.read(two_stopes, load_header + row)
+  var book = Workbook.read(two_stopes, loads_heading + row)
   expect book.apply(change_of(seen, 0, "North")) fails Conflict.load_changed("1")
 
   var unchanged = copy seen
@@ -298,7 +298,7 @@ test "in any layout, a mistake is reported at its own line" (layout: Layout, sta
 }
 
 test "a stopes file can have empty rows anywhere, and repeat the other columns" (empty: EmptyRows) {
-  lines: List<Text> = ["load,{stope_header.trim()},load", "a,North,2027-01-04 06:00,20,1,b"]
+  lines: List<Text> = ["load,{stopes_heading.trim()},load", "a,North,2027-01-04 06:00,20,1,b"]
   text = lines.flat_map(line => empty_lines(empty) + [line]).join("\n")
   stopes = read_stopes("{text}\n{empty_lines(empty).join("\n")}").stopes
   expect stopes.values.map(stope => (stope.name, stope.fired, stope.tolerance))
@@ -306,6 +306,6 @@ test "a stopes file can have empty rows anywhere, and repeat the other columns" 
 }
 
 test "a row isn't skipped if any of its cells has something, even one that isn't read" {
-  text = "note,{stope_header}{each("x,,,,", ",,,,0")}"
+  text = "note,{stopes_heading}{each("x,,,,", ",,,,0")}"
   expect stopes_problem(text) == "2: stope is blank"
 }
