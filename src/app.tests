@@ -12,13 +12,16 @@ import ./records { FileProblem }
 
 with Fs, Disk, FileInfo, FileControl = FakeDisk.new(), Log = FakeLog.new()
 
+// How the clerk gets to a load: down the whole tab, or by typing its ticket after a slash.
+type Finding = arrows | filter
+
 // How the clerk gets to a stope. After the last two, they go down the list to it.
 type Typing = full | capitals | short | vague | nothing
 
 // A u8 chooses among the loads or the stopes that the clerk knows of.
 type Action =
-  | put(load: u8, stope: u8, Typing)
-  | take_out(load: u8)
+  | put(load: u8, Finding, stope: u8, Typing)
+  | take_out(load: u8, Finding)
   | change_marked(Marking)
   | undo
   | swap_clerks
@@ -53,10 +56,18 @@ fn Clerk.open_tab(edit self, is_assigned: Bool) -> tui.Frame {
   @desk.press("{if is_assigned { right } else { left }}{home}")
 }
 
-fn Clerk.select_load(edit self, load: model.Load) {
+fn Clerk.select_load(edit self, load: model.Load, finding: Finding) {
   is_assigned = @seen.is_assigned(load)
   _ = @open_tab(is_assigned)
-  row = @seen.listed(is_assigned).find(load) else panic("every load is in a tab")
+  var listed = @seen.listed(is_assigned)
+  if finding is :filter {
+    listed.retain(other => other.ticket().contains(load.ticket()))
+    found = @desk.press("/{load.ticket()}\r{home}")
+    expect rows(found, "B") == listed.map(other => @seen.load_line(other))
+    expect says(found, "Unallocated ({@seen.listed(false).size})")
+  }
+
+  row = listed.find(load) else panic("every load is in a tab")
   frame = @desk.press(down.repeat(row))
   expect selected(frame) == @seen.load_line(load)
   expect rows(frame, "10") == @seen.stope_lines(load)
@@ -101,24 +112,24 @@ fn Office.confirm(edit self, load: model.Load, to: Name?) {
     expect to is some(name) and is_row_of(selected(frame), name)
   }
 
-  _ = @clerk.desk.press(escape)
+  _ = @clerk.desk.press(escape.repeat(2))  // The search or a dialog may be left, and the filter.
 }
 
 // Types all but the Enter for a change, and returns its load and its stope.
 fn Clerk.prepare(edit self, action: Action) -> (model.Load, Name?)? {
   match action {
-    :put(load_choice, stope_choice, typing) => {
+    :put(load_choice, finding, stope_choice, typing) => {
       load = copy @seen.loads[Int(load_choice) % @seen.loads.size]
       name = @seen.stopes[Int(stope_choice) % @seen.stopes.size].name
-      @select_load(load)
+      @select_load(load, finding)
       @select_stope(name, typing)
       (load, name)
     }
-    :take_out(choice) => {
+    :take_out(choice, finding) => {
       named = @seen.loads.filter(load => load.stope is not none)
       if named.is_empty() { return none }
       load = named[Int(choice) % named.size]
-      @select_load(load)
+      @select_load(load, finding)
       _ = @desk.press(delete)
       (load, none)
     }
@@ -208,7 +219,7 @@ fn Office.play(edit self, step: Step, edit rng: random.Rng) {
   }
 
   match step.action {
-    :put(_, _, _) | :take_out(_) => if request is some((load, to)) { @confirm(load, to) }
+    :put(_, _, _, _) | :take_out(_, _) => if request is some((load, to)) { @confirm(load, to) }
     :change_marked(_) | :undo => {
       if not moves.is_empty() { @confirm_moves(moves, is_undo: step.action is :undo) }
       _ = @clerk.desk.press(escape.repeat(2))  // The search and the marks may be left.
@@ -260,7 +271,7 @@ test "an edit to the chosen load or stope, just before Enter, is taken into acco
   set_time_limit(120s)
   for kind in Edit.all {
     var rng = random.new(seed), office = Office(Mine.random(edit rng))
-    office.play(Step { outside: (kind, 0), action: :put(0, 0, :short) }, edit rng)
+    office.play(Step { outside: (kind, 0), action: :put(0, :arrows, 0, :short) }, edit rng)
   }
 }
 

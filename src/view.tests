@@ -408,87 +408,6 @@ test "a screen of any size can be drawn" (columns: u8, height: u8) {
   _ = desk.press("")
 }
 
-// A small mine for a model, which is written from the spec and uses none of the program's code. Its
-// times tie, and its tonnages add up to just under, exactly and just over a stope's limit.
-table ModelStope | hour: Int | fired_kg: Int | tolerance_kg: Int {
-  east           | 6         | 20_000        | 1_000
-  west           | 8         | 10_500        | 0
-  deep           | 7         | 0             | 10_501
-}
-
-table ModelLoad | hour: Int | kg: Int {
-  first         | 6         | 10_500
-  second        | 7         | 10_501
-  third         | 8         | 10_500
-  fourth        | 9         | 1
-}
-
-type Step = put(ModelLoad, ModelStope) | take_out(ModelLoad) | restart
-type Steps = List<Step> where it.size <= 40
-type Model { homes: Map<ModelLoad, ModelStope> = Map() }
-
-fn in_tonnes(kg: Int) -> Text { "{kg / 1000}.{(kg % 1000).zero_pad(3)}" }
-
-fn at_hour(hour: Int) -> Text { "2027-01-04 0{hour}:00" }
-
-fn Model.drawn_kg(self, stope: ModelStope) -> Int {
-  ModelLoad.all.filter(load => @homes.get(load) == stope).sum(load => load.kg)
-}
-
-fn Model.put(edit self, load: ModelLoad, stope: ModelStope) {
-  var after = copy self
-  after.homes[load] = stope
-  is_within_limit = after.drawn_kg(stope) <= stope.fired_kg + stope.tolerance_kg
-  if stope.hour <= load.hour and is_within_limit { self = after }
-}
-
-fn Model.loads_file(self) -> Text {
-  loads_heading
-    + ModelLoad.all
-      .map(load => {
-        "{load.name},{at_hour(load.hour)},A,{in_tonnes(load.kg)},{@homes.get(load)?.name else ""}\n"
-      })
-      .join("")
-}
-
-// Returns the keys that select the load.
-fn Model.keys_for(self, load: ModelLoad) -> Text {
-  "{if @homes.has(load) { right } else { left }}/{load.name}\r"
-}
-
-test "the screen and the file agree with a model" (steps: Steps) {
-  stopes_file = stopes_heading
-    + ModelStope.all
-      .map(stope => {
-        "{stope.name},{at_hour(stope.hour)},{in_tonnes(stope.fired_kg)},{in_tonnes(stope.tolerance_kg)}\n"
-      })
-      .join("")
-  var model = Model {}, desk = desk_with(stopes_file, model.loads_file())
-  for step in steps {
-    match step {
-      :put(load, stope) => {
-        _ = desk.press("{model.keys_for(load)}{stope.name}\r")
-        model.put(load, stope)
-      }
-      :take_out(load) => {
-        _ = desk.press("{model.keys_for(load)}{delete}\r")
-        _ = model.homes.swap_remove(load)
-      }
-      :restart => desk = desk_with(stopes_file, Fs.files["loads.csv"].utf8_lossy())
-    }
-
-    frame = desk.press(escape)
-    expect Fs.files["loads.csv"] == model.loads_file()
-    expect frame.text().contains("Unallocated ({4 - model.homes.size})")
-    for stope in ModelStope.all {
-      drawn = model.drawn_kg(stope)
-      room = stope.fired_kg + stope.tolerance_kg - drawn
-      tonnages = [stope.fired_kg, drawn, room].map(kg => in_tonnes(kg)).join(" ")
-      expect rows(frame, "{stope.name} {at_hour(stope.hour)} {tonnages}").size == 1
-    }
-  }
-}
-
 type Choices = List<u8> where it.size <= 100
 
 // A panic in the view would fail this test, and so would a file that the program can't open again.
