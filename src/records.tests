@@ -3,9 +3,11 @@ import sim
 import system { FakeDisk, FakeLog }
 import tasks
 import ./changes { Conflict, Move }
+import ./desk { end, escape, selected }
 import ./headings { loads_heading, stopes_heading }
 import ./ledger { Refused }
 import ./mine { Place }
+import ./sample_files
 
 const stopes = "{stopes_heading}North,2027-01-04 06:00,20,1\n"
 
@@ -72,6 +74,28 @@ test "a loads file that has been spoiled or removed is left that way" {
   io.remove("loads.csv")
   expect records.put_in_north(0) fails FileProblem { .. }
   expect not Fs.files.has("loads.csv")
+}
+
+test "nothing is saved while a logger has the loads file open, so its load isn't lost" {
+  arrival = "B3000,2027-01-06 12:00,LHD-03,13,\n"
+  var desk = sample_files.desk_with(), logger = some(io.open_to_write("loads.csv"))
+  frame = desk.press("south\r")
+  expect Fs.files["loads.csv"] == sample_files.loads
+  expect frame.text().contains("Couldn't save B2109: another program has loads.csv open for")
+
+  if logger.take() is some(file) { file.add(arrival) }
+  _ = desk.press(escape)
+  expect selected(desk.pause_and_press("south\r{end}")).starts_with("B3000")
+  expect Fs.files["loads.csv"]
+    == sample_files.with_stope(sample_files.loads, "B2109", "1040 South 1") + arrival
+}
+
+test "a program that only reads the loads file doesn't hold up a save" {
+  var desk = sample_files.desk_with()
+  _reader = io.open("loads.csv")
+  expect desk.press("south\r").text().contains("Assigned B2109")
+  expect Fs.files["loads.csv"]
+    == sample_files.with_stope(sample_files.loads, "B2109", "1040 South 1")
 }
 
 type Milliseconds = Int where 0 <= it <= 2000

@@ -2,6 +2,9 @@
 import io
 import ./headings { loads_heading, stopes_heading }
 
+// How many words to lengthen a stope's name by.
+pub type WordCount = Int where 0 <= it <= 20
+
 pub const stopes = stopes_heading + """
   1040 North,2027-01-04 06:00,20,1
   1040 South,2027-01-04 06:00,4200,210

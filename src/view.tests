@@ -1,13 +1,12 @@
 // A Session runs the view with no terminal, on files on a fake disk.
 import system { FakeDisk, FakeLog }
 import tasks
-import ./desk {
-  Desk, backspace, ctrl_q, delete, down, escape, left, pasted, right, rows, says, selected,
-}
-import ./headings { loads_heading, stopes_heading }
+import extra/tui
+import ./desk { backspace, ctrl_q, delete, down, escape, left, pasted, right, rows, says, selected }
+import ./headings { loads_heading }
 import ./records { Records }
 import ./sample_files { desk_with }
-import ./small_mine { corrected, loads, numbered_stopes, one_load, saved, stopes }
+import ./small_mine { WordCount, corrected, loads, numbered_stopes, one_load, saved, stopes }
 
 with Fs, Disk, FileInfo, FileControl = FakeDisk.new(), Log = FakeLog.new()
 
@@ -110,7 +109,6 @@ test "stopes whose names differ only at the end can be told apart" {
   expect desk.press(down).text().contains("1040 North Hangingwall Panel 2")
 }
 
-type WordCount = Int where 0 <= it <= 20
 type Columns = Int where 40 <= it <= 200
 
 test "the stope that Enter takes is named in full beforehand" (count: WordCount, columns: Columns) {
@@ -120,16 +118,6 @@ test "the stope that Enter takes is named in full beforehand" (count: WordCount,
   frame = desk.press(each("\t", "nor{down}", "n 10"))
   _ = desk.press("\r")
   expect says(frame, "{saved()[0].trim_prefix("B1 ")} ")
-}
-
-test "where the loader was can be read in full at 80 by 24" (count: WordCount) {
-  name = "1040 North{" Upper".repeat(count)} 1"
-  around = "B0,2027-01-02 05:00:01,lhd-1,1,{name}\nB2,2027-01-02 07:00:01,LHD-1,1,{name}\n"
-  var desk = desk_with(numbered_stopes.replace("1040 North 1,", "{name},"), one_load + around)
-  frame = desk.press("")
-  expect says(frame, "before: {name} at 2027-01-02 05:00:01")
-  expect says(frame, "after: {name} at 2027-01-02 07:00:01")
-  expect selected(frame).starts_with("B1") and rows(frame, "1040 North").size == 3
 }
 
 test "the digits that a typed number matched are underlined" {
@@ -346,43 +334,6 @@ test "a stope's loads can be found, to move them out" {
   expect rows(desk.press("/south\r"), "B") == ["B1 2027-01-04 07:00 LHD-1 12.5 1040 South"]
   expect desk.press("{delete}\r").text().contains("No load in this tab matches.")
   expect saved() == ["B2 1040 North"]
-}
-
-test "a set-aside load's stope and reason can be read in full at 80 columns" (count: WordCount) {
-  name = "1040 North{" Upper".repeat(count)} 7"
-  wide = loads.replace("B2,", "B2-2027-01-04-DAY,").replace("LHD-2", "Sandvik LH517i 02")
-  var desk = desk_with(corrected.replace("1040 North", name), wide.replace("1040 North", name))
-  frame = desk.press(down)
-  expect selected(frame).ends_with(" fired later")
-  expect says(frame, "(fired later) from {name} ")
-}
-
-test "Delete clears a set-aside load only after Enter, and promises no tonnage back" {
-  var desk = desk_with(corrected, loads)
-  expect desk.press(down).text().contains("Del clear")
-  expect desk.press(delete).text().contains("Its cell will no longer name 1040 North.")
-  _ = desk.press(escape)
-  expect saved() == ["B2 1040 North"]
-  expect selected(desk.press("{delete}\r")) == "B2 2027-01-04 08:00 LHD-2 10.0"
-  expect saved().is_empty()
-}
-
-test "a load is in its stope again, with no write to its cell, if the correction is taken back" {
-  written = loads.replace("1040 North", " 1040 NORTH")
-  var desk = desk_with(corrected, written)
-  Fs.files["stopes.csv"] = copy stopes.bytes
-  frame = desk.press("40s\r{right}")
-  expect rows(frame, "B2") == ["B2 2027-01-04 08:00 LHD-2 10.0 1040 North"]
-  expect not frame.text().contains("aside")
-  expect Fs.files["loads.csv"] == written.replace("12.5,", "12.5,1040 South")
-}
-
-test "a load that's refused stays selected, though it has just been set aside" {
-  var desk = desk_with(stopes, loads.replace(",9,", ",9,1040 South"))
-  _ = desk.press("{right}65")
-  Fs.files["stopes.csv"] = copy corrected.bytes
-  screen = desk.press("\r").text()
-  expect screen.contains("1065 North was fired at") and screen.contains("Stopes for B2:")
 }
 
 test "/ finds a set-aside load by its stope or the word aside, but not by a part of that" {

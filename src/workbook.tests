@@ -1,4 +1,10 @@
+// Reading the files and changing their cells, in any layout.
+import system { FakeDisk, FakeLog }
 import ./headings { loads_heading, stopes_heading }
+import ./records { FileProblem }
+import ./sample_files { desk_with, with_stope }
+
+with Fs, Disk, FileInfo, FileControl = FakeDisk.new(), Log = FakeLog.new()
 
 // Returns what's wrong with a stopes file.
 fn stopes_problem(text: Str) -> Text {
@@ -308,4 +314,35 @@ test "a stopes file can have empty rows anywhere, and repeat the other columns" 
 test "a row isn't skipped if any of its cells has something, even one that isn't read" {
   text = "note,{stopes_heading}{each("x,,,,", ",,,,0")}"
   expect stopes_problem(text) == "2: stope is blank"
+}
+
+// Returns why the picker won't start on this loads file.
+fn problem_with(loads_text: Str) -> Text {
+  _ = desk_with(loads_text: loads_text) catch FileProblem(problem) { return problem.message }
+  "nothing"
+}
+
+test "a row of only commas and spaces is skipped, kept and counted as a line" {
+  padded = sample_files.loads.replace("stope\n", "stope\n,, ,,\n")
+  var desk = desk_with(sample_files.stopes + ",,,\n", padded)
+  screen = desk.press("").text()
+  expect screen.contains("Unallocated (9)") and screen.contains("Assigned (11)")
+  _ = desk.press("south\r")
+  expect Fs.files["loads.csv"] == with_stope(padded, "B2109", "1040 South 1")
+  expect problem_with(padded.replace("13.3,1040", "x,1040"))
+    .starts_with("loads.csv, line 3: tonnes")
+}
+
+// Adds two columns in front.
+fn with_columns(text: Str, headings: Str) -> Text {
+  "{headings},{text.replace("\nB", "\nwet,oversize,B")}"
+}
+
+test "a column's name may be repeated, unless the picker reads it" {
+  var desk = desk_with(loads_text: with_columns(sample_files.loads, "note,note"))
+  _ = desk.press("south\r")
+  expect Fs.files["loads.csv"]
+    == with_columns(with_stope(sample_files.loads, "B2109", "1040 South 1"), "note,note")
+  expect problem_with(with_columns(sample_files.loads, "note,tonnes"))
+    == "loads.csv, line 1: two columns have the same name"
 }

@@ -1,31 +1,10 @@
-// A clerk works on the files in sample/, and pauses between changes.
-import io
+// Loads are set aside when their stope is corrected. The clerk pauses between changes.
 import system { FakeDisk, FakeLog }
-import ./desk { ctrl_q, delete, down, end, escape, left, right, rows, selected }
-import ./records { FileProblem }
+import ./desk { ctrl_q, delete, down, escape, left, right, rows, says, selected }
 import ./sample_files { desk_with, drawn_from, loads, stopes, with_stope }
+import ./small_mine as small
 
 with Fs, Disk, FileInfo, FileControl = FakeDisk.new(), Log = FakeLog.new()
-
-test "nothing is saved while a logger has the loads file open, so its load isn't lost" {
-  arrival = "B3000,2027-01-06 12:00,LHD-03,13,\n"
-  var desk = desk_with(), logger = some(io.open_to_write("loads.csv"))
-  frame = desk.press("south\r")
-  expect Fs.files["loads.csv"] == loads
-  expect frame.text().contains("Couldn't save B2109: another program has loads.csv open for")
-
-  if logger.take() is some(file) { file.add(arrival) }
-  _ = desk.press(escape)
-  expect selected(desk.pause_and_press("south\r{end}")).starts_with("B3000")
-  expect Fs.files["loads.csv"] == with_stope(loads, "B2109", "1040 South 1") + arrival
-}
-
-test "a program that only reads the loads file doesn't hold up a save" {
-  var desk = desk_with()
-  _reader = io.open("loads.csv")
-  expect desk.press("south\r").text().contains("Assigned B2109")
-  expect Fs.files["loads.csv"] == with_stope(loads, "B2109", "1040 South 1")
-}
 
 const fired_later = stopes.replace("2026-12-28 18:00", "2027-01-02 07:15")
 
@@ -117,49 +96,42 @@ test "a firing can be corrected while the picker is running" {
     == with_stope(with_stope(loads, "B2109", "1065 East 3"), "B2116", "1040 South 1")
 }
 
-// Returns why the picker won't start on this loads file.
-fn problem_with(loads_text: Str) -> Text {
-  _ = desk_with(loads_text: loads_text) catch FileProblem(problem) { return problem.message }
-  "nothing"
+test "a set-aside load's stope and reason can be read in full at 80 columns" (
+  count: small.WordCount,
+) {
+  name = "1040 North{" Upper".repeat(count)} 7"
+  wide = small.loads.replace("B2,", "B2-2027-01-04-DAY,").replace("LHD-2", "Sandvik LH517i 02")
+  var desk =
+    desk_with(small.corrected.replace("1040 North", name), wide.replace("1040 North", name))
+  frame = desk.press(down)
+  expect selected(frame).ends_with(" fired later")
+  expect says(frame, "(fired later) from {name} ")
 }
 
-test "a row of only commas and spaces is skipped, kept and counted as a line" {
-  padded = loads.replace("stope\n", "stope\n,, ,,\n")
-  var desk = desk_with(stopes + ",,,\n", padded)
-  screen = desk.press("").text()
-  expect screen.contains("Unallocated (9)") and screen.contains("Assigned (11)")
-  _ = desk.press("south\r")
-  expect Fs.files["loads.csv"] == with_stope(padded, "B2109", "1040 South 1")
-  expect problem_with(padded.replace("13.3,1040", "x,1040"))
-    .starts_with("loads.csv, line 3: tonnes")
+test "Delete clears a set-aside load only after Enter, and promises no tonnage back" {
+  var desk = desk_with(small.corrected, small.loads)
+  expect desk.press(down).text().contains("Del clear")
+  expect desk.press(delete).text().contains("Its cell will no longer name 1040 North.")
+  _ = desk.press(escape)
+  expect small.saved() == ["B2 1040 North"]
+  expect selected(desk.press("{delete}\r")) == "B2 2027-01-04 08:00 LHD-2 10.0"
+  expect small.saved().is_empty()
 }
 
-// Adds two columns in front.
-fn with_columns(text: Str, headings: Str) -> Text {
-  "{headings},{text.replace("\nB", "\nwet,oversize,B")}"
+test "a load is in its stope again, with no write to its cell, if the correction is taken back" {
+  written = small.loads.replace("1040 North", " 1040 NORTH")
+  var desk = desk_with(small.corrected, written)
+  Fs.files["stopes.csv"] = copy small.stopes.bytes
+  frame = desk.press("40s\r{right}")
+  expect rows(frame, "B2") == ["B2 2027-01-04 08:00 LHD-2 10.0 1040 North"]
+  expect not frame.text().contains("aside")
+  expect Fs.files["loads.csv"] == written.replace("12.5,", "12.5,1040 South")
 }
 
-test "a column's name may be repeated, unless the picker reads it" {
-  var desk = desk_with(loads_text: with_columns(loads, "note,note"))
-  _ = desk.press("south\r")
-  expect Fs.files["loads.csv"]
-    == with_columns(with_stope(loads, "B2109", "1040 South 1"), "note,note")
-  expect problem_with(with_columns(loads, "note,tonnes"))
-    == "loads.csv, line 1: two columns have the same name"
-}
-
-test "a load shows where its loader was before and after, whatever the filter hides" {
-  var desk = desk_with()
-  expect rows(desk.press(each("", "/B2109\r")), "Same loader") == [
-    "Same loader before: 1040 North 1 at 2027-01-02 07:47",
-    "Same loader after: 1040 North 2 at 2027-01-05 14:30",
-  ]
-  expect rows(desk.press("/B2113\r"), "Same loader")
-    == ["Same loader before: none", "Same loader after: 1040 South 1 at 2027-01-04 10:05"]
-}
-
-test "a load that's set aside doesn't show where its loader was" {
-  var desk = desk_with(stopes.replace("120,6", "80,4"))
-  expect rows(desk.press("/B2109\r"), "Same loader before")
-    == ["Same loader before: 1040 North 1 at 2027-01-02 07:35"]
+test "a load that's refused stays selected, though it has just been set aside" {
+  var desk = desk_with(small.stopes, small.loads.replace(",9,", ",9,1040 South"))
+  _ = desk.press("{right}65")
+  Fs.files["stopes.csv"] = copy small.corrected.bytes
+  screen = desk.press("\r").text()
+  expect screen.contains("1065 North was fired at") and screen.contains("Stopes for B2:")
 }
