@@ -1,9 +1,10 @@
-// A clerk chooses a stope, starting from the files in sample/, and pauses between changes.
+// A clerk searches for a stope on the screen, and pauses between changes. search.tests has the
+// tests of the search by itself.
 import system { FakeDisk, FakeLog }
-import ./desk {
-  Desk, backspace, ctrl_u, delete, down, end, escape, home, page_down, page_up, right, says, up,
-}
-import ./sample_files { desk_with, drawn_from, loads, stopes, with_stope, with_stopes }
+import extra/tui
+import ./desk { Desk, backspace, down, escape, pasted, rows, says, selected }
+import ./sample_files { desk_with, loads, stopes, with_stope }
+import ./small_mine as small
 
 with Fs, Disk, FileInfo, FileControl = FakeDisk.new(), Log = FakeLog.new()
 
@@ -110,130 +111,71 @@ test "a stope that has just been added is found only once a change has read the 
   expect Fs.files["loads.csv"] == with_stope(saved, "B2110", "1115 West 1")
 }
 
-test "Delete and Enter unassigns a load while the stopes have the focus" {
-  var desk = desk_with()
-  _ = desk.press(right + end)
-  match each(none, some("\t"), some("x{backspace}")) {
-    some(keys) => _ = desk.press(keys)
-    none => desk.click("2027-01-02 18:00")  // 1040 South 1
-  }
-
-  frame = desk.press("{delete}\r")
-  expect Fs.files["loads.csv"] == with_stope(loads, "B2116", "")
-  expect drawn_from(frame, "1040 North 2").starts_with("0.0 ")
+fn stope_names(frame: tui.Frame) -> List<Text> {
+  rows(frame, "10").filter(row => row.contains("2027")).map(row => Text(row.first_bytes(10)))
 }
 
-test "Delete and Enter saves nothing for a load that has no stope" {
-  var desk = desk_with()
-  _ = desk.press("\t{delete}\r")
-  expect Fs.files["loads.csv"] == loads and desk.session.focused_name() == "loads"
+test "typing narrows the stopes, and one that was fired later is still shown" {
+  var desk = desk_with(small.stopes, small.loads)
+  frame = desk.press("nor")
+  expect stope_names(frame) == ["1040 North", "1065 North"]
+  expect frame.text().contains("Stopes for B1: 12.5 t, drawn 2027-01-04 07:00")
+  expect selected(desk.press(down)).ends_with("3,150.0 fired later")
+  expect desk.press("x").text().contains("No stope matches.")
+  expect stope_names(desk.press(backspace)).size == 2
 }
 
-test "after a refusal, Ctrl-U clears the search, and then offers the undo" {
-  var desk = desk_with()
-  _ = desk.press("40s1\r")
-  expect says(desk.pause_and_press("40n2\r"), "1040 North 2 was fired at")
-  frame = desk.pause_and_press("{ctrl_u}\r")
-  expect Fs.files["loads.csv"] == with_stope(loads, "B2109", "1040 South 1")
-  expect says(frame, "No stope is chosen")
-  _ = desk.pause_and_press("{ctrl_u}\r")
-  expect Fs.files["loads.csv"] == loads
+test "Esc clears the search and goes back to the loads" {
+  var desk = desk_with(small.stopes, small.loads)
+  expect stope_names(desk.press(pasted("40 south\r"))) == ["1040 South"]
+  expect stope_names(desk.press(escape)).size == 3
+  expect selected(desk.press(down)).starts_with("B3")
 }
 
-test "a search that's rubbed out assigns nothing until a stope is picked" {
-  var desk = desk_with()
-  _ = desk.press("x{backspace}\r")
-  expect Fs.files["loads.csv"] == loads
-  _ = desk.pause_and_press("{down}{down}\r")
-  expect Fs.files["loads.csv"] == with_stope(loads, "B2109", "1040 South 1")
+test "a very long search just matches nothing" {
+  var desk = desk_with(small.stopes, small.loads)
+  expect desk.press(pasted("40".repeat(10_000))).text().contains("No stope matches.")
 }
 
-// What a clerk may do on the way to Enter. A step with no keys is a click on its text.
-table Step     | keys: Str     | clicked: Str {
-  tab          | "\t"          | ""
-  letter       | "s"           | ""
-  space        | " "           | ""
-  rub_letter   | backspace     | ""
-  rub_word     | "\x17"        | ""
-  rub_to_start | ctrl_u        | ""
-  rub_to_end   | "{home}\x0b"  | ""
-  rub_first    | home + delete | ""
-  take_back    | "\x1f"        | ""
-  row_up       | up            | ""
-  row_down     | down          | ""
-  page_up      | page_up       | ""
-  page_down    | page_down     | ""
-  last         | end           | ""
-  other_tab    | right         | ""
-  leave        | escape        | ""
-  click_stope  | ""            | "2027-01-02 18:00"
-  click_load   | ""            | "LHD-"
-  click_search | ""            | "Type part of"
+test "a number that no stope has assigns nothing" {
+  var desk = desk_with(small.numbered_stopes, small.one_load)
+  frame = desk.press(each("1040 north 4", "140 north") + "\r")
+  expect Fs.files["loads.csv"] == small.one_load
+  expect rows(frame, "1040 North").is_empty()
+  expect frame.text().contains("No stope matches, so nothing was assigned.")
 }
 
-type Steps = List<Step> where it.size <= 12
-
-// Returns false if there's nothing to click. Any dialog that the step opens is closed.
-fn Desk.take_step(edit self, step: Step) -> Bool {
-  if not @press(step.keys).text().contains(step.clicked) { return false }
-  if step.keys.is_empty() { @click(step.clicked) }
-  if @app.dialog is some(:confirm(_)) { _ = @press(escape) }
-  true
+test "typing a stope's number puts the load in that stope" {
+  var desk = desk_with(small.numbered_stopes, small.one_load)
+  frame = desk.press(each("north 10", "1040 nor 10") + "\r")
+  expect small.saved() == ["B1 1040 North 10"]
+  expect frame.text().contains("Assigned B1 (12.5 t) to 1040 North 10.")
 }
 
-fn Desk.is_on_stopes(self) -> Bool { @session.focused_name() == "search" }
-
-test "with nothing typed, Delete or Ctrl-U and Enter only unassigns or undoes" (steps: Steps) {
-  var desk = desk_with()
-  _ = desk.press("40s1\r{each("", right)}\t")
-  saved = Fs.files["loads.csv"].utf8_lossy()
-  for step in steps { _ = desk.take_step(step) }
-  if not desk.app.stopes.typed.is_blank() {
-    _ = desk.press(if desk.is_on_stopes() { end + ctrl_u } else { "\t{end}{ctrl_u}" })
-  }
-
-  ledger = desk.app.ledger()
-  unassigned = with_stopes(
-    saved,
-    desk.app.loads.ids
-      .filter(load => {
-        if desk.app.loads.marks.is_empty() {
-          load == desk.app.loads.selected()
-        } else {
-          desk.app.loads.marks.has(ledger.loads.at(load))
-        }
-      })
-      .map(load => ledger.loads.at(load).ticket[..]),
-    "",
-  )
-  (key, expected) = each((delete, unassigned), (ctrl_u, Text(loads)))
-  _ = desk.pause_and_press("{key}\r")
-  expect Fs.files["loads.csv"] == expected and not desk.is_on_stopes()
+test "the digits that a typed number matched are underlined" {
+  var desk = desk_with(small.numbered_stopes, small.one_load)
+  underlined = desk.press("north 10")
+    .runs()
+    .map(row => row.filter(run => run.style.underline).map(run => copy run.text).join("|"))
+    .filter(row => row.contains("North"))
+  expect underlined == ["North|10", "10|North", "10|North"]
 }
 
-test "Enter is refused just if the search was rubbed out, and nothing was typed or picked since" (
-  steps: Steps,
-) {
-  var desk = desk_with(), is_rubbed_out = false
-  _ = desk.press(each("\t", "s", "s{backspace}s"))
-  for step in steps {
-    (typed, was_on_stopes) = (copy desk.app.stopes.typed, desk.is_on_stopes())
-    if not desk.take_step(step) { continue }
-    is_pick = step is :click_stope
-      or (was_on_stopes and step is :row_up | :row_down | :page_up | :page_down)
-      or (not was_on_stopes and step is :tab)
+test "the stope whose number was typed stays first when it can't be chosen" {
+  var desk =
+    desk_with(small.numbered_stopes.replace("10,2027-01-01", "10,2027-01-03"), small.one_load)
+  expect rows(desk.press("north 10"), "1040 North")[0]
+    == "1040 North 10 2027-01-03 06:00 5,000.0 0.0 5,250.0 fired later"
+  expect desk.press("\r").text().contains("1040 North 10 was fired at 2027-01-03 06:00, after B1")
+  expect Fs.files["loads.csv"] == small.one_load
+}
 
-    // These two leave the search as it was at the start.
-    is_left = was_on_stopes and not desk.is_on_stopes() and step is not :tab | :click_load
-    if is_pick or is_left or not desk.app.stopes.typed.is_blank() {
-      is_rubbed_out = false
-    } else if desk.app.stopes.typed.size < typed.size {
-      is_rubbed_out = was_on_stopes
-    }
-  }
-
-  is_refused = is_rubbed_out and desk.is_on_stopes()
-  frame = desk.pause_and_press("\r")
-  if is_refused { expect Fs.files["loads.csv"] == loads }
-  expect says(frame, "No stope is chosen") == is_refused
+test "a refusal is shown though the stope has been respelled, and no longer fits the search" {
+  (before, after, typed) = each(("Grosse", "Große", "ss"), ("Große", "GROSSE", "ß"))
+  var desk = desk_with(small.stopes.replace("1065 North", before), small.loads)
+  _ = desk.press(typed)
+  Fs.files["stopes.csv"] = small.stopes.replace("1065 North", after).into_bytes()
+  frame = desk.press("\r")
+  expect frame.text().contains("{after} was fired at 2027-01-05 18:00, after B1")
+  expect selected(frame).starts_with(after) and small.saved() == ["B2 1040 North"]
 }

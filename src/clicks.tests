@@ -5,6 +5,7 @@ import tasks
 import ./desk { Desk, backspace, down, end, escape, page_down, says, wheel_down }
 import ./headings { loads_heading, stopes_heading }
 import ./sample_files { desk_with, drawn_from, loads, with_stope }
+import ./small_mine as small
 
 with Fs, Disk, FileInfo, FileControl = FakeDisk.new(), Log = FakeLog.new()
 
@@ -128,4 +129,33 @@ test "a double click whose halves arrive together selects the first one's row" {
   row = desk.row_with("1040 South 1 ") + 1
   click = "\x1b[<0;5;{row}M{each("", "\x1b[<0;5;{row}m")}"
   expect says(desk.press("{click}{click}\r"), "Assigned B2110 (12.6 t) to 1040 South 1.")
+}
+
+test "a stope can be clicked, and then chosen with Enter" {
+  var desk = desk_with(small.stopes, small.loads)
+  desk.click("1040 South")
+  expect desk.press("\r").text().contains("Assigned B1 (12.5 t) to 1040 South.")
+}
+
+test "so can the first stope" {
+  var desk = desk_with(small.numbered_stopes, small.one_load)
+  desk.click("1040 North 1 ")
+  expect desk.press("\r").text().contains("Assigned B1 (12.5 t) to 1040 North 1.")
+}
+
+test "Enter takes the stope that was clicked, whatever was selected before" {
+  var desk = desk_with(small.numbered_stopes, small.one_load)
+  _ = desk.press(each("", "nor", "nor\t", "\t{down}", "\t{down}\t"))
+  name = "1040 North {each(1, 2, 10)}"
+  desk.click("{name} ", column: each(2, 40, 78))
+  _ = desk.press("\r")
+  expect small.saved() == ["B1 {name}"]
+}
+
+test "a click that's beside the stopes doesn't choose one" {
+  var desk = desk_with(small.numbered_stopes, small.one_load)
+  (line, column) = each(("Fired at", 5), ("1040 North 2", 79))
+  desk.click(line, column)
+  _ = desk.press("\r")
+  expect small.saved().is_empty()
 }

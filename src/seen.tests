@@ -4,6 +4,8 @@ import system { FakeDisk, FakeLog }
 import tasks
 import ./desk { Desk, ctrl_r, delete, down, end, escape, home, marked, right, says, up }
 import ./headings { loads_heading, stopes_heading }
+import ./sample_files { desk_with }
+import ./small_mine as small
 
 with Fs, Disk, FileInfo, FileControl = FakeDisk.new(), Log = FakeLog.new()
 
@@ -38,6 +40,35 @@ fn Mine.write(self) {
 fn Mine.open(self) -> Desk {
   @write()
   Desk.open()
+}
+
+test "keys that are typed ahead all count, and a repeated Enter doesn't" {
+  var desk = desk_with(small.stopes, small.loads)
+  _ = desk.press("40s\r\r\r\r65\r")
+  expect small.saved() == ["B3 1065 North", "B1 1040 South", "B2 1040 North"]
+}
+
+const both_assigned = small.loads.replace("12.5,", "12.5,1040 South")
+
+test "keys that are typed ahead can't undo another clerk's move before it's been seen" {
+  var desk = desk_with(small.stopes, both_assigned)
+  _ = desk.press(right)
+  Fs.files["loads.csv"] = both_assigned.replace("1040 North", "1040 South").into_bytes()
+
+  // B1's save or refusal reads the files again, and the rest of the keys are for B2.
+  (first_keys, first_home) = each(("{delete}\r", none), ("65\r\t{down}", some("B1 1040 South")))
+  frame = desk.press(first_keys + each("{delete}\r", "40n\r"))
+  expect frame.text().contains("Someone else has changed B2")
+  expect small.saved().filter(row => row != first_home) == ["B2 1040 South"]
+
+  _ = desk.press(escape)
+  _ = tasks.sleep(1s)
+  expect desk.press("40n\r").text().contains("Moved B2 (10 t) from 1040 South to 1040 North.")
+}
+
+test "keys that are typed ahead can undo the clerk's own change" {
+  var desk = desk_with(small.stopes, small.loads)
+  expect desk.press("40s\r{right}{delete}\r").text().contains("Unassigned B1")
 }
 
 test "the next load's keys aren't added to a search that has just been refused" {
