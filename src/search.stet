@@ -1,5 +1,5 @@
-// Finds the stopes that match what the clerk types, and ranks them. A "row" here means pieces
-// of a name that are side by side, as in pieces.stet.
+// Finds the stopes that match what the clerk types, and ranks them. A "row" here means pieces of a
+// name that are side by side, as in pieces.stet.
 import idmap { Id }
 import ./characters { fuzzy_matches }
 import ./letters { has_each_letter, has_letters, letters_in }
@@ -97,7 +97,6 @@ data Fit { at: Size, whole: Size, in_row: Size? }
 // first, and then those with a better row. Ties stay in the candidates' order.
 fn rank(candidates: [Size], names: [Text], wanted: [Number], typed: [Piece]) -> List<Size> {
   claim every at in candidates { result.has(at) == has_each(wanted, numbers_in(names[at])) }
-
   claim every at in result { candidates.has(at) }
   claim is_ranked(result, names, wanted, typed)
 

@@ -71,6 +71,11 @@ test "leading zeros don't stop a number being whole" {
   expect found(["N-01", "N-10", "N-00"], "0")[0] == "N-00"
 }
 
+test "a typed leading zero is matched as typed, and a part of a name with ß has to have the ß" {
+  expect found(["1015 North 2"], "north 01") == ["1015 North 2"]
+  expect found(["Große Kammer"], "GROSS").is_empty()
+}
+
 test "the letters that matched are underlined" {
   expect underline("Peñasco", "NAS").filter(glyph => glyph.is_underlined).map(glyph => glyph.text)
     == ["ñ", "a", "s"]
